@@ -1,0 +1,108 @@
+// The robots' processor. It has four registers, and 256 bytes that hold both program and data.
+//
+// An instruction is two bytes, `oooommrr` and an argument: o is the operation, m says how the
+// argument gives a value, and r is a register. Every pair of bytes means something, and all
+// arithmetic wraps, so no program can fault.
+must not panic
+
+pub const memory_size = 256
+pub const instructions_per_tick = 32
+
+pub type Program = List<u8> where it.size <= memory_size
+
+// The order of the cases in these four types gives their numbers.
+pub table Operation | mnemonic: Str {
+  wait              | "wait"
+  set               | "set"
+  add               | "add"
+  subtract          | "sub"
+  bit_and           | "and"
+  bit_or            | "or"
+  bit_xor           | "xor"
+  shift_right       | "shr"
+  less              | "less"
+  store             | "store"
+  input             | "in"
+  output            | "out"
+  jump              | "jump"
+  jump_if_zero      | "jz"
+  jump_unless_zero  | "jnz"
+  call              | "call"
+}
+
+pub type Mode = number | register | memory | memory_at_register
+pub type Input = bumpers | edge_ahead | edge_right | edge_behind | edge_left | battery | countdown
+pub type Output = wheels | throttle
+
+// What each input port reads, for the whole of one tick.
+pub type Readings = [u8; 7]
+
+pub fn encode(operation: Operation, mode: Mode, register: u8) -> u8 {
+  require register < 4
+  claim decode(result) == (operation, mode, register)
+
+  u8(16 * Int(operation) + 4 * Int(mode) + register)
+}
+
+fn decode(code: u8) -> (Operation, Mode, u8) {
+  (Operation.all[code >> 4], Mode.all[(code >> 2) & 3], code & 3)
+}
+
+pub type Processor {
+  memory: [u8; memory_size],
+  registers: [u8; 4],
+  counter: u8,
+  pub readonly throttle: u8,  // the last byte that was written to that port
+}
+
+pub fn Processor.new(program: Program) -> Processor {
+  var memory = [u8(0); memory_size]
+  memory[..program.size].copy_from(program)
+  Processor { memory, registers: [0; 4], counter: 0, throttle: 1 }
+}
+
+// Runs until the program writes to the wheels, and returns that byte. Returns none if it waits or
+// runs out of instructions first. The next tick goes on from where this one stopped.
+pub fn Processor.run_tick(edit self, readings: Readings) -> u8? {
+  claim never panics
+  claim terminates
+
+  for _ in 0..instructions_per_tick {
+    (operation, mode, r) = decode(@memory[@counter])
+    value = @value(mode, @memory[@counter +% 1])
+    @counter +%= 2
+    match operation {
+      :wait => return none
+      :set => @registers[r] = value
+      :add => @registers[r] +%= value
+      :subtract => @registers[r] -%= value
+      :bit_and => @registers[r] &= value
+      :bit_or => @registers[r] |= value
+      :bit_xor => @registers[r] ^= value
+      :shift_right => @registers[r] = if value < 8 { @registers[r] >> value } else { 0 }
+      :less => @registers[r] = u8(Int(@registers[r] < value))
+      :store => @memory[value] = @registers[r]
+      :input => @registers[r] = readings.get(value) else 0  // A port that isn't connected reads 0.
+      :output => match Output.all.get(r) {
+        some(:wheels) => return value
+        some(:throttle) => @throttle = value
+        none => {}
+      }
+      :jump => @counter = value
+      :jump_if_zero => if @registers[r] == 0 { @counter = value }
+      :jump_unless_zero => if @registers[r] != 0 { @counter = value }
+      :call => (@registers[r], @counter) = (@counter, value)
+    }
+  }
+
+  none
+}
+
+fn Processor.value(self, mode: Mode, argument: u8) -> u8 {
+  match mode {
+    :number => argument
+    :register => @registers[argument & 3]
+    :memory => @memory[argument]
+    :memory_at_register => @memory[@registers[argument & 3]]
+  }
+}
