@@ -1,0 +1,92 @@
+// A bout, one tick at a time. Every robot senses and acts before any of them moves.
+import ./bids { Move }
+import ./grid { Radius, is_on_platform, next, square_count, steps_to_edge }
+import ./processor { Program, Readings }
+import ./robot { Place, Robot }
+import ./shove { Body, Referee }
+
+// The outer ring crumbles at the end of every tick that's a multiple of this. After `last_tick`
+// there's room for only one robot.
+pub const ticks_per_ring = 20
+pub const last_tick = ticks_per_ring * grid.full_radius
+
+pub type Tick = Int where 0 <= it <= last_tick
+
+pub data Fall { robot: Robot, tick: Tick }
+
+pub type Bout {
+  pub readonly tick: Tick = 0,  // how many ticks have been played
+  pub readonly standing: List<Robot> = [],
+  pub readonly falls: List<Fall> = [],
+  // The rest is scratch space.
+  is_occupied: [Bool; square_count] = [false; square_count],
+  bodies: List<Body> = [],
+  moves: List<Move> = [],
+  referee: Referee,
+}
+
+pub type SquareTaken {}
+
+pub fn Bout.new() -> Bout { Bout { referee: Referee.new() } }
+
+// Puts a robot on the platform, in the next seat.
+pub fn Bout.enter(edit self, program: Program, place: Place) {
+  require @tick == 0, is_on_platform(place.square, grid.full_radius)
+
+  if @standing.any(robot => robot.square == place.square) { fail SquareTaken {} }
+  @standing.push(Robot.new(@standing.size, program, place))
+}
+
+pub fn Bout.radius(self) -> Radius { grid.full_radius - @tick / ticks_per_ring }
+
+pub fn Bout.is_over(self) -> Bool { @standing.size <= 1 }
+
+pub fn Bout.play(edit self) {
+  while not @is_over() { @step() }
+}
+
+pub fn Bout.step(edit self) {
+  require not @is_over()
+
+  @act()
+  @referee.settle(@bodies, edit @moves)
+  for i, move in @moves { @standing[i].square = move.to }
+  @tick += 1
+  @drop_fallen()
+}
+
+// Has every robot decide what to do, from the same view.
+fn Bout.act(edit self) {
+  for robot in @standing { @is_occupied[robot.square] = true }
+
+  @bodies.clear()
+  for i in 0..@standing.size {
+    effort = @standing[i].act(@readings(@standing[i]))
+    @bodies.push(Body { square: @standing[i].square, effort })
+  }
+
+  for robot in @standing { @is_occupied[robot.square] = false }
+}
+
+// Everything that a robot senses is relative to the way it faces, and none of it depends on its
+// seat. The readings are in the order of `processor.Input`.
+fn Bout.readings(self, robot: Robot) -> Readings {
+  var bumpers: u8 = 0, edges = [u8(0); 4]
+  for side in u8(0)..4 {
+    direction = robot.facing.turned(side)
+    bumpers |= u8(Int(@is_occupied[next(robot.square, direction)])) << side
+    edges[side] = u8(steps_to_edge(robot.square, direction, @radius()))
+  }
+
+  countdown = u8(ticks_per_ring - @tick % ticks_per_ring)
+  [bumpers, edges[0], edges[1], edges[2], edges[3], robot.battery, countdown]
+}
+
+fn Bout.drop_fallen(edit self) {
+  radius = @radius()
+  for robot in @standing {
+    if not is_on_platform(robot.square, radius) { @falls.push(Fall { robot, tick: @tick }) }
+  }
+
+  @standing.retain(robot => is_on_platform(robot.square, radius))
+}

@@ -1,0 +1,53 @@
+// One robot: its processor, and the wheels and battery that the processor drives.
+import ./grid { Direction, Square }
+import ./processor { Processor, Program, Readings }
+import ./shove { Effort, Power, max_power }
+
+// The byte that's written to the wheels gives one of these, by its position. Any other coasts.
+pub type Command = coast | forward | backward | left | right | brace
+
+// A battery gains 1 in each tick, so a power of 1 can be kept up for ever.
+pub const full_battery = 16
+pub type Charge = u8 where 1 <= it <= full_battery
+
+pub data Place { square: Square, facing: Direction }
+
+pub type Robot {
+  pub readonly seat: Size,  // how many robots entered the bout before it
+  pub square: Square,
+  pub readonly facing: Direction,
+  pub readonly battery: Charge = full_battery,
+  pub readonly command: Command = :coast,  // what it did in its latest tick
+  pub readonly power: Power = 0,           // and how hard
+  processor: Processor,
+}
+
+pub fn Robot.new(seat: Size, program: Program, place: Place) -> Robot {
+  Robot { seat, square: place.square, facing: place.facing, processor: Processor.new(program) }
+}
+
+// Runs the program for one tick, and returns what the wheels try to do. The robot pays for its
+// power whether or not it gets anywhere.
+pub fn Robot.act(edit self, readings: Readings) -> Effort {
+  @command = if @processor.run_tick(readings) is some(byte) {
+    Command.all.get(byte) else :coast
+  } else {
+    :coast
+  }
+
+  @power = match @command {
+    :forward | :backward | :brace => min(min(@processor.throttle, max_power), @battery)
+    :coast | :left | :right => 0
+  }
+
+  @battery = min(@battery - @power + 1, full_battery)
+  match @command {
+    :left => @facing = @facing.turned(3)
+    :right => @facing = @facing.turned(1)
+    :forward if @power > 0 => return Effort { heading: @facing, power: @power }
+    :backward if @power > 0 => return Effort { heading: @facing.opposite(), power: @power }
+    :forward | :backward | :brace | :coast => {}
+  }
+
+  Effort { power: @power }
+}
