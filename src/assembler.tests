@@ -1,0 +1,60 @@
+test "each operation has the manual's number" {
+  mnemonics = "wait set add sub and or xor shr less store in out jump jz jnz call"
+  for digit, mnemonic in mnemonics.words().list() {
+    operands = match mnemonic {
+      "wait" => ""
+      "jump" => "0"
+      "out" => "wheels, 0"
+      else => "a, 0"
+    }
+
+    expect assemble("{mnemonic} {operands}") == [u8(16 * digit), 0]
+  }
+}
+
+test "values, names and labels" {
+  expect assemble("add d, 0xff\nadd c, b\nadd b, [9]\nadd a, [ d ]")
+    == [0x23, 255, 0x26, 1, 0x29, 9, 0x2c, 3]
+  expect assemble("in b, edge_left\nout\tthrottle,3\r\nout wheels, brace")
+    == [0xa1, 4, 0xb1, 3, 0xb0, 5]
+  expect assemble("; note: none\ntop: jump end\n\nbyte 7, top, end ; data\nend:\nalso: jump also")
+    == [0xc0, 5, 7, 0, 5, 0xc0, 5]
+  expect assemble("").is_empty()
+}
+
+fn problem_in(source: Str) -> (Int, Problem)? {
+  _ = assemble(source) catch error { return (error.line_number, error.problem) }
+  none
+}
+
+test "a mistake is reported with its line" {
+  expect problem_in("wait\n\nfly a, 1") == (3, :unknown_operation)
+  expect problem_in(each("wait 1", "jump a, 1", "set a", "set a, 1,", "byte"))
+    == (1, :wrong_operands)
+  expect problem_in("set e, 1") == (1, :bad_register)
+  expect problem_in("out a, 1") == (1, :bad_port)
+  expect problem_in(each("jump 256", "jump -1", "jump nowhere", "jump [1", "jump 0x", "set a,"))
+    == (1, :bad_value)
+  expect problem_in(each(":", "1st:", "two words:")) == (1, :bad_label)
+  expect problem_in(each("x: x:", "a:", "left:")) == (1, :name_taken)
+}
+
+test "a program may fill the memory, and no more" {
+  full = "wait\n".repeat(128)
+  expect assemble(full).size == 256
+  expect problem_in(full + "byte 0") == (129, :too_long)
+  expect problem_in("jump end\n" + "wait\n".repeat(127) + "end:") == (1, :bad_value)
+}
+
+test "damaged source is assembled or refused, and never panics" (at: u8, damage: Text) {
+  source = "top: in a, bumpers ; feel\njnz a, [b]\nout wheels, 0x01\nbyte top, 2"
+  cut = Int(at) % source.size
+  _ = problem_in(source[..cut] + damage + source[cut..])
+}
+
+const sample_robots = embed "../robots/"
+
+test "the sample robots assemble" {
+  expect sample_robots.size > 0
+  for (_, source) in sample_robots { expect problem_in(source.utf8_lossy()) is none }
+}
