@@ -1,6 +1,7 @@
 import random
 import ./grid { Coordinate, Direction, square_at }
-import ./samples { random_places, random_program }
+import ./lineup
+import ./samples { random_program }
 
 const idle: Program = []
 const drive: Program = [0xb0, 1, 0xc0, 0]
@@ -120,7 +121,7 @@ fn rotated(place: Place) -> Place {
 
 test "neither the order of entry nor a turn of the platform changes a bout" (seed: u64) {
   var rng = random.new(seed)
-  places = random_places(edit rng, rng.between(2, grid.side * grid.side))
+  places = lineup.draw_places(seed, 1, rng.between(2, lineup.max_robots))
   programs = List.filled_by(places.size, _ => random_program(edit rng))
   in_order = List.filled_by(places.size, i => i)
   ticks = history(programs, places, in_order)

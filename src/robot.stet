@@ -1,5 +1,5 @@
 // One robot: its processor, and the wheels and battery that the processor drives.
-import ./grid { Direction, Square }
+import ./grid { Coordinate, Direction, Square }
 import ./processor { Processor, Program, Readings }
 import ./shove { Effort, Power, max_power }
 
@@ -11,6 +11,24 @@ pub const full_battery = 16
 pub type Charge = u8 where 1 <= it <= full_battery
 
 pub data Place { square: Square, facing: Direction }
+
+pub Place is Shown {
+  fn text(self) -> Text {
+    "{grid.column_of(@square)},{grid.row_of(@square)},{@facing.name}"
+  }
+}
+
+pub Place is FromText {
+  misfit = "must be a column and a row from 1 to 11 and a direction, as in 3,6,east"
+
+  fn read(text: Str) -> Place? {
+    [column, row, facing] = text.split(',').list() else return none
+    square = grid.square_at(try coordinate(column), try coordinate(row))
+    Place { square, facing: try Direction.from_name(facing) }
+  }
+}
+
+fn coordinate(digits: Str) -> Coordinate? { Coordinate.of(try digits.parse_digits(10)) }
 
 pub type Robot {
   pub readonly seat: Size,  // how many robots entered the bout before it
@@ -41,13 +59,16 @@ pub fn Robot.act(edit self, readings: Readings) -> Effort {
   }
 
   @battery = min(@battery - @power + 1, full_battery)
-  match @command {
-    :left => @facing = @facing.turned(3)
-    :right => @facing = @facing.turned(1)
-    :forward if @power > 0 => return Effort { heading: @facing, power: @power }
-    :backward if @power > 0 => return Effort { heading: @facing.opposite(), power: @power }
-    :forward | :backward | :brace | :coast => {}
-  }
+  if @command == :left { @facing = @facing.turned(3) }
+  if @command == :right { @facing = @facing.turned(1) }
+  @effort()
+}
 
-  Effort { power: @power }
+// Returns what the wheels tried to do in the latest tick.
+pub fn Robot.effort(self) -> Effort {
+  match @command {
+    :forward if @power > 0 => Effort { heading: @facing, power: @power }
+    :backward if @power > 0 => Effort { heading: @facing.opposite(), power: @power }
+    :forward | :backward | :brace | :coast | :left | :right => Effort { power: @power }
+  }
 }

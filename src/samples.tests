@@ -1,8 +1,6 @@
-// Random robots and places, for tests.
+// Random robots, for tests.
 import random { Rng }
-import ./grid { Direction, side, square_at }
 import ./processor { Program }
-import ./robot { Place }
 
 // Random bytes seldom move a robot, so most of these programs loop over a few steps that do. They
 // turn at the edge, and some of their choices depend on a sensor.
@@ -17,9 +15,4 @@ pub fn random_program(edit rng: Rng) -> Program {
   }
 
   code + [0xc0, 0]
-}
-
-pub fn random_places(edit rng: Rng, count: Size) -> List<Place> {
-  squares = List.filled_by(side * side, i => square_at(1 + i % side, 1 + i / side))
-  rng.sample(squares, count).map(square => Place { square, facing: Direction.all[rng.below(4)] })
 }

@@ -1,0 +1,124 @@
+// Plays a bout, and describes each tick.
+import ./bout { Bout }
+import ./grid { Direction, Square, is_on_platform, side, square_at }
+import ./lineup { Entrant }
+import ./robot { Place, Robot }
+
+pub data Start { entrant: Entrant, place: Place }
+
+// Each robot's letter and name, by seat.
+type Cast { letters: List<Text>, names: List<Text> }
+
+// Returns the replay, or just its ending if `is_brief`. Fails if two robots start on one square.
+pub fn replay(listed: [Start], is_brief: Bool) -> Text {
+  // Robots are lettered in reading order, so the text doesn't depend on how they were listed.
+  starts = listed.sorted_by(start => start.place.square)
+  var bout = Bout.new()
+  for start in starts { bout.enter(start.entrant.program, start.place) }
+  cast = Cast {
+    letters: List.filled_by(starts.size, seat => letter(seat, starts.size)),
+    names: starts.map(start => start.entrant.name),
+  }
+
+  var text = ""
+  if is_brief {
+    bout.play()
+  } else {
+    notes = List.filled_by(starts.size, seat => "{cast.title(seat)} at {starts[seat].place}")
+    text = cast.frame("Start", bout, notes)
+    while not bout.is_over() { text.add(cast.play_tick(edit bout)) }
+    text.add("\n")
+  }
+
+  text.trim_start() + cast.ending(bout)
+}
+
+// With more than 26 robots, they all get two letters.
+fn letter(seat: Int, robot_count: Int) -> Text {
+  alphabet = "ABCDEFGHIJKLMNOPQRSTUVWXYZ"
+  last = Char(alphabet[seat % 26])
+  if robot_count <= 26 { "{last}" } else { "{Char(alphabet[seat / 26])}{last}" }
+}
+
+fn Cast.title(self, seat: Int) -> Text { "{@letters[seat]} {@names[seat]}" }
+
+// A tick in which nobody moves or falls and nothing crumbles takes one line, with no picture.
+fn Cast.play_tick(self, edit bout: Bout) -> Text {
+  before = copy bout.standing
+  (radius, fall_count) = (bout.radius(), bout.falls.size)
+  bout.step()
+  after = (bout.standing + bout.falls[fall_count..].map(fall => fall.robot)).sorted_by(
+    robot => robot.seat
+  )
+  has_crumbled = bout.radius() != radius
+  if not has_crumbled and after.map(robot => robot.square) == before.map(robot => robot.square) {
+    actions = after.map(robot => "{@letters[robot.seat]} {action(robot)}")
+    return "Tick {bout.tick}: {actions.join(", ")}\n"
+  }
+
+  var notes = List<Text>()
+  for i, robot in after {
+    fall = if is_on_platform(robot.square, bout.radius()) { "" } else { ", and falls" }
+    effect = movement(before[i].square, robot)
+    notes.push("{@title(robot.seat)}: {action(robot)} (battery {robot.battery}){effect}{fall}")
+  }
+
+  @frame("Tick {bout.tick}{if has_crumbled { ": the edge crumbles" } else { "" }}", bout, notes)
+}
+
+fn action(robot: Robot) -> Text {
+  match robot.command {
+    :forward | :backward | :brace => "{robot.command.name} {robot.power}"
+    :left | :right => "turn {robot.command.name}"
+    :coast => "coast"
+  }
+}
+
+fn movement(from: Square, robot: Robot) -> Text {
+  heading = robot.effort().heading
+  direction = Direction.all.first_where(way => grid.next(from, way) == robot.square)
+    else return if heading is none { "" } else { ", is stopped" }
+  if heading == direction { ", goes {direction.name}" } else { ", is shoved {direction.name}" }
+}
+
+// Draws what's left of the platform, with the notes beside it.
+fn Cast.frame(self, heading: Str, bout: Bout, notes: [Text]) -> Text {
+  cell_width = @letters[0].size + 2
+  var rows = List<Text>()
+  for row in 1..=side {
+    var line = ""
+    for column in 1..=side {
+      square = square_at(column, row)
+      if not is_on_platform(square, bout.radius()) { continue }
+      cell = match bout.standing.first_where(robot => robot.square == square) {
+        some(robot) => "{@letters[robot.seat]}{robot.facing.arrow}"
+        none => "."
+      }
+
+      line = line.pad_end(cell_width * (column - 1)) + cell
+    }
+
+    if not line.is_empty() { rows.push(line) }
+  }
+
+  var text = "\n{heading}\n"
+  for i in 0..max(rows.size, notes.size) {
+    picture = if i < rows.size { rows[i][..] } else { "" }
+    line = if i < notes.size { "{picture.pad_end(cell_width * side)}  {notes[i]}" } else { picture }
+    text.add("  {line}\n")
+  }
+
+  text
+}
+
+fn Cast.ending(self, bout: Bout) -> Text {
+  var text = ""
+  for fall in bout.falls {
+    text.add("{@title(fall.robot.seat)} fell in tick {fall.tick}\n")
+  }
+
+  text + match bout.standing.first() {
+    some(winner) => "{@title(winner.seat)} wins\n"
+    none => "Nobody remains, so it's a draw\n"
+  }
+}
