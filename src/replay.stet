@@ -20,17 +20,47 @@ pub fn replay(listed: [Start], is_brief: Bool) -> Text {
     names: starts.map(start => start.entrant.name),
   }
 
-  var text = ""
   if is_brief {
     bout.play()
-  } else {
-    notes = List.filled_by(starts.size, seat => "{cast.title(seat)} at {starts[seat].place}")
-    text = cast.frame("Start", bout, notes)
-    while not bout.is_over() { text.add(cast.play_tick(edit bout)) }
-    text.add("\n")
+    return cast.ending(bout)
   }
 
-  text.trim_start() + cast.ending(bout)
+  notes = List.filled_by(starts.size, seat => "{cast.title(seat)} at {starts[seat].place}")
+  var scenes: List<Scene> = [:picture(cast.frame("Start", bout, notes))]
+  while not bout.is_over() { add_scene(edit scenes, cast.play_tick(edit bout)) }
+  (scenes.map(scene => scene.text()) + [cast.ending(bout)]).join("\n")
+}
+
+// Ticks in which nobody moves or falls, and nothing crumbles, need no picture.
+type Scene = picture(Text) | lull(List<Stretch>)
+
+// A run of ticks in which every robot keeps doing the same thing.
+type Stretch { first: Int, last: Int, actions: Text }
+
+fn add_scene(edit scenes: List<Scene>, take scene: Scene) {
+  if scene is :lull(more) and edit scenes[scenes.size - 1] is :lull(stretches) {
+    for stretch in more {
+      edit latest = stretches[stretches.size - 1]
+      if latest.actions == stretch.actions {
+        latest.last = stretch.last
+      } else {
+        stretches.push(stretch)
+      }
+    }
+  } else {
+    scenes.push(scene)
+  }
+}
+
+fn Scene.text(self) -> Text {
+  match self {
+    :picture(text) => text
+    :lull(stretches) => stretches.map(stretch => "{stretch.label()}: {stretch.actions}\n").join("")
+  }
+}
+
+fn Stretch.label(self) -> Text {
+  if @first == @last { "Tick {@first}" } else { "Ticks {@first} to {@last}" }
 }
 
 // With more than 26 robots, they all get two letters.
@@ -42,8 +72,7 @@ fn letter(seat: Int, robot_count: Int) -> Text {
 
 fn Cast.title(self, seat: Int) -> Text { "{@letters[seat]} {@names[seat]}" }
 
-// A tick in which nobody moves or falls and nothing crumbles takes one line, with no picture.
-fn Cast.play_tick(self, edit bout: Bout) -> Text {
+fn Cast.play_tick(self, edit bout: Bout) -> Scene {
   before = copy bout.standing
   (radius, fall_count) = (bout.radius(), bout.falls.size)
   bout.step()
@@ -53,7 +82,7 @@ fn Cast.play_tick(self, edit bout: Bout) -> Text {
   has_crumbled = bout.radius() != radius
   if not has_crumbled and after.map(robot => robot.square) == before.map(robot => robot.square) {
     actions = after.map(robot => "{@letters[robot.seat]} {action(robot)}")
-    return "Tick {bout.tick}: {actions.join(", ")}\n"
+    return :lull([Stretch { first: bout.tick, last: bout.tick, actions: actions.join(", ") }])
   }
 
   var notes = List<Text>()
@@ -63,7 +92,8 @@ fn Cast.play_tick(self, edit bout: Bout) -> Text {
     notes.push("{@title(robot.seat)}: {action(robot)} (battery {robot.battery}){effect}{fall}")
   }
 
-  @frame("Tick {bout.tick}{if has_crumbled { ": the edge crumbles" } else { "" }}", bout, notes)
+  heading = "Tick {bout.tick}{if has_crumbled { ": the edge crumbles" } else { "" }}"
+  :picture(@frame(heading, bout, notes))
 }
 
 fn action(robot: Robot) -> Text {
@@ -101,7 +131,7 @@ fn Cast.frame(self, heading: Str, bout: Bout, notes: [Text]) -> Text {
     if not line.is_empty() { rows.push(line) }
   }
 
-  var text = "\n{heading}\n"
+  var text = "{heading}\n"
   for i in 0..max(rows.size, notes.size) {
     picture = if i < rows.size { rows[i][..] } else { "" }
     line = if i < notes.size { "{picture.pad_end(cell_width * side)}  {notes[i]}" } else { picture }

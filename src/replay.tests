@@ -8,7 +8,8 @@ test "a replay shows what each robot did and where that left it" {
     Start
       .  .  .  .  .  .  .  .  .  .  .    A ram at 10,2,north
       .  .  .  .  .  .  .  .  .  A^ B^   B log at 11,2,north
-    {"  .  .  .  .  .  .  .  .  .  .  .\n".repeat(9)}Tick 1: A turn right, B coast
+    {"  .  .  .  .  .  .  .  .  .  .  .\n".repeat(9)}
+    Tick 1: A turn right, B coast
 
     Tick 2
       .  .  .  .  .  .  .  .  .  .  .    A ram: forward 1 (battery 16), goes east
@@ -32,6 +33,18 @@ test "the picture shrinks with the platform" {
     B q fell in tick 100
     Nobody remains, so it's a draw
 
+    """)
+}
+
+test "ticks that repeat each other share a line" {
+  text = replay([start("p", [0, 0, 0, 0, 0xb0, 5], "1,1,east"), start("q", [], "6,6,west")], false)
+  expect text.contains("""
+
+    Ticks 1 to 2: A coast, B coast
+    Tick 3: A brace 1, B coast
+    Ticks 4 to 19: A coast, B coast
+
+    Tick 20: the edge crumbles
     """)
 }
 
