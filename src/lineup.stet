@@ -9,10 +9,11 @@ pub data Entrant { name: Text, program: Program }
 pub const max_robots = side * side
 pub type RobotCount = Int where 2 <= it <= max_robots, "must be from 2 to 121"
 
+const squares = List.filled_by(max_robots, i => square_at(1 + i % side, 1 + i / side))
+
 // Returns a round's starting places. They depend on nothing but these three numbers.
 pub fn draw_places(seed: u64, round: Int, count: RobotCount) -> List<Place> {
   var rng = random.stream(seed, round)
-  squares = List.filled_by(max_robots, i => square_at(1 + i % side, 1 + i / side))
   rng.sample(squares, count).map(square => Place { square, facing: Direction.all[rng.below(4)] })
 }
 
@@ -23,9 +24,9 @@ pub fn in_standard_order(entrants: [Entrant]) -> List<Entrant> {
 }
 
 test "places are on different squares of the platform" (seed: u64, round: u8, count: RobotCount) {
-  squares = draw_places(seed, round, count).map(place => place.square)
-  expect Set.of(squares).size == count
-  expect squares.all(square => grid.is_on_platform(square, grid.full_radius))
+  drawn = draw_places(seed, round, count).map(place => place.square)
+  expect Set.of(drawn).size == count
+  expect drawn.all(square => grid.is_on_platform(square, grid.full_radius))
 }
 
 test "every place can be drawn" {

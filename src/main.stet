@@ -9,12 +9,14 @@ import ./lineup { Entrant, RobotCount }
 import ./processor { Program, memory_size }
 import ./replay { Start }
 import ./robot { Place }
+import ./tournament { Rounds, Tournament }
 
 // Runs shoving contests between robots. A robot is a file of up to 256 bytes, or assembly source
 // if its name ends in .asm.
 type Command =
-  | bout(robots: Robots, BoutOptions)  // play one bout, and print its replay
-  | assemble(source: cli.File)         // write a robot's bytes to standard output
+  | bout(robots: Robots, BoutOptions)              // play one bout, and print its replay
+  | tournament(robots: Robots, TournamentOptions)  // play every seating, and print the standings
+  | assemble(source: cli.File)                     // write a robot's bytes to standard output
 
 type Robots = List<cli.File> where it.size >= 2, "a contest needs at least two robots"
 
@@ -24,7 +26,15 @@ data BoutOptions {
   brief: Bool,      // print only how it ended
 }
 
+data TournamentOptions {
+  seats: RobotCount = 2,  // how many robots are in each bout
+  rounds: Rounds = 100,   // how many sets of starting places to draw
+  seed: u64 = 1,          // draws the starting places
+  list: Bool,             // first print a line for each bout
+}
+
 Command is cli.Cli
+TournamentOptions is cli.Cli
 BoutOptions is cli.Cli { at as "--at PLACE" }
 
 // Each case holds the message for the user.
@@ -78,9 +88,30 @@ fn run_bout(files: Robots, options: BoutOptions) {
   io.with_stdout(add => add(text))
 }
 
+fn run_tournament(files: Robots, options: TournamentOptions) {
+  entrants = files.map(read_entrant)
+  contest = Tournament.new(entrants, options.seats, options.rounds, options.seed) catch error {
+    fail Failure.bad_usage(match error {
+      :too_few_entrants => "there are more seats than robots"
+      :too_many_bouts => "that's too many bouts to count: use fewer seats or rounds"
+      :name_used_twice(name) => "two robots are named {name}"
+    })
+  }
+
+  io.with_stdout(add => {
+    if options.list {
+      for number in 0..contest.bout_count { add(contest.report(number)) }
+      add("\n")
+    }
+
+    add(contest.standings())
+  })
+}
+
 fn run(command: Command) {
   match command {
     :bout(files, options) => run_bout(files, options)
+    :tournament(files, options) => run_tournament(files, options)
     :assemble(source) => io.with_stdout(add => add(read_source(source)))
   }
 }

@@ -1,0 +1,132 @@
+// A tournament, and its standings.
+//
+// Each round draws a set of starting places, and plays one bout for every way of seating entrants
+// on them. So whatever luck a place brings, everyone has it equally often, against the same rivals.
+import parallel
+import unicode
+import ./bout { Bout }
+import ./lineup { Entrant, RobotCount }
+import ./robot { Place }
+
+pub type Rounds = Int where it >= 1, "must be at least 1"
+
+pub type Tournament {
+  entrants: List<Entrant>,
+  seats: RobotCount,
+  seed: u64,
+  seatings_per_round: Int,
+  pub readonly bout_count: Int,
+}
+
+pub type SetupError = too_few_entrants | too_many_bouts | name_used_twice(Text)
+
+pub fn Tournament.new(
+  entrants: [Entrant],
+  seats: RobotCount,
+  rounds: Rounds,
+  seed: u64,
+) -> Tournament {
+  if entrants.size < seats { fail SetupError.too_few_entrants }
+  by_name = entrants.sorted_by(entrant => entrant.name[..])
+  for i in 1..by_name.size {
+    if by_name[i].name == by_name[i - 1].name { fail SetupError.name_used_twice(by_name[i].name) }
+  }
+
+  var bout_count: Int = rounds
+  for seat in 0..seats {
+    bout_count = bout_count.checked_mul(entrants.size - seat) else fail SetupError.too_many_bouts
+  }
+
+  Tournament { entrants: by_name, seats, seed, seatings_per_round: bout_count / rounds, bout_count }
+}
+
+// One bout of the schedule. Entrant `seating[i]` starts on `places[i]`.
+type Fixture { round: Int, seating: List<Int>, places: List<Place> }
+
+// Works out a bout from its number alone, so that bouts can be played in any order.
+fn Tournament.fixture(self, number: Int) -> Fixture {
+  round = 1 + number / @seatings_per_round
+  var waiting = List.filled_by(@entrants.size, i => i), seating = List<Int>(), digits = number
+  for _ in 0..@seats {
+    choices = waiting.size
+    seating.push(waiting.swap_remove(digits % choices))
+    digits /= choices
+  }
+
+  Fixture { round, seating, places: lineup.draw_places(@seed, round, @seats) }
+}
+
+fn Tournament.play(self, fixture: Fixture) -> Bout {
+  var bout = Bout.new()
+  for seat, entrant in fixture.seating {
+    bout.enter(@entrants[entrant].program, fixture.places[seat]) catch _ {
+      panic("places are drawn on different squares")
+    }
+  }
+
+  bout.play()
+  bout
+}
+
+data Score { points: Int = 0, wins: Int = 0, draws: Int = 0, losses: Int = 0 }
+
+fn Score.add(edit self, other: Score) {
+  @points += other.points
+  @wins += other.wins
+  @draws += other.draws
+  @losses += other.losses
+}
+
+// Scores a robot from how long everyone in its bout lasted. It gets 2 points for each rival that it
+// outlasted, and 1 for each that fell in the same tick.
+fn score(lasted: [Int], seat: Int) -> Score {
+  outlasted = lasted.count(rival => rival < lasted[seat])
+  tied = lasted.count(rival => rival == lasted[seat]) - 1
+  points = 2 * outlasted + tied
+  if outlasted + tied < lasted.size - 1 { return Score { points, losses: 1 } }
+  if tied > 0 { Score { points, draws: 1 } } else { Score { points, wins: 1 } }
+}
+
+fn Tournament.add_bout(self, edit scores: [Score], number: Int) {
+  fixture = @fixture(number)
+  var lasted = List.filled(@seats, bout.last_tick + 1)
+  for fall in @play(fixture).falls { lasted[fall.robot.seat] = fall.tick }
+  for seat, entrant in fixture.seating { scores[entrant].add(score(lasted, seat)) }
+}
+
+const parallel_parts = 256
+
+// Plays every bout, and returns each entrant's total.
+fn Tournament.scores(self) -> List<Score> {
+  parallel.fold(
+    @bout_count,
+    parallel_parts,
+    List.filled(@entrants.size, Score {}),
+    (edit scores, number) => @add_bout(edit scores, number),
+    (edit scores, take part) => for i, score in part { scores[i].add(score) },
+  )
+}
+
+// Plays every bout, and returns the table. Robots with equal points share a rank.
+pub fn Tournament.standings(self) -> Text {
+  scores = @scores()
+  var rows: List<List<Text>> = [["Rank", "Robot", "Points", "Won", "Drawn", "Lost"]]
+  for i in List.filled_by(scores.size, i => i).sorted_by(i => -scores[i].points) {
+    Score { points, wins, draws, losses } = scores[i]
+    rank = 1 + scores.count(other => other.points > points)
+    rows.push(["{rank}", @entrants[i].name, "{points}", "{wins}", "{draws}", "{losses}"])
+  }
+
+  unicode.format_table(rows, [:right, :left, :right, :right, :right, :right])
+    + "{@bout_count} bouts, seed {@seed}\n"
+}
+
+// Plays one bout, and returns a line with all that's needed to replay it.
+pub fn Tournament.report(self, number: Int) -> Text {
+  fixture = @fixture(number)
+  names = fixture.seating.map(entrant => @entrants[entrant].name)
+  starts = List.filled_by(@seats, seat => "{names[seat]} at {fixture.places[seat]}")
+  finished = @play(fixture)
+  outcome = finished.standing.first().map(winner => "{names[winner.seat]} wins") else "a draw"
+  "Round {fixture.round}: {starts.join("; ")}: {outcome} in tick {finished.tick}\n"
+}
