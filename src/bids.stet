@@ -23,16 +23,76 @@ pub type Auction { lots: [Lot; square_count] }
 
 pub fn Auction.new() -> Auction { Auction { lots: [Lot {}; square_count] } }
 
-// Cancels every move that can't happen.
+pub spec fn end_apart(moves: [Move]) -> Bool {
+  every i in 0..moves.size {
+    every j in 0..i { moves[i].to != moves[j].to }
+  }
+}
+
+// Whether move i bids for its square, and more than each of the first `count` others that want it.
+spec fn outbids(moves: [Move], i: Int, count: Int) -> Bool {
+  0 <= i < count <= moves.size and moves[i].bid > 0 and every j in 0..count {
+    if j != i and moves[j].to == moves[i].to { moves[j].bid < moves[i].bid }
+  }
+}
+
+// Whether a square's lot sums up the first `count` bids.
+spec fn describes(lot: Lot, square: Square, moves: [Move], count: Int) -> Bool {
+  0 <= count <= moves.size
+    and (every j in 0..count {
+      if moves[j].to == square { moves[j].bid <= lot.highest }
+    })
+    and (lot.highest == 0
+      or any j in 0..count { moves[j].to == square and moves[j].bid == lot.highest })
+    and (lot.winner == no_winner
+      or (outbids(moves, lot.winner, count) and moves[lot.winner].to == square))
+    and every j in 0..count {
+      if moves[j].to == square and outbids(moves, j, count) { lot.winner == j }
+    }
+}
+
+// Whether each move has either been canceled, or is as intended and outbid all its rivals.
+spec fn only_winners_move(moves: [Move], intended: [Move]) -> Bool {
+  moves.size == intended.size and every i in 0..moves.size {
+    moves[i] == Move.stay(intended[i].from)
+      or (moves[i] == intended[i] and outbids(intended, i, intended.size))
+  }
+}
+
+// Cancels every move that can't happen. The moves have to start on different squares.
 pub fn Auction.settle(edit self, edit moves: [Move]) {
-  while @cancel_losers(edit moves) {}
+  claim end_apart(moves)
+  claim only_winners_move(moves, old moves)  // So equal bids cancel.
+
+  if not @cancel_losers(edit moves) { return }
+  while @cancel_losers(edit moves) {
+    invariant only_winners_move(moves, old moves)
+  }
 }
 
 // Holds one round of bidding, and returns whether anyone lost. All the bids are in before any move
 // is canceled, so the order of the moves makes no difference.
 fn Auction.cancel_losers(edit self, edit moves: [Move]) -> Bool {
-  for move in moves { @lots[move.to] = Lot {} }
+  claim every i in 0..moves.size {
+    moves[i]
+      == if outbids(old moves, i, moves.size) {
+        (old moves)[i]
+      } else {
+        Move.stay((old moves)[i].from)
+      }
+  }
+
+  claim result == any i in 0..moves.size { not outbids(old moves, i, moves.size) }
+
   for i, move in moves {
+    invariant every k in 0..i { @lots[moves[k].to] == Lot {} }
+
+    @lots[move.to] = Lot {}
+  }
+
+  for i, move in moves {
+    invariant every k in 0..moves.size { describes(@lots[moves[k].to], moves[k].to, moves, i) }
+
     edit lot = @lots[move.to]
     if move.bid > lot.highest {
       lot = Lot { highest: move.bid, winner: i }

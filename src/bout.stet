@@ -12,6 +12,8 @@ pub const last_tick = ticks_per_ring * grid.full_radius
 
 pub type Tick = Int where 0 <= it <= last_tick
 
+fn radius_after(tick: Tick) -> Radius { grid.full_radius - tick / ticks_per_ring }
+
 pub data Fall { robot: Robot, tick: Tick }
 
 pub type Bout {
@@ -23,6 +25,15 @@ pub type Bout {
   bodies: List<Body> = [],
   moves: List<Move> = [],
   referee: Referee,
+}
+  // Two robots never occupy one square.
+  claim are_apart(@standing)
+  claim every robot in @standing { is_on_platform(robot.square, radius_after(@tick)) }
+
+spec fn are_apart(robots: [Robot]) -> Bool {
+  every i in 0..robots.size {
+    every j in 0..i { robots[i].square != robots[j].square }
+  }
 }
 
 pub type SquareTaken {}
@@ -37,9 +48,14 @@ pub fn Bout.enter(edit self, program: Program, place: Place) {
   @standing.push(Robot.new(@standing.size, program, place))
 }
 
-pub fn Bout.radius(self) -> Radius { grid.full_radius - @tick / ticks_per_ring }
+pub fn Bout.radius(self) -> Radius { radius_after(@tick) }
 
-pub fn Bout.is_over(self) -> Bool { @standing.size <= 1 }
+pub fn Bout.is_over(self) -> Bool {
+  // No bout goes past the last tick.
+  claim if @tick == last_tick { result }
+
+  @standing.size <= 1
+}
 
 pub fn Bout.play(edit self) {
   while not @is_over() { @step() }
@@ -52,7 +68,13 @@ pub fn Bout.step(edit self) {
   @referee.settle(@bodies, edit @moves)
   for i, move in @moves { @standing[i].square = move.to }
   @tick += 1
-  @drop_fallen()
+
+  radius = radius_after(@tick)
+  for robot in @standing {
+    if not is_on_platform(robot.square, radius) { @falls.push(Fall { robot, tick: @tick }) }
+  }
+
+  @standing.retain(robot => is_on_platform(robot.square, radius))
 }
 
 // Has every robot decide what to do, from the same view.
@@ -80,13 +102,4 @@ fn Bout.readings(self, robot: Robot) -> Readings {
 
   countdown = u8(ticks_per_ring - @tick % ticks_per_ring)
   [bumpers, edges[0], edges[1], edges[2], edges[3], robot.battery, countdown]
-}
-
-fn Bout.drop_fallen(edit self) {
-  radius = @radius()
-  for robot in @standing {
-    if not is_on_platform(robot.square, radius) { @falls.push(Fall { robot, tick: @tick }) }
-  }
-
-  @standing.retain(robot => is_on_platform(robot.square, radius))
 }

@@ -17,8 +17,6 @@ pub data Body { square: Square, effort: Effort }
 
 // Returns what this robot adds to a push in that direction. Resistance is negative.
 fn Effort.push(self, direction: Direction) -> Int {
-  claim result == if @heading == direction { Int(@power) } else { -Int(@power) }
-
   if @heading == direction { Int(@power) } else { -Int(@power) }
 }
 
@@ -62,6 +60,8 @@ pub fn Referee.new() -> Referee {
 // Replaces `moves` with one move for each body. The bodies have to be on different squares of the
 // platform.
 pub fn Referee.settle(edit self, bodies: [Body], edit moves: List<Move>) {
+  claim moves.size == bodies.size and bids.end_apart(moves)
+
   for body in bodies {
     @efforts[body.square] = body.effort
     @feels[body.square] = body.effort.heading.map(axis_of) else both_axes
@@ -113,6 +113,25 @@ fn Referee.propose_chain(edit self, front: Square, direction: Direction) {
   }
 }
 
+// The square that's `count` steps behind `front`.
+spec fn behind(front: Square, direction: Direction, count: Int) -> Int {
+  front
+    - count * match direction {
+      :north => -16
+      :east => 1
+      :south => 16
+      :west => -1
+    }
+}
+
+// The push of the `count` robots that end at `front`, less their resistance.
+spec fn net_push(efforts: [Effort], front: Square, direction: Direction, count: Int) -> Int {
+  if count <= 0 { return 0 }
+  effort = efforts.get(behind(front, direction, count - 1)) else Effort {}
+  net_push(efforts, front, direction, count - 1)
+    + if effort.heading == direction { Int(effort.power) } else { -Int(effort.power) }
+}
+
 // Of the chains that end at `front`, returns the shortest one with the greatest surplus. That's the
 // one in which the push exceeds the resistance at every link. It's empty if none has a surplus.
 fn strongest_chain(
@@ -121,8 +140,26 @@ fn strongest_chain(
   front: Square,
   direction: Direction,
 ) -> Chain {
+  claim result.surplus == net_push(efforts, front, direction, result.length)
+
+  // The chain has no gaps, and the push that reaches each member exceeds the resistance up to it.
+  claim every ahead in 0..result.length {
+    (axes.get(behind(front, direction, ahead)) else no_axis) != no_axis
+      and result.surplus - net_push(efforts, front, direction, ahead) > 0
+  }
+
   var best = Chain { length: 0, surplus: 0 }, chain = best, square = front
   while axes[square] & axis_of(direction) != 0 {
+    invariant 0 <= best.length <= chain.length and square == behind(front, direction, chain.length)
+    invariant chain.surplus == net_push(efforts, front, direction, chain.length)
+    invariant best.surplus == net_push(efforts, front, direction, best.length)
+    invariant every n in 0..chain.length {
+      (axes.get(behind(front, direction, n)) else no_axis) != no_axis
+    }
+
+    invariant every n in 0..=chain.length { net_push(efforts, front, direction, n) <= best.surplus }
+    invariant every n in 0..best.length { net_push(efforts, front, direction, n) < best.surplus }
+
     chain.length += 1
     chain.surplus += efforts[square].push(direction)
     if chain.surplus > best.surplus { best = chain }
