@@ -61,12 +61,14 @@ spec fn only_winners_move(moves: [Move], intended: [Move]) -> Bool {
 
 // Cancels every move that can't happen. The moves have to start on different squares.
 pub fn Auction.settle(edit self, edit moves: [Move]) {
+  claim terminates
   claim end_apart(moves)
   claim only_winners_move(moves, old moves)  // So equal bids cancel.
 
   if not @cancel_losers(edit moves) { return }
   while @cancel_losers(edit moves) {
     invariant only_winners_move(moves, old moves)
+    decreases moves.count(move => move.bid != staying)
   }
 }
 
@@ -83,6 +85,9 @@ fn Auction.cancel_losers(edit self, edit moves: [Move]) -> Bool {
   }
 
   claim result == any i in 0..moves.size { not outbids(old moves, i, moves.size) }
+  claim if result {
+    moves.count(move => move.bid != staying) < (old moves).count(move => move.bid != staying)
+  }
 
   for i, move in moves {
     invariant every k in 0..i { @lots[moves[k].to] == Lot {} }
@@ -104,6 +109,7 @@ fn Auction.cancel_losers(edit self, edit moves: [Move]) -> Bool {
   var has_loser = false
   for i in 0..moves.size {
     if @lots[moves[i].to].winner != i {
+      if moves[i].bid == staying { panic("two robots started on one square") }
       moves[i] = Move.stay(moves[i].from)
       has_loser = true
     }

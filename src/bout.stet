@@ -58,7 +58,14 @@ pub fn Bout.is_over(self) -> Bool {
 }
 
 pub fn Bout.play(edit self) {
-  while not @is_over() { @step() }
+  claim terminates
+  claim @standing.size <= 1
+
+  while not @is_over() {
+    decreases last_tick - @tick
+
+    @step()
+  }
 }
 
 pub fn Bout.step(edit self) {

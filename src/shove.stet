@@ -148,6 +148,15 @@ fn strongest_chain(
       and result.surplus - net_push(efforts, front, direction, ahead) > 0
   }
 
+  // No other chain that ends here has a greater surplus, so one that could move isn't overlooked.
+  claim every length in 0..=grid.side {
+    if every n in 0..length {
+      (axes.get(behind(front, direction, n)) else no_axis) & axis_of(direction) != 0
+    } {
+      net_push(efforts, front, direction, length) <= result.surplus
+    }
+  }
+
   var best = Chain { length: 0, surplus: 0 }, chain = best, square = front
   while axes[square] & axis_of(direction) != 0 {
     invariant 0 <= best.length <= chain.length and square == behind(front, direction, chain.length)
@@ -159,6 +168,8 @@ fn strongest_chain(
 
     invariant every n in 0..=chain.length { net_push(efforts, front, direction, n) <= best.surplus }
     invariant every n in 0..best.length { net_push(efforts, front, direction, n) < best.surplus }
+
+    decreases if direction is :south | :east { Int(square) } else { 255 - square }
 
     chain.length += 1
     chain.surplus += efforts[square].push(direction)
