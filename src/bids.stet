@@ -67,6 +67,7 @@ pub fn Auction.settle(edit self, edit moves: [Move]) {
 
   if not @cancel_losers(edit moves) { return }
   while @cancel_losers(edit moves) {
+    // The first round settled the contests. Later ones only cancel moves that it has blocked.
     invariant only_winners_move(moves, old moves)
     decreases moves.count(move => move.bid != staying)
   }
@@ -89,11 +90,7 @@ fn Auction.cancel_losers(edit self, edit moves: [Move]) -> Bool {
     moves.count(move => move.bid != staying) < (old moves).count(move => move.bid != staying)
   }
 
-  for i, move in moves {
-    invariant every k in 0..i { @lots[moves[k].to] == Lot {} }
-
-    @lots[move.to] = Lot {}
-  }
+  for move in moves { @lots[move.to] = Lot {} }
 
   for i, move in moves {
     invariant every k in 0..moves.size { describes(@lots[moves[k].to], moves[k].to, moves, i) }

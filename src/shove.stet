@@ -161,13 +161,11 @@ fn strongest_chain(
   while axes[square] & axis_of(direction) != 0 {
     invariant 0 <= best.length <= chain.length and square == behind(front, direction, chain.length)
     invariant chain.surplus == net_push(efforts, front, direction, chain.length)
-    invariant best.surplus == net_push(efforts, front, direction, best.length)
     invariant every n in 0..chain.length {
       (axes.get(behind(front, direction, n)) else no_axis) != no_axis
     }
 
     invariant every n in 0..=chain.length { net_push(efforts, front, direction, n) <= best.surplus }
-    invariant every n in 0..best.length { net_push(efforts, front, direction, n) < best.surplus }
 
     decreases if direction is :south | :east { Int(square) } else { 255 - square }
 
