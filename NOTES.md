@@ -13,3 +13,15 @@ SPEC.md is a short brief. These are the choices that the club is likeliest to wa
 4. Every robot acts on the same frozen view, and no compass direction is favored.
 5. No robot's bytes can crash or stall a contest, and every bout ends.
 6. In a tournament, everyone gets the same starts against the same field, so the standings depend on the robots' bytes and not on their names or their order.
+
+## Other rules that a user would notice
+- A robot is named after its file, without the folder or the extension. A bout may have the same robot twice, but a tournament refuses two with one name.
+- A replay letters the robots in the reading order of their starting squares, with two letters each if there are more than 26.
+- A replay draws a tick only if someone moves or falls, or a ring crumbles. Other ticks get a line, which repeats share.
+- `bout --seed N` uses the places of round 1 of a tournament with that seed, and deals them in the order of the robots' bytes. With `--at`, the seed is ignored.
+- Drawn places can be anywhere on the platform, facing any way.
+- An empty file is a robot that always coasts.
+- Driving with no power is the same as coasting. Power is paid for even if the robot is stopped.
+- A robot that drives off the edge and one whose square crumbles in that tick fall together.
+- In the standings, a draw is a bout in which the robot was among the last to fall and nobody remained. Robots with equal points share a rank, and are listed by name.
+- A tournament is refused if its number of bouts doesn't fit in 63 bits. Any smaller one is played, however long it takes.
