@@ -87,4 +87,4 @@ Only tested, mostly on random crowds and random programs:
 - A tournament's scores don't depend on names or order, and identical robots tie.
 - The battery, the assembler, replays, the command line and the speed.
 
-Outside the processor, indexes and arithmetic that the compiler can't prove safe are checked at run time.
+Outside the processor, the proofs don't rule out stopping at a run-time check. Indexes and arithmetic have those, and the bidding checks in every tick that a robot that stays keeps its square. That no robots can trip one is only tested.
