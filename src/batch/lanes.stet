@@ -1,0 +1,153 @@
+// Arithmetic on a batch of bouts at once. Each bout has a lane, which is one bit of every row. So a
+// number takes a row for each of its bits, and an operation on it is a small logic circuit.
+//
+// These functions are inline so that, in a `simd fn`, a row stays in a vector register.
+
+pub const row_words = 8
+pub const lane_count = 64 * row_words
+pub type Lane = Int where 0 <= it < lane_count
+
+// One bit for each lane. It also serves as a set of lanes.
+pub type Row = [u64; row_words]
+pub const no_lanes: Row = [0; row_words]
+pub const all_lanes: Row = [~u64(0); row_words]
+
+// A number in each lane, with its lowest bit first.
+pub type Nibble = [Row; 4]
+pub type Byte = [Row; 8]
+
+inline fn by_word(word_at: fn(Int) -> u64) -> Row {
+  var row = no_lanes
+  for w in 0..row_words { row[w] = word_at(w) }
+  row
+}
+
+pub inline fn both(a: Row, b: Row) -> Row { by_word(w => a[w] & b[w]) }
+pub inline fn either(a: Row, b: Row) -> Row { by_word(w => a[w] | b[w]) }
+pub inline fn differ(a: Row, b: Row) -> Row { by_word(w => a[w] ^ b[w]) }
+pub inline fn without(a: Row, b: Row) -> Row { by_word(w => a[w] & ~b[w]) }
+pub inline fn flip(a: Row) -> Row { by_word(w => ~a[w]) }
+pub inline fn include(edit set: Row, lanes: Row) { set = either(set, lanes) }
+
+pub inline fn choose(condition: Row, yes: Row, no: Row) -> Row {
+  by_word(w => (condition[w] & yes[w]) | (~condition[w] & no[w]))
+}
+
+inline fn majority(a: Row, b: Row, c: Row) -> Row { either(both(a, b), both(c, either(a, b))) }
+
+pub inline fn is_empty(lanes: Row) -> Bool {
+  var found: u64 = 0
+  for w in 0..row_words { found |= lanes[w] }
+  found == 0
+}
+
+pub inline fn count(lanes: Row) -> Int {
+  var total = 0
+  for w in 0..row_words { total += lanes[w].count_ones() }
+  total
+}
+
+// Returns the lanes from `start` up to `end`.
+pub fn span(start: Int, end: Int) -> Row {
+  by_word(w => low_bits(end - 64 * w) & ~low_bits(start - 64 * w))
+}
+
+fn low_bits(count: Int) -> u64 {
+  if count <= 0 { 0 } else if count >= 64 { ~u64(0) } else { (u64(1) << count) - 1 }
+}
+
+pub inline fn has(lanes: Row, lane: Lane) -> Bool { (lanes[lane / 64] >> (lane % 64)) & 1 == 1 }
+
+pub inline fn read_lane<n>(number: [Row; n], lane: Lane) -> u8 {
+  var value: u8 = 0
+  for bit in 0..n {
+    value |= u8((number[bit][lane / 64] >> (lane % 64)) & 1) << bit
+  }
+
+  value
+}
+
+// Gives a value to a lane that holds 0.
+pub inline fn fill_lane<n>(edit number: [Row; n], lane: Lane, value: u8) {
+  for bit in 0..n {
+    number[bit][lane / 64] |= u64((value >> bit) & 1) << (lane % 64)
+  }
+}
+
+// Returns the same number in every lane.
+pub inline fn constant<n>(value: u8) -> [Row; n] {
+  var number = [no_lanes; n]
+  for bit in 0..n {
+    word = u64(0) -% u64((value >> bit) & 1)
+    number[bit] = by_word(_ => word)
+  }
+
+  number
+}
+
+// Returns the same number in more bits, or its lowest bits.
+pub inline fn resize<n, m>(number: [Row; m]) -> [Row; n] {
+  var resized = [no_lanes; n]
+  for bit in 0..n {
+    if bit < m { resized[bit] = number[bit] }
+  }
+
+  resized
+}
+
+pub inline fn choose_each<n>(condition: Row, yes: [Row; n], no: [Row; n]) -> [Row; n] {
+  var number = [no_lanes; n]
+  for bit in 0..n { number[bit] = choose(condition, yes[bit], no[bit]) }
+  number
+}
+
+pub inline fn is_nonzero<n>(number: [Row; n]) -> Row {
+  var found = no_lanes
+  for bit in 0..n { include(edit found, number[bit]) }
+  found
+}
+
+pub inline fn equals<n>(number: [Row; n], value: u8) -> Row {
+  var same = all_lanes
+  for bit in 0..n {
+    same = if (value >> bit) & 1 == 1 {
+      both(same, number[bit])
+    } else {
+      without(same, number[bit])
+    }
+  }
+
+  same
+}
+
+// Returns a + b, or a - b in the lanes of `is_minus`, and the lanes in which that wrapped around.
+pub inline fn add_or_subtract<n>(a: [Row; n], b: [Row; n], is_minus: Row) -> ([Row; n], Row) {
+  var total = [no_lanes; n], carry = no_lanes
+  for bit in 0..n {
+    total[bit] = differ(differ(a[bit], b[bit]), carry)
+    carry = majority(differ(a[bit], is_minus), b[bit], carry)
+  }
+
+  (total, carry)
+}
+
+// These two wrap around.
+pub inline fn add<n>(a: [Row; n], b: [Row; n]) -> [Row; n] { add_or_subtract(a, b, no_lanes).0 }
+
+pub inline fn subtract<n>(a: [Row; n], b: [Row; n]) -> [Row; n] {
+  add_or_subtract(a, b, all_lanes).0
+}
+
+pub inline fn is_less<n>(a: [Row; n], b: [Row; n]) -> Row { add_or_subtract(a, b, all_lanes).1 }
+
+// Returns |a - b|.
+pub inline fn distance<n>(a: [Row; n], b: [Row; n]) -> [Row; n] {
+  (difference, is_negative) = add_or_subtract(a, b, all_lanes)
+  var magnitude = [no_lanes; n], lower = no_lanes
+  for bit in 0..n {
+    magnitude[bit] = differ(difference[bit], both(is_negative, lower))
+    include(edit lower, difference[bit])
+  }
+
+  magnitude
+}
