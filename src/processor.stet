@@ -44,7 +44,7 @@ pub fn encode(operation: Operation, mode: Mode, register: u8) -> u8 {
   u8(16 * Int(operation) + 4 * Int(mode) + register)
 }
 
-fn decode(code: u8) -> (Operation, Mode, u8) {
+pub fn decode(code: u8) -> (Operation, Mode, u8) {
   (Operation.all[code >> 4], Mode.all[(code >> 2) & 3], code & 3)
 }
 

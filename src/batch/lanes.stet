@@ -47,6 +47,13 @@ pub inline fn count(lanes: Row) -> Int {
   total
 }
 
+// Returns the lowest of these lanes, of which there has to be one.
+pub inline fn first(lanes: Row) -> Lane {
+  var w = 0
+  while lanes[w] == 0 { w += 1 }
+  64 * w + lanes[w].trailing_zeros()
+}
+
 // Returns the lanes from `start` up to `end`.
 pub fn span(start: Int, end: Int) -> Row {
   by_word(w => low_bits(end - 64 * w) & ~low_bits(start - 64 * w))

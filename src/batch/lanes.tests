@@ -26,4 +26,5 @@ test "a span has just its own lanes" (start: Lane, last: Lane) {
   lanes = span(start, last + 1)
   for lane in 0..lane_count { expect has(lanes, lane) == (start <= lane <= last) }
   expect count(lanes) == max(last + 1 - start, 0) and is_empty(lanes) == (last < start)
+  if start <= last { expect first(lanes) == start }
 }
