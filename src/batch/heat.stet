@@ -1,0 +1,196 @@
+// A heat is a batch of bouts of n robots, with one in each lane. It plays them by the rules of the
+// bout and robot modules, and keeps only what a tournament needs to know.
+import cpu/simd512
+import ../bout { last_tick, ticks_per_ring }
+import ../grid
+import ../processor { Input }
+import ../robot { Place, full_battery }
+import ./interpreter { Interpreter }
+import ./lanes {
+  Row, add_or_subtract, both, choose, choose_each, constant, differ, either, flip, include,
+  is_empty, is_less, is_nonzero, no_lanes, without,
+}
+import ./ports { Orders, Sensors, first_bit, sensor_bits }
+import ./scrum { Efforts, Position, Scrum, Steps }
+
+// A starting place in each lane, with a row for each bit of `place_code`.
+pub const place_bits = 10
+pub type Places = [Row; place_bits]
+
+pub fn place_code(place: Place) -> Int {
+  (grid.column_of(place.square) - 1)
+    + ((grid.row_of(place.square) - 1) << 4)
+    + (Int(place.facing is :north | :south) << 8)
+    + (Int(place.facing is :south | :east) << 9)
+}
+
+// The lanes in which one program has a seat.
+pub data Crew { seat: Int, lanes: Row, brain: Interpreter }
+
+pub data Results<n> {
+  outlasts: [[Row; n]; n],  // the lanes in which one seat lasted longer than another
+  ticks: [Row; 7],          // how long each bout took
+}
+
+// One seat's robots. Positions count from the northwest corner of what's left of the platform.
+data Robots {
+  position: Position,
+  faces_vertically: Row,
+  faces_onward: Row,
+  battery: [Row; 5],
+  standing: Row,
+}
+
+inline fn Robots.new(places: Places, playing: Row) -> Robots {
+  Robots {
+    position: Position {
+      column: [places[0], places[1], places[2], places[3]],
+      row: [places[4], places[5], places[6], places[7]],
+    },
+    faces_vertically: places[8],
+    faces_onward: places[9],
+    battery: constant<5>(full_battery),
+    standing: playing,
+  }
+}
+
+inline fn put<n>(edit sensors: Sensors, input: Input, number: [Row; n]) {
+  for bit in 0..n { sensors[first_bit(input) + bit] = number[bit] }
+}
+
+// `touches` is for north, east, south and west, and `last` is the last column and row.
+inline fn Robots.sense(self, touches: [Row; 4], last: [Row; 4], edit sensors: Sensors) {
+  (vertical, onward) = (@faces_vertically, @faces_onward)
+  right_is_onward = differ(vertical, onward)
+  [north, east, south, west] = touches
+  (before, after) = (choose(vertical, north, west), choose(vertical, south, east))
+  (side_before, side_after) = (choose(vertical, west, north), choose(vertical, east, south))
+  put(edit sensors, :bumpers, [
+    choose(onward, after, before),
+    choose(right_is_onward, side_after, side_before),
+    choose(onward, before, after),
+    choose(right_is_onward, side_before, side_after),
+  ])
+
+  along = choose_each(vertical, @position.row, @position.column)
+  along_to_last = lanes.subtract(last, along)
+  put(edit sensors, :edge_ahead, choose_each(onward, along_to_last, along))
+  put(edit sensors, :edge_behind, choose_each(onward, along, along_to_last))
+
+  across = choose_each(vertical, @position.column, @position.row)
+  across_to_last = lanes.subtract(last, across)
+  put(edit sensors, :edge_right, choose_each(right_is_onward, across_to_last, across))
+  put(edit sensors, :edge_left, choose_each(right_is_onward, across, across_to_last))
+  put(edit sensors, :battery, @battery)
+}
+
+// Turns, pays for the power, and records what the wheels try to do.
+inline fn Robots.act<n>(edit self, orders: Orders, seat: Int, edit efforts: Efforts<n>) {
+  charge = [@battery[0], @battery[1]]
+  has_plenty = is_nonzero([@battery[2], @battery[3], @battery[4]])
+  [low, high] =
+    choose_each(without(is_less(charge, orders.power), has_plenty), charge, orders.power)
+
+  // The battery gains 1 less the power: 1 if it isn't full, 0, -1 or -2.
+  change = [without(either(high, flip(@battery[4])), low), both(high, low)]
+  @battery = add_or_subtract(@battery, lanes.resize<5, 2>(change), high).0
+
+  (has_power, has_sign) = (is_nonzero(orders.power), either(orders.plus, orders.minus))
+  efforts.heading.is_taken[seat] = both(has_sign, has_power)
+  efforts.heading.is_vertical[seat] = @faces_vertically
+  efforts.heading.is_onward[seat] = differ(@faces_onward, orders.minus)
+  (efforts.power[0][seat], efforts.power[1][seat]) = (low, high)
+
+  reverses = without(choose(@faces_vertically, orders.plus, orders.minus), has_power)
+  @faces_onward = differ(@faces_onward, reverses)
+  @faces_vertically = differ(@faces_vertically, without(has_sign, has_power))
+}
+
+inline fn Robots.move<n>(edit self, steps: Steps<n>, seat: Int) {
+  down = lanes.resize<4, 1>([both(steps.is_taken[seat], steps.is_vertical[seat])])
+  across = lanes.resize<4, 1>([without(steps.is_taken[seat], steps.is_vertical[seat])])
+  @position.row = add_or_subtract(@position.row, down, flip(steps.is_onward[seat])).0
+  @position.column = add_or_subtract(@position.column, across, flip(steps.is_onward[seat])).0
+}
+
+inline fn Robots.follow_corner(edit self) {
+  @position.row = lanes.subtract(@position.row, constant<4>(1))
+  @position.column = lanes.subtract(@position.column, constant<4>(1))
+}
+
+// A step back from column or row 0 wraps around, so every square that's off is past the last.
+inline fn Robots.fall(edit self, last: [Row; 4]) {
+  is_off = either(is_less(last, @position.column), is_less(last, @position.row))
+  @standing = without(@standing, is_off)
+  for bit in 0..4 { include(edit @position.row[bit], flip(@standing)) }
+}
+
+// Notes who has outlasted whom, and returns the lanes in which two or more are still standing.
+inline fn Results.record<n>(edit self, seats: [Robots; n]) -> Row {
+  var one = no_lanes, two = no_lanes
+  for i in 0..n {
+    include(edit two, both(one, seats[i].standing))
+    include(edit one, seats[i].standing)
+    for j in 0..n {
+      if j != i {
+        include(edit @outlasts[i][j], without(seats[i].standing, seats[j].standing))
+      }
+    }
+  }
+
+  two
+}
+
+// Plays the bouts in the `filled` lanes. Each of their seats has to be in just one crew.
+pub simd fn play<n>(starts: [Places; n], filled: Row, edit crews: [Crew]) -> Results<n> {
+  require n <= scrum.max_robots
+
+  simd512.enable()
+  var seats = [Robots.new(starts[0], filled); n]
+  for seat in 0..n { seats[seat] = Robots.new(starts[seat], filled) }
+  var results = Results<n> { outlasts: [[no_lanes; n]; n], ticks: [no_lanes; 7] }
+  var scrum = Scrum.new<n>(), sensors: Sensors = [no_lanes; sensor_bits]
+  var playing = copy filled, last_column = u8(grid.side - 1)
+  for tick in u8(1)..=last_tick {
+    var positions = [seats[0].position; n]
+    for seat in 0..n { positions[seat] = seats[seat].position }
+    scrum.survey(positions)
+    [north, east, south, west] = scrum.touches()
+
+    nobody = [no_lanes; n]
+    heading = Steps { is_taken: nobody, is_vertical: nobody, is_onward: nobody }
+    var efforts = Efforts { heading, power: [nobody, nobody] }
+    put(edit sensors, :countdown, constant<5>(ticks_per_ring - (tick - 1) % ticks_per_ring))
+    for seat in 0..n {
+      touches = [north[seat], east[seat], south[seat], west[seat]]
+      seats[seat].sense(touches, constant<4>(last_column), edit sensors)
+      orders = give_orders(edit crews, seat, sensors, both(playing, seats[seat].standing))
+      seats[seat].act(orders, seat, edit efforts)
+    }
+
+    steps = scrum.settle(efforts)
+    for seat in 0..n { seats[seat].move(steps, seat) }
+    if tick % ticks_per_ring == 0 {
+      for seat in 0..n { seats[seat].follow_corner() }
+      last_column -= 2
+    }
+
+    for seat in 0..n { seats[seat].fall(constant<4>(last_column)) }
+    results.ticks = choose_each(playing, constant<7>(tick), results.ticks)
+    playing = results.record(seats)
+    if is_empty(playing) { break }
+  }
+
+  results
+}
+
+inline fn give_orders(edit crews: [Crew], seat: Int, sensors: Sensors, playing: Row) -> Orders {
+  var orders = Orders {}
+  for edit crew in crews {
+    if crew.seat != seat { continue }
+    these = both(crew.lanes, playing)
+    if not is_empty(these) { crew.brain.run_tick(sensors, these, edit orders) }
+  }
+
+  orders
+}

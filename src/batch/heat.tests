@@ -1,0 +1,58 @@
+import random
+import ../bout { Bout }
+import ../lineup
+import ../processor { Program }
+import ../samples
+import ./lanes { has, lane_count, read_lane, span }
+
+// Plays a heat in which each seat changes hands at a random lane, and compares it with plain bouts.
+fn check_heat<n>(seed: u64, programs: [Program]) {
+  var rng = random.new(seed), crews = List<Crew>(), starts = [[no_lanes; place_bits]; n]
+  first = rng.below(lane_count - 40)
+  var bouts = List.filled(40, Bout.new())
+  for seat in 0..n {
+    cut = first + rng.below(bouts.size)
+    for (start, end) in [(first, cut), (cut, first + bouts.size)] {
+      program = programs[rng.below(programs.size)]
+      crews.push(Crew { seat, lanes: span(start, end), brain: Interpreter.new(program) })
+      for lane in start..end {
+        place = lineup.draw_places(seed, lane, n)[seat]
+        bouts[lane - first].enter(program, place)
+        for bit in 0..place_bits {
+          if (place_code(place) >> bit) & 1 == 1 {
+            include(edit starts[seat][bit], span(lane, lane + 1))
+          }
+        }
+      }
+    }
+  }
+
+  results = play(starts, span(first, first + bouts.size), edit crews)
+  for i, edit bout in bouts {
+    bout.play()
+    var lasted = [last_tick + 1; n]
+    for fall in bout.falls { lasted[fall.robot.seat] = fall.tick }
+    expect read_lane(results.ticks, first + i) == bout.tick
+    for seat in 0..n {
+      for rival in 0..n {
+        expect has(results.outlasts[seat][rival], first + i) == (lasted[seat] > lasted[rival])
+      }
+    }
+  }
+}
+
+fn check_every_size(seed: u64, programs: [Program]) {
+  check_heat<2>(seed, programs)
+  check_heat<3>(seed, programs)
+  check_heat<4>(seed, programs)
+  check_heat<5>(seed, programs)
+}
+
+test "the club's robots last as long as they do in plain bouts" (seed: u64) {
+  check_every_size(seed, samples.club_programs())
+}
+
+test "so do any others" (seed: u64) {
+  var rng = random.new(seed)
+  check_every_size(seed, List.filled_by(6, _ => samples.any_program(edit rng)))
+}
