@@ -4,9 +4,11 @@
 // on them. So whatever luck a place brings, everyone has it equally often, against the same rivals.
 import parallel
 import unicode
+import ./batch/league
 import ./bout { Bout }
 import ./lineup { Entrant, RobotCount }
 import ./robot { Place }
+import ./scoring { Score, add_each }
 
 pub type Rounds = Int where it >= 1, "must be at least 1"
 
@@ -68,15 +70,6 @@ fn Tournament.play(self, fixture: Fixture) -> Bout {
   bout
 }
 
-data Score { points: Int = 0, wins: Int = 0, draws: Int = 0, losses: Int = 0 }
-
-fn Score.add(edit self, other: Score) {
-  @points += other.points
-  @wins += other.wins
-  @draws += other.draws
-  @losses += other.losses
-}
-
 // Scores a robot from how long everyone in its bout lasted. It gets 2 points for each rival that it
 // outlasted, and 1 for each that fell in the same tick.
 fn score(lasted: [Int], seat: Int) -> Score {
@@ -96,15 +89,27 @@ fn Tournament.add_bout(self, edit scores: [Score], number: Int) {
 
 const parallel_parts = 256
 
-// Plays every bout, and returns each entrant's total.
-fn Tournament.scores(self) -> List<Score> {
+// Plays every bout by itself, and returns each entrant's total.
+fn Tournament.plain_scores(self) -> List<Score> {
   parallel.fold(
     @bout_count,
     parallel_parts,
     List.filled(@entrants.size, Score {}),
     (edit scores, number) => @add_bout(edit scores, number),
-    (edit scores, take part) => for i, score in part { scores[i].add(score) },
+    (edit scores, take part) => add_each(edit scores, part),
   )
+}
+
+// Returns the same totals, by playing hundreds of bouts at once if they have few enough seats.
+fn Tournament.scores(self) -> List<Score> {
+  rounds = @bout_count / @seatings_per_round
+  match @seats {
+    2 => league.scores<2>(@entrants, rounds, @seed)
+    3 => league.scores<3>(@entrants, rounds, @seed)
+    4 => league.scores<4>(@entrants, rounds, @seed)
+    5 => league.scores<5>(@entrants, rounds, @seed)
+    else => @plain_scores()
+  }
 }
 
 // Plays every bout, and returns the table. Robots with equal points share a rank.

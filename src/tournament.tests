@@ -1,5 +1,6 @@
 import random
-import ./samples { random_program }
+import ./processor { Program }
+import ./samples { any_program, club_programs, random_program }
 
 fn field(seed: u64, count: Size) -> List<Entrant> {
   var rng = random.new(seed)
@@ -44,6 +45,30 @@ test "a score depends on a robot's bytes, and not on its name or order" (seed: u
   order = rng.sample([0, 1, 2, 3], 4)
   renamed = List.filled_by(4, i => Entrant { name: "{i}", program: entrants[order[i]].program })
   expect Tournament.new(renamed.reversed(), seats, 1, seed).scores() == order.map(i => scores[i])
+}
+
+fn entrants_of(programs: [Program]) -> List<Entrant> {
+  List.filled_by(programs.size, i => Entrant { name: "robot {i}", program: programs[i] })
+}
+
+test "the club's scores are those of plain bouts" {
+  (count, seats, rounds) = each((12, 2, 5), (7, 3, 3), (6, 4, 2), (5, 5, 5))
+  tournament = Tournament.new(entrants_of(club_programs().last_items(count)), seats, rounds, 1)
+  expect tournament.scores() == tournament.plain_scores()
+}
+
+test "so are those of any field" (seed: u64) {
+  var rng = random.new(seed)
+  seats = rng.between(2, 5)
+  programs = List.filled_by(rng.between(seats, 5), _ => any_program(edit rng))
+  tournament = Tournament.new(entrants_of(programs), seats, rng.between(1, 6 - seats), seed)
+  expect tournament.scores() == tournament.plain_scores()
+}
+
+test "so are those of more rounds than are scheduled at once" {
+  drive: Program = [0xb0, 1, 0xc0, 0]
+  tournament = Tournament.new(entrants_of([drive, drive, drive, [0xb0, 2, 0xb0, 2]]), 4, 700, 1)
+  expect tournament.scores() == tournament.plain_scores()
 }
 
 test "a tournament that can't be held is refused" {
