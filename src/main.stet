@@ -99,12 +99,9 @@ fn run_tournament(files: Robots, options: TournamentOptions) {
   }
 
   io.with_stdout(add => {
-    if options.list {
-      for number in 0..contest.bout_count { add(contest.report(number)) }
-      add("\n")
-    }
-
-    add(contest.standings())
+    scores = if options.list { contest.list(add) } else { contest.scores() }
+    if options.list { add("\n") }
+    add(contest.standings(scores))
   })
 }
 

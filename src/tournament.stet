@@ -5,6 +5,7 @@
 import parallel
 import unicode
 import ./batch/league
+import ./batch/listing
 import ./bout { Bout }
 import ./lineup { Entrant, RobotCount }
 import ./robot { Place }
@@ -15,9 +16,10 @@ pub type Rounds = Int where it >= 1, "must be at least 1"
 pub type Tournament {
   entrants: List<Entrant>,
   seats: RobotCount,
+  rounds: Rounds,
   seed: u64,
   seatings_per_round: Int,
-  pub readonly bout_count: Int,
+  bout_count: Int,
 }
 
 pub type SetupError = too_few_entrants | too_many_bouts | name_used_twice(Text)
@@ -39,7 +41,8 @@ pub fn Tournament.new(
     bout_count = bout_count.checked_mul(entrants.size - seat) else fail SetupError.too_many_bouts
   }
 
-  Tournament { entrants: by_name, seats, seed, seatings_per_round: bout_count / rounds, bout_count }
+  seatings_per_round = bout_count / rounds
+  Tournament { entrants: by_name, seats, rounds, seed, seatings_per_round, bout_count }
 }
 
 // One bout of the schedule. Entrant `seating[i]` starts on `places[i]`.
@@ -101,20 +104,18 @@ fn Tournament.plain_scores(self) -> List<Score> {
 }
 
 // Returns the same totals, by playing hundreds of bouts at once if they have few enough seats.
-fn Tournament.scores(self) -> List<Score> {
-  rounds = @bout_count / @seatings_per_round
+pub fn Tournament.scores(self) -> List<Score> {
   match @seats {
-    2 => league.scores<2>(@entrants, rounds, @seed)
-    3 => league.scores<3>(@entrants, rounds, @seed)
-    4 => league.scores<4>(@entrants, rounds, @seed)
-    5 => league.scores<5>(@entrants, rounds, @seed)
+    2 => league.scores<2>(@entrants, @rounds, @seed)
+    3 => league.scores<3>(@entrants, @rounds, @seed)
+    4 => league.scores<4>(@entrants, @rounds, @seed)
+    5 => league.scores<5>(@entrants, @rounds, @seed)
     else => @plain_scores()
   }
 }
 
-// Plays every bout, and returns the table. Robots with equal points share a rank.
-pub fn Tournament.standings(self) -> Text {
-  scores = @scores()
+// Returns the table. Robots with equal points share a rank.
+pub fn Tournament.standings(self, scores: [Score]) -> Text {
   var rows: List<List<Text>> = [["Rank", "Robot", "Points", "Won", "Drawn", "Lost"]]
   for i in List.filled_by(scores.size, i => i).sorted_by(i => -scores[i].points) {
     Score { points, wins, draws, losses } = scores[i]
@@ -127,11 +128,32 @@ pub fn Tournament.standings(self) -> Text {
 }
 
 // Plays one bout, and returns a line with all that's needed to replay it.
-pub fn Tournament.report(self, number: Int) -> Text {
+fn Tournament.report(self, number: Int) -> Text {
   fixture = @fixture(number)
   names = fixture.seating.map(entrant => @entrants[entrant].name)
   starts = List.filled_by(@seats, seat => "{names[seat]} at {fixture.places[seat]}")
   finished = @play(fixture)
   outcome = finished.standing.first().map(winner => "{names[winner.seat]} wins") else "a draw"
   "Round {fixture.round}: {starts.join("; ")}: {outcome} in tick {finished.tick}\n"
+}
+
+fn Tournament.plain_list<E>(self, add: fn([u8]) fails E) -> List<Score> {
+  for number in 0..@bout_count { add(@report(number)) }
+  @scores()
+}
+
+// Listing by heats holds a whole round's endings, at 2 bytes each. Past this, it would take too
+// much.
+const most_endings = 1 << 24
+
+// Plays every bout, passes on its report, and returns each entrant's total.
+pub fn Tournament.list<E>(self, add: fn([u8]) fails E) -> List<Score> {
+  if @seatings_per_round > most_endings { return @plain_list(add) }
+  match @seats {
+    2 => listing.list<2, E>(@entrants, @rounds, @seed, add)
+    3 => listing.list<3, E>(@entrants, @rounds, @seed, add)
+    4 => listing.list<4, E>(@entrants, @rounds, @seed, add)
+    5 => listing.list<5, E>(@entrants, @rounds, @seed, add)
+    else => @plain_list(add)
+  }
 }

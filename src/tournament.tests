@@ -51,24 +51,34 @@ fn entrants_of(programs: [Program]) -> List<Entrant> {
   List.filled_by(programs.size, i => Entrant { name: "robot {i}", program: programs[i] })
 }
 
-test "the club's scores are those of plain bouts" {
-  (count, seats, rounds) = each((12, 2, 5), (7, 3, 3), (6, 4, 2), (5, 5, 5))
-  tournament = Tournament.new(entrants_of(club_programs().last_items(count)), seats, rounds, 1)
-  expect tournament.scores() == tournament.plain_scores()
+// Compares the scores and the list with those of bouts that are played one at a time.
+fn Tournament.check(self) {
+  var listed = List<u8>()
+  plain = @plain_scores()
+  expect @scores() == plain
+  expect @list(text => listed.extend(text)) == plain
+  expect listed == List.filled_by(@bout_count, number => @report(number)).join("").bytes
 }
 
-test "so are those of any field" (seed: u64) {
+test "the club's scores and lists are those of plain bouts" {
+  (count, seats, rounds) = each((12, 2, 5), (7, 3, 3), (6, 4, 2), (6, 5, 2), (6, 6, 1))
+  Tournament.new(entrants_of(club_programs().last_items(count)), seats, rounds, 1).check()
+}
+
+test "so are those of any field, with names of any length" (seed: u64) {
   var rng = random.new(seed)
   seats = rng.between(2, 5)
-  programs = List.filled_by(rng.between(seats, 5), _ => any_program(edit rng))
-  tournament = Tournament.new(entrants_of(programs), seats, rng.between(1, 6 - seats), seed)
-  expect tournament.scores() == tournament.plain_scores()
+  entrants = List.filled_by(rng.between(seats, 5), i => {
+    Entrant { name: "é".repeat(rng.below(40)) + "x".repeat(i), program: any_program(edit rng) }
+  })
+
+  Tournament.new(entrants, seats, rng.between(1, 6 - seats), seed).check()
 }
 
 test "so are those of more rounds than are scheduled at once" {
   drive: Program = [0xb0, 1, 0xc0, 0]
-  tournament = Tournament.new(entrants_of([drive, drive, drive, [0xb0, 2, 0xb0, 2]]), 4, 700, 1)
-  expect tournament.scores() == tournament.plain_scores()
+  entrants = entrants_of([drive, drive, drive, [0xb0, 2, 0xc0, 0]])
+  Tournament.new(entrants, 4, league.most_rounds(4) + 3, 1).check()
 }
 
 test "a tournament that can't be held is refused" {

@@ -74,6 +74,23 @@ pub inline fn read_lane<n>(number: [Row; n], lane: Lane) -> u8 {
   value
 }
 
+// Byte i of `spread_bits[b]` is bit i of b.
+const spread_bits = List.filled_by(256, bits => {
+  var word: u64 = 0
+  for i in 0..8 { word |= u64((bits >> i) & 1) << (8 * i) }
+  word
+})
+
+// Reads eight lanes, from a multiple of 8.
+pub inline fn read_eight<n>(number: [Row; n], lane: Lane) -> [u8; 8] {
+  var values: u64 = 0
+  for bit in 0..n {
+    values |= spread_bits[u8.wrap(number[bit][lane / 64] >> (lane % 64))] <<% bit
+  }
+
+  values.le_bytes()
+}
+
 // Gives a value to a lane that holds 0.
 pub inline fn fill_lane<n>(edit number: [Row; n], lane: Lane, value: u8) {
   for bit in 0..n {

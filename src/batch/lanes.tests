@@ -11,6 +11,7 @@ test "arithmetic agrees with that of plain numbers, for every pair of nibbles" {
     (x, y) = (lane % 16, lane / 16 % 16)
     exact = if lane < 256 { x + y } else { x - y }
     expect read_lane(total, lane) == exact.floor_mod(16)
+    expect read_eight(total, lane - lane % 8)[lane % 8] == exact.floor_mod(16)
     expect has(has_wrapped, lane) == (exact != exact.floor_mod(16))
     expect has(less, lane) == (x < y) and read_lane(apart, lane) == (x - y).abs()
     expect has(fives, lane) == (x == 5) and has(nonzero, lane) == (y != 0)

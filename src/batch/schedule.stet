@@ -143,3 +143,39 @@ fn Card.enter<n>(edit self, entrant: Int, seat: Int, these: Row) {
     @entries.push(Entry { entrant, seat, lanes: these })
   }
 }
+
+// Finds a bout among the lanes of all of a schedule's heats.
+pub type Numbering<n> {
+  // The lanes of the earlier groups, which add up over the entrants. It's by entrant and seat.
+  lanes_before: List<[Int; n]>,
+  deals_per_choice: [Int; n],  // the deals that share each seat's choice of place
+}
+
+pub fn Numbering.new<n>(entrant_count: Int, round_count: Int) -> Numbering<n> {
+  var lanes_before = List.filled(entrant_count, [0; n]), deals_per_choice = [0; n]
+  for seat in 0..n {
+    deals_per_choice[seat] = factorial(n - 1 - seat)
+    for entrant in 0..=entrant_count - n + seat {
+      lanes_before[entrant][seat] = group_count(entrant, seat + 1) * round_count * factorial(n)
+    }
+  }
+
+  Numbering { lanes_before, deals_per_choice }
+}
+
+// Returns the number and the group of the bout in which `seating[i]` has a round's place i.
+pub inline fn Numbering.locate<n>(self, round: Int, seating: [Int; n]) -> (Int, Group<n>) {
+  var number = round * n * @deals_per_choice[0], group = [0; n]
+  for place in 0..n {
+    var seat = 0, choice = 0
+    for other in 0..n {
+      seat += Int(seating[other] < seating[place])
+      choice += Int(other < place) & Int(seating[other] > seating[place])
+    }
+
+    number += @lanes_before[seating[place]][seat] + choice * @deals_per_choice[seat]
+    group[seat] = seating[place]
+  }
+
+  (number, group)
+}
