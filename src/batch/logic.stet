@@ -36,7 +36,7 @@ pub fn constant_of(bus: Bus) -> u8? {
 }
 
 // A program that's too involved for a circuit to be worth having.
-pub type TooLarge {}
+pub data TooLarge {}
 const most_gates = 4000
 
 pub type Logic { first_gate: Int, gates: List<Gate> = [], built: Map<u64, Wire> = Map() }

@@ -1,0 +1,340 @@
+// Finds every way that a program's ticks can go, by running it on wires in place of numbers.
+//
+// A tick starts at a stop, which is an address, with the bits that are known to be the same
+// whenever the program resumes there. The other bits are inputs of the circuit, like the sensors.
+// Each stop has a tree of the tick's branches, whose leaves lead to other stops. A leaf that
+// disagrees with what's known at its stop makes that less, so the stop is traced again, until
+// nothing changes.
+import ../processor { Input, Program, decode, instructions_per_tick, memory_size }
+import ../robot { Command }
+import ./logic {
+  Bus, Cases, Logic, TooLarge, Wire, bus_of, constant_of, off, on, opposite, wire_of,
+}
+import ./ports { sensor_bits }
+
+// A processor's slots are its four registers, its throttle, and the cells that it may store to.
+const throttle = 4
+const first_cell = 5
+
+// Past these limits, a circuit would be too slow to build or to run.
+const most_slots = 40
+const most_stops = 48
+const most_instructions = 20_000
+
+// The circuit's inputs are the sensors, a bit that says whether it's at each stop, and the slots.
+pub const first_stop_node = 1 + sensor_bits
+pub const first_slot_node = first_stop_node + most_stops
+const input_count = first_slot_node - 1 + 8 * most_slots
+
+// The bits of `ports.Orders`, in order.
+pub type OrderWires = [Wire; 4]
+
+pub data Leaf { orders: OrderWires, slots: List<Bus>, stop: Int }
+
+// A fork has the positions of its branches, which come before it. So a tree's root is its last.
+pub type Branch = fork(condition: Wire, yes: Int, no: Int) | leaf(Leaf)
+pub type Tree = List<Branch>
+
+pub data Stop {
+  address: u8,
+  steps: Int,        // the jumps that it has already made in this tick, to get there
+  key: List<u8?>,    // what its pinned slots hold
+  slots: List<Bus>,  // constants where they're known, and otherwise inputs
+  tree: Tree = [],
+  is_stale: Bool = true,
+}
+
+pub data Trace { logic: Logic, first_tick: Tree, stops: List<Stop> }
+
+// What has been learned about the program, from earlier tries.
+data Layout {
+  cells: List<u8> = [],  // the address of each slot from `first_cell` on
+  // The slots that steer it, as a loop's count or a return address does. To keep them known, an
+  // address can have a few stops that differ in what these hold.
+  pinned: List<Int> = [],
+}
+
+const stops_per_address = 8
+
+type Tracer {
+  program: [u8; memory_size],
+  layout: Layout,
+  learned: Layout,
+  logic: Logic = Logic.new(input_count),
+  stops: List<Stop> = [],
+  tree: Tree = [],
+  taken: List<Wire> = [],  // the wires that are on, in the branch that's being traced
+  instructions: Int = 0,
+}
+
+// Fails with TooLarge if the program has too many ways to go.
+pub fn trace_program(program: Program) -> Trace {
+  var memory = [u8(0); memory_size]
+  memory[..program.size].copy_from(program)
+  var tracer = Tracer { program: memory, layout: Layout {}, learned: Layout {} }
+  loop {
+    if tracer.trace_all() is some(first_tick) {
+      return Trace { logic: take tracer.logic, first_tick, stops: take tracer.stops }
+    }
+
+    tracer.layout = copy tracer.learned
+    tracer.stops.clear()
+  }
+}
+
+// Returns the first tick's tree, or none if it has to start again with what it has learned.
+fn Tracer.trace_all(edit self) -> Tree? {
+  start = [u8(0), 0, 0, 0, 1].map(bus_of) + @layout.cells.map(cell => bus_of(@program[cell]))
+  first_tick = try @trace_tick(Machine { address: 0, steps: 0, slots: start })
+  while @stops.find_where(stop => stop.is_stale) is some(i) {
+    @stops[i].is_stale = false
+    Stop { address, steps, slots, .. } = @stops[i]
+    tree = try @trace_tick(Machine { address, steps, slots })
+    @stops[i].tree = tree
+  }
+
+  first_tick
+}
+
+fn Tracer.trace_tick(edit self, take machine: Machine) -> Tree? {
+  _ = @run(machine)
+  tree = replace(edit @tree, [])
+  if @learned == @layout { tree } else { none }
+}
+
+data Machine { address: u8, steps: Int, slots: List<Bus> }
+
+fn Tracer.slot_of(self, address: u8) -> Int? { first_cell + (try @layout.cells.find(address)) }
+
+fn Tracer.load(self, machine: Machine, address: u8) -> Bus {
+  if @slot_of(address) is some(slot) { machine.slots[slot] } else { bus_of(@program[address]) }
+}
+
+fn Tracer.grow(edit self, take branch: Branch) -> Int {
+  @tree.push(branch)
+  @tree.size - 1
+}
+
+// Traces the rest of a tick, and returns the position of its branch.
+fn Tracer.run(edit self, take start: Machine) -> Int {
+  var machine = start
+  while machine.steps < instructions_per_tick and @learned.cells.size == @layout.cells.size {
+    @instructions += 1
+    if @instructions > most_instructions { fail TooLarge {} }
+    if @execute(edit machine) is some(branch) { return branch }
+  }
+
+  @end_tick(machine, bus_of(0))
+}
+
+// Traces the rest of a tick for each value that a slot can have.
+fn Tracer.split(edit self, machine: Machine, slot: Int) -> Int {
+  Cases { wires, values } = @logic.cases(machine.slots[slot])
+  var traced = Map<u8, Int>(), branches = List<Int>()
+  for value in values {
+    if not traced.has(value) {
+      var known = copy machine
+      known.slots[slot] = bus_of(value)
+      branch = @run(known)
+      traced[value] = branch
+    }
+
+    branches.push(traced[value])
+  }
+
+  for wire in wires {
+    for i in 0..branches.size / 2 {
+      branches[i] = @grow(:fork(wire, branches[2 * i + 1], branches[2 * i]))
+    }
+
+    branches.truncate(branches.size / 2)
+  }
+
+  branches[0]
+}
+
+// Returns the slot that has to be split before an instruction can run, because it holds part of the
+// instruction, or where it jumps to.
+fn Tracer.unknown_slot(edit self, machine: Machine) -> Int? {
+  if @steering(machine, @slot_of(machine.address)) is some(slot) { return slot }
+  (operation, mode, _) = decode(@number(machine, machine.address))
+  is_jump = operation is :jump | :jump_if_zero | :jump_unless_zero | :call
+  if operation == :wait or (mode == :number and not is_jump) { return none }
+  if @steering(machine, @slot_of(machine.address +% 1)) is some(slot) { return slot }
+  if not is_jump { return none }
+  argument = @number(machine, machine.address +% 1)
+  match mode {
+    :number => none
+    :register => @steering(machine, argument & 3)
+    :memory => @steering(machine, @slot_of(argument))
+    :memory_at_register => @steering(machine, argument & 3)
+      else @steering(machine, @slot_of(known_value(machine.slots[argument & 3])))
+  }
+}
+
+// Pins a slot, and returns it if it isn't known.
+fn Tracer.steering(edit self, machine: Machine, maybe: Int?) -> Int? {
+  slot = try maybe
+  @learned.pinned.push_unique(slot)
+  if constant_of(machine.slots[slot]) is none { slot } else { none }
+}
+
+fn known_value(bus: Bus) -> u8 { constant_of(bus) else panic("its slot has been split") }
+fn Tracer.number(self, machine: Machine, address: u8) -> u8 { known_value(@load(machine, address)) }
+
+// Returns the byte that `fetch` gives for whichever value `index` has.
+fn Tracer.look_up(edit self, index: Bus, machine: Machine, is_port: Bool) -> Bus {
+  if constant_of(index) is some(value) {
+    return if is_port { reading(value) } else { @load(machine, value) }
+  }
+
+  Cases { wires, values } = @logic.cases(index)
+  @instructions += values.size
+  @logic.select(wires, values.map(value => if is_port {
+    reading(value)
+  } else {
+    @load(machine, value)
+  }))
+}
+
+fn reading(port: u8) -> Bus {
+  var bus = [off; 8]
+  if Input.all.get(port) is some(input) {
+    for bit in 0..ports.bit_count(input) { bus[bit] = wire_of(1 + ports.first_bit(input) + bit) }
+  }
+
+  bus
+}
+
+// Runs one instruction. If that ends the tick or forks it, returns the branch for all the rest.
+fn Tracer.execute(edit self, edit machine: Machine) -> Int? {
+  if @unknown_slot(machine) is some(slot) { return @split(machine, slot) }
+  (operation, mode, r) = decode(@number(machine, machine.address))
+  argument = @load(machine, machine.address +% 1)
+  (machine.address, machine.steps) = (machine.address +% 2, machine.steps + 1)
+  if operation == :wait { return @end_tick(machine, bus_of(0)) }
+  value = match mode {
+    :number => argument
+    :register => machine.slots[known_value(argument) & 3]
+    :memory => @load(machine, known_value(argument))
+    :memory_at_register => @look_up(machine.slots[known_value(argument) & 3], machine, false)
+  }
+
+  match operation {
+    :wait => {}
+    :set | :add | :subtract | :bit_and | :bit_or | :bit_xor | :shift_right | :less => {
+      machine.slots[r] = @logic.calculate(operation, machine.slots[r], value)
+    }
+    :store => @store(edit machine, value, machine.slots[r])
+    :input => machine.slots[r] = @look_up(value, machine, true)
+    :output => if r == 0 {
+      return @end_tick(machine, value)
+    } else if r == 1 {
+      is_high = @logic.is_nonzero(value[2..])
+      for bit in 0..2 {
+        machine.slots[throttle][bit] = @logic.either(value[bit], is_high)
+      }
+    }
+    :jump => machine.address = known_value(value)
+    :jump_if_zero | :jump_unless_zero => {
+      (target, nonzero) = (known_value(value), @logic.is_nonzero(machine.slots[r]))
+      is_count = target < machine.address and constant_of(machine.slots[r]) is some(n) and n > 1
+      if is_count { @learned.pinned.push_unique(r) }
+      return @jump_if(
+        edit machine,
+        if operation == :jump_if_zero { opposite(nonzero) } else { nonzero },
+        target,
+      )
+    }
+    :call => (machine.slots[r], machine.address) = (bus_of(machine.address), known_value(value))
+  }
+
+  none
+}
+
+fn Tracer.jump_if(edit self, edit machine: Machine, condition: Wire, target: u8) -> Int? {
+  if condition == off or @taken.has(opposite(condition)) { return none }
+  if condition == on or @taken.has(condition) {
+    machine.address = target
+    return none
+  }
+
+  @taken.push(condition)
+  yes = @run(Machine { ..machine, address: target })
+  @taken[@taken.size - 1] = opposite(condition)
+  no = @run(machine)
+  _ = @taken.pop()
+  @grow(:fork(condition, yes, no))
+}
+
+fn Tracer.store(edit self, edit machine: Machine, address: Bus, value: Bus) {
+  targets = Set.of(@logic.cases(address).values)
+  @instructions += targets.size
+  for target in targets {
+    if @slot_of(target) is some(slot) {
+      is_hit = if targets.size == 1 { on } else { @logic.equals(address, target) }
+      machine.slots[slot] = @logic.choose_each(is_hit, value, machine.slots[slot])
+    } else {
+      @learned.cells.push_unique(target)
+      if first_cell + @learned.cells.size > most_slots { fail TooLarge {} }
+    }
+  }
+}
+
+fn Tracer.end_tick(edit self, machine: Machine, wheels: Bus) -> Int {
+  orders = @orders(wheels, machine.slots[throttle])
+  @grow(:leaf(Leaf { orders, slots: machine.slots, stop: @arrive(machine) }))
+}
+
+fn Tracer.orders(edit self, wheels: Bus, power: Bus) -> OrderWires {
+  var is_given = [off; 6]
+  for command in Command.all {
+    is_given[Int(command)] = @logic.equals(wheels, u8(Int(command)))
+  }
+
+  [_, forward, backward, left, right, brace] = is_given
+  uses_power = @logic.is_nonzero([forward, backward, brace])
+  has_power = @logic.is_nonzero(power)
+  [
+    @logic.both(uses_power, power[0]),
+    @logic.both(uses_power, power[1]),
+    @logic.choose(forward, has_power, right),
+    @logic.choose(backward, has_power, left),
+  ]
+}
+
+// Returns the stop at which a machine resumes, and makes what's known there true of it.
+fn Tracer.arrive(edit self, machine: Machine) -> Int {
+  // Most ticks start by jumping to the top of a loop, so they share a stop if that's done here.
+  var address = machine.address, steps = 0
+  while steps < 2
+      and @slot_of(address) is none
+      and @slot_of(address +% 1) is none
+      and decode(@program[address]) is (:jump, :number, _) {
+    (address, steps) = (@program[address +% 1], steps + 1)
+  }
+
+  var key = @layout.pinned.map(slot => constant_of(machine.slots[slot]))
+  is_new =
+    not @stops.any(stop => stop.address == address and stop.steps == steps and stop.key == key)
+  if is_new and @stops.count(stop => stop.address == address) >= stops_per_address { key.clear() }
+  found =
+    @stops.find_where(stop => stop.address == address and stop.steps == steps and stop.key == key)
+  if found is none {
+    if @stops.size == most_stops { fail TooLarge {} }
+    @stops.push(Stop { address, steps, key, slots: machine.slots })
+  }
+
+  number = found else @stops.size - 1
+  edit stop = @stops[number]
+  for slot, edit known in stop.slots {
+    for bit in 0..8 {
+      input = wire_of(first_slot_node + 8 * slot + bit)
+      is_kept = logic.is_constant(known[bit]) and known[bit] == machine.slots[slot][bit]
+      if is_kept or known[bit] == input { continue }
+      (known[bit], stop.is_stale) = (input, true)
+    }
+  }
+
+  number
+}
