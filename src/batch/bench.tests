@@ -2,7 +2,7 @@
 import random { Rng }
 import ../processor { Input, Processor, Program, Readings }
 import ./lanes { Row, has, lane_count, no_lanes, read_lane }
-import ./ports { Orders, Sensors, bit_count, first_bit, sensor_bits }
+import ./ports { Board, Orders, bit_count, board_rows, first_bit }
 
 // Returns a lane's orders as (power, plus, minus).
 fn plain_orders(wheels: u8?, throttle: u8) -> (u8, Bool, Bool) {
@@ -28,12 +28,12 @@ fn any_readings(edit rng: Rng) -> Readings {
 }
 
 // Runs some lanes for some ticks on random readings, while a few of them drop out.
-pub fn check_orders(program: Program, edit rng: Rng, run_tick: fn(Sensors, Row) -> Orders) {
+pub fn check_orders(program: Program, edit rng: Rng, run_tick: fn(Board, Row) -> Orders) {
   var players = rng.sample(List.filled_by(lane_count, lane => lane), 60)
   var processors = List.filled_by(players.size, _ => Processor.new(program))
   for _ in 0..30 {
     readings = List.filled_by(players.size, _ => any_readings(edit rng))
-    var sensors: Sensors = [no_lanes; sensor_bits], playing = no_lanes
+    var sensors: Board = [no_lanes; board_rows], playing = no_lanes
     for i, lane in players {
       playing[lane / 64] |= u64(1) << (lane % 64)
       for port, input in Input.all {

@@ -10,7 +10,7 @@ import ./lanes {
   Row, add_or_subtract, both, choose, choose_each, constant, differ, either, flip, include,
   is_empty, is_less, is_nonzero, no_lanes, without,
 }
-import ./ports { Orders, Sensors, first_bit, sensor_bits }
+import ./ports { Board, Orders, board_rows, first_bit }
 import ./scrum { Efforts, Position, Scrum, Steps }
 
 // A starting place in each lane, with a row for each bit of `place_code`.
@@ -54,12 +54,12 @@ inline fn Robots.new(places: Places, playing: Row) -> Robots {
   }
 }
 
-inline fn put<n>(edit sensors: Sensors, input: Input, number: [Row; n]) {
+inline fn put<n>(edit sensors: Board, input: Input, number: [Row; n]) {
   for bit in 0..n { sensors[first_bit(input) + bit] = number[bit] }
 }
 
 // `touches` is for north, east, south and west, and `last` is the last column and row.
-inline fn Robots.sense(self, touches: [Row; 4], last: [Row; 4], edit sensors: Sensors) {
+inline fn Robots.sense(self, touches: [Row; 4], last: [Row; 4], edit sensors: Board) {
   (vertical, onward) = (@faces_vertically, @faces_onward)
   right_is_onward = differ(vertical, onward)
   [north, east, south, west] = touches
@@ -149,7 +149,7 @@ pub simd fn play<n>(starts: [Places; n], filled: Row, edit crews: [Crew]) -> Res
   var seats = [Robots.new(starts[0], filled); n]
   for seat in 0..n { seats[seat] = Robots.new(starts[seat], filled) }
   var results = Results<n> { outlasts: [[no_lanes; n]; n], ticks: [no_lanes; 7] }
-  var scrum = Scrum.new<n>(), sensors: Sensors = [no_lanes; sensor_bits]
+  var scrum = Scrum.new<n>(), sensors: Board = [no_lanes; board_rows]
   var playing = copy filled, last_column = u8(grid.side - 1)
   for tick in u8(1)..=last_tick {
     var positions = [seats[0].position; n]
@@ -184,7 +184,7 @@ pub simd fn play<n>(starts: [Places; n], filled: Row, edit crews: [Crew]) -> Res
   results
 }
 
-inline fn give_orders(edit crews: [Crew], seat: Int, sensors: Sensors, playing: Row) -> Orders {
+inline fn give_orders(edit crews: [Crew], seat: Int, sensors: Board, playing: Row) -> Orders {
   var orders = Orders {}
   for edit crew in crews {
     if crew.seat != seat { continue }

@@ -9,7 +9,7 @@ import ./lanes {
   Byte, Row, both, choose_each, constant, differ, either, include, is_empty, is_nonzero, no_lanes,
   without,
 }
-import ./ports { Orders, Sensors }
+import ./ports { Board, Orders }
 
 // The lanes that are at each address.
 type Groups {
@@ -56,7 +56,7 @@ pub fn Interpreter.new(program: Program) -> Interpreter {
 }
 
 // Runs a tick in these lanes, and adds their orders. A lane that misses a tick never runs again.
-pub simd fn Interpreter.run_tick(edit self, sensors: Sensors, playing: Row, edit orders: Orders) {
+pub simd fn Interpreter.run_tick(edit self, sensors: Board, playing: Row, edit orders: Orders) {
   simd512.enable()
   var now = @resuming, next = (now + 1) % 3
   @resuming = (now + 2) % 3
@@ -121,7 +121,7 @@ inline fn Interpreter.execute(
   edit self,
   address: u8,
   waiting: Row,
-  sensors: Sensors,
+  sensors: Board,
   next: Int,
 ) -> Row {
   var these = copy waiting
@@ -190,7 +190,7 @@ inline fn Interpreter.execute(
   these
 }
 
-inline fn reading(sensors: Sensors, port: u8) -> Byte {
+inline fn reading(sensors: Board, port: u8) -> Byte {
   var value = [no_lanes; 8]
   if Input.all.get(port) is some(input) {
     first = ports.first_bit(input)

@@ -16,6 +16,8 @@ pub fn is_constant(wire: Wire) -> Bool { wire <= on }
 // Of the three wires, only `yes` may be an opposite.
 pub data Gate { condition: Wire, yes: Wire, no: Wire }
 
+pub fn Gate.wires(self) -> [Wire; 3] { [@condition, @yes, @no] }
+
 // A byte, with its lowest bit first.
 pub type Bus = [Wire; 8]
 
@@ -167,7 +169,7 @@ fn Logic.add_sources(self, wire: Wire, edit seen: List<Wire>) -> Bool {
   if is_constant(wire) or seen.has(wire & ~1) { return true }
   seen.push(wire & ~1)
   gate = @gate(node_of(wire)) else return true
-  seen.size < 32 and [gate.condition, gate.yes, gate.no].all(from => @add_sources(from, edit seen))
+  seen.size < 32 and gate.wires().all(from => @add_sources(from, edit seen))
 }
 
 // Returns a wire's constant when `wires`, which have to decide it, have the bits of a number.

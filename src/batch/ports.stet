@@ -3,9 +3,11 @@ import ../processor { Input }
 import ../robot { Command }
 import ./lanes { Byte, Row, both, either, equals, include, no_lanes }
 
-// The bits of every input port, one port after another.
+// A board starts with the bits of every input port, one port after another. A circuit works in the
+// rest of it.
 pub const sensor_bits = 30
-pub type Sensors = [Row; sensor_bits]
+pub const board_rows = 256
+pub type Board = [Row; board_rows]
 
 pub table first_bit(input: Input) -> Int {
   :bumpers     => 0
