@@ -3,8 +3,9 @@
 import cpu/simd512
 import ../bout { last_tick, ticks_per_ring }
 import ../grid
-import ../processor { Input }
+import ../processor { Input, Program }
 import ../robot { Place, full_battery }
+import ./circuit { Circuit }
 import ./interpreter { Interpreter }
 import ./lanes {
   Row, add_or_subtract, both, choose, choose_each, constant, differ, either, flip, include,
@@ -24,8 +25,26 @@ pub fn place_code(place: Place) -> Int {
     + (Int(place.facing is :south | :east) << 9)
 }
 
-// The lanes in which one program has a seat.
-pub data Crew { seat: Int, lanes: Row, brain: Interpreter }
+// An entrant's program, and its circuit if it has one.
+pub data Player { program: Program, circuit: Circuit? }
+
+pub fn Player.new(program: Program) -> Player {
+  Player { program, circuit: circuit.compile(program) }
+}
+
+type Brain = wired(read Circuit, circuit.State) | interpreted(Box<Interpreter>)
+
+// The lanes in which one player has a seat.
+pub type Crew { seat: Int, lanes: Row, brain: Brain }
+
+pub fn Crew.new(player: Player, seat: Int, these: Row) -> Crew {
+  brain: Brain = match player.circuit {
+    some(wiring) => :wired(wiring, circuit.State.new())
+    none => :interpreted(Box.of(Interpreter.new(player.program)))
+  }
+
+  Crew { seat, lanes: these, brain }
+}
 
 pub data Results<n> {
   outlasts: [[Row; n]; n],  // the lanes in which one seat lasted longer than another
@@ -54,18 +73,18 @@ inline fn Robots.new(places: Places, playing: Row) -> Robots {
   }
 }
 
-inline fn put<n>(edit sensors: Board, input: Input, number: [Row; n]) {
-  for bit in 0..n { sensors[first_bit(input) + bit] = number[bit] }
+inline fn put<n>(edit board: Board, input: Input, number: [Row; n]) {
+  for bit in 0..n { board[first_bit(input) + bit] = number[bit] }
 }
 
 // `touches` is for north, east, south and west, and `last` is the last column and row.
-inline fn Robots.sense(self, touches: [Row; 4], last: [Row; 4], edit sensors: Board) {
+inline fn Robots.sense(self, touches: [Row; 4], last: [Row; 4], edit board: Board) {
   (vertical, onward) = (@faces_vertically, @faces_onward)
   right_is_onward = differ(vertical, onward)
   [north, east, south, west] = touches
   (before, after) = (choose(vertical, north, west), choose(vertical, south, east))
   (side_before, side_after) = (choose(vertical, west, north), choose(vertical, east, south))
-  put(edit sensors, :bumpers, [
+  put(edit board, :bumpers, [
     choose(onward, after, before),
     choose(right_is_onward, side_after, side_before),
     choose(onward, before, after),
@@ -74,14 +93,14 @@ inline fn Robots.sense(self, touches: [Row; 4], last: [Row; 4], edit sensors: Bo
 
   along = choose_each(vertical, @position.row, @position.column)
   along_to_last = lanes.subtract(last, along)
-  put(edit sensors, :edge_ahead, choose_each(onward, along_to_last, along))
-  put(edit sensors, :edge_behind, choose_each(onward, along, along_to_last))
+  put(edit board, :edge_ahead, choose_each(onward, along_to_last, along))
+  put(edit board, :edge_behind, choose_each(onward, along, along_to_last))
 
   across = choose_each(vertical, @position.column, @position.row)
   across_to_last = lanes.subtract(last, across)
-  put(edit sensors, :edge_right, choose_each(right_is_onward, across_to_last, across))
-  put(edit sensors, :edge_left, choose_each(right_is_onward, across, across_to_last))
-  put(edit sensors, :battery, @battery)
+  put(edit board, :edge_right, choose_each(right_is_onward, across_to_last, across))
+  put(edit board, :edge_left, choose_each(right_is_onward, across, across_to_last))
+  put(edit board, :battery, @battery)
 }
 
 // Turns, pays for the power, and records what the wheels try to do.
@@ -149,7 +168,7 @@ pub simd fn play<n>(starts: [Places; n], filled: Row, edit crews: [Crew]) -> Res
   var seats = [Robots.new(starts[0], filled); n]
   for seat in 0..n { seats[seat] = Robots.new(starts[seat], filled) }
   var results = Results<n> { outlasts: [[no_lanes; n]; n], ticks: [no_lanes; 7] }
-  var scrum = Scrum.new<n>(), sensors: Board = [no_lanes; board_rows]
+  var scrum = Scrum.new<n>(), board: Board = [no_lanes; board_rows]
   var playing = copy filled, last_column = u8(grid.side - 1)
   for tick in u8(1)..=last_tick {
     var positions = [seats[0].position; n]
@@ -160,11 +179,11 @@ pub simd fn play<n>(starts: [Places; n], filled: Row, edit crews: [Crew]) -> Res
     nobody = [no_lanes; n]
     heading = Steps { is_taken: nobody, is_vertical: nobody, is_onward: nobody }
     var efforts = Efforts { heading, power: [nobody, nobody] }
-    put(edit sensors, :countdown, constant<5>(ticks_per_ring - (tick - 1) % ticks_per_ring))
+    put(edit board, :countdown, constant<5>(ticks_per_ring - (tick - 1) % ticks_per_ring))
     for seat in 0..n {
       touches = [north[seat], east[seat], south[seat], west[seat]]
-      seats[seat].sense(touches, constant<4>(last_column), edit sensors)
-      orders = give_orders(edit crews, seat, sensors, both(playing, seats[seat].standing))
+      seats[seat].sense(touches, constant<4>(last_column), edit board)
+      orders = give_orders(edit crews, seat, edit board, both(playing, seats[seat].standing))
       seats[seat].act(orders, seat, edit efforts)
     }
 
@@ -184,12 +203,16 @@ pub simd fn play<n>(starts: [Places; n], filled: Row, edit crews: [Crew]) -> Res
   results
 }
 
-inline fn give_orders(edit crews: [Crew], seat: Int, sensors: Board, playing: Row) -> Orders {
+inline fn give_orders(edit crews: [Crew], seat: Int, edit board: Board, playing: Row) -> Orders {
   var orders = Orders {}
   for edit crew in crews {
     if crew.seat != seat { continue }
     these = both(crew.lanes, playing)
-    if not is_empty(these) { crew.brain.run_tick(sensors, these, edit orders) }
+    if is_empty(these) { continue }
+    match edit crew.brain {
+      :wired(wiring, state) => wiring.run_tick(edit state, edit board, these, edit orders)
+      :interpreted(processors) => processors.run_tick(board, these, edit orders)
+    }
   }
 
   orders

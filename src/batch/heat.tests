@@ -1,23 +1,22 @@
 import random
 import ../bout { Bout }
 import ../lineup
-import ../processor { Program }
 import ../samples
 import ./lanes { has, lane_count, read_lane, span }
 
 // Plays a heat in which each seat changes hands at a random lane, and compares it with plain bouts.
-fn check_heat<n>(seed: u64, programs: [Program]) {
+fn check_heat<n>(seed: u64, players: [Player]) {
   var rng = random.new(seed), crews = List<Crew>(), starts = [[no_lanes; place_bits]; n]
   first = rng.below(lane_count - 40)
   var bouts = List.filled(40, Bout.new())
   for seat in 0..n {
     cut = first + rng.below(bouts.size)
     for (start, end) in [(first, cut), (cut, first + bouts.size)] {
-      program = programs[rng.below(programs.size)]
-      crews.push(Crew { seat, lanes: span(start, end), brain: Interpreter.new(program) })
+      player = players[rng.below(players.size)]
+      crews.push(Crew.new(player, seat, span(start, end)))
       for lane in start..end {
         place = lineup.draw_places(seed, lane, n)[seat]
-        bouts[lane - first].enter(program, place)
+        bouts[lane - first].enter(player.program, place)
         for bit in 0..place_bits {
           if (place_code(place) >> bit) & 1 == 1 {
             include(edit starts[seat][bit], span(lane, lane + 1))
@@ -42,10 +41,11 @@ fn check_heat<n>(seed: u64, programs: [Program]) {
 }
 
 fn check_every_size(seed: u64, programs: [Program]) {
-  check_heat<2>(seed, programs)
-  check_heat<3>(seed, programs)
-  check_heat<4>(seed, programs)
-  check_heat<5>(seed, programs)
+  players = programs.map(Player.new) + programs.map(program => Player { program, circuit: none })
+  check_heat<2>(seed, players)
+  check_heat<3>(seed, players)
+  check_heat<4>(seed, players)
+  check_heat<5>(seed, players)
 }
 
 test "the club's robots last as long as they do in plain bouts" (seed: u64) {

@@ -2,8 +2,7 @@
 import parallel
 import ../lineup { Entrant }
 import ../scoring { Score }
-import ./heat { Crew, Results }
-import ./interpreter { Interpreter }
+import ./heat { Crew, Player, Results }
 import ./lanes { both, count, include, lane_count, no_lanes }
 import ./schedule { Card, Entry, Schedule }
 
@@ -12,16 +11,13 @@ pub fn most_rounds(seats: Int) -> Int { 16_384 / schedule.factorial(seats) }
 
 const parallel_parts = 64
 
-// Plays a heat, and adds to each entrant's total.
-fn play<n>(edit totals: [Score], entrants: [Entrant], card: Card<n>) -> Results<n> {
-  var crews = card.entries.map(entry => {
-    Crew {
-      seat: entry.seat,
-      lanes: entry.lanes,
-      brain: Interpreter.new(entrants[entry.entrant].program),
-    }
-  })
+pub fn prepare(entrants: [Entrant]) -> List<Player> {
+  parallel.map(entrants, entrant => Player.new(entrant.program))
+}
 
+// Plays a heat, and adds to each entrant's total.
+fn play<n>(edit totals: [Score], players: [Player], card: Card<n>) -> Results<n> {
+  var crews = card.entries.map(entry => Crew.new(players[entry.entrant], entry.seat, entry.lanes))
   results = heat.play(card.starts, card.filled, edit crews)
   for entry in card.entries { totals[entry.entrant].add(score_of(entry, results)) }
   results
@@ -45,25 +41,26 @@ fn score_of<n>(entry: Entry, results: Results<n>) -> Score {
   Score { points, wins, draws: bouts - wins - losses, losses }
 }
 
-fn add_scores<n>(edit totals: [Score], entrants: [Entrant], plan: Schedule<n>) {
+fn add_scores<n>(edit totals: [Score], players: [Player], plan: Schedule<n>) {
   scores = parallel.fold(
     plan.heat_count(),
     parallel_parts,
-    List.filled(entrants.size, Score {}),
-    (edit part, number) => { _ = play(edit part, entrants, plan.card(number)) },
+    List.filled(players.size, Score {}),
+    (edit part, number) => { _ = play(edit part, players, plan.card(number)) },
     (edit sum, take part) => scoring.add_each(edit sum, part),
   )
 
   scoring.add_each(edit totals, scores)
 }
 
-// Plays every seating of n entrants in each round, and returns each entrant's total.
+// Plays every seating of n players in each round, and returns each entrant's total.
 pub fn scores<n>(entrants: [Entrant], rounds: Int, seed: u64) -> List<Score> {
-  var totals = List.filled(entrants.size, Score {}), played = 0
+  players = prepare(entrants)
+  var totals = List.filled(players.size, Score {}), played = 0
   while played < rounds {
     size = min(rounds - played, most_rounds(n))
     drawn = List.filled_by(size, i => lineup.draw_places(seed, played + i + 1, n))
-    add_scores(edit totals, entrants, Schedule.new<n>(entrants.size, drawn))
+    add_scores(edit totals, players, Schedule.new<n>(players.size, drawn))
     played += size
   }
 
@@ -93,14 +90,14 @@ simd fn write_endings<n>(results: Results<n>, edit endings: [Ending]) {
 }
 
 // Plays a schedule, adds to each entrant's total, and returns an ending for each lane of each heat.
-pub fn endings<n>(edit totals: [Score], entrants: [Entrant], plan: Schedule<n>) -> List<Ending> {
+pub fn endings<n>(edit totals: [Score], players: [Player], plan: Schedule<n>) -> List<Ending> {
   var all = List.filled(plan.heat_count() * lane_count, Ending { tick: 0, winner: 0 })
   bounds =
     List.filled_by(parallel_parts + 1, i => i * plan.heat_count() / parallel_parts * lane_count)
   parts = parallel.map_parts(edit all, bounds, (i, edit part) => {
-    var part_totals = List.filled(entrants.size, Score {})
+    var part_totals = List.filled(players.size, Score {})
     for at in 0..part.size by lane_count {
-      results = play(edit part_totals, entrants, plan.card((bounds[i] + at) / lane_count))
+      results = play(edit part_totals, players, plan.card((bounds[i] + at) / lane_count))
       write_endings(results, edit part[at..at + lane_count])
     }
 

@@ -129,7 +129,7 @@ pub fn list<n, E>(
   seed: u64,
   add: fn([u8]) fails E,
 ) -> List<Score> {
-  phrases = Phrases.new(entrants, n)
+  (players, phrases) = (league.prepare(entrants), Phrases.new(entrants, n))
   bouts_in_round = schedule.group_count(entrants.size, n) * schedule.factorial(n)
   rounds_at_once = (bouts_at_once / bouts_in_round).clamp(1, league.most_rounds(n))
   var totals = List.filled(entrants.size, Score {}), played = 0
@@ -138,7 +138,7 @@ pub fn list<n, E>(
     size = min(rounds - played, rounds_at_once)
     drawn = List.filled_by(size, i => lineup.draw_places(seed, played + i + 1, n))
     plan = Schedule.new<n>(entrants.size, drawn)
-    endings = league.endings(edit totals, entrants, plan)
+    endings = league.endings(edit totals, players, plan)
     stretch = Stretch {
       first_round: played + 1,
       rounds: drawn,
