@@ -92,12 +92,12 @@ inline fn Robots.sense(self, touches: [Row; 4], last: [Row; 4], edit board: Boar
   ])
 
   along = choose_each(vertical, @position.row, @position.column)
-  along_to_last = lanes.subtract(last, along)
+  along_to_last = lanes.subtract(last, along).0
   put(edit board, :edge_ahead, choose_each(onward, along_to_last, along))
   put(edit board, :edge_behind, choose_each(onward, along, along_to_last))
 
   across = choose_each(vertical, @position.column, @position.row)
-  across_to_last = lanes.subtract(last, across)
+  across_to_last = lanes.subtract(last, across).0
   put(edit board, :edge_right, choose_each(right_is_onward, across_to_last, across))
   put(edit board, :edge_left, choose_each(right_is_onward, across, across_to_last))
   put(edit board, :battery, @battery)
@@ -112,7 +112,7 @@ inline fn Robots.act<n>(edit self, orders: Orders, seat: Int, edit efforts: Effo
 
   // The battery gains 1 less the power: 1 if it isn't full, 0, -1 or -2.
   change = [without(either(high, flip(@battery[4])), low), both(high, low)]
-  @battery = add_or_subtract(@battery, lanes.resize<5, 2>(change), high).0
+  @battery = add_or_subtract(@battery, change, high).0
 
   (has_power, has_sign) = (is_nonzero(orders.power), either(orders.plus, orders.minus))
   efforts.heading.is_taken[seat] = both(has_sign, has_power)
@@ -126,15 +126,15 @@ inline fn Robots.act<n>(edit self, orders: Orders, seat: Int, edit efforts: Effo
 }
 
 inline fn Robots.move<n>(edit self, steps: Steps<n>, seat: Int) {
-  down = lanes.resize<4, 1>([both(steps.is_taken[seat], steps.is_vertical[seat])])
-  across = lanes.resize<4, 1>([without(steps.is_taken[seat], steps.is_vertical[seat])])
+  down = [both(steps.is_taken[seat], steps.is_vertical[seat])]
+  across = [without(steps.is_taken[seat], steps.is_vertical[seat])]
   @position.row = add_or_subtract(@position.row, down, flip(steps.is_onward[seat])).0
   @position.column = add_or_subtract(@position.column, across, flip(steps.is_onward[seat])).0
 }
 
 inline fn Robots.follow_corner(edit self) {
-  @position.row = lanes.subtract(@position.row, constant<4>(1))
-  @position.column = lanes.subtract(@position.column, constant<4>(1))
+  @position.row = lanes.subtract(@position.row, [lanes.all_lanes]).0
+  @position.column = lanes.subtract(@position.column, [lanes.all_lanes]).0
 }
 
 // A step back from column or row 0 wraps around, so every square that's off is past the last.

@@ -209,8 +209,8 @@ inline fn by_bit(bit_at: fn(Int) -> Row) -> Byte {
 
 inline fn calculate(operation: Operation, a: Byte, b: Byte) -> Byte {
   match operation {
-    :add => lanes.add(a, b)
-    :subtract => lanes.subtract(a, b)
+    :add => lanes.add_or_subtract(a, b, no_lanes).0
+    :subtract => lanes.subtract(a, b).0
     :bit_and => by_bit(bit => both(a[bit], b[bit]))
     :bit_or => by_bit(bit => either(a[bit], b[bit]))
     :bit_xor => by_bit(bit => differ(a[bit], b[bit]))

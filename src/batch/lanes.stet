@@ -1,7 +1,9 @@
 // Arithmetic on a batch of bouts at once. Each bout has a lane, which is one bit of every row. So a
 // number takes a row for each of its bits, and an operation on it is a small logic circuit.
 //
-// These functions are inline so that, in a `simd fn`, a row stays in a vector register.
+// These functions are inline so that, in a `simd fn`, a row stays in a vector register. The
+// compiler doesn't drop the work on a row that's known to be empty, so they leave that out
+// themselves.
 
 pub const row_words = 8
 pub const lane_count = 64 * row_words
@@ -33,7 +35,7 @@ pub inline fn choose(condition: Row, yes: Row, no: Row) -> Row {
   by_word(w => (condition[w] & yes[w]) | (~condition[w] & no[w]))
 }
 
-inline fn majority(a: Row, b: Row, c: Row) -> Row { either(both(a, b), both(c, either(a, b))) }
+pub inline fn majority(a: Row, b: Row, c: Row) -> Row { either(both(a, b), both(c, either(a, b))) }
 
 pub inline fn is_empty(lanes: Row) -> Bool {
   var found: u64 = 0
@@ -126,51 +128,78 @@ pub inline fn choose_each<n>(condition: Row, yes: [Row; n], no: [Row; n]) -> [Ro
 }
 
 pub inline fn is_nonzero<n>(number: [Row; n]) -> Row {
-  var found = no_lanes
-  for bit in 0..n { include(edit found, number[bit]) }
+  var found = number[0]
+  for bit in 1..n { found = either(found, number[bit]) }
   found
 }
 
+// It starts from the top, so that tests of one number for small values share most of their work.
 pub inline fn equals<n>(number: [Row; n], value: u8) -> Row {
-  var same = all_lanes
-  for bit in 0..n {
-    same = if (value >> bit) & 1 == 1 {
-      both(same, number[bit])
-    } else {
-      without(same, number[bit])
-    }
+  var same = no_lanes
+  for bit in reverse 0..n {
+    matches = if (value >> bit) & 1 == 1 { number[bit] } else { flip(number[bit]) }
+    same = if bit == n - 1 { matches } else { both(same, matches) }
   }
 
   same
 }
 
 // Returns a + b, or a - b in the lanes of `is_minus`, and the lanes in which that wrapped around.
-pub inline fn add_or_subtract<n>(a: [Row; n], b: [Row; n], is_minus: Row) -> ([Row; n], Row) {
-  var total = [no_lanes; n], carry = no_lanes
-  for bit in 0..n {
-    total[bit] = differ(differ(a[bit], b[bit]), carry)
-    carry = majority(differ(a[bit], is_minus), b[bit], carry)
+pub inline fn add_or_subtract<n, m>(a: [Row; n], b: [Row; m], is_minus: Row) -> ([Row; n], Row) {
+  var total = [no_lanes; n], carry = both(differ(a[0], is_minus), b[0])
+  total[0] = differ(a[0], b[0])
+  for bit in 1..n {
+    if bit < m {
+      total[bit] = differ(differ(a[bit], b[bit]), carry)
+      carry = majority(differ(a[bit], is_minus), b[bit], carry)
+    } else {
+      total[bit] = differ(a[bit], carry)
+      carry = both(differ(a[bit], is_minus), carry)
+    }
   }
 
   (total, carry)
 }
 
-// These two wrap around.
-pub inline fn add<n>(a: [Row; n], b: [Row; n]) -> [Row; n] { add_or_subtract(a, b, no_lanes).0 }
+// Returns a - b, and the lanes in which that wrapped around.
+pub inline fn subtract<n, m>(a: [Row; n], b: [Row; m]) -> ([Row; n], Row) {
+  var total = [no_lanes; n], borrow = without(b[0], a[0])
+  total[0] = differ(a[0], b[0])
+  for bit in 1..n {
+    if bit < m {
+      total[bit] = differ(differ(a[bit], b[bit]), borrow)
+      borrow = majority(flip(a[bit]), b[bit], borrow)
+    } else {
+      total[bit] = differ(a[bit], borrow)
+      borrow = without(borrow, a[bit])
+    }
+  }
 
-pub inline fn subtract<n>(a: [Row; n], b: [Row; n]) -> [Row; n] {
-  add_or_subtract(a, b, all_lanes).0
+  (total, borrow)
 }
 
-pub inline fn is_less<n>(a: [Row; n], b: [Row; n]) -> Row { add_or_subtract(a, b, all_lanes).1 }
+// It can be told that both numbers fit in fewer bits.
+pub inline fn is_less<n>(a: [Row; n], b: [Row; n], bits: Int = 8) -> Row {
+  var less = without(b[0], a[0])
+  for bit in 1..n {
+    if bit < bits { less = majority(flip(a[bit]), b[bit], less) }
+  }
 
-// Returns |a - b|.
-pub inline fn distance<n>(a: [Row; n], b: [Row; n]) -> [Row; n] {
-  (difference, is_negative) = add_or_subtract(a, b, all_lanes)
-  var magnitude = [no_lanes; n], lower = no_lanes
-  for bit in 0..n {
-    magnitude[bit] = differ(difference[bit], both(is_negative, lower))
-    include(edit lower, difference[bit])
+  less
+}
+
+// Returns |a - b|, of numbers that fit in `bits`.
+pub inline fn distance<n>(a: [Row; n], b: [Row; n], bits: Int) -> [Row; n] {
+  (difference, is_negative) = (subtract(a, b).0, is_less(a, b, bits))
+  var magnitude = difference, lower = difference[0]
+  for bit in 1..n {
+    magnitude[bit] = if bit < bits {
+      differ(difference[bit], both(is_negative, lower))
+    } else {
+      no_lanes
+    }
+
+    lower = either(lower, difference[bit])
   }
 
   magnitude

@@ -6,7 +6,7 @@ test "arithmetic agrees with that of plain numbers, for every pair of nibbles" {
   }
 
   (total, has_wrapped) = add_or_subtract(a, b, span(256, 512))
-  (less, apart, fives, nonzero) = (is_less(a, b), distance(a, b), equals(a, 5), is_nonzero(b))
+  (less, apart, fives, nonzero) = (is_less(a, b), distance(a, b, 4), equals(a, 5), is_nonzero(b))
   for lane in 0..512 {
     (x, y) = (lane % 16, lane / 16 % 16)
     exact = if lane < 256 { x + y } else { x - y }

@@ -4,7 +4,7 @@
 // The robots are first sorted into reading order. A push to the south or east then only passes to
 // a later robot, and one to the north or west to an earlier one, so one sweep carries each.
 import ./lanes {
-  Byte, Nibble, Row, all_lanes, both, choose, either, equals, flip, include, is_less, no_lanes,
+  Byte, Nibble, Row, both, choose, differ, either, equals, flip, include, is_less, no_lanes,
   without,
 }
 
@@ -23,7 +23,8 @@ pub data Efforts<n> { heading: Steps<n>, power: [[Row; n]; 2] }
 // `edges[i][j]`, for i < j, has the lanes in which robots i and j are related in some way.
 type Edges<n> = [[Row; n]; n]
 
-// Where the robots are, with each seen from those that are before it.
+// Where the robots are, with each seen from those that are before it. In reading order, only the
+// very next robot can be to the east, and only the next two can be two to the east.
 pub type Scrum<n> {
   swaps: [Row; 9],  // the lanes in which the sort made each exchange
   east: Edges<n>,
@@ -107,8 +108,8 @@ pub inline fn Scrum.survey<n>(edit self, positions: [Position; n]) {
   for i in 0..n {
     for j in i + 1..n {
       (earlier, later) = (number_of(squares, i), number_of(squares, j))
-      across = lanes.subtract(column_of(later), column_of(earlier))
-      down = lanes.subtract(row_of(later), row_of(earlier))
+      across = lanes.subtract(column_of(later), column_of(earlier)).0
+      down = lanes.subtract(row_of(later), row_of(earlier)).0
       if j == i + 1 { @east[i][j] = both(equals(across, 1), equals(down, 0)) }
       if j <= i + 2 { @two_east[i][j] = both(equals(across, 2), equals(down, 0)) }
       @south[i][j] = both(equals(across, 0), equals(down, 1))
@@ -119,24 +120,14 @@ pub inline fn Scrum.survey<n>(edit self, positions: [Position; n]) {
   }
 }
 
-// These two say what reading order rules out, so that the compiler can drop that work.
-inline fn Scrum.is_east<n>(self, i: Int, j: Int) -> Row {
-  if j == i + 1 { @east[i][j] } else { no_lanes }
-}
-
-inline fn Scrum.is_two_east<n>(self, i: Int, j: Int) -> Row {
-  if j <= i + 2 { @two_east[i][j] } else { no_lanes }
-}
-
 // Returns, for north, east, south and west, the lanes in which each seat has a neighbor there.
 pub inline fn Scrum.touches<n>(self) -> [[Row; n]; 4] {
   var north = [no_lanes; n], east = [no_lanes; n], south = [no_lanes; n], west = [no_lanes; n]
-  for i in 0..n {
+  for i in 0..n - 1 {
+    (east[i], west[i + 1]) = (@east[i][i + 1], @east[i][i + 1])
     for j in i + 1..n {
-      include(edit north[j], @south[i][j])
-      include(edit east[i], @is_east(i, j))
-      include(edit south[i], @south[i][j])
-      include(edit west[j], @is_east(i, j))
+      north[j] = if i == 0 { @south[i][j] } else { either(north[j], @south[i][j]) }
+      south[i] = if j == i + 1 { @south[i][j] } else { either(south[i], @south[i][j]) }
     }
   }
 
@@ -146,35 +137,64 @@ pub inline fn Scrum.touches<n>(self) -> [[Row; n]; 4] {
 // The push that reaches a robot from behind, and what's left of it after the robot's own effort.
 data Push { arriving: Nibble, surplus: Nibble }
 
-// Carries the push in one direction, through the robots that are `linked` one behind another.
-inline fn sweep<n>(efforts: Efforts<n>, linked: Edges<n>, is_onward: Bool) -> [Push; n] {
+// Each robot adds at most 3 to a push, so that of a few leaves the higher bits empty.
+inline fn push_bits(robots: Int) -> Int {
+  if robots == 0 { 0 } else { min(robots + 1, 4) }
+}
+
+inline fn surplus_of(arriving: Nibble, behind: Int, power: [Row; 2], helps: Row) -> Nibble {
+  if behind == 0 {
+    return [both(power[0], helps), both(power[1], helps), no_lanes, no_lanes]
+  }
+
+  var surplus = [no_lanes; 4], carry = both(differ(arriving[0], flip(helps)), power[0])
+  var total = [differ(arriving[0], power[0]), no_lanes, no_lanes, no_lanes]
+  total[1] = differ(differ(arriving[1], power[1]), carry)
+  carry = lanes.majority(differ(arriving[1], flip(helps)), power[1], carry)
+  for bit in 2..4 {
+    if bit >= push_bits(behind) { continue }
+    total[bit] = differ(arriving[bit], carry)
+    carry = both(differ(arriving[bit], flip(helps)), carry)
+  }
+
+  // A carry out of the top is one more bit of push, or else means that the push is used up.
+  for bit in 0..4 {
+    if bit < push_bits(behind) {
+      surplus[bit] = without(total[bit], without(carry, helps))
+    } else if bit < push_bits(behind + 1) {
+      surplus[bit] = both(carry, helps)
+    }
+  }
+
+  surplus
+}
+
+// Carries the push in one direction, through the robots that are `linked` one behind another. Only
+// those that are within `reach` of each other in reading order can be.
+inline fn sweep<n>(
+  efforts: Efforts<n>,
+  linked: Edges<n>,
+  reach: Int,
+  is_onward: Bool,
+) -> [Push; n] {
   var pushes = [Push { arriving: [no_lanes; 4], surplus: [no_lanes; 4] }; n]
   for place in 0..n {
     robot = if is_onward { place } else { n - 1 - place }
     var arriving = [no_lanes; 4]
-    for earlier in 0..place {
-      behind = if is_onward { earlier } else { n - 1 - earlier }
+    for gap in 1..n {
+      if gap > min(place, reach) { continue }
+      behind = if is_onward { robot - gap } else { robot + gap }
       link = linked[min(robot, behind)][max(robot, behind)]
       for bit in 0..4 {
-        include(edit arriving[bit], both(link, pushes[behind].surplus[bit]))
+        if bit >= push_bits(place - gap + 1) { continue }
+        passed = both(link, pushes[behind].surplus[bit])
+        arriving[bit] = if gap == 1 { passed } else { either(arriving[bit], passed) }
       }
     }
 
     (drives, onward) = (efforts.heading.is_taken[robot], efforts.heading.is_onward[robot])
     helps = if is_onward { both(drives, onward) } else { without(drives, onward) }
-    power = lanes.resize<4, 2>(number_of(efforts.power, robot))
-    (total, is_used_up) = lanes.add_or_subtract(arriving, power, flip(helps))
-
-    // Each robot adds at most 3, so the first few can't set the higher bits.
-    var surplus = [no_lanes; 4]
-    for bit in 0..4 {
-      if place == 0 {
-        surplus[bit] = both(power[bit], helps)
-      } else if place > 1 or bit < 3 {
-        surplus[bit] = without(total[bit], is_used_up)
-      }
-    }
-
+    surplus = surplus_of(arriving, place, number_of(efforts.power, robot), helps)
     pushes[robot] = Push { arriving, surplus }
   }
 
@@ -183,7 +203,12 @@ inline fn sweep<n>(efforts: Efforts<n>, linked: Edges<n>, is_onward: Bool) -> [P
 
 // Returns the net push on each robot along one axis. `is_across` has those that drive across it,
 // which pass no push on.
-inline fn net_pushes<n>(efforts: Efforts<n>, touch: Edges<n>, is_across: [Row; n]) -> [Nibble; n] {
+inline fn net_pushes<n>(
+  efforts: Efforts<n>,
+  touch: Edges<n>,
+  reach: Int,
+  is_across: [Row; n],
+) -> [Nibble; n] {
   var linked = touch
   for i in 0..n {
     for j in i + 1..n {
@@ -191,16 +216,11 @@ inline fn net_pushes<n>(efforts: Efforts<n>, touch: Edges<n>, is_across: [Row; n
     }
   }
 
-  (onward, back) = (sweep(efforts, linked, true), sweep(efforts, linked, false))
+  (onward, back) = (sweep(efforts, linked, reach, true), sweep(efforts, linked, reach, false))
   var net = [[no_lanes; 4]; n]
-  for i in 0..n {
-    net[i] = if i == 0 {
-      back[i].arriving
-    } else if i == n - 1 {
-      onward[i].arriving
-    } else {
-      lanes.distance(onward[i].arriving, back[i].arriving)
-    }
+  (net[0], net[n - 1]) = (back[0].arriving, onward[n - 1].arriving)
+  for i in 1..n - 1 {
+    net[i] = lanes.distance(onward[i].arriving, back[i].arriving, push_bits(max(i, n - 1 - i)))
   }
 
   net
@@ -211,18 +231,18 @@ data Axes<n> { vertical: [Row; n], horizontal: [Row; n] }
 
 inline fn Scrum.yielding_axes<n>(self, efforts: Efforts<n>) -> Axes<n> {
   drives = efforts.heading.is_taken
-  var axes = Axes<n> { vertical: drives, horizontal: drives }, east = [[no_lanes; n]; n]
+  var axes = Axes<n> { vertical: drives, horizontal: drives }
   for i in 0..n {
     axes.vertical[i] = both(drives[i], efforts.heading.is_vertical[i])
     axes.horizontal[i] = without(drives[i], efforts.heading.is_vertical[i])
-    for j in i + 1..n { east[i][j] = @is_east(i, j) }
   }
 
-  down = net_pushes(efforts, @south, axes.horizontal)
-  across = net_pushes(efforts, east, axes.vertical)
+  down = net_pushes(efforts, @south, n, axes.horizontal)
+  across = net_pushes(efforts, @east, 1, axes.vertical)
   for i in 0..n {
-    include(edit axes.vertical[i], without(is_less(across[i], down[i]), drives[i]))
-    include(edit axes.horizontal[i], without(is_less(down[i], across[i]), drives[i]))
+    bits = push_bits(max(i, n - 1 - i))
+    include(edit axes.vertical[i], without(is_less(across[i], down[i], bits), drives[i]))
+    include(edit axes.horizontal[i], without(is_less(down[i], across[i], bits), drives[i]))
   }
 
   axes
@@ -237,30 +257,41 @@ data Moves<n> {
   bids: [Nibble; n],
 }
 
-// Returns the lanes in which each robot is in a chain that goes this way, and records its bid. The
-// rest of a chain bids 15, which only a chain that has every robot, and so no rival, could match.
+// Returns the lanes in which each robot is in a chain that goes this way, and adds its bid. The
+// rest of a chain bids with every bit, which no chain that has a rival is long enough to match.
 inline fn chains<n>(
   efforts: Efforts<n>,
   linked: Edges<n>,
   is_onward: Bool,
   edit bids: [Nibble; n],
 ) -> [Row; n] {
-  pushes = sweep(efforts, linked, is_onward)
+  pushes = sweep(efforts, linked, n, is_onward)
   var members = [no_lanes; n]
   for place in 0..n {
     robot = if is_onward { n - 1 - place } else { place }
-    var follows = no_lanes, is_held_up = no_lanes
-    for earlier in 0..place {
-      ahead = if is_onward { n - 1 - earlier } else { earlier }
-      link = linked[min(robot, ahead)][max(robot, ahead)]
-      include(edit follows, link)
-      include(edit is_held_up, without(link, members[ahead]))
+    (surplus, bits) = (pushes[robot].surplus, push_bits(n - place))
+    var member = surplus[0], follows = no_lanes
+    for bit in 1..4 {
+      if bit < bits { member = either(member, surplus[bit]) }
     }
 
-    surplus = pushes[robot].surplus
-    members[robot] = without(lanes.is_nonzero(surplus), is_held_up)
+    for gap in 1..n {
+      if gap > place { continue }
+      ahead = if is_onward { robot + gap } else { robot - gap }
+      link = linked[min(robot, ahead)][max(robot, ahead)]
+      follows = if gap == 1 { link } else { either(follows, link) }
+      member = without(member, without(link, members[ahead]))
+    }
+
+    members[robot] = member
     for bit in 0..4 {
-      include(edit bids[robot][bit], both(members[robot], either(surplus[bit], follows)))
+      bid = if place == 0 {
+        surplus[bit]
+      } else {
+        both(member, if bit < bits { either(surplus[bit], follows) } else { follows })
+      }
+
+      bids[robot][bit] = if is_onward { bid } else { either(bids[robot][bit], bid) }
     }
   }
 
@@ -270,13 +301,12 @@ inline fn chains<n>(
 inline fn Scrum.intended_moves<n>(self, efforts: Efforts<n>) -> Moves<n> {
   Axes { vertical, horizontal } = @yielding_axes(efforts)
   var linked = [[no_lanes; n]; n], bids = [[no_lanes; 4]; n]
-  for i in 0..n {
+  for i in 0..n - 1 {
     for j in i + 1..n {
-      linked[i][j] = either(
-        both(@south[i][j], both(vertical[i], vertical[j])),
-        both(@is_east(i, j), both(horizontal[i], horizontal[j])),
-      )
+      linked[i][j] = both(@south[i][j], both(vertical[i], vertical[j]))
     }
+
+    include(edit linked[i][i + 1], both(@east[i][i + 1], both(horizontal[i], horizontal[i + 1])))
   }
 
   onward = chains(efforts, linked, true, edit bids)
@@ -294,8 +324,11 @@ inline fn Scrum.intended_moves<n>(self, efforts: Efforts<n>) -> Moves<n> {
 // Returns the lanes in which robots i and j would enter the same square.
 inline fn Scrum.are_rivals<n>(self, moves: Moves<n>, i: Int, j: Int) -> Row {
   Moves { north, east, south, west, .. } = moves
-  var meet = both(@is_two_east(i, j), both(east[i], west[j]))
-  include(edit meet, both(@two_south[i][j], both(south[i], north[j])))
+  var meet = both(@two_south[i][j], both(south[i], north[j]))
+  if j <= i + 2 {
+    include(edit meet, both(@two_east[i][j], both(east[i], west[j])))
+  }
+
   include(
     edit meet,
     both(@southeast[i][j], either(both(east[i], north[j]), both(south[i], west[j]))),
@@ -330,10 +363,14 @@ pub inline fn Scrum.settle<n>(self, by_seat: Efforts<n>) -> Steps<n> {
   for i in 0..n {
     for j in i + 1..n {
       rivals = @are_rivals(moves, i, j)
-      is_taken[i] = without(is_taken[i], without(rivals, is_less(bids[j], bids[i])))
-      is_taken[j] = without(is_taken[j], without(rivals, is_less(bids[i], bids[j])))
-      enters[i][j] = either(both(@south[i][j], south[i]), both(@is_east(i, j), east[i]))
-      enters[j][i] = either(both(@south[i][j], north[j]), both(@is_east(i, j), west[j]))
+      bits = push_bits(n - 1)
+      is_taken[i] = without(is_taken[i], without(rivals, is_less(bids[j], bids[i], bits)))
+      is_taken[j] = without(is_taken[j], without(rivals, is_less(bids[i], bids[j], bits)))
+      (enters[i][j], enters[j][i]) = (both(@south[i][j], south[i]), both(@south[i][j], north[j]))
+      if j == i + 1 {
+        include(edit enters[i][j], both(@east[i][j], east[i]))
+        include(edit enters[j][i], both(@east[i][j], west[j]))
+      }
     }
   }
 
