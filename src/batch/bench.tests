@@ -1,8 +1,17 @@
 // A test bench, which compares a program that's run in lanes with plain processors.
 import random { Rng }
 import ../processor { Input, Processor, Program, Readings }
-import ./lanes { Row, has, lane_count, no_lanes, read_lane }
+import ./lanes { Row, has, lane_count, no_lanes, read_lane, row_words }
 import ./ports { Board, Orders, bit_count, board_rows, first_bit }
+
+pub fn mark(edit row: Row, lane: Int, is_set: Bool) {
+  row[lane % row_words] |= u32(Int(is_set)) << (lane / row_words)
+}
+
+// Gives a value to a lane that holds 0.
+pub fn fill_lane<n>(edit number: [Row; n], lane: Int, value: u8) {
+  for bit in 0..n { mark(edit number[bit], lane, (value >> bit) & 1 == 1) }
+}
 
 // Returns a lane's orders as (power, plus, minus).
 fn plain_orders(wheels: u8?, throttle: u8) -> (u8, Bool, Bool) {
@@ -35,11 +44,10 @@ pub fn check_orders(program: Program, edit rng: Rng, run_tick: fn(Board, Row) ->
     readings = List.filled_by(players.size, _ => any_readings(edit rng))
     var sensors: Board = [no_lanes; board_rows], playing = no_lanes
     for i, lane in players {
-      playing[lane / 64] |= u64(1) << (lane % 64)
+      mark(edit playing, lane, true)
       for port, input in Input.all {
         for bit in 0..bit_count(input) {
-          sensors[first_bit(input) + bit][lane / 64] |= u64((readings[i][port] >> bit) & 1)
-            << (lane % 64)
+          mark(edit sensors[first_bit(input) + bit], lane, (readings[i][port] >> bit) & 1 == 1)
         }
       }
     }

@@ -16,8 +16,8 @@ const off_row = sensor_bits
 const first_state_row = off_row + 1
 
 // A row of the board, and a word that's all ones if its opposite is meant.
-data Source { row: u8, flip: u64 }
-data Step { condition: u8, yes: u8, no: u8, target: u8, flip: u64 }
+data Source { row: u8, flip: u32 }
+data Step { condition: u8, yes: u8, no: u8, target: u8, flip: u32 }
 type Pass { steps: List<Step>, orders: List<Source>, state: List<Source> }
 
 pub type Circuit { first_tick: Pass, later_ticks: Pass }
@@ -172,11 +172,11 @@ fn lay_out(gates: Logic, state: [Int], outputs: [Wire]) -> Pass {
   Pass { steps, orders: sources[..4], state: sources[4..] }
 }
 
-fn flip_of(wire: Wire) -> u64 {
-  if wire & 1 == 1 { ~u64(0) } else { 0 }
+fn flip_of(wire: Wire) -> u32 {
+  if wire & 1 == 1 { ~u32(0) } else { 0 }
 }
 
-inline fn flipped(row: Row, flip: u64) -> Row { differ(row, [flip; row_words]) }
+inline fn flipped(row: Row, flip: u32) -> Row { differ(row, [flip; row_words]) }
 
 // What a circuit keeps between ticks, in every lane. It's empty before the first.
 pub type State { has_started: Bool = false, rows: List<Row> = [] }

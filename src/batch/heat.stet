@@ -8,21 +8,27 @@ import ../robot { Place, full_battery }
 import ./circuit { Circuit }
 import ./interpreter { Interpreter }
 import ./lanes {
-  Row, add_or_subtract, both, choose, choose_each, constant, differ, either, flip, include,
-  is_empty, is_less, is_nonzero, no_lanes, without,
+  Numbers, Row, Word, add_or_subtract, both, choose, choose_each, constant, differ, either, flip,
+  include, is_empty, is_less, is_nonzero, no_lanes, without,
 }
 import ./ports { Board, Orders, board_rows, first_bit }
 import ./scrum { Efforts, Position, Scrum, Steps }
 
-// A starting place in each lane, with a row for each bit of `place_code`.
-pub const place_bits = 10
-pub type Places = [Row; place_bits]
+// Between heats, a robot is a code of 32 bits, whose fields start at these. An empty seat has 0.
+const column_bit = 0
+const row_bit = 4
+const vertical_bit = 8
+const onward_bit = 9
+const battery_bit = 10
 
-pub fn place_code(place: Place) -> Int {
-  (grid.column_of(place.square) - 1)
-    + ((grid.row_of(place.square) - 1) << 4)
-    + (Int(place.facing is :north | :south) << 8)
-    + (Int(place.facing is :south | :east) << 9)
+pub fn starting_code(place: Place) -> u32 {
+  u32(
+    ((grid.column_of(place.square) - 1) << column_bit)
+      + ((grid.row_of(place.square) - 1) << row_bit)
+      + (Int(place.facing is :north | :south) << vertical_bit)
+      + (Int(place.facing is :south | :east) << onward_bit)
+      + (full_battery << battery_bit)
+  )
 }
 
 // An entrant's program, and its circuit if it has one.
@@ -60,16 +66,19 @@ data Robots {
   standing: Row,
 }
 
-inline fn Robots.new(places: Places, playing: Row) -> Robots {
+inline fn field<n>(code: Word, first: Int) -> [Row; n] {
+  var number = [no_lanes; n]
+  for bit in 0..n { number[bit] = code[first + bit] }
+  number
+}
+
+inline fn Robots.new(code: Word) -> Robots {
   Robots {
-    position: Position {
-      column: [places[0], places[1], places[2], places[3]],
-      row: [places[4], places[5], places[6], places[7]],
-    },
-    faces_vertically: places[8],
-    faces_onward: places[9],
-    battery: constant<5>(full_battery),
-    standing: playing,
+    position: Position { column: field<4>(code, column_bit), row: field<4>(code, row_bit) },
+    faces_vertically: code[vertical_bit],
+    faces_onward: code[onward_bit],
+    battery: field<5>(code, battery_bit),
+    standing: is_nonzero(field<5>(code, battery_bit)),
   }
 }
 
@@ -160,16 +169,18 @@ inline fn Results.record<n>(edit self, seats: [Robots; n]) -> Row {
   two
 }
 
-// Plays the bouts in the `filled` lanes. Each of their seats has to be in just one crew.
-pub simd fn play<n>(starts: [Places; n], filled: Row, edit crews: [Crew]) -> Results<n> {
+// Plays the bouts of these robots, each of which has to be in just one crew.
+pub simd fn play<n>(robots: [Numbers; n], edit crews: [Crew]) -> Results<n> {
   require n <= scrum.max_robots
 
   simd512.enable()
-  var seats = [Robots.new(starts[0], filled); n]
-  for seat in 0..n { seats[seat] = Robots.new(starts[seat], filled) }
+  var codes = [[no_lanes; 32]; n]
+  for seat in 0..n { lanes.split_into_rows(robots[seat], edit codes[seat]) }
+  var seats = [Robots.new(codes[0]); n]
+  for seat in 0..n { seats[seat] = Robots.new(codes[seat]) }
   var results = Results<n> { outlasts: [[no_lanes; n]; n], ticks: [no_lanes; 7] }
   var scrum = Scrum.new<n>(), board: Board = [no_lanes; board_rows]
-  var playing = copy filled, last_column = u8(grid.side - 1)
+  var playing = results.record(seats), last_column = u8(grid.side - 1)
   for tick in u8(1)..=last_tick {
     var positions = [seats[0].position; n]
     for seat in 0..n { positions[seat] = seats[seat].position }

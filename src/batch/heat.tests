@@ -6,7 +6,7 @@ import ./lanes { has, lane_count, read_lane, span }
 
 // Plays a heat in which each seat changes hands at a random lane, and compares it with plain bouts.
 fn check_heat<n>(seed: u64, players: [Player]) {
-  var rng = random.new(seed), crews = List<Crew>(), starts = [[no_lanes; place_bits]; n]
+  var rng = random.new(seed), crews = List<Crew>(), robots = [[u32(0); lane_count]; n]
   first = rng.below(lane_count - 40)
   var bouts = List.filled(40, Bout.new())
   for seat in 0..n {
@@ -17,16 +17,12 @@ fn check_heat<n>(seed: u64, players: [Player]) {
       for lane in start..end {
         place = lineup.draw_places(seed, lane, n)[seat]
         bouts[lane - first].enter(player.program, place)
-        for bit in 0..place_bits {
-          if (place_code(place) >> bit) & 1 == 1 {
-            include(edit starts[seat][bit], span(lane, lane + 1))
-          }
-        }
+        robots[seat][lane] = starting_code(place)
       }
     }
   }
 
-  results = play(starts, span(first, first + bouts.size), edit crews)
+  results = play(robots, edit crews)
   for i, edit bout in bouts {
     bout.play()
     var lasted = [last_tick + 1; n]

@@ -78,9 +78,9 @@ pub simd fn Interpreter.run_tick(edit self, sensors: Board, playing: Row, edit o
   orders.add(playing, @bytes[wheels], @bytes[throttle])
 }
 
-// Returns the first lane's byte, and drops the lanes that have another.
+// Returns one lane's byte, and drops the lanes that have another.
 inline fn agree(byte: Byte, edit these: Row) -> u8 {
-  value = lanes.read_lane(byte, lanes.first(these))
+  value = lanes.read_lane(byte, lanes.one_of(these))
   rows = constant<8>(value)
   for bit in 0..8 { these = without(these, differ(byte[bit], rows[bit])) }
   value

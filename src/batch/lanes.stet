@@ -4,21 +4,24 @@
 // These functions are inline so that, in a `simd fn`, a row stays in a vector register. The
 // compiler doesn't drop the work on a row that's known to be empty, so they leave that out
 // themselves.
+import masks
+import cpu/simd512
 
-pub const row_words = 8
-pub const lane_count = 64 * row_words
+pub const row_words = 16
+pub const lane_count = 32 * row_words
 pub type Lane = Int where 0 <= it < lane_count
 
-// One bit for each lane. It also serves as a set of lanes.
-pub type Row = [u64; row_words]
+// One bit for each lane, which also serves as a set of lanes. Lane i is bit i / 16 of word i % 16,
+// since that's where it's quickest to put it from an array of ordinary numbers.
+pub type Row = [u32; row_words]
 pub const no_lanes: Row = [0; row_words]
-pub const all_lanes: Row = [~u64(0); row_words]
+pub const all_lanes: Row = [~u32(0); row_words]
 
 // A number in each lane, with its lowest bit first.
 pub type Nibble = [Row; 4]
 pub type Byte = [Row; 8]
 
-inline fn by_word(word_at: fn(Int) -> u64) -> Row {
+inline fn by_word(word_at: fn(Int) -> u32) -> Row {
   var row = no_lanes
   for w in 0..row_words { row[w] = word_at(w) }
   row
@@ -38,7 +41,7 @@ pub inline fn choose(condition: Row, yes: Row, no: Row) -> Row {
 pub inline fn majority(a: Row, b: Row, c: Row) -> Row { either(both(a, b), both(c, either(a, b))) }
 
 pub inline fn is_empty(lanes: Row) -> Bool {
-  var found: u64 = 0
+  var found: u32 = 0
   for w in 0..row_words { found |= lanes[w] }
   found == 0
 }
@@ -49,54 +52,69 @@ pub inline fn count(lanes: Row) -> Int {
   total
 }
 
-// Returns the lowest of these lanes, of which there has to be one.
-pub inline fn first(lanes: Row) -> Lane {
-  var w = 0
-  while lanes[w] == 0 { w += 1 }
-  64 * w + lanes[w].trailing_zeros()
+// Returns one of these lanes, of which there has to be one.
+pub inline fn one_of(lanes: Row) -> Lane {
+  w = masks.bitmask_x16(w => lanes[w] != 0).trailing_zeros()
+  row_words * lanes[w].trailing_zeros() + w
 }
 
 // Returns the lanes from `start` up to `end`.
-pub fn span(start: Int, end: Int) -> Row {
-  by_word(w => low_bits(end - 64 * w) & ~low_bits(start - 64 * w))
+pub inline fn span(start: Int, end: Int) -> Row { without(before(end), before(start)) }
+
+inline fn before(end: Int) -> Row {
+  require 0 <= end <= lane_count
+
+  whole = u32((1 << (end / row_words)) - 1)
+  by_word(w => if w < end % row_words { (whole <<% 1) | 1 } else { whole })
 }
 
-fn low_bits(count: Int) -> u64 {
-  if count <= 0 { 0 } else if count >= 64 { ~u64(0) } else { (u64(1) << count) - 1 }
+pub inline fn has(lanes: Row, lane: Lane) -> Bool {
+  (lanes[lane % row_words] >> (lane / row_words)) & 1 == 1
 }
-
-pub inline fn has(lanes: Row, lane: Lane) -> Bool { (lanes[lane / 64] >> (lane % 64)) & 1 == 1 }
 
 pub inline fn read_lane<n>(number: [Row; n], lane: Lane) -> u8 {
   var value: u8 = 0
-  for bit in 0..n {
-    value |= u8((number[bit][lane / 64] >> (lane % 64)) & 1) << bit
-  }
-
+  for bit in 0..n { value |= u8(Int(has(number[bit], lane))) << bit }
   value
 }
 
-// Byte i of `spread_bits[b]` is bit i of b.
-const spread_bits = List.filled_by(256, bits => {
-  var word: u64 = 0
-  for i in 0..8 { word |= u64((bits >> i) & 1) << (8 * i) }
-  word
-})
+// The same 32 bits for each lane, as ordinary numbers and as rows.
+pub type Numbers = [u32; lane_count]
+pub type Word = [Row; 32]
 
-// Reads eight lanes, from a multiple of 8.
-pub inline fn read_eight<n>(number: [Row; n], lane: Lane) -> [u8; 8] {
-  var values: u64 = 0
-  for bit in 0..n {
-    values |= spread_bits[u8.wrap(number[bit][lane / 64] >> (lane % 64))] <<% bit
-  }
-
-  values.le_bytes()
+pub simd fn split_into_rows(numbers: Numbers, edit word: Word) {
+  simd512.enable()
+  var rows = [no_lanes; 32]
+  for r in 0..32 { rows[r] = by_word(w => numbers[row_words * r + w]) }
+  transpose(edit rows)
+  for r in 0..32 { word[r] = rows[r] }
 }
 
-// Gives a value to a lane that holds 0.
-pub inline fn fill_lane<n>(edit number: [Row; n], lane: Lane, value: u8) {
-  for bit in 0..n {
-    number[bit][lane / 64] |= u64((value >> bit) & 1) << (lane % 64)
+pub simd fn join_into_numbers(word: Word, edit numbers: Numbers) {
+  simd512.enable()
+  var rows = [no_lanes; 32]
+  for r in 0..32 { rows[r] = word[r] }
+  transpose(edit rows)
+  for r in 0..32 {
+    for w in 0..row_words { numbers[row_words * r + w] = rows[r][w] }
+  }
+}
+
+// In each word, swaps bit i of row j with bit j of row i, by swapping ever smaller blocks.
+inline fn transpose(edit rows: Word) {
+  swap_blocks(edit rows, 16, 0x0000_ffff)
+  swap_blocks(edit rows, 8, 0x00ff_00ff)
+  swap_blocks(edit rows, 4, 0x0f0f_0f0f)
+  swap_blocks(edit rows, 2, 0x3333_3333)
+  swap_blocks(edit rows, 1, 0x5555_5555)
+}
+
+inline fn swap_blocks(edit rows: Word, size: Int, low_halves: u32) {
+  for r in 0..32 {
+    if r & size != 0 { continue }
+    (a, b) = (rows[r], rows[r + size])
+    rows[r] = by_word(w => (a[w] & low_halves) | ((b[w] <<% size) & ~low_halves))
+    rows[r + size] = by_word(w => ((a[w] >> size) & low_halves) | (b[w] & ~low_halves))
   }
 }
 
@@ -104,7 +122,7 @@ pub inline fn fill_lane<n>(edit number: [Row; n], lane: Lane, value: u8) {
 pub inline fn constant<n>(value: u8) -> [Row; n] {
   var number = [no_lanes; n]
   for bit in 0..n {
-    word = u64(0) -% u64((value >> bit) & 1)
+    word = u32(0) -% u32((value >> bit) & 1)
     number[bit] = by_word(_ => word)
   }
 

@@ -3,8 +3,8 @@ import parallel
 import ../lineup { Entrant }
 import ../scoring { Score }
 import ./heat { Crew, Player, Results }
-import ./lanes { both, count, include, lane_count, no_lanes }
-import ./schedule { Card, Entry, Schedule }
+import ./lanes { Numbers, both, count, include, lane_count, no_lanes }
+import ./schedule { Bouts, Card, Dealer, Entry }
 
 // Rounds are scheduled a few at a time, so that a long tournament takes no more memory.
 pub fn most_rounds(seats: Int) -> Int { 16_384 / schedule.factorial(seats) }
@@ -17,9 +17,10 @@ pub fn prepare(entrants: [Entrant]) -> List<Player> {
 
 // Plays a heat, and adds to each entrant's total.
 fn play<n>(edit totals: [Score], players: [Player], card: Card<n>) -> Results<n> {
-  var crews = card.entries.map(entry => Crew.new(players[entry.entrant], entry.seat, entry.lanes))
-  results = heat.play(card.starts, card.filled, edit crews)
-  for entry in card.entries { totals[entry.entrant].add(score_of(entry, results)) }
+  entries = card.entries()
+  var crews = entries.map(entry => Crew.new(players[entry.entrant], entry.seat, entry.lanes))
+  results = heat.play(card.robots, edit crews)
+  for entry in entries { totals[entry.entrant].add(score_of(entry, results)) }
   results
 }
 
@@ -41,16 +42,23 @@ fn score_of<n>(entry: Entry, results: Results<n>) -> Score {
   Score { points, wins, draws: bouts - wins - losses, losses }
 }
 
-fn add_scores<n>(edit totals: [Score], players: [Player], plan: Schedule<n>) {
-  scores = parallel.fold(
-    plan.heat_count(),
-    parallel_parts,
-    List.filled(players.size, Score {}),
-    (edit part, number) => { _ = play(edit part, players, plan.card(number)) },
-    (edit sum, take part) => scoring.add_each(edit sum, part),
-  )
+// Divides all the groups' bouts into parts for the cores, which end at whole heats.
+fn part_bounds<n>(player_count: Int, starts: Bouts<n>) -> List<Int> {
+  total = schedule.group_count(player_count, n) * starts.size()
+  size = total.ceil_div(parallel_parts).round_up(lane_count)
+  List.filled_by(total.ceil_div(size) + 1, i => min(i * size, total))
+}
 
-  scoring.add_each(edit totals, scores)
+fn add_scores<n>(edit totals: [Score], players: [Player], starts: Bouts<n>) {
+  bounds = part_bounds(players.size, starts)
+  parts = parallel.filled_by(bounds.size - 1, i => {
+    var part_totals = List.filled(players.size, Score {}), card = Card.new<n>(), dealer = Dealer {}
+    runs = schedule.runs<n>(starts.size(), bounds[i], bounds[i + 1])
+    while dealer.deal(starts, runs, edit card) { _ = play(edit part_totals, players, card) }
+    part_totals
+  })
+
+  for part in parts { scoring.add_each(edit totals, part) }
 }
 
 // Plays every seating of n players in each round, and returns each entrant's total.
@@ -60,7 +68,7 @@ pub fn scores<n>(entrants: [Entrant], rounds: Int, seed: u64) -> List<Score> {
   while played < rounds {
     size = min(rounds - played, most_rounds(n))
     drawn = List.filled_by(size, i => lineup.draw_places(seed, played + i + 1, n))
-    add_scores(edit totals, players, Schedule.new<n>(players.size, drawn))
+    add_scores(edit totals, players, schedule.starts<n>(drawn))
     played += size
   }
 
@@ -81,24 +89,27 @@ simd fn write_endings<n>(results: Results<n>, edit endings: [Ending]) {
     winners = lanes.choose_each(won, lanes.constant<3>(u8(seat)), winners)
   }
 
-  for first in 0..lane_count by 8 {
-    (ticks, seats) = (lanes.read_eight(results.ticks, first), lanes.read_eight(winners, first))
-    for i in 0..8 {
-      endings[first + i] = Ending { tick: ticks[i], winner: seats[i] }
-    }
+  var word = [no_lanes; 32], numbers: Numbers = [0; lane_count]
+  word[..7].copy_from(results.ticks)
+  word[8..11].copy_from(winners)
+  lanes.join_into_numbers(word, edit numbers)
+  for lane, edit ending in endings {
+    ending = Ending { tick: u8.wrap(numbers[lane]), winner: u8.wrap(numbers[lane] >> 8) }
   }
 }
 
-// Plays a schedule, adds to each entrant's total, and returns an ending for each lane of each heat.
-pub fn endings<n>(edit totals: [Score], players: [Player], plan: Schedule<n>) -> List<Ending> {
-  var all = List.filled(plan.heat_count() * lane_count, Ending { tick: 0, winner: 0 })
-  bounds =
-    List.filled_by(parallel_parts + 1, i => i * plan.heat_count() / parallel_parts * lane_count)
+// Plays every group's bouts, adds to each entrant's total, and returns how each bout ended.
+pub fn endings<n>(edit totals: [Score], players: [Player], starts: Bouts<n>) -> List<Ending> {
+  bounds = part_bounds(players.size, starts)
+  var all = List.filled(bounds[bounds.size - 1], Ending { tick: 0, winner: 0 })
   parts = parallel.map_parts(edit all, bounds, (i, edit part) => {
-    var part_totals = List.filled(players.size, Score {})
-    for at in 0..part.size by lane_count {
-      results = play(edit part_totals, players, plan.card((bounds[i] + at) / lane_count))
-      write_endings(results, edit part[at..at + lane_count])
+    var part_totals = List.filled(players.size, Score {}), card = Card.new<n>(), dealer = Dealer {}
+    runs = schedule.runs<n>(starts.size(), bounds[i], bounds[i + 1])
+    var at = 0
+    while dealer.deal(starts, runs, edit card) {
+      results = play(edit part_totals, players, card)
+      write_endings(results, edit part[at..min(at + lane_count, part.size)])
+      at += lane_count
     }
 
     part_totals

@@ -4,7 +4,7 @@ import ../lineup { Entrant }
 import ../robot { Place }
 import ../scoring { Score }
 import ./league { Ending }
-import ./schedule { Numbering, Schedule }
+import ./schedule { Numbering }
 
 // A list is played a few rounds at a time, which is at least one, however many bouts that has.
 const bouts_at_once = 1 << 18
@@ -137,8 +137,7 @@ pub fn list<n, E>(
   while played < rounds {
     size = min(rounds - played, rounds_at_once)
     drawn = List.filled_by(size, i => lineup.draw_places(seed, played + i + 1, n))
-    plan = Schedule.new<n>(entrants.size, drawn)
-    endings = league.endings(edit totals, players, plan)
+    endings = league.endings(edit totals, players, schedule.starts<n>(drawn))
     stretch = Stretch {
       first_round: played + 1,
       rounds: drawn,

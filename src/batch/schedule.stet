@@ -4,8 +4,8 @@
 // group is n entrants, in rising order of their numbers. They keep those seats, and it's the places
 // that change: a group has a lane for every round, and every way to deal out that round's places.
 import ../robot { Place }
-import ./heat { Places, place_bits }
-import ./lanes { Row, both, include, lane_count, no_lanes, row_words }
+import ./heat
+import ./lanes { Numbers, Row, include, lane_count }
 
 pub type Group<n> = [Int; n]
 
@@ -50,101 +50,89 @@ fn deal_at<n>(number: Int) -> [Int; n] {
   deal
 }
 
-// One bit for each of a group's lanes. It has a row's worth of padding at each end, so that it can
-// be read as a row that starts at any lane of a heat.
-type Strip = List<u64>
+// The code of the robot in each seat, for some bouts.
+pub data Bouts<n> { robots: [List<u32>; n] }
 
-fn empty_strip(lanes_in_group: Int) -> Strip {
-  List.filled(lanes_in_group / 64 + 2 * row_words + 2, 0)
-}
+pub fn Bouts.size<n>(self) -> Int { @robots[0].size }
 
-fn write_bits(edit strips: [Strip], lane: Int, value: Int) {
-  for bit, edit strip in strips {
-    strip[row_words + lane / 64] |= u64((value >> bit) & 1) << (lane % 64)
-  }
-}
-
-inline fn row_from(strip: Strip, lane: Int) -> Row {
-  (word, shift) = ((lane + lane_count) / 64, (lane + lane_count) & 63)
-  words = strip[word..word + row_words + 1]
-  var row = no_lanes
-  for w in 0..row_words {
-    row[w] = (words[w] >> shift) | ((words[w + 1] <<% (63 - shift)) <<% 1)
-  }
-
-  row
-}
-
-pub type Schedule<n> {
-  pub readonly lanes_in_group: Int,
-  bout_count: Int,
-  places: List<Strip>,  // the bits of each seat's place, one seat after another
-}
-
-pub fn Schedule.new<n>(entrant_count: Int, rounds: [List<Place>]) -> Schedule<n> {
+// Returns the bouts that every group has to play, for these rounds.
+pub fn starts<n>(rounds: [List<Place>]) -> Bouts<n> {
   deals = List.filled_by(factorial(n), number => deal_at<n>(number))
-  lanes_in_group = rounds.size * deals.size
-  var places = List.filled(n * place_bits, empty_strip(lanes_in_group))
-  for round, drawn in rounds {
+  var bouts = Bouts<n> { robots: [List.filled(rounds.size * deals.size, u32(0)); n] }
+  for round, places in rounds {
+    codes = places.map(heat.starting_code)
     for number, deal in deals {
       for seat in 0..n {
-        code = heat.place_code(drawn[deal[seat]])
-        write_bits(edit places.chunk(seat, place_bits), round * deals.size + number, code)
+        bouts.robots[seat][round * deals.size + number] = codes[deal[seat]]
       }
     }
   }
 
-  Schedule { lanes_in_group, bout_count: group_count(entrant_count, n) * lanes_in_group, places }
+  bouts
 }
 
-pub fn Schedule.heat_count<n>(self) -> Int { @bout_count.ceil_div(lane_count) }
+// A range of bouts that one group plays.
+pub data Run<n> { group: Group<n>, start: Int, end: Int }
+
+// Numbers every group's bouts, one group after another, and returns those from `first` up to `end`.
+pub fn runs<n>(bouts_in_group: Int, first: Int, end: Int) -> List<Run<n>> {
+  var found = List<Run<n>>(), group = group_at<n>(first / bouts_in_group)
+  for number in first / bouts_in_group..end.ceil_div(bouts_in_group) {
+    base = number * bouts_in_group
+    found.push(Run { group, start: max(first - base, 0), end: min(end - base, bouts_in_group) })
+    advance(edit group)
+  }
+
+  found
+}
+
+// The bouts of one heat. Its runs are ranges of lanes.
+pub data Card<n> { robots: [Numbers; n], runs: List<Run<n>> }
+
+pub fn Card.new<n>() -> Card<n> { Card { robots: [[0; lane_count]; n], runs: [] } }
+
+// How far the dealing has got, through some runs.
+pub data Dealer { run: Int = 0, dealt: Int = 0 }
+
+// Fills a card with the next bouts, or returns false if there are no more.
+pub fn Dealer.deal<n>(edit self, bouts: Bouts<n>, all: [Run<n>], edit card: Card<n>) -> Bool {
+  card.runs.clear()
+  var lane = 0
+  while lane < lane_count and all.get(@run) is some(run) {
+    start = run.start + @dealt
+    size = min(run.end - start, lane_count - lane)
+    for seat in 0..n {
+      card.robots[seat][lane..lane + size].copy_from(bouts.robots[seat][start..start + size])
+    }
+
+    card.runs.push(Run { group: run.group, start: lane, end: lane + size })
+    lane += size
+    (@run, @dealt) = if start + size == run.end { (@run + 1, 0) } else { (@run, @dealt + size) }
+  }
+
+  for seat in 0..n { card.robots[seat][lane..].fill(0) }
+  lane > 0
+}
 
 // The lanes in which an entrant has a seat.
 pub data Entry { entrant: Int, seat: Int, lanes: Row }
 
-// Who starts where in one heat.
-pub data Card<n> { filled: Row, starts: [Places; n], entries: List<Entry> }
-
-pub simd fn Schedule.card<n>(self, heat_number: Int) -> Card<n> {
-  first = heat_number * lane_count
-  end = min(@bout_count - first, lane_count)
-  var card = Card<n> {
-    filled: lanes.span(0, end),
-    starts: [[no_lanes; place_bits]; n],
-    entries: [],
-  }
-
-  var group = group_at<n>(first / @lanes_in_group)
-
-  // The first group may have started in an earlier heat.
-  var start = -(first % @lanes_in_group)
-  while start < end {
-    these = both(card.filled, lanes.span(start, start + @lanes_in_group))
-    for seat in 0..n {
-      card.enter(group[seat], seat, these)
-      for bit in 0..place_bits {
-        row = row_from(@places[seat * place_bits + bit], -start)
-        include(edit card.starts[seat][bit], both(these, row))
+pub simd fn Card.entries<n>(self) -> List<Entry> {
+  var entries = List<Entry>()
+  for run in @runs {
+    these = lanes.span(run.start, run.end)
+    for seat, entrant in run.group {
+      match entries.find_last_where(entry => entry.entrant == entrant and entry.seat == seat) {
+        some(i) => include(edit entries[i].lanes, these)
+        none => entries.push(Entry { entrant, seat, lanes: these })
       }
     }
-
-    advance(edit group)
-    start += @lanes_in_group
   }
 
-  card
+  entries
 }
 
-fn Card.enter<n>(edit self, entrant: Int, seat: Int, these: Row) {
-  if edit @entries.last_where(entry => entry.entrant == entrant and entry.seat == seat)
-      is some(entry) {
-    include(edit entry.lanes, these)
-  } else {
-    @entries.push(Entry { entrant, seat, lanes: these })
-  }
-}
-
-// Finds a bout among the lanes of all of a schedule's heats.
+// Finds a bout among all the groups', as `runs` numbers them.
 pub type Numbering<n> {
   // The lanes of the earlier groups, which add up over the entrants. It's by entrant and seat.
   lanes_before: List<[Int; n]>,

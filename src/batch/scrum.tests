@@ -2,11 +2,8 @@ import random { Rng }
 import ../bids { Move }
 import ../grid { Direction, next, side, square_at }
 import ../shove { Body, Effort, Referee }
-import ./lanes { fill_lane, has, lane_count }
-
-fn mark(edit row: Row, lane: Int, is_set: Bool) {
-  if is_set { include(edit row, lanes.span(lane, lane + 1)) }
-}
+import ./bench { fill_lane, mark }
+import ./lanes { has, lane_count }
 
 // Settles a huddle in each lane, and compares that with the referee. None is a fallen robot.
 fn check_huddles<n>(huddles: [List<Body?>]) {
