@@ -12,7 +12,7 @@ pub const last_tick = ticks_per_ring * grid.full_radius
 
 pub type Tick = Int where 0 <= it <= last_tick
 
-fn radius_after(tick: Tick) -> Radius { grid.full_radius - tick / ticks_per_ring }
+pub fn radius_after(tick: Tick) -> Radius { grid.full_radius - tick / ticks_per_ring }
 
 pub data Fall { robot: Robot, tick: Tick }
 

@@ -178,32 +178,27 @@ fn flip_of(wire: Wire) -> u32 {
 
 inline fn flipped(row: Row, flip: u32) -> Row { differ(row, [flip; row_words]) }
 
-// What a circuit keeps between ticks, in every lane. It's empty before the first.
-pub type State { has_started: Bool = false, rows: List<Row> = [] }
-
-pub fn State.new() -> State { State {} }
+// How many rows it keeps between ticks.
+pub fn Circuit.state_bits(self) -> Size { @later_ticks.state.size }
 
 // Runs a tick in every lane, and adds the orders of those that are `playing`.
 pub inline fn Circuit.run_tick(
   self,
-  edit state: State,
+  is_first: Bool,
+  edit state: [Row],
   edit board: Board,
   playing: Row,
   edit orders: Orders,
 ) {
-  pass = if state.has_started { @later_ticks } else { @first_tick }
+  pass = if is_first { @first_tick } else { @later_ticks }
   board[off_row] = no_lanes
-  for i, row in state.rows { board[first_state_row + i] = row }
-  if not state.has_started {
-    state = State { has_started: true, rows: List.filled(pass.state.size, no_lanes) }
-  }
-
+  for i, row in state { board[first_state_row + i] = row }
   for step in pass.steps {
     yes = flipped(board[step.yes], step.flip)
     board[step.target] = choose(board[step.condition], yes, board[step.no])
   }
 
-  for i, source in pass.state { state.rows[i] = flipped(board[source.row], source.flip) }
+  for i, source in pass.state { state[i] = flipped(board[source.row], source.flip) }
   [low, high, plus, minus] = pass.orders[..] else panic("there are four bits of orders")
   include(edit orders.power[0], both(playing, flipped(board[low.row], low.flip)))
   include(edit orders.power[1], both(playing, flipped(board[high.row], high.flip)))

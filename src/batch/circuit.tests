@@ -4,10 +4,10 @@ import ../samples
 import ./bench
 
 fn Circuit.check(self, program: Program, edit rng: Rng) {
-  var state = State.new()
+  var state = List.filled(@state_bits(), no_lanes), is_first = true
   bench.check_orders(program, edit rng, (sensors, playing) => {
     var orders = Orders {}, board = copy sensors
-    @run_tick(edit state, edit board, playing, edit orders)
+    @run_tick(replace(edit is_first, false), edit state, edit board, playing, edit orders)
     orders
   })
 }
@@ -29,7 +29,7 @@ test "so does any other program that has one" (seed: u64) {
 
 test "a count is only kept as far as it steers the robot" {
   counter = "top: set a, [100]\nadd a, 1\nstore a, 100\nand a, 3\nout wheels, a\njump top"
-  expect compiled(assemble(counter)).later_ticks.state.size == 2
+  expect compiled(assemble(counter)).state_bits() == 2
   pass = compiled(assemble(counter.replace("wheels, a", "wheels, forward"))).later_ticks
   expect pass.state.is_empty() and pass.steps.is_empty()
 }

@@ -1,7 +1,7 @@
 // A heat is a batch of bouts of n robots, with one in each lane. It plays them by the rules of the
 // bout and robot modules, and keeps only what a tournament needs to know.
 import cpu/simd512
-import ../bout { last_tick, ticks_per_ring }
+import ../bout { Tick, last_tick, ticks_per_ring }
 import ../grid
 import ../processor { Input, Program }
 import ../robot { Place, full_battery }
@@ -20,6 +20,7 @@ const row_bit = 4
 const vertical_bit = 8
 const onward_bit = 9
 const battery_bit = 10
+const state_bit = 15
 
 pub fn starting_code(place: Place) -> u32 {
   u32(
@@ -38,23 +39,30 @@ pub fn Player.new(program: Program) -> Player {
   Player { program, circuit: circuit.compile(program) }
 }
 
-type Brain = wired(read Circuit, circuit.State) | interpreted(Box<Interpreter>)
+// Whether all that its processor needs to go on with a bout fits in a code.
+pub fn Player.can_pause(self) -> Bool {
+  @circuit is some(wiring) and state_bit + wiring.state_bits() <= 32
+}
+
+type Brain = wired(read Circuit, state: List<Row>) | interpreted(Box<Interpreter>)
 
 // The lanes in which one player has a seat.
 pub type Crew { seat: Int, lanes: Row, brain: Brain }
 
 pub fn Crew.new(player: Player, seat: Int, these: Row) -> Crew {
   brain: Brain = match player.circuit {
-    some(wiring) => :wired(wiring, circuit.State.new())
+    some(wiring) => :wired(wiring, List.filled(wiring.state_bits(), no_lanes))
     none => :interpreted(Box.of(Interpreter.new(player.program)))
   }
 
   Crew { seat, lanes: these, brain }
 }
 
+// What happened in the ticks that a heat played.
 pub data Results<n> {
+  started: [Row; n],        // the lanes in which each seat was standing at the start
   outlasts: [[Row; n]; n],  // the lanes in which one seat lasted longer than another
-  ticks: [Row; 7],          // how long each bout took
+  ticks: [Row; 7],          // the last tick of each bout
 }
 
 // One seat's robots. Positions count from the northwest corner of what's left of the platform.
@@ -80,6 +88,28 @@ inline fn Robots.new(code: Word) -> Robots {
     battery: field<5>(code, battery_bit),
     standing: is_nonzero(field<5>(code, battery_bit)),
   }
+}
+
+inline fn set_field<n>(edit code: Word, first: Int, number: [Row; n]) {
+  for bit in 0..n { code[first + bit] = number[bit] }
+}
+
+inline fn Robots.write(self, edit code: Word) {
+  set_field(edit code, column_bit, @position.column)
+  set_field(edit code, row_bit, @position.row)
+  (code[vertical_bit], code[onward_bit]) = (@faces_vertically, @faces_onward)
+  set_field(edit code, battery_bit, @battery)
+}
+
+// Turns the platform a quarter to the right in the lanes of `quarter`, and a half in those of
+// `half`.
+inline fn Robots.rotate(edit self, quarter: Row, half: Row, last: [Row; 4]) {
+  column = choose_each(quarter, lanes.subtract(last, @position.row).0, @position.column)
+  row = choose_each(quarter, @position.column, @position.row)
+  @position.column = choose_each(half, lanes.subtract(last, column).0, column)
+  @position.row = choose_each(half, lanes.subtract(last, row).0, row)
+  @faces_onward = differ(differ(@faces_onward, both(quarter, @faces_vertically)), half)
+  @faces_vertically = differ(@faces_vertically, quarter)
 }
 
 inline fn put<n>(edit board: Board, input: Input, number: [Row; n]) {
@@ -169,19 +199,34 @@ inline fn Results.record<n>(edit self, seats: [Robots; n]) -> Row {
   two
 }
 
-// Plays the bouts of these robots, each of which has to be in just one crew.
-pub simd fn play<n>(robots: [Numbers; n], edit crews: [Crew]) -> Results<n> {
+// The ticks after one, up to and including another.
+pub data Stage { after: Tick, until: Tick }
+pub const whole_bout = Stage { after: 0, until: last_tick }
+
+// Plays a stage of the bouts of these robots, each of which has to be in just one crew. If there
+// are ticks left, every player has to be able to pause, and it leaves their codes for the next
+// stage.
+pub simd fn play<n>(edit robots: [Numbers; n], edit crews: [Crew], stage: Stage) -> Results<n> {
   require n <= scrum.max_robots
 
   simd512.enable()
-  var codes = [[no_lanes; 32]; n]
+  var codes = [[no_lanes; 32]; n], started = [no_lanes; n]
   for seat in 0..n { lanes.split_into_rows(robots[seat], edit codes[seat]) }
-  var seats = [Robots.new(codes[0]); n]
-  for seat in 0..n { seats[seat] = Robots.new(codes[seat]) }
-  var results = Results<n> { outlasts: [[no_lanes; n]; n], ticks: [no_lanes; 7] }
+  if stage.after > 0 {
+    for edit crew in crews { crew.resume(codes[crew.seat]) }
+  }
+
+  var seats = [Robots.new(codes[0]); n], last_column = u8(2 * bout.radius_after(stage.after))
+  for seat in 0..n {
+    seats[seat] = Robots.new(codes[seat])
+    seats[seat].fall(constant<4>(last_column))
+    started[seat] = seats[seat].standing
+  }
+
+  var results = Results<n> { started, outlasts: [[no_lanes; n]; n], ticks: [no_lanes; 7] }
   var scrum = Scrum.new<n>(), board: Board = [no_lanes; board_rows]
-  var playing = results.record(seats), last_column = u8(grid.side - 1)
-  for tick in u8(1)..=last_tick {
+  var playing = results.record(seats)
+  for tick in u8(stage.after + 1)..=u8(stage.until) {
     var positions = [seats[0].position; n]
     for seat in 0..n { positions[seat] = seats[seat].position }
     scrum.survey(positions)
@@ -194,7 +239,8 @@ pub simd fn play<n>(robots: [Numbers; n], edit crews: [Crew]) -> Results<n> {
     for seat in 0..n {
       touches = [north[seat], east[seat], south[seat], west[seat]]
       seats[seat].sense(touches, constant<4>(last_column), edit board)
-      orders = give_orders(edit crews, seat, edit board, both(playing, seats[seat].standing))
+      active = both(playing, seats[seat].standing)
+      orders = give_orders(edit crews, seat, tick == 1, edit board, active)
       seats[seat].act(orders, seat, edit efforts)
     }
 
@@ -211,17 +257,61 @@ pub simd fn play<n>(robots: [Numbers; n], edit crews: [Crew]) -> Results<n> {
     if is_empty(playing) { break }
   }
 
+  if stage.until < last_tick {
+    face_north(edit seats, constant<4>(last_column))
+    for seat in 0..n { seats[seat].write(edit codes[seat]) }
+    for crew in crews { crew.pause(edit codes[crew.seat]) }
+    for seat in 0..n {
+      goes_on = both(playing, seats[seat].standing)
+      for bit in 0..32 { codes[seat][bit] = both(codes[seat][bit], goes_on) }
+      lanes.join_into_numbers(codes[seat], edit robots[seat])
+    }
+  }
+
   results
 }
 
-inline fn give_orders(edit crews: [Crew], seat: Int, edit board: Board, playing: Row) -> Orders {
+// Turns each platform until its first robot faces north. No direction is favored, so that changes
+// nothing, except that bouts which only differed by a turn now have the same codes.
+inline fn face_north<n>(edit seats: [Robots; n], last: [Row; 4]) {
+  var vertical = no_lanes, onward = no_lanes
+  for seat in reverse 0..n {
+    vertical = choose(seats[seat].standing, seats[seat].faces_vertically, vertical)
+    onward = choose(seats[seat].standing, seats[seat].faces_onward, onward)
+  }
+
+  for seat in 0..n { seats[seat].rotate(flip(vertical), onward, last) }
+}
+
+inline fn Crew.resume(edit self, code: Word) {
+  if edit @brain is :wired(_, state) {
+    for bit, edit row in state { row = code[state_bit + bit] }
+  } else {
+    panic("an interpreter can't resume")
+  }
+}
+
+inline fn Crew.pause(self, edit code: Word) {
+  :wired(_, state) = @brain else panic("an interpreter can't pause")
+  for bit, row in state {
+    code[state_bit + bit] = choose(@lanes, row, code[state_bit + bit])
+  }
+}
+
+inline fn give_orders(
+  edit crews: [Crew],
+  seat: Int,
+  is_first: Bool,
+  edit board: Board,
+  playing: Row,
+) -> Orders {
   var orders = Orders {}
   for edit crew in crews {
     if crew.seat != seat { continue }
     these = both(crew.lanes, playing)
     if is_empty(these) { continue }
     match edit crew.brain {
-      :wired(wiring, state) => wiring.run_tick(edit state, edit board, these, edit orders)
+      :wired(wiring, state) => wiring.run_tick(is_first, edit state, edit board, these, edit orders)
       :interpreted(processors) => processors.run_tick(board, these, edit orders)
     }
   }

@@ -22,7 +22,7 @@ fn check_heat<n>(seed: u64, players: [Player]) {
     }
   }
 
-  results = play(robots, edit crews)
+  results = play(edit robots, edit crews, whole_bout)
   for i, edit bout in bouts {
     bout.play()
     var lasted = [last_tick + 1; n]

@@ -1,10 +1,12 @@
 // Plays the rounds of a tournament in heats, on all cores.
 import parallel
+import ../bout { Tick }
 import ../lineup { Entrant }
 import ../scoring { Score }
-import ./heat { Crew, Player, Results }
-import ./lanes { Numbers, both, count, include, lane_count, no_lanes }
-import ./schedule { Bouts, Card, Dealer, Entry }
+import ./heat { Player, Results }
+import ./lanes { Numbers, both, lane_count, no_lanes }
+import ./relay
+import ./schedule { Bouts, Card, Dealer }
 
 // Rounds are scheduled a few at a time, so that a long tournament takes no more memory.
 pub fn most_rounds(seats: Int) -> Int { 16_384 / schedule.factorial(seats) }
@@ -15,46 +17,24 @@ pub fn prepare(entrants: [Entrant]) -> List<Player> {
   parallel.map(entrants, entrant => Player.new(entrant.program))
 }
 
-// Plays a heat, and adds to each entrant's total.
-fn play<n>(edit totals: [Score], players: [Player], card: Card<n>) -> Results<n> {
-  entries = card.entries()
-  var crews = entries.map(entry => Crew.new(players[entry.entrant], entry.seat, entry.lanes))
-  results = heat.play(card.robots, edit crews)
-  for entry in entries { totals[entry.entrant].add(score_of(entry, results)) }
-  results
+// Divides a range of bouts into parts for the cores.
+fn part_bounds(first: Int, end: Int, bouts_in_group: Int) -> List<Int> {
+  share = (end - first).ceil_div(parallel_parts)
+  size = max(share, 1).round_up(if share > bouts_in_group { bouts_in_group } else { lane_count })
+  List.filled_by((end - first).ceil_div(size) + 1, i => min(first + i * size, end))
 }
 
-// A robot gets 1 point for each rival, 1 more if it outlasts that one, and 1 less if it's
-// outlasted.
-fn score_of<n>(entry: Entry, results: Results<n>) -> Score {
-  bouts = count(entry.lanes)
-  var points = (n - 1) * bouts, won = copy entry.lanes, lost = no_lanes
-  for rival in 0..n {
-    if rival == entry.seat { continue }
-    ahead = both(entry.lanes, results.outlasts[entry.seat][rival])
-    behind = both(entry.lanes, results.outlasts[rival][entry.seat])
-    points += count(ahead) - count(behind)
-    won = both(won, ahead)
-    include(edit lost, behind)
-  }
-
-  (wins, losses) = (count(won), count(lost))
-  Score { points, wins, draws: bouts - wins - losses, losses }
-}
-
-// Divides all the groups' bouts into parts for the cores, which end at whole heats.
-fn part_bounds<n>(player_count: Int, starts: Bouts<n>) -> List<Int> {
-  total = schedule.group_count(player_count, n) * starts.size()
-  size = total.ceil_div(parallel_parts).round_up(lane_count)
-  List.filled_by(total.ceil_div(size) + 1, i => min(i * size, total))
-}
-
-fn add_scores<n>(edit totals: [Score], players: [Player], starts: Bouts<n>) {
-  bounds = part_bounds(players.size, starts)
+fn add_scores<n>(
+  edit totals: [Score],
+  players: [Player],
+  starts: Bouts<n>,
+  groups: (Int, Int),
+  pauses: [Tick],
+) {
+  bounds = part_bounds(groups.0 * starts.size(), groups.1 * starts.size(), starts.size())
   parts = parallel.filled_by(bounds.size - 1, i => {
-    var part_totals = List.filled(players.size, Score {}), card = Card.new<n>(), dealer = Dealer {}
-    runs = schedule.runs<n>(starts.size(), bounds[i], bounds[i + 1])
-    while dealer.deal(starts, runs, edit card) { _ = play(edit part_totals, players, card) }
+    var part_totals = List.filled(players.size, Score {})
+    relay.play(edit part_totals, players, starts, bounds[i], bounds[i + 1], pauses)
     part_totals
   })
 
@@ -63,16 +43,26 @@ fn add_scores<n>(edit totals: [Score], players: [Player], starts: Bouts<n>) {
 
 // Plays every seating of n players in each round, and returns each entrant's total.
 pub fn scores<n>(entrants: [Entrant], rounds: Int, seed: u64) -> List<Score> {
-  players = prepare(entrants)
+  // With the players that can pause first, so are the groups that only have those.
+  prepared = prepare(entrants)
+  order = List.filled_by(entrants.size, i => i).sorted_by(i => not prepared[i].can_pause())
+  players = order.map(i => prepared[i])
+  pausing = schedule.group_count(players.count(player => player.can_pause()), n)
+  all = schedule.group_count(players.size, n)
+
   var totals = List.filled(players.size, Score {}), played = 0
   while played < rounds {
     size = min(rounds - played, most_rounds(n))
-    drawn = List.filled_by(size, i => lineup.draw_places(seed, played + i + 1, n))
-    add_scores(edit totals, players, schedule.starts<n>(drawn))
+    starts =
+      schedule.starts<n>(List.filled_by(size, i => lineup.draw_places(seed, played + i + 1, n)))
+    add_scores(edit totals, players, starts, (0, pausing), relay.best_pauses(starts))
+    add_scores(edit totals, players, starts, (pausing, all), [])
     played += size
   }
 
-  totals
+  var by_entrant = copy totals
+  for player, entrant in order { by_entrant[entrant] = totals[player] }
+  by_entrant
 }
 
 // How a bout ended. The winner is a seat, or the number of seats after a draw.
@@ -100,14 +90,14 @@ simd fn write_endings<n>(results: Results<n>, edit endings: [Ending]) {
 
 // Plays every group's bouts, adds to each entrant's total, and returns how each bout ended.
 pub fn endings<n>(edit totals: [Score], players: [Player], starts: Bouts<n>) -> List<Ending> {
-  bounds = part_bounds(players.size, starts)
+  bounds = part_bounds(0, schedule.group_count(players.size, n) * starts.size(), starts.size())
   var all = List.filled(bounds[bounds.size - 1], Ending { tick: 0, winner: 0 })
   parts = parallel.map_parts(edit all, bounds, (i, edit part) => {
     var part_totals = List.filled(players.size, Score {}), card = Card.new<n>(), dealer = Dealer {}
     runs = schedule.runs<n>(starts.size(), bounds[i], bounds[i + 1])
     var at = 0
     while dealer.deal(starts, runs, edit card) {
-      results = play(edit part_totals, players, card)
+      results = relay.play_heat(edit part_totals, players, edit card, heat.whole_bout)
       write_endings(results, edit part[at..min(at + lane_count, part.size)])
       at += lane_count
     }

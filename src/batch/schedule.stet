@@ -50,15 +50,24 @@ fn deal_at<n>(number: Int) -> [Int; n] {
   deal
 }
 
-// The code of the robot in each seat, for some bouts.
-pub data Bouts<n> { robots: [List<u32>; n] }
+// The code of the robot in each seat, for some bouts. Each stands for `weights[i]` identical ones.
+pub data Bouts<n> { robots: [List<u32>; n], weights: List<u32> }
 
-pub fn Bouts.size<n>(self) -> Int { @robots[0].size }
+pub fn Bouts.new<n>(size: Size) -> Bouts<n> {
+  Bouts { robots: [List.filled(size, u32(0)); n], weights: List.filled(size, 1) }
+}
+
+pub fn Bouts.size<n>(self) -> Int { @weights.size }
+
+pub fn Bouts.grow_to<n>(edit self, size: Size) {
+  for edit codes in @robots { codes.grow_to(size, 0) }
+  @weights.grow_to(size, 0)
+}
 
 // Returns the bouts that every group has to play, for these rounds.
 pub fn starts<n>(rounds: [List<Place>]) -> Bouts<n> {
   deals = List.filled_by(factorial(n), number => deal_at<n>(number))
-  var bouts = Bouts<n> { robots: [List.filled(rounds.size * deals.size, u32(0)); n] }
+  var bouts = Bouts.new<n>(rounds.size * deals.size)
   for round, places in rounds {
     codes = places.map(heat.starting_code)
     for number, deal in deals {
@@ -87,9 +96,11 @@ pub fn runs<n>(bouts_in_group: Int, first: Int, end: Int) -> List<Run<n>> {
 }
 
 // The bouts of one heat. Its runs are ranges of lanes.
-pub data Card<n> { robots: [Numbers; n], runs: List<Run<n>> }
+pub data Card<n> { robots: [Numbers; n], weights: Numbers, runs: List<Run<n>> }
 
-pub fn Card.new<n>() -> Card<n> { Card { robots: [[0; lane_count]; n], runs: [] } }
+pub fn Card.new<n>() -> Card<n> {
+  Card { robots: [[0; lane_count]; n], weights: [0; lane_count], runs: [] }
+}
 
 // How far the dealing has got, through some runs.
 pub data Dealer { run: Int = 0, dealt: Int = 0 }
@@ -105,12 +116,14 @@ pub fn Dealer.deal<n>(edit self, bouts: Bouts<n>, all: [Run<n>], edit card: Card
       card.robots[seat][lane..lane + size].copy_from(bouts.robots[seat][start..start + size])
     }
 
+    card.weights[lane..lane + size].copy_from(bouts.weights[start..start + size])
     card.runs.push(Run { group: run.group, start: lane, end: lane + size })
     lane += size
     (@run, @dealt) = if start + size == run.end { (@run + 1, 0) } else { (@run, @dealt + size) }
   }
 
   for seat in 0..n { card.robots[seat][lane..].fill(0) }
+  card.weights[lane..].fill(0)
   lane > 0
 }
 

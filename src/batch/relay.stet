@@ -1,0 +1,172 @@
+// Plays bouts in stages, and between stages merges those that have come to the same state.
+//
+// Most robots make for the same few squares, and the platform shrinks, so one group's bouts soon
+// forget where they started. A merged bout is played once, and scored with the weight of them all.
+import cpu/simd512
+import ../bout { Tick, last_tick }
+import ../scoring { Score }
+import ./heat { Crew, Player, Results, Stage }
+import ./lanes { Row, both, include, is_empty, lane_count, no_lanes }
+import ./schedule { Bouts, Card, Dealer, Entry, Run }
+
+// Returns the ticks after which to merge. The more bouts a group has, the sooner they coincide.
+pub fn best_pauses<n>(starts: Bouts<n>) -> List<Tick> {
+  if n == 2 {
+    if starts.size() >= 1000 { [10, 20, 40] } else if starts.size() >= 200 { [20] } else { [] }
+  } else {
+    if starts.size() >= 2000 {
+      [20, 30, 40, 60, 80]
+    } else if starts.size() >= 200 {
+      [40, 60, 80]
+    } else {
+      []
+    }
+  }
+}
+
+// Groups with few bouts are played together, up to about this many, so that heats stay full.
+const bouts_at_once = 8192
+
+// Plays the bouts from `first` up to `end`, as `schedule.runs` numbers them, and adds to each
+// player's total.
+pub fn play<n>(
+  edit totals: [Score],
+  players: [Player],
+  starts: Bouts<n>,
+  first: Int,
+  end: Int,
+  pauses: [Tick],
+) {
+  var pool = Pool.new<n>(if pauses.is_empty() { 1 } else { starts.size() }), card = Card.new<n>()
+  size = bouts_at_once.round_up(starts.size())
+  for start in first..end by size {
+    var runs = schedule.runs<n>(starts.size(), start, min(start + size, end)), after: Tick = 0
+    for until in pauses + [last_tick] {
+      var dealer = Dealer {}
+      while dealer.deal(if after == 0 { starts } else { pool.bouts }, runs, edit card) {
+        _ = play_heat(edit totals, players, edit card, Stage { after, until })
+        if until < last_tick { pool.add(card) }
+      }
+
+      (runs, after) = (pool.finish_stage(), until)
+    }
+  }
+}
+
+// The bouts that go on to the next stage. They overwrite those of this stage that have been dealt.
+type Pool<n> {
+  bouts: Bouts<n>,
+  size: Int = 0,
+  runs: List<Run<n>> = [],
+  // By a bout's hash, the position of the latest that had it. If two bouts that are the same miss
+  // each other, that only costs time.
+  latest: List<u16>,
+}
+
+fn Pool.new<n>(bouts_in_group: Int) -> Pool<n> {
+  slots = min(2 << bouts_in_group.bit_width(), 1 << 15)
+  Pool { bouts: Bouts.new<n>(0), latest: List.filled(slots, 0) }
+}
+
+fn Pool.finish_stage<n>(edit self) -> List<Run<n>> {
+  @size = 0
+  replace(edit @runs, [])
+}
+
+simd fn Pool.add<n>(edit self, card: Card<n>) {
+  simd512.enable()
+  var slots = [u32(0); lane_count]
+  for lane in 0..lane_count {
+    var hash: u32 = 0
+    for seat in 0..n {
+      hash = (hash.rotate_left(15) ^ card.robots[seat][lane]) *% 0x9e37_79b1
+    }
+
+    slots[lane] = (hash >> 16) & u32.wrap(@latest.size - 1)
+  }
+
+  @bouts.grow_to(@size + lane_count)
+  for run in card.runs {
+    if @runs.last()?.group != run.group {
+      @runs.push(Run { group: run.group, start: @size, end: @size })
+    }
+
+    edit kept = @runs[@runs.size - 1]
+    var size = @size
+    for lane in run.start..run.end {
+      seen = kept.start + @latest[slots[lane]]
+      var differences: u32 = 0
+      if seen < size {
+        for seat in 0..n {
+          differences |= @bouts.robots[seat][seen] ^ card.robots[seat][lane]
+        }
+
+        if differences == 0 {
+          @bouts.weights[seen] += card.weights[lane]
+          continue
+        }
+      }
+
+      for seat in 0..n { @bouts.robots[seat][size] = card.robots[seat][lane] }
+      @bouts.weights[size] = card.weights[lane]
+      @latest[slots[lane]] = u16(size - kept.start)
+      size += 1
+    }
+
+    (@size, kept.end) = (size, size)
+  }
+}
+
+// Plays a stage of a heat, and adds what that decided to each player's total.
+pub fn play_heat<n>(
+  edit totals: [Score],
+  players: [Player],
+  edit card: Card<n>,
+  stage: Stage,
+) -> Results<n> {
+  entries = card.entries()
+  var crews = entries.map(entry => Crew.new(players[entry.entrant], entry.seat, entry.lanes))
+  results = heat.play(edit card.robots, edit crews, stage)
+  add_scores(edit totals, entries, card.weights, results, stage)
+  results
+}
+
+// A robot starts with a draw, and 1 point for each rival. Whenever one of the two outlasts the
+// other, it takes that one's point. The draw is lost or won in the stage that settles it.
+simd fn add_scores<n>(
+  edit totals: [Score],
+  entries: [Entry],
+  weights: lanes.Numbers,
+  results: Results<n>,
+  stage: Stage,
+) {
+  simd512.enable()
+  var rows = [no_lanes; 32], bits = 32
+  lanes.split_into_rows(weights, edit rows)
+  in_play = lanes.is_nonzero(results.started)
+  while bits > 0 and is_empty(both(rows[bits - 1], in_play)) { bits -= 1 }
+  for entry in entries {
+    these = both(entry.lanes, results.started[entry.seat])
+    bouts = if stage.after == 0 { weigh(these, rows[..bits]) } else { 0 }
+    var points = (n - 1) * bouts, won = copy these, lost = no_lanes
+    for rival in 0..n {
+      if rival == entry.seat { continue }
+      met = both(these, results.started[rival])
+      behind = both(met, results.outlasts[rival][entry.seat])
+      points += weigh(both(met, results.outlasts[entry.seat][rival]), rows[..bits])
+      points -= weigh(behind, rows[..bits])
+      won = both(won, results.outlasts[entry.seat][rival])
+      include(edit lost, behind)
+    }
+
+    (wins, losses) = (weigh(won, rows[..bits]), weigh(lost, rows[..bits]))
+    totals[entry.entrant].add(Score { points, wins, draws: bouts - wins - losses, losses })
+  }
+}
+
+// Returns the total weight of some lanes.
+inline fn weigh(these: Row, weights: [Row]) -> Int {
+  var total = 0
+  for row in reverse weights { total = 2 * total + lanes.count(both(these, row)) }
+  total
+}
