@@ -2,7 +2,7 @@
 //
 // Lanes that are at the same instruction run it together. They part at a branch, or when they
 // differ in a byte that's needed as a plain number, such as an address, and they join up again
-// wherever they meet after the same number of instructions.
+// wherever they jump to the same place after the same number of instructions.
 import cpu/simd512
 import ../processor { Input, Operation, Program, decode, instructions_per_tick, memory_size }
 import ./lanes {
@@ -11,25 +11,46 @@ import ./lanes {
 }
 import ./ports { Board, Orders }
 
-// The lanes that are at each address.
-type Groups {
-  count: Int = 0,
-  addresses: [u8; memory_size] = [0; memory_size],
-  positions: [u8; memory_size] = [0; memory_size],  // where each address is, if it's listed
-  members: List<Row> = [],
+// The lanes that are waiting at an address.
+data Group { lanes: Row, address: u8 }
+
+// The groups by how many instructions they've run in this tick. Those that have finished it are
+// counted as having run them all.
+const finished = instructions_per_tick
+type Step = Int where 0 <= it <= finished
+
+type Agenda {
+  members: [List<Row>; finished + 1],
+  addresses: [List<u8>; finished + 1],
+  busy_steps: u64 = 0,
 }
 
-inline fn Groups.add(edit self, address: u8, these: Row) {
-  position = @positions[address]
-  if position < @count and @addresses[position] == address {
-    include(edit @members[position], these)
-    return
+inline fn Agenda.add(edit self, step: Step, address: u8, these: Row) {
+  @busy_steps |= u64(1) << step
+  for i, listed in @addresses[step] {
+    if listed == address {
+      include(edit @members[step][i], these)
+      return
+    }
   }
 
-  if @count == @members.size { @members.push(no_lanes) }
-  (@addresses[@count], @positions[address]) = (address, u8(@count))
-  @members[@count] = these
-  @count += 1
+  @addresses[step].push(address)
+  @members[step].push(these)
+}
+
+// Removes one of the groups that are furthest behind, unless they've all finished.
+inline fn Agenda.next(edit self) -> (Step, Group)? {
+  step = @busy_steps.trailing_zeros()
+  if step >= finished { return none }
+  group = Group { lanes: try @members[step].pop(), address: try @addresses[step].pop() }
+  if @addresses[step].is_empty() { @busy_steps &= ~(u64(1) << step) }
+  (step, group)
+}
+
+inline fn Agenda.start_tick(edit self) {
+  @members.swap(0, finished)
+  @addresses.swap(0, finished)
+  @busy_steps >>= finished
 }
 
 // `bytes` starts with the four registers and these two ports, and then has each cell of memory
@@ -42,52 +63,52 @@ pub type Interpreter {
   program: [u8; memory_size],
   cells: [u16; memory_size],  // where each cell is in `bytes`, or 0 if it still has the program's
   bytes: List<Byte>,
-  groups: [Groups; 3],  // for this instruction, the next, and the next tick, in no fixed order
-  resuming: Int,        // which of those is for the next tick
+  agenda: Agenda,
 }
 
 pub fn Interpreter.new(program: Program) -> Interpreter {
   var memory = [u8(0); memory_size], bytes = List.filled(first_cell, constant<8>(0))
   memory[..program.size].copy_from(program)
   bytes[throttle] = constant<8>(1)
-  var groups = [Groups {}, Groups {}, Groups {}]
-  groups[0].add(0, lanes.all_lanes)
-  Interpreter { program: memory, cells: [0; memory_size], bytes, groups, resuming: 0 }
+  var agenda = Agenda {
+    members: [List<Row>(); finished + 1],
+    addresses: [List<u8>(); finished + 1],
+  }
+
+  agenda.add(finished, 0, lanes.all_lanes)
+  Interpreter { program: memory, cells: [0; memory_size], bytes, agenda }
 }
 
 // Runs a tick in these lanes, and adds their orders. A lane that misses a tick never runs again.
 pub simd fn Interpreter.run_tick(edit self, sensors: Board, playing: Row, edit orders: Orders) {
   simd512.enable()
-  var now = @resuming, next = (now + 1) % 3
-  @resuming = (now + 2) % 3
-  @groups[@resuming].count = 0
-  @bytes[wheels] = constant<8>(0)
-  for step in 1..=instructions_per_tick {
-    if step == instructions_per_tick { next = @resuming } else { @groups[next].count = 0 }
-    for i in 0..@groups[now].count {
-      var waiting = both(@groups[now].members[i], playing)
-      while not is_empty(waiting) {
-        waiting = without(waiting, @execute(@groups[now].addresses[i], waiting, sensors, next))
-      }
-    }
-
-    if @groups[next].count == 0 { break }
-    (now, next) = (next, now)
+  @agenda.start_tick()
+  @write(wheels, lanes.all_lanes, constant<8>(0))
+  while @agenda.next() is some((step, group)) {
+    these = both(group.lanes, playing)
+    if step > 0 or not is_empty(these) { @run(step, group.address, these, sensors) }
   }
 
   orders.add(playing, @bytes[wheels], @bytes[throttle])
 }
 
+// The lanes that are running an instruction, and whether some may have been left behind.
+data Party { lanes: Row, is_split: Bool = false }
+
 // Returns one lane's byte, and drops the lanes that have another.
-inline fn agree(byte: Byte, edit these: Row) -> u8 {
-  value = lanes.read_lane(byte, lanes.one_of(these))
+inline fn agree(byte: Byte, edit party: Party) -> u8 {
+  value = lanes.read_lane(byte, lanes.one_of(party.lanes))
   rows = constant<8>(value)
-  for bit in 0..8 { these = without(these, differ(byte[bit], rows[bit])) }
+  for bit in 0..8 {
+    party.lanes = without(party.lanes, differ(byte[bit], rows[bit]))
+  }
+
+  party.is_split = true
   value
 }
 
-inline fn Interpreter.fetch(self, address: u8, edit these: Row) -> u8 {
-  if @cells[address] == 0 { @program[address] } else { agree(@bytes[@cells[address]], edit these) }
+inline fn Interpreter.fetch(self, address: u8, edit party: Party) -> u8 {
+  if @cells[address] == 0 { @program[address] } else { agree(@bytes[@cells[address]], edit party) }
 }
 
 // An instruction's value is the same number in every lane, or is one of `bytes`.
@@ -104,90 +125,109 @@ inline fn Interpreter.rows_of(self, operand: Operand) -> Byte {
   }
 }
 
-inline fn Interpreter.number_of(self, operand: Operand, edit these: Row) -> u8 {
+inline fn Interpreter.number_of(self, operand: Operand, edit party: Party) -> u8 {
   match operand {
     :number(value) => value
-    :byte(index) => agree(@bytes[index], edit these)
+    :byte(index) => agree(@bytes[index], edit party)
   }
 }
 
 inline fn Interpreter.write(edit self, index: Int, these: Row, value: Byte) {
-  @bytes[index] = choose_each(these, value, @bytes[index])
+  edit byte = @bytes[index]
+  for bit in 0..8 { byte[bit] = lanes.choose(these, value[bit], byte[bit]) }
 }
 
-// Runs the instruction at an address in as many of these lanes as can run it together, and returns
-// those. It adds them to the groups at `next`, or to those of the next tick.
-inline fn Interpreter.execute(
-  edit self,
-  address: u8,
-  waiting: Row,
-  sensors: Board,
-  next: Int,
-) -> Row {
-  var these = copy waiting
-  (operation, mode, r) = decode(@fetch(address, edit these))
-  following = address +% 2
-  if operation == :wait {
-    @groups[@resuming].add(following, these)
-    return these
+// Runs some lanes until they jump, part or finish the tick, and puts them back on the agenda.
+inline fn Interpreter.run(edit self, first_step: Int, start: u8, these: Row, sensors: Board) {
+  var address = start
+  for step in first_step..finished {
+    var party = Party { lanes: these }
+    goes_on = @execute(step + 1, address, edit party, sensors)
+    if party.is_split {
+      left = without(these, party.lanes)
+      if not is_empty(left) { @agenda.add(step, address, left) }
+      if goes_on { @agenda.add(step + 1, address +% 2, party.lanes) }
+    }
+
+    if party.is_split or not goes_on { return }
+    address +%= 2
   }
 
-  operand: Operand = match mode {
-    :number => @cell(address +% 1)
-    :register => :byte(@fetch(address +% 1, edit these) & 3)
-    :memory => @cell(@fetch(address +% 1, edit these))
-    :memory_at_register => @cell(agree(@bytes[@fetch(address +% 1, edit these) & 3], edit these))
+  @agenda.add(finished, address, these)
+}
+
+// Runs the instruction at an address in as many of a party's lanes as can run it together. It
+// returns true if they go on to the next, and otherwise puts them on the agenda.
+inline fn Interpreter.execute(
+  edit self,
+  next_step: Step,
+  address: u8,
+  edit party: Party,
+  sensors: Board,
+) -> Bool {
+  (operation, mode, r) = decode(@fetch(address, edit party))
+  following = address +% 2
+  if operation == :wait {
+    @agenda.add(finished, following, party.lanes)
+    return false
+  }
+
+  operand: Operand = if mode == :number {
+    @cell(address +% 1)
+  } else {
+    argument = @fetch(address +% 1, edit party)
+    match mode {
+      :number | :register => :byte(argument & 3)
+      :memory => @cell(argument)
+      :memory_at_register => @cell(agree(@bytes[argument & 3], edit party))
+    }
   }
 
   match operation {
     :wait => {}
     :set | :add | :subtract | :bit_and | :bit_or | :bit_xor | :shift_right | :less => {
-      @write(r, these, calculate(operation, @bytes[r], @rows_of(operand)))
+      @write(r, party.lanes, calculate(operation, @bytes[r], @rows_of(operand)))
     }
     :store => {
-      target = @number_of(operand, edit these)
-      if @cells[target] == 0 {
-        @cells[target] = u16(@bytes.size)
-        @bytes.push(constant<8>(@program[target]))
-      }
-
-      @write(@cells[target], these, @bytes[r])
+      target = @number_of(operand, edit party)
+      if @cells[target] == 0 { @add_cell(target) }
+      @write(@cells[target], party.lanes, @rows_of(:byte(r)))
     }
     :input => {
-      port = @number_of(operand, edit these)
-      @write(r, these, reading(sensors, port))
+      port = @number_of(operand, edit party)
+      @write(r, party.lanes, reading(sensors, port))
     }
     :output => if r == 0 {
-      @write(wheels, these, @rows_of(operand))
-      @groups[@resuming].add(following, these)
-      return these
+      @write(wheels, party.lanes, @rows_of(operand))
+      @agenda.add(finished, following, party.lanes)
+      return false
     } else if r == 1 {
-      @write(throttle, these, @rows_of(operand))
+      @write(throttle, party.lanes, @rows_of(operand))
     }
     :jump | :call => {
-      target = @number_of(operand, edit these)
-      if operation == :call { @write(r, these, constant<8>(following)) }
-      @groups[next].add(target, these)
-      return these
+      target = @number_of(operand, edit party)
+      if operation == :call { @write(r, party.lanes, constant<8>(following)) }
+      @agenda.add(next_step, target, party.lanes)
+      return false
     }
     :jump_if_zero | :jump_unless_zero => {
-      target = @number_of(operand, edit these)
-      nonzero = both(these, is_nonzero(@bytes[r]))
-      zero = without(these, nonzero)
-      (if_zero, unless_zero) = if operation == :jump_if_zero {
-        (target, following)
-      } else {
-        (following, target)
-      }
-
-      if not is_empty(zero) { @groups[next].add(if_zero, zero) }
-      if not is_empty(nonzero) { @groups[next].add(unless_zero, nonzero) }
-      return these
+      target = @number_of(operand, edit party)
+      nonzero = both(party.lanes, is_nonzero(@bytes[r]))
+      jumping = if operation == :jump_if_zero { without(party.lanes, nonzero) } else { nonzero }
+      if is_empty(jumping) { return true }
+      @agenda.add(next_step, target, jumping)
+      staying = without(party.lanes, jumping)
+      if not is_empty(staying) { @agenda.add(next_step, following, staying) }
+      return false
     }
   }
 
-  @groups[next].add(following, these)
-  these
+  true
+}
+
+simd fn Interpreter.add_cell(edit self, address: u8) {
+  @cells[address] = u16(@bytes.size)
+  @bytes.push(constant<8>(@program[address]))
 }
 
 inline fn reading(sensors: Board, port: u8) -> Byte {

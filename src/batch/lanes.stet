@@ -40,11 +40,7 @@ pub inline fn choose(condition: Row, yes: Row, no: Row) -> Row {
 
 pub inline fn majority(a: Row, b: Row, c: Row) -> Row { either(both(a, b), both(c, either(a, b))) }
 
-pub inline fn is_empty(lanes: Row) -> Bool {
-  var found: u32 = 0
-  for w in 0..row_words { found |= lanes[w] }
-  found == 0
-}
+pub inline fn is_empty(lanes: Row) -> Bool { masks.bitmask_x16(w => lanes[w] != 0) == 0 }
 
 pub inline fn count(lanes: Row) -> Int {
   var total = 0
@@ -74,7 +70,10 @@ pub inline fn has(lanes: Row, lane: Lane) -> Bool {
 
 pub inline fn read_lane<n>(number: [Row; n], lane: Lane) -> u8 {
   var value: u8 = 0
-  for bit in 0..n { value |= u8(Int(has(number[bit], lane))) << bit }
+  for row in reverse number {
+    value = (value <<% 1) | u8((row[lane % row_words] >> (lane / row_words)) & 1)
+  }
+
   value
 }
 
@@ -118,11 +117,25 @@ inline fn swap_blocks(edit rows: Word, size: Int, low_halves: u32) {
   }
 }
 
+// For each byte, a word of ones or zeros for each of its bits.
+const spread: [[u32; 8]; 256] = spread_bytes()
+
+fn spread_bytes() -> [[u32; 8]; 256] {
+  var words = [[u32(0); 8]; 256]
+  for value in 0..256 {
+    for bit in 0..8 {
+      words[value][bit] = if (value >> bit) & 1 == 1 { ~u32(0) } else { 0 }
+    }
+  }
+
+  words
+}
+
 // Returns the same number in every lane.
 pub inline fn constant<n>(value: u8) -> [Row; n] {
   var number = [no_lanes; n]
   for bit in 0..n {
-    word = u32(0) -% u32((value >> bit) & 1)
+    word = spread[value][bit]
     number[bit] = by_word(_ => word)
   }
 
