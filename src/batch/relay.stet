@@ -2,6 +2,8 @@
 //
 // Most robots make for the same few squares, and the platform shrinks, so one group's bouts soon
 // forget where they started. A merged bout is played once, and scored with the weight of them all.
+import masks { bitmask_x16 }
+import cpu/simd
 import cpu/simd512
 import ../bout { Tick, last_tick }
 import ../scoring { Score }
@@ -60,7 +62,7 @@ type Pool<n> {
   runs: List<Run<n>> = [],
   // By a bout's hash, the position of the latest that had it. If two bouts that are the same miss
   // each other, that only costs time.
-  latest: List<u16>,
+  latest: List<u32>,
 }
 
 fn Pool.new<n>(bouts_in_group: Int) -> Pool<n> {
@@ -70,50 +72,97 @@ fn Pool.new<n>(bouts_in_group: Int) -> Pool<n> {
 
 fn Pool.finish_stage<n>(edit self) -> List<Run<n>> {
   @size = 0
-  replace(edit @runs, [])
+  replace(edit @runs, []).filter(run => run.end > run.start)
 }
 
-simd fn Pool.add<n>(edit self, card: Card<n>) {
-  simd512.enable()
-  var slots = [u32(0); lane_count]
-  for lane in 0..lane_count {
-    var hash: u32 = 0
+// A card's lanes are looked up a block at a time, by vector code, before any of those is added.
+type Block = Int where 0 <= it < lane_count / 64
+
+// For each lane of a block, its slot in `latest`, and the position that was there.
+data Sightings {
+  slots: [u32; 64] = [0; 64],
+  positions: [u32; 64] = [0; 64],
+  unfinished: u64 = 0,
+  repeated: u64 = 0,  // the lanes whose bout is the one at that position
+}
+
+// Only the bouts from `group_start` on are of the same group.
+inline fn Pool.look_up<n>(
+  self,
+  card: Card<n>,
+  block: Block,
+  group_start: u32,
+  edit found: Sightings,
+) {
+  (size, slot_mask) = (u32(@size), u32(@latest.size - 1))
+  (found.unfinished, found.repeated) = (0, 0)
+  for part in 0..4 {
+    var hash = no_lanes, seen = no_lanes, any_bits = no_lanes, differences = no_lanes
+    first = 64 * block + 16 * part
     for seat in 0..n {
-      hash = (hash.rotate_left(15) ^ card.robots[seat][lane]) *% 0x9e37_79b1
+      for k in 0..16 {
+        hash[k] = (hash[k].rotate_left(15) ^ card.robots[seat][first + k]) *% 0x9e37_79b1
+      }
+
+      for k in 0..16 { any_bits[k] |= card.robots[seat][first + k] }
     }
 
-    slots[lane] = (hash >> 16) & u32.wrap(@latest.size - 1)
-  }
+    for k in 0..16 { hash[k] = (hash[k] >> 16) & slot_mask }
+    for k in 0..16 { seen[k] = @latest[hash[k]] }
+    for seat in 0..n {
+      codes = @bouts.robots[seat][..]
+      for k in 0..16 {
+        differences[k] |= codes[seen[k]] ^ card.robots[seat][first + k]
+      }
+    }
 
+    same = bitmask_x16(k => (differences[k] == 0) & (seen[k] >= group_start) & (seen[k] < size))
+    found.repeated |= u64(same) << (16 * part)
+    found.unfinished |= u64(bitmask_x16(k => any_bits[k] != 0)) << (16 * part)
+    for k in 0..16 { found.slots[16 * part + k] = hash[k] }
+    for k in 0..16 { found.positions[16 * part + k] = seen[k] }
+  }
+}
+
+// Adds the bouts of a card that aren't over.
+simd fn Pool.add<n>(edit self, card: Card<n>) {
+  simd512.enable()
+  simd.enable_gathers()
   @bouts.grow_to(@size + lane_count)
+  var found = Sightings {}
   for run in card.runs {
     if @runs.last()?.group != run.group {
       @runs.push(Run { group: run.group, start: @size, end: @size })
     }
 
-    edit kept = @runs[@runs.size - 1]
-    var size = @size
-    for lane in run.start..run.end {
-      seen = kept.start + @latest[slots[lane]]
-      var differences: u32 = 0
-      if seen < size {
-        for seat in 0..n {
-          differences |= @bouts.robots[seat][seen] ^ card.robots[seat][lane]
-        }
+    for block in run.start / 64..run.end.ceil_div(64) {
+      @look_up(card, block, u32(@runs[@runs.size - 1].start), edit found)
+      first = 64 * block
+      in_run = (~u64(0) <<% max(run.start - first, 0)) & (~u64(0) >> max(first + 64 - run.end, 0))
+      for_each_bit(in_run & found.repeated, k => {
+        @bouts.weights[found.positions[k]] += card.weights[first + k]
+      })
 
-        if differences == 0 {
-          @bouts.weights[seen] += card.weights[lane]
-          continue
-        }
-      }
+      var size = u32(@size)
+      for_each_bit(in_run & found.unfinished & ~found.repeated, k => {
+        for seat in 0..n { @bouts.robots[seat][size] = card.robots[seat][first + k] }
+        @bouts.weights[size] = card.weights[first + k]
+        @latest[found.slots[k]] = size
+        size += 1
+      })
 
-      for seat in 0..n { @bouts.robots[seat][size] = card.robots[seat][lane] }
-      @bouts.weights[size] = card.weights[lane]
-      @latest[slots[lane]] = u16(size - kept.start)
-      size += 1
+      @size = size
     }
 
-    (@size, kept.end) = (size, size)
+    @runs[@runs.size - 1].end = @size
+  }
+}
+
+inline fn for_each_bit(mask: u64, visit: fn(Int)) {
+  var left = mask
+  while left != 0 {
+    visit(masks.first_set_bit(left))
+    left = masks.clear_first_set_bit(left)
   }
 }
 
@@ -143,8 +192,7 @@ simd fn add_scores<n>(
   simd512.enable()
   var rows = [no_lanes; 32], bits = 32
   lanes.split_into_rows(weights, edit rows)
-  in_play = lanes.is_nonzero(results.started)
-  while bits > 0 and is_empty(both(rows[bits - 1], in_play)) { bits -= 1 }
+  while bits > 0 and is_empty(rows[bits - 1]) { bits -= 1 }
   for entry in entries {
     these = both(entry.lanes, results.started[entry.seat])
     bouts = if stage.after == 0 { weigh(these, rows[..bits]) } else { 0 }

@@ -38,14 +38,19 @@ test "and those of any other robots" (seed: u64) {
   check_every_size(seed, List.filled_by(8, _ => samples.any_program(edit rng)))
 }
 
-test "bouts that are the same are merged, but only within a group" {
+test "bouts that are the same are merged within a group, and those that are over are dropped" {
   var card = Card.new<2>(), pool = Pool.new<2>(lane_count)
-  for lane in 0..lane_count {
-    (card.robots[1][lane], card.weights[lane]) = (u32(lane % 2), 3)
+  for lane in 62..70 {
+    (card.robots[1][lane], card.weights[lane]) = (u32(1 + lane % 2), 3)
   }
 
-  card.runs = [Run { group: [0, 1], start: 0, end: 10 }, Run { group: [0, 2], start: 10, end: 13 }]
+  card.runs = [
+    Run { group: [0, 1], start: 0, end: 69 },
+    Run { group: [0, 2], start: 69, end: 80 },
+    Run { group: [1, 2], start: 80, end: 90 },
+  ]
+
   pool.add(card)
-  expect pool.finish_stage().map(run => (run.start, run.end)) == [(0, 2), (2, 4)]
-  expect pool.bouts.weights[..4] == [15, 15, 6, 3]
+  expect pool.finish_stage().map(run => (run.start, run.end)) == [(0, 2), (2, 3)]
+  expect pool.bouts.weights[..3] == [12, 9, 3]
 }
