@@ -81,6 +81,12 @@ test "so are those of more rounds than are scheduled at once" {
   Tournament.new(entrants, 4, league.most_rounds(4) + 3, 1).check()
 }
 
+test "so are those of enough rounds that bouts are counted and merged" {
+  (count, seats, rounds) = each((3, 2, 2000), (3, 3, 400), (4, 4, 90))
+  tournament = Tournament.new(entrants_of(club_programs()[3..3 + count]), seats, rounds, 1)
+  expect tournament.scores() == tournament.plain_scores()
+}
+
 test "a tournament that can't be held is refused" {
   expect Tournament.new(field(0, 2), 3, 1, 0) fails :too_few_entrants
   expect Tournament.new(field(0, 30), 30, 1, 0) fails :too_many_bouts

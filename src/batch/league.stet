@@ -5,6 +5,7 @@ import ../lineup { Entrant }
 import ../scoring { Score }
 import ./heat { Player, Results }
 import ./lanes { Numbers, both, lane_count, no_lanes }
+import ./pairings
 import ./relay
 import ./schedule { Bouts, Card, Dealer }
 
@@ -17,9 +18,10 @@ pub fn prepare(entrants: [Entrant]) -> List<Player> {
   parallel.map(entrants, entrant => Player.new(entrant.program))
 }
 
-// Divides a range of bouts into parts for the cores.
+// Divides a range of bouts into parts for the cores. Bouts are only merged within a part, so a
+// small range has fewer.
 fn part_bounds(first: Int, end: Int, bouts_in_group: Int) -> List<Int> {
-  share = (end - first).ceil_div(parallel_parts)
+  share = max((end - first).ceil_div(parallel_parts), min((end - first) / 8, relay.bouts_at_once))
   size = max(share, 1).round_up(if share > bouts_in_group { bouts_in_group } else { lane_count })
   List.filled_by((end - first).ceil_div(size) + 1, i => min(first + i * size, end))
 }
@@ -41,7 +43,18 @@ fn add_scores<n>(
   for part in parts { scoring.add_each(edit totals, part) }
 }
 
-// Plays every seating of n players in each round, and returns each entrant's total.
+// Returns the bouts that every group has to play for the next few rounds, and how many that is.
+fn next_starts<n>(seed: u64, played: Int, rounds_left: Int) -> (Bouts<n>, Int) {
+  if n == 2 and rounds_left >= pairings.fewest_rounds {
+    size = min(rounds_left, pairings.most_rounds)
+    return (pairings.starts<n>(seed, played, size), size)
+  }
+
+  size = min(rounds_left, most_rounds(n))
+  (schedule.starts<n>(List.filled_by(size, i => lineup.draw_places(seed, played + i + 1, n))), size)
+}
+
+// Plays every seating of n entrants in each round, and returns each entrant's total.
 pub fn scores<n>(entrants: [Entrant], rounds: Int, seed: u64) -> List<Score> {
   // With the players that can pause first, so are the groups that only have those.
   prepared = prepare(entrants)
@@ -52,9 +65,7 @@ pub fn scores<n>(entrants: [Entrant], rounds: Int, seed: u64) -> List<Score> {
 
   var totals = List.filled(players.size, Score {}), played = 0
   while played < rounds {
-    size = min(rounds - played, most_rounds(n))
-    starts =
-      schedule.starts<n>(List.filled_by(size, i => lineup.draw_places(seed, played + i + 1, n)))
+    (starts, size) = next_starts<n>(seed, played, rounds - played)
     add_scores(edit totals, players, starts, (0, pausing), relay.best_pauses(starts))
     add_scores(edit totals, players, starts, (pausing, all), [])
     played += size

@@ -27,7 +27,7 @@ pub fn best_pauses<n>(starts: Bouts<n>) -> List<Tick> {
 }
 
 // Groups with few bouts are played together, up to about this many, so that heats stay full.
-const bouts_at_once = 8192
+pub const bouts_at_once = 8192
 
 // Plays the bouts from `first` up to `end`, as `schedule.runs` numbers them, and adds to each
 // player's total.
