@@ -2,7 +2,7 @@
 import random { Rng }
 import ../processor { Input, Processor, Program, Readings }
 import ./lanes { Row, has, lane_count, no_lanes, read_lane, row_words }
-import ./ports { Board, Orders, bit_count, board_rows, first_bit }
+import ./ports { Board, Orders, bit_count, first_bit, offset_of, sensor_bits }
 
 pub fn mark(edit row: Row, lane: Int, is_set: Bool) {
   row[lane % row_words] |= u32(Int(is_set)) << (lane / row_words)
@@ -42,7 +42,7 @@ pub fn check_orders(program: Program, edit rng: Rng, run_tick: fn(Board, Row) ->
   var processors = List.filled_by(players.size, _ => Processor.new(program))
   for _ in 0..30 {
     readings = List.filled_by(players.size, _ => any_readings(edit rng))
-    var sensors: Board = [no_lanes; board_rows], playing = no_lanes
+    var sensors = [no_lanes; sensor_bits], board = Board.new(), playing = no_lanes
     for i, lane in players {
       mark(edit playing, lane, true)
       for port, input in Input.all {
@@ -52,7 +52,8 @@ pub fn check_orders(program: Program, edit rng: Rng, run_tick: fn(Board, Row) ->
       }
     }
 
-    orders = run_tick(sensors, playing)
+    for bit, row in sensors { board.set(offset_of(bit), row) }
+    orders = run_tick(board, playing)
     for i, lane in players {
       wheels = processors[i].run_tick(readings[i])
       expect (read_lane(orders.power, lane), has(orders.plus, lane), has(orders.minus, lane))

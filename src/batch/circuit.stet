@@ -5,7 +5,7 @@
 import ../processor { Program }
 import ./lanes { Row, both, choose, differ, include, no_lanes, row_words }
 import ./logic { Logic, TooLarge, Wire, is_constant, node_of, off, on, wire_of }
-import ./ports { Board, Orders, board_rows, sensor_bits }
+import ./ports { Board, Offset, Orders, board_rows, offset_of, sensor_bits }
 import ./tracer { Leaf, Trace, Tree, first_slot_node, first_stop_node }
 
 // With more gates than this, the interpreter is usually quicker.
@@ -16,9 +16,9 @@ const off_row = sensor_bits
 const first_state_row = off_row + 1
 
 // A row of the board, and a word that's all ones if its opposite is meant.
-data Source { row: u8, flip: u32 }
-data Step { condition: u8, yes: u8, no: u8, target: u8, flip: u32 }
-type Pass { steps: List<Step>, orders: List<Source>, state: List<Source> }
+data Source { row: Offset, flip: u32 }
+data Step { condition: Offset, yes: Offset, no: Offset, target: Offset, flip: u32 }
+type Pass { steps: List<Step>, orders: [Source; 4], state: List<Source> }
 
 pub type Circuit { first_tick: Pass, later_ticks: Pass }
 
@@ -136,18 +136,18 @@ fn in_running_order(gates: Logic, outputs: [Wire]) -> List<(Int, logic.Gate)> {
 fn lay_out(gates: Logic, state: [Int], outputs: [Wire]) -> Pass {
   order = in_running_order(gates, outputs)
   var readers = List.filled(gates.node_count(), u16(0))
-  var rows = List.filled(gates.node_count(), u8(0))
+  var rows = List<Offset>.filled(gates.node_count(), 0)
   for wire in outputs + order.flat_map(((_, gate)) => copy gate.wires()[..]) {
     readers[node_of(wire)] += 1
   }
 
-  rows[0] = off_row
-  for bit in u8(0)..sensor_bits { rows[1 + bit] = bit }
-  for i, node in state {
-    rows[node] = u8.of(first_state_row + i) else fail TooLarge {}
-  }
+  rows[0] = offset_of(off_row)
+  for bit in 0..sensor_bits { rows[1 + bit] = offset_of(bit) }
+  if first_state_row + state.size > board_rows { fail TooLarge {} }
+  for i, node in state { rows[node] = offset_of(first_state_row + i) }
 
-  var free = List.filled_by(board_rows - first_state_row - state.size, i => u8(board_rows - 1 - i))
+  var free =
+    List.filled_by(board_rows - first_state_row - state.size, i => offset_of(board_rows - 1 - i))
 
   var steps = List<Step>()
   for (node, gate) in order {
@@ -169,14 +169,16 @@ fn lay_out(gates: Logic, state: [Int], outputs: [Wire]) -> Pass {
   }
 
   sources = outputs.map(wire => Source { row: rows[node_of(wire)], flip: flip_of(wire) })
-  Pass { steps, orders: sources[..4], state: sources[4..] }
+  Pass { steps, orders: [sources[0], sources[1], sources[2], sources[3]], state: sources[4..] }
 }
 
 fn flip_of(wire: Wire) -> u32 {
   if wire & 1 == 1 { ~u32(0) } else { 0 }
 }
 
-inline fn flipped(row: Row, flip: u32) -> Row { differ(row, [flip; row_words]) }
+inline fn flipped(board: Board, row: Offset, flip: u32) -> Row {
+  differ(board.get(row), [flip; row_words])
+}
 
 // How many rows it keeps between ticks.
 pub fn Circuit.state_bits(self) -> Size { @later_ticks.state.size }
@@ -191,17 +193,17 @@ pub inline fn Circuit.run_tick(
   edit orders: Orders,
 ) {
   pass = if is_first { @first_tick } else { @later_ticks }
-  board[off_row] = no_lanes
-  for i, row in state { board[first_state_row + i] = row }
+  board.set(offset_of(off_row), no_lanes)
+  for i, row in state { board.set(offset_of(first_state_row + i), row) }
   for step in pass.steps {
-    yes = flipped(board[step.yes], step.flip)
-    board[step.target] = choose(board[step.condition], yes, board[step.no])
+    yes = flipped(board, step.yes, step.flip)
+    board.set(step.target, choose(board.get(step.condition), yes, board.get(step.no)))
   }
 
-  for i, source in pass.state { state[i] = flipped(board[source.row], source.flip) }
-  [low, high, plus, minus] = pass.orders[..] else panic("there are four bits of orders")
-  include(edit orders.power[0], both(playing, flipped(board[low.row], low.flip)))
-  include(edit orders.power[1], both(playing, flipped(board[high.row], high.flip)))
-  include(edit orders.plus, both(playing, flipped(board[plus.row], plus.flip)))
-  include(edit orders.minus, both(playing, flipped(board[minus.row], minus.flip)))
+  for i, source in pass.state { state[i] = flipped(board, source.row, source.flip) }
+  [low, high, plus, minus] = pass.orders
+  include(edit orders.power[0], both(playing, flipped(board, low.row, low.flip)))
+  include(edit orders.power[1], both(playing, flipped(board, high.row, high.flip)))
+  include(edit orders.plus, both(playing, flipped(board, plus.row, plus.flip)))
+  include(edit orders.minus, both(playing, flipped(board, minus.row, minus.flip)))
 }

@@ -11,7 +11,7 @@ import ./lanes {
   Numbers, Row, Word, add_or_subtract, both, choose, choose_each, constant, differ, either, flip,
   include, is_empty, is_less, is_nonzero, no_lanes, without,
 }
-import ./ports { Board, Orders, board_rows, first_bit }
+import ./ports { Board, Orders, first_bit, offset_of }
 import ./scrum { Efforts, Position, Scrum, Steps }
 
 // Between heats, a robot is a code of 32 bits, whose fields start at these. An empty seat has 0.
@@ -113,7 +113,7 @@ inline fn Robots.rotate(edit self, quarter: Row, half: Row, last: [Row; 4]) {
 }
 
 inline fn put<n>(edit board: Board, input: Input, number: [Row; n]) {
-  for bit in 0..n { board[first_bit(input) + bit] = number[bit] }
+  for bit in 0..n { board.set(offset_of(first_bit(input) + bit), number[bit]) }
 }
 
 // `touches` is for north, east, south and west, and `last` is the last column and row.
@@ -224,7 +224,7 @@ pub simd fn play<n>(edit robots: [Numbers; n], edit crews: [Crew], stage: Stage)
   }
 
   var results = Results<n> { started, outlasts: [[no_lanes; n]; n], ticks: [no_lanes; 7] }
-  var scrum = Scrum.new<n>(), board: Board = [no_lanes; board_rows]
+  var scrum = Scrum.new<n>(), board = Board.new()
   var playing = results.record(seats)
   for tick in u8(stage.after + 1)..=u8(stage.until) {
     var positions = [seats[0].position; n]

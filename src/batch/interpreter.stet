@@ -9,7 +9,7 @@ import ./lanes {
   Byte, Row, both, choose_each, constant, differ, either, include, is_empty, is_nonzero, no_lanes,
   without,
 }
-import ./ports { Board, Orders }
+import ./ports { Board, Orders, offset_of }
 
 // The lanes that are waiting at an address.
 data Group { lanes: Row, address: u8 }
@@ -234,8 +234,8 @@ inline fn reading(sensors: Board, port: u8) -> Byte {
   var value = [no_lanes; 8]
   if Input.all.get(port) is some(input) {
     first = ports.first_bit(input)
-    for bit in 0..4 { value[bit] = sensors[first + bit] }
-    if ports.bit_count(input) == 5 { value[4] = sensors[first + 4] }
+    for bit in 0..4 { value[bit] = sensors.get(offset_of(first + bit)) }
+    if ports.bit_count(input) == 5 { value[4] = sensors.get(offset_of(first + 4)) }
   }
 
   value

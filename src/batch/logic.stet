@@ -87,13 +87,19 @@ fn Logic.differ(edit self, a: Wire, b: Wire) -> Wire {
   @choose(min(a, b), opposite(max(a, b)), max(a, b))
 }
 
+// The gates form a balanced tree, since each has to wait for those below it.
 pub fn Logic.is_nonzero(edit self, wires: [Wire]) -> Wire {
-  var found = off
-  for i, wire in wires {
-    if not wires[..i].has(wire) { found = @either(found, wire) }
+  var waiting = List<Wire>(), next = 0
+  for wire in wires {
+    if wire != off { waiting.push_unique(wire) }
   }
 
-  found
+  while next + 1 < waiting.size {
+    waiting.push(@either(waiting[next], waiting[next + 1]))
+    next += 2
+  }
+
+  waiting.last() else off
 }
 
 pub fn Logic.equals(edit self, bus: Bus, value: u8) -> Wire {

@@ -1,13 +1,29 @@
 // What passes between a seat's robots and their processors in a tick, in every lane.
 import ../processor { Input }
 import ../robot { Command }
-import ./lanes { Byte, Row, both, either, equals, include, no_lanes }
+import ./lanes { Byte, Row, both, either, equals, include, no_lanes, row_words }
 
 // A board starts with the bits of every input port, one port after another. A circuit works in the
 // rest of it.
 pub const sensor_bits = 30
 pub const board_rows = 256
-pub type Board = [Row; board_rows]
+pub type Board { words: [u32; board_rows * row_words] }
+
+// A row is named by the position of its first word, which saves each gate four multiplications.
+pub type Offset = u16 where it <= (board_rows - 1) * row_words
+pub inline fn offset_of(row: Int) -> Offset { u16(row * row_words) }
+
+pub inline fn Board.new() -> Board { Board { words: [0; board_rows * row_words] } }
+
+pub inline fn Board.get(self, at: Offset) -> Row {
+  var row = no_lanes
+  for w in 0..row_words { row[w] = @words[Int(at) + w] }
+  row
+}
+
+pub inline fn Board.set(edit self, at: Offset, row: Row) {
+  for w in 0..row_words { @words[Int(at) + w] = row[w] }
+}
 
 pub table first_bit(input: Input) -> Int {
   :bumpers     => 0
