@@ -99,10 +99,18 @@ fn run_tournament(files: Robots, options: TournamentOptions) {
   }
 
   io.with_stdout(add => {
-    scores = if options.list { contest.list(add) } else { contest.scores() }
-    if options.list { add("\n") }
-    add(contest.standings(scores))
+    if not options.list { return add(contest.standings(contest.scores())) }
+    scores = contest.list(print) catch OutputLost {} { return }  // with_stdout says why.
+    add("\n{contest.standings(scores)}")
   })
+}
+
+type OutputLost {}
+
+// Unlike the function that with_stdout gives, this can be called while other cores work.
+fn print(text: [u8]) {
+  Stdout.write(text)
+  if Stdout.flush() is :failed(_) { fail OutputLost {} }
 }
 
 fn run(command: Command) {

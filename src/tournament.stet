@@ -147,7 +147,7 @@ fn Tournament.plain_list<E>(self, add: fn([u8]) fails E) -> List<Score> {
 const most_endings = 1 << 24
 
 // Plays every bout, passes on its report, and returns each entrant's total.
-pub fn Tournament.list<E>(self, add: fn([u8]) fails E) -> List<Score> {
+pub fn Tournament.list<E>(self, add: nonblocking fn([u8]) fails E) -> List<Score> {
   if @seatings_per_round > most_endings { return @plain_list(add) }
   match @seats {
     2 => listing.list<2, E>(@entrants, @rounds, @seed, add)

@@ -1,8 +1,10 @@
 // Writes a line for each bout, in the tournament's order, from the endings of its heats.
+import parallel
 import ../bout { last_tick }
 import ../lineup { Entrant }
 import ../robot { Place }
 import ../scoring { Score }
+import ./heat { Player }
 import ./league { Ending }
 import ./schedule { Numbering }
 
@@ -10,34 +12,33 @@ import ./schedule { Numbering }
 const bouts_at_once = 1 << 18
 
 // The text is written out in pieces of about this size.
-const page_bytes = 1 << 16
+const page_bytes = 1 << 17
 
-// Text that's padded to whole blocks, since it's quicker to copy those than an exact number of
+// Text whose start is padded to a block, since that's quicker to copy than an exact number of
 // bytes.
 const block = 32
-type Snippet { size: Size, blocks: List<[u8; block]> }
+type Snippet { first: [u8; block], size: u32, rest: List<u8> }
 
 fn Snippet.new(text: Str) -> Snippet {
-  var blocks = List.filled(text.size.ceil_div(block), [u8(0); block])
-  for i, byte in text.bytes { blocks[i / block][i % block] = byte }
-  Snippet { size: text.size, blocks }
+  var first = [u8(0); block]
+  size = min(text.size, block)
+  first[..size].copy_from(text.bytes[..size])
+  Snippet { first, size: u32(text.size), rest: text.bytes[size..] }
 }
 
 // Returns where the text ends. What follows it is overwritten, for up to a block.
 inline fn Snippet.write(self, edit page: [u8], at: Size) -> Size {
-  for i, bytes in @blocks {
-    page[at + block * i..at + block * i + block].copy_from(bytes)
-  }
-
+  page[at..at + block].copy_from(@first)
+  if @size > block { page[at + block..at + @size].copy_from(@rest) }
   at + @size
 }
 
 // The parts of the lines that don't depend on the round.
 type Phrases {
   names: List<Snippet>,
-  wins: List<Snippet>,   // by tick
-  draws: List<Snippet>,  // by tick
-  longest_line: Size,    // with room for its last block
+  outcomes: List<Snippet>,  // each entrant's win, and then a draw
+  ticks: List<Snippet>,
+  longest_line: Size,  // with room for its last block
 }
 
 fn Phrases.new(entrants: [Entrant], seats: Int) -> Phrases {
@@ -46,8 +47,8 @@ fn Phrases.new(entrants: [Entrant], seats: Int) -> Phrases {
     "Round {Int.max_value()}: a draw in tick 100\n".size + seats * " at 11,11,north; ".size
   Phrases {
     names: entrants.map(entrant => Snippet.new(entrant.name)),
-    wins: List.filled_by(last_tick + 1, tick => Snippet.new(" wins in tick {tick}\n")),
-    draws: List.filled_by(last_tick + 1, tick => Snippet.new("a draw in tick {tick}\n")),
+    outcomes: entrants.map(entrant => Snippet.new("{entrant.name} wins")) + [Snippet.new("a draw")],
+    ticks: List.filled_by(last_tick + 1, tick => Snippet.new(" in tick {tick}\n")),
     longest_line: (seats + 1) * longest_name + longest_rest + block,
   }
 }
@@ -89,37 +90,72 @@ inline fn Cursor.advance<n>(edit self, entrant_count: Int) -> Bool {
   false
 }
 
-// Writes the next lines on a page, and returns their size, which is 0 if there are no more.
-simd fn Stretch.fill<n>(self, phrases: Phrases, edit cursor: Cursor<n>, edit page: [u8]) -> Size {
-  var at: Size = 0
+type Page { bytes: List<u8>, size: Size = 0 }
+
+// Writes the next lines on a page, which is left empty if there are no more.
+simd fn Stretch.fill<n>(self, phrases: Phrases, edit next: Cursor<n>, edit page: Page) {
+  var at: Size = 0, cursor = next
+  edit bytes = page.bytes[..]
+  count = phrases.names.size
   while cursor.round < @rounds.size and at < page_bytes {
     heading = Snippet.new("Round {@first_round + cursor.round}: ")
     places = List.filled_by(n, i => {
       Snippet.new(" at {@rounds[cursor.round][i]}{if i < n - 1 { ";" } else { ":" }} ")
     })
 
+    var winners = [count; n + 1]
     while at < page_bytes {
-      seating = cursor.seating(phrases.names.size)
-      at = heading.write(edit page, at)
+      seating = cursor.seating(count)
+      at = heading.write(edit bytes, at)
       for place in 0..n {
-        at = phrases.names[seating[place]].write(edit page, at)
-        at = places[place].write(edit page, at)
+        at = phrases.names[seating[place]].write(edit bytes, at)
+        at = places[place].write(edit bytes, at)
       }
 
-      (bout, group) = @numbering.locate(cursor.round, seating)
-      Ending { tick, winner } = @endings[bout]
-      if winner < n {
-        at = phrases.names[group[winner]].write(edit page, at)
-        at = phrases.wins[tick].write(edit page, at)
-      } else {
-        at = phrases.draws[tick].write(edit page, at)
-      }
-
-      if not cursor.advance(phrases.names.size) { break }
+      Ending { tick, winner } = @endings[@numbering.locate(cursor.round, seating, edit winners)]
+      at = phrases.outcomes[winners[winner]].write(edit bytes, at)
+      at = phrases.ticks[tick].write(edit bytes, at)
+      if not cursor.advance(count) { break }
     }
   }
 
-  at
+  (next, page.size) = (cursor, at)
+}
+
+// One core fills each page while another passes on the one before.
+fn Stretch.print<n, E>(self, phrases: Phrases, add: nonblocking fn([u8]) fails E) {
+  var filled = Page { bytes: List.filled(page_bytes + phrases.longest_line, 0) }
+  var spare = copy filled, cursor = Cursor<n> {}
+  @fill(phrases, edit cursor, edit filled)
+  while filled.size > 0 {
+    _ = parallel.both_complete(
+      () => add(filled.bytes[..filled.size]),
+      () => @fill(phrases, edit cursor, edit spare),
+    )
+
+    swap(edit filled, edit spare)
+  }
+}
+
+// Plays the next few rounds, if there are any, and adds to each entrant's total.
+fn Stretch.play<n>(
+  edit totals: [Score],
+  players: [Player],
+  seed: u64,
+  played: Int,
+  rounds: Int,
+) -> Stretch<n>? {
+  if played == rounds { return none }
+  bouts_in_round = schedule.group_count(players.size, n) * schedule.factorial(n)
+  size = min(rounds - played, (bouts_at_once / bouts_in_round).clamp(1, league.most_rounds(n)))
+  drawn = List.filled_by(size, i => lineup.draw_places(seed, played + i + 1, n))
+  endings = league.endings(edit totals, players, schedule.starts<n>(drawn))
+  Stretch {
+    first_round: played + 1,
+    rounds: drawn,
+    numbering: Numbering.new<n>(players.size, size),
+    endings,
+  }
 }
 
 // Lists every seating of n entrants in each round, and returns each entrant's total.
@@ -127,32 +163,17 @@ pub fn list<n, E>(
   entrants: [Entrant],
   rounds: Int,
   seed: u64,
-  add: fn([u8]) fails E,
+  add: nonblocking fn([u8]) fails E,
 ) -> List<Score> {
   (players, phrases) = (league.prepare(entrants), Phrases.new(entrants, n))
-  bouts_in_round = schedule.group_count(entrants.size, n) * schedule.factorial(n)
-  rounds_at_once = (bouts_at_once / bouts_in_round).clamp(1, league.most_rounds(n))
-  var totals = List.filled(entrants.size, Score {}), played = 0
-  var page = List.filled(page_bytes + phrases.longest_line, u8(0))
-  while played < rounds {
-    size = min(rounds - played, rounds_at_once)
-    drawn = List.filled_by(size, i => lineup.draw_places(seed, played + i + 1, n))
-    endings = league.endings(edit totals, players, schedule.starts<n>(drawn))
-    stretch = Stretch {
-      first_round: played + 1,
-      rounds: drawn,
-      numbering: Numbering.new<n>(entrants.size, size),
-      endings,
-    }
-
-    var cursor = Cursor<n> {}
-    loop {
-      filled = stretch.fill(phrases, edit cursor, edit page)
-      if filled == 0 { break }
-      add(page[..filled])
-    }
-
-    played += size
+  var totals = List.filled(entrants.size, Score {})
+  var next = Stretch.play<n>(edit totals, players, seed, 0, rounds)
+  while next.take() is some(stretch) {
+    played = stretch.first_round - 1 + stretch.rounds.size
+    next = parallel.both_complete(
+      () => stretch.print(phrases, add),
+      () => Stretch.play<n>(edit totals, players, seed, played, rounds),
+    ).1
   }
 
   totals

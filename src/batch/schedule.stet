@@ -164,9 +164,9 @@ pub fn Numbering.new<n>(entrant_count: Int, round_count: Int) -> Numbering<n> {
   Numbering { lanes_before, deals_per_choice }
 }
 
-// Returns the number and the group of the bout in which `seating[i]` has a round's place i.
-pub inline fn Numbering.locate<n>(self, round: Int, seating: [Int; n]) -> (Int, Group<n>) {
-  var number = round * n * @deals_per_choice[0], group = [0; n]
+// Returns the number of the bout in which `seating[i]` has a round's place i, and writes its group.
+pub inline fn Numbering.locate<n>(self, round: Int, seating: [Int; n], edit group: [Int]) -> Int {
+  var number = round * n * @deals_per_choice[0]
   for place in 0..n {
     var seat = 0, choice = 0
     for other in 0..n {
@@ -178,5 +178,5 @@ pub inline fn Numbering.locate<n>(self, round: Int, seating: [Int; n]) -> (Int, 
     group[seat] = seating[place]
   }
 
-  (number, group)
+  number
 }
