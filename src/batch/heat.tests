@@ -1,28 +1,31 @@
 import random
 import ../bout { Bout }
 import ../lineup
+import ../processor { Program }
 import ../samples
+import ./crew { Player }
 import ./lanes { has, lane_count, read_lane, span }
 
 // Plays a heat in which each seat changes hands at a random lane, and compares it with plain bouts.
 fn check_heat<n>(seed: u64, players: [Player]) {
-  var rng = random.new(seed), crews = List<Crew>(), robots = [[u32(0); lane_count]; n]
+  var rng = random.new(seed), crews = [List<Crew>(); n], codes = [[u32(0); lane_count]; n]
   first = rng.below(lane_count - 40)
   var bouts = List.filled(40, Bout.new())
   for seat in 0..n {
     cut = first + rng.below(bouts.size)
     for (start, end) in [(first, cut), (cut, first + bouts.size)] {
       player = players[rng.below(players.size)]
-      crews.push(Crew.new(player, seat, span(start, end)))
+      crews[seat].push(Crew.new(player, span(start, end)))
       for lane in start..end {
         place = lineup.draw_places(seed, lane, n)[seat]
         bouts[lane - first].enter(player.program, place)
-        robots[seat][lane] = starting_code(place)
+        codes[seat][lane] = robots.starting_code(place)
       }
     }
   }
 
-  results = play(edit robots, edit crews, whole_bout)
+  var board = Board.new()
+  results = play(edit codes, edit crews, whole_bout, edit board)
   for i, edit bout in bouts {
     bout.play()
     var lasted = [last_tick + 1; n]

@@ -3,11 +3,12 @@ import parallel
 import ../bout { Tick }
 import ../lineup { Entrant }
 import ../scoring { Score }
-import ./heat { Player, Results }
+import ./crew { Player }
+import ./heat { Results }
 import ./lanes { Numbers, both, lane_count, no_lanes }
 import ./pairings
-import ./relay
-import ./schedule { Bouts, Card, Dealer }
+import ./relay { Track }
+import ./schedule { Bouts, Dealer }
 
 // Rounds are scheduled a few at a time, so that a long tournament takes no more memory.
 pub fn most_rounds(seats: Int) -> Int { 16_384 / schedule.factorial(seats) }
@@ -104,11 +105,13 @@ pub fn endings<n>(edit totals: [Score], players: [Player], starts: Bouts<n>) -> 
   bounds = part_bounds(0, schedule.group_count(players.size, n) * starts.size(), starts.size())
   var all = List.filled(bounds[bounds.size - 1], Ending { tick: 0, winner: 0 })
   parts = parallel.map_parts(edit all, bounds, (i, edit part) => {
-    var part_totals = List.filled(players.size, Score {}), card = Card.new<n>(), dealer = Dealer {}
+    var part_totals = List.filled(players.size, Score {})
+    var track = Track.new<n>()
+    var dealer = Dealer {}
     runs = schedule.runs<n>(starts.size(), bounds[i], bounds[i + 1])
     var at = 0
-    while dealer.deal(starts, runs, edit card) {
-      results = relay.play_heat(edit part_totals, players, edit card, heat.whole_bout)
+    while dealer.deal(starts, runs, edit track.card) {
+      results = track.play(edit part_totals, players, heat.whole_bout)
       write_endings(results, edit part[at..min(at + lane_count, part.size)])
       at += lane_count
     }

@@ -4,7 +4,7 @@ import ../bout { last_tick }
 import ../lineup { Entrant }
 import ../robot { Place }
 import ../scoring { Score }
-import ./heat { Player }
+import ./crew { Player }
 import ./league { Ending }
 import ./schedule { Numbering }
 

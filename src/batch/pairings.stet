@@ -3,7 +3,7 @@
 import ../grid { Direction, side, square_at }
 import ../lineup { max_robots }
 import ../robot { Place }
-import ./heat
+import ./robots { starting_code }
 import ./schedule { Bouts }
 
 // With fewer rounds than this, too few are the same to be worth counting.
@@ -71,8 +71,8 @@ pub fn starts<n>(seed: u64, played: Int, rounds: Int) -> Bouts<n> {
   var bouts = Bouts.new<n>(counts.count(count => count > 0)), size = 0
   for number, count in counts {
     if count == 0 { continue }
-    bouts.robots[0][size] = heat.starting_code(all_places[number / all_places.size * 4])
-    bouts.robots[1][size] = heat.starting_code(all_places[number % all_places.size])
+    bouts.robots[0][size] = starting_code(all_places[number / all_places.size * 4])
+    bouts.robots[1][size] = starting_code(all_places[number % all_places.size])
     bouts.weights[size] = count
     size += 1
   }

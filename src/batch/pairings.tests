@@ -6,7 +6,7 @@ test "each way of seating each round is counted once, turned to face north" {
     for seating in [drawn, drawn.reversed()] {
       var places = copy seating
       while places[0].facing != :north { places = places.map(turned_right) }
-      expected.increment((heat.starting_code(places[0]), heat.starting_code(places[1])))
+      expected.increment((starting_code(places[0]), starting_code(places[1])))
     }
   }
 

@@ -7,8 +7,10 @@ import cpu/simd
 import cpu/simd512
 import ../bout { Tick, last_tick }
 import ../scoring { Score }
-import ./heat { Crew, Player, Results, Stage }
+import ./crew { Crew, Player }
+import ./heat { Results, Stage }
 import ./lanes { Row, both, include, is_empty, lane_count, no_lanes }
+import ./ports { Board }
 import ./schedule { Bouts, Card, Dealer, Entry, Run }
 
 // Returns the ticks after which to merge. The more bouts a group has, the sooner they coincide.
@@ -39,15 +41,16 @@ pub fn play<n>(
   end: Int,
   pauses: [Tick],
 ) {
-  var pool = Pool.new<n>(if pauses.is_empty() { 1 } else { starts.size() }), card = Card.new<n>()
+  var pool = Pool.new<n>(if pauses.is_empty() { 1 } else { starts.size() })
+  var track = Track.new<n>()
   size = bouts_at_once.round_up(starts.size())
   for start in first..end by size {
     var runs = schedule.runs<n>(starts.size(), start, min(start + size, end)), after: Tick = 0
     for until in pauses + [last_tick] {
       var dealer = Dealer {}
-      while dealer.deal(if after == 0 { starts } else { pool.bouts }, runs, edit card) {
-        _ = play_heat(edit totals, players, edit card, Stage { after, until })
-        if until < last_tick { pool.add(card) }
+      while dealer.deal(if after == 0 { starts } else { pool.bouts }, runs, edit track.card) {
+        _ = track.play(edit totals, players, Stage { after, until })
+        if until < last_tick { pool.add(track.card) }
       }
 
       (runs, after) = (pool.finish_stage(), until)
@@ -166,17 +169,26 @@ inline fn for_each_bit(mask: u64, visit: fn(Int)) {
   }
 }
 
-// Plays a stage of a heat, and adds what that decided to each player's total.
-pub fn play_heat<n>(
+// The space in which one core plays its heats. A Box starts on a cache line, as vectors need to.
+pub data Track<n> { board: Board, card: Card<n> }
+
+pub fn Track.new<n>() -> Box<Track<n>> { Box.of(Track { board: Board.new(), card: Card.new<n>() }) }
+
+// Plays a stage of the card's bouts, and adds what that decided to each player's total.
+pub fn Track.play<n>(
+  edit self,
   edit totals: [Score],
   players: [Player],
-  edit card: Card<n>,
   stage: Stage,
 ) -> Results<n> {
-  entries = card.entries()
-  var crews = entries.map(entry => Crew.new(players[entry.entrant], entry.seat, entry.lanes))
-  results = heat.play(edit card.robots, edit crews, stage)
-  add_scores(edit totals, entries, card.weights, results, stage)
+  entries = @card.entries()
+  var crews = [List<Crew>(); n]
+  for entry in entries {
+    crews[entry.seat].push(Crew.new(players[entry.entrant], entry.lanes))
+  }
+
+  results = heat.play(edit @card.robots, edit crews, stage, edit @board)
+  add_scores(edit totals, entries, @card.weights, results, stage)
   results
 }
 

@@ -4,8 +4,8 @@
 // group is n entrants, in rising order of their numbers. They keep those seats, and it's the places
 // that change: a group has a lane for every round, and every way to deal out that round's places.
 import ../robot { Place }
-import ./heat
 import ./lanes { Numbers, Row, include, lane_count }
+import ./robots { starting_code }
 
 pub type Group<n> = [Int; n]
 
@@ -69,7 +69,7 @@ pub fn starts<n>(rounds: [List<Place>]) -> Bouts<n> {
   deals = List.filled_by(factorial(n), number => deal_at<n>(number))
   var bouts = Bouts.new<n>(rounds.size * deals.size)
   for round, places in rounds {
-    codes = places.map(heat.starting_code)
+    codes = places.map(starting_code)
     for number, deal in deals {
       for seat in 0..n {
         bouts.robots[seat][round * deals.size + number] = codes[deal[seat]]

@@ -18,7 +18,7 @@ fn seatings(entrant_count: Int, places: [Place]) -> List<List<(Int, u32)>> {
   for rest in seatings(entrant_count, places[1..]) {
     for entrant in 0..entrant_count {
       if rest.any(seated => seated.0 == entrant) { continue }
-      all.push((rest + [(entrant, heat.starting_code(places[0]))]).sorted())
+      all.push((rest + [(entrant, starting_code(places[0]))]).sorted())
     }
   }
 
