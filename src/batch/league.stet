@@ -67,7 +67,7 @@ pub fn scores<n>(entrants: [Entrant], rounds: Int, seed: u64) -> List<Score> {
   var totals = List.filled(players.size, Score {}), played = 0
   while played < rounds {
     (starts, size) = next_starts<n>(seed, played, rounds - played)
-    add_scores(edit totals, players, starts, (0, pausing), relay.best_pauses(starts))
+    add_scores(edit totals, players, starts, (0, pausing), relay.best_pauses(n, starts.size()))
     add_scores(edit totals, players, starts, (pausing, all), [])
     played += size
   }

@@ -14,18 +14,13 @@ import ./ports { Board }
 import ./schedule { Bouts, Card, Dealer, Entry, Run }
 
 // Returns the ticks after which to merge. The more bouts a group has, the sooner they coincide.
-pub fn best_pauses<n>(starts: Bouts<n>) -> List<Tick> {
-  if n == 2 {
-    if starts.size() >= 1000 { [10, 20, 40] } else if starts.size() >= 200 { [20] } else { [] }
-  } else {
-    if starts.size() >= 2000 {
-      [20, 30, 40, 60, 80]
-    } else if starts.size() >= 200 {
-      [40, 60, 80]
-    } else {
-      []
-    }
-  }
+pub table best_pauses(seats: Int, bouts_in_group: Int) -> List<Tick> {
+  _ | 0..=199    => []
+  2 | 200..=999  => [20]
+  2 | _          => [10, 20, 40]
+  _ | 200..=499  => [60, 80]
+  _ | 500..=1999 => [40, 60, 80]
+  _ | _          => [25, 40, 60, 80]
 }
 
 // Groups with few bouts are played together, up to about this many, so that heats stay full.
