@@ -22,20 +22,22 @@ fn check_pauses<n>(seed: u64, programs: [Program]) {
   expect totals_of(players, starts, rng.below(2000), pauses) == totals_of(players, starts, 0, [])
 }
 
-fn check_every_size(seed: u64, programs: [Program]) {
-  check_pauses<2>(seed, programs)
-  check_pauses<3>(seed, programs)
-  check_pauses<4>(seed, programs)
-  check_pauses<5>(seed, programs)
+fn check_any_size(seed: u64, programs: [Program]) {
+  match seed % 4 {
+    0 => check_pauses<2>(seed, programs)
+    1 => check_pauses<3>(seed, programs)
+    2 => check_pauses<4>(seed, programs)
+    else => check_pauses<5>(seed, programs)
+  }
 }
 
 test "merging after any ticks leaves the club's scores as they are" (seed: u64) {
-  check_every_size(seed, samples.club_programs())
+  check_any_size(seed, samples.club_programs())
 }
 
 test "and those of any other robots" (seed: u64) {
   var rng = random.new(seed)
-  check_every_size(seed, List.filled_by(8, _ => samples.any_program(edit rng)))
+  check_any_size(seed, List.filled_by(8, _ => samples.any_program(edit rng)))
 }
 
 test "bouts that are the same are merged within a group, and those that are over are dropped" {

@@ -1,7 +1,7 @@
 // The robots in one seat of a heat, which follow the rules of the robot module in every lane.
 //
-// The long functions here are called and not inlined, so that every size of heat shares their code.
-import hint
+// The long functions here are `simd` and not `inline`, so that every size of heat shares their
+// code.
 import cpu/simd512
 import ../grid
 import ../processor { Input }
@@ -51,7 +51,6 @@ inline fn field<n>(code: Word, first: Int) -> [Row; n] {
 // Takes the robots from their codes. If their bouts have begun, so do the crews' processors.
 pub simd fn Robots.load(edit self, codes: Numbers, edit crews: [Crew], has_begun: Bool) {
   simd512.enable()
-  hint.no_inline()
   var code = [no_lanes; 32]
   lanes.split_into_rows(codes, edit code)
   @position = Position { column: field<4>(code, column_bit), row: field<4>(code, row_bit) }
@@ -81,7 +80,6 @@ pub simd fn Robots.save(
   edit codes: Numbers,
 ) {
   simd512.enable()
-  hint.no_inline()
   Rotation { quarter, half } = rotation
   column = choose_each(quarter, lanes.subtract(last, @position.row).0, @position.column)
   row = choose_each(quarter, @position.column, @position.row)
@@ -145,7 +143,6 @@ pub simd fn Robots.take_turn(
   edit effort: Effort,
 ) {
   simd512.enable()
-  hint.no_inline()
   @sense(touches, lanes.constant<4>(last_column), edit board)
   var orders = Orders {}
   active = both(playing, @standing)
