@@ -137,8 +137,14 @@ fn Tournament.report(self, number: Int) -> Text {
   "Round {fixture.round}: {starts.join("; ")}: {outcome} in tick {finished.tick}\n"
 }
 
+const reports_at_once = 512
+
 fn Tournament.plain_list<E>(self, add: fn([u8]) fails E) -> List<Score> {
-  for number in 0..@bout_count { add(@report(number)) }
+  for first in 0..@bout_count by reports_at_once {
+    size = min(@bout_count - first, reports_at_once)
+    add(parallel.filled_by(size, i => @report(first + i)).join(""))
+  }
+
   @scores()
 }
 

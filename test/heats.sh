@@ -1,6 +1,6 @@
 #!/bin/sh
-# Checks the built program's vector code on millions of bouts, with a robot that has no circuit among
-# them. The checksums are those of a build that played every bout by itself.
+# Checks the built program's vector code on millions of bouts, with a robot that has no circuit
+# among them. The checksums are those of a build that played every bout by itself.
 set -eu
 
 top=$(dirname "$0")/..
@@ -8,7 +8,8 @@ top=$(dirname "$0")/..
 check() {
   expected=$1
   shift
-  found=$("$PROGRAM" tournament "$top"/robots/*.asm "$top"/test/club/*.asm "$top/test/mapper.asm" "$@" | cksum)
+  set -- "$@" "$top"/robots/*.asm "$top"/test/club/*.asm "$top/test/mapper.asm"
+  found=$("$PROGRAM" tournament "$@" | cksum)
   if [ "$found" != "$expected" ]; then
     echo "$*: expected $expected, and found $found" >&2
     exit 1

@@ -17,7 +17,8 @@ test "$(grep -c ' fell in tick \| wins$' out)" = 121
 # A list whose output is lost stops at once, and says why.
 if [ -w /dev/full ]; then
   status=0
-  timeout 10 "$PROGRAM" tournament ram.bin log --list --rounds 1000000000000 > /dev/full 2> out || status=$?
+  timeout 10 "$PROGRAM" tournament ram.bin log --list --rounds 1000000000000 \
+    > /dev/full 2> out || status=$?
   test "$status" = 2
   grep -q 'the disk is full' out
 fi
