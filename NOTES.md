@@ -13,6 +13,7 @@ SPEC.md is a short brief. These are the choices that the club is likeliest to wa
 4. Every robot acts on the same frozen view, and no compass direction is favored.
 5. No robot's bytes can crash or stall a contest, and every bout ends.
 6. In a tournament, everyone gets the same starts against the same field, so the standings depend on the robots' bytes and not on their names or their order.
+7. A bout has the same result in a tournament as it has by itself, whichever engine plays it.
 
 ## Other rules that a user would notice
 - A robot is named after its file, without the folder or the extension. A bout may have the same robot twice, but a tournament refuses two with one name.

@@ -1,6 +1,6 @@
 # Robot Shoving Arena
 
-Robots, written as bytes for a tiny processor, all sense, steer and shove at the same instant, until one remains on a crumbling platform. The command prints replays and standings, and plays about 100,000 two-robot bouts a second on each core.
+Robots, written as bytes for a tiny processor, all sense, steer and shove at the same instant, until one remains on a crumbling platform. The command prints replays and standings, and a tournament plays millions of bouts a second on each core.
 
 ## Running it
 Build it with `stet build -o tmp/arena`. Then:
@@ -73,8 +73,26 @@ An instruction is two bytes: `16 * operation + 4 * mode + r`, and an argument. T
 
 Other ports read 0 and ignore writes. In source, a number is decimal, hexadecimal (`0x1f`), a label, or the name of an input or a wheel command. `byte 1, 2` lays out data, and `;` starts a comment. robots/ has four samples.
 
+## Speed
+`slow/season.sh tmp/arena` times a club's season. On four cores with AVX-512, each run takes about 4 MB. With only AVX2, they take up to twice as long.
+
+| Tournament | Bouts | Time |
+|-|-|-|
+| 40 robots in pairs, 1,000 rounds | 1,560,000 | 18 ms |
+| 20 in fours, 10 rounds | 1,162,800 | 61 ms |
+| 40 in pairs, 100 rounds, with `--list` | 156,000 | 13 ms |
+
+There are two engines, which give the same results. The **plain engine**, in src/, plays one bout at a time, at tens of thousands a second on each core. It's used by `bout`, by tournaments of six or more seats, and to list a round of over 16 million bouts. Other tournaments use the **batch engine**, in src/batch/:
+- A *heat* plays 512 bouts at once, with one in each bit of a vector (lanes, scrum, robots, heat).
+- Each program is compiled to a small logic circuit (logic, tracer, circuit). One that's too involved, as when it stores all over its memory, is interpreted, and its bouts take a few times as long.
+- Bouts that come to the same state, or a turn of it, are merged and played once (relay, pairings).
+
+A change to the game's rules has to be made in both.
+
 ## What's proved, and what's tested
-Proved, for any robots:
+The proofs are about the plain engine. **Nothing is proved of the batch engine,** which plays most tournaments. It's tested against the plain one, on real and random robots: its shoving, its processors, whole bouts, the standings and the list.
+
+Proved of the plain engine, for any robots:
 - After every tick, no two robots share a square, and all that haven't fallen are on the platform.
 - A bout can't run for ever. After tick 100, at most one robot is left.
 - No bytes can crash the processor, or keep it from ending its tick.
@@ -87,4 +105,4 @@ Only tested, mostly on random crowds and random programs:
 - A tournament's scores don't depend on names or order, and identical robots tie.
 - The battery, the assembler, replays, the command line and the speed.
 
-Outside the processor, the proofs don't rule out stopping at a run-time check. Indexes and arithmetic have those, and the bidding checks in every tick that a robot that stays keeps its square. That no robots can trip one is only tested.
+Outside the plain processor, the proofs don't rule out stopping at a run-time check. Indexes and arithmetic have those, and the bidding checks in every tick that a robot that stays keeps its square. That no robots can trip one is only tested.
