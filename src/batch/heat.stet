@@ -4,11 +4,12 @@ import cpu/simd512
 import ../bout { Tick, last_tick, ticks_per_ring }
 import ./crew { Crew }
 import ./lanes {
-  Numbers, Row, both, choose, choose_each, constant, flip, include, is_empty, no_lanes, without,
+  Lane, is_in, Numbers, Row, both, choose, choose_each, constant, flip, include, is_empty, no_lanes,
+  without,
 }
 import ./ports { Board }
 import ./robots { Effort, Robots, Rotation, Step }
-import ./scrum { Efforts, Scrum, Steps }
+import ./scrum { Efforts, Position, Scrum, Spot, Steps }
 
 // What happened in the ticks that a heat played.
 pub data Results<n> {
@@ -56,43 +57,10 @@ pub simd fn play<n>(
   }
 
   var results = Results<n> { started, outlasts: [[no_lanes; n]; n], ticks: [no_lanes; 7] }
-  var scrum = Scrum.new<n>(), efforts = [Effort {}; n]
+  var scratch = Scratch { scrum: Scrum.new<n>(), efforts: [Effort {}; n] }
   var playing = results.record(seats), last_column = u8(2 * bout.radius_after(stage.after))
   for tick in u8(stage.after + 1)..=u8(stage.until) {
-    var positions = [seats[0].position; n]
-    for seat in 0..n { positions[seat] = seats[seat].position }
-    scrum.survey(positions)
-    [north, east, south, west] = scrum.touches()
-
-    robots.put(edit board, :countdown, constant<5>(ticks_per_ring - (tick - 1) % ticks_per_ring))
-    for seat in 0..n {
-      touches = [north[seat], east[seat], south[seat], west[seat]]
-      seats[seat].take_turn(
-        edit crews[seat],
-        touches,
-        playing,
-        tick == 1,
-        last_column,
-        edit board,
-        edit efforts[seat],
-      )
-    }
-
-    Steps { is_taken, is_vertical, is_onward } = scrum.settle(by_field(efforts))
-    for i in 0..n {
-      seats[i].move(Step {
-        is_taken: is_taken[i],
-        is_vertical: is_vertical[i],
-        is_onward: is_onward[i],
-      })
-    }
-
-    if tick % ticks_per_ring == 0 {
-      for seat in 0..n { seats[seat].follow_corner() }
-      last_column -= 2
-    }
-
-    for seat in 0..n { seats[seat].fall(constant<4>(last_column)) }
+    play_tick(edit seats, edit crews, playing, tick, edit last_column, edit scratch, edit board)
     results.ticks = choose_each(playing, constant<7>(tick), results.ticks)
     playing = results.record(seats)
     if is_empty(playing) { break }
@@ -106,6 +74,212 @@ pub simd fn play<n>(
   }
 
   results
+}
+
+// Whether a lane's standing robots are on different squares, with columns and rows up to `last`.
+spec fn are_apart<n>(seats: [Robots; n], lane: Lane, last: Int) -> Bool {
+  last <= 10
+    and (every a in 0..n {
+      if is_in(seats[a].standing, lane) {
+        seats[a].spot(lane).is_within(last)
+      } else {
+        seats[a].spot(lane).row == 15
+      }
+    })
+    and share_no_square(seats, lane)
+}
+
+spec fn share_no_square<n>(seats: [Robots; n], lane: Lane) -> Bool {
+  every a in 0..n {
+    every b in 0..n {
+      if a != b and is_in(seats[a].standing, lane) and is_in(seats[b].standing, lane) {
+        seats[a].spot(lane) != seats[b].spot(lane)
+      }
+    }
+  }
+}
+
+data Scratch<n> { scrum: Scrum<n>, efforts: [Effort; n] }
+
+inline fn play_tick<n>(
+  edit seats: [Robots; n],
+  edit crews: [List<Crew>; n],
+  playing: Row,
+  tick: u8,
+  edit last_column: u8,
+  edit scratch: Scratch<n>,
+  edit board: Board,
+) {
+  proved require n <= scrum.max_robots
+
+  // Two robots never occupy one square, and none stands off the platform.
+  claim every lane: Lane {
+    if are_apart(old seats, lane, old last_column) { are_apart(seats, lane, last_column) }
+  }
+
+  positions = positions_of(seats)
+  scratch.scrum.survey(positions)
+  robots.put(edit board, :countdown, constant<5>(ticks_per_ring - (tick - 1) % ticks_per_ring))
+  [north, east, south, west] = scratch.scrum.touches()
+  for seat in 0..n {
+    invariant every i in 0..n {
+      seats[i].position == positions[i] and seats[i].standing == (old seats)[i].standing
+    }
+
+    touches = [north[seat], east[seat], south[seat], west[seat]]
+    seats[seat].take_turn(
+      edit crews[seat],
+      touches,
+      playing,
+      tick == 1,
+      last_column,
+      edit board,
+      edit scratch.efforts[seat],
+    )
+  }
+
+  steps = scratch.scrum.settle(by_field(scratch.efforts))
+  prove every lane: Lane {
+    if are_apart(old seats, lane, last_column) { scrum.end_apart(positions, steps, lane) }
+  } by {
+    scrum.keeps_apart(scratch.scrum, positions, steps, lane)
+  }
+
+  spec before = seats
+  move_all(edit seats, steps)
+  prove every lane: Lane {
+    if are_apart(old seats, lane, last_column) { share_no_square(seats, lane) }
+  } by {
+    steps_wrap_apart(before, seats, positions, steps, lane)
+  }
+
+  if tick % ticks_per_ring == 0 {
+    follow_corner(edit seats)
+    last_column -= 2
+  }
+
+  fall(edit seats, last_column)
+}
+
+inline fn positions_of<n>(seats: [Robots; n]) -> [Position; n] {
+  claim every i in 0..n { result[i] == seats[i].position }
+
+  var positions = [seats[0].position; n]
+  for seat in 0..n { positions[seat] = seats[seat].position }
+  positions
+}
+
+spec fn have_moved<n>(
+  before: [Robots; n],
+  after: [Robots; n],
+  steps: Steps<n>,
+  lane: Lane,
+  count: Int,
+) -> Bool {
+  every i in 0..min(count, n) {
+    after[i].standing == before[i].standing
+      and after[i].spot(lane) == before[i].spot(lane).after(steps.step(lane, i)).wrapped()
+  }
+}
+
+inline fn move_all<n>(edit seats: [Robots; n], steps: Steps<n>) {
+  claim every lane: Lane { have_moved(old seats, seats, steps, lane, n) }
+
+  Steps { is_taken, is_vertical, is_onward } = steps
+  for i in 0..n {
+    invariant every k in i..n { seats[k] == (old seats)[k] }
+    invariant every lane: Lane { have_moved(old seats, seats, steps, lane, i) }
+
+    seats[i].move(Step {
+      is_taken: is_taken[i],
+      is_vertical: is_vertical[i],
+      is_onward: is_onward[i],
+    })
+  }
+}
+
+// A step off the platform wraps around, but never as far as another robot's square.
+proof fn steps_wrap_apart<n>(
+  before: [Robots; n],
+  after: [Robots; n],
+  positions: [Position; n],
+  steps: Steps<n>,
+  lane: Lane,
+) {
+  require have_moved(before, after, steps, lane, n), scrum.end_apart(positions, steps, lane)
+  require every i in 0..n { positions[i] == before[i].position }
+  require every i in 0..n {
+    if is_in(before[i].standing, lane) { before[i].spot(lane).is_within(10) }
+  }
+
+  claim share_no_square(after, lane)
+
+  prove every a in 0..n {
+    every b in 0..n {
+      if a != b and is_in(after[a].standing, lane) and is_in(after[b].standing, lane) {
+        after[a].spot(lane) != after[b].spot(lane)
+      }
+    }
+  } by {
+    prove before[a].spot(lane).is_within(10) and before[b].spot(lane).is_within(10)
+    prove positions[a].spot(lane).after(steps.step(lane, a))
+      != positions[b].spot(lane).after(steps.step(lane, b))
+    spots_wrap_apart(
+      before[a].spot(lane),
+      before[b].spot(lane),
+      steps.step(lane, a),
+      steps.step(lane, b),
+    )
+  }
+}
+
+proof fn spots_wrap_apart(a: Spot, b: Spot, first: scrum.Way, second: scrum.Way) {
+  require a.is_within(10), b.is_within(10), a.after(first) != b.after(second)
+  claim a.after(first).wrapped() != b.after(second).wrapped()
+}
+
+inline fn follow_corner<n>(edit seats: [Robots; n]) {
+  claim every lane: Lane {
+    if share_no_square(old seats, lane) { share_no_square(seats, lane) }
+  }
+
+  for seat in 0..n {
+    invariant every k in seat..n { seats[k] == (old seats)[k] }
+    invariant every lane: Lane {
+      every k in 0..seat {
+        seats[k].standing == (old seats)[k].standing
+          and seats[k].spot(lane) == (old seats)[k].spot(lane).from_next_corner()
+      }
+    }
+
+    seats[seat].follow_corner()
+  }
+}
+
+inline fn fall<n>(edit seats: [Robots; n], last_column: u8) {
+  claim every lane: Lane {
+    if last_column <= 10 and share_no_square(old seats, lane) {
+      are_apart(seats, lane, last_column)
+    }
+  }
+
+  last = lanes.nibble_of(last_column)
+  for seat in 0..n {
+    invariant every k in seat..n { seats[k] == (old seats)[k] }
+    invariant every lane: Lane {
+      every k in 0..seat {
+        if is_in(seats[k].standing, lane) {
+          is_in((old seats)[k].standing, lane)
+            and seats[k].spot(lane) == (old seats)[k].spot(lane)
+            and seats[k].spot(lane).is_within(last_column % 16)
+        } else {
+          seats[k].spot(lane).row == 15
+        }
+      }
+    }
+
+    seats[seat].fall(last)
+  }
 }
 
 inline fn by_field<n>(by_seat: [Effort; n]) -> Efforts<n> {

@@ -21,20 +21,80 @@ pub const all_lanes: Row = [~u32(0); row_words]
 pub type Nibble = [Row; 4]
 pub type Byte = [Row; 8]
 
+// What one lane holds. Claims use these to speak of one bout at a time.
+pub spec fn is_in(lanes: Row, lane: Lane) -> Bool {
+  opaque
+  (lanes[lane % row_words] >> (lane / row_words)) & 1 == 1
+}
+
+pub spec fn bit_in(row: Row, lane: Lane) -> Int {
+  if is_in(row, lane) { 1 } else { 0 }
+}
+
+pub spec fn nibble_in(number: Nibble, lane: Lane) -> Int {
+  claim 0 <= result < 16
+
+  bit_in(number[0], lane)
+    + 2 * bit_in(number[1], lane)
+    + 4 * bit_in(number[2], lane)
+    + 8 * bit_in(number[3], lane)
+}
+
+pub proof fn no_lanes_is_empty(lane: Lane) {
+  about is_in(no_lanes, lane)
+  claim not is_in(no_lanes, lane)
+}
+
+pub proof fn all_lanes_is_full(lane: Lane) {
+  about is_in(all_lanes, lane)
+  claim is_in(all_lanes, lane)
+}
+
 inline fn by_word(word_at: fn(Int) -> u32) -> Row {
   var row = no_lanes
   for w in 0..row_words { row[w] = word_at(w) }
   row
 }
 
-pub inline fn both(a: Row, b: Row) -> Row { by_word(w => a[w] & b[w]) }
-pub inline fn either(a: Row, b: Row) -> Row { by_word(w => a[w] | b[w]) }
-pub inline fn differ(a: Row, b: Row) -> Row { by_word(w => a[w] ^ b[w]) }
-pub inline fn without(a: Row, b: Row) -> Row { by_word(w => a[w] & ~b[w]) }
-pub inline fn flip(a: Row) -> Row { by_word(w => ~a[w]) }
+pub inline fn both(a: Row, b: Row) -> Row {
+  claim every lane: Lane { is_in(result, lane) == (is_in(a, lane) and is_in(b, lane)) }
+
+  by_word(w => a[w] & b[w])
+}
+
+pub inline fn either(a: Row, b: Row) -> Row {
+  claim every lane: Lane { is_in(result, lane) == (is_in(a, lane) or is_in(b, lane)) }
+
+  by_word(w => a[w] | b[w])
+}
+
+pub inline fn differ(a: Row, b: Row) -> Row {
+  claim every lane: Lane { is_in(result, lane) == (is_in(a, lane) != is_in(b, lane)) }
+
+  by_word(w => a[w] ^ b[w])
+}
+
+pub inline fn without(a: Row, b: Row) -> Row {
+  claim every lane: Lane {
+    is_in(result, lane) == (is_in(a, lane) and not is_in(b, lane))
+  }
+
+  by_word(w => a[w] & ~b[w])
+}
+
+pub inline fn flip(a: Row) -> Row {
+  claim every lane: Lane { is_in(result, lane) == not is_in(a, lane) }
+
+  by_word(w => ~a[w])
+}
+
 pub inline fn include(edit set: Row, lanes: Row) { set = either(set, lanes) }
 
 pub inline fn choose(condition: Row, yes: Row, no: Row) -> Row {
+  claim every lane: Lane {
+    is_in(result, lane) == if is_in(condition, lane) { is_in(yes, lane) } else { is_in(no, lane) }
+  }
+
   by_word(w => (condition[w] & yes[w]) | (~condition[w] & no[w]))
 }
 
@@ -65,6 +125,8 @@ inline fn before(end: Int) -> Row {
 }
 
 pub inline fn has(lanes: Row, lane: Lane) -> Bool {
+  claim result == is_in(lanes, lane)
+
   (lanes[lane % row_words] >> (lane / row_words)) & 1 == 1
 }
 
@@ -142,6 +204,13 @@ pub inline fn constant<n>(value: u8) -> [Row; n] {
   number
 }
 
+// Returns the same number from 0 to 15 in every lane.
+pub inline fn nibble_of(value: u8) -> Nibble {
+  claim every lane: Lane { nibble_in(result, lane) == value % 16 }
+
+  constant<4>(value)
+}
+
 // Returns the same number in more bits, or its lowest bits.
 pub inline fn resize<n, m>(number: [Row; m]) -> [Row; n] {
   var resized = [no_lanes; n]
@@ -164,10 +233,24 @@ pub inline fn is_nonzero<n>(number: [Row; n]) -> Row {
   found
 }
 
+pub spec fn has_bits_of(number: [Row], lane: Lane, value: u8, first: Int) -> Bool {
+  every bit in max(first, 0)..min(number.size, 8) {
+    is_in(number[bit], lane) == ((value >> bit) & 1 == 1)
+  }
+}
+
 // It starts from the top, so that tests of one number for small values share most of their work.
 pub inline fn equals<n>(number: [Row; n], value: u8) -> Row {
+  claim every lane: Lane {
+    if n > 0 { is_in(result, lane) == has_bits_of(number, lane, value, 0) }
+  }
+
   var same = no_lanes
   for bit in reverse 0..n {
+    invariant every lane: Lane {
+      if bit < n { is_in(same, lane) == has_bits_of(number, lane, value, bit) }
+    }
+
     matches = if (value >> bit) & 1 == 1 { number[bit] } else { flip(number[bit]) }
     same = if bit == n - 1 { matches } else { both(same, matches) }
   }

@@ -8,11 +8,11 @@ import ../processor { Input }
 import ../robot { Place, full_battery }
 import ./crew { Crew, saved_bits }
 import ./lanes {
-  Nibble, Numbers, Row, Word, add_or_subtract, both, choose, choose_each, differ, either, flip,
-  include, is_less, is_nonzero, no_lanes, without,
+  Lane, is_in, nibble_in, Nibble, Numbers, Row, Word, add_or_subtract, both, choose, choose_each,
+  differ, either, flip, include, is_less, is_nonzero, no_lanes, without,
 }
 import ./ports { Board, Orders, first_bit, offset_of }
-import ./scrum { Position }
+import ./scrum { Position, Spot }
 
 // Between heats, a robot is a code of 32 bits, whose fields start at these. An empty seat has 0.
 const column_bit = 0
@@ -41,6 +41,8 @@ pub data Robots {
   battery: [Row; 5] = [no_lanes; 5],
   standing: Row = no_lanes,
 }
+
+pub spec fn Robots.spot(self, lane: Lane) -> Spot { @position.spot(lane) }
 
 inline fn field<n>(code: Word, first: Int) -> [Row; n] {
   var number = [no_lanes; n]
@@ -142,6 +144,8 @@ pub simd fn Robots.take_turn(
   edit board: Board,
   edit effort: Effort,
 ) {
+  claim @position == old @position and @standing == old @standing
+
   simd512.enable()
   @sense(touches, lanes.constant<4>(last_column), edit board)
   var orders = Orders {}
@@ -172,26 +176,84 @@ inline fn Robots.act(edit self, orders: Orders, edit effort: Effort) {
   @faces_vertically = differ(@faces_vertically, without(has_sign, has_power))
 }
 
+// Returns a column or a row after a step along it, which wraps around.
+inline fn stepped(from: Nibble, is_taken: Row, is_onward: Row) -> Nibble {
+  claim every lane: Lane {
+    nibble_in(result, lane)
+      == if not is_in(is_taken, lane) {
+        nibble_in(from, lane)
+      } else {
+        scrum.wrapped(nibble_in(from, lane) + if is_in(is_onward, lane) { 1 } else { -1 })
+      }
+  }
+
+  add_or_subtract(from, [is_taken], flip(is_onward)).0
+}
+
 pub inline fn Robots.move(edit self, step: Step) {
-  down = [both(step.is_taken, step.is_vertical)]
-  across = [without(step.is_taken, step.is_vertical)]
-  @position.row = add_or_subtract(@position.row, down, flip(step.is_onward)).0
-  @position.column = add_or_subtract(@position.column, across, flip(step.is_onward)).0
+  claim every lane: Lane {
+    @spot(lane)
+      == (old self).spot(lane)
+        .after(scrum.way_of(step.is_taken, step.is_vertical, step.is_onward, lane))
+        .wrapped()
+  }
+
+  (down, across) = (both(step.is_taken, step.is_vertical), without(step.is_taken, step.is_vertical))
+  @position.row = stepped(@position.row, down, step.is_onward)
+  @position.column = stepped(@position.column, across, step.is_onward)
+}
+
+inline fn less_one(number: Nibble) -> Nibble {
+  claim every lane: Lane {
+    nibble_in(result, lane) == scrum.wrapped(nibble_in(number, lane) - 1)
+  }
+
+  lanes.subtract(number, [lanes.all_lanes]).0
 }
 
 // When a ring crumbles, the corner that positions count from moves in.
 pub inline fn Robots.follow_corner(edit self) {
-  @position.row = lanes.subtract(@position.row, [lanes.all_lanes]).0
-  @position.column = lanes.subtract(@position.column, [lanes.all_lanes]).0
+  claim every lane: Lane { @spot(lane) == (old self).spot(lane).from_next_corner() }
+
+  @position = Position { column: less_one(@position.column), row: less_one(@position.row) }
+}
+
+inline fn is_past(number: Nibble, last: Nibble) -> Row {
+  claim every lane: Lane {
+    is_in(result, lane) == (nibble_in(number, lane) > nibble_in(last, lane))
+  }
+
+  is_less(last, number)
 }
 
 // A step back from column or row 0 wraps around, so every square that's off is past the last.
 pub inline fn Robots.fall(edit self, last: Nibble) {
-  is_off = either(is_less(last, @position.column), is_less(last, @position.row))
+  claim every lane: Lane {
+    is_in(@standing, lane)
+      == (is_in(old @standing, lane) and (old self).spot(lane).is_within(nibble_in(last, lane)))
+  }
+
+  claim every lane: Lane {
+    if is_in(@standing, lane) {
+      @spot(lane) == (old self).spot(lane)
+    } else {
+      @spot(lane).row == 15
+    }
+  }
+
+  is_off = either(is_past(@position.column, last), is_past(@position.row, last))
   @standing = without(@standing, is_off)
   @clear_away_fallen()
 }
 
 inline fn Robots.clear_away_fallen(edit self) {
+  claim every lane: Lane {
+    if is_in(@standing, lane) {
+      @spot(lane) == (old self).spot(lane)
+    } else {
+      @spot(lane).row == 15
+    }
+  }
+
   for bit in 0..4 { include(edit @position.row[bit], flip(@standing)) }
 }
