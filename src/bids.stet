@@ -5,6 +5,7 @@
 // block the robot behind it, so the bidding repeats until nobody loses. Nobody in a circle is ever
 // outbid, so a circle turns.
 import ./grid { Square, square_count }
+import ./rules { Queue }
 
 // A bid for a square. A robot that's staying on its own square outbids any that would enter it.
 pub type Bid = u8
@@ -29,8 +30,20 @@ pub spec fn end_apart(moves: [Move]) -> Bool {
   }
 }
 
+// Whether the moves start on different squares, and only one that stays makes the highest bid.
+pub spec fn can_bid(moves: [Move]) -> Bool {
+  (every i in 0..moves.size {
+    if moves[i].bid == staying { moves[i].to == moves[i].from }
+  })
+    and every i in 0..moves.size {
+      every j in 0..moves.size {
+        if i != j { moves[i].from != moves[j].from }
+      }
+    }
+}
+
 // Whether move i bids for its square, and more than each of the first `count` others that want it.
-spec fn outbids(moves: [Move], i: Int, count: Int) -> Bool {
+pub spec fn outbids(moves: [Move], i: Int, count: Int) -> Bool {
   0 <= i < count <= moves.size and moves[i].bid > 0 and every j in 0..count {
     if j != i and moves[j].to == moves[i].to { moves[j].bid < moves[i].bid }
   }
@@ -52,30 +65,102 @@ spec fn describes(lot: Lot, square: Square, moves: [Move], count: Int) -> Bool {
 }
 
 // Whether each move has either been canceled, or is as intended and outbid all its rivals.
-spec fn only_winners_move(moves: [Move], intended: [Move]) -> Bool {
+pub spec fn only_winners_move(moves: [Move], intended: [Move]) -> Bool {
   moves.size == intended.size and every i in 0..moves.size {
     moves[i] == Move.stay(intended[i].from)
       or (moves[i] == intended[i] and outbids(intended, i, intended.size))
   }
 }
 
-// Cancels every move that can't happen. The moves have to start on different squares.
+// Whether move i stays or is outbid, or is at most `queue` places behind one that does.
+pub spec fn is_stuck_within(moves: [Move], i: Int, queue: Int) -> Bool {
+  if not outbids(moves, i, moves.size) or moves[i].bid == staying { return true }
+  queue > 0 and any j in 0..moves.size {
+    moves[j].from == moves[i].to and is_stuck_within(moves, j, queue - 1)
+  }
+}
+
+pub spec fn only_stuck_stay(moves: [Move], intended: [Move], queue: Int) -> Bool {
+  every i in 0..moves.size {
+    if moves[i].bid == staying { is_stuck_within(intended, i, queue) }
+  }
+}
+
+proof fn stays_stuck(moves: [Move], i: Int, queue: Int) {
+  claim if is_stuck_within(moves, i, queue) { is_stuck_within(moves, i, queue + 1) }
+  decreases max(queue, 0)
+
+  if queue > 0 {
+    prove every j in 0..moves.size {
+      if is_stuck_within(moves, j, queue - 1) { is_stuck_within(moves, j, queue) }
+    } by {
+      stays_stuck(moves, j, queue - 1)
+    }
+  }
+}
+
+// After the first round, a move can only lose to a robot that's staying in its way.
+proof fn loser_is_stuck(moves: [Move], intended: [Move], queue: Int, i: Int) {
+  require only_winners_move(moves, intended), only_stuck_stay(moves, intended, queue), queue >= 0
+  require 0 <= i < moves.size, moves[i].bid == staying or not outbids(moves, i, moves.size)
+  claim is_stuck_within(intended, i, queue + 1)
+
+  stays_stuck(intended, i, queue)
+  if moves[i].bid != staying {
+    prove moves[i] == intended[i] and outbids(intended, i, intended.size)
+    prove every j in 0..moves.size {
+      if j != i and moves[j].to == moves[i].to and moves[j].bid >= moves[i].bid {
+        intended[j].from == intended[i].to and is_stuck_within(intended, j, queue)
+      }
+    }
+  }
+}
+
+proof fn name_queue(moves: [Move], intended: [Move], queue: Queue) {
+  require only_stuck_stay(moves, intended, queue.length)
+  claim any some_queue: Queue { only_stuck_stay(moves, intended, some_queue.length) }
+}
+
+// Cancels every move that can't happen, and no other.
 pub fn Auction.settle(edit self, edit moves: [Move]) {
+  proved require can_bid(moves)
   claim terminates
+  claim never panics
   claim end_apart(moves)
   claim only_winners_move(moves, old moves)  // So equal bids cancel.
+  claim any queue: Queue { only_stuck_stay(moves, old moves, queue.length) }
 
-  if not @cancel_losers(edit moves) { return }
-  while @cancel_losers(edit moves) {
+  spec var queue = 0
+  var has_loser = @cancel_losers(edit moves)
+  while has_loser {
     // The first round settled the contests. Later ones only cancel moves that it has blocked.
-    invariant only_winners_move(moves, old moves)
-    decreases moves.count(move => move.bid != staying)
+    invariant only_winners_move(moves, old moves) and can_bid(moves)
+    invariant queue >= 0 and only_stuck_stay(moves, old moves, queue)
+    invariant has_loser or end_apart(moves)
+    decreases moves.count(move => move.bid != staying) + Int(has_loser)
+
+    prove every i in 0..moves.size {
+      if moves[i].bid == staying or not outbids(moves, i, moves.size) {
+        is_stuck_within(old moves, i, queue + 1)
+      }
+    } by {
+      loser_is_stuck(moves, old moves, queue, i)
+    }
+
+    has_loser = @cancel_losers(edit moves)
+    spec queue += 1
   }
+
+  proof name_queue(moves, old moves, Queue { length: queue })
 }
 
 // Holds one round of bidding, and returns whether anyone lost. All the bids are in before any move
 // is canceled, so the order of the moves makes no difference.
 fn Auction.cancel_losers(edit self, edit moves: [Move]) -> Bool {
+  proved require can_bid(moves)
+  claim never panics
+  claim can_bid(moves)
+  claim result or moves == old moves
   claim every i in 0..moves.size {
     moves[i]
       == if outbids(old moves, i, moves.size) {
@@ -103,10 +188,14 @@ fn Auction.cancel_losers(edit self, edit moves: [Move]) -> Bool {
     }
   }
 
+  // A robot that stays keeps its square.
+  prove every i in 0..moves.size {
+    if moves[i].bid == staying { outbids(moves, i, moves.size) }
+  }
+
   var has_loser = false
   for i in 0..moves.size {
     if @lots[moves[i].to].winner != i {
-      if moves[i].bid == staying { panic("two robots started on one square") }
       moves[i] = Move.stay(moves[i].from)
       has_loser = true
     }

@@ -29,6 +29,7 @@ pub type Bout {
   // Two robots never occupy one square.
   claim are_apart(@standing)
   claim every robot in @standing { is_on_platform(robot.square, radius_after(@tick)) }
+  claim @referee.is_clear()
 
 spec fn are_apart(robots: [Robot]) -> Bool {
   every i in 0..robots.size {
@@ -59,6 +60,7 @@ pub fn Bout.is_over(self) -> Bool {
 
 pub fn Bout.play(edit self) {
   claim terminates
+  claim never panics
   claim @standing.size <= 1
 
   while not @is_over() {
@@ -70,6 +72,7 @@ pub fn Bout.play(edit self) {
 
 pub fn Bout.step(edit self) {
   require not @is_over()
+  claim never panics
 
   @act()
   @referee.settle(@bodies, edit @moves)
@@ -86,6 +89,9 @@ pub fn Bout.step(edit self) {
 
 // Has every robot decide what to do, from the same view.
 fn Bout.act(edit self) {
+  claim @bodies.size == @standing.size
+    and every i in 0..@bodies.size { @bodies[i].square == @standing[i].square }
+
   for robot in @standing { @is_occupied[robot.square] = true }
 
   @bodies.clear()

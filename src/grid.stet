@@ -1,4 +1,5 @@
 // The squares of the arena, and the directions between them.
+import ./rules { spot_of }
 
 // The platform's columns and rows are numbered from 1 to `side`, starting in the northwest. The
 // side is odd, so that the platform crumbles down to a single square.
@@ -30,7 +31,11 @@ pub fn Direction.turned(self, quarters: u8) -> Direction {
   Direction.all[(Int(self) + quarters) % 4]
 }
 
-pub fn Direction.opposite(self) -> Direction { @turned(2) }
+pub fn Direction.opposite(self) -> Direction {
+  claim result == rules.against(self)
+
+  @turned(2)
+}
 
 pub fn square_at(column: Coordinate, row: Coordinate) -> Square { u8(stride * row + column) }
 pub fn column_of(square: Square) -> Int { Int(square) % stride }
@@ -38,10 +43,18 @@ pub fn row_of(square: Square) -> Int { Int(square) / stride }
 
 // Returns the neighbor of a square of the platform, which may be in the margin.
 pub fn next(square: Square, direction: Direction) -> Square {
+  claim if is_on_platform(square, full_radius) {
+    spot_of(result) == spot_of(square).next(direction)
+  }
+
   u8(Int(square) + stride * direction.southward + direction.eastward)
 }
 
 pub fn is_on_platform(square: Square, radius: Radius) -> Bool {
+  claim result
+    == (middle - radius <= spot_of(square).column <= middle + radius
+      and middle - radius <= spot_of(square).row <= middle + radius)
+
   (column_of(square) - middle).abs() <= radius and (row_of(square) - middle).abs() <= radius
 }
 
