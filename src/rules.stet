@@ -1,7 +1,7 @@
 // The four rules of shoving, as README.md words them, for claims to use. None of this is built.
 //
 // The rules only ever ask what's on a spot, so they can't tell the order of the robots.
-part proofs/rules, proofs/fairness
+part proofs/rules, proofs/fairness, proofs/nibbles
 
 import ./grid { Direction, Square }
 import ./shove { Effort }

@@ -2,6 +2,8 @@
 // bout module, and keeps only what a tournament needs to know.
 import cpu/simd512
 import ../bout { Tick, last_tick, ticks_per_ring }
+import ../grid { Direction }
+import ../rules { Spot }
 import ./crew { Crew }
 import ./lanes {
   Lane, is_in, Numbers, Row, both, choose, choose_each, constant, flip, include, is_empty, no_lanes,
@@ -9,7 +11,7 @@ import ./lanes {
 }
 import ./ports { Board }
 import ./robots { Effort, Robots, Rotation, Step }
-import ./scrum { Efforts, Position, Scrum, Spot, Steps }
+import ./scrum { Efforts, Position, Scrum, Steps }
 
 // What happened in the ticks that a heat played.
 pub data Results<n> {
@@ -47,7 +49,7 @@ pub simd fn play<n>(
   stage: Stage,
   edit board: Board,
 ) -> Results<n> {
-  require n <= scrum.max_robots
+  require 2 <= n <= scrum.max_robots
 
   simd512.enable()
   var seats = [Robots {}; n], started = [no_lanes; n]
@@ -99,6 +101,16 @@ spec fn share_no_square<n>(seats: [Robots; n], lane: Lane) -> Bool {
   }
 }
 
+// Whether a robot that was standing is on this spot, or has fallen if that's past the `last`.
+spec fn has_landed(before: Robots, after: Robots, lane: Lane, spot: Spot, last: Int) -> Bool {
+  is_in(after.standing, lane) == (is_in(before.standing, lane) and spot.is_within(last))
+    and if is_in(after.standing, lane) {
+      after.spot(lane) == spot
+    } else {
+      after.spot(lane).row == 15
+    }
+}
+
 data Scratch<n> { scrum: Scrum<n>, efforts: [Effort; n] }
 
 inline fn play_tick<n>(
@@ -110,11 +122,24 @@ inline fn play_tick<n>(
   edit scratch: Scratch<n>,
   edit board: Board,
 ) {
-  proved require n <= scrum.max_robots
+  proved require 2 <= n <= scrum.max_robots
 
   // Two robots never occupy one square, and none stands off the platform.
   claim every lane: Lane {
     if are_apart(old seats, lane, old last_column) { are_apart(seats, lane, last_column) }
+  }
+
+  // Each robot takes the step that the rules give it, and falls just if that leaves it off.
+  claim every lane: Lane {
+    if are_apart(old seats, lane, old last_column) {
+      crowd = scrum.crowd_in(positions_of(old seats), by_field(scratch.efforts), lane)
+      every i in 0..n {
+        from = (old seats)[i].spot(lane)
+        stepped = from.after(rules.step(crowd, from)).wrapped()
+        to = if tick % ticks_per_ring == 0 { stepped.from_next_corner() } else { stepped }
+        has_landed((old seats)[i], seats[i], lane, to, last_column)
+      }
+    }
   }
 
   positions = positions_of(seats)
@@ -233,12 +258,19 @@ proof fn steps_wrap_apart<n>(
   }
 }
 
-proof fn spots_wrap_apart(a: Spot, b: Spot, first: scrum.Way, second: scrum.Way) {
+proof fn spots_wrap_apart(a: Spot, b: Spot, first: Direction?, second: Direction?) {
   require a.is_within(10), b.is_within(10), a.after(first) != b.after(second)
   claim a.after(first).wrapped() != b.after(second).wrapped()
 }
 
 inline fn follow_corner<n>(edit seats: [Robots; n]) {
+  claim every lane: Lane {
+    every i in 0..n {
+      seats[i].standing == (old seats)[i].standing
+        and seats[i].spot(lane) == (old seats)[i].spot(lane).from_next_corner()
+    }
+  }
+
   claim every lane: Lane {
     if share_no_square(old seats, lane) { share_no_square(seats, lane) }
   }
@@ -263,18 +295,18 @@ inline fn fall<n>(edit seats: [Robots; n], last_column: u8) {
     }
   }
 
+  claim every lane: Lane {
+    every i in 0..n {
+      has_landed((old seats)[i], seats[i], lane, (old seats)[i].spot(lane), last_column % 16)
+    }
+  }
+
   last = lanes.nibble_of(last_column)
   for seat in 0..n {
     invariant every k in seat..n { seats[k] == (old seats)[k] }
     invariant every lane: Lane {
       every k in 0..seat {
-        if is_in(seats[k].standing, lane) {
-          is_in((old seats)[k].standing, lane)
-            and seats[k].spot(lane) == (old seats)[k].spot(lane)
-            and seats[k].spot(lane).is_within(last_column % 16)
-        } else {
-          seats[k].spot(lane).row == 15
-        }
+        has_landed((old seats)[k], seats[k], lane, (old seats)[k].spot(lane), last_column % 16)
       }
     }
 

@@ -6,13 +6,14 @@ import cpu/simd512
 import ../grid
 import ../processor { Input }
 import ../robot { Place, full_battery }
+import ../rules { Spot }
 import ./crew { Crew, saved_bits }
 import ./lanes {
   Lane, is_in, nibble_in, Nibble, Numbers, Row, Word, add_or_subtract, both, choose, choose_each,
   differ, either, flip, include, is_less, is_nonzero, no_lanes, without,
 }
 import ./ports { Board, Orders, first_bit, offset_of }
-import ./scrum { Position, Spot }
+import ./scrum { Position }
 
 // Between heats, a robot is a code of 32 bits, whose fields start at these. An empty seat has 0.
 const column_bit = 0
@@ -183,7 +184,7 @@ inline fn stepped(from: Nibble, is_taken: Row, is_onward: Row) -> Nibble {
       == if not is_in(is_taken, lane) {
         nibble_in(from, lane)
       } else {
-        scrum.wrapped(nibble_in(from, lane) + if is_in(is_onward, lane) { 1 } else { -1 })
+        rules.wrapped(nibble_in(from, lane) + if is_in(is_onward, lane) { 1 } else { -1 })
       }
   }
 
@@ -205,7 +206,7 @@ pub inline fn Robots.move(edit self, step: Step) {
 
 inline fn less_one(number: Nibble) -> Nibble {
   claim every lane: Lane {
-    nibble_in(result, lane) == scrum.wrapped(nibble_in(number, lane) - 1)
+    nibble_in(result, lane) == rules.wrapped(nibble_in(number, lane) - 1)
   }
 
   lanes.subtract(number, [lanes.all_lanes]).0

@@ -3,8 +3,11 @@
 //
 // The robots are first sorted into reading order. A push to the south or east then only passes to
 // a later robot, and one to the north or west to an earlier one, so one sweep carries each.
-part proofs/scrum
+part proofs/scrum, proofs/agreement
 
+import ../grid { Direction }
+import ../rules { Pusher, Spot, against, find }
+import ../shove { Effort }
 import ./lanes {
   Byte, Lane, Nibble, Row, bit_in, both, choose, choose_each, differ, either, equals, flip, include,
   is_in, is_less, nibble_in, no_lanes, without,
@@ -35,6 +38,7 @@ pub type Scrum<n> {
   two_south: Edges<n>,
   southeast: Edges<n>,
   southwest: Edges<n>,
+  positions: ProofOnly<[Position; n]>,  // by seat
 }
 
 // A sorting network for five. Its first five exchanges sort four, or fewer.
@@ -111,14 +115,8 @@ pub inline fn Scrum.new<n>() -> Scrum<n> {
     two_south: none_yet,
     southeast: none_yet,
     southwest: none_yet,
+    positions: proof_only([Position { column: [no_lanes; 4], row: [no_lanes; 4] }; n]),
   }
-}
-
-// Robot i's number, out of a row for each bit and robot.
-inline fn number_of<bits, n>(rows: [[Row; n]; bits], i: Int) -> [Row; bits] {
-  var number = [no_lanes; bits]
-  for bit in 0..bits { number[bit] = rows[bit][i] }
-  number
 }
 
 inline fn Position.square(self) -> Byte {
@@ -218,7 +216,7 @@ inline fn is_offset(earlier: Position, later: Position, across: u8, down: u8) ->
 inline fn is_more_by(a: Nibble, b: Nibble, amount: u8) -> Row {
   proved require amount < 16
   claim every lane: Lane {
-    is_in(result, lane) == wraps_to(nibble_in(a, lane), amount, nibble_in(b, lane))
+    is_in(result, lane) == (rules.wrapped(nibble_in(a, lane) + amount) == nibble_in(b, lane))
   }
 
   difference = lanes.subtract(b, a).0
@@ -247,8 +245,9 @@ inline fn Scrum.relate<n>(edit self, i: Int, j: Int, earlier: Position, later: P
 // Notes how the robots stand at the start of a tick.
 pub inline fn Scrum.survey<n>(edit self, by_seat: [Position; n]) {
   proved require n <= max_robots
-  claim every lane: Lane { @describes(by_seat, lane) }
+  claim @positions == by_seat and every lane: Lane { @describes(by_seat, lane) }
 
+  @positions = proof_only(by_seat)
   positions = sort(by_seat, edit @swaps)
   for i in 0..n {
     invariant every lane: Lane {
@@ -298,6 +297,16 @@ inline fn push_bits(robots: Int) -> Int {
 }
 
 inline fn surplus_of(arriving: Nibble, behind: Int, power: [Row; 2], helps: Row) -> Nibble {
+  proved require 0 <= behind < max_robots
+  claim every lane: Lane {
+    if nibble_in(arriving, lane) <= 3 * behind {
+      nibble_in(result, lane)
+        == max(nibble_in(arriving, lane) + push_in(power[0], power[1], is_in(helps, lane), lane), 0)
+    }
+  } by {
+    cases behind
+  }
+
   if behind == 0 {
     return [both(power[0], helps), both(power[1], helps), no_lanes, no_lanes]
   }
@@ -324,58 +333,210 @@ inline fn surplus_of(arriving: Nibble, behind: Int, power: [Row; 2], helps: Row)
   surplus
 }
 
-// Carries the push in one direction, through the robots that are `linked` one behind another. Only
-// those that are within `reach` of each other in reading order can be.
-inline fn sweep<n>(
-  efforts: Efforts<n>,
-  linked: Edges<n>,
-  reach: Int,
-  is_onward: Bool,
-) -> [Push; n] {
-  var pushes = [Push { arriving: [no_lanes; 4], surplus: [no_lanes; 4] }; n]
-  for place in 0..n {
-    robot = if is_onward { place } else { n - 1 - place }
-    var arriving = [no_lanes; 4]
-    for gap in 1..n {
-      if gap > min(place, reach) { continue }
-      behind = if is_onward { robot - gap } else { robot + gap }
-      link = linked[min(robot, behind)][max(robot, behind)]
-      for bit in 0..4 {
-        if bit >= push_bits(place - gap + 1) { continue }
-        passed = both(link, pushes[behind].surplus[bit])
-        arriving[bit] = if gap == 1 { passed } else { either(arriving[bit], passed) }
+// Adds the surplus of a line of this many robots, in the lanes of a link to it.
+inline fn pass_on(surplus: Nibble, robots: Int, link: Row, is_first: Bool, edit arriving: Nibble) {
+  proved require 0 < robots < max_robots
+  claim every lane: Lane {
+    if nibble_in(surplus, lane) <= 3 * robots
+        and (nibble_in(old arriving, lane) == 0 or not (is_first or is_in(link, lane))) {
+      nibble_in(arriving, lane)
+        == if is_in(link, lane) { nibble_in(surplus, lane) } else { nibble_in(old arriving, lane) }
+    }
+  } by {
+    cases robots
+  }
+
+  for bit in 0..4 {
+    invariant every k in bit..4 { arriving[k] == (old arriving)[k] }
+    invariant every lane: Lane {
+      every k in 0..bit {
+        is_in(arriving[k], lane)
+          == if k >= push_bits(robots) {
+            is_in((old arriving)[k], lane)
+          } else {
+            (is_in(link, lane) and is_in(surplus[k], lane))
+              or (not is_first and is_in((old arriving)[k], lane))
+          }
       }
     }
 
+    if bit >= push_bits(robots) { continue }
+    passed = both(link, surplus[bit])
+    arriving[bit] = if is_first { passed } else { either(arriving[bit], passed) }
+  }
+}
+
+// The robots that are one behind another, for a push that goes onward or back. Only those that are
+// within `reach` of each other in reading order can be.
+data Lines<n> { linked: Edges<n>, reach: Int, is_onward: Bool }
+
+// Returns the push that reaches the robot that a sweep comes to after `place` others.
+inline fn Lines.arriving<n>(self, pushes: [Push; n], place: Int) -> Nibble {
+  proved require 0 <= place < n <= max_robots
+  claim every lane: Lane {
+    if @are_single(lane) and @are_bounded(pushes, lane, place) {
+      @has_arrived(pushes, lane, @rank(place), nibble_in(result, lane), n)
+    }
+  }
+
+  robot = if @is_onward { place } else { n - 1 - place }
+  var arriving = [no_lanes; 4]
+  for gap in 1..n {
+    invariant every lane: Lane {
+      if @are_single(lane) and @are_bounded(pushes, lane, place) {
+        @has_arrived(pushes, lane, robot, nibble_in(arriving, lane), gap)
+      }
+    }
+
+    if gap > min(place, @reach) { continue }
+    behind = if @is_onward { robot - gap } else { robot + gap }
+    link = @linked[min(robot, behind)][max(robot, behind)]
+    prove every lane: Lane { is_in(link, lane) == @link(lane, behind, robot) }
+    pass_on(pushes[behind].surplus, place - gap + 1, link, gap == 1, edit arriving)
+  }
+
+  arriving
+}
+
+// Carries the push along the lines.
+inline fn Lines.sweep<n>(self, efforts: Efforts<n>) -> [Push; n] {
+  proved require n <= max_robots
+  claim every lane: Lane {
+    if @are_single(lane) { @are_swept(efforts, result, lane, n) }
+  }
+
+  var pushes = [Push { arriving: [no_lanes; 4], surplus: [no_lanes; 4] }; n]
+  for place in 0..n {
+    invariant every lane: Lane {
+      if @are_single(lane) { @are_swept(efforts, pushes, lane, place) }
+    }
+
+    robot = if @is_onward { place } else { n - 1 - place }
+    arriving = @arriving(pushes, place)
     (drives, onward) = (efforts.heading.is_taken[robot], efforts.heading.is_onward[robot])
-    helps = if is_onward { both(drives, onward) } else { without(drives, onward) }
-    surplus = surplus_of(arriving, place, number_of(efforts.power, robot), helps)
+    helps = if @is_onward { both(drives, onward) } else { without(drives, onward) }
+    surplus = surplus_of(arriving, place, [efforts.power[0][robot], efforts.power[1][robot]], helps)
+    spec before = pushes
     pushes[robot] = Push { arriving, surplus }
+    prove every lane: Lane {
+      if @are_single(lane) { @are_swept(efforts, pushes, lane, place + 1) }
+    } by {
+      sweeps_further(self, efforts, before, pushes, lane, place)
+    }
   }
 
   pushes
 }
 
-// Returns the net push on each robot along one axis. `is_across` has those that drive across it,
-// which pass no push on.
-inline fn net_pushes<n>(
-  efforts: Efforts<n>,
-  touch: Edges<n>,
-  reach: Int,
-  is_across: [Row; n],
-) -> [Nibble; n] {
+// Returns the edges between robots that touch, of which neither is in `is_across`.
+inline fn unless_across<n>(touch: Edges<n>, is_across: [Row; n]) -> Edges<n> {
+  claim every lane: Lane {
+    every a in 0..n {
+      every b in a + 1..n { is_unless_across(result, touch, is_across, lane, a, b) }
+    }
+  }
+
   var linked = touch
   for i in 0..n {
+    invariant every lane: Lane {
+      every a in 0..i {
+        every b in a + 1..n { is_unless_across(linked, touch, is_across, lane, a, b) }
+      }
+    }
+
     for j in i + 1..n {
+      invariant every lane: Lane {
+        every a in 0..=i {
+          every b in a + 1..n {
+            if a < i or b < j { is_unless_across(linked, touch, is_across, lane, a, b) }
+          }
+        }
+      }
+
       linked[i][j] = without(touch[i][j], either(is_across[i], is_across[j]))
     }
   }
 
-  (onward, back) = (sweep(efforts, linked, reach, true), sweep(efforts, linked, reach, false))
+  linked
+}
+
+// Returns the difference between two pushes, neither of which is from more than this many robots.
+inline fn imbalance(a: Nibble, b: Nibble, robots: Int) -> Nibble {
+  proved require 0 < robots < max_robots
+  claim every lane: Lane {
+    if nibble_in(a, lane) <= 3 * robots and nibble_in(b, lane) <= 3 * robots {
+      nibble_in(result, lane) == (nibble_in(a, lane) - nibble_in(b, lane)).abs()
+    }
+  } by {
+    cases robots
+  }
+
+  lanes.distance(a, b, push_bits(robots))
+}
+
+// Returns the net push on each robot along one axis. `is_across` has those that drive across it,
+// which pass no push on.
+inline fn Scrum.net_pushes<n>(
+  self,
+  efforts: Efforts<n>,
+  is_vertical: Bool,
+  is_across: [Row; n],
+) -> [Nibble; n] {
+  proved require 2 <= n <= max_robots
+  proved require every lane: Lane { efforts.drive_across(is_across, is_vertical, lane) }
+  claim every lane: Lane {
+    every i in 0..n {
+      @is_net_push(efforts, is_vertical, lane, i, nibble_in(result[i], lane))
+    }
+  }
+
+  linked = unless_across(if is_vertical { @south } else { @east }, is_across)
+  reach = if is_vertical { n } else { 1 }
+  (onward_lines, back_lines) =
+    (Lines { linked, reach, is_onward: true }, Lines { linked, reach, is_onward: false })
+  (onward, back) = (onward_lines.sweep(efforts), back_lines.sweep(efforts))
+  prove every lane: Lane {
+    every i in 0..n {
+      @is_pressure(
+        efforts,
+        way_along(is_vertical, true),
+        lane,
+        i,
+        nibble_in(onward[i].arriving, lane),
+        i,
+      )
+    }
+  } by {
+    sweep_gives_pressure(self, efforts, onward_lines, is_vertical, is_across, onward, lane, i)
+  }
+
+  prove every lane: Lane {
+    every i in 0..n {
+      @is_pressure(
+        efforts,
+        way_along(is_vertical, false),
+        lane,
+        i,
+        nibble_in(back[i].arriving, lane),
+        n - 1 - i,
+      )
+    }
+  } by {
+    sweep_gives_pressure(self, efforts, back_lines, is_vertical, is_across, back, lane, i)
+  }
+
   var net = [[no_lanes; 4]; n]
   (net[0], net[n - 1]) = (back[0].arriving, onward[n - 1].arriving)
   for i in 1..n - 1 {
-    net[i] = lanes.distance(onward[i].arriving, back[i].arriving, push_bits(max(i, n - 1 - i)))
+    invariant every lane: Lane {
+      every k in 0..n {
+        if k < i or k == n - 1 {
+          @is_net_push(efforts, is_vertical, lane, k, nibble_in(net[k], lane))
+        }
+      }
+    }
+
+    net[i] = imbalance(onward[i].arriving, back[i].arriving, max(i, n - 1 - i))
   }
 
   net
@@ -384,20 +545,52 @@ inline fn net_pushes<n>(
 // The one axis, if any, on which each robot can be moved.
 data Axes<n> { vertical: [Row; n], horizontal: [Row; n] }
 
-inline fn Scrum.yielding_axes<n>(self, efforts: Efforts<n>) -> Axes<n> {
-  drives = efforts.heading.is_taken
-  var axes = Axes<n> { vertical: drives, horizontal: drives }
-  for i in 0..n {
-    axes.vertical[i] = both(drives[i], efforts.heading.is_vertical[i])
-    axes.horizontal[i] = without(drives[i], efforts.heading.is_vertical[i])
+// Returns the axis along which each robot drives.
+inline fn Efforts.axes<n>(self) -> Axes<n> {
+  claim every lane: Lane {
+    @drive_across(result.horizontal, true, lane) and @drive_across(result.vertical, false, lane)
   }
 
-  down = net_pushes(efforts, @south, n, axes.horizontal)
-  across = net_pushes(efforts, @east, 1, axes.vertical)
+  drives = @heading.is_taken
+  var axes = Axes<n> { vertical: drives, horizontal: drives }
   for i in 0..n {
-    bits = push_bits(max(i, n - 1 - i))
-    include(edit axes.vertical[i], without(is_less(across[i], down[i], bits), drives[i]))
-    include(edit axes.horizontal[i], without(is_less(down[i], across[i], bits), drives[i]))
+    invariant every lane: Lane {
+      every k in 0..i {
+        is_in(axes.horizontal[k], lane) == @drives_across(true, lane, k)
+          and is_in(axes.vertical[k], lane) == @drives_across(false, lane, k)
+      }
+    }
+
+    axes.vertical[i] = both(drives[i], @heading.is_vertical[i])
+    axes.horizontal[i] = without(drives[i], @heading.is_vertical[i])
+  }
+
+  axes
+}
+
+inline fn Scrum.yielding_axes<n>(self, efforts: Efforts<n>) -> Axes<n> {
+  proved require 2 <= n <= max_robots
+  claim every lane: Lane {
+    every i in 0..n { @gives_way_on(efforts, result, lane, i) }
+  }
+
+  driving = efforts.axes()
+  down = @net_pushes(efforts, true, driving.horizontal)
+  across = @net_pushes(efforts, false, driving.vertical)
+  var axes = driving
+  for i in 0..n {
+    invariant every lane: Lane {
+      every k in 0..i { @gives_way_on(efforts, axes, lane, k) }
+    }
+
+    (bits, drives) = (push_bits(max(i, n - 1 - i)), efforts.heading.is_taken[i])
+    axes.vertical[i] =
+      either(driving.vertical[i], without(exceeds(down[i], across[i], bits), drives))
+    axes.horizontal[i] =
+      either(driving.horizontal[i], without(exceeds(across[i], down[i], bits), drives))
+    prove every lane: Lane { @gives_way_on(efforts, axes, lane, i) } by {
+      greater_push_decides(self, efforts, axes, lane, i, down[i], across[i])
+    }
   }
 
   axes
@@ -412,73 +605,204 @@ data Moves<n> {
   bids: [Nibble; n],
 }
 
-// Returns the lanes in which each robot is in a chain that goes this way, and adds its bid. The
-// rest of a chain bids with every bit, which no chain that has a rival is long enough to match.
-inline fn chains<n>(
-  efforts: Efforts<n>,
-  linked: Edges<n>,
-  is_onward: Bool,
-  edit bids: [Nibble; n],
-) -> [Row; n] {
-  pushes = sweep(efforts, linked, n, is_onward)
-  var members = [no_lanes; n]
+// The lanes in which each robot is in a chain that goes one way, and its bid.
+data Chains<n> { members: [Row; n], bids: [Nibble; n] }
+
+// Returns the lanes in which a line of at most this many robots has any surplus.
+inline fn has_surplus(surplus: Nibble, robots: Int) -> Row {
+  proved require 0 < robots <= max_robots
+  claim every lane: Lane {
+    if nibble_in(surplus, lane) <= 3 * robots {
+      is_in(result, lane) == (nibble_in(surplus, lane) > 0)
+    }
+  } by {
+    cases robots
+  }
+
+  var found = surplus[0]
+  for bit in 1..4 {
+    if bit < push_bits(robots) { found = either(found, surplus[bit]) }
+  }
+
+  found
+}
+
+// Returns the lanes in which a robot, with `place` others still to come in the sweep, follows one
+// of them. It isn't a `member` of a chain if that one isn't.
+inline fn Lines.follows<n>(self, members: [Row; n], place: Int, edit member: Row) -> Row {
+  proved require 0 <= place < n and @reach == n
+  claim every lane: Lane {
+    is_in(result, lane) == @has_leader(lane, @rank(n - 1 - place), n)
+      and is_in(member, lane)
+        == (is_in(old member, lane) and @leaders_go(members, lane, @rank(n - 1 - place), n))
+  }
+
+  robot = if @is_onward { n - 1 - place } else { place }
+  var follows = no_lanes
+  for gap in 1..n {
+    invariant every lane: Lane {
+      is_in(follows, lane) == @has_leader(lane, robot, gap)
+        and is_in(member, lane)
+          == (is_in(old member, lane) and @leaders_go(members, lane, robot, gap))
+    }
+
+    if gap > place { continue }
+    ahead = if @is_onward { robot + gap } else { robot - gap }
+    link = @linked[min(robot, ahead)][max(robot, ahead)]
+    prove every lane: Lane { is_in(link, lane) == @link(lane, robot, ahead) }
+    follows = if gap == 1 { link } else { either(follows, link) }
+    member = without(member, without(link, members[ahead]))
+  }
+
+  follows
+}
+
+// The rest of a chain bids with every bit, which no chain that has a rival is long enough to match.
+inline fn bid_of(surplus: Nibble, robots: Int, member: Row, follows: Row) -> Nibble {
+  proved require 0 < robots <= max_robots
+  claim every lane: Lane {
+    if nibble_in(surplus, lane) <= 3 * robots {
+      nibble_in(result, lane)
+        == if not is_in(member, lane) {
+          0
+        } else if is_in(follows, lane) {
+          15
+        } else {
+          nibble_in(surplus, lane)
+        }
+    }
+  } by {
+    cases robots
+  }
+
+  var bid = [no_lanes; 4]
+  for bit in 0..4 {
+    bid[bit] =
+      both(member, if bit < push_bits(robots) { either(surplus[bit], follows) } else { follows })
+  }
+
+  bid
+}
+
+inline fn Lines.chains<n>(self, pushes: [Push; n]) -> Chains<n> {
+  proved require n <= max_robots and @reach == n
+  claim every lane: Lane { @are_chained(pushes, result, lane, 0) }
+
+  var chains = Chains { members: [no_lanes; n], bids: [[no_lanes; 4]; n] }
   for place in 0..n {
-    robot = if is_onward { n - 1 - place } else { place }
-    (surplus, bits) = (pushes[robot].surplus, push_bits(n - place))
-    var member = surplus[0], follows = no_lanes
-    for bit in 1..4 {
-      if bit < bits { member = either(member, surplus[bit]) }
+    invariant every lane: Lane { @are_chained(pushes, chains, lane, n - place) }
+
+    robot = if @is_onward { n - 1 - place } else { place }
+    surplus = pushes[robot].surplus
+    var member = has_surplus(surplus, n - place)
+    follows = @follows(chains.members, place, edit member)
+    spec before = chains
+    chains.members[robot] = member
+    chains.bids[robot] = if place == 0 {
+      surplus
+    } else {
+      bid_of(surplus, n - place, member, follows)
     }
 
-    for gap in 1..n {
-      if gap > place { continue }
-      ahead = if is_onward { robot + gap } else { robot - gap }
-      link = linked[min(robot, ahead)][max(robot, ahead)]
-      follows = if gap == 1 { link } else { either(follows, link) }
-      member = without(member, without(link, members[ahead]))
-    }
-
-    members[robot] = member
-    for bit in 0..4 {
-      bid = if place == 0 {
-        surplus[bit]
-      } else {
-        both(member, if bit < bits { either(surplus[bit], follows) } else { follows })
-      }
-
-      bids[robot][bit] = if is_onward { bid } else { either(bids[robot][bit], bid) }
+    prove every lane: Lane { @are_chained(pushes, chains, lane, n - 1 - place) } by {
+      chains_further(self, pushes, before, chains, lane, robot)
     }
   }
 
-  members
+  chains
+}
+
+// Returns the edges between robots that touch, and give way along that line.
+inline fn Scrum.links<n>(self, axes: Axes<n>) -> Edges<n> {
+  claim every lane: Lane {
+    every a in 0..n {
+      every b in a + 1..n { @is_linked(axes, result, lane, a, b) }
+    }
+  }
+
+  Axes { vertical, horizontal } = axes
+  var linked = [[no_lanes; n]; n]
+  for i in 0..n {
+    invariant every lane: Lane {
+      every a in 0..i {
+        every b in a + 1..n { @is_linked(axes, linked, lane, a, b) }
+      }
+    }
+
+    for j in i + 1..n {
+      invariant every lane: Lane {
+        every a in 0..=i {
+          every b in a + 1..n {
+            if a < i or b < j { @is_linked(axes, linked, lane, a, b) }
+          }
+        }
+      }
+
+      in_column = both(@south[i][j], both(vertical[i], vertical[j]))
+      linked[i][j] = if j == i + 1 {
+        either(in_column, both(@east[i][j], both(horizontal[i], horizontal[j])))
+      } else {
+        in_column
+      }
+    }
+  }
+
+  linked
+}
+
+// Returns whichever number isn't 0, where only one can be.
+inline fn either_bid(a: Nibble, b: Nibble) -> Nibble {
+  claim every lane: Lane {
+    if nibble_in(a, lane) == 0 or nibble_in(b, lane) == 0 {
+      nibble_in(result, lane) == nibble_in(a, lane) + nibble_in(b, lane)
+    }
+  }
+
+  [either(a[0], b[0]), either(a[1], b[1]), either(a[2], b[2]), either(a[3], b[3])]
 }
 
 inline fn Scrum.intended_moves<n>(self, efforts: Efforts<n>) -> Moves<n> {
+  proved require 2 <= n <= max_robots
   claim every lane: Lane {
-    every i in 0..n { result.keeps_to_one_axis(lane, i) }
-  }
-
-  Axes { vertical, horizontal } = @yielding_axes(efforts)
-  var linked = [[no_lanes; n]; n], bids = [[no_lanes; 4]; n]
-  for i in 0..n - 1 {
-    for j in i + 1..n {
-      linked[i][j] = both(@south[i][j], both(vertical[i], vertical[j]))
+    every i in 0..n {
+      result.keeps_to_one_axis(lane, i) and @is_intended(efforts, result, lane, i)
     }
-
-    include(edit linked[i][i + 1], both(@east[i][i + 1], both(horizontal[i], horizontal[i + 1])))
   }
 
-  onward = chains(efforts, linked, true, edit bids)
-  back = chains(efforts, linked, false, edit bids)
-  var moves = Moves { north: back, east: onward, south: onward, west: back, bids }
+  axes = @yielding_axes(efforts)
+  linked = @links(axes)
+  (onward_lines, back_lines) =
+    (Lines { linked, reach: n, is_onward: true }, Lines { linked, reach: n, is_onward: false })
+  (onward_pushes, back_pushes) = (onward_lines.sweep(efforts), back_lines.sweep(efforts))
+  (onward, back) = (onward_lines.chains(onward_pushes), back_lines.chains(back_pushes))
+  prove every lane: Lane {
+    every i in 0..n { @is_in_chain(efforts, onward, true, lane, i) }
+  } by {
+    chains_set_off(self, efforts, axes, onward_lines, onward_pushes, onward, lane, i)
+  }
+
+  prove every lane: Lane {
+    every i in 0..n { @is_in_chain(efforts, back, false, lane, i) }
+  } by {
+    chains_set_off(self, efforts, axes, back_lines, back_pushes, back, lane, i)
+  }
+
+  nobody = [no_lanes; n]
+  var moves = Moves { north: nobody, east: nobody, south: nobody, west: nobody, bids: onward.bids }
   for i in 0..n {
     invariant every lane: Lane {
-      every done in 0..i { moves.keeps_to_one_axis(lane, done) }
+      every k in 0..i {
+        moves.keeps_to_one_axis(lane, k) and @is_intended(efforts, moves, lane, k)
+      }
     }
 
-    (moves.north[i], moves.west[i]) = (both(back[i], vertical[i]), without(back[i], vertical[i]))
-    moves.south[i] = both(onward[i], vertical[i])
-    moves.east[i] = without(onward[i], vertical[i])
+    (vertical, goes_onward, goes_back) = (axes.vertical[i], onward.members[i], back.members[i])
+    (moves.north[i], moves.west[i]) = (both(goes_back, vertical), without(goes_back, vertical))
+    (moves.south[i], moves.east[i]) = (both(goes_onward, vertical), without(goes_onward, vertical))
+    moves.bids[i] = either_bid(onward.bids[i], back.bids[i])
+    prove every lane: Lane { @is_intended(efforts, moves, lane, i) } by {
+      chains_give_intent(self, efforts, axes, onward, back, moves, lane, i)
+    }
   }
 
   moves
@@ -530,22 +854,27 @@ inline fn Moves.steps<n>(self) -> Steps<n> {
   steps
 }
 
-// Returns the lanes in which one bid is greater than another, of which only the low `bits` count.
-inline fn outbids(bid: Nibble, other: Nibble, bits: Int) -> Row {
+// Returns the lanes in which one number is greater than another, of which only the low `bits`
+// count.
+inline fn exceeds(number: Nibble, other: Nibble, bits: Int) -> Row {
   claim every lane: Lane {
-    is_in(result, lane) == (low_bits(bid, lane, bits) > low_bits(other, lane, bits))
+    is_in(result, lane) == (low_bits(number, lane, bits) > low_bits(other, lane, bits))
   } by {
     cases bits <= 1
     cases bits == 2
     cases bits == 3
   }
 
-  is_less(other, bid, bits)
+  is_less(other, number, bits)
 }
 
 // Stops each robot that would enter the same square as another, unless its bid is the greater.
 inline fn Scrum.stop_losers<n>(self, moves: Moves<n>, edit is_taken: [Row; n]) {
-  claim every lane: Lane { only_stops(is_taken, old is_taken, lane) }
+  claim every lane: Lane {
+    only_stops(is_taken, old is_taken, lane)
+      and @only_losers_stop(moves, old is_taken, is_taken, lane)
+  }
+
   claim every lane: Lane {
     every j in 0..n {
       every i in 0..j { @only_winner_goes(moves, is_taken, lane, i, j) }
@@ -554,7 +883,11 @@ inline fn Scrum.stop_losers<n>(self, moves: Moves<n>, edit is_taken: [Row; n]) {
 
   bits = push_bits(n - 1)
   for i in 0..n {
-    invariant every lane: Lane { only_stops(is_taken, old is_taken, lane) }
+    invariant every lane: Lane {
+      only_stops(is_taken, old is_taken, lane)
+        and @only_losers_stop(moves, old is_taken, is_taken, lane)
+    }
+
     invariant every lane: Lane {
       every a in 0..i {
         every b in a + 1..n { @only_winner_goes(moves, is_taken, lane, a, b) }
@@ -562,7 +895,11 @@ inline fn Scrum.stop_losers<n>(self, moves: Moves<n>, edit is_taken: [Row; n]) {
     }
 
     for j in i + 1..n {
-      invariant every lane: Lane { only_stops(is_taken, old is_taken, lane) }
+      invariant every lane: Lane {
+        only_stops(is_taken, old is_taken, lane)
+          and @only_losers_stop(moves, old is_taken, is_taken, lane)
+      }
+
       invariant every lane: Lane {
         every a in 0..=i {
           every b in a + 1..n {
@@ -571,9 +908,14 @@ inline fn Scrum.stop_losers<n>(self, moves: Moves<n>, edit is_taken: [Row; n]) {
         }
       }
 
+      prove every lane: Lane {
+        (if @loses_to(moves, lane, i, j) { @loses(moves, lane, i) })
+          and (if @loses_to(moves, lane, j, i) { @loses(moves, lane, j) })
+      }
+
       (rivals, first, second) = (@are_rivals(moves, i, j), moves.bids[i], moves.bids[j])
-      is_taken[i] = without(is_taken[i], without(rivals, outbids(first, second, bits)))
-      is_taken[j] = without(is_taken[j], without(rivals, outbids(second, first, bits)))
+      is_taken[i] = without(is_taken[i], without(rivals, exceeds(first, second, bits)))
+      is_taken[j] = without(is_taken[j], without(rivals, exceeds(second, first, bits)))
     }
   }
 }
@@ -616,27 +958,51 @@ inline fn Scrum.still_goes<n>(self, moves: Moves<n>, is_taken: [Row; n], i: Int)
 }
 
 // Makes one pass over the robots, and stops those that are blocked.
-inline fn Scrum.stop_blocked<n>(self, moves: Moves<n>, edit is_taken: [Row; n]) {
+inline fn Scrum.stop_blocked<n>(
+  self,
+  moves: Moves<n>,
+  edit is_taken: [Row; n],
+  efforts: ProofOnly<Efforts<n>>,
+) {
+  claim every lane: Lane {
+    @still_only_stopped_stay(efforts, moves, old is_taken, is_taken, lane)
+  }
+
   claim every lane: Lane { @is_pass(moves, old is_taken, is_taken, lane, n) }
 
   for i in 0..n {
     invariant every k in i..n { is_taken[k] == (old is_taken)[k] }
     invariant every lane: Lane { @is_pass(moves, old is_taken, is_taken, lane, i) }
 
-    spec before = is_taken
+    invariant every lane: Lane {
+      @still_only_stopped_stay(efforts, moves, old is_taken, is_taken, lane)
+    }
+
     is_taken[i] = @still_goes(moves, is_taken, i)
   }
 }
 
 // A robot that stays stops whoever would enter its square, and so on down a queue of them.
-inline fn Scrum.stop_queues<n>(self, moves: Moves<n>, edit is_taken: [Row; n]) {
+inline fn Scrum.stop_queues<n>(
+  self,
+  moves: Moves<n>,
+  edit is_taken: [Row; n],
+  efforts: ProofOnly<Efforts<n>>,
+) {
   proved require n <= max_robots
+  claim every lane: Lane {
+    @still_only_stopped_stay(efforts, moves, old is_taken, is_taken, lane)
+  }
+
   claim every lane: Lane {
     only_stops(is_taken, old is_taken, lane) and @nobody_is_blocked(moves, is_taken, lane)
   }
 
   for passes in 0..n - 1 {
     invariant every lane: Lane { only_stops(is_taken, old is_taken, lane) }
+    invariant every lane: Lane {
+      @still_only_stopped_stay(efforts, moves, old is_taken, is_taken, lane)
+    }
 
     // Until nobody is blocked, each pass stops another robot.
     invariant every lane: Lane {
@@ -644,7 +1010,7 @@ inline fn Scrum.stop_queues<n>(self, moves: Moves<n>, edit is_taken: [Row; n]) {
     }
 
     spec before = is_taken
-    @stop_blocked(moves, edit is_taken)
+    @stop_blocked(moves, edit is_taken, efforts)
     prove every lane: Lane {
       @nobody_is_blocked(moves, is_taken, lane) or staying(is_taken, lane) > passes + 1
     } by {
@@ -657,17 +1023,30 @@ inline fn Scrum.stop_queues<n>(self, moves: Moves<n>, edit is_taken: [Row; n]) {
   }
 }
 
-inline fn Scrum.sorted_steps<n>(self, by_seat: Steps<n>) -> Steps<n> {
-  Steps {
-    is_taken: @sorted(by_seat.is_taken),
-    is_vertical: @sorted(by_seat.is_vertical),
-    is_onward: @sorted(by_seat.is_onward),
+inline fn Scrum.sorted_efforts<n>(self, by_seat: Efforts<n>) -> Efforts<n> {
+  claim every lane: Lane {
+    every i in 0..n {
+      result.effort(lane, i) == by_seat.effort(lane, seat_at(@swaps, n, lane, 9, i))
+    }
+  }
+
+  Efforts {
+    heading: Steps {
+      is_taken: @sorted(by_seat.heading.is_taken),
+      is_vertical: @sorted(by_seat.heading.is_vertical),
+      is_onward: @sorted(by_seat.heading.is_onward),
+    },
+    power: [@sorted(by_seat.power[0]), @sorted(by_seat.power[1])],
   }
 }
 
 // Returns the step that each robot takes, in reading order.
 inline fn Scrum.settle_in_order<n>(self, efforts: Efforts<n>) -> Steps<n> {
-  proved require n <= max_robots
+  proved require 2 <= n <= max_robots
+  claim every lane: Lane {
+    if @is_sound(lane) { rules.are_settled(@crowd(efforts, lane), result.list(lane)) }
+  }
+
   claim every lane: Lane {
     every j in 0..n {
       every i in 0..j {
@@ -678,8 +1057,26 @@ inline fn Scrum.settle_in_order<n>(self, efforts: Efforts<n>) -> Steps<n> {
 
   moves = @intended_moves(efforts)
   var steps = moves.steps()
+  spec intended = steps.is_taken
   @stop_losers(moves, edit steps.is_taken)
-  @stop_queues(moves, edit steps.is_taken)
+  spec winners = steps.is_taken
+  prove every lane: Lane {
+    if @is_sound(lane) {
+      @only_winners_go(efforts, winners, lane)
+        and @only_stopped_stay(efforts, winners, lane)
+        and @queues_stop(efforts, moves, lane)
+    }
+  } by {
+    bids_decide_standoffs(self, efforts, moves, intended, winners, lane)
+  }
+
+  @stop_queues(moves, edit steps.is_taken, proof_only(efforts))
+  prove every lane: Lane {
+    if @is_sound(lane) { rules.are_settled(@crowd(efforts, lane), steps.list(lane)) }
+  } by {
+    steps_are_settled(self, efforts, moves, steps, lane)
+  }
+
   prove every lane: Lane {
     every j in 0..n {
       every i in 0..j {
@@ -695,14 +1092,18 @@ inline fn Scrum.settle_in_order<n>(self, efforts: Efforts<n>) -> Steps<n> {
 
 // Returns the step that each seat takes.
 pub inline fn Scrum.settle<n>(self, by_seat: Efforts<n>) -> Steps<n> {
-  proved require n <= max_robots
+  proved require 2 <= n <= max_robots
   claim every lane: Lane { @has_no_collision(result, lane) }
 
-  steps = @settle_in_order(Efforts {
-    heading: @sorted_steps(by_seat.heading),
-    power: [@sorted(by_seat.power[0]), @sorted(by_seat.power[1])],
-  })
+  // Each robot that's standing takes just the step that the rules give it.
+  claim every lane: Lane {
+    if @describes(@positions, lane) and start_apart(@positions, lane) {
+      follow_the_rules(@positions, by_seat, result, lane)
+    }
+  }
 
+  efforts = @sorted_efforts(by_seat)
+  steps = @settle_in_order(efforts)
   seated = Steps {
     is_taken: @by_seat(steps.is_taken),
     is_vertical: @by_seat(steps.is_vertical),
@@ -715,6 +1116,14 @@ pub inline fn Scrum.settle<n>(self, by_seat: Efforts<n>) -> Steps<n> {
     }
   } by {
     places_undo_seats(@swaps, n, lane, 9)
+  }
+
+  prove every lane: Lane {
+    if @describes(@positions, lane) and start_apart(@positions, lane) {
+      follow_the_rules(@positions, by_seat, seated, lane)
+    }
+  } by {
+    seats_follow_the_rules(self, by_seat, efforts, steps, seated, lane)
   }
 
   seated

@@ -2,22 +2,12 @@
 part of scrum
 
 // Where a robot is, in one lane.
-pub spec data Spot { column: Int, row: Int }
-
 pub spec fn Position.spot(self, lane: Lane) -> Spot {
   opaque
 
   claim 0 <= result.column < 16 and 0 <= result.row < 16
 
   Spot { column: nibble_in(@column, lane), row: nibble_in(@row, lane) }
-}
-
-spec fn Spot.order(self) -> Int { 16 * @row + @column }
-
-spec fn wraps_to(from: Int, by_: Int, to: Int) -> Bool { from + by_ == to or from + by_ == to + 16 }
-
-spec fn Spot.leads_to(self, other: Spot, across: Int, down: Int) -> Bool {
-  wraps_to(@column, across, other.column) and wraps_to(@row, down, other.row)
 }
 
 spec fn first_of(e: Int) -> Int {
@@ -183,10 +173,8 @@ spec fn has_edge<n>(edges: Edges<n>, i: Int, j: Int, lane: Lane) -> Bool {
 }
 
 // What one robot does in one lane.
-pub type Way = stay | north | east | south | west
-
-pub spec fn way_of(is_taken: Row, is_vertical: Row, is_onward: Row, lane: Lane) -> Way {
-  if not is_in(is_taken, lane) { return :stay }
+pub spec fn way_of(is_taken: Row, is_vertical: Row, is_onward: Row, lane: Lane) -> Direction? {
+  if not is_in(is_taken, lane) { return none }
   if is_in(is_vertical, lane) {
     if is_in(is_onward, lane) { :south } else { :north }
   } else {
@@ -194,17 +182,17 @@ pub spec fn way_of(is_taken: Row, is_vertical: Row, is_onward: Row, lane: Lane) 
   }
 }
 
-pub spec fn Steps.step<n>(self, lane: Lane, i: Int) -> Way {
-  if 0 <= i < n { way_of(@is_taken[i], @is_vertical[i], @is_onward[i], lane) } else { :stay }
+pub spec fn Steps.step<n>(self, lane: Lane, i: Int) -> Direction? {
+  if 0 <= i < n { way_of(@is_taken[i], @is_vertical[i], @is_onward[i], lane) } else { none }
 }
 
-spec fn Moves.intends<n>(self, lane: Lane, i: Int, way: Way) -> Bool {
-  match way {
-    :stay => true
-    :north => has_at(@north, i, lane)
-    :east => has_at(@east, i, lane)
-    :south => has_at(@south, i, lane)
-    :west => has_at(@west, i, lane)
+spec fn Moves.intends<n>(self, lane: Lane, i: Int, step: Direction?) -> Bool {
+  match step {
+    none => true
+    some(:north) => has_at(@north, i, lane)
+    some(:east) => has_at(@east, i, lane)
+    some(:south) => has_at(@south, i, lane)
+    some(:west) => has_at(@west, i, lane)
   }
 }
 
@@ -364,15 +352,22 @@ proof fn blocking_takes_two<n>(scrum: Scrum<n>, moves: Moves<n>, is_taken: [Row;
 }
 
 // Whether, going by the edges, robots i and j would end on one square after these steps.
-spec fn Scrum.would_collide<n>(self, lane: Lane, i: Int, j: Int, a: Way, b: Way) -> Bool {
+spec fn Scrum.would_collide<n>(
+  self,
+  lane: Lane,
+  i: Int,
+  j: Int,
+  a: Direction?,
+  b: Direction?,
+) -> Bool {
   opaque
   match (a, b) {
-    (:south, :stay) | (:stay, :north) => has_edge(@south, i, j, lane)
-    (:east, :stay) | (:stay, :west) => j == i + 1 and has_edge(@east, i, j, lane)
-    (:south, :north) => has_edge(@two_south, i, j, lane)
-    (:east, :west) => j <= i + 2 and has_edge(@two_east, i, j, lane)
-    (:east, :north) | (:south, :west) => has_edge(@southeast, i, j, lane)
-    (:west, :north) | (:south, :east) => has_edge(@southwest, i, j, lane)
+    (some(:south), none) | (none, some(:north)) => has_edge(@south, i, j, lane)
+    (some(:east), none) | (none, some(:west)) => j == i + 1 and has_edge(@east, i, j, lane)
+    (some(:south), some(:north)) => has_edge(@two_south, i, j, lane)
+    (some(:east), some(:west)) => j <= i + 2 and has_edge(@two_east, i, j, lane)
+    (some(:east), some(:north)) | (some(:south), some(:west)) => has_edge(@southeast, i, j, lane)
+    (some(:west), some(:north)) | (some(:south), some(:east)) => has_edge(@southwest, i, j, lane)
     else => false
   }
 }
@@ -411,33 +406,6 @@ pub spec fn Scrum.has_no_collision<n>(self, steps: Steps<n>, lane: Lane) -> Bool
         steps.step(lane, seat_at(@swaps, n, lane, 9, j)),
       )
     }
-  }
-}
-
-// A robot that's standing is on the platform, and one that has fallen is in row 15.
-pub spec fn Spot.is_standing(self) -> Bool { @row != 15 }
-pub spec fn Spot.is_valid(self) -> Bool { @row == 15 or (@column < 11 and @row < 11) }
-
-pub spec fn Spot.is_within(self, last: Int) -> Bool { 0 <= @column <= last and 0 <= @row <= last }
-
-// What a Nibble holds of a number from -16 to 31.
-pub spec fn wrapped(number: Int) -> Int {
-  if number < 0 { number + 16 } else if number >= 16 { number - 16 } else { number }
-}
-
-pub spec fn Spot.wrapped(self) -> Spot { Spot { column: wrapped(@column), row: wrapped(@row) } }
-
-pub spec fn Spot.from_next_corner(self) -> Spot {
-  Spot { column: wrapped(@column - 1), row: wrapped(@row - 1) }
-}
-
-pub spec fn Spot.after(self, way: Way) -> Spot {
-  match way {
-    :stay => self
-    :north => Spot { column: @column, row: @row - 1 }
-    :east => Spot { column: @column + 1, row: @row }
-    :south => Spot { column: @column, row: @row + 1 }
-    :west => Spot { column: @column - 1, row: @row }
   }
 }
 
@@ -497,11 +465,11 @@ proof fn edges_show_collisions<n>(
   j: Int,
   a: Spot,
   b: Spot,
-  first: Way,
-  second: Way,
+  first: Direction?,
+  second: Direction?,
 ) {
   require scrum.relates(lane, i, j, a, b), b.order() - a.order() >= j - i
-  require 0 <= a.column < 11, 0 <= b.column < 11
+  require a.is_within(10), b.is_within(10)
   claim if a.after(first) == b.after(second) { scrum.would_collide(lane, i, j, first, second) } by {
     cases first
     cases second
