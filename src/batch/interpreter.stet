@@ -6,8 +6,8 @@
 import cpu/simd512
 import ../processor { Input, Operation, Program, decode, instructions_per_tick, memory_size }
 import ./lanes {
-  Byte, Row, both, choose_each, constant, differ, either, include, is_empty, is_nonzero, no_lanes,
-  without,
+  Byte, Row, both, choose_each, constant, differ, either, has_any, include, is_empty, is_nonzero,
+  no_lanes, without,
 }
 import ./ports { Board, Orders, offset_of }
 
@@ -24,8 +24,11 @@ type Agenda {
   addresses: [List<u8>; finished + 1],
   busy_steps: u64 = 0,
 }
+  claim every step in 0..=finished { @members[step].size == @addresses[step].size }
 
 inline fn Agenda.add(edit self, step: Step, address: u8, these: Row) {
+  claim never panics
+
   @busy_steps |= u64(1) << step
   for i, listed in @addresses[step] {
     if listed == address {
@@ -65,8 +68,12 @@ pub type Interpreter {
   bytes: List<Byte>,
   agenda: Agenda,
 }
+  claim @bytes.size == first_cell + @cells.count(cell => cell != 0)
+  claim every cell in @cells { cell < @bytes.size }
 
 pub fn Interpreter.new(program: Program) -> Interpreter {
+  claim never panics
+
   var memory = [u8(0); memory_size], bytes = List.filled(first_cell, constant<8>(0))
   memory[..program.size].copy_from(program)
   bytes[throttle] = constant<8>(1)
@@ -81,12 +88,14 @@ pub fn Interpreter.new(program: Program) -> Interpreter {
 
 // Runs a tick in these lanes, and adds their orders. A lane that misses a tick never runs again.
 pub simd fn Interpreter.run_tick(edit self, sensors: Board, playing: Row, edit orders: Orders) {
+  claim never panics
+
   simd512.enable()
   @agenda.start_tick()
   @write(wheels, lanes.all_lanes, constant<8>(0))
   while @agenda.next() is some((step, group)) {
     these = both(group.lanes, playing)
-    if step > 0 or not is_empty(these) { @run(step, group.address, these, sensors) }
+    if not is_empty(these) { @run(step, group.address, these, sensors) }
   }
 
   orders.add(playing, @bytes[wheels], @bytes[throttle])
@@ -97,17 +106,29 @@ data Party { lanes: Row, is_split: Bool = false }
 
 // Returns one lane's byte, and drops the lanes that have another.
 inline fn agree(byte: Byte, edit party: Party) -> u8 {
-  value = lanes.read_lane(byte, lanes.one_of(party.lanes))
+  proved require has_any(party.lanes)
+  claim never panics
+  claim has_any(party.lanes)
+
+  lane = lanes.one_of(party.lanes)
+  value = lanes.read_lane(byte, lane)
   rows = constant<8>(value)
   for bit in 0..8 {
+    invariant lanes.is_in(party.lanes, lane)
+
     party.lanes = without(party.lanes, differ(byte[bit], rows[bit]))
   }
 
+  proof lanes.is_any(party.lanes, lane)
   party.is_split = true
   value
 }
 
 inline fn Interpreter.fetch(self, address: u8, edit party: Party) -> u8 {
+  proved require has_any(party.lanes)
+  claim never panics
+  claim has_any(party.lanes)
+
   if @cells[address] == 0 { @program[address] } else { agree(@bytes[@cells[address]], edit party) }
 }
 
@@ -126,6 +147,9 @@ inline fn Interpreter.rows_of(self, operand: Operand) -> Byte {
 }
 
 inline fn Interpreter.number_of(self, operand: Operand, edit party: Party) -> u8 {
+  proved require has_any(party.lanes) and if operand is :byte(index) { index < @bytes.size }
+  claim never panics
+
   match operand {
     :number(value) => value
     :byte(index) => agree(@bytes[index], edit party)
@@ -139,6 +163,9 @@ inline fn Interpreter.write(edit self, index: Int, these: Row, value: Byte) {
 
 // Runs some lanes until they jump, part or finish the tick, and puts them back on the agenda.
 inline fn Interpreter.run(edit self, first_step: Int, start: u8, these: Row, sensors: Board) {
+  proved require has_any(these) and 0 <= first_step <= finished
+  claim never panics
+
   var address = start
   for step in first_step..finished {
     var party = Party { lanes: these }
@@ -165,6 +192,9 @@ inline fn Interpreter.execute(
   edit party: Party,
   sensors: Board,
 ) -> Bool {
+  proved require has_any(party.lanes)
+  claim never panics
+
   (operation, mode, r) = decode(@fetch(address, edit party))
   following = address +% 2
   if operation == :wait {
@@ -226,6 +256,9 @@ inline fn Interpreter.execute(
 }
 
 simd fn Interpreter.add_cell(edit self, address: u8) {
+  proved require @cells[address] == 0
+  claim never panics
+
   @cells[address] = u16(@bytes.size)
   @bytes.push(constant<8>(@program[address]))
 }

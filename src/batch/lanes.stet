@@ -100,7 +100,15 @@ pub inline fn choose(condition: Row, yes: Row, no: Row) -> Row {
 
 pub inline fn majority(a: Row, b: Row, c: Row) -> Row { either(both(a, b), both(c, either(a, b))) }
 
-pub inline fn is_empty(lanes: Row) -> Bool { masks.bitmask_x16(w => lanes[w] != 0) == 0 }
+pub spec fn has_any(lanes: Row) -> Bool {
+  any w in 0..row_words { lanes[w] != 0 }
+}
+
+pub inline fn is_empty(lanes: Row) -> Bool {
+  claim result == not has_any(lanes)
+
+  masks.bitmask_x16(w => lanes[w] != 0) == 0
+}
 
 pub inline fn count(lanes: Row) -> Int {
   var total = 0
@@ -110,6 +118,10 @@ pub inline fn count(lanes: Row) -> Int {
 
 // Returns one of these lanes, of which there has to be one.
 pub inline fn one_of(lanes: Row) -> Lane {
+  proved require has_any(lanes)
+  claim never panics
+  claim is_in(lanes, result)
+
   w = masks.bitmask_x16(w => lanes[w] != 0).trailing_zeros()
   row_words * lanes[w].trailing_zeros() + w
 }
@@ -131,8 +143,14 @@ pub inline fn has(lanes: Row, lane: Lane) -> Bool {
 }
 
 pub inline fn read_lane<n>(number: [Row; n], lane: Lane) -> u8 {
+  claim if n <= 8 { has_bits_of(number, lane, result, 0) }
+
   var value: u8 = 0
-  for row in reverse number {
+  for at, row in reverse number {
+    invariant if n <= 8 {
+      every bit in at..n { is_in(number[bit], lane) == ((value >> (bit - at)) & 1 == 1) }
+    }
+
     value = (value <<% 1) | u8((row[lane % row_words] >> (lane / row_words)) & 1)
   }
 
@@ -193,12 +211,32 @@ fn spread_bytes() -> [[u32; 8]; 256] {
   words
 }
 
+proof fn spread_has_the_bits(value: u8, bit: Int) {
+  require 0 <= bit < 8
+  claim spread[value][bit] == if (value >> bit) & 1 == 1 { ~u32(0) } else { 0 } by { cases bit }
+}
+
+inline fn in_every_word(word: u32) -> Row {
+  claim every lane: Lane {
+    (if word == 0 { not is_in(result, lane) }) and if word == ~u32(0) { is_in(result, lane) }
+  }
+
+  by_word(_ => word)
+}
+
 // Returns the same number in every lane.
 pub inline fn constant<n>(value: u8) -> [Row; n] {
+  claim every lane: Lane { has_bits_of(result, lane, value, 0) }
+
   var number = [no_lanes; n]
   for bit in 0..n {
+    invariant every lane: Lane {
+      every k in 0..min(bit, 8) { is_in(number[k], lane) == ((value >> k) & 1 == 1) }
+    }
+
     word = spread[value][bit]
-    number[bit] = by_word(_ => word)
+    proof spread_has_the_bits(value, bit)
+    number[bit] = in_every_word(word)
   }
 
   number
@@ -317,4 +355,8 @@ pub inline fn distance<n>(a: [Row; n], b: [Row; n], bits: Int) -> [Row; n] {
   }
 
   magnitude
+}
+
+pub proof fn is_any(lanes: Row, lane: Lane) {
+  claim if is_in(lanes, lane) { has_any(lanes) }
 }
