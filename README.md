@@ -87,22 +87,30 @@ There are two engines, which give the same results. The **plain engine**, in src
 - Each program is compiled to a small logic circuit (logic, tracer, circuit). One that's too involved, as when it stores all over its memory, is interpreted, and its bouts take a few times as long.
 - Bouts that come to the same state, or a turn of it, are merged and played once (relay, pairings).
 
-A change to the game's rules has to be made in both.
+A change to the game's rules has to be made in both. For shoving, change src/rules.stet too, and `stet prove` fails until both engines follow it.
 
 ## What's proved, and what's tested
-The proofs are about the plain engine. **Nothing is proved of the batch engine,** which plays most tournaments. It's tested against the plain one, on real and random robots: its shoving, its processors, whole bouts, the standings and the list.
+src/rules.stet states the four rules of shoving once, for the proofs alone.
 
-Proved of the plain engine, for any robots:
+**Proved of those rules,** for any crowd (src/proofs/fairness.stet):
+- Neither the order of the robots, nor turning or mirroring the platform, changes anyone's step.
+- A robot only moves if it, and the unbroken line that moves with it from behind, push more than they resist.
+- Two robots never pass through each other. One with nobody behind it gains no ground on one that meets it head on with the same power.
+
+**Proved of the plain engine,** for any robots:
+- Given the robots' efforts, each takes just the step that the rules give it.
 - After every tick, no two robots share a square, and all that haven't fallen are on the platform.
-- A bout can't run for ever. After tick 100, at most one robot is left.
-- No bytes can crash the processor, or keep it from ending its tick.
-- The search for a chain returns an unbroken line whose push exceeds its resistance at every link, and the one with the greatest surplus. A move is only made if its bid for the square beats every other, so equal bids cancel. Feeding the search with the robots' forces, and turning its chains into bids, is only tested.
+- No bytes can crash a bout or stall it, and after tick 100 at most one robot is left.
 
-Only tested, mostly on random crowds and random programs:
-- The order of the entrants never changes a bout, and nor does turning the platform. Shoving is the same in a mirror.
-- All four rules of shoving agree with a slow version that shares no code with the real one, and so does the processor.
-- Every robot senses the same frozen view.
+**Proved of the batch engine,** for each bout of a heat:
+- Given the robots' efforts, each takes just the step that the same rules give it, and falls just if that leaves it off the platform. So the two engines shove alike.
+- If the robots start a tick on different squares of the platform, they end it so. That they start a heat so is only tested, as is the code that deals, saves and merges their places.
+- No bytes can crash the interpreter. That it ends each tick is only tested.
+
+**Only tested,** mostly on real and random robots:
+- The order of the entrants never changes a whole bout, and nor does turning the platform. Every robot senses the same frozen view.
+- The batch engine's sensors, batteries, interpreter and circuits give the efforts that the plain engine's do. Whole bouts, the standings and the list are the same in both, with or without merging.
+- No bytes crash or stall the tracer and the circuits. Their indexes and arithmetic are checked at run time, as are those of the rest of a heat, of the schedule and of the command.
+- The plain engine's shoving and its processor agree with slow versions that share no code with them.
 - A tournament's scores don't depend on names or order, and identical robots tie.
 - The battery, the assembler, replays, the command line and the speed.
-
-Outside the plain processor, the proofs don't rule out stopping at a run-time check. Indexes and arithmetic have those, and the bidding checks in every tick that a robot that stays keeps its square. That no robots can trip one is only tested.
