@@ -1,8 +1,11 @@
 // A bout, one tick at a time. Every robot senses and acts before any of them moves.
+part proofs/bout
+
 import ./bids { Move }
-import ./grid { Radius, is_on_platform, next, square_count, steps_to_edge }
+import ./grid { Direction, Radius, Square, is_on_platform, next, square_count, steps_to_edge }
 import ./processor { Program, Readings }
 import ./robot { Place, Robot }
+import ./rules { Spot, View, spot_of }
 import ./shove { Body, Referee }
 
 // The outer ring crumbles at the end of every tick that's a multiple of this. After `last_tick`
@@ -29,7 +32,7 @@ pub type Bout {
   // Two robots never occupy one square.
   claim are_apart(@standing)
   claim every robot in @standing { is_on_platform(robot.square, radius_after(@tick)) }
-  claim @referee.is_clear()
+  claim @referee.is_clear() and every square: Square { not @is_occupied[square] }
 
 spec fn are_apart(robots: [Robot]) -> Bool {
   every i in 0..robots.size {
@@ -73,10 +76,22 @@ pub fn Bout.play(edit self) {
 pub fn Bout.step(edit self) {
   require not @is_over()
   claim never panics
+  claim @tick == old @tick + 1 and is_tick(old @standing, old @tick, @standing)
 
   @act()
   @referee.settle(@bodies, edit @moves)
-  for i, move in @moves { @standing[i].square = move.to }
+  spec acted = @standing
+  for i, move in @moves {
+    invariant every k in i..@standing.size { @standing[k] == acted[k] }
+    invariant every k in 0..i {
+      @standing[k].square == @moves[k].to and @standing[k].is_moved(acted[k])
+    }
+
+    @standing[i].square = move.to
+  }
+
+  prove every i in 0..@standing.size { becomes(old @standing, @tick, i, @standing[i]) }
+  spec moved = @standing
   @tick += 1
 
   radius = radius_after(@tick)
@@ -85,34 +100,61 @@ pub fn Bout.step(edit self) {
   }
 
   @standing.retain(robot => is_on_platform(robot.square, radius))
+  proof survivors_make_a_tick(old @standing, old @tick, moved, @standing)
 }
 
 // Has every robot decide what to do, from the same view.
 fn Bout.act(edit self) {
-  claim @bodies.size == @standing.size
-    and every i in 0..@bodies.size { @bodies[i].square == @standing[i].square }
+  claim @bodies == bodies_of(old @standing, @tick)
+  claim @standing.size == (old @standing).size
+    and every i in 0..@standing.size { @standing[i] == acted(old @standing, @tick, i) }
 
-  for robot in @standing { @is_occupied[robot.square] = true }
+  for i, robot in @standing {
+    invariant every square: Square {
+      @is_occupied[square] == any k in 0..i { @standing[k].square == square }
+    }
+
+    @is_occupied[robot.square] = true
+  }
 
   @bodies.clear()
   for i in 0..@standing.size {
-    effort = @standing[i].act(@readings(@standing[i]))
+    invariant every k in i..@standing.size { @standing[k] == (old @standing)[k] }
+    invariant every k in 0..i { @standing[k] == acted(old @standing, @tick, k) }
+    invariant @bodies.size == i
+      and every k in 0..i { @bodies[k] == bodies_of(old @standing, @tick)[k] }
+
+    sensed = readings(@standing[i], @is_occupied, @tick)
+    proof readings_are_sensed(old @standing, @is_occupied, @standing[i], @tick, sensed)
+    effort = @standing[i].act(sensed)
     @bodies.push(Body { square: @standing[i].square, effort })
   }
 
-  for robot in @standing { @is_occupied[robot.square] = false }
+  for i, robot in @standing {
+    invariant every square: Square {
+      if @is_occupied[square] {
+        any k in i..@standing.size { (old @standing)[k].square == square }
+      }
+    }
+
+    @is_occupied[robot.square] = false
+  }
 }
 
 // Everything that a robot senses is relative to the way it faces, and none of it depends on its
 // seat. The readings are in the order of `processor.Input`.
-fn Bout.readings(self, robot: Robot) -> Readings {
+fn readings(robot: Robot, is_occupied: [Bool; square_count], tick: Tick) -> Readings {
+  proved require is_on_platform(robot.square, radius_after(tick))
+  claim never panics
+  claim are_readings(result, robot, is_occupied, tick)
+
   var bumpers: u8 = 0, edges = [u8(0); 4]
   for side in u8(0)..4 {
     direction = robot.facing.turned(side)
-    bumpers |= u8(Int(@is_occupied[next(robot.square, direction)])) << side
-    edges[side] = u8(steps_to_edge(robot.square, direction, @radius()))
+    bumpers |= u8(Int(is_occupied[next(robot.square, direction)])) << side
+    edges[side] = u8(steps_to_edge(robot.square, direction, radius_after(tick)))
   }
 
-  countdown = u8(ticks_per_ring - @tick % ticks_per_ring)
+  countdown = u8(ticks_per_ring - tick % ticks_per_ring)
   [bumpers, edges[0], edges[1], edges[2], edges[3], robot.battery, countdown]
 }

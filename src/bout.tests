@@ -68,9 +68,9 @@ test "each port reads what its name says" {
   var bout = bout_of([(idle, 3, 4, :east), (idle, 4, 4, :east), (idle, 3, 3, :east)])
   for _ in 0..23 { bout.step() }
   for robot in bout.standing { bout.is_occupied[robot.square] = true }
-  readings = bout.readings(bout.standing[0])
+  sensed = readings(bout.standing[0], bout.is_occupied, bout.tick)
   for input in processor.Input.all {
-    expect readings[Int(input)] == match input {
+    expect sensed[Int(input)] == match input {
       :bumpers => 0b1001
       :edge_ahead => 7
       :edge_right => 6

@@ -1,6 +1,7 @@
 // One robot: its processor, and the wheels and battery that the processor drives.
 import ./grid { Coordinate, Direction, Square }
 import ./processor { Processor, Program, Readings }
+import ./rules { View, spot_of }
 import ./shove { Effort, Power, max_power }
 
 // The byte that's written to the wheels gives one of these, by its position. Any other coasts.
@@ -62,6 +63,36 @@ pub fn Robot.act(edit self, readings: Readings) -> Effort {
   if @command == :left { @facing = @facing.turned(3) }
   if @command == :right { @facing = @facing.turned(1) }
   @effort()
+}
+
+// The same tick, in a form that claims can call.
+pub fn Robot.after_acting(self, readings: Readings) -> Robot {
+  claim never panics
+  claim result.seat == @seat and result.square == @square
+
+  var robot = self
+  _ = robot.act(readings)
+  robot
+}
+
+// Whether another robot is this one in all but its seat, on a platform that may have been turned.
+pub spec fn Robot.is_shown_by(self, image: Robot, view: View) -> Bool {
+  spot_of(image.square) == view.spot(spot_of(@square)) and @works_like(image, view)
+}
+
+pub spec fn Robot.works_like(self, image: Robot, view: View) -> Bool {
+  image.facing == view.way(@facing) and image.battery == @battery and image.processor == @processor
+}
+
+// Whether this is another robot, on whatever square.
+pub spec fn Robot.is_moved(self, from: Robot) -> Bool {
+  @seat == from.seat and from.works_like(self, :same)
+}
+
+pub proof fn acts_alike(robot: Robot, image: Robot, view: View, readings: Readings) {
+  require view is :same | :turned, robot.works_like(image, view)
+  claim robot.after_acting(readings).works_like(image.after_acting(readings), view)
+  claim image.after_acting(readings).effort() == view.effort(robot.after_acting(readings).effort())
 }
 
 // Returns what the wheels tried to do in the latest tick.
