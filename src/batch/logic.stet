@@ -22,12 +22,21 @@ pub fn Gate.wires(self) -> [Wire; 3] { [@condition, @yes, @no] }
 pub type Bus = [Wire; 8]
 
 pub fn bus_of(value: u8) -> Bus {
+  claim is_known(result)
+
   var bus = [off; 8]
   for bit in 0..8 { bus[bit] = (value >> bit) & 1 }
   bus
 }
 
+pub spec fn is_known(bus: Bus) -> Bool {
+  every bit in 0..8 { bus[bit] <= on }
+}
+
 pub fn constant_of(bus: Bus) -> u8? {
+  claim never panics
+  claim (result is not none) == is_known(bus)
+
   var value: u8 = 0
   for bit, wire in bus {
     if not is_constant(wire) { return none }
@@ -42,8 +51,13 @@ pub data TooLarge {}
 const most_gates = 4000
 
 pub type Logic { first_gate: Int, gates: List<Gate> = [], built: Map<u64, Wire> = Map() }
+  claim 0 < @first_gate <= 1024 and @gates.size <= most_gates
 
-pub fn Logic.new(input_count: Int) -> Logic { Logic { first_gate: 1 + input_count } }
+pub fn Logic.new(input_count: Int) -> Logic {
+  proved require 0 <= input_count < 1024
+
+  Logic { first_gate: 1 + input_count }
+}
 
 pub fn Logic.node_count(self) -> Int { @first_gate + @gates.size }
 
@@ -61,6 +75,8 @@ fn Logic.given(self, wire: Wire, condition: Wire, known: Wire) -> Wire {
 }
 
 pub fn Logic.choose(edit self, condition: Wire, if_on: Wire, if_off: Wire) -> Wire {
+  claim never panics except ["deep recursion"]
+
   if condition == off or if_on == if_off { return if_off }
   if condition == on { return if_on }
   if condition & 1 == 1 { return @choose(opposite(condition), if_off, if_on) }
@@ -90,11 +106,15 @@ fn Logic.differ(edit self, a: Wire, b: Wire) -> Wire {
 // The gates form a balanced tree, since each has to wait for those below it.
 pub fn Logic.is_nonzero(edit self, wires: [Wire]) -> Wire {
   var waiting = List<Wire>(), next = 0
-  for wire in wires {
+  for i, wire in wires {
+    invariant waiting.size <= i
+
     if wire != off { waiting.push_unique(wire) }
   }
 
   while next + 1 < waiting.size {
+    invariant 0 <= next <= waiting.size and 2 * waiting.size - next <= 2 * wires.size
+
     waiting.push(@either(waiting[next], waiting[next + 1]))
     next += 2
   }
@@ -116,6 +136,8 @@ pub fn Logic.choose_each(edit self, condition: Wire, yes: Bus, no: Bus) -> Bus {
 
 // Returns what one of the operations from `set` to `less` leaves in a register that held `a`.
 pub fn Logic.calculate(edit self, operation: Operation, a: Bus, b: Bus) -> Bus {
+  claim never panics except ["deep recursion"]
+
   if operation == :shift_right { return @shift_right(a, b) }
   var bus = [off; 8], carry = off
   for bit in 0..8 {
@@ -153,42 +175,100 @@ pub data Cases { wires: List<Wire>, values: List<u8> }
 
 // It splits by the circuit's inputs if that makes no more cases, since then all of them can happen.
 pub fn Logic.cases(self, bus: Bus) -> Cases {
+  claim never panics except ["deep recursion"]
+  claim result.wires.size <= 8 and result.values.size == 1 << result.wires.size
+
   var own = List<Wire>(), seen = List<Wire>()
-  for wire in bus {
+  for i, wire in bus {
+    invariant own.size <= i and every bit in 0..i { is_among(bus[bit], own) }
+    invariant every listed in own { listed & ~1 == listed and listed > on }
+
     if not is_constant(wire) { own.push_unique(wire & ~1) }
   }
 
-  is_small = own.all(wire => @add_sources(wire, edit seen))
-  inputs = seen.filter(wire => node_of(wire) < @first_gate)
-  wires = if is_small and inputs.size <= own.size { inputs.sorted() } else { own }
+  is_small = @add_all_sources(own, edit seen)
+  inputs = seen.filter(wire => @gate(node_of(wire)) is none)
+  uses_inputs = is_small and inputs.size <= own.size
+  inside: ProofOnly<[Wire]> = proof_only(if uses_inputs { seen } else { own })
+  prove every bit in 0..8 { is_among(bus[bit], inside) }
+  wires = if uses_inputs { inputs.sorted() } else { own }
+  prove every wire in inside {
+    wires.has(wire) or (@gate(node_of(wire)) is not none and @has_sources(wire, inside))
+  }
+
   values = List.filled_by(1 << wires.size, bits => {
     var value: u8 = 0
-    for bit, wire in bus { value |= u8(@evaluate(wire, wires, bits)) << bit }
+    for bit, wire in bus { value |= u8(@evaluate(wire, wires, bits, inside)) << bit }
     value
   })
 
   Cases { wires, values }
 }
 
-// Adds a wire and all that it depends on. It gives up, and returns false, if that's a lot.
-fn Logic.add_sources(self, wire: Wire, edit seen: List<Wire>) -> Bool {
-  if is_constant(wire) or seen.has(wire & ~1) { return true }
-  seen.push(wire & ~1)
-  gate = @gate(node_of(wire)) else return true
-  seen.size < 32 and gate.wires().all(from => @add_sources(from, edit seen))
+spec fn is_among(wire: Wire, wires: [Wire]) -> Bool { wire <= on or wires.has(wire & ~1) }
+
+// Whether these wires include all that go into a wire's gate, if it has one.
+spec fn Logic.has_sources(self, wire: Wire, wires: [Wire]) -> Bool {
+  if @gate(node_of(wire)) is some(gate) {
+    is_among(gate.condition, wires) and is_among(gate.yes, wires) and is_among(gate.no, wires)
+  }
 }
 
-// Returns a wire's constant when `wires`, which have to decide it, have the bits of a number.
-fn Logic.evaluate(self, wire: Wire, wires: [Wire], bits: Int) -> Wire {
+// Whether wires have only been added, each with its sources.
+spec fn Logic.adds_whole(self, before: [Wire], after: [Wire]) -> Bool {
+  (every wire in before { after.has(wire) })
+    and every wire in after { before.has(wire) or @has_sources(wire, after) }
+}
+
+// Adds some wires and all that they depend on. It gives up, and returns false, if that's a lot.
+fn Logic.add_all_sources(self, wires: [Wire], edit seen: List<Wire>) -> Bool {
+  claim never panics except ["deep recursion"]
+  claim if result {
+    @adds_whole(old seen, seen) and every wire in wires { is_among(wire, seen) }
+  }
+
+  for i, wire in wires {
+    invariant @adds_whole(old seen, seen) and every k in 0..i { is_among(wires[k], seen) }
+
+    if is_constant(wire) or seen.has(wire & ~1) { continue }
+    spec before = seen
+    seen.push(wire & ~1)
+    prove node_of(wire & ~1) == node_of(wire)
+    if @gate(node_of(wire)) is some(gate) {
+      if seen.size >= 32 or not @add_all_sources(gate.wires(), edit seen) { return false }
+    }
+
+    prove @has_sources(wire & ~1, seen)
+    prove @adds_whole(before, seen)
+  }
+
+  true
+}
+
+// Returns a wire's constant when `wires` have the bits of a number. They decide it if every wire
+// that's `inside` is one of them, or has its sources there.
+fn Logic.evaluate(self, wire: Wire, wires: [Wire], bits: Int, inside: ProofOnly<[Wire]>) -> Wire {
+  proved require wires.size <= 16 and is_among(wire, inside)
+  proved require every other in inside {
+    wires.has(other) or (@gate(node_of(other)) is not none and @has_sources(other, inside))
+  }
+
+  claim never panics except ["deep recursion"]
+  claim result <= on
+
   if is_constant(wire) { return wire }
   if wires.find(wire & ~1) is some(i) { return u16((bits >> i) & 1) ^ (wire & 1) }
+  prove node_of(wire & ~1) == node_of(wire) and not wires.has(wire & ~1)
   gate = @gate(node_of(wire)) else panic("an input has no value")
-  chosen = if @evaluate(gate.condition, wires, bits) == on { gate.yes } else { gate.no }
-  @evaluate(chosen, wires, bits) ^ (wire & 1)
+  chosen = if @evaluate(gate.condition, wires, bits, inside) == on { gate.yes } else { gate.no }
+  @evaluate(chosen, wires, bits, inside) ^ (wire & 1)
 }
 
 // Returns the bus whose position in `options` has the bits that are on `wires`.
 pub fn Logic.select(edit self, wires: [Wire], options: [Bus]) -> Bus {
+  proved require wires.size <= 8 and options.size == 1 << wires.size
+  claim never panics except ["deep recursion"]
+
   top = wires.last() else return options[0]
   (rest, half) = (wires[..wires.size - 1], options.size / 2)
   @choose_each(top, @select(rest, options[half..]), @select(rest, options[..half]))

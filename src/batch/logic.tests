@@ -9,9 +9,13 @@ fn input_bus(first: Int, width: Int) -> Bus {
   bus
 }
 
+fn Logic.bit(self, wire: Wire, bits: Int) -> Wire {
+  @evaluate(wire, inputs, bits, proof_only(range_list(1, @node_count()).map(node => wire_of(node))))
+}
+
 fn Logic.value(self, bus: Bus, bits: Int) -> u8 {
   var value: u8 = 0
-  for bit, wire in bus { value |= u8(@evaluate(wire, inputs, bits)) << bit }
+  for bit, wire in bus { value |= u8(@bit(wire, bits)) << bit }
   value
 }
 
@@ -31,8 +35,8 @@ test "a gate chooses rightly among any wires, however it's simplified" (seed: u6
     picked = List.filled_by(3, _ => wires[rng.below(wires.size)] ^ u16(rng.below(2)))
     wire = logic.choose(picked[0], picked[1], picked[2])
     for bits in 0..8 {
-      known = picked.map(from => logic.evaluate(from, inputs, bits))
-      expect logic.evaluate(wire, inputs, bits) == if known[0] == on { known[1] } else { known[2] }
+      known = picked.map(from => logic.bit(from, bits))
+      expect logic.bit(wire, bits) == if known[0] == on { known[1] } else { known[2] }
     }
 
     wires.push(wire)

@@ -8,7 +8,7 @@
 import ../processor { Input, Program, decode, instructions_per_tick, memory_size }
 import ../robot { Command }
 import ./logic {
-  Bus, Cases, Logic, TooLarge, Wire, bus_of, constant_of, off, on, opposite, wire_of,
+  Bus, Cases, Logic, TooLarge, Wire, bus_of, constant_of, is_known, off, on, opposite, wire_of,
 }
 import ./ports { sensor_bits }
 
@@ -67,12 +67,39 @@ type Tracer {
   instructions: Int = 0,
 }
 
+// Whether every stop has a bus for each slot, and only slots are pinned.
+spec fn Tracer.is_sound(self) -> Bool {
+  slots = first_cell + @layout.cells.size
+  @layout.cells.size <= @learned.cells.size <= most_slots - first_cell
+    and @stops.size <= most_stops
+    and (every i in 0..@stops.size { @stops[i].slots.size == slots and 0 <= @stops[i].steps <= 2 })
+    and (every slot in @layout.pinned { 0 <= slot < slots })
+    and every slot in @learned.pinned { 0 <= slot < slots }
+}
+
+spec fn Tracer.fits(self, machine: Machine) -> Bool {
+  machine.slots.size == first_cell + @layout.cells.size
+}
+
+// Tracing only adds stops, and leaves the layout and the branch that it's in as they were.
+spec fn Tracer.follows(self, before: Tracer) -> Bool {
+  @is_sound()
+    and @layout == before.layout
+    and @stops.size >= before.stops.size
+    and @taken.size == before.taken.size
+    and 0 <= @instructions <= most_instructions + 512
+}
+
 // Fails with TooLarge if the program has too many ways to go.
 pub fn trace_program(program: Program) -> Trace {
+  claim never panics except ["deep recursion"]
+
   var memory = [u8(0); memory_size]
   memory[..program.size].copy_from(program)
   var tracer = Tracer { program: memory, layout: Layout {}, learned: Layout {} }
   loop {
+    invariant tracer.is_sound() and 0 <= tracer.instructions <= most_instructions + 512
+
     if tracer.trace_all() is some(first_tick) {
       return Trace { logic: take tracer.logic, first_tick, stops: take tracer.stops }
     }
@@ -84,9 +111,15 @@ pub fn trace_program(program: Program) -> Trace {
 
 // Returns the first tick's tree, or none if it has to start again with what it has learned.
 fn Tracer.trace_all(edit self) -> Tree? {
+  proved require @is_sound() and 0 <= @instructions <= most_instructions + 512
+  claim never panics except ["deep recursion"]
+  claim if succeeds { @follows(old self) }
+
   start = [u8(0), 0, 0, 0, 1].map(bus_of) + @layout.cells.map(cell => bus_of(@program[cell]))
   first_tick = try @trace_tick(Machine { address: 0, steps: 0, slots: start })
   while @stops.find_where(stop => stop.is_stale) is some(i) {
+    invariant @follows(old self)
+
     @stops[i].is_stale = false
     Stop { address, steps, slots, .. } = @stops[i]
     tree = try @trace_tick(Machine { address, steps, slots })
@@ -97,6 +130,10 @@ fn Tracer.trace_all(edit self) -> Tree? {
 }
 
 fn Tracer.trace_tick(edit self, take machine: Machine) -> Tree? {
+  proved require @is_sound() and 0 <= @instructions <= most_instructions + 512 and @fits(machine)
+  claim never panics except ["deep recursion"]
+  claim if succeeds { @follows(old self) }
+
   _ = @run(machine)
   tree = replace(edit @tree, [])
   if @learned == @layout { tree } else { none }
@@ -106,7 +143,19 @@ data Machine { address: u8, steps: Int, slots: List<Bus> }
 
 fn Tracer.slot_of(self, address: u8) -> Int? { first_cell + (try @layout.cells.find(address)) }
 
+spec fn byte_at(program: [u8; memory_size], cells: [u8], slots: [Bus], address: u8) -> Bus {
+  if cells.find(address) is some(i) {
+    slots.get(first_cell + i) else [off; 8]
+  } else {
+    bus_of(program[address])
+  }
+}
+
 fn Tracer.load(self, machine: Machine, address: u8) -> Bus {
+  proved require @fits(machine)
+  claim never panics
+  claim result == byte_at(@program, @layout.cells, machine.slots, address)
+
   if @slot_of(address) is some(slot) { machine.slots[slot] } else { bus_of(@program[address]) }
 }
 
@@ -117,8 +166,14 @@ fn Tracer.grow(edit self, take branch: Branch) -> Int {
 
 // Traces the rest of a tick, and returns the position of its branch.
 fn Tracer.run(edit self, take start: Machine) -> Int {
+  proved require @is_sound() and 0 <= @instructions <= most_instructions + 512 and @fits(start)
+  claim never panics except ["deep recursion"]
+  claim if succeeds { @follows(old self) }
+
   var machine = start
   while machine.steps < instructions_per_tick and @learned.cells.size == @layout.cells.size {
+    invariant @follows(old self) and @fits(machine)
+
     @instructions += 1
     if @instructions > most_instructions { fail TooLarge {} }
     if @execute(edit machine) is some(branch) { return branch }
@@ -129,9 +184,18 @@ fn Tracer.run(edit self, take start: Machine) -> Int {
 
 // Traces the rest of a tick for each value that a slot can have.
 fn Tracer.split(edit self, machine: Machine, slot: Int) -> Int {
+  proved require @is_sound()
+    and 0 <= @instructions <= most_instructions + 512
+    and @fits(machine)
+    and 0 <= slot < machine.slots.size
+  claim never panics except ["deep recursion"]
+  claim if succeeds { @follows(old self) }
+
   Cases { wires, values } = @logic.cases(machine.slots[slot])
   var traced = Map<u8, Int>(), branches = List<Int>()
-  for value in values {
+  for at, value in values {
+    invariant @follows(old self) and branches.size == at
+
     if not traced.has(value) {
       var known = copy machine
       known.slots[slot] = bus_of(value)
@@ -142,8 +206,12 @@ fn Tracer.split(edit self, machine: Machine, slot: Int) -> Int {
     branches.push(traced[value])
   }
 
-  for wire in wires {
+  for at, wire in wires {
+    invariant @follows(old self) and branches.size == 1 << (wires.size - at)
+
     for i in 0..branches.size / 2 {
+      invariant @follows(old self) and branches.size == 1 << (wires.size - at)
+
       branches[i] = @grow(:fork(wire, branches[2 * i + 1], branches[2 * i]))
     }
 
@@ -153,9 +221,33 @@ fn Tracer.split(edit self, machine: Machine, slot: Int) -> Int {
   branches[0]
 }
 
+// Whether the next instruction is known, and where it would jump to.
+spec fn Tracer.can_run(self, machine: Machine) -> Bool {
+  code =
+    constant_of(byte_at(@program, @layout.cells, machine.slots, machine.address)) else return false
+  (operation, mode, _) = decode(code)
+  is_jump = operation is :jump | :jump_if_zero | :jump_unless_zero | :call
+  if operation == :wait or (mode == :number and not is_jump) { return true }
+  argument = constant_of(byte_at(@program, @layout.cells, machine.slots, machine.address +% 1))
+    else return false
+  if not is_jump { return true }
+  match mode {
+    :number => true
+    :register => is_known(machine.slots[argument & 3])
+    :memory => is_known(byte_at(@program, @layout.cells, machine.slots, argument))
+    :memory_at_register => constant_of(machine.slots[argument & 3]) is some(address)
+      and is_known(byte_at(@program, @layout.cells, machine.slots, address))
+  }
+}
+
 // Returns the slot that has to be split before an instruction can run, because it holds part of the
 // instruction, or where it jumps to.
 fn Tracer.unknown_slot(edit self, machine: Machine) -> Int? {
+  proved require @is_sound() and @fits(machine)
+  claim never panics
+  claim @is_sound()
+    and if result is some(slot) { 0 <= slot < machine.slots.size } else { @can_run(machine) }
+
   if @steering(machine, @slot_of(machine.address)) is some(slot) { return slot }
   (operation, mode, _) = decode(@number(machine, machine.address))
   is_jump = operation is :jump | :jump_if_zero | :jump_unless_zero | :call
@@ -174,16 +266,44 @@ fn Tracer.unknown_slot(edit self, machine: Machine) -> Int? {
 
 // Pins a slot, and returns it if it isn't known.
 fn Tracer.steering(edit self, machine: Machine, maybe: Int?) -> Int? {
+  proved require @is_sound()
+    and @fits(machine)
+    and if maybe is some(slot) { 0 <= slot < machine.slots.size }
+  claim never panics
+  claim @is_sound()
+    and result
+      == if maybe is some(slot) and not is_known(machine.slots[slot]) { maybe } else { none }
+
   slot = try maybe
   @learned.pinned.push_unique(slot)
   if constant_of(machine.slots[slot]) is none { slot } else { none }
 }
 
-fn known_value(bus: Bus) -> u8 { constant_of(bus) else panic("its slot has been split") }
-fn Tracer.number(self, machine: Machine, address: u8) -> u8 { known_value(@load(machine, address)) }
+fn known_value(bus: Bus) -> u8 {
+  proved require is_known(bus)
+  claim never panics
+  claim constant_of(bus) == result
+
+  constant_of(bus) else panic("its slot has been split")
+}
+
+fn Tracer.number(self, machine: Machine, address: u8) -> u8 {
+  proved require @fits(machine) and is_known(@load(machine, address))
+  claim never panics
+  claim constant_of(byte_at(@program, @layout.cells, machine.slots, address)) == result
+
+  known_value(@load(machine, address))
+}
 
 // Returns the byte that `fetch` gives for whichever value `index` has.
 fn Tracer.look_up(edit self, index: Bus, machine: Machine, is_port: Bool) -> Bus {
+  proved require @fits(machine) and 0 <= @instructions <= most_instructions + 256
+  claim never panics except ["deep recursion"]
+  claim old @instructions <= @instructions <= old @instructions + 256
+  claim if succeeds and not is_port and constant_of(index) is some(value) {
+    result == byte_at(@program, @layout.cells, machine.slots, value)
+  }
+
   if constant_of(index) is some(value) {
     return if is_port { reading(value) } else { @load(machine, value) }
   }
@@ -208,6 +328,13 @@ fn reading(port: u8) -> Bus {
 
 // Runs one instruction. If that ends the tick or forks it, returns the branch for all the rest.
 fn Tracer.execute(edit self, edit machine: Machine) -> Int? {
+  proved require @is_sound()
+    and @fits(machine)
+    and 0 <= @instructions <= most_instructions
+    and machine.steps < instructions_per_tick
+  claim never panics except ["deep recursion"]
+  claim if succeeds { @follows(old self) and @fits(machine) }
+
   if @unknown_slot(machine) is some(slot) { return @split(machine, slot) }
   (operation, mode, r) = decode(@number(machine, machine.address))
   argument = @load(machine, machine.address +% 1)
@@ -253,6 +380,10 @@ fn Tracer.execute(edit self, edit machine: Machine) -> Int? {
 }
 
 fn Tracer.jump_if(edit self, edit machine: Machine, condition: Wire, target: u8) -> Int? {
+  proved require @is_sound() and 0 <= @instructions <= most_instructions + 512 and @fits(machine)
+  claim never panics except ["deep recursion"]
+  claim if succeeds { @follows(old self) and @fits(machine) }
+
   if condition == off or @taken.has(opposite(condition)) { return none }
   if condition == on or @taken.has(condition) {
     machine.address = target
@@ -268,9 +399,15 @@ fn Tracer.jump_if(edit self, edit machine: Machine, condition: Wire, target: u8)
 }
 
 fn Tracer.store(edit self, edit machine: Machine, address: Bus, value: Bus) {
+  proved require @is_sound() and @fits(machine) and 0 <= @instructions <= most_instructions + 256
+  claim never panics except ["deep recursion"]
+  claim if succeeds { @follows(old self) and @fits(machine) }
+
   targets = Set.of(@logic.cases(address).values)
   @instructions += targets.size
   for target in targets {
+    invariant @follows(old self) and @fits(machine)
+
     if @slot_of(target) is some(slot) {
       is_hit = if targets.size == 1 { on } else { @logic.equals(address, target) }
       machine.slots[slot] = @logic.choose_each(is_hit, value, machine.slots[slot])
@@ -282,6 +419,10 @@ fn Tracer.store(edit self, edit machine: Machine, address: Bus, value: Bus) {
 }
 
 fn Tracer.end_tick(edit self, machine: Machine, wheels: Bus) -> Int {
+  proved require @is_sound() and 0 <= @instructions <= most_instructions + 512 and @fits(machine)
+  claim never panics except ["deep recursion"]
+  claim if succeeds { @follows(old self) }
+
   orders = @orders(wheels, machine.slots[throttle])
   @grow(:leaf(Leaf { orders, slots: machine.slots, stop: @arrive(machine) }))
 }
@@ -305,6 +446,10 @@ fn Tracer.orders(edit self, wheels: Bus, power: Bus) -> OrderWires {
 
 // Returns the stop at which a machine resumes, and makes what's known there true of it.
 fn Tracer.arrive(edit self, machine: Machine) -> Int {
+  proved require @is_sound() and 0 <= @instructions <= most_instructions + 512 and @fits(machine)
+  claim never panics
+  claim if succeeds { @follows(old self) }
+
   // Most ticks start by jumping to the top of a loop, so they share a stop if that's done here.
   var address = machine.address, steps = 0
   while steps < 2
