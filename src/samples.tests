@@ -50,7 +50,29 @@ pub fn tangled_program(edit rng: Rng) -> Program {
   code + [0xc0, 0]
 }
 
-// Returns a program of any of those kinds, or a club's with a byte or two changed.
+// Returns a program of up to the full size, which mixes its sensors together and then jumps, stores
+// and looks things up by the results. Many of these run into a limit of the tracer or the circuits.
+pub fn hostile_program(edit rng: Rng) -> Program {
+  var code = List<u8>()
+  length = 1 + rng.below(2 << rng.between(2, 6)) % 127
+  kinds = List.filled_by(8, _ => rng.below(7))  // Each program favors a few.
+  for _ in 0..length {
+    (r, other, mode) = (u8(rng.below(4)), u8(rng.below(4)), u8(4 * rng.below(4)))
+    code.extend(match kinds[rng.below(kinds.size)] {
+      0 => [0xa0 + r, u8(rng.below(7))]
+      1 => [u8(16 * rng.between(2, 8)) + 4 + r, other]
+      2 => [0x40 + r, u8(rng.below(16))]
+      3 => [if rng.chance(0.5) { 0xa4 + r } else { 0x2c + r }, other]
+      4 => [u8(16 * rng.between(12, 15)) + mode + r, u8(2 * rng.below(length))]
+      5 => [0x90 + mode + r, u8(rng.below(256))]
+      else => [0xb4 + r % 2, other]
+    })
+  }
+
+  code + [0xc0, 0]
+}
+
+// Returns a random or a tangled program, or a club's with a byte or two changed.
 pub fn any_program(edit rng: Rng) -> Program {
   match rng.below(3) {
     0 => random_program(edit rng)

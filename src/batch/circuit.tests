@@ -33,3 +33,44 @@ test "a count is only kept as far as it steers the robot" {
   pass = compiled(assemble(counter.replace("wheels, a", "wheels, forward"))).later_ticks
   expect pass.state.is_empty() and pass.steps.is_empty()
 }
+
+test "a hostile program is either refused or given the right circuit" (seed: u64) {
+  var rng = random.new(seed)
+  program = samples.hostile_program(edit rng)
+  if compile(program) is some(circuit) { circuit.check(program, edit rng) }
+}
+
+// Checks a program that's just within a limit, and that the next larger one is refused.
+fn check_limit(largest: Text, too_large: Text) {
+  var rng = random.new(1)
+  compiled(assemble(largest)).check(assemble(largest), edit rng)
+  expect compile(assemble(too_large)) is none
+}
+
+fn with_stops(count: Int) -> Text {
+  List.filled_by(count, i => "out wheels, {i % 6}\n").join("") + "jump 0"
+}
+
+test "a program can have 48 stops" { check_limit(with_stops(48), with_stops(49)) }
+
+// Each cell passes its byte on to the one before, and the first steers the robot.
+fn with_cells(count: Int, new_byte: Str) -> Text {
+  shifts = List.filled_by(count - 1, i => "set a, [{201 + i}]\nstore a, {200 + i}\n").join("")
+  "out wheels, [200]\n{shifts}in a, edge_ahead\n{new_byte}\nstore a, {199 + count}\njump 0"
+}
+
+test "a program can store to 35 cells" {
+  check_limit(with_cells(35, "and a, 1"), with_cells(36, "and a, 1"))
+}
+
+test "a program that fills the board is either refused or given the right circuit" {
+  var rng = random.new(1), fitting = 0
+  for count in 10..=35 by 5 {
+    program = assemble(with_cells(count, "sub a, [200]"))
+    circuit = compile(program) else continue
+    circuit.check(program, edit rng)
+    fitting += 1
+  }
+
+  expect 0 < fitting < 6
+}
