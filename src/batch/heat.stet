@@ -61,7 +61,15 @@ pub simd fn play<n>(
   var results = Results<n> { started, outlasts: [[no_lanes; n]; n], ticks: [no_lanes; 7] }
   var scratch = Scratch { scrum: Scrum.new<n>(), efforts: [Effort {}; n] }
   var playing = results.record(seats), last_column = u8(2 * bout.radius_after(stage.after))
+  spec entered = seats
+  spec first_last_column = last_column
   for tick in u8(stage.after + 1)..=u8(stage.until) {
+    // The platform is the size that it is in a plain bout, and robots that came in apart stay so.
+    invariant last_column == 2 * (grid.full_radius - (tick - 1) / ticks_per_ring)
+    invariant every lane: Lane {
+      if are_apart(entered, lane, first_last_column) { are_apart(seats, lane, last_column) }
+    }
+
     play_tick(edit seats, edit crews, playing, tick, edit last_column, edit scratch, edit board)
     results.ticks = choose_each(playing, constant<7>(tick), results.ticks)
     playing = results.record(seats)
@@ -123,6 +131,8 @@ inline fn play_tick<n>(
   edit board: Board,
 ) {
   proved require 2 <= n <= scrum.max_robots
+
+  claim last_column == old last_column - if tick % ticks_per_ring == 0 { 2 } else { 0 }
 
   // Two robots never occupy one square, and none stands off the platform.
   claim every lane: Lane {
@@ -315,6 +325,15 @@ inline fn fall<n>(edit seats: [Robots; n], last_column: u8) {
 }
 
 inline fn by_field<n>(by_seat: [Effort; n]) -> Efforts<n> {
+  claim every seat in 0..n {
+    Effort { heading, power } = by_seat[seat]
+    result.heading.is_taken[seat] == heading.is_taken
+      and result.heading.is_vertical[seat] == heading.is_vertical
+      and result.heading.is_onward[seat] == heading.is_onward
+      and result.power[0][seat] == power[0]
+      and result.power[1][seat] == power[1]
+  }
+
   nobody = [no_lanes; n]
   heading = Steps { is_taken: nobody, is_vertical: nobody, is_onward: nobody }
   var efforts = Efforts { heading, power: [nobody, nobody] }
