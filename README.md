@@ -98,19 +98,22 @@ src/rules.stet states the four rules of shoving once, for the proofs alone.
 - Two robots never pass through each other. One with nobody behind it gains no ground on one that meets it head on with the same power.
 
 **Proved of the plain engine,** for any robots:
-- Given the robots' efforts, each takes just the step that the rules give it.
+- In a tick, every robot senses the same frozen view, acts on it, and takes just the step that the rules give it.
 - After every tick, no two robots share a square, and all that haven't fallen are on the platform.
+- Two bouts that differ only in the order of the entrants, or by a turn of the platform, still do after each tick, and they end in the same tick.
 - No bytes can crash a bout or stall it, and after tick 100 at most one robot is left.
 
-**Proved of the batch engine,** for each bout of a heat:
-- Given the robots' efforts, each takes just the step that the same rules give it, and falls just if that leaves it off the platform. So the two engines shove alike.
-- If the robots start a tick on different squares of the platform, they end it so. That they start a heat so is only tested, as is the code that deals, saves and merges their places.
-- No bytes can crash the interpreter. That it ends each tick is only tested.
+**Proved of the batch engine,** for each bout whose robots enter a heat on different squares of the platform:
+- Given the robots' efforts, each takes just the step that the same rules give it, and falls just if that or a crumbling ring leaves it off. So the two engines shove alike, and neither favors a seat or a direction in doing so.
+- After every tick, no two robots share a square.
 
-**Only tested,** mostly on real and random robots:
-- The order of the entrants never changes a whole bout, and nor does turning the platform. Every robot senses the same frozen view.
-- The batch engine's sensors, batteries, interpreter and circuits give the efforts that the plain engine's do. Whole bouts, the standings and the list are the same in both, with or without merging.
-- No bytes crash or stall the tracer and the circuits. Their indexes and arithmetic are checked at run time, as are those of the rest of a heat, of the schedule and of the command.
-- The plain engine's shoving and its processor agree with slow versions that share no code with them.
-- A tournament's scores don't depend on names or order, and identical robots tie.
-- The battery, the assembler, replays, the command line and the speed.
+**Proved of the batch engine's processors:** no bytes can crash the interpreter. Nor can they crash the tracer, if it doesn't run out of stack.
+
+**Only tested,** mostly on real, random and hostile robots:
+- The batch engine's sensors, batteries, interpreter and circuits give the efforts that the plain engine's do.
+- Dealing, saving, turning and merging bouts keeps their robots apart, and changes no result. So it's only tested that whole bouts, the standings and the list are the same in both engines.
+- The interpreter ends each tick, and the tracer finishes soon and within its stack.
+- No bytes crash the code that turns a trace into a circuit, or runs one. Its indexes and arithmetic are checked at run time, as are those of the rest of a heat, the schedule and the command.
+- The processor and the battery do what this page says. The processor and the plain engine's shoving agree with slow versions that share no code with them.
+- The record of who fell when, and the scores. A tournament's scores don't depend on names or order, and identical robots tie.
+- The assembler, replays, the command line and the speed.
