@@ -4,6 +4,8 @@
 // robot bids for that square. One that's outbid or tied has to stay where it is, which may in turn
 // block the robot behind it, so the bidding repeats until nobody loses. Nobody in a circle is ever
 // outbid, so a circle turns.
+part proofs/bids
+
 import ./grid { Square, square_count }
 import ./rules { Queue }
 
@@ -86,41 +88,6 @@ pub spec fn only_stuck_stay(moves: [Move], intended: [Move], queue: Int) -> Bool
   }
 }
 
-proof fn stays_stuck(moves: [Move], i: Int, queue: Int) {
-  claim if is_stuck_within(moves, i, queue) { is_stuck_within(moves, i, queue + 1) }
-  decreases max(queue, 0)
-
-  if queue > 0 {
-    prove every j in 0..moves.size {
-      if is_stuck_within(moves, j, queue - 1) { is_stuck_within(moves, j, queue) }
-    } by {
-      stays_stuck(moves, j, queue - 1)
-    }
-  }
-}
-
-// After the first round, a move can only lose to a robot that's staying in its way.
-proof fn loser_is_stuck(moves: [Move], intended: [Move], queue: Int, i: Int) {
-  require only_winners_move(moves, intended), only_stuck_stay(moves, intended, queue), queue >= 0
-  require 0 <= i < moves.size, moves[i].bid == staying or not outbids(moves, i, moves.size)
-  claim is_stuck_within(intended, i, queue + 1)
-
-  stays_stuck(intended, i, queue)
-  if moves[i].bid != staying {
-    prove moves[i] == intended[i] and outbids(intended, i, intended.size)
-    prove every j in 0..moves.size {
-      if j != i and moves[j].to == moves[i].to and moves[j].bid >= moves[i].bid {
-        intended[j].from == intended[i].to and is_stuck_within(intended, j, queue)
-      }
-    }
-  }
-}
-
-proof fn name_queue(moves: [Move], intended: [Move], queue: Queue) {
-  require only_stuck_stay(moves, intended, queue.length)
-  claim any some_queue: Queue { only_stuck_stay(moves, intended, some_queue.length) }
-}
-
 // Cancels every move that can't happen, and no other.
 pub fn Auction.settle(edit self, edit moves: [Move]) {
   proved require can_bid(moves)
@@ -135,8 +102,9 @@ pub fn Auction.settle(edit self, edit moves: [Move]) {
   while has_loser {
     // The first round settled the contests. Later ones only cancel moves that it has blocked.
     invariant only_winners_move(moves, old moves) and can_bid(moves)
+
+    // Each round reaches one place further down the queues.
     invariant queue >= 0 and only_stuck_stay(moves, old moves, queue)
-    invariant has_loser or end_apart(moves)
     decreases moves.count(move => move.bid != staying) + Int(has_loser)
 
     prove every i in 0..moves.size {
@@ -150,8 +118,6 @@ pub fn Auction.settle(edit self, edit moves: [Move]) {
     has_loser = @cancel_losers(edit moves)
     spec queue += 1
   }
-
-  proof name_queue(moves, old moves, Queue { length: queue })
 }
 
 // Holds one round of bidding, and returns whether anyone lost. All the bids are in before any move

@@ -83,15 +83,10 @@ pub fn Bout.step(edit self) {
   spec acted = @standing
   for i, move in @moves {
     invariant every k in i..@standing.size { @standing[k] == acted[k] }
-    invariant every k in 0..i {
-      @standing[k].square == @moves[k].to and @standing[k].is_moved(acted[k])
-    }
 
     @standing[i].square = move.to
   }
 
-  prove every i in 0..@standing.size { becomes(old @standing, @tick, i, @standing[i]) }
-  spec moved = @standing
   @tick += 1
 
   radius = radius_after(@tick)
@@ -100,7 +95,6 @@ pub fn Bout.step(edit self) {
   }
 
   @standing.retain(robot => is_on_platform(robot.square, radius))
-  proof survivors_make_a_tick(old @standing, old @tick, moved, @standing)
 }
 
 // Has every robot decide what to do, from the same view.
@@ -119,8 +113,6 @@ fn Bout.act(edit self) {
 
   @bodies.clear()
   for i in 0..@standing.size {
-    invariant every k in i..@standing.size { @standing[k] == (old @standing)[k] }
-    invariant every k in 0..i { @standing[k] == acted(old @standing, @tick, k) }
     invariant @bodies.size == i
       and every k in 0..i { @bodies[k] == bodies_of(old @standing, @tick)[k] }
 

@@ -99,21 +99,17 @@ pub fn Referee.settle(edit self, bodies: [Body], edit moves: List<Move>) {
       == spot_of(bodies[i].square).after(rules.step(crowd_of(bodies), spot_of(bodies[i].square)))
   }
 
-  proof bodies_are_a_crowd(bodies)
   @note_efforts(bodies)
   @note_yielding(bodies)
   @propose_chains(bodies)
   @collect(bodies, edit moves)
   spec intended = moves
-  proof plans_can_bid(bodies, intended)
   @auction.settle(edit moves)
   prove every queue: Queue {
     if bids.only_stuck_stay(moves, intended, queue.length) { follow_the_rules(bodies, moves) }
   } by {
     auction_follows_the_rules(bodies, intended, moves, queue.length)
   }
-
-  prove follow_the_rules(bodies, moves)
 }
 
 inline fn Referee.note_efforts(edit self, bodies: [Body]) {
@@ -121,14 +117,7 @@ inline fn Referee.note_efforts(edit self, bodies: [Body]) {
   claim @has_efforts(crowd_of(bodies), bodies.size)
   claim every i in 0..bodies.size { @intended[bodies[i].square] == Move.stay(bodies[i].square) }
 
-  for i, body in bodies {
-    invariant @has_efforts(crowd_of(bodies), i)
-    invariant every k in 0..i { @intended[bodies[k].square] == Move.stay(bodies[k].square) }
-
-    prove every square: Square {
-      (find(crowd_of(bodies), spot_of(square)) == i) == (square == body.square)
-    }
-
+  for body in bodies {
     @efforts[body.square] = body.effort
     @feels[body.square] = felt_axes(body.effort)
     @intended[body.square] = Move.stay(body.square)
@@ -142,13 +131,7 @@ inline fn Referee.note_yielding(edit self, bodies: [Body]) {
   proved require every square: Square { @yields[square] == no_axis }
   claim has_yielding(@yields, crowd_of(bodies), bodies.size)
 
-  for i, body in bodies {
-    invariant has_yielding(@yields, crowd_of(bodies), i)
-
-    prove every square: Square {
-      (find(crowd_of(bodies), spot_of(square)) == i) == (square == body.square)
-    }
-
+  for body in bodies {
     @yields[body.square] = @yielding_axis(body, proof_only(crowd_of(bodies)))
   }
 }
@@ -201,16 +184,6 @@ inline fn Referee.propose_chains(edit self, bodies: [Body]) {
       }
     }
 
-    prove every square: Square {
-      (find(crowd, spot_of(square)) == i) == (square == body.square)
-    }
-
-    prove every way: Direction {
-      gives_way(crowd, spot_of(body.square), way) == (@yields[body.square] == axis_of(way))
-    } by {
-      yielding_is_giving_way(@yields, crowd, body.square, way)
-    }
-
     if @yields[body.square] == no_axis { continue }
     forward: Direction = if @yields[body.square] == vertical { :south } else { :east }
     @propose_chain(body.square, forward, proof_only(crowd))
@@ -257,9 +230,6 @@ fn Referee.propose_chain(
 
     invariant is_sound(@intended, crowd) and has_whole_chains_but(@intended, crowd, square)
     invariant if place == 0 { has_whole_chains(@intended, crowd) }
-    invariant every other: Square {
-      if is_going(old @intended, other) { is_going(@intended, other) }
-    }
 
     prove rules.surplus(crowd, spot_of(square), direction) > 0 and is_placed(square)
     prove sets_off(crowd, spot_of(square), direction)

@@ -222,9 +222,6 @@ inline fn move_all<n>(edit seats: [Robots; n], steps: Steps<n>) {
 
   Steps { is_taken, is_vertical, is_onward } = steps
   for i in 0..n {
-    invariant every k in i..n { seats[k] == (old seats)[k] }
-    invariant every lane: Lane { have_moved(old seats, seats, steps, lane, i) }
-
     seats[i].move(Step {
       is_taken: is_taken[i],
       is_vertical: is_vertical[i],
@@ -256,21 +253,9 @@ proof fn steps_wrap_apart<n>(
       }
     }
   } by {
-    prove before[a].spot(lane).is_within(10) and before[b].spot(lane).is_within(10)
     prove positions[a].spot(lane).after(steps.step(lane, a))
       != positions[b].spot(lane).after(steps.step(lane, b))
-    spots_wrap_apart(
-      before[a].spot(lane),
-      before[b].spot(lane),
-      steps.step(lane, a),
-      steps.step(lane, b),
-    )
   }
-}
-
-proof fn spots_wrap_apart(a: Spot, b: Spot, first: Direction?, second: Direction?) {
-  require a.is_within(10), b.is_within(10), a.after(first) != b.after(second)
-  claim a.after(first).wrapped() != b.after(second).wrapped()
 }
 
 inline fn follow_corner<n>(edit seats: [Robots; n]) {
@@ -285,17 +270,7 @@ inline fn follow_corner<n>(edit seats: [Robots; n]) {
     if share_no_square(old seats, lane) { share_no_square(seats, lane) }
   }
 
-  for seat in 0..n {
-    invariant every k in seat..n { seats[k] == (old seats)[k] }
-    invariant every lane: Lane {
-      every k in 0..seat {
-        seats[k].standing == (old seats)[k].standing
-          and seats[k].spot(lane) == (old seats)[k].spot(lane).from_next_corner()
-      }
-    }
-
-    seats[seat].follow_corner()
-  }
+  for seat in 0..n { seats[seat].follow_corner() }
 }
 
 inline fn fall<n>(edit seats: [Robots; n], last_column: u8) {
@@ -313,7 +288,6 @@ inline fn fall<n>(edit seats: [Robots; n], last_column: u8) {
 
   last = lanes.nibble_of(last_column)
   for seat in 0..n {
-    invariant every k in seat..n { seats[k] == (old seats)[k] }
     invariant every lane: Lane {
       every k in 0..seat {
         has_landed((old seats)[k], seats[k], lane, (old seats)[k].spot(lane), last_column % 16)

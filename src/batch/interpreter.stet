@@ -119,7 +119,6 @@ inline fn agree(byte: Byte, edit party: Party) -> u8 {
     party.lanes = without(party.lanes, differ(byte[bit], rows[bit]))
   }
 
-  proof lanes.is_any(party.lanes, lane)
   party.is_split = true
   value
 }

@@ -213,7 +213,7 @@ fn spread_bytes() -> [[u32; 8]; 256] {
 
 proof fn spread_has_the_bits(value: u8, bit: Int) {
   require 0 <= bit < 8
-  claim spread[value][bit] == if (value >> bit) & 1 == 1 { ~u32(0) } else { 0 } by { cases bit }
+  claim spread[value][bit] == if (value >> bit) & 1 == 1 { ~u32(0) } else { 0 }
 }
 
 inline fn in_every_word(word: u32) -> Row {
@@ -230,10 +230,6 @@ pub inline fn constant<n>(value: u8) -> [Row; n] {
 
   var number = [no_lanes; n]
   for bit in 0..n {
-    invariant every lane: Lane {
-      every k in 0..min(bit, 8) { is_in(number[k], lane) == ((value >> k) & 1 == 1) }
-    }
-
     word = spread[value][bit]
     proof spread_has_the_bits(value, bit)
     number[bit] = in_every_word(word)
@@ -355,8 +351,4 @@ pub inline fn distance<n>(a: [Row; n], b: [Row; n], bits: Int) -> [Row; n] {
   }
 
   magnitude
-}
-
-pub proof fn is_any(lanes: Row, lane: Lane) {
-  claim if is_in(lanes, lane) { has_any(lanes) }
 }

@@ -106,15 +106,11 @@ fn Logic.differ(edit self, a: Wire, b: Wire) -> Wire {
 // The gates form a balanced tree, since each has to wait for those below it.
 pub fn Logic.is_nonzero(edit self, wires: [Wire]) -> Wire {
   var waiting = List<Wire>(), next = 0
-  for i, wire in wires {
-    invariant waiting.size <= i
-
+  for wire in wires {
     if wire != off { waiting.push_unique(wire) }
   }
 
   while next + 1 < waiting.size {
-    invariant 0 <= next <= waiting.size and 2 * waiting.size - next <= 2 * wires.size
-
     waiting.push(@either(waiting[next], waiting[next + 1]))
     next += 2
   }
@@ -181,7 +177,6 @@ pub fn Logic.cases(self, bus: Bus) -> Cases {
   var own = List<Wire>(), seen = List<Wire>()
   for i, wire in bus {
     invariant own.size <= i and every bit in 0..i { is_among(bus[bit], own) }
-    invariant every listed in own { listed & ~1 == listed and listed > on }
 
     if not is_constant(wire) { own.push_unique(wire & ~1) }
   }
@@ -190,11 +185,7 @@ pub fn Logic.cases(self, bus: Bus) -> Cases {
   inputs = seen.filter(wire => @gate(node_of(wire)) is none)
   uses_inputs = is_small and inputs.size <= own.size
   inside: ProofOnly<[Wire]> = proof_only(if uses_inputs { seen } else { own })
-  prove every bit in 0..8 { is_among(bus[bit], inside) }
   wires = if uses_inputs { inputs.sorted() } else { own }
-  prove every wire in inside {
-    wires.has(wire) or (@gate(node_of(wire)) is not none and @has_sources(wire, inside))
-  }
 
   values = List.filled_by(1 << wires.size, bits => {
     var value: u8 = 0
@@ -227,19 +218,12 @@ fn Logic.add_all_sources(self, wires: [Wire], edit seen: List<Wire>) -> Bool {
     @adds_whole(old seen, seen) and every wire in wires { is_among(wire, seen) }
   }
 
-  for i, wire in wires {
-    invariant @adds_whole(old seen, seen) and every k in 0..i { is_among(wires[k], seen) }
-
+  for wire in wires {
     if is_constant(wire) or seen.has(wire & ~1) { continue }
-    spec before = seen
     seen.push(wire & ~1)
-    prove node_of(wire & ~1) == node_of(wire)
     if @gate(node_of(wire)) is some(gate) {
       if seen.size >= 32 or not @add_all_sources(gate.wires(), edit seen) { return false }
     }
-
-    prove @has_sources(wire & ~1, seen)
-    prove @adds_whole(before, seen)
   }
 
   true
@@ -258,7 +242,6 @@ fn Logic.evaluate(self, wire: Wire, wires: [Wire], bits: Int, inside: ProofOnly<
 
   if is_constant(wire) { return wire }
   if wires.find(wire & ~1) is some(i) { return u16((bits >> i) & 1) ^ (wire & 1) }
-  prove node_of(wire & ~1) == node_of(wire) and not wires.has(wire & ~1)
   gate = @gate(node_of(wire)) else panic("an input has no value")
   chosen = if @evaluate(gate.condition, wires, bits, inside) == on { gate.yes } else { gate.no }
   @evaluate(chosen, wires, bits, inside) ^ (wire & 1)

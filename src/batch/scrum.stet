@@ -185,7 +185,6 @@ inline fn sort<n>(by_seat: [Position; n], edit swaps: [Row; 9]) -> [Position; n]
     invariant every lane: Lane { is_sorted_after(positions, lane, e) }
 
     spec earlier = swaps
-    spec before = positions
     if is_needed<n>(e) { swaps[e] = put_in_order(edit positions, e) }
     prove every lane: Lane {
       every i in 0..n {
@@ -193,10 +192,6 @@ inline fn sort<n>(by_seat: [Position; n], edit swaps: [Row; 9]) -> [Position; n]
       }
     } by {
       later_swaps_are_ignored(swaps, earlier, n, lane, e)
-    }
-
-    prove every lane: Lane { is_sorted_after(positions, lane, e + 1) } by {
-      sorts_further(before, positions, lane, e, is_in(swaps[e], lane))
     }
   }
 
@@ -303,8 +298,6 @@ inline fn surplus_of(arriving: Nibble, behind: Int, power: [Row; 2], helps: Row)
       nibble_in(result, lane)
         == max(nibble_in(arriving, lane) + push_in(power[0], power[1], is_in(helps, lane), lane), 0)
     }
-  } by {
-    cases behind
   }
 
   if behind == 0 {
@@ -342,24 +335,9 @@ inline fn pass_on(surplus: Nibble, robots: Int, link: Row, is_first: Bool, edit 
       nibble_in(arriving, lane)
         == if is_in(link, lane) { nibble_in(surplus, lane) } else { nibble_in(old arriving, lane) }
     }
-  } by {
-    cases robots
   }
 
   for bit in 0..4 {
-    invariant every k in bit..4 { arriving[k] == (old arriving)[k] }
-    invariant every lane: Lane {
-      every k in 0..bit {
-        is_in(arriving[k], lane)
-          == if k >= push_bits(robots) {
-            is_in((old arriving)[k], lane)
-          } else {
-            (is_in(link, lane) and is_in(surplus[k], lane))
-              or (not is_first and is_in((old arriving)[k], lane))
-          }
-      }
-    }
-
     if bit >= push_bits(robots) { continue }
     passed = both(link, surplus[bit])
     arriving[bit] = if is_first { passed } else { either(arriving[bit], passed) }
@@ -416,13 +394,7 @@ inline fn Lines.sweep<n>(self, efforts: Efforts<n>) -> [Push; n] {
     (drives, onward) = (efforts.heading.is_taken[robot], efforts.heading.is_onward[robot])
     helps = if @is_onward { both(drives, onward) } else { without(drives, onward) }
     surplus = surplus_of(arriving, place, [efforts.power[0][robot], efforts.power[1][robot]], helps)
-    spec before = pushes
     pushes[robot] = Push { arriving, surplus }
-    prove every lane: Lane {
-      if @are_single(lane) { @are_swept(efforts, pushes, lane, place + 1) }
-    } by {
-      sweeps_further(self, efforts, before, pushes, lane, place)
-    }
   }
 
   pushes
@@ -438,21 +410,7 @@ inline fn unless_across<n>(touch: Edges<n>, is_across: [Row; n]) -> Edges<n> {
 
   var linked = touch
   for i in 0..n {
-    invariant every lane: Lane {
-      every a in 0..i {
-        every b in a + 1..n { is_unless_across(linked, touch, is_across, lane, a, b) }
-      }
-    }
-
     for j in i + 1..n {
-      invariant every lane: Lane {
-        every a in 0..=i {
-          every b in a + 1..n {
-            if a < i or b < j { is_unless_across(linked, touch, is_across, lane, a, b) }
-          }
-        }
-      }
-
       linked[i][j] = without(touch[i][j], either(is_across[i], is_across[j]))
     }
   }
@@ -467,8 +425,6 @@ inline fn imbalance(a: Nibble, b: Nibble, robots: Int) -> Nibble {
     if nibble_in(a, lane) <= 3 * robots and nibble_in(b, lane) <= 3 * robots {
       nibble_in(result, lane) == (nibble_in(a, lane) - nibble_in(b, lane)).abs()
     }
-  } by {
-    cases robots
   }
 
   lanes.distance(a, b, push_bits(robots))
@@ -554,13 +510,6 @@ inline fn Efforts.axes<n>(self) -> Axes<n> {
   drives = @heading.is_taken
   var axes = Axes<n> { vertical: drives, horizontal: drives }
   for i in 0..n {
-    invariant every lane: Lane {
-      every k in 0..i {
-        is_in(axes.horizontal[k], lane) == @drives_across(true, lane, k)
-          and is_in(axes.vertical[k], lane) == @drives_across(false, lane, k)
-      }
-    }
-
     axes.vertical[i] = both(drives[i], @heading.is_vertical[i])
     axes.horizontal[i] = without(drives[i], @heading.is_vertical[i])
   }
@@ -579,10 +528,6 @@ inline fn Scrum.yielding_axes<n>(self, efforts: Efforts<n>) -> Axes<n> {
   across = @net_pushes(efforts, false, driving.vertical)
   var axes = driving
   for i in 0..n {
-    invariant every lane: Lane {
-      every k in 0..i { @gives_way_on(efforts, axes, lane, k) }
-    }
-
     (bits, drives) = (push_bits(max(i, n - 1 - i)), efforts.heading.is_taken[i])
     axes.vertical[i] =
       either(driving.vertical[i], without(exceeds(down[i], across[i], bits), drives))
@@ -615,8 +560,6 @@ inline fn has_surplus(surplus: Nibble, robots: Int) -> Row {
     if nibble_in(surplus, lane) <= 3 * robots {
       is_in(result, lane) == (nibble_in(surplus, lane) > 0)
     }
-  } by {
-    cases robots
   }
 
   var found = surplus[0]
@@ -671,8 +614,6 @@ inline fn bid_of(surplus: Nibble, robots: Int, member: Row, follows: Row) -> Nib
           nibble_in(surplus, lane)
         }
     }
-  } by {
-    cases robots
   }
 
   var bid = [no_lanes; 4]
@@ -696,16 +637,11 @@ inline fn Lines.chains<n>(self, pushes: [Push; n]) -> Chains<n> {
     surplus = pushes[robot].surplus
     var member = has_surplus(surplus, n - place)
     follows = @follows(chains.members, place, edit member)
-    spec before = chains
     chains.members[robot] = member
     chains.bids[robot] = if place == 0 {
       surplus
     } else {
       bid_of(surplus, n - place, member, follows)
-    }
-
-    prove every lane: Lane { @are_chained(pushes, chains, lane, n - 1 - place) } by {
-      chains_further(self, pushes, before, chains, lane, robot)
     }
   }
 
@@ -840,12 +776,6 @@ inline fn Moves.steps<n>(self) -> Steps<n> {
   nobody = [no_lanes; n]
   var steps = Steps { is_taken: nobody, is_vertical: nobody, is_onward: nobody }
   for i in 0..n {
-    invariant every lane: Lane {
-      every k in 0..i {
-        steps.follows(self, lane, k) and is_in(steps.is_taken[k], lane) == @goes(lane, k)
-      }
-    }
-
     steps.is_vertical[i] = either(@north[i], @south[i])
     steps.is_onward[i] = either(@east[i], @south[i])
     steps.is_taken[i] = either(steps.is_onward[i], either(@north[i], @west[i]))
@@ -859,10 +789,6 @@ inline fn Moves.steps<n>(self) -> Steps<n> {
 inline fn exceeds(number: Nibble, other: Nibble, bits: Int) -> Row {
   claim every lane: Lane {
     is_in(result, lane) == (low_bits(number, lane, bits) > low_bits(other, lane, bits))
-  } by {
-    cases bits <= 1
-    cases bits == 2
-    cases bits == 3
   }
 
   is_less(other, number, bits)
@@ -895,11 +821,6 @@ inline fn Scrum.stop_losers<n>(self, moves: Moves<n>, edit is_taken: [Row; n]) {
     }
 
     for j in i + 1..n {
-      invariant every lane: Lane {
-        only_stops(is_taken, old is_taken, lane)
-          and @only_losers_stop(moves, old is_taken, is_taken, lane)
-      }
-
       invariant every lane: Lane {
         every a in 0..=i {
           every b in a + 1..n {
@@ -945,10 +866,6 @@ inline fn Scrum.still_goes<n>(self, moves: Moves<n>, is_taken: [Row; n], i: Int)
 
   var goes = is_taken[i]
   for j in 0..n {
-    invariant every lane: Lane {
-      is_in(goes, lane) == (is_in(is_taken[i], lane) and @has_room(moves, is_taken, lane, i, j))
-    }
-
     if j != i {
       goes = without(goes, without(@enters(moves, i, j), is_taken[j]))
     }
@@ -970,16 +887,7 @@ inline fn Scrum.stop_blocked<n>(
 
   claim every lane: Lane { @is_pass(moves, old is_taken, is_taken, lane, n) }
 
-  for i in 0..n {
-    invariant every k in i..n { is_taken[k] == (old is_taken)[k] }
-    invariant every lane: Lane { @is_pass(moves, old is_taken, is_taken, lane, i) }
-
-    invariant every lane: Lane {
-      @still_only_stopped_stay(efforts, moves, old is_taken, is_taken, lane)
-    }
-
-    is_taken[i] = @still_goes(moves, is_taken, i)
-  }
+  for i in 0..n { is_taken[i] = @still_goes(moves, is_taken, i) }
 }
 
 // A robot that stays stops whoever would enter its square, and so on down a queue of them.
@@ -999,27 +907,12 @@ inline fn Scrum.stop_queues<n>(
   }
 
   for passes in 0..n - 1 {
-    invariant every lane: Lane { only_stops(is_taken, old is_taken, lane) }
-    invariant every lane: Lane {
-      @still_only_stopped_stay(efforts, moves, old is_taken, is_taken, lane)
-    }
-
     // Until nobody is blocked, each pass stops another robot.
     invariant every lane: Lane {
       @nobody_is_blocked(moves, is_taken, lane) or staying(is_taken, lane) > passes
     }
 
-    spec before = is_taken
     @stop_blocked(moves, edit is_taken, efforts)
-    prove every lane: Lane {
-      @nobody_is_blocked(moves, is_taken, lane) or staying(is_taken, lane) > passes + 1
-    } by {
-      pass_makes_progress(self, moves, before, is_taken, lane)
-    }
-  }
-
-  prove every lane: Lane { @nobody_is_blocked(moves, is_taken, lane) } by {
-    blocking_takes_two(self, moves, is_taken, lane)
   }
 }
 

@@ -98,8 +98,6 @@ pub fn trace_program(program: Program) -> Trace {
   memory[..program.size].copy_from(program)
   var tracer = Tracer { program: memory, layout: Layout {}, learned: Layout {} }
   loop {
-    invariant tracer.is_sound() and 0 <= tracer.instructions <= most_instructions + 512
-
     if tracer.trace_all() is some(first_tick) {
       return Trace { logic: take tracer.logic, first_tick, stops: take tracer.stops }
     }
@@ -118,8 +116,6 @@ fn Tracer.trace_all(edit self) -> Tree? {
   start = [u8(0), 0, 0, 0, 1].map(bus_of) + @layout.cells.map(cell => bus_of(@program[cell]))
   first_tick = try @trace_tick(Machine { address: 0, steps: 0, slots: start })
   while @stops.find_where(stop => stop.is_stale) is some(i) {
-    invariant @follows(old self)
-
     @stops[i].is_stale = false
     Stop { address, steps, slots, .. } = @stops[i]
     tree = try @trace_tick(Machine { address, steps, slots })
@@ -172,8 +168,6 @@ fn Tracer.run(edit self, take start: Machine) -> Int {
 
   var machine = start
   while machine.steps < instructions_per_tick and @learned.cells.size == @layout.cells.size {
-    invariant @follows(old self) and @fits(machine)
-
     @instructions += 1
     if @instructions > most_instructions { fail TooLarge {} }
     if @execute(edit machine) is some(branch) { return branch }
@@ -193,9 +187,7 @@ fn Tracer.split(edit self, machine: Machine, slot: Int) -> Int {
 
   Cases { wires, values } = @logic.cases(machine.slots[slot])
   var traced = Map<u8, Int>(), branches = List<Int>()
-  for at, value in values {
-    invariant @follows(old self) and branches.size == at
-
+  for value in values {
     if not traced.has(value) {
       var known = copy machine
       known.slots[slot] = bus_of(value)
@@ -210,8 +202,6 @@ fn Tracer.split(edit self, machine: Machine, slot: Int) -> Int {
     invariant @follows(old self) and branches.size == 1 << (wires.size - at)
 
     for i in 0..branches.size / 2 {
-      invariant @follows(old self) and branches.size == 1 << (wires.size - at)
-
       branches[i] = @grow(:fork(wire, branches[2 * i + 1], branches[2 * i]))
     }
 
@@ -406,8 +396,6 @@ fn Tracer.store(edit self, edit machine: Machine, address: Bus, value: Bus) {
   targets = Set.of(@logic.cases(address).values)
   @instructions += targets.size
   for target in targets {
-    invariant @follows(old self) and @fits(machine)
-
     if @slot_of(target) is some(slot) {
       is_hit = if targets.size == 1 { on } else { @logic.equals(address, target) }
       machine.slots[slot] = @logic.choose_each(is_hit, value, machine.slots[slot])

@@ -85,10 +85,6 @@ proof fn readings_are_sensed(
   }
 
   claim readings == sensed_by(robot, robots, tick)
-
-  prove every way: Direction {
-    is_occupied[next(robot.square, way)] == is_on(robots, spot_of(robot.square).next(way))
-  }
 }
 
 spec fn acted(robots: [Robot], tick: Tick, i: Int) -> Robot {
@@ -143,26 +139,6 @@ spec fn is_tick(robots: [Robot], tick: Tick, after: [Robot]) -> Bool {
     }
 }
 
-proof fn survivors_make_a_tick(robots: [Robot], tick: Tick, moved: [Robot], after: [Robot]) {
-  require tick < last_tick,
-    moved.size == robots.size,
-    every i in 0..robots.size { becomes(robots, tick, i, moved[i]) }
-  require after == moved.filter(robot => is_on_platform(robot.square, radius_after(tick + 1)))
-  claim is_tick(robots, tick, after)
-
-  prove every i in 0..robots.size {
-    survives(robots, tick, i) == is_on_platform(moved[i].square, radius_after(tick + 1))
-  }
-
-  prove every k in 0..after.size {
-    any i in 0..robots.size { moved[i] == after[k] and survives(robots, tick, i) }
-  }
-
-  prove every i in 0..robots.size {
-    if survives(robots, tick, i) { after.has(moved[i]) }
-  }
-}
-
 // Another bout of the same robots. The one in seat i of the first has seat `seats[i]`.
 pub spec data Rematch { view: View, seats: [Int] }
 
@@ -198,9 +174,6 @@ proof fn Rematch.keeps_actions(self, robots: [Robot], images: [Robot], tick: Tic
   prove every way: Direction {
     is_on(images, @view.spot(spot).next(@view.way(way))) == is_on(robots, spot.next(way))
       and edge_from(@view.spot(spot), @view.way(way), tick) == edge_from(spot, way, tick)
-  } by {
-    @view.keeps_neighbors(spot, way)
-    @keeps_occupied(robots, images, spot.next(way))
   }
 
   way = robots[i].facing
@@ -230,14 +203,7 @@ proof fn Rematch.keeps_crowd(self, robots: [Robot], images: [Robot], tick: Tick,
   @keeps_occupied(robots, images, spot)
   prove every k in 0..robots.size { crowd[k].spot == spot_of(robots[k].square) }
   prove every k in 0..images.size { image[k].spot == spot_of(images[k].square) }
-  prove (i >= 0) == is_on(robots, spot) and (j >= 0) == is_on(images, @view.spot(spot))
-  if i >= 0 {
-    prove every k in 0..images.size {
-      if @pairs(robots[i], images[k]) { k == j }
-    }
-
-    @keeps_actions(robots, images, tick, i, j)
-  }
+  if i >= 0 { @keeps_actions(robots, images, tick, i, j) }
 }
 
 proof fn Rematch.keeps_fates(self, robots: [Robot], images: [Robot], tick: Tick, i: Int, j: Int) {
@@ -258,8 +224,6 @@ proof fn Rematch.keeps_fates(self, robots: [Robot], images: [Robot], tick: Tick,
   }
 
   @view.keeps_steps(crowd, image, from)
-  if rules.step(crowd, from) is some(way) { @view.keeps_neighbors(from, way) }
-  prove destination(images, tick, @view.spot(from)) == @view.spot(destination(robots, tick, from))
   @keeps_actions(robots, images, tick, i, j)
 }
 
@@ -284,7 +248,6 @@ proof fn Rematch.keeps_survivor(
   claim any k in 0..images_after.size { @pairs(survivor, images_after[k]) }
 
   @keeps_fates(robots, images, tick, i, j)
-  prove any k in 0..images_after.size { becomes(images, tick, j, images_after[k]) }
 }
 
 proof fn Rematch.adds_no_survivor(
@@ -308,7 +271,6 @@ proof fn Rematch.adds_no_survivor(
   claim any k in 0..after.size { @pairs(after[k], survivor) }
 
   @keeps_fates(robots, images, tick, i, j)
-  prove any k in 0..after.size { becomes(robots, tick, i, after[k]) }
 }
 
 // If two bouts differ only in their seats, or by a turn of the platform, they still do after a
@@ -327,7 +289,6 @@ pub proof fn Rematch.goes_alike(
   claim (first.standing.size <= 1) == (second.standing.size <= 1)
 
   (robots, images, tick) = (first.standing, second.standing, first.tick)
-  prove are_in_play(robots) and are_in_play(images)
   prove every k in 0..after.size {
     any m in 0..images_after.size { @pairs(after[k], images_after[m]) }
   } by {
@@ -347,24 +308,9 @@ pub proof fn Rematch.goes_alike(
     if range_list(0, images.size)
           .first_where(j => becomes(images, tick, j, images_after[m]) and survives(images, tick, j))
         is some(j) {
-      prove any i in 0..robots.size { @pairs(robots[i], images[j]) }
       if robots.find_where(robot => @pairs(robot, images[j])) is some(i) {
         @adds_no_survivor(robots, images, tick, after, i, j, images_after[m])
       }
-    }
-  }
-
-  if robots.size > 1 {
-    prove any j in 0..images.size {
-      @pairs(robots[0], images[j])
-        and any k in 0..images.size { k != j and @pairs(robots[1], images[k]) }
-    }
-  }
-
-  if images.size > 1 {
-    prove any i in 0..robots.size {
-      @pairs(robots[i], images[0])
-        and any k in 0..robots.size { k != i and @pairs(robots[k], images[1]) }
     }
   }
 }

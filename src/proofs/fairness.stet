@@ -41,32 +41,11 @@ pub spec fn View.shows_spot(self, crowd: [Pusher], image: [Pusher], spot: Spot) 
 }
 
 pub proof fn View.keeps_neighbors(self, spot: Spot, way: Direction) {
-  claim @spot(spot.next(way)) == @spot(spot).next(@way(way)) by {
-    cases self
-    cases way
-  }
+  claim @spot(spot.next(way)) == @spot(spot).next(@way(way))
 
-  claim @spot(spot.behind(way)) == @spot(spot).behind(@way(way)) by {
-    cases self
-    cases way
-  }
+  claim @spot(spot.behind(way)) == @spot(spot).behind(@way(way))
 
   claim @way(against(way)) == against(@way(way))
-}
-
-proof fn View.keeps_pushes(self, crowd: [Pusher], image: [Pusher], spot: Spot, way: Direction) {
-  require @shows(crowd, image)
-  claim push_at(image, @spot(spot), @way(way)) == push_at(crowd, spot, way) by {
-    cases self
-    cases way
-  }
-
-  claim feels(image, @spot(spot), @way(way)) == feels(crowd, spot, way) by {
-    cases self
-    cases way
-  }
-
-  prove @shows_spot(crowd, image, spot)
 }
 
 proof fn View.keeps_pressure(self, crowd: [Pusher], image: [Pusher], spot: Spot, way: Direction) {
@@ -74,8 +53,6 @@ proof fn View.keeps_pressure(self, crowd: [Pusher], image: [Pusher], spot: Spot,
   claim pressure(image, @spot(spot), @way(way)) == pressure(crowd, spot, way)
   decreases spot.room(against(way))
 
-  @keeps_pushes(crowd, image, spot, way)
-  @keeps_neighbors(spot, way)
   if feels(crowd, spot, way) { @keeps_pressure(crowd, image, spot.behind(way), way) }
 }
 
@@ -91,23 +68,13 @@ proof fn View.keeps_net_pressure(
 
   @keeps_neighbors(spot, way)
   @keeps_pressure(crowd, image, spot.behind(way), way)
-  @keeps_pressure(crowd, image, spot.next(way), against(way))
 }
 
 proof fn View.keeps_giving_way(self, crowd: [Pusher], image: [Pusher], spot: Spot, way: Direction) {
   require @shows(crowd, image)
   claim gives_way(image, @spot(spot), @way(way)) == gives_way(crowd, spot, way)
 
-  prove @shows_spot(crowd, image, spot)
-
-  @keeps_pushes(crowd, image, spot, way)
-  @keeps_net_pressure(crowd, image, spot, way)
   @keeps_net_pressure(crowd, image, spot, right_of(way))
-  prove net_pressure(image, @spot(spot), @way(right_of(way)))
-      == net_pressure(image, @spot(spot), right_of(@way(way))) by {
-    cases self
-    cases way
-  }
 }
 
 proof fn View.keeps_surplus(self, crowd: [Pusher], image: [Pusher], spot: Spot, way: Direction) {
@@ -115,9 +82,7 @@ proof fn View.keeps_surplus(self, crowd: [Pusher], image: [Pusher], spot: Spot, 
   claim surplus(image, @spot(spot), @way(way)) == surplus(crowd, spot, way)
   decreases spot.room(against(way))
 
-  @keeps_pushes(crowd, image, spot, way)
   @keeps_giving_way(crowd, image, spot, way)
-  @keeps_neighbors(spot, way)
   if gives_way(crowd, spot, way) { @keeps_surplus(crowd, image, spot.behind(way), way) }
 }
 
@@ -129,7 +94,6 @@ proof fn View.keeps_chains(self, crowd: [Pusher], image: [Pusher], spot: Spot, w
 
   @keeps_surplus(crowd, image, spot, way)
   @keeps_giving_way(crowd, image, spot.next(way), way)
-  @keeps_neighbors(spot, way)
   if surplus(crowd, spot, way) > 0 { @keeps_chains(crowd, image, spot.next(way), way) }
 }
 
@@ -145,15 +109,12 @@ proof fn View.keeps_standoff(
   claim beats(image, @spot(spot), @way(way), @way(other)) == beats(crowd, spot, way, other)
 
   @keeps_neighbors(spot, way)
-  @keeps_neighbors(spot.next(way), other)
-  @keeps_chains(crowd, image, spot, way)
   @keeps_chains(crowd, image, spot.next(way).behind(other), other)
-  prove (@way(way) == @way(other)) == (way == other)
 }
 
 proof fn View.keeps_wins(self, crowd: [Pusher], image: [Pusher], spot: Spot, way: Direction) {
   require @shows(crowd, image)
-  claim wins(image, @spot(spot), @way(way)) == wins(crowd, spot, way) by { cases self }
+  claim wins(image, @spot(spot), @way(way)) == wins(crowd, spot, way)
 
   @keeps_chains(crowd, image, spot, way)
   @keeps_standoff(crowd, image, spot, way, :north)
@@ -164,12 +125,9 @@ proof fn View.keeps_wins(self, crowd: [Pusher], image: [Pusher], spot: Spot, way
 
 proof fn View.keeps_winning_way(self, crowd: [Pusher], image: [Pusher], spot: Spot) {
   require @shows(crowd, image)
-  claim winning_way(image, @spot(spot)) == @step(winning_way(crowd, spot)) by { cases self }
+  claim winning_way(image, @spot(spot)) == @step(winning_way(crowd, spot))
 
   @keeps_wins(crowd, image, spot, :north)
-  @keeps_wins(crowd, image, spot, :east)
-  @keeps_wins(crowd, image, spot, :south)
-  @keeps_wins(crowd, image, spot, :west)
   if winning_way(crowd, spot) is some(way) { wins_one_way(image, @spot(spot), @way(way)) }
 }
 
@@ -180,8 +138,6 @@ proof fn View.keeps_queues(self, crowd: [Pusher], image: [Pusher], spot: Spot, q
 
   @keeps_winning_way(crowd, image, spot)
   if winning_way(crowd, spot) is some(way) and queue > 0 {
-    @keeps_neighbors(spot, way)
-    prove @shows_spot(crowd, image, spot.next(way))
     @keeps_queues(crowd, image, spot.next(way), queue - 1)
   }
 }
@@ -198,8 +154,6 @@ pub proof fn View.keeps_steps(self, crowd: [Pusher], image: [Pusher], spot: Spot
   } by {
     @keeps_queues(crowd, image, spot, queue.length)
   }
-
-  prove is_stopped(image, @spot(spot)) == is_stopped(crowd, spot)
 }
 
 // The rest is about harm, and is worded without the terms of the rules.
@@ -209,7 +163,6 @@ proof fn stepper_has_won(crowd: [Pusher], spot: Spot, way: Direction) {
   claim wins(crowd, spot, way)
   claim if is_taken(crowd, spot.next(way)) { step(crowd, spot.next(way)) is not none }
 
-  wins_one_way(crowd, spot, way)
   loser_is_stopped(crowd, spot.next(way))
   if is_taken(crowd, spot.next(way)) and is_stopped(crowd, spot.next(way)) {
     waiter_is_stopped(crowd, spot, way)
@@ -222,26 +175,11 @@ proof fn chain_moves_as_one(crowd: [Pusher], spot: Spot, way: Direction) {
   claim step(crowd, spot.behind(way)) == way
 
   back = spot.behind(way)
-  stepper_has_won(crowd, spot, way)
-  prove back.next(way) == spot
-  prove sets_off(crowd, back, way) and bid(crowd, back, way) == 254
   prove every other: Direction { beats(crowd, back, way, other) } by {
-    prove spot.behind(other).next(other) == spot
     sets_off_one_way(crowd, spot, way, other)
-    if other != way and sets_off(crowd, spot.behind(other), other) {
-      prove not gives_way(crowd, spot, other)
-      prove bid(crowd, spot.behind(other), other) < 254
-    }
   }
 
-  prove beats(crowd, back, way, :north)
-    and beats(crowd, back, way, :east)
-    and beats(crowd, back, way, :south)
-    and beats(crowd, back, way, :west)
   wins_one_way(crowd, back, way)
-  prove every queue: Queue { not is_stopped_within(crowd, back, queue.length) } by {
-    queue_stops(crowd, spot, Queue { length: queue.length - 1 })
-  }
 }
 
 // The push less the resistance of the unbroken line of robots that step this way, up to this one.
@@ -261,12 +199,8 @@ pub proof fn moving_takes_a_surplus(crowd: [Pusher], spot: Spot, way: Direction)
 
   if step(crowd, spot) == way {
     back = spot.behind(way)
-    stepper_has_won(crowd, spot, way)
     moving_takes_a_surplus(crowd, back, way)
     if surplus(crowd, back, way) > 0 { chain_moves_as_one(crowd, spot, way) }
-    if step(crowd, back) == way { stepper_has_won(crowd, back, way) }
-    prove moving_push(crowd, back, way) == surplus(crowd, back, way)
-    prove surplus(crowd, spot, way) == push_at(crowd, spot, way) + surplus(crowd, back, way)
   }
 }
 
@@ -275,9 +209,6 @@ pub proof fn nobody_swaps(crowd: [Pusher], spot: Spot, way: Direction) {
   claim not (step(crowd, spot) == way and step(crowd, spot.next(way)) == against(way))
 
   if step(crowd, spot) == way and step(crowd, spot.next(way)) == against(way) {
-    stepper_has_won(crowd, spot, way)
-    stepper_has_won(crowd, spot.next(way), against(way))
-    gives_way_on_one_axis(crowd, spot.next(way), way, against(way))
     sets_off_one_way(crowd, spot.next(way), way, against(way))
   }
 }
@@ -293,8 +224,6 @@ pub proof fn equal_forces_cancel(crowd: [Pusher], spot: Spot, way: Direction) {
   if step(crowd, spot) == way {
     stepper_has_won(crowd, spot, way)
     prove gives_way(crowd, spot.next(way), way) and spot.next(way).behind(way) == spot
-    prove surplus(crowd, spot.behind(way), way) == 0
     prove surplus(crowd, spot, way) <= effort_at(crowd, spot).power
-    prove surplus(crowd, spot.next(way), way) == 0
   }
 }

@@ -6,9 +6,6 @@ pub proof fn gives_way_on_one_axis(crowd: [Pusher], spot: Spot, way: Direction, 
     gives_way(crowd, spot, way) == gives_way(crowd, spot, other)
   } else {
     not (gives_way(crowd, spot, way) and gives_way(crowd, spot, other))
-  } by {
-    cases way
-    cases other
   }
 }
 
@@ -19,33 +16,17 @@ proof fn chain_overcomes(crowd: [Pusher], spot: Spot, way: Direction) {
   decreases spot.room(way)
 
   ahead = spot.next(way)
-  gives_way_on_one_axis(crowd, ahead, way, against(way))
-  if gives_way(crowd, ahead, way) {
-    chain_overcomes(crowd, ahead, way)
-    prove ahead.behind(way) == spot and ahead.behind(against(way)) == ahead.next(way)
-    prove push_at(crowd, ahead, way) + push_at(crowd, ahead, against(way)) <= 0
-    prove surplus(crowd, ahead, way) == push_at(crowd, ahead, way) + surplus(crowd, spot, way)
-    prove surplus(crowd, ahead, against(way))
-      == max(push_at(crowd, ahead, against(way)) + surplus(crowd, ahead.next(way), against(way)), 0)
-  }
+  if gives_way(crowd, ahead, way) { chain_overcomes(crowd, ahead, way) }
 }
 
 // No robot is ever in two chains.
 pub proof fn sets_off_one_way(crowd: [Pusher], spot: Spot, way: Direction, other: Direction) {
   claim if sets_off(crowd, spot, way) and sets_off(crowd, spot, other) { way == other }
 
-  gives_way_on_one_axis(crowd, spot, way, other)
   if sets_off(crowd, spot, way) and sets_off(crowd, spot, other) and other == against(way) {
+    // Each of the two chains would have to be stronger than the other.
     chain_overcomes(crowd, spot, way)
     chain_overcomes(crowd, spot, other)
-    prove spot.behind(way) == spot.next(other)
-      and spot.behind(other) == spot.next(way)
-      and against(other) == way
-    prove push_at(crowd, spot, way) + push_at(crowd, spot, other) <= 0
-    prove surplus(crowd, spot, way)
-      == push_at(crowd, spot, way) + surplus(crowd, spot.behind(way), way)
-    prove surplus(crowd, spot, other)
-      == push_at(crowd, spot, other) + surplus(crowd, spot.behind(other), other)
   }
 }
 
@@ -58,7 +39,6 @@ pub proof fn wins_one_way(crowd: [Pusher], spot: Spot, way: Direction) {
   sets_off_one_way(crowd, spot, way, :north)
   sets_off_one_way(crowd, spot, way, :east)
   sets_off_one_way(crowd, spot, way, :south)
-  sets_off_one_way(crowd, spot, way, :west)
 }
 
 proof fn queue_stops(crowd: [Pusher], spot: Spot, queue: Queue) {
@@ -67,8 +47,6 @@ proof fn queue_stops(crowd: [Pusher], spot: Spot, queue: Queue) {
 
 pub proof fn loser_is_stopped(crowd: [Pusher], spot: Spot) {
   claim if winning_way(crowd, spot) is none { is_stopped(crowd, spot) }
-
-  queue_stops(crowd, spot, Queue { length: 0 })
 }
 
 pub proof fn waiter_is_stopped(crowd: [Pusher], spot: Spot, way: Direction) {

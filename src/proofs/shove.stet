@@ -12,11 +12,6 @@ spec fn is_crowd(bodies: [Body]) -> Bool {
     and every i in 0..bodies.size { find(crowd_of(bodies), spot_of(bodies[i].square)) == i }
 }
 
-proof fn bodies_are_a_crowd(bodies: [Body]) {
-  require are_placed(bodies)
-  claim is_crowd(bodies)
-}
-
 // The square of a spot, which has to be on the grid.
 spec fn square_of(spot: rules.Spot) -> Square {
   opaque
@@ -67,9 +62,6 @@ proof fn yielding_is_giving_way(
   require has_yielding(yields, crowd, crowd.size)
   claim gives_way(crowd, spot_of(square), way) == (yields[square] == axis_of(way))
   claim gives_way(crowd, spot_of(square), way) == (yields[square] & axis_of(way) != 0)
-
-  rules.gives_way_on_one_axis(crowd, spot_of(square), way, :south)
-  rules.gives_way_on_one_axis(crowd, spot_of(square), way, :east)
 }
 
 // The push that's left at a square, going by the tables.
@@ -100,12 +92,7 @@ proof fn feeling_carries_pressure(
     == rules.pressure(crowd, spot_of(square), way)
   decreases spot_of(square).room(against(way))
 
-  prove rules.feels(crowd, spot_of(square), way) == (referee.feels[square] & axis_of(way) != 0) by {
-    cases way
-  }
-
   if rules.feels(crowd, spot_of(square), way) {
-    prove referee.efforts[square].push(way) == rules.push_at(crowd, spot_of(square), way)
     feeling_carries_pressure(referee, crowd, square_of(spot_of(square).behind(way)), way)
   }
 }
@@ -123,7 +110,6 @@ proof fn yielding_carries_surplus(
 
   yielding_is_giving_way(referee.yields, crowd, square, way)
   if gives_way(crowd, spot_of(square), way) {
-    prove referee.efforts[square].push(way) == rules.push_at(crowd, spot_of(square), way)
     yielding_carries_surplus(referee, crowd, square_of(spot_of(square).behind(way)), way)
   }
 }
@@ -229,11 +215,6 @@ proof fn chain_grows(
     }
   } by {
     rules.sets_off_one_way(crowd, spot_of(square), way, heading)
-    prove other == square or keeps_up(before, crowd, other, heading)
-    prove if sets_off(crowd, spot_of(other), heading)
-        and gives_way(crowd, spot_of(other).next(heading), heading) {
-      sets_off(crowd, spot_of(other).next(heading), heading)
-    }
   }
 }
 
@@ -258,7 +239,6 @@ proof fn chain_is_going(
   ahead = spot_of(square).next(way)
   if sets_off(crowd, spot_of(square), way) and gives_way(crowd, ahead, way) {
     chain_is_going(intended, crowd, square_of(ahead), way)
-    prove keeps_up(intended, crowd, square, way)
   }
 }
 
@@ -283,11 +263,6 @@ spec fn are_plans(bodies: [Body], moves: [Move]) -> Bool {
     and every i in 0..bodies.size { is_plan(moves[i], crowd_of(bodies), bodies[i].square) }
 }
 
-proof fn plans_can_bid(bodies: [Body], moves: [Move]) {
-  require are_plans(bodies, moves)
-  claim bids.can_bid(moves)
-}
-
 proof fn outbidding_wins(bodies: [Body], plans: [Move], i: Int) {
   require are_plans(bodies, plans),
     0 <= i < plans.size,
@@ -296,30 +271,7 @@ proof fn outbidding_wins(bodies: [Body], plans: [Move], i: Int) {
   claim rules.wins(crowd_of(bodies), spot_of(bodies[i].square), way_of(plans[i]))
 
   (crowd, spot, way) = (crowd_of(bodies), spot_of(bodies[i].square), way_of(plans[i]))
-  prove every other: Direction { rules.beats(crowd, spot, way, other) } by {
-    rival = spot.next(way).behind(other)
-    if other != way and sets_off(crowd, rival, other) {
-      j = find(crowd, rival)
-      prove spot_of(bodies[j].square) == rival and j != i
-      prove plans[j].bid != bids.staying and way_of(plans[j]) == other
-      prove spot_of(plans[j].to) == spot_of(plans[i].to)
-      prove plans[j].bid < plans[i].bid
-    }
-  }
-
-  prove rules.beats(crowd, spot, way, :north)
-    and rules.beats(crowd, spot, way, :east)
-    and rules.beats(crowd, spot, way, :south)
-    and rules.beats(crowd, spot, way, :west)
-}
-
-proof fn stayer_is_stopped(bodies: [Body], plans: [Move], i: Int) {
-  require are_plans(bodies, plans), 0 <= i < plans.size, plans[i].bid == bids.staying
-  claim rules.is_stopped(crowd_of(bodies), spot_of(bodies[i].square))
-
-  prove is_plan(plans[i], crowd_of(bodies), bodies[i].square)
-
-  rules.loser_is_stopped(crowd_of(bodies), spot_of(bodies[i].square))
+  prove every other: Direction { rules.beats(crowd, spot, way, other) }
 }
 
 proof fn outbid_is_stopped(bodies: [Body], plans: [Move], i: Int, j: Int) {
@@ -328,16 +280,10 @@ proof fn outbid_is_stopped(bodies: [Body], plans: [Move], i: Int, j: Int) {
   claim rules.is_stopped(crowd_of(bodies), spot_of(bodies[i].square))
 
   (crowd, spot, way) = (crowd_of(bodies), spot_of(bodies[i].square), way_of(plans[i]))
-  prove is_sound_move(plans[i], crowd, bodies[i].square)
-    and is_sound_move(plans[j], crowd, bodies[j].square)
   if plans[j].bid == bids.staying {
-    stayer_is_stopped(bodies, plans, j)
     rules.waiter_is_stopped(crowd, spot, way)
   } else {
     prove spot_of(bodies[j].square) == spot.next(way).behind(way_of(plans[j]))
-    prove not rules.beats(crowd, spot, way, way_of(plans[j]))
-    prove not rules.wins(crowd, spot, way) by { cases way_of(plans[j]) }
-    rules.wins_one_way(crowd, spot, way)
     rules.loser_is_stopped(crowd, spot)
   }
 }
@@ -348,10 +294,7 @@ proof fn stuck_is_stopped(bodies: [Body], plans: [Move], i: Int, queue: Int) {
   decreases max(queue, 0)
 
   (crowd, spot) = (crowd_of(bodies), spot_of(bodies[i].square))
-  prove is_sound_move(plans[i], crowd, bodies[i].square)
-  if plans[i].bid == bids.staying {
-    stayer_is_stopped(bodies, plans, i)
-  } else if not bids.outbids(plans, i, plans.size) {
+  if plans[i].bid == bids.staying {} else if not bids.outbids(plans, i, plans.size) {
     prove every j in 0..plans.size {
       if j != i and plans[j].to == plans[i].to and plans[j].bid >= plans[i].bid {
         rules.is_stopped(crowd, spot)
@@ -366,7 +309,6 @@ proof fn stuck_is_stopped(bodies: [Body], plans: [Move], i: Int, queue: Int) {
       }
     } by {
       stuck_is_stopped(bodies, plans, j, queue - 1)
-      prove plans[j].from == bodies[j].square
       rules.waiter_is_stopped(crowd, spot, way_of(plans[i]))
     }
   }
@@ -396,16 +338,7 @@ proof fn mover_has_room(bodies: [Body], plans: [Move], moves: [Move], i: Int) {
     0 <= i < plans.size
   claim rules.has_room(crowd_of(bodies), steps_of(moves), i)
 
-  if moves[i].bid != bids.staying {
-    prove moves[i] == plans[i] and is_sound_move(plans[i], crowd_of(bodies), bodies[i].square)
-    outbidding_wins(bodies, plans, i)
-    j = find(crowd_of(bodies), spot_of(plans[i].to))
-    if j >= 0 {
-      prove is_sound_move(plans[j], crowd_of(bodies), bodies[j].square)
-        and bodies[j].square == moves[i].to
-      prove moves[j].bid != bids.staying
-    }
-  }
+  if moves[i].bid != bids.staying { outbidding_wins(bodies, plans, i) }
 }
 
 proof fn auction_follows_the_rules(bodies: [Body], plans: [Move], moves: [Move], queue: Int) {
@@ -424,13 +357,10 @@ proof fn auction_follows_the_rules(bodies: [Body], plans: [Move], moves: [Move],
     stuck_is_stopped(bodies, plans, i, queue)
   }
 
-  prove rules.are_settled(crowd, steps)
   prove every i in 0..bodies.size {
     spot_of(moves[i].to)
       == spot_of(bodies[i].square).after(rules.step(crowd, spot_of(bodies[i].square)))
   } by {
     rules.settled_steps_are_the_rules(crowd, steps, i)
-    prove is_sound_move(plans[i], crowd, bodies[i].square)
-    prove is_sound_move(moves[i], crowd, bodies[i].square)
   }
 }

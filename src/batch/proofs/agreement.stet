@@ -87,9 +87,7 @@ proof fn is_found<n>(scrum: Scrum<n>, efforts: Efforts<n>, lane: Lane, i: Int) {
   claim scrum.spot(lane, i).is_in_play() == scrum.stands(lane, i)
   claim if scrum.stands(lane, i) { find(scrum.crowd(efforts, lane), scrum.spot(lane, i)) == i }
 
-  spot_is_valid(scrum, lane, i)
   j = find(scrum.crowd(efforts, lane), scrum.spot(lane, i))
-  prove scrum.crowd(efforts, lane)[i].spot == scrum.spot(lane, i)
   if j >= 0 and j != i { pair_is_surveyed(scrum, lane, min(i, j), max(i, j)) }
 }
 
@@ -109,14 +107,8 @@ proof fn edges_show_neighbors<n>(
   }
 
   spot_is_valid(scrum, lane, i)
-  spot_is_valid(scrum, lane, j)
   is_found(scrum, efforts, lane, j)
   if i != j { pair_is_surveyed(scrum, lane, min(i, j), max(i, j)) }
-  prove scrum.is_next(lane, i, j, way)
-      == (scrum.stands(lane, j) and scrum.spot(lane, j) == scrum.spot(lane, i).next(way)) by {
-    cases way
-    cases i < j
-  }
 }
 
 proof fn has_one_neighbor<n>(
@@ -132,10 +124,8 @@ proof fn has_one_neighbor<n>(
   claim if scrum.is_next(lane, i, a, way) and scrum.is_next(lane, i, b, way) { a == b }
 
   if rules.is_vertical(way) and scrum.is_next(lane, i, a, way) {
-    spot_is_valid(scrum, lane, i)
     spot_is_valid(scrum, lane, a)
     pair_is_surveyed(scrum, lane, min(i, a), max(i, a))
-    prove scrum.stands(lane, i)
     edges_show_neighbors(scrum, efforts, lane, i, a, way)
     edges_show_neighbors(scrum, efforts, lane, i, b, way)
   }
@@ -232,31 +222,6 @@ spec fn Lines.are_swept<n>(
   }
 }
 
-proof fn sweeps_further<n>(
-  lines: Lines<n>,
-  efforts: Efforts<n>,
-  before: [Push; n],
-  after: [Push; n],
-  lane: Lane,
-  place: Int,
-) {
-  require 0 <= place < n, lines.are_swept(efforts, before, lane, place)
-  require every i in 0..n { i == lines.rank(place) or after[i] == before[i] }
-  require lines.has_arrived(
-    before,
-    lane,
-    lines.rank(place),
-    nibble_in(after[lines.rank(place)].arriving, lane),
-    n,
-  )
-  require nibble_in(after[lines.rank(place)].surplus, lane) == max(
-    nibble_in(after[lines.rank(place)].arriving, lane)
-      + lines.own_push(efforts, lane, lines.rank(place)),
-    0,
-  )
-  claim lines.are_swept(efforts, after, lane, place + 1)
-}
-
 // Crossings.
 
 spec fn Efforts.drives_across<n>(self, is_vertical: Bool, lane: Lane, i: Int) -> Bool {
@@ -327,12 +292,9 @@ proof fn effort_is_felt<n>(
   claim if not efforts.drives_across(rules.is_vertical(way), lane, i) {
     rules.push_at(scrum.crowd(efforts, lane), scrum.spot(lane, i), way)
       == lines.own_push(efforts, lane, i)
-  } by {
-    cases way
   }
 
   is_found(scrum, efforts, lane, i)
-  prove rules.effort_at(scrum.crowd(efforts, lane), scrum.spot(lane, i)) == efforts.effort(lane, i)
 }
 
 // Whether the lines join just the robots that touch and feel a push this way.
@@ -381,14 +343,11 @@ proof fn swept_is_pressure<n>(
 
   if behind >= 0 {
     edges_show_neighbors(scrum, efforts, lane, i, behind, against(way))
-    effort_is_felt(scrum, efforts, lines, lane, behind, way)
-    prove lines.link(lane, behind, i) == rules.feels(crowd, back, way)
     if lines.link(lane, behind, i) {
       swept_is_pressure(scrum, efforts, lines, pushes, lane, behind, way)
     }
   }
 
-  prove nibble_in(pushes[i].arriving, lane) == rules.pressure(crowd, back, way)
   effort_is_felt(scrum, efforts, lines, lane, i, way)
 }
 
@@ -430,11 +389,6 @@ proof fn sweep_gives_pressure<n>(
 
   way = way_along(is_vertical, lines.is_onward)
   if scrum.stands(lane, i) and not efforts.drives_across(is_vertical, lane, i) {
-    prove scrum.passes_pushes(efforts, lines, lane, way) by {
-      cases is_vertical
-      cases lines.is_onward
-    }
-
     prove every robot in 0..n {
       every a in 0..n {
         every b in 0..n {
@@ -445,17 +399,7 @@ proof fn sweep_gives_pressure<n>(
       has_one_neighbor(scrum, efforts, lane, robot, a, b, against(way))
     }
 
-    prove lines.is_swept(efforts, pushes, lane, i)
     swept_is_pressure(scrum, efforts, lines, pushes, lane, i, way)
-  }
-}
-
-proof fn push_fits(number: Nibble, lane: Lane, robots: Int) {
-  require 0 < robots <= max_robots
-  claim if nibble_in(number, lane) <= 3 * robots {
-    low_bits(number, lane, push_bits(robots)) == nibble_in(number, lane)
-  } by {
-    cases robots
   }
 }
 
@@ -499,14 +443,7 @@ proof fn greater_push_decides<n>(
 
   claim scrum.gives_way_on(efforts, axes, lane, i)
 
-  if scrum.stands(lane, i) {
-    (crowd, spot) = (scrum.crowd(efforts, lane), scrum.spot(lane, i))
-    is_found(scrum, efforts, lane, i)
-    push_fits(down, lane, max(i, n - 1 - i))
-    push_fits(across, lane, max(i, n - 1 - i))
-    prove rules.effort_at(crowd, spot) == efforts.effort(lane, i)
-    prove rules.net_pressure(crowd, spot, :west) == rules.net_pressure(crowd, spot, :east)
-  }
+  if scrum.stands(lane, i) { is_found(scrum, efforts, lane, i) }
 }
 
 // Chains.
@@ -548,29 +485,6 @@ spec fn Lines.are_chained<n>(
 ) -> Bool {
   every robot in 0..n {
     if @rank(robot) >= first { @is_chained(pushes, chains.members, chains, lane, robot) }
-  }
-}
-
-proof fn chains_further<n>(
-  lines: Lines<n>,
-  pushes: [Push; n],
-  before: Chains<n>,
-  after: Chains<n>,
-  lane: Lane,
-  robot: Int,
-) {
-  require 0 <= robot < n, lines.are_chained(pushes, before, lane, lines.rank(robot) + 1)
-  require every i in 0..n {
-    i == robot or (after.members[i] == before.members[i] and after.bids[i] == before.bids[i])
-  }
-
-  require lines.is_chained(pushes, before.members, after, lane, robot)
-  claim lines.are_chained(pushes, after, lane, lines.rank(robot))
-
-  prove every i in 0..n {
-    if lines.rank(i) >= lines.rank(robot) {
-      lines.leaders_go(after.members, lane, i, n) == lines.leaders_go(before.members, lane, i, n)
-    }
   }
 }
 
@@ -636,13 +550,6 @@ proof fn link_is_along_axis<n>(
   claim lines.link(lane, i, j)
     == (scrum.is_next(lane, i, j, way) and axes.has(lane, i, way) and axes.has(lane, j, way))
   claim if axes.has(lane, j, way) { axes.way(lines.is_onward, lane, j) == way }
-
-  prove not (has_at(axes.vertical, i, lane) and has_at(axes.horizontal, i, lane))
-  prove not (has_at(axes.vertical, j, lane) and has_at(axes.horizontal, j, lane))
-
-  if i != j {
-    prove scrum.is_linked(axes, lines.linked, lane, min(i, j), max(i, j))
-  }
 }
 
 proof fn axis_gives_way<n>(
@@ -658,7 +565,6 @@ proof fn axis_gives_way<n>(
     == rules.gives_way(scrum.crowd(efforts, lane), scrum.spot(lane, i), way)
 
   rules.gives_way_on_one_axis(scrum.crowd(efforts, lane), scrum.spot(lane, i), way, :south)
-  rules.gives_way_on_one_axis(scrum.crowd(efforts, lane), scrum.spot(lane, i), way, :east)
 }
 
 proof fn swept_is_surplus<n>(
@@ -685,15 +591,11 @@ proof fn swept_is_surplus<n>(
   prove every b in 0..n {
     if lines.link(lane, b, i) { b == behind and axes.has(lane, i, way) }
   } by {
-    link_is_along_axis(scrum, efforts, axes, lines, lane, i, b, way)
     edges_show_neighbors(scrum, efforts, lane, i, b, against(way))
   }
 
   if not axes.has(lane, i, way) {
-    is_found(scrum, efforts, lane, i)
-    prove rules.effort_at(crowd, spot) == efforts.effort(lane, i)
     prove not rules.gives_way(crowd, spot, :south) and not rules.gives_way(crowd, spot, :east)
-    prove not has_at(efforts.heading.is_taken, i, lane)
   } else {
     if behind >= 0 {
       link_is_along_axis(scrum, efforts, axes, lines, lane, i, behind, way)
@@ -705,7 +607,6 @@ proof fn swept_is_surplus<n>(
     }
 
     prove nibble_in(pushes[i].arriving, lane) == rules.surplus(crowd, spot.behind(way), way)
-    prove rules.feels(crowd, spot, way)
   }
 }
 
@@ -746,7 +647,6 @@ proof fn chained_sets_off<n>(
     prove every a in 0..n {
       if lines.link(lane, i, a) { a == ahead }
     } by {
-      link_is_along_axis(scrum, efforts, axes, lines, lane, i, a, way)
       edges_show_neighbors(scrum, efforts, lane, i, a, way)
     }
 
@@ -758,9 +658,6 @@ proof fn chained_sets_off<n>(
         chained_sets_off(scrum, efforts, axes, lines, pushes, chains, lane, ahead, way)
       }
     }
-
-    prove lines.has_leader(lane, i, n) == rules.gives_way(crowd, spot.next(way), way)
-    prove lines.leaders_go(chains.members, lane, i, n) == rules.sets_off(crowd, spot, way)
   }
 }
 
@@ -802,26 +699,6 @@ proof fn chains_set_off<n>(
         }
       }
     } by {
-      link_is_along_axis(
-        scrum,
-        efforts,
-        axes,
-        lines,
-        lane,
-        robot,
-        a,
-        axes.way(lines.is_onward, lane, robot),
-      )
-      link_is_along_axis(
-        scrum,
-        efforts,
-        axes,
-        lines,
-        lane,
-        robot,
-        b,
-        axes.way(lines.is_onward, lane, robot),
-      )
       has_one_neighbor(
         scrum,
         efforts,
@@ -833,7 +710,6 @@ proof fn chains_set_off<n>(
       )
     }
 
-    prove scrum.gives_way_on(efforts, axes, lane, i)
     chained_sets_off(
       scrum,
       efforts,
@@ -906,13 +782,12 @@ proof fn chains_give_intent<n>(
       == nibble_in(onward.bids[i], lane) + nibble_in(back.bids[i], lane)
   }
 
-  claim scrum.is_intended(efforts, moves, lane, i) by { cases is_in(axes.vertical[i], lane) }
+  claim scrum.is_intended(efforts, moves, lane, i)
 
   (crowd, spot) = (scrum.crowd(efforts, lane), scrum.spot(lane, i))
   rules.sets_off_one_way(crowd, spot, :north, :south)
   rules.sets_off_one_way(crowd, spot, :east, :west)
   rules.gives_way_on_one_axis(crowd, spot, :south, :north)
-  rules.gives_way_on_one_axis(crowd, spot, :south, :east)
   rules.gives_way_on_one_axis(crowd, spot, :south, :west)
 }
 
@@ -968,18 +843,7 @@ proof fn surplus_is_from_the_line(crowd: [Pusher], spot: Spot, way: Direction) {
   claim rules.surplus(crowd, spot, way) <= 3 * line_size(crowd, spot, way)
   decreases spot.room(against(way))
 
-  if rules.gives_way(crowd, spot, way) {
-    surplus_is_from_the_line(crowd, spot.behind(way), way)
-    prove every k in 0..5 {
-      on_line(crowd, k, spot.behind(way), way) <= on_line(crowd, k, spot, way)
-    } by {
-      cases way
-    }
-
-    own = find(crowd, spot)
-    prove on_line(crowd, own, spot.behind(way), way) == 0 and on_line(crowd, own, spot, way) == 1
-    prove line_size(crowd, spot.behind(way), way) < line_size(crowd, spot, way) by { cases own }
-  }
+  if rules.gives_way(crowd, spot, way) { surplus_is_from_the_line(crowd, spot.behind(way), way) }
 }
 
 // Whether two robots set off for one square.
@@ -997,20 +861,6 @@ proof fn rival_bid_fits(crowd: [Pusher], a: Spot, way: Direction, b: Spot, other
   claim if rules.gives_way(crowd, a.next(way), way) { crowd.size >= 3 }
 
   surplus_is_from_the_line(crowd, a, way)
-  rival = find(crowd, b)
-  prove on_line(crowd, rival, a, way) == 0 by {
-    cases way
-    cases other
-  }
-
-  prove every k in 0..5 {
-    on_line(crowd, k, a, way) <= if k < crowd.size and k != rival { 1 } else { 0 }
-  }
-
-  prove line_size(crowd, a, way) < crowd.size by {
-    cases rival
-    cases crowd.size
-  }
 }
 
 proof fn bids_compare_as_ruled<n>(
@@ -1033,16 +883,6 @@ proof fn bids_compare_as_ruled<n>(
   (crowd, a, b) = (scrum.crowd(efforts, lane), scrum.spot(lane, i), scrum.spot(lane, j))
   rival_bid_fits(crowd, a, way, b, other)
   rival_bid_fits(crowd, b, other, a, way)
-  push_fits(moves.bids[i], lane, n - 1)
-  push_fits(moves.bids[j], lane, n - 1)
-  prove a.next(way).behind(other) == b
-  prove if nibble_in(moves.bids[i], lane) == 15 {
-    moves.bid(lane, i) == (1 << push_bits(n - 1)) - 1
-  }
-
-  prove if nibble_in(moves.bids[j], lane) == 15 {
-    moves.bid(lane, j) == (1 << push_bits(n - 1)) - 1
-  }
 }
 
 // The way that robot i sets off, if it does.
@@ -1108,19 +948,10 @@ proof fn edges_show_rivals<n>(
       ))
 
   spot_is_valid(scrum, lane, i)
-  spot_is_valid(scrum, lane, j)
   pair_is_surveyed(scrum, lane, i, j)
   if scrum.stands(lane, j) {
     intends_one_way(scrum, efforts, moves, lane, i)
     intends_one_way(scrum, efforts, moves, lane, j)
-    (first, second) = (moves.way(lane, i), moves.way(lane, j))
-    prove scrum.would_meet(moves, lane, i, j)
-        == (moves.goes(lane, i)
-          and moves.goes(lane, j)
-          and scrum.spot(lane, i).next(first) == scrum.spot(lane, j).next(second)) by {
-      cases first
-      cases second
-    }
   }
 }
 
@@ -1136,13 +967,9 @@ proof fn loser_does_not_win<n>(
     scrum.stands(lane, i),
     0 <= j < n,
     scrum.loses_to(moves, lane, i, j)
-  claim not rules.wins(scrum.crowd(efforts, lane), scrum.spot(lane, i), moves.way(lane, i)) by {
-    cases moves.way(lane, j)
-  }
+  claim not rules.wins(scrum.crowd(efforts, lane), scrum.spot(lane, i), moves.way(lane, i))
 
   edges_show_rivals(scrum, efforts, moves, lane, min(i, j), max(i, j))
-  intends_one_way(scrum, efforts, moves, lane, i)
-  intends_one_way(scrum, efforts, moves, lane, j)
   bids_compare_as_ruled(scrum, efforts, moves, lane, i, moves.way(lane, i), j, moves.way(lane, j))
 }
 
@@ -1247,10 +1074,6 @@ proof fn edges_show_queues<n>(
   }
 
   intends_one_way(scrum, efforts, moves, lane, i)
-  prove scrum.would_enter(moves, lane, i, j)
-      == (moves.goes(lane, i) and scrum.is_next(lane, i, j, moves.way(lane, i))) by {
-    cases moves.way(lane, i)
-  }
 
   edges_show_neighbors(scrum, efforts, lane, i, j, moves.way(lane, i))
   if scrum.would_enter(moves, lane, i, j) and scrum.must_stay(efforts, lane, j) {
@@ -1283,23 +1106,18 @@ proof fn bid_decides_standoff<n>(
 
   (crowd, spot, way) = (scrum.crowd(efforts, lane), scrum.spot(lane, i), moves.way(lane, i))
   intends_one_way(scrum, efforts, moves, lane, i)
-  rules.wins_one_way(crowd, spot, way)
   rules.loser_is_stopped(crowd, spot)
   if is_in(winners[i], lane) {
     winner_beats(scrum, efforts, moves, winners, lane, i, :north)
     winner_beats(scrum, efforts, moves, winners, lane, i, :east)
     winner_beats(scrum, efforts, moves, winners, lane, i, :south)
     winner_beats(scrum, efforts, moves, winners, lane, i, :west)
-    prove rules.wins(crowd, spot, way)
   } else {
     prove every j in 0..n {
       if scrum.loses_to(moves, lane, i, j) { not rules.wins(crowd, spot, way) }
     } by {
       loser_does_not_win(scrum, efforts, moves, lane, i, j)
     }
-
-    prove not rules.wins(crowd, spot, way)
-    prove rules.winning_way(crowd, spot) is none
   }
 }
 
@@ -1373,13 +1191,11 @@ proof fn step_has_room<n>(
   if is_in(steps.is_taken[i], lane) {
     intends_one_way(scrum, efforts, moves, lane, i)
     prove rules.winning_way(crowd, spot) is not none
-    prove rules.wins(crowd, spot, way) and moves.goes(lane, i)
     prove steps.step(lane, i) == way
     j = find(crowd, spot.next(way))
     if j >= 0 {
       edges_show_neighbors(scrum, efforts, lane, i, j, way)
       edges_show_queues(scrum, efforts, moves, lane, i, j)
-      prove is_in(steps.is_taken[j], lane)
     }
   }
 }
@@ -1406,7 +1222,6 @@ proof fn steps_are_settled<n>(
         and if steps.list(lane)[i] is none { rules.is_stopped(crowd, crowd[i].spot) }
     }
   } by {
-    is_found(scrum, efforts, lane, i)
     step_has_room(scrum, efforts, moves, steps, lane, i)
     prove is_in(steps.is_taken[i], lane) or scrum.must_stay(efforts, lane, i)
   }
@@ -1465,10 +1280,7 @@ proof fn sorting_keeps_spot<n>(
 
   if seat >= 0 {
     place = place_of(scrum.swaps, n, lane, 9, seat)
-    prove seat_at(scrum.swaps, n, lane, 9, place) == seat
-    prove scrum.spot(lane, place) == spot
     is_found(scrum, efforts, lane, place)
-    prove i == place and crowd[i].effort == seated[seat].effort
   }
 }
 
@@ -1504,7 +1316,6 @@ proof fn seats_follow_the_rules<n>(
   } by {
     place = place_of(scrum.swaps, n, lane, 9, seat)
     prove seat_at(scrum.swaps, n, lane, 9, place) == seat
-    prove scrum.spot(lane, place) == scrum.positions[seat].spot(lane)
     is_found(scrum, efforts, lane, place)
     rules.settled_steps_are_the_rules(crowd, steps.list(lane), place)
     rules.View.same.keeps_steps(crowd, image, scrum.spot(lane, place))

@@ -106,20 +106,6 @@ spec fn is_sorted_after(positions: [Position], lane: Lane, done: Int) -> Bool {
   )
 }
 
-proof fn sorts_further(before: [Position], after: [Position], lane: Lane, e: Int, is_swap: Bool) {
-  require 0 <= e < 9, before.size == after.size <= max_robots, is_sorted_after(before, lane, e)
-  require every i in 0..5 {
-    order_at(after, lane, i)
-      == order_at(before, lane, partner(e, is_swap and is_used(after.size, e), i))
-  }
-
-  require if is_used(after.size, e) {
-    order_at(after, lane, first_of(e)) <= order_at(after, lane, second_of(e))
-  }
-
-  claim is_sorted_after(after, lane, e + 1) by { cases e }
-}
-
 // Whether the edges from place i to place j are those of robots on these spots.
 spec fn Scrum.relates<n>(self, lane: Lane, i: Int, j: Int, a: Spot, b: Spot) -> Bool {
   0 <= i < j < n
@@ -151,9 +137,7 @@ pub spec fn Scrum.describes<n>(self, by_seat: [Position; n], lane: Lane) -> Bool
 
 proof fn bits_decide_nibble(number: Nibble, lane: Lane, value: u8) {
   require value < 16
-  claim lanes.has_bits_of(number, lane, value, 0) == (nibble_in(number, lane) == value) by {
-    cases value
-  }
+  claim lanes.has_bits_of(number, lane, value, 0) == (nibble_in(number, lane) == value)
 }
 
 spec fn low_bits(number: Nibble, lane: Lane, bits: Int) -> Int {
@@ -308,47 +292,12 @@ spec fn staying(is_taken: [Row], lane: Lane) -> Int {
     + stays(is_taken, lane, 4)
 }
 
-proof fn pass_makes_progress<n>(
-  scrum: Scrum<n>,
-  moves: Moves<n>,
-  before: [Row; n],
-  after: [Row; n],
-  lane: Lane,
-) {
-  require n <= max_robots, scrum.is_pass(moves, before, after, lane, n)
-  claim if scrum.nobody_is_blocked(moves, before, lane) {
-    scrum.nobody_is_blocked(moves, after, lane)
-  } else {
-    staying(after, lane) > staying(before, lane)
-  }
-
-  prove every i in 0..n {
-    if is_in(before[i], lane) and not is_in(after[i], lane) {
-      staying(after, lane) > staying(before, lane)
-    }
-  } by {
-    cases i
-  }
-}
-
 proof fn blocking_takes_two<n>(scrum: Scrum<n>, moves: Moves<n>, is_taken: [Row; n], lane: Lane) {
   about scrum.nobody_is_blocked(moves, is_taken, lane)
 
   require n <= max_robots
 
   claim scrum.nobody_is_blocked(moves, is_taken, lane) or 0 < staying(is_taken, lane) < n
-
-  prove every i in 0..n {
-    if is_in(is_taken[i], lane) { staying(is_taken, lane) < n }
-  } by {
-    cases n
-  }
-
-  prove every i in 0..n {
-    if not is_in(is_taken[i], lane) { staying(is_taken, lane) > 0 }
-  } by {
-    cases i
-  }
 }
 
 // Whether, going by the edges, robots i and j would end on one square after these steps.
@@ -385,14 +334,6 @@ proof fn pair_is_safe<n>(
   require scrum.only_winner_goes(moves, steps.is_taken, lane, i, j)
   require scrum.nobody_is_blocked(moves, steps.is_taken, lane)
   claim not scrum.would_collide(lane, i, j, steps.step(lane, i), steps.step(lane, j))
-
-  prove if scrum.would_enter(moves, lane, i, j) and is_in(steps.is_taken[i], lane) {
-    is_in(steps.is_taken[j], lane)
-  }
-
-  prove if scrum.would_enter(moves, lane, j, i) and is_in(steps.is_taken[j], lane) {
-    is_in(steps.is_taken[i], lane)
-  }
 }
 
 pub spec fn Scrum.has_no_collision<n>(self, steps: Steps<n>, lane: Lane) -> Bool {
@@ -453,7 +394,6 @@ proof fn places_are_spread<n>(
     prove seat_at(scrum.swaps, n, lane, 9, j - 1) != seat_at(scrum.swaps, n, lane, 9, j)
     prove scrum.spot_at(positions, lane, j - 1) != scrum.spot_at(positions, lane, j)
     prove scrum.spot_at(positions, lane, j - 1).order() <= scrum.spot_at(positions, lane, j).order()
-    prove scrum.spot_at(positions, lane, j - 1).order() < scrum.spot_at(positions, lane, j).order()
     places_are_spread(scrum, positions, lane, i, j - 1)
   }
 }
@@ -470,10 +410,7 @@ proof fn edges_show_collisions<n>(
 ) {
   require scrum.relates(lane, i, j, a, b), b.order() - a.order() >= j - i
   require a.is_within(10), b.is_within(10)
-  claim if a.after(first) == b.after(second) { scrum.would_collide(lane, i, j, first, second) } by {
-    cases first
-    cases second
-  }
+  claim if a.after(first) == b.after(second) { scrum.would_collide(lane, i, j, first, second) }
 }
 
 proof fn two_end_apart<n>(
