@@ -107,12 +107,12 @@ src/rules.stet states the four rules of shoving once, for the proofs alone.
 - Given the robots' efforts, each takes just the step that the same rules give it, and falls just if that or a crumbling ring leaves it off. So the two engines shove alike, and neither favors a seat or a direction in doing so.
 - After every tick, no two robots share a square.
 
-**Proved of the batch engine's processors:** no bytes can crash the interpreter. Nor can they crash the tracer, if it doesn't run out of stack.
+**Proved of the batch engine's processors:** no bytes can crash the interpreter, or keep it from ending its tick. Nor can they crash the tracer, if it doesn't run out of stack.
 
 **Only tested,** mostly on real, random and hostile robots:
 - The batch engine's sensors, batteries, interpreter and circuits give the efforts that the plain engine's do.
 - Dealing, saving, turning and merging bouts keeps their robots apart, and changes no result. So it's only tested that whole bouts, the standings and the list are the same in both engines.
-- The interpreter ends each tick, and the tracer finishes soon and within its stack.
+- The tracer finishes soon, and within its stack.
 - No bytes crash the code that turns a trace into a circuit, or runs one. Its indexes and arithmetic are checked at run time, as are those of the rest of a heat, the schedule and the command.
 - The processor and the battery do what this page says. The processor and the plain engine's shoving agree with slow versions that share no code with them.
 - The record of who fell when, and the scores. A tournament's scores don't depend on names or order, and identical robots tie.

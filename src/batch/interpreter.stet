@@ -3,11 +3,13 @@
 // Lanes that are at the same instruction run it together. They part at a branch, or when they
 // differ in a byte that's needed as a plain number, such as an address, and they join up again
 // wherever they jump to the same place after the same number of instructions.
+part proofs/interpreter
+
 import cpu/simd512
 import ../processor { Input, Operation, Program, decode, instructions_per_tick, memory_size }
 import ./lanes {
-  Byte, Row, both, choose_each, constant, differ, either, has_any, include, is_empty, is_nonzero,
-  no_lanes, without,
+  Byte, Lane, Row, is_in, both, choose_each, constant, differ, either, has_any, include, is_empty,
+  is_nonzero, no_lanes, without,
 }
 import ./ports { Board, Orders, offset_of }
 
@@ -28,24 +30,38 @@ type Agenda {
 
 inline fn Agenda.add(edit self, step: Step, address: u8, these: Row) {
   claim never panics
+  claim @work() <= (old self).work() + work_of(these, step)
 
   @busy_steps |= u64(1) << step
   for i, listed in @addresses[step] {
     if listed == address {
+      spec before = @members
+      proof union_is_no_larger(@members[step][i], these, either(@members[step][i], these))
       include(edit @members[step][i], these)
+      prove load_of(@members[step]) <= load_of(before[step]) + size_of(these)
+      proof one_step_changes(before, @members, step, size_of(these), finished)
       return
     }
   }
 
   @addresses[step].push(address)
+  spec before = @members
   @members[step].push(these)
+  proof one_step_changes(before, @members, step, size_of(these), finished)
 }
 
 // Removes one of the groups that are furthest behind, unless they've all finished.
 inline fn Agenda.next(edit self) -> (Step, Group)? {
+  claim if result is some((step, group)) {
+    step < finished
+      and @work() <= (old self).work() - work_of(group.lanes, step)
+      and @groups() < (old self).groups()
+  }
+
   step = @busy_steps.trailing_zeros()
   if step >= finished { return none }
   group = Group { lanes: try @members[step].pop(), address: try @addresses[step].pop() }
+  proof one_step_changes(old @members, @members, step, -size_of(group.lanes), finished)
   if @addresses[step].is_empty() { @busy_steps &= ~(u64(1) << step) }
   (step, group)
 }
@@ -89,12 +105,16 @@ pub fn Interpreter.new(program: Program) -> Interpreter {
 // Runs a tick in these lanes, and adds their orders. A lane that misses a tick never runs again.
 pub simd fn Interpreter.run_tick(edit self, sensors: Board, playing: Row, edit orders: Orders) {
   claim never panics
+  claim terminates
 
   simd512.enable()
   @agenda.start_tick()
   @write(wheels, lanes.all_lanes, constant<8>(0))
   while @agenda.next() is some((step, group)) {
+    decreases (@agenda.work(), @agenda.groups())
+
     these = both(group.lanes, playing)
+    proof parts_add_up(group.lanes, these, without(group.lanes, these), step)
     if not is_empty(these) { @run(step, group.address, these, sensors) }
   }
 
@@ -108,13 +128,13 @@ data Party { lanes: Row, is_split: Bool = false }
 inline fn agree(byte: Byte, edit party: Party) -> u8 {
   proved require has_any(party.lanes)
   claim never panics
-  claim has_any(party.lanes)
+  claim has_any(party.lanes) and party.is_part_of(old party)
 
   lane = lanes.one_of(party.lanes)
   value = lanes.read_lane(byte, lane)
   rows = constant<8>(value)
   for bit in 0..8 {
-    invariant lanes.is_in(party.lanes, lane)
+    invariant is_in(party.lanes, lane) and is_subset(party.lanes, (old party).lanes)
 
     party.lanes = without(party.lanes, differ(byte[bit], rows[bit]))
   }
@@ -126,7 +146,7 @@ inline fn agree(byte: Byte, edit party: Party) -> u8 {
 inline fn Interpreter.fetch(self, address: u8, edit party: Party) -> u8 {
   proved require has_any(party.lanes)
   claim never panics
-  claim has_any(party.lanes)
+  claim has_any(party.lanes) and party.is_part_of(old party)
 
   if @cells[address] == 0 { @program[address] } else { agree(@bytes[@cells[address]], edit party) }
 }
@@ -148,6 +168,7 @@ inline fn Interpreter.rows_of(self, operand: Operand) -> Byte {
 inline fn Interpreter.number_of(self, operand: Operand, edit party: Party) -> u8 {
   proved require has_any(party.lanes) and if operand is :byte(index) { index < @bytes.size }
   claim never panics
+  claim has_any(party.lanes) and party.is_part_of(old party)
 
   match operand {
     :number(value) => value
@@ -162,13 +183,17 @@ inline fn Interpreter.write(edit self, index: Int, these: Row, value: Byte) {
 
 // Runs some lanes until they jump, part or finish the tick, and puts them back on the agenda.
 inline fn Interpreter.run(edit self, first_step: Int, start: u8, these: Row, sensors: Board) {
-  proved require has_any(these) and 0 <= first_step <= finished
+  proved require has_any(these) and 0 <= first_step < finished
   claim never panics
+  claim @agenda.work() < (old self).agenda.work() + work_of(these, first_step)
 
   var address = start
   for step in first_step..finished {
+    invariant @agenda.work() <= (old self).agenda.work()
+
     var party = Party { lanes: these }
     goes_on = @execute(step + 1, address, edit party, sensors)
+    proof running_makes_progress(these, party.lanes, without(these, party.lanes), first_step, step)
     if party.is_split {
       left = without(these, party.lanes)
       if not is_empty(left) { @agenda.add(step, address, left) }
@@ -179,6 +204,7 @@ inline fn Interpreter.run(edit self, first_step: Int, start: u8, these: Row, sen
     address +%= 2
   }
 
+  proof any_lane_is_work(these, lanes.one_of(these), first_step)
   @agenda.add(finished, address, these)
 }
 
@@ -193,6 +219,9 @@ inline fn Interpreter.execute(
 ) -> Bool {
   proved require has_any(party.lanes)
   claim never panics
+  claim has_any(party.lanes) and party.is_part_of(old party)
+  claim @agenda.work()
+    <= (old self).agenda.work() + if result { 0 } else { work_of(party.lanes, next_step) }
 
   (operation, mode, r) = decode(@fetch(address, edit party))
   following = address +% 2
@@ -246,6 +275,7 @@ inline fn Interpreter.execute(
       if is_empty(jumping) { return true }
       @agenda.add(next_step, target, jumping)
       staying = without(party.lanes, jumping)
+      proof parts_add_up(party.lanes, jumping, staying, next_step)
       if not is_empty(staying) { @agenda.add(next_step, following, staying) }
       return false
     }

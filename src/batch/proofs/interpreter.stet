@@ -1,0 +1,124 @@
+// The terms and lemmas of the proof that a tick ends. Each group that's run takes at least one lane
+// an instruction further, and no lane is ever added.
+part of interpreter
+
+spec fn size_of(set: Row) -> Int {
+  opaque
+
+  claim result >= 0
+
+  range_list(0, lanes.lane_count).count(lane => 0 <= lane < lanes.lane_count and is_in(set, lane))
+}
+
+spec fn is_subset(part: Row, whole: Row) -> Bool {
+  every lane: Lane {
+    if is_in(part, lane) { is_in(whole, lane) }
+  }
+}
+
+spec fn Party.is_part_of(self, before: Party) -> Bool {
+  is_subset(@lanes, before.lanes)
+    and (@is_split or (not before.is_split and @lanes == before.lanes))
+}
+
+// The most instructions that these lanes still have to run in this tick.
+spec fn work_of(set: Row, step: Int) -> Int {
+  opaque
+
+  claim result >= 0 and if step >= finished { result == 0 }
+
+  max(finished - step, 0) * size_of(set)
+}
+
+spec fn load_of(groups: [Row]) -> Int {
+  claim result >= 0
+
+  groups.sum(set => size_of(set))
+}
+
+// The work, and the number of groups, that wait at the first `steps`.
+spec fn work_before(members: [List<Row>; finished + 1], steps: Int) -> Int {
+  opaque
+
+  claim result >= 0
+
+  if steps <= 0 or steps > finished { return 0 }
+  work_before(members, steps - 1) + (finished + 1 - steps) * load_of(members[steps - 1])
+}
+
+spec fn groups_before(members: [List<Row>; finished + 1], steps: Int) -> Int {
+  opaque
+
+  claim result >= 0
+
+  if steps <= 0 or steps > finished {
+    0
+  } else {
+    groups_before(members, steps - 1) + members[steps - 1].size
+  }
+}
+
+spec fn Agenda.work(self) -> Int { work_before(@members, finished) }
+spec fn Agenda.groups(self) -> Int { groups_before(@members, finished) }
+
+proof fn one_step_changes(
+  before: [List<Row>; finished + 1],
+  after: [List<Row>; finished + 1],
+  step: Int,
+  more: Int,
+  steps: Int,
+) {
+  require 0 <= step <= finished,
+    0 <= steps <= finished,
+    load_of(after[step]) <= load_of(before[step]) + more
+  require every other in 0..=finished { other == step or after[other] == before[other] }
+  claim work_before(after, steps)
+    <= work_before(before, steps) + if step < steps { (finished - step) * more } else { 0 }
+  claim groups_before(after, steps)
+    == groups_before(before, steps)
+      + if step < steps { after[step].size - before[step].size } else { 0 }
+  decreases steps
+
+  if steps > 0 { one_step_changes(before, after, step, more, steps - 1) }
+}
+
+proof fn union_is_no_larger(a: Row, b: Row, union: Row) {
+  require every lane: Lane { is_in(union, lane) == (is_in(a, lane) or is_in(b, lane)) }
+  claim size_of(union) <= size_of(a) + size_of(b)
+}
+
+proof fn parts_add_up(whole: Row, part: Row, rest: Row, step: Int) {
+  require is_subset(part, whole),
+    every lane: Lane {
+      is_in(rest, lane) == (is_in(whole, lane) and not is_in(part, lane))
+    }
+
+  claim size_of(part) + size_of(rest) == size_of(whole)
+  claim work_of(part, step) + work_of(rest, step) == work_of(whole, step)
+
+  prove size_of(part) + size_of(rest) == size_of(whole)
+}
+
+proof fn any_lane_is_work(set: Row, lane: Lane, step: Int) {
+  require is_in(set, lane), 0 <= step < finished
+  claim size_of(set) > 0 and work_of(set, step) > 0
+
+  all = range_list(0, lanes.lane_count)
+  prove all[lane] == lane
+  prove all.count(each => 0 <= each < lanes.lane_count and is_in(set, each)) > 0
+  prove size_of(set) > 0
+}
+
+proof fn running_makes_progress(these: Row, ran: Row, left: Row, first_step: Int, step: Int) {
+  require has_any(ran), is_subset(ran, these), 0 <= first_step <= step < finished
+  require every lane: Lane {
+    is_in(left, lane) == (is_in(these, lane) and not is_in(ran, lane))
+  }
+
+  claim work_of(ran, step + 1) + work_of(left, step) < work_of(these, first_step)
+
+  parts_add_up(these, ran, left, step)
+  any_lane_is_work(ran, lanes.one_of(ran), step)
+  prove work_of(ran, step + 1) < work_of(ran, step)
+    and work_of(these, step) <= work_of(these, first_step)
+}
