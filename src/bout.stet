@@ -103,13 +103,7 @@ fn Bout.act(edit self) {
   claim @standing.size == (old @standing).size
     and every i in 0..@standing.size { @standing[i] == acted(old @standing, @tick, i) }
 
-  for i, robot in @standing {
-    invariant every square: Square {
-      @is_occupied[square] == any k in 0..i { @standing[k].square == square }
-    }
-
-    @is_occupied[robot.square] = true
-  }
+  for robot in @standing { @is_occupied[robot.square] = true }
 
   @bodies.clear()
   for i in 0..@standing.size {

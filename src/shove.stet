@@ -175,7 +175,6 @@ inline fn Referee.propose_chains(edit self, bodies: [Body]) {
 
   spec crowd = crowd_of(bodies)
   for i, body in bodies {
-    invariant is_sound(@intended, crowd) and has_whole_chains(@intended, crowd)
     invariant every square: Square {
       every way: Direction {
         if find(crowd, spot_of(square)) < i and leads(crowd, square, way) {

@@ -64,8 +64,10 @@ pub simd fn play<n>(
   spec entered = seats
   spec first_last_column = last_column
   for tick in u8(stage.after + 1)..=u8(stage.until) {
-    // The platform is the size that it is in a plain bout, and robots that came in apart stay so.
+    // The platform is the size that it is in a plain bout.
     invariant last_column == 2 * (grid.full_radius - (tick - 1) / ticks_per_ring)
+
+    // Robots that came in apart stay so, for the whole stage. README.md relies on this.
     invariant every lane: Lane {
       if are_apart(entered, lane, first_last_column) { are_apart(seats, lane, last_column) }
     }

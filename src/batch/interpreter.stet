@@ -38,7 +38,6 @@ inline fn Agenda.add(edit self, step: Step, address: u8, these: Row) {
       spec before = @members
       proof union_is_no_larger(@members[step][i], these, either(@members[step][i], these))
       include(edit @members[step][i], these)
-      prove load_of(@members[step]) <= load_of(before[step]) + size_of(these)
       proof one_step_changes(before, @members, step, size_of(these), finished)
       return
     }

@@ -295,7 +295,6 @@ pub proof fn Rematch.goes_alike(
     if range_list(0, robots.size)
           .first_where(i => becomes(robots, tick, i, after[k]) and survives(robots, tick, i))
         is some(i) {
-      prove any j in 0..images.size { @pairs(robots[i], images[j]) }
       if images.find_where(image => @pairs(robots[i], image)) is some(j) {
         @keeps_survivor(robots, images, tick, images_after, i, j, after[k])
       }

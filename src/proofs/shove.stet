@@ -283,7 +283,6 @@ proof fn outbid_is_stopped(bodies: [Body], plans: [Move], i: Int, j: Int) {
   if plans[j].bid == bids.staying {
     rules.waiter_is_stopped(crowd, spot, way)
   } else {
-    prove spot_of(bodies[j].square) == spot.next(way).behind(way_of(plans[j]))
     rules.loser_is_stopped(crowd, spot)
   }
 }

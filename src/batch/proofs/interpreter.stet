@@ -95,8 +95,6 @@ proof fn parts_add_up(whole: Row, part: Row, rest: Row, step: Int) {
 
   claim size_of(part) + size_of(rest) == size_of(whole)
   claim work_of(part, step) + work_of(rest, step) == work_of(whole, step)
-
-  prove size_of(part) + size_of(rest) == size_of(whole)
 }
 
 proof fn any_lane_is_work(set: Row, lane: Lane, step: Int) {
@@ -105,8 +103,6 @@ proof fn any_lane_is_work(set: Row, lane: Lane, step: Int) {
 
   all = range_list(0, lanes.lane_count)
   prove all[lane] == lane
-  prove all.count(each => 0 <= each < lanes.lane_count and is_in(set, each)) > 0
-  prove size_of(set) > 0
 }
 
 proof fn running_makes_progress(these: Row, ran: Row, left: Row, first_step: Int, step: Int) {
@@ -119,6 +115,4 @@ proof fn running_makes_progress(these: Row, ran: Row, left: Row, first_step: Int
 
   parts_add_up(these, ran, left, step)
   any_lane_is_work(ran, lanes.one_of(ran), step)
-  prove work_of(ran, step + 1) < work_of(ran, step)
-    and work_of(these, step) <= work_of(these, first_step)
 }

@@ -391,7 +391,6 @@ proof fn places_are_spread<n>(
 
   if i < j {
     places_undo_seats(scrum.swaps, n, lane, 9)
-    prove seat_at(scrum.swaps, n, lane, 9, j - 1) != seat_at(scrum.swaps, n, lane, 9, j)
     prove scrum.spot_at(positions, lane, j - 1) != scrum.spot_at(positions, lane, j)
     prove scrum.spot_at(positions, lane, j - 1).order() <= scrum.spot_at(positions, lane, j).order()
     places_are_spread(scrum, positions, lane, i, j - 1)
