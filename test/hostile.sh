@@ -37,3 +37,9 @@ while read -r _ _ first _ at_first second _ at_second outcome; do
     *) grep -q " ${outcome%% *} wins\$" ending ;;
   esac
 done < list
+
+# Every entrant is compiled before the first bout, so none may take long over that.
+mkdir field
+for n in $(seq 16); do cp "$(dirname "$0")/staller.asm" "field/$n.asm"; done
+STET_CORES=1 timeout 20 "$PROGRAM" tournament field/*.asm --rounds 1 > standings
+grep -q '^240 bouts' standings

@@ -32,3 +32,9 @@ test "a program that may store anywhere is too large" {
 test "every robot of the club can be traced" {
   for program in samples.club_programs() { expect not trace_program(program).stops.is_empty() }
 }
+
+const staller: [u8] = embed "../../test/staller.asm"
+
+test "a program that keeps looking things up by a long braid of gates is soon given up on" {
+  expect resumes(staller.utf8_lossy()) fails TooLarge {}
+}
