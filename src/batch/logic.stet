@@ -1,5 +1,6 @@
 // Builds a logic circuit. It has one kind of gate, which chooses between two wires by a third, and
 // it never builds a gate that it already has, or whose answer is plain.
+import cost
 import ../processor { Operation }
 
 // Twice the number of a node, plus 1 if the wire has the opposite of that node's bit. Node 0 is
@@ -173,6 +174,9 @@ pub data Cases { wires: List<Wire>, values: List<u8> }
 pub fn Logic.cases(self, bus: Bus) -> Cases {
   claim never panics except ["deep recursion"]
   claim result.wires.size <= 8 and result.values.size == 1 << result.wires.size
+
+  // No tangle of gates makes a case slow to work out.
+  claim cost.steps() <= 40_000 + 5000 * result.values.size
 
   var own = List<Wire>(), seen = List<Wire>()
   for i, wire in bus {

@@ -9,8 +9,11 @@ fn input_bus(first: Int, width: Int) -> Bus {
   bus
 }
 
+// Works a wire out the slow way, from the bits of all the inputs.
 fn Logic.bit(self, wire: Wire, bits: Int) -> Wire {
-  @evaluate(wire, inputs, bits, proof_only(range_list(1, @node_count()).map(node => wire_of(node))))
+  if is_constant(wire) { return wire }
+  gate = @gate(node_of(wire)) else return u16((bits >> (node_of(wire) - 1)) & 1) ^ (wire & 1)
+  @bit(if @bit(gate.condition, bits) == on { gate.yes } else { gate.no }, bits) ^ (wire & 1)
 }
 
 fn Logic.value(self, bus: Bus, bits: Int) -> u8 {
@@ -58,4 +61,23 @@ test "an index into a table has only the cases that can happen, and selects by t
   expect values == [61, 62, 63, 64, 65, 66, 67, 68]
   doubled = logic.select(wires, values.map(value => bus_of(2 * value)))
   for bits in 0..8 { expect logic.value(doubled, bits) == 2 * (61 + bits) }
+}
+
+test "a byte's cases give its value, however its gates are tangled" (seed: u64) {
+  var rng = random.new(seed), logic = Logic.new(16)
+  var wires = [off] + inputs[..rng.between(1, 10)]
+  for _ in 0..rng.below(40) {
+    picked = List.filled_by(3, _ => wires[rng.below(wires.size)] ^ u16(rng.below(2)))
+    wires.push(logic.choose(picked[0], picked[1], picked[2]))
+  }
+
+  var bus = [off; 8]
+  for edit wire in bus { wire = wires[rng.below(wires.size)] ^ u16(rng.below(2)) }
+  found = logic.cases(bus)
+  for _ in 0..40 {
+    bits = rng.below(1 << 10)
+    var position = 0
+    for i, wire in found.wires { position += Int(logic.bit(wire, bits)) << i }
+    expect found.values[position] == logic.value(bus, bits)
+  }
 }
