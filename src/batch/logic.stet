@@ -170,86 +170,79 @@ fn Logic.shift_right(edit self, value: Bus, places: Bus) -> Bus {
 // What a byte can be: `values[i]` is its value when `wires`, lowest first, have the bits of i.
 pub data Cases { wires: List<Wire>, values: List<u8> }
 
+// A byte that depends on more nodes than this is split by its own wires.
+const most_sources = 32
+
 // It splits by the circuit's inputs if that makes no more cases, since then all of them can happen.
 pub fn Logic.cases(self, bus: Bus) -> Cases {
-  claim never panics except ["deep recursion"]
+  claim never panics
   claim result.wires.size <= 8 and result.values.size == 1 << result.wires.size
 
   // No tangle of gates makes a case slow to work out.
   claim cost.steps() <= 40_000 + 5000 * result.values.size
 
-  var own = List<Wire>(), seen = List<Wire>()
-  for i, wire in bus {
-    invariant own.size <= i and every bit in 0..i { is_among(bus[bit], own) }
-
-    if not is_constant(wire) { own.push_unique(wire & ~1) }
+  var wires = List<Wire>(), between = List<Wire>()
+  add_nodes(edit wires, bus)
+  if @with_sources(wires) is some(sources) {
+    inputs = sources.filter(wire => @gate(node_of(wire)) is none)
+    if inputs.size <= wires.size { (wires, between) = (inputs, sources) }
   }
 
-  is_small = @add_all_sources(own, edit seen)
-  inputs = seen.filter(wire => @gate(node_of(wire)) is none)
-  uses_inputs = is_small and inputs.size <= own.size
-  inside: ProofOnly<[Wire]> = proof_only(if uses_inputs { seen } else { own })
-  wires = if uses_inputs { inputs.sorted() } else { own }
-
-  values = List.filled_by(1 << wires.size, bits => {
-    var value: u8 = 0
-    for bit, wire in bus { value |= u8(@evaluate(wire, wires, bits, inside)) << bit }
-    value
-  })
-
+  values = List.filled_by(1 << wires.size, bits => @value_when(bus, wires, bits, between))
   Cases { wires, values }
 }
 
-spec fn is_among(wire: Wire, wires: [Wire]) -> Bool { wire <= on or wires.has(wire & ~1) }
-
-// Whether these wires include all that go into a wire's gate, if it has one.
-spec fn Logic.has_sources(self, wire: Wire, wires: [Wire]) -> Bool {
-  if @gate(node_of(wire)) is some(gate) {
-    is_among(gate.condition, wires) and is_among(gate.yes, wires) and is_among(gate.no, wires)
-  }
-}
-
-// Whether wires have only been added, each with its sources.
-spec fn Logic.adds_whole(self, before: [Wire], after: [Wire]) -> Bool {
-  (every wire in before { after.has(wire) })
-    and every wire in after { before.has(wire) or @has_sources(wire, after) }
-}
-
-// Adds some wires and all that they depend on. It gives up, and returns false, if that's a lot.
-fn Logic.add_all_sources(self, wires: [Wire], edit seen: List<Wire>) -> Bool {
-  claim never panics except ["deep recursion"]
-  claim if result {
-    @adds_whole(old seen, seen) and every wire in wires { is_among(wire, seen) }
-  }
+// Adds the wire of each node that these come from, unless it's a constant or is there already.
+fn add_nodes(edit found: List<Wire>, wires: [Wire]) {
+  proved require wires.size <= 8 and found.size <= most_sources
+  claim found.size <= (old found).size + wires.size
+  claim cost.steps() <= 45 * wires.size
 
   for wire in wires {
-    if is_constant(wire) or seen.has(wire & ~1) { continue }
-    seen.push(wire & ~1)
-    if @gate(node_of(wire)) is some(gate) {
-      if seen.size >= 32 or not @add_all_sources(gate.wires(), edit seen) { return false }
-    }
+    if not is_constant(wire) { found.push_unique(wire & ~1) }
   }
-
-  true
 }
 
-// Returns a wire's constant when `wires` have the bits of a number. They decide it if every wire
-// that's `inside` is one of them, or has its sources there.
-fn Logic.evaluate(self, wire: Wire, wires: [Wire], bits: Int, inside: ProofOnly<[Wire]>) -> Wire {
-  proved require wires.size <= 16 and is_among(wire, inside)
-  proved require every other in inside {
-    wires.has(other) or (@gate(node_of(other)) is not none and @has_sources(other, inside))
+// Returns some wires and all that they depend on, oldest first, or none if that's a lot.
+fn Logic.with_sources(self, wires: [Wire]) -> List<Wire>? {
+  proved require wires.size <= 8
+  claim if result is some(all) { all.size <= most_sources }
+  claim cost.steps() <= 38_000
+
+  var found = copy wires, next = 0
+  while next < found.size {
+    if @gate(node_of(found[next])) is some(gate) { add_nodes(edit found, gate.wires()) }
+    if found.size > most_sources { return none }
+    next += 1
   }
 
-  claim never panics except ["deep recursion"]
-  claim result <= on
-
-  if is_constant(wire) { return wire }
-  if wires.find(wire & ~1) is some(i) { return u16((bits >> i) & 1) ^ (wire & 1) }
-  gate = @gate(node_of(wire)) else panic("an input has no value")
-  chosen = if @evaluate(gate.condition, wires, bits, inside) == on { gate.yes } else { gate.no }
-  @evaluate(chosen, wires, bits, inside) ^ (wire & 1)
+  found.sorted()
 }
+
+// Returns a byte's value when `wires` have the bits of a number. `between` has every gate on the
+// way from those to the byte, oldest first, so each is worked out once, after those that it reads.
+fn Logic.value_when(self, bus: Bus, wires: [Wire], bits: Int, between: [Wire]) -> u8 {
+  proved require wires.size <= 8 and between.size <= most_sources
+  claim cost.steps() <= 4500
+
+  var lit = List<Wire>(), value: u8 = 0
+  for i, wire in wires {
+    if (bits >> i) & 1 == 1 { lit.push(wire) }
+  }
+
+  for i, wire in between {
+    invariant lit.size <= 8 + i
+
+    gate = @gate(node_of(wire)) else continue
+    if is_on(if is_on(gate.condition, lit) { gate.yes } else { gate.no }, lit) { lit.push(wire) }
+  }
+
+  for bit, wire in bus { value |= u8(Int(is_on(wire, lit))) << bit }
+  value
+}
+
+// `lit` has the wires of the nodes that are on.
+fn is_on(wire: Wire, lit: [Wire]) -> Bool { lit.has(wire & ~1) != (wire & 1 == 1) }
 
 // Returns the bus whose position in `options` has the bits that are on `wires`.
 pub fn Logic.select(edit self, wires: [Wire], options: [Bus]) -> Bus {
