@@ -19,7 +19,10 @@ const first_cell = 5
 // Past these limits, a circuit would be too slow to build or to run.
 const most_slots = 40
 const most_stops = 48
-const most_instructions = 20_000
+const most_work = 20_000
+
+// A count of the instructions that have been traced, and the cases that have been worked out.
+type Work = Int where 0 <= it <= most_work
 
 // The circuit's inputs are the sensors, a bit that says whether it's at each stop, and the slots.
 pub const first_stop_node = 1 + sensor_bits
@@ -64,7 +67,7 @@ type Tracer {
   stops: List<Stop> = [],
   tree: Tree = [],
   taken: List<Wire> = [],  // the wires that are on, in the branch that's being traced
-  instructions: Int = 0,
+  work: Work = 0,
 }
 
 // Whether every stop has a bus for each slot, and only slots are pinned.
@@ -87,7 +90,6 @@ spec fn Tracer.follows(self, before: Tracer) -> Bool {
     and @layout == before.layout
     and @stops.size >= before.stops.size
     and @taken.size == before.taken.size
-    and 0 <= @instructions <= most_instructions + 512
 }
 
 // Fails with TooLarge if the program has too many ways to go.
@@ -109,7 +111,7 @@ pub fn trace_program(program: Program) -> Trace {
 
 // Returns the first tick's tree, or none if it has to start again with what it has learned.
 fn Tracer.trace_all(edit self) -> Tree? {
-  proved require @is_sound() and 0 <= @instructions <= most_instructions + 512
+  proved require @is_sound()
   claim never panics except ["deep recursion"]
   claim if succeeds { @follows(old self) }
 
@@ -126,7 +128,7 @@ fn Tracer.trace_all(edit self) -> Tree? {
 }
 
 fn Tracer.trace_tick(edit self, take machine: Machine) -> Tree? {
-  proved require @is_sound() and 0 <= @instructions <= most_instructions + 512 and @fits(machine)
+  proved require @is_sound() and @fits(machine)
   claim never panics except ["deep recursion"]
   claim if succeeds { @follows(old self) }
 
@@ -155,6 +157,15 @@ fn Tracer.load(self, machine: Machine, address: u8) -> Bus {
   if @slot_of(address) is some(slot) { machine.slots[slot] } else { bus_of(@program[address]) }
 }
 
+fn Tracer.spend(edit self, amount: Size) { @work = Work.of(@work + amount) else fail TooLarge {} }
+
+// Every case is paid for, since each takes work even if another has the same value.
+fn Tracer.cases(edit self, bus: Bus) -> Cases {
+  found = @logic.cases(bus)
+  @spend(found.values.size)
+  found
+}
+
 fn Tracer.grow(edit self, take branch: Branch) -> Int {
   @tree.push(branch)
   @tree.size - 1
@@ -162,14 +173,13 @@ fn Tracer.grow(edit self, take branch: Branch) -> Int {
 
 // Traces the rest of a tick, and returns the position of its branch.
 fn Tracer.run(edit self, take start: Machine) -> Int {
-  proved require @is_sound() and 0 <= @instructions <= most_instructions + 512 and @fits(start)
+  proved require @is_sound() and @fits(start)
   claim never panics except ["deep recursion"]
   claim if succeeds { @follows(old self) }
 
   var machine = start
   while machine.steps < instructions_per_tick and @learned.cells.size == @layout.cells.size {
-    @instructions += 1
-    if @instructions > most_instructions { fail TooLarge {} }
+    @spend(1)
     if @execute(edit machine) is some(branch) { return branch }
   }
 
@@ -178,14 +188,11 @@ fn Tracer.run(edit self, take start: Machine) -> Int {
 
 // Traces the rest of a tick for each value that a slot can have.
 fn Tracer.split(edit self, machine: Machine, slot: Int) -> Int {
-  proved require @is_sound()
-    and 0 <= @instructions <= most_instructions + 512
-    and @fits(machine)
-    and 0 <= slot < machine.slots.size
+  proved require @is_sound() and @fits(machine) and 0 <= slot < machine.slots.size
   claim never panics except ["deep recursion"]
   claim if succeeds { @follows(old self) }
 
-  Cases { wires, values } = @logic.cases(machine.slots[slot])
+  Cases { wires, values } = @cases(machine.slots[slot])
   var traced = Map<u8, Int>(), branches = List<Int>()
   for value in values {
     if not traced.has(value) {
@@ -287,9 +294,8 @@ fn Tracer.number(self, machine: Machine, address: u8) -> u8 {
 
 // Returns the byte that `fetch` gives for whichever value `index` has.
 fn Tracer.look_up(edit self, index: Bus, machine: Machine, is_port: Bool) -> Bus {
-  proved require @fits(machine) and 0 <= @instructions <= most_instructions + 256
+  proved require @fits(machine)
   claim never panics except ["deep recursion"]
-  claim old @instructions <= @instructions <= old @instructions + 256
   claim if succeeds and not is_port and constant_of(index) is some(value) {
     result == byte_at(@program, @layout.cells, machine.slots, value)
   }
@@ -298,8 +304,7 @@ fn Tracer.look_up(edit self, index: Bus, machine: Machine, is_port: Bool) -> Bus
     return if is_port { reading(value) } else { @load(machine, value) }
   }
 
-  Cases { wires, values } = @logic.cases(index)
-  @instructions += values.size
+  Cases { wires, values } = @cases(index)
   @logic.select(wires, values.map(value => if is_port {
     reading(value)
   } else {
@@ -318,10 +323,7 @@ fn reading(port: u8) -> Bus {
 
 // Runs one instruction. If that ends the tick or forks it, returns the branch for all the rest.
 fn Tracer.execute(edit self, edit machine: Machine) -> Int? {
-  proved require @is_sound()
-    and @fits(machine)
-    and 0 <= @instructions <= most_instructions
-    and machine.steps < instructions_per_tick
+  proved require @is_sound() and @fits(machine) and machine.steps < instructions_per_tick
   claim never panics except ["deep recursion"]
   claim if succeeds { @follows(old self) and @fits(machine) }
 
@@ -370,7 +372,7 @@ fn Tracer.execute(edit self, edit machine: Machine) -> Int? {
 }
 
 fn Tracer.jump_if(edit self, edit machine: Machine, condition: Wire, target: u8) -> Int? {
-  proved require @is_sound() and 0 <= @instructions <= most_instructions + 512 and @fits(machine)
+  proved require @is_sound() and @fits(machine)
   claim never panics except ["deep recursion"]
   claim if succeeds { @follows(old self) and @fits(machine) }
 
@@ -389,12 +391,11 @@ fn Tracer.jump_if(edit self, edit machine: Machine, condition: Wire, target: u8)
 }
 
 fn Tracer.store(edit self, edit machine: Machine, address: Bus, value: Bus) {
-  proved require @is_sound() and @fits(machine) and 0 <= @instructions <= most_instructions + 256
+  proved require @is_sound() and @fits(machine)
   claim never panics except ["deep recursion"]
   claim if succeeds { @follows(old self) and @fits(machine) }
 
-  targets = Set.of(@logic.cases(address).values)
-  @instructions += targets.size
+  targets = Set.of(@cases(address).values)
   for target in targets {
     if @slot_of(target) is some(slot) {
       is_hit = if targets.size == 1 { on } else { @logic.equals(address, target) }
@@ -407,7 +408,7 @@ fn Tracer.store(edit self, edit machine: Machine, address: Bus, value: Bus) {
 }
 
 fn Tracer.end_tick(edit self, machine: Machine, wheels: Bus) -> Int {
-  proved require @is_sound() and 0 <= @instructions <= most_instructions + 512 and @fits(machine)
+  proved require @is_sound() and @fits(machine)
   claim never panics except ["deep recursion"]
   claim if succeeds { @follows(old self) }
 
@@ -434,7 +435,7 @@ fn Tracer.orders(edit self, wheels: Bus, power: Bus) -> OrderWires {
 
 // Returns the stop at which a machine resumes, and makes what's known there true of it.
 fn Tracer.arrive(edit self, machine: Machine) -> Int {
-  proved require @is_sound() and 0 <= @instructions <= most_instructions + 512 and @fits(machine)
+  proved require @is_sound() and @fits(machine)
   claim never panics
   claim if succeeds { @follows(old self) }
 

@@ -38,3 +38,17 @@ const staller: [u8] = embed "../../test/staller.asm"
 test "a program that keeps looking things up by a long braid of gates is soon given up on" {
   expect resumes(staller.utf8_lossy()) fails TooLarge {}
 }
+
+// Leaves c as 0 or 128, by gates on eight bits of the sensors. So it has 256 cases.
+const two_values = "in a, bumpers\n"
+  + "add a, a\n".repeat(4)
+  + "in b, edge_ahead\nor a, b\nwait\n"
+  + "set b, a\nshr b, 1\nset c, a\nxor c, b\nxor c, b\nand a, 127\nxor c, a\nset b, 1\n"
+
+test "every case of a byte counts toward the limit, even if few of them differ" {
+  use = each("in a, d", "set a, [d]", "jz b, d", "store b, d")
+  forks = List.filled_by(4, i => "in a, {2 + i}\njz a, on{i}\non{i}:\n").join("")
+  start = two_values + forks
+  expect resumes(start + "set d, c\n{use}\nwait\nend: jump end") succeeds
+  expect resumes(start + "set d, c\n{use}\n".repeat(5) + "wait\nend: jump end") fails TooLarge {}
+}
