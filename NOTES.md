@@ -5,6 +5,9 @@ SPEC.md is a short brief. These are the choices that the club is likeliest to wa
 - **What if nobody falls?** The platform's outer ring crumbles at fixed ticks, until one square is left. If the last robots fall in the same tick, nobody remains, and they draw.
 - **Where do unequal forces come from?** A robot chooses its power, from 0 to 3, and pays for it from a battery. With one fixed force, two robots that met head on could only stand off.
 - **Can a robot be shoved sideways while it drives?** No. A chain that runs into its side waits for it to leave, which is also what lets a circle turn.
+- **Should assembly source have a size limit?** It has none, and is read whole. So a `.asm` file of gigabytes, or a link to an endless device, can use up the memory before a contest starts. A limit would stop that, and refuse any source with more comments than it allows.
+- **Should a file that's probably a mistake be refused?** It plays, with no warning. Short source whose name doesn't end in exactly `.asm`, such as `RAM.ASM`, is run as bytes. Source whose lines end in a lone CR is one line, so if it starts with a comment, it's an empty robot.
+- **Should one `bout --seed` be fair by itself?** It isn't. Places are dealt in the order of the robots' bytes, so a member who knows the seed can choose a start. Only a tournament gives everyone every start.
 
 ## Rules that must always hold
 1. Two robots never occupy one square.

@@ -1,6 +1,6 @@
 # Robot Shoving Arena
 
-Robots, written as bytes for a tiny processor, all sense, steer and shove at the same instant, until one remains on a crumbling platform. The command prints replays and standings, and a tournament plays millions of bouts a second on each core.
+Robots, written as bytes for a tiny processor, all sense, steer and shove at the same instant, until one remains on a crumbling platform. The command prints replays and standings, and a tournament of ordinary robots plays millions of bouts a second on each core.
 
 ## Running it
 Build it with `stet build -o tmp/arena`. Then:
@@ -84,7 +84,7 @@ Other ports read 0 and ignore writes. In source, a number is decimal, hexadecima
 
 There are two engines, which give the same results. The **plain engine**, in src/, plays one bout at a time, at tens of thousands a second on each core. It's used by `bout`, by tournaments of six or more seats, and to list a round of over 16 million bouts. Other tournaments use the **batch engine**, in src/batch/:
 - A *heat* plays 512 bouts at once, with one in each bit of a vector (lanes, scrum, robots, heat).
-- Each program is compiled to a small logic circuit (logic, tracer, circuit). One that's too involved, as when it stores all over its memory, is interpreted, and its bouts take a few times as long.
+- Each program is compiled to a small logic circuit (logic, tracer, circuit). One that's too involved, as when it stores all over its memory, is interpreted. A field of those plays about a million bouts a second on each core, or only thousands if they take a different path in every bout.
 - Bouts that come to the same state, or a turn of it, are merged and played once (relay, pairings).
 
 A change to the game's rules has to be made in both. For shoving, change src/rules.stet too, and `stet prove` fails until both engines follow it.
@@ -107,12 +107,12 @@ src/rules.stet states the four rules of shoving once, for the proofs alone.
 - Given the robots' efforts, each takes just the step that the same rules give it, and falls just if that or a crumbling ring leaves it off. So the two engines shove alike, and neither favors a seat or a direction in doing so.
 - After every tick, no two robots share a square.
 
-**Proved of the batch engine's processors:** no bytes can crash the interpreter, or keep it from ending its tick. Nor can they crash the tracer, if it doesn't run out of stack.
+**Proved of the batch engine's processors:** no bytes can crash the interpreter, or keep it from ending its tick. Nor can they crash the tracer, if it doesn't run out of stack. Working out where one jump, store or lookup can go takes a limited number of steps.
 
 **Only tested,** mostly on real, random and hostile robots:
 - The batch engine's sensors, batteries, interpreter and circuits give the efforts that the plain engine's do.
 - Dealing, saving, turning and merging bouts keeps their robots apart, and changes no result. So it's only tested that whole bouts, the standings and the list are the same in both engines.
-- The tracer finishes soon, and within its stack.
+- The tracer as a whole finishes soon, and within its stack.
 - No bytes crash the code that turns a trace into a circuit, or runs one. Its indexes and arithmetic are checked at run time, as are those of the rest of a heat, the schedule and the command.
 - The processor and the battery do what this page says. The processor and the plain engine's shoving agree with slow versions that share no code with them.
 - The record of who fell when, and the scores. A tournament's scores don't depend on names or order, and identical robots tie.
