@@ -42,6 +42,28 @@ test "assemble prints the bytes" with scenarios {
   })
 }
 
+const rammer = "go: out wheels, forward\njump go\n"
+
+// Starts a robot just behind an idle one, which a rammer shoves off in tick 2. Left alone, the idle
+// one falls in tick 40.
+fn play_against_idle(name: Str, contents: [u8]) -> CommandResult {
+  write_file(name, contents)
+  write_file("idle.bin", "")
+  run_command("bout {name} idle.bin --at 9,6,east --at 10,6,north --brief")
+}
+
+test "source may have a name in capitals" with scenarios {
+  with_robots(() => {
+    expect play_against_idle("RAM.ASM", rammer)
+      == CommandResult { stdout: "B idle fell in tick 2\nA RAM wins\n" }
+
+    write_file("ram.asm", rammer)
+    write_file("SLIP.ASM", "wait\njump nowhere\n")
+    expect run_command("tournament ram.asm SLIP.ASM")
+      == refusal(1, "SLIP.ASM:2: expected a number from 0 to 255, or a name that's defined")
+  })
+}
+
 test "a bad robot is refused" with scenarios {
   with_robots(() => {
     write_file("full", List.filled(256, u8(0)))
