@@ -64,6 +64,25 @@ test "source may have a name in capitals" with scenarios {
   })
 }
 
+test "a name that ends in .asm, in any capitals, plays as source" with scenarios {
+  with_robots(() => {
+    stem = each("ram", "Ram.v2", "ram.bin")
+    name = "{stem}.{each("a", "A")}{each("s", "S")}{each("m", "M")}"
+    expect play_against_idle(name, rammer)
+      == CommandResult { stdout: "B idle fell in tick 2\nA {stem} wins\n" }
+  })
+}
+
+test "any other name plays as bytes, though assemble takes it as source" with scenarios {
+  with_robots(() => {
+    name = each("ram.txt", "ram.asm.txt", "RAM.ASM.TXT", "ram.asmx", "ram.as", "ram.wasm", "ASM")
+    expect play_against_idle(name, rammer).stdout.starts_with("B idle fell in tick 40\n")
+
+    write_file(name, "byte 104, 105")
+    expect run_command("assemble {name}") == CommandResult { stdout: "hi" }
+  })
+}
+
 test "a bad robot is refused" with scenarios {
   with_robots(() => {
     write_file("full", List.filled(256, u8(0)))
