@@ -21,7 +21,7 @@ Build it with `stet build -o tmp/arena`. Then:
     $ tmp/arena assemble robots/rock.asm > tmp/rock.bin
     $ tmp/arena bout tmp/rock.bin robots/sumo.asm --at 6,6,west --at 5,6,east
 
-A robot is a file of up to 256 bytes, or assembly source if its name ends in `.asm`.
+A robot is a file of up to 256 bytes, or assembly source if its name ends in `.asm`, in any mix of capital and small letters. Only the name decides: source saved as `ram.txt` or `ram.asm.txt` is played as bytes, with no warning, if it fits in 256. `assemble` takes source under any name.
 
 - **`bout`** prints a replay of 2 to 121 robots, or just the ending with `--brief`. `--at` gives each robot's column, row and facing, counting from 1,1 in the northwest. Without it, `--seed` draws the places.
 - **`tournament`** draws `--rounds` sets of places (100) from `--seed` (1). On each, it plays *every* way of seating `--seats` entrants (2), so nobody is luckier than anyone else. That's 870 bouts a round for 30 robots in pairs, but 657,720 in fours. `--list` prints each bout's places, which `bout --at` replays. In each bout, a robot gets 2 points for each rival that it outlasts, and 1 for each that falls in the same tick.

@@ -12,7 +12,7 @@ import ./robot { Place }
 import ./tournament { Rounds, Tournament }
 
 // Runs shoving contests between robots. A robot is a file of up to 256 bytes, or assembly source
-// if its name ends in .asm.
+// if its name ends in .asm, in capital or small letters.
 type Command =
   | bout(robots: Robots, BoutOptions)              // play one bout, and print its replay
   | tournament(robots: Robots, TournamentOptions)  // play every seating, and print the standings
@@ -57,9 +57,10 @@ fn read_bytes(file: cli.File) -> Program {
 fn read_entrant(file: cli.File) -> Entrant {
   file_name = file.text().cut_last('/').1 else file.text()
   (stem, extension) = file_name.cut_last('.')
+  is_source = extension is some(letters) and letters.bytes.equals_no_case_ascii("asm")
   Entrant {
     name: printf.replace_control_chars(if stem.is_empty() { file_name } else { stem }),
-    program: if extension == "asm" { read_source(file) } else { read_bytes(file) },
+    program: if is_source { read_source(file) } else { read_bytes(file) },
   }
 }
 
