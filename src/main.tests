@@ -83,6 +83,36 @@ test "any other name plays as bytes, though assemble takes it as source" with sc
   })
 }
 
+test "a lone CR ends a line, and any comment on it" with scenarios {
+  with_robots(() => {
+    expect play_against_idle("ram.asm", each("; rams\r", "") + "go: out wheels, forward\rjump go\r")
+      == CommandResult { stdout: "B idle fell in tick 2\nA ram wins\n" }
+    expect play_against_idle("quiet.asm", "; nothing yet\r; out wheels, forward\r")
+      == CommandResult { stdout: "B idle fell in tick 40\nA quiet wins\n" }
+
+    write_file("ram.asm", rammer)
+    write_file("TWIN.ASM", "; rams\rgo: out wheels, forward\rjump go\r")
+    expect run_command("tournament ram.asm TWIN.ASM --rounds 1").stdout == """
+      Rank  Robot  Points  Won  Drawn  Lost
+         1  TWIN        2    1      0     1
+         1  ram         2    1      0     1
+      2 bouts, seed 1
+
+      """
+  })
+}
+
+test "a file may mix its line endings, and a message counts them all" with scenarios {
+  with_robots(() => {
+    mixed = "; rams\r\ngo: ; start\r  out wheels, forward ; push\n\r  jump go"
+    expect play_against_idle("Ram.Asm", mixed)
+      == CommandResult { stdout: "B idle fell in tick 2\nA Ram wins\n" }
+
+    write_file("slip.asm", "; one\rwait\r\n\n\rbogus\rwait\r")
+    expect run_command("assemble slip.asm") == refusal(1, "slip.asm:5: there's no such operation")
+  })
+}
+
 test "a bad robot is refused" with scenarios {
   with_robots(() => {
     write_file("full", List.filled(256, u8(0)))
