@@ -39,6 +39,38 @@ test "a mistake is reported with its line" {
   expect problem_in(each("x: x:", "a:", "left:")) == (1, :name_taken)
 }
 
+table Ending | characters: Str {
+  lf         | "\n"
+  cr_lf      | "\r\n"
+  cr         | "\r"
+}
+
+table Line    | code: Str                    | bytes: List<u8> {
+  empty       | ""                           | []
+  comment     | "; wait"                     | []
+  instruction | "out wheels, forward"        | [0xb0, 1]
+  commented   | "\tjump 7 ; no: not a label" | [0xc0, 7]
+  numbers     | "byte 1, 2, 3 "              | [1, 2, 3]
+}
+
+type Lines = List<(Line, Ending)> where it.size <= 80  // So many always fit in the memory.
+
+test "however lines end, each gives its own bytes and has its own number" (lines: Lines) {
+  var source = copy each("", "\u{feff}"), expected = List<u8>()
+  for (line, ending) in lines {
+    // With nothing between them, this CR and LF would be one ending.
+    if source.ends_with("\r") and (line, ending) is (:empty, :lf) { source.add(" ") }
+    source.add(line.code + ending.characters)
+    expected.extend(line.bytes)
+  }
+
+  last_ending = each("", "\n", "\r\n", "\r")
+  expect assemble(source) == expected
+  expect assemble("{source}end: byte end{last_ending}") == expected + [u8(expected.size)]
+  expect problem_in("{source}1st:{last_ending}") == (lines.size + 1, :bad_label)
+  expect problem_in("{source}fly{last_ending}") == (lines.size + 1, :unknown_operation)
+}
+
 test "a program may fill the memory, and no more" {
   full = "wait\n".repeat(128)
   expect assemble(full).size == 256
