@@ -71,7 +71,7 @@ An instruction is two bytes: `16 * operation + 4 * mode + r`, and an argument. T
 | out 0 | `wheels` | 0 `coast`, 1 `forward`, 2 `backward`, 3 `left`, 4 `right` or 5 `brace`. Anything else coasts |
 | out 1 | `throttle` | the power, which starts at 1 and stays as it's set. More than 3 counts as 3 |
 
-Other ports read 0 and ignore writes. In source, a number is decimal, hexadecimal (`0x1f`), a label, or the name of an input or a wheel command. `byte 1, 2` lays out data, and `;` starts a comment. robots/ has four samples.
+Other ports read 0 and ignore writes. In source, a number is decimal, hexadecimal (`0x1f`), a label, or the name of an input or a wheel command. `byte 1, 2` lays out data, and `;` starts a comment. LF, CR LF and a lone CR each end one line, and any comment on it, and a file may mix them. robots/ has four samples.
 
 ## Speed
 `slow/season.sh tmp/arena` times a club's season. On four cores with AVX-512, each run takes about 4 MB. With only AVX2, they take up to twice as long.

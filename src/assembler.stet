@@ -21,9 +21,12 @@ type Names = Map<Text, Int>
 type Statement { line_number: Int, mnemonic: Str, operands: List<Str> }
 
 pub fn assemble(source: Str) -> Program {
+  // Str.lines doesn't end a line at a lone CR.
+  text = source.replace("\r\n", "\n").replace("\r", "\n")
+
   // The first pass finds each label's address, so that the second can refer to later ones.
   var names = built_in_names(), statements = List<Statement>(), size = 0
-  for index, line in source.lines() {
+  for index, line in text.lines() {
     line_number = index + 1
     var code = line.cut(';').0
     while code.cut(':') is (label, some(rest)) {
