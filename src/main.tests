@@ -125,6 +125,25 @@ test "a bad robot is refused" with scenarios {
   })
 }
 
+test "source may have 1,048,576 bytes, and no more, whatever they are" with scenarios {
+  with_robots(() => {
+    command = each("bout log BIG.ASM", "tournament log BIG.ASM --rounds 1", "assemble BIG.ASM")
+    write_file("BIG.ASM", "byte 104, 105")
+    unpadded = run_command(command)
+    expect unpadded.exit_code == 0
+
+    // The byte order mark, the CR and both bytes of the é all count.
+    full = "\u{feff}byte 104, 105\r\n; é" + " ".repeat(1_048_554)
+    expect full.size == 1_048_576
+    write_file("BIG.ASM", full)
+    expect run_command(command) == unpadded
+
+    // The extra byte may be in the comment, or one that's never in UTF-8.
+    write_file("BIG.ASM", concat([full, [each(u8(' '), 0xff)]]))
+    expect run_command(command) == refusal(1, "BIG.ASM: source can have at most 1048576 bytes")
+  })
+}
+
 test "a bout that can't be set up is refused" with scenarios {
   with_robots(() => {
     expect run_command("bout log log --at 1,1,east --at 1,1,west")
