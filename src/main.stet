@@ -123,6 +123,11 @@ fn run(command: Command) {
 }
 
 fn main() -> u8 {
+  // However large a member's file is, no command takes in more than a mebibyte of it.
+  claim never uses files except [io.read, io.read_text]
+  claim before io.read(_, max_bytes) { max_bytes <= 1_048_576 }
+  claim before io.read_text(_, max_bytes) { max_bytes <= 1_048_576 }
+
   command = cli.read<Command>("arena") catch error { return cli.report(error) }
   run(command) catch error {
     return match error {
