@@ -5,7 +5,6 @@ SPEC.md is a short brief. These are the choices that the club is likeliest to wa
 - **What if nobody falls?** The platform's outer ring crumbles at fixed ticks, until one square is left. If the last robots fall in the same tick, nobody remains, and they draw.
 - **Where do unequal forces come from?** A robot chooses its power, from 0 to 3, and pays for it from a battery. With one fixed force, two robots that met head on could only stand off.
 - **Can a robot be shoved sideways while it drives?** No. A chain that runs into its side waits for it to leave, which is also what lets a circle turn.
-- **Should assembly source have a size limit?** It has none, and is read whole. So a `.asm` file of gigabytes, or a link to an endless device, can use up the memory before a contest starts. A limit would stop that, and refuse any source with more comments than it allows.
 - **Should one `bout --seed` be fair by itself?** It isn't. Places are dealt in the order of the robots' bytes, so a member who knows the seed can choose a start. Only a tournament gives everyone every start.
 
 ## Rules that must always hold
@@ -16,7 +15,8 @@ SPEC.md is a short brief. These are the choices that the club is likeliest to wa
 5. No robot's bytes can crash or stall a contest, and every bout ends.
 6. In a tournament, everyone gets the same starts against the same field, so the standings depend on the robots' bytes and not on their names or their order.
 7. A bout has the same result in a tournament as it has by itself, whichever engine plays it.
-8. The same source gives the same robot, or the same mistake on the same line, however its lines end and however `.asm` is capitalized.
+8. The same source gives the same robot, or the same mistake on the same line, however its lines end and however `.asm` is capitalized, so long as it's within the size limit.
+9. However large a member's file is, reading it takes little time and memory.
 
 ## Other rules that a user would notice
 - A robot is named after its file, without the folder or the extension, and keeps its capitals. A bout may have the same robot twice, but a tournament refuses two with one name.

@@ -23,6 +23,8 @@ Build it with `stet build -o tmp/arena`. Then:
 
 A robot is a file of up to 256 bytes, or assembly source if its name ends in `.asm`, in any mix of capital and small letters. Only the name decides: source saved as `ram.txt` or `ram.asm.txt` is played as bytes, with no warning, if it fits in 256. `assemble` takes source under any name.
 
+Source can have at most 1,048,576 bytes, counted as they are in the file. A longer or endless file is a bad robot, in all three commands.
+
 - **`bout`** prints a replay of 2 to 121 robots, or just the ending with `--brief`. `--at` gives each robot's column, row and facing, counting from 1,1 in the northwest. Without it, `--seed` draws the places.
 - **`tournament`** draws `--rounds` sets of places (100) from `--seed` (1). On each, it plays *every* way of seating `--seats` entrants (2), so nobody is luckier than anyone else. That's 870 bouts a round for 30 robots in pairs, but 657,720 in fours. `--list` prints each bout's places, which `bout --at` replays. In each bout, a robot gets 2 points for each rival that it outlasts, and 1 for each that falls in the same tick.
 
@@ -108,6 +110,8 @@ src/rules.stet states the four rules of shoving once, for the proofs alone.
 - After every tick, no two robots share a square.
 
 **Proved of the batch engine's processors:** no bytes can crash the interpreter, or keep it from ending its tick. Nor can they crash the tracer, if it doesn't run out of stack. Working out where one jump, store or lookup can go takes a limited number of steps.
+
+**Proved of the command:** it never reads a file without setting a limit of 1,048,576 bytes or less. That a file at the limit is accepted and soon assembled, and a longer one refused by name, is only tested.
 
 **Only tested,** mostly on real, random and hostile robots:
 - The batch engine's sensors, batteries, interpreter and circuits give the efforts that the plain engine's do.

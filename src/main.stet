@@ -40,8 +40,13 @@ BoutOptions is cli.Cli { at as "--at PLACE" }
 // Each case holds the message for the user.
 type Failure = bad_robot(Text) | bad_usage(Text)
 
+const max_source_bytes = 1_048_576
+
 fn read_source(file: cli.File) -> Program {
-  source = io.read_text(file.path())
+  source = io.read_text(file.path(), max_source_bytes) catch io.Error { reason: :too_large, .. } {
+    fail Failure.bad_robot("{file.text()}: source can have at most {max_source_bytes} bytes")
+  }
+
   assembler.assemble(source) catch error {
     fail Failure.bad_robot("{file.text()}:{error.line_number}: {error.problem.message}")
   }
@@ -123,7 +128,7 @@ fn run(command: Command) {
 }
 
 fn main() -> u8 {
-  // However large a member's file is, no command takes in more than a mebibyte of it.
+  // However large a member's file is, every command reads it with a limit of a mebibyte or less.
   claim never uses files except [io.read, io.read_text]
   claim before io.read(_, max_bytes) { max_bytes <= 1_048_576 }
   claim before io.read_text(_, max_bytes) { max_bytes <= 1_048_576 }
