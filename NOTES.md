@@ -1,11 +1,7 @@
 # Notes
 
 ## Open questions about the spec
-SPEC.md is a short brief. These are the choices that the club is likeliest to want changed.
-- **What if nobody falls?** The platform's outer ring crumbles at fixed ticks, until one square is left. If the last robots fall in the same tick, nobody remains, and they draw.
-- **Where do unequal forces come from?** A robot chooses its power, from 0 to 3, and pays for it from a battery. With one fixed force, two robots that met head on could only stand off.
-- **Can a robot be shoved sideways while it drives?** No. A chain that runs into its side waits for it to leave, which is also what lets a circle turn.
-- **Should one `bout --seed` be fair by itself?** It isn't. Places are dealt in the order of the robots' bytes, so a member who knows the seed can choose a start. Only a tournament gives everyone every start.
+- **Should a file that makes its reader wait be refused?** A named pipe that nobody writes to, or a link to one, holds up the command until its writer ends or passes the size limit. Refusing pipes would stop that, but also `assemble /dev/stdin`.
 
 ## Rules that must always hold
 1. Two robots never occupy one square.
@@ -19,12 +15,16 @@ SPEC.md is a short brief. These are the choices that the club is likeliest to wa
 9. However large a member's file is, reading it takes little time and memory.
 
 ## Other rules that a user would notice
+- The platform's outer ring crumbles at fixed ticks, until one square is left. If the last robots fall in the same tick, nobody remains, and they draw.
+- A robot chooses its power, from 0 to 3, and pays for it from a battery.
+- A robot that drives can't be shoved sideways. A chain that runs into its side waits for it to leave.
 - A robot is named after its file, without the folder or the extension, and keeps its capitals. A bout may have the same robot twice, but a tournament refuses two with one name.
 - A replay letters the robots in the reading order of their starting squares, with two letters each if there are more than 26.
 - A replay draws a tick only if someone moves or falls, or a ring crumbles. Other ticks get a line, which repeats share.
-- `bout --seed N` uses the places of round 1 of a tournament with that seed, and deals them in the order of the robots' bytes. With `--at`, the seed is ignored.
+- `bout --seed N` uses the places of round 1 of a tournament with that seed, and deals them in the order of the robots' bytes, so it isn't fair by itself. With `--at`, the seed is ignored.
 - Drawn places can be anywhere on the platform, facing any way.
-- An empty file is a robot that always coasts.
+- An empty file, or source with only comments, is a robot that always coasts.
+- Source that's within the size limit but isn't UTF-8 counts as a file that can't be read.
 - Driving with no power is the same as coasting. Power is paid for even if the robot is stopped.
 - A robot that drives off the edge and one whose square crumbles in that tick fall together.
 - In the standings, a draw is a bout in which the robot was among the last to fall and nobody remained. Robots with equal points share a rank, and are listed by name.
