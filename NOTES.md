@@ -1,7 +1,7 @@
 # Notes
 
 ## Open questions about the spec
-- **Should a file that makes its reader wait be refused?** A named pipe that nobody writes to, or a link to one, holds up the command until its writer ends or passes the size limit. Refusing pipes would stop that, but also `assemble /dev/stdin`.
+None.
 
 ## Rules that must always hold
 1. Two robots never occupy one square.
@@ -13,6 +13,8 @@
 7. A bout has the same result in a tournament as it has by itself, whichever engine plays it.
 8. The same source gives the same robot, or the same mistake on the same line, however its lines end and however `.asm` is capitalized, so long as it's within the size limit.
 9. However large a member's file is, reading it takes little time and memory.
+10. Watching never changes a bout, and a trace shows just what the robot really read and ran.
+11. For any robot, assembling what `disassemble` prints gives exactly its bytes.
 
 ## Other rules that a user would notice
 - The platform's outer ring crumbles at fixed ticks, until one square is left. If the last robots fall in the same tick, nobody remains, and they draw.
@@ -20,10 +22,15 @@
 - A robot that drives can't be shoved sideways. A chain that runs into its side waits for it to leave.
 - A robot is named after its file, without the folder or the extension, and keeps its capitals. A bout may have the same robot twice, but a tournament refuses two with one name.
 - A replay letters the robots in the reading order of their starting squares, with two letters each if there are more than 26.
-- A replay draws a tick only if someone moves or falls, or a ring crumbles. Other ticks get a line, which repeats share.
+- A replay draws a tick only if someone moves or falls, or a ring crumbles. Other ticks get a line, which repeats share, unless the tick has a trace.
+- A tick's traces come in letter order, just before its picture or line, and each is a paragraph.
+- `--watch` takes a name as the replay prints it, with the same capitals. A name given twice counts once.
+- `--ticks` applies to every watched robot. If it's given twice, the last one counts, as with `--seed`. Ticks after the bout's end have no trace.
+- A name that no robot has, `--ticks` without `--watch`, and ticks that are malformed, backward or outside 1 to 100 are bad command lines, which print nothing on standard output.
 - `bout --seed N` uses the places of round 1 of a tournament with that seed, and deals them in the order of the robots' bytes, so it isn't fair by itself. With `--at`, the seed is ignored.
 - Drawn places can be anywhere on the platform, facing any way.
 - An empty file, or source with only comments, is a robot that always coasts.
+- A robot's file may be a pipe, which makes the command wait until its writer ends or passes the size limit.
 - Source that's within the size limit but isn't UTF-8 counts as a file that can't be read.
 - Driving with no power is the same as coasting. Power is paid for even if the robot is stopped.
 - A robot that drives off the edge and one whose square crumbles in that tick fall together.
