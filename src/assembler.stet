@@ -15,7 +15,7 @@ pub table Problem   | message: Str {
 
 pub data SourceError { line_number: Int, problem: Problem }
 
-const register_names: List<Text> = ["a", "b", "c", "d"]
+pub const register_names: List<Text> = ["a", "b", "c", "d"]
 
 type Names = Map<Text, Int>
 type Statement { line_number: Int, mnemonic: Str, operands: List<Str> }

@@ -5,6 +5,7 @@ import printf
 import system
 import ./assembler
 import ./bout { SquareTaken }
+import ./disassembler { disassemble }
 import ./lineup { Entrant, RobotCount }
 import ./processor { Program, memory_size }
 import ./replay { Start }
@@ -17,6 +18,7 @@ type Command =
   | bout(robots: Robots, BoutOptions)              // play one bout, and print its replay
   | tournament(robots: Robots, TournamentOptions)  // play every seating, and print the standings
   | assemble(source: cli.File)                     // write a robot's bytes to standard output
+  | disassemble(robot: cli.File)                   // print a robot's bytes as source
 
 type Robots = List<cli.File> where it.size >= 2, "a contest needs at least two robots"
 
@@ -124,6 +126,7 @@ fn run(command: Command) {
     :bout(files, options) => run_bout(files, options)
     :tournament(files, options) => run_tournament(files, options)
     :assemble(source) => io.with_stdout(add => add(read_source(source)))
+    :disassemble(file) => io.with_stdout(add => add(disassemble(read_entrant(file).program)))
   }
 }
 

@@ -42,6 +42,65 @@ test "assemble prints the bytes" with scenarios {
   })
 }
 
+test "disassemble prints each pair of bytes as an instruction or as data" with scenarios {
+  with_robots(() => {
+    write_file(
+      "mix.asm",
+      """
+        top: in a, 1
+        jz a, 8
+        out wheels, 1
+        byte 193, 4
+        in b, 7
+        in c, [1]
+        out wheels, 6
+        out throttle, forward
+        store d, [c]
+        add a, b
+        wait
+        byte 0, 1, 0xb2, 5, 0x14, 4
+        jump top
+        byte 9
+        """,
+    )
+    stdout = """
+      in a, edge_ahead ; 0
+      jz a, 8 ; 2
+      out wheels, forward ; 4
+      byte 193, 4 ; 6
+      in b, 7 ; 8
+      in c, [1] ; 10
+      out wheels, 6 ; 12
+      out throttle, 1 ; 14
+      store d, [c] ; 16
+      add a, b ; 18
+      wait ; 20
+      byte 0, 1 ; 22
+      byte 178, 5 ; 24
+      byte 20, 4 ; 26
+      jump 0 ; 28
+      byte 9 ; 30
+
+      """
+    expect run_command("disassemble mix.asm") == CommandResult { stdout }
+  })
+}
+
+test "disassemble reads a robot as bout does" with scenarios {
+  with_robots(() => {
+    write_file("RAM.ASM", rammer)
+    expect run_command("disassemble {each("ram.bin", "RAM.ASM")}")
+      == CommandResult { stdout: "out wheels, forward ; 0\njump 0 ; 2\n" }
+    expect run_command("disassemble log") == CommandResult {}
+
+    write_file("large", List.filled(257, u8(0)))
+    write_file("bad.asm", "wait\nfly")
+    for name in ["large", "bad.asm", "missing"] {
+      expect run_command("disassemble {name}") == run_command("bout {name} log")
+    }
+  })
+}
+
 const rammer = "go: out wheels, forward\njump go\n"
 
 // Starts a robot just behind an idle one, which a rammer shoves off in tick 2. Left alone, the idle

@@ -21,6 +21,7 @@ source_is_too_large() {
   refuses "$too_large" bout idle.bin "$1"
   refuses "$too_large" tournament idle.bin "$1"
   refuses "$too_large" assemble "$1"
+  refuses "$too_large" disassemble "$1"
 }
 
 # These are the most lines, labels and operands that source can have, or nearly.
