@@ -48,6 +48,20 @@ pub fn decode(code: u8) -> (Operation, Mode, u8) {
   (Operation.all[code >> 4], Mode.all[(code >> 2) & 3], code & 3)
 }
 
+pub type Register = u8 where it < 4
+
+// What an instruction did, apart from choosing the next one.
+pub type Effect =
+  | wrote_nothing
+  | wrote_register(register: Register, byte: u8)
+  | wrote_memory(address: u8, byte: u8)
+  | wrote_throttle(u8)
+  | wrote_wheels(u8)
+  | waited
+
+// An instruction that ran, with its two bytes as they were just before.
+pub data Step { address: u8, code: u8, argument: u8, effect: Effect }
+
 pub type Processor {
   memory: [u8; memory_size],
   registers: [u8; 4],
@@ -68,34 +82,74 @@ pub fn Processor.run_tick(edit self, readings: Readings) -> u8? {
   claim terminates
 
   for _ in 0..instructions_per_tick {
-    (operation, mode, r) = decode(@memory[@counter])
-    value = @value(mode, @memory[@counter +% 1])
-    @counter +%= 2
-    match operation {
-      :wait => return none
-      :set => @registers[r] = value
-      :add => @registers[r] +%= value
-      :subtract => @registers[r] -%= value
-      :bit_and => @registers[r] &= value
-      :bit_or => @registers[r] |= value
-      :bit_xor => @registers[r] ^= value
-      :shift_right => @registers[r] = if value < 8 { @registers[r] >> value } else { 0 }
-      :less => @registers[r] = u8(Int(@registers[r] < value))
-      :store => @memory[value] = @registers[r]
-      :input => @registers[r] = readings.get(value) else 0  // A port that isn't connected reads 0.
-      :output => match Output.all.get(r) {
-        some(:wheels) => return value
-        some(:throttle) => @throttle = value
-        none => {}
-      }
-      :jump => @counter = value
-      :jump_if_zero => if @registers[r] == 0 { @counter = value }
-      :jump_unless_zero => if @registers[r] != 0 { @counter = value }
-      :call => (@registers[r], @counter) = (@counter, value)
+    match @step(readings).effect {
+      :waited => return none
+      :wrote_wheels(byte) => return byte
+      else => {}
     }
   }
 
   none
+}
+
+// Runs a tick as `run_tick` does, and returns the instructions that it ran.
+pub fn Processor.trace_tick(edit self, readings: Readings) -> List<Step> {
+  var steps = List<Step>()
+  for _ in 0..instructions_per_tick {
+    step = @step(readings)
+    steps.push(step)
+    if step.effect is :waited | :wrote_wheels(_) { return steps }
+  }
+
+  steps
+}
+
+// Runs one instruction. It's inlined so that `run_tick` doesn't pay for a Step that it drops.
+inline fn Processor.step(edit self, readings: Readings) -> Step {
+  (address, code, argument) = (@counter, @memory[@counter], @memory[@counter +% 1])
+  (operation, mode, r) = decode(code)
+  value = @value(mode, argument)
+  @counter +%= 2
+  effect: Effect = match operation {
+    :wait => :waited
+    :set => @set(r, value)
+    :add => @set(r, @registers[r] +% value)
+    :subtract => @set(r, @registers[r] -% value)
+    :bit_and => @set(r, @registers[r] & value)
+    :bit_or => @set(r, @registers[r] | value)
+    :bit_xor => @set(r, @registers[r] ^ value)
+    :shift_right => @set(r, if value < 8 { @registers[r] >> value } else { 0 })
+    :less => @set(r, u8(Int(@registers[r] < value)))
+    :store => {
+      @memory[value] = @registers[r]
+      :wrote_memory(value, @registers[r])
+    }
+    :input => @set(r, readings.get(value) else 0)  // A port that isn't connected reads 0.
+    :output => match Output.all.get(r) {
+      some(:wheels) => :wrote_wheels(value)
+      some(:throttle) => {
+        @throttle = value
+        :wrote_throttle(value)
+      }
+      none => :wrote_nothing
+    }
+    :jump => @jump_if(true, value)
+    :jump_if_zero => @jump_if(@registers[r] == 0, value)
+    :jump_unless_zero => @jump_if(@registers[r] != 0, value)
+    :call => @set(r, replace(edit @counter, value))
+  }
+
+  Step { address, code, argument, effect }
+}
+
+fn Processor.set(edit self, register: Register, byte: u8) -> Effect {
+  @registers[register] = byte
+  :wrote_register(register, byte)
+}
+
+fn Processor.jump_if(edit self, is_taken: Bool, address: u8) -> Effect {
+  if is_taken { @counter = address }
+  :wrote_nothing
 }
 
 fn Processor.value(self, mode: Mode, argument: u8) -> u8 {

@@ -1,4 +1,5 @@
 import random
+import ./samples { tangled_program }
 
 const readings: Readings = [10, 11, 12, 13, 14, 15, 16]
 
@@ -92,5 +93,30 @@ test "any bytes run as the manual says" (seed: u64) {
     expect processor.memory.map(byte => Int(byte)) == plain.memory
     expect processor.registers.map(byte => Int(byte)) == plain.registers
     expect Int(processor.counter) == plain.counter and Int(processor.throttle) == plain.throttle
+  }
+}
+
+test "a traced tick is the same tick, and its effects account for every change" (seed: u64) {
+  var rng = random.new(seed)
+  var traced = Processor.new(each(rng.bytes(memory_size), tangled_program(edit rng)))
+  var untraced = copy traced, retold = copy traced
+  for _ in 0..20 {
+    var written: u8? = none
+    steps = traced.trace_tick(readings)
+    expect steps[0].address == untraced.counter
+    for step in steps {
+      expect step.code == retold.memory[step.address]
+      expect step.argument == retold.memory[step.address +% 1]
+      match step.effect {
+        :wrote_register(register, byte) => retold.registers[register] = byte
+        :wrote_memory(address, byte) => retold.memory[address] = byte
+        :wrote_throttle(byte) => retold.throttle = byte
+        :wrote_wheels(byte) => written = byte
+        :wrote_nothing | :waited => {}
+      }
+    }
+
+    expect untraced.run_tick(readings) == written
+    expect traced == untraced and Processor { ..retold, counter: traced.counter } == untraced
   }
 }
