@@ -20,7 +20,12 @@ pub const register_names: List<Text> = ["a", "b", "c", "d"]
 type Names = Map<Text, Int>
 type Statement { line_number: Int, mnemonic: Str, operands: List<Str> }
 
-pub fn assemble(source: Str) -> Program {
+// `lines` has the line of each instruction in the source, by its address. Data has no line.
+pub data Assembly { program: Program, lines: Map<Int, Int> }
+
+pub fn assemble(source: Str) -> Program { assemble_with_lines(source).program }
+
+pub fn assemble_with_lines(source: Str) -> Assembly {
   // Str.lines doesn't end a line at a lone CR.
   text = source.replace("\r\n", "\n").replace("\r", "\n")
 
@@ -43,9 +48,15 @@ pub fn assemble(source: Str) -> Program {
     statements.push(statement)
   }
 
-  statements.flat_map(statement => statement.bytes(names) catch problem {
-    fail SourceError { line_number: statement.line_number, problem }
-  })
+  var program = List<u8>(), lines = Map<Int, Int>()
+  for statement in statements {
+    if statement.mnemonic != "byte" { lines[program.size] = statement.line_number }
+    program.append(statement.bytes(names) catch problem {
+      fail SourceError { line_number: statement.line_number, problem }
+    })
+  }
+
+  Assembly { program, lines }
 }
 
 fn built_in_names() -> Names {

@@ -71,6 +71,11 @@ test "however lines end, each gives its own bytes and has its own number" (lines
   expect problem_in("{source}fly{last_ending}") == (lines.size + 1, :unknown_operation)
 }
 
+test "each instruction keeps its line, at any address, and data has none" {
+  source = "; first\r\ntop:\rwait\n\nbyte 0xb0, 1, 7\nend: jump top\nbyte 0"
+  expect assemble_with_lines(source).lines == Map.of_pairs([(0, 3), (5, 6)])
+}
+
 test "a program may fill the memory, and no more" {
   full = "wait\n".repeat(128)
   expect assemble(full).size == 256

@@ -4,7 +4,11 @@ import ./grid { Direction, side, square_at }
 import ./processor { Program }
 import ./robot { Place }
 
-pub data Entrant { name: Text, program: Program }
+pub data Entrant {
+  name: Text,
+  program: Program,
+  lines: Map<Int, Int> = Map(),  // if it came as source, each instruction's line by its address
+}
 
 pub const max_robots = side * side
 pub type RobotCount = Int where 2 <= it <= max_robots, "must be from 2 to 121"

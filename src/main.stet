@@ -3,7 +3,7 @@ import cli
 import io
 import printf
 import system
-import ./assembler
+import ./assembler { Assembly }
 import ./bout { SquareTaken }
 import ./disassembler { disassemble }
 import ./lineup { Entrant, RobotCount }
@@ -44,12 +44,12 @@ type Failure = bad_robot(Text) | bad_usage(Text)
 
 const max_source_bytes = 1_048_576
 
-fn read_source(file: cli.File) -> Program {
+fn read_source(file: cli.File) -> Assembly {
   source = io.read_text(file.path(), max_source_bytes) catch io.Error { reason: :too_large, .. } {
     fail Failure.bad_robot("{file.text()}: source can have at most {max_source_bytes} bytes")
   }
 
-  assembler.assemble(source) catch error {
+  assembler.assemble_with_lines(source) catch error {
     fail Failure.bad_robot("{file.text()}:{error.line_number}: {error.problem.message}")
   }
 }
@@ -65,10 +65,10 @@ fn read_entrant(file: cli.File) -> Entrant {
   file_name = file.text().cut_last('/').1 else file.text()
   (stem, extension) = file_name.cut_last('.')
   is_source = extension is some(letters) and letters.bytes.equals_no_case_ascii("asm")
-  Entrant {
-    name: printf.replace_control_chars(if stem.is_empty() { file_name } else { stem }),
-    program: if is_source { read_source(file) } else { read_bytes(file) },
-  }
+  name = printf.replace_control_chars(if stem.is_empty() { file_name } else { stem })
+  if not is_source { return Entrant { name, program: read_bytes(file) } }
+  Assembly { program, lines } = read_source(file)
+  Entrant { name, program, lines }
 }
 
 fn pair_up(entrants: [Entrant], places: [Place]) -> List<Start> {
@@ -125,7 +125,7 @@ fn run(command: Command) {
   match command {
     :bout(files, options) => run_bout(files, options)
     :tournament(files, options) => run_tournament(files, options)
-    :assemble(source) => io.with_stdout(add => add(read_source(source)))
+    :assemble(source) => io.with_stdout(add => add(read_source(source).program))
     :disassemble(file) => io.with_stdout(add => add(disassemble(read_entrant(file).program)))
   }
 }
