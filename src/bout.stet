@@ -127,6 +127,15 @@ fn Bout.act(edit self) {
   }
 }
 
+// Returns what `standing[index]` will sense in the next tick.
+pub fn Bout.readings_of(self, index: Size) -> Readings {
+  require index < @standing.size
+
+  var is_occupied = [false; square_count]
+  for robot in @standing { is_occupied[robot.square] = true }
+  readings(@standing[index], is_occupied, @tick)
+}
+
 // Everything that a robot senses is relative to the way it faces, and none of it depends on its
 // seat. The readings are in the order of `processor.Input`.
 fn readings(robot: Robot, is_occupied: [Bool; square_count], tick: Tick) -> Readings {

@@ -64,7 +64,7 @@ pub data Step { address: u8, code: u8, argument: u8, effect: Effect }
 
 pub type Processor {
   memory: [u8; memory_size],
-  registers: [u8; 4],
+  pub readonly registers: [u8; 4],
   counter: u8,
   pub readonly throttle: u8,  // the last byte that was written to that port
 }

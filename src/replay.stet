@@ -81,7 +81,7 @@ fn Cast.play_tick(self, edit bout: Bout) -> Scene {
   )
   has_crumbled = bout.radius() != radius
   if not has_crumbled and after.map(robot => robot.square) == before.map(robot => robot.square) {
-    actions = after.map(robot => "{@letters[robot.seat]} {action(robot)}")
+    actions = after.map(robot => "{@letters[robot.seat]} {robot.action()}")
     return :lull([Stretch { first: bout.tick, last: bout.tick, actions: actions.join(", ") }])
   }
 
@@ -89,19 +89,11 @@ fn Cast.play_tick(self, edit bout: Bout) -> Scene {
   for i, robot in after {
     fall = if is_on_platform(robot.square, bout.radius()) { "" } else { ", and falls" }
     effect = movement(before[i].square, robot)
-    notes.push("{@title(robot.seat)}: {action(robot)} (battery {robot.battery}){effect}{fall}")
+    notes.push("{@title(robot.seat)}: {robot.action()} (battery {robot.battery}){effect}{fall}")
   }
 
   heading = "Tick {bout.tick}{if has_crumbled { ": the edge crumbles" } else { "" }}"
   :picture(@frame(heading, bout, notes))
-}
-
-fn action(robot: Robot) -> Text {
-  match robot.command {
-    :forward | :backward | :brace => "{robot.command.name} {robot.power}"
-    :left | :right => "turn {robot.command.name}"
-    :coast => "coast"
-  }
 }
 
 fn movement(from: Square, robot: Robot) -> Text {

@@ -38,7 +38,7 @@ pub type Robot {
   pub readonly battery: Charge = full_battery,
   pub readonly command: Command = :coast,  // what it did in its latest tick
   pub readonly power: Power = 0,           // and how hard
-  processor: Processor,
+  pub readonly processor: Processor,
 }
 
 pub fn Robot.new(seat: Size, program: Program, place: Place) -> Robot {
@@ -101,5 +101,14 @@ pub fn Robot.effort(self) -> Effort {
     :forward if @power > 0 => Effort { heading: @facing, power: @power }
     :backward if @power > 0 => Effort { heading: @facing.opposite(), power: @power }
     :forward | :backward | :brace | :coast | :left | :right => Effort { power: @power }
+  }
+}
+
+// Returns what it did in its latest tick, in a replay's words.
+pub fn Robot.action(self) -> Text {
+  match @command {
+    :forward | :backward | :brace => "{@command.name} {@power}"
+    :left | :right => "turn {@command.name}"
+    :coast => "coast"
   }
 }

@@ -1,0 +1,51 @@
+// Traces a robot's tick. It only reads the bout, and runs a copy of the robot's processor on what
+// the robot is about to sense, so watching can't change what happens.
+import ./assembler { register_names }
+import ./bout { Bout }
+import ./disassembler
+import ./lineup { Entrant }
+import ./processor { Effect, Input, Step }
+import ./robot { Place }
+
+// Describes what `bout.standing[index]` does in the next tick.
+pub fn describe_tick(bout: Bout, index: Size, title: Str, entrant: Entrant) -> Text {
+  (robot, readings) = (bout.standing[index], bout.readings_of(index))
+  place = Place { square: robot.square, facing: robot.facing }
+  inputs = Input.all.map(input => "{input.name} {readings[Int(input)]}")
+  registers = List.filled_by(4, r => "{register_names[r]} {robot.processor.registers[r]}")
+  var text = "{title} in tick {bout.tick + 1}, at {place}\n"
+  text.add("  reads {inputs.join(", ")}\n")
+  text.add("  holds {registers.join(", ")}, throttle {robot.processor.throttle}\n")
+
+  var processor = copy robot.processor
+  steps = processor.trace_tick(readings)
+  for step in steps {
+    line = source_line(entrant, step).map(number => " (line {number})") else ""
+    instruction = disassembler.instruction(step.code, step.argument)
+    text.add("  {step.address}{line}: {instruction}{written(step.effect)}\n")
+  }
+
+  ending = match steps[steps.size - 1].effect {
+    :wrote_wheels(_) => "wheels"
+    :waited => "wait"
+    else => "the limit"
+  }
+
+  text + "  ends at {ending}: {robot.after_acting(readings).action()}\n"
+}
+
+// An instruction only has its line while both of its bytes are as they were assembled.
+fn source_line(entrant: Entrant, step: Step) -> Int? {
+  number = try entrant.lines.get(step.address)
+  assembled = entrant.program[step.address..].first_items(2)
+  if assembled == [step.code, step.argument] { number } else { none }
+}
+
+fn written(effect: Effect) -> Text {
+  match effect {
+    :wrote_register(register, byte) => " => {register_names[register]} {byte}"
+    :wrote_memory(address, byte) => " => [{address}] {byte}"
+    :wrote_throttle(byte) => " => throttle {byte}"
+    :wrote_nothing | :wrote_wheels(_) | :waited => ""
+  }
+}
