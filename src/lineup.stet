@@ -22,9 +22,16 @@ pub fn draw_places(seed: u64, round: Int, count: RobotCount) -> List<Place> {
 }
 
 // Puts entrants in an order that doesn't depend on how they were listed. Names only break ties
-// between identical programs, so renaming a robot gains nothing.
+// between identical programs, so renaming a robot gains nothing. Lines break the last ties, since a
+// trace shows them.
 pub fn in_standard_order(entrants: [Entrant]) -> List<Entrant> {
-  entrants.sorted_by(entrant => (entrant.program[..], entrant.name[..]))
+  entrants.sorted_by(
+    entrant => (
+      entrant.program[..],
+      entrant.name[..],
+      entrant.lines.map((address, line) => (address, line)),
+    )
+  )
 }
 
 test "places are on different squares of the platform" (seed: u64, round: u8, count: RobotCount) {

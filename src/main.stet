@@ -11,6 +11,7 @@ import ./processor { Program, memory_size }
 import ./replay { Start }
 import ./robot { Place }
 import ./tournament { Rounds, Tournament }
+import ./watch { Watch }
 
 // Runs shoving contests between robots. A robot is a file of up to 256 bytes, or assembly source
 // if its name ends in .asm, in capital or small letters.
@@ -23,9 +24,10 @@ type Command =
 type Robots = List<cli.File> where it.size >= 2, "a contest needs at least two robots"
 
 data BoutOptions {
-  at: List<Place>,  // where a robot starts, as in 3,6,east: give one for each robot, or none
-  seed: u64 = 1,    // draws the starting places, if there's no --at
-  brief: Bool,      // print only how it ended
+  at: List<Place>,    // where a robot starts, as in 3,6,east: give one for each robot, or none
+  seed: u64 = 1,      // draws the starting places, if there's no --at
+  brief: Bool,        // print only how it ended, and any traces
+  watch: List<Text>,  // trace what every robot of this name reads and runs
 }
 
 data TournamentOptions {
@@ -37,7 +39,7 @@ data TournamentOptions {
 
 Command is cli.Cli
 TournamentOptions is cli.Cli
-BoutOptions is cli.Cli { at as "--at PLACE" }
+BoutOptions is cli.Cli { at as "--at PLACE", watch as "--watch NAME" }
 
 // Each case holds the message for the user.
 type Failure = bad_robot(Text) | bad_usage(Text)
@@ -83,13 +85,20 @@ fn run_bout(files: Robots, options: BoutOptions) {
   }
 
   entrants = files.map(read_entrant)
+  names = options.watch.map(name => printf.replace_control_chars(name))  // As a robot's are.
+  for name in names {
+    if not entrants.any(entrant => entrant.name == name) {
+      fail Failure.bad_usage("no robot is named {name}")
+    }
+  }
+
   starts = if options.at.is_empty() {
     pair_up(lineup.in_standard_order(entrants), lineup.draw_places(options.seed, 1, count))
   } else {
     pair_up(entrants, options.at)
   }
 
-  text = replay.replay(starts, options.brief) catch SquareTaken {} {
+  text = replay.replay(starts, options.brief, Watch { names }) catch SquareTaken {} {
     fail Failure.bad_usage("two robots can't start on one square")
   }
 

@@ -265,3 +265,114 @@ test "a tournament that can't be held is refused" with scenarios {
     expect run_command("tournament log ram.bin --seats 1").exit_code == 2
   })
 }
+
+test "a trace tells apart a bad wheel command, a wait and the limit" with scenarios {
+  with_robots(() => {
+    write_file("idle.asm", "")
+    write_file(
+      "slow.asm",
+      "out throttle, 9\r\nout wheels, 6\rwait\n\n"
+        + "set b, 16\nspin: sub b, 1\njnz b, spin\nout wheels, forward\n",
+    )
+    spins = List.filled_by(15, i => "  8 (line 6): sub b, 1 => b {15 - i}\n  10 (line 7): jnz b, 8")
+    stdout = """
+      B slow in tick 1, at 11,6,east
+        reads bumpers 0, edge_ahead 0, edge_right 5, edge_behind 10, edge_left 5, battery 16, countdown 20
+        holds a 0, b 0, c 0, d 0, throttle 1
+        0 (line 1): out throttle, 9 => throttle 9
+        2 (line 2): out wheels, 6
+        ends at wheels: coast
+
+      B slow in tick 2, at 11,6,east
+        reads bumpers 0, edge_ahead 0, edge_right 5, edge_behind 10, edge_left 5, battery 16, countdown 19
+        holds a 0, b 0, c 0, d 0, throttle 9
+        4 (line 3): wait
+        ends at wait: coast
+
+      B slow in tick 3, at 11,6,east
+        reads bumpers 0, edge_ahead 0, edge_right 5, edge_behind 10, edge_left 5, battery 16, countdown 18
+        holds a 0, b 0, c 0, d 0, throttle 9
+        6 (line 5): set b, 16 => b 16
+      {spins.join("\n")}
+        8 (line 6): sub b, 1 => b 0
+        ends at the limit: coast
+
+      B slow in tick 4, at 11,6,east
+        reads bumpers 0, edge_ahead 0, edge_right 5, edge_behind 10, edge_left 5, battery 16, countdown 17
+        holds a 0, b 0, c 0, d 0, throttle 9
+        10 (line 7): jnz b, 8
+        12 (line 8): out wheels, forward
+        ends at wheels: forward 3
+
+      B slow fell in tick 4
+      A idle wins
+
+      """
+    expect run_command("bout slow.asm idle.asm --at 11,6,east --at 6,6,north --watch slow --brief")
+      == CommandResult { stdout }
+  })
+}
+
+test "data and rewritten code are traced as they run, with no line" with scenarios {
+  with_robots(() => {
+    write_file("idle.asm", "")
+    write_file(
+      "morph.asm",
+      """
+        set a, 2
+        store a, 15
+        call d, data
+        data: byte 0xb2, 5, 0x15, 4, 0xc1, 12
+        store a, 200
+        out wheels, forward
+
+        """,
+    )
+    stdout = """
+      A morph in tick 1, at 1,6,east
+        reads bumpers 0, edge_ahead 10, edge_right 5, edge_behind 0, edge_left 5, battery 16, countdown 20
+        holds a 0, b 0, c 0, d 0, throttle 1
+        0 (line 1): set a, 2 => a 2
+        2 (line 2): store a, 15 => [15] 2
+        4 (line 3): call d, 6 => d 6
+        6: out 2, 5
+        8: set b, a => b 2
+        10: jump 12
+        12 (line 5): store a, 200 => [200] 2
+        14: out wheels, backward
+        ends at wheels: backward 1
+
+      A morph fell in tick 1
+      B idle wins
+
+      """
+    expect run_command("bout morph.asm idle.asm --at 1,6,east --at 6,6,north --watch morph --brief")
+      == CommandResult { stdout }
+  })
+}
+
+test "the order of twins that differ only in their lines doesn't change a trace" with scenarios {
+  with_robots(() => {
+    write_file("ram.asm", rammer)
+    write_file("ram.ASM", "\n" + rammer)
+    watched = run_command("bout ram.asm ram.ASM ram.bin --watch ram")
+    expect watched.stdout.contains("0 (line 2): out wheels")
+    expect run_command("bout ram.bin ram.ASM ram.asm --watch ram") == watched
+  })
+}
+
+test "a name that no robot has can't be watched" with scenarios {
+  with_robots(() => {
+    name = each("bull", "RAM", "ram.bin")
+    expect run_command("bout ram.bin log {each("", "--watch log")} --watch {name}")
+      == refusal(2, "no robot is named {name}")
+  })
+}
+
+test "a name with a control character is watched as it's typed or as it's printed" with scenarios {
+  with_robots(() => {
+    write_file("x\u{1b}y", "")
+    expect run_command("bout x\u{1b}y log --watch x{each("\u{1b}", "\u{fffd}")}y").stdout
+      .contains(" x\u{fffd}y in tick 1, at ")
+  })
+}

@@ -3,14 +3,16 @@ import ./bout { Bout }
 import ./grid { Direction, Square, is_on_platform, side, square_at }
 import ./lineup { Entrant }
 import ./robot { Place, Robot }
+import ./watch { Watch, describe_tick }
 
 pub data Start { entrant: Entrant, place: Place }
 
 // Each robot's letter and name, by seat.
 type Cast { letters: List<Text>, names: List<Text> }
 
-// Returns the replay, or just its ending if `is_brief`. Fails if two robots start on one square.
-pub fn replay(listed: [Start], is_brief: Bool) -> Text {
+// Returns the replay, or just its traces and its ending if `is_brief`. Fails if two robots start on
+// one square.
+pub fn replay(listed: [Start], is_brief: Bool, watched: Watch = Watch {}) -> Text {
   // Robots are lettered in reading order, so the text doesn't depend on how they were listed.
   starts = listed.sorted_by(start => start.place.square)
   var bout = Bout.new()
@@ -20,28 +22,38 @@ pub fn replay(listed: [Start], is_brief: Bool) -> Text {
     names: starts.map(start => start.entrant.name),
   }
 
-  if is_brief {
-    bout.play()
-    return cast.ending(bout)
+  var scenes = List<Scene>()
+  if not is_brief {
+    notes = List.filled_by(starts.size, seat => "{cast.title(seat)} at {starts[seat].place}")
+    scenes.push(:picture(cast.frame("Start", bout, notes)))
   }
 
-  notes = List.filled_by(starts.size, seat => "{cast.title(seat)} at {starts[seat].place}")
-  var scenes: List<Scene> = [:picture(cast.frame("Start", bout, notes))]
-  while not bout.is_over() { add_scene(edit scenes, cast.play_tick(edit bout)) }
+  while not bout.is_over() {
+    traces = cast.traces(bout, starts, watched)
+    is_traced = not traces.is_empty()
+    scenes.append(traces)
+    if is_brief {
+      bout.step()
+    } else {
+      add_scene(edit scenes, cast.play_tick(edit bout, is_traced))
+    }
+  }
+
   (scenes.map(scene => scene.text()) + [cast.ending(bout)]).join("\n")
 }
 
 // Ticks in which nobody moves or falls, and nothing crumbles, need no picture.
-type Scene = picture(Text) | lull(List<Stretch>)
+type Scene = picture(Text) | robot_trace(Text) | lull(List<Stretch>)
 
-// A run of ticks in which every robot keeps doing the same thing.
-type Stretch { first: Int, last: Int, actions: Text }
+// A run of ticks in which every robot keeps doing the same thing. A tick with a trace stays by
+// itself.
+type Stretch { first: Int, last: Int, actions: Text, is_traced: Bool }
 
 fn add_scene(edit scenes: List<Scene>, take scene: Scene) {
   if scene is :lull(more) and edit scenes[scenes.size - 1] is :lull(stretches) {
     for stretch in more {
       edit latest = stretches[stretches.size - 1]
-      if latest.actions == stretch.actions {
+      if latest.actions == stretch.actions and not latest.is_traced {
         latest.last = stretch.last
       } else {
         stretches.push(stretch)
@@ -54,7 +66,7 @@ fn add_scene(edit scenes: List<Scene>, take scene: Scene) {
 
 fn Scene.text(self) -> Text {
   match self {
-    :picture(text) => text
+    :picture(text) | :robot_trace(text) => text
     :lull(stretches) => stretches.map(stretch => "{stretch.label()}: {stretch.actions}\n").join("")
   }
 }
@@ -72,7 +84,20 @@ fn letter(seat: Int, robot_count: Int) -> Text {
 
 fn Cast.title(self, seat: Int) -> Text { "{@letters[seat]} {@names[seat]}" }
 
-fn Cast.play_tick(self, edit bout: Bout) -> Scene {
+// Returns the traces of the tick that's about to be played, in letter order.
+fn Cast.traces(self, bout: Bout, starts: [Start], watched: Watch) -> List<Scene> {
+  var traces = List<Scene>()
+  for index, robot in bout.standing {
+    entrant = starts[robot.seat].entrant
+    if watched.names.has(entrant.name) {
+      traces.push(:robot_trace(describe_tick(bout, index, @title(robot.seat), entrant)))
+    }
+  }
+
+  traces
+}
+
+fn Cast.play_tick(self, edit bout: Bout, is_traced: Bool) -> Scene {
   before = copy bout.standing
   (radius, fall_count) = (bout.radius(), bout.falls.size)
   bout.step()
@@ -81,8 +106,8 @@ fn Cast.play_tick(self, edit bout: Bout) -> Scene {
   )
   has_crumbled = bout.radius() != radius
   if not has_crumbled and after.map(robot => robot.square) == before.map(robot => robot.square) {
-    actions = after.map(robot => "{@letters[robot.seat]} {robot.action()}")
-    return :lull([Stretch { first: bout.tick, last: bout.tick, actions: actions.join(", ") }])
+    actions = after.map(robot => "{@letters[robot.seat]} {robot.action()}").join(", ")
+    return :lull([Stretch { first: bout.tick, last: bout.tick, actions, is_traced }])
   }
 
   var notes = List<Text>()

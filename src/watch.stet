@@ -7,6 +7,9 @@ import ./lineup { Entrant }
 import ./processor { Effect, Input, Step }
 import ./robot { Place }
 
+// Which robots a replay traces.
+pub data Watch { names: List<Text> = [] }
+
 // Describes what `bout.standing[index]` does in the next tick.
 pub fn describe_tick(bout: Bout, index: Size, title: Str, entrant: Entrant) -> Text {
   (robot, readings) = (bout.standing[index], bout.readings_of(index))
