@@ -11,7 +11,7 @@ import ./processor { Program, memory_size }
 import ./replay { Start }
 import ./robot { Place }
 import ./tournament { Rounds, Tournament }
-import ./watch { Watch }
+import ./watch { Ticks, Watch }
 
 // Runs shoving contests between robots. A robot is a file of up to 256 bytes, or assembly source
 // if its name ends in .asm, in capital or small letters.
@@ -28,7 +28,8 @@ data BoutOptions {
   seed: u64 = 1,      // draws the starting places, if there's no --at
   brief: Bool,        // print only how it ended, and any traces
   watch: List<Text>,  // trace what every robot of this name reads and runs
-}
+  ticks: Ticks?,      // trace only these ticks, as in 7 or 7-9
+} where ticks is none or not watch.is_empty(), "--ticks needs --watch"
 
 data TournamentOptions {
   seats: RobotCount = 2,  // how many robots are in each bout
@@ -39,7 +40,10 @@ data TournamentOptions {
 
 Command is cli.Cli
 TournamentOptions is cli.Cli
-BoutOptions is cli.Cli { at as "--at PLACE", watch as "--watch NAME" }
+
+BoutOptions is cli.Cli {
+  at as "--at PLACE", watch as "--watch NAME", ticks as "--ticks TICKS"
+}
 
 // Each case holds the message for the user.
 type Failure = bad_robot(Text) | bad_usage(Text)
@@ -98,7 +102,8 @@ fn run_bout(files: Robots, options: BoutOptions) {
     pair_up(entrants, options.at)
   }
 
-  text = replay.replay(starts, options.brief, Watch { names }) catch SquareTaken {} {
+  watched = Watch { names, ticks: options.ticks else Ticks {} }
+  text = replay.replay(starts, options.brief, watched) catch SquareTaken {} {
     fail Failure.bad_usage("two robots can't start on one square")
   }
 

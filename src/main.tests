@@ -376,3 +376,150 @@ test "a name with a control character is watched as it's typed or as it's printe
       .contains(" x\u{fffd}y in tick 1, at ")
   })
 }
+
+test "only the chosen ticks are traced, but the whole bout is played" with scenarios {
+  with_robots(() => {
+    write_file("idle.asm", "")
+    write_file(
+      "ram.asm",
+      """
+        ; Drives up to the edge, and turns right.
+        look: in a, edge_ahead
+        jz a, turn
+        out wheels, forward
+        jump look
+        turn: out wheels, right
+        jump look
+
+        """,
+    )
+    stdout = """
+      B ram in tick 1, at 10,6,east
+        reads bumpers 0, edge_ahead 1, edge_right 5, edge_behind 9, edge_left 5, battery 16, countdown 20
+        holds a 0, b 0, c 0, d 0, throttle 1
+        0 (line 2): in a, edge_ahead => a 1
+        2 (line 3): jz a, 8
+        4 (line 4): out wheels, forward
+        ends at wheels: forward 1
+
+      B ram in tick 2, at 11,6,east
+        reads bumpers 0, edge_ahead 0, edge_right 5, edge_behind 10, edge_left 5, battery 16, countdown 19
+        holds a 1, b 0, c 0, d 0, throttle 1
+        6 (line 5): jump 0
+        0 (line 2): in a, edge_ahead => a 0
+        2 (line 3): jz a, 8
+        8 (line 6): out wheels, right
+        ends at wheels: turn right
+
+      B ram fell in tick 20
+      A idle wins
+
+      """
+    command = "bout ram.asm idle.asm --at 10,6,east --at 6,6,north --watch ram --brief"
+    expect run_command("{command} --ticks 1-2") == CommandResult { stdout }
+    expect run_command("{command} --ticks 1-100") == run_command(command)
+    expect run_command("{command} --ticks 21-100")
+      == CommandResult { stdout: "B ram fell in tick 20\nA idle wins\n" }
+  })
+}
+
+test "every robot of a name is traced once, in letter order" with scenarios {
+  with_robots(() => {
+    write_file("idle.asm", "")
+    write_file("x/twin.asm", "out wheels, forward\n")
+    write_file("y/twin.bin", [u8(0x10), 65])
+    stdout = """
+      B twin in tick 1, at 10,6,west
+        reads bumpers 4, edge_ahead 9, edge_right 5, edge_behind 1, edge_left 5, battery 16, countdown 20
+        holds a 0, b 0, c 0, d 0, throttle 1
+        0: set a, 65 => a 65
+        2: wait
+        ends at wait: coast
+
+      C twin in tick 1, at 11,6,east
+        reads bumpers 4, edge_ahead 0, edge_right 5, edge_behind 10, edge_left 5, battery 16, countdown 20
+        holds a 0, b 0, c 0, d 0, throttle 1
+        0 (line 1): out wheels, forward
+        ends at wheels: forward 1
+
+      C twin fell in tick 1
+      B twin fell in tick 40
+      A idle wins
+
+      """
+    command = "bout x/twin.asm y/twin.bin idle.asm --at 11,6,east --at 10,6,west --at 6,6,north"
+    expect run_command("{command} --watch twin --watch twin --ticks 1 --brief")
+      == CommandResult { stdout }
+  })
+}
+
+test "a quiet tick with a trace has a line to itself" with scenarios {
+  with_robots(() => {
+    write_file("idle.asm", "")
+    write_file("late.asm", "wait\n".repeat(6) + "out wheels, forward\n")
+    stdout = """
+      Start
+        A^ .  .  .  .  .  .  .  .  .  .    A late at 1,1,north
+        .  .  .  .  .  .  .  .  .  .  .    B idle at 6,6,north
+        .  .  .  .  .  .  .  .  .  .  .
+        .  .  .  .  .  .  .  .  .  .  .
+        .  .  .  .  .  .  .  .  .  .  .
+        .  .  .  .  .  B^ .  .  .  .  .
+        .  .  .  .  .  .  .  .  .  .  .
+        .  .  .  .  .  .  .  .  .  .  .
+        .  .  .  .  .  .  .  .  .  .  .
+        .  .  .  .  .  .  .  .  .  .  .
+        .  .  .  .  .  .  .  .  .  .  .
+
+      Ticks 1 to 2: A coast, B coast
+
+      A late in tick 3, at 1,1,north
+        reads bumpers 0, edge_ahead 0, edge_right 10, edge_behind 10, edge_left 0, battery 16, countdown 18
+        holds a 0, b 0, c 0, d 0, throttle 1
+        4 (line 3): wait
+        ends at wait: coast
+
+      Tick 3: A coast, B coast
+
+      A late in tick 4, at 1,1,north
+        reads bumpers 0, edge_ahead 0, edge_right 10, edge_behind 10, edge_left 0, battery 16, countdown 17
+        holds a 0, b 0, c 0, d 0, throttle 1
+        6 (line 4): wait
+        ends at wait: coast
+
+      Tick 4: A coast, B coast
+      Ticks 5 to 6: A coast, B coast
+
+      Tick 7
+        .  .  .  .  .  .  .  .  .  .  .    A late: forward 1 (battery 16), goes north, and falls
+        .  .  .  .  .  .  .  .  .  .  .    B idle: coast (battery 16)
+        .  .  .  .  .  .  .  .  .  .  .
+        .  .  .  .  .  .  .  .  .  .  .
+        .  .  .  .  .  .  .  .  .  .  .
+        .  .  .  .  .  B^ .  .  .  .  .
+        .  .  .  .  .  .  .  .  .  .  .
+        .  .  .  .  .  .  .  .  .  .  .
+        .  .  .  .  .  .  .  .  .  .  .
+        .  .  .  .  .  .  .  .  .  .  .
+        .  .  .  .  .  .  .  .  .  .  .
+
+      A late fell in tick 7
+      B idle wins
+
+      """
+    command = "bout late.asm idle.asm --at 1,1,north --at 6,6,north --watch late --ticks 3-4"
+    expect run_command(command) == CommandResult { stdout }
+  })
+}
+
+test "ticks need a robot to watch, and have to run forward from 1 to 100" with scenarios {
+  with_robots(() => {
+    options = each(
+      "--ticks {each("7", "1-100")}",
+      "--watch ram --ticks {each("9-7", "0", "0-5", "101", "5-101", "99999999999999999999")}",
+      "--watch ram --ticks={each("", "-", "7-", "-7", "7-8-9", "7,9", "+7", "0x7", "seven")}",
+    )
+    refused = run_command("bout ram.bin log {options}")
+    expect refused.exit_code == 2 and refused.stdout == "" and refused.stderr.contains("--ticks")
+  })
+}

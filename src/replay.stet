@@ -89,7 +89,7 @@ fn Cast.traces(self, bout: Bout, starts: [Start], watched: Watch) -> List<Scene>
   var traces = List<Scene>()
   for index, robot in bout.standing {
     entrant = starts[robot.seat].entrant
-    if watched.names.has(entrant.name) {
+    if watched.covers(entrant.name, bout.tick + 1) {
       traces.push(:robot_trace(describe_tick(bout, index, @title(robot.seat), entrant)))
     }
   }

@@ -1,14 +1,34 @@
 // Traces a robot's tick. It only reads the bout, and runs a copy of the robot's processor on what
 // the robot is about to sense, so watching can't change what happens.
 import ./assembler { register_names }
-import ./bout { Bout }
+import ./bout { Bout, last_tick }
 import ./disassembler
 import ./lineup { Entrant }
 import ./processor { Effect, Input, Step }
 import ./robot { Place }
 
-// Which robots a replay traces.
-pub data Watch { names: List<Text> = [] }
+pub data Ticks { first: Int = 1, last: Int = last_tick } where 1 <= first <= last <= last_tick
+
+pub Ticks is Shown {
+  fn text(self) -> Text { "{@first}-{@last}" }
+}
+
+pub Ticks is FromText {
+  misfit = "must be a tick from 1 to 100 or a rising range of them, as in 7 or 7-9"
+
+  fn read(text: Str) -> Ticks? {
+    (before, after) = text.cut('-')
+    (first, last) = (try before.parse_digits(10), try (after else before).parse_digits(10))
+    if 1 <= first <= last <= last_tick { Ticks { first, last } } else { none }
+  }
+}
+
+// Which robots a replay traces, and when.
+pub data Watch { names: List<Text> = [], ticks: Ticks = Ticks {} }
+
+pub fn Watch.covers(self, name: Str, tick: Int) -> Bool {
+  @ticks.first <= tick <= @ticks.last and @names.has(name)
+}
 
 // Describes what `bout.standing[index]` does in the next tick.
 pub fn describe_tick(bout: Bout, index: Size, title: Str, entrant: Entrant) -> Text {
