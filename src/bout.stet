@@ -130,10 +130,13 @@ fn Bout.act(edit self) {
 // Returns what `standing[index]` will sense in the next tick.
 pub fn Bout.readings_of(self, index: Size) -> Readings {
   require index < @standing.size
+  claim result == sensed_by(@standing[index], @standing, @tick)
 
   var is_occupied = [false; square_count]
   for robot in @standing { is_occupied[robot.square] = true }
-  readings(@standing[index], is_occupied, @tick)
+  sensed = readings(@standing[index], is_occupied, @tick)
+  proof readings_are_sensed(@standing, is_occupied, @standing[index], @tick, sensed)
+  sensed
 }
 
 // Everything that a robot senses is relative to the way it faces, and none of it depends on its

@@ -5,6 +5,8 @@
 // arithmetic wraps, so no program can fault.
 must not panic
 
+part proofs/processor
+
 pub const memory_size = 256
 pub const instructions_per_tick = 32
 
@@ -80,8 +82,11 @@ pub fn Processor.new(program: Program) -> Processor {
 pub fn Processor.run_tick(edit self, readings: Readings) -> u8? {
   claim never panics
   claim terminates
+  claim (self, result) == (old self).tick_from(0, readings)
 
-  for _ in 0..instructions_per_tick {
+  for count in 0..instructions_per_tick {
+    invariant @tick_from(count, readings) == (old self).tick_from(0, readings)
+
     match @step(readings).effect {
       :waited => return none
       :wrote_wheels(byte) => return byte
@@ -94,8 +99,24 @@ pub fn Processor.run_tick(edit self, readings: Readings) -> u8? {
 
 // Runs a tick as `run_tick` does, and returns the instructions that it ran.
 pub fn Processor.trace_tick(edit self, readings: Readings) -> List<Step> {
+  claim 1 <= result.size <= instructions_per_tick
+  claim (self, wheels_of(result[result.size - 1])) == (old self).tick_from(0, readings)
+  claim every i in 0..result.size {
+    result[i] == (old self).after(i, readings).stepped(readings).1
+  }
+
+  claim self == (old self).after(result.size, readings)
+  claim every i in 0..result.size - 1 { not ends_tick(result[i]) }
+  claim result.size == instructions_per_tick or ends_tick(result[result.size - 1])
+
   var steps = List<Step>()
-  for _ in 0..instructions_per_tick {
+  for count in 0..instructions_per_tick {
+    invariant @tick_from(count, readings) == (old self).tick_from(0, readings)
+    invariant steps.size == count and self == (old self).after(count, readings)
+    invariant every i in 0..count {
+      steps[i] == (old self).after(i, readings).stepped(readings).1 and not ends_tick(steps[i])
+    }
+
     step = @step(readings)
     steps.push(step)
     if step.effect is :waited | :wrote_wheels(_) { return steps }
@@ -106,6 +127,11 @@ pub fn Processor.trace_tick(edit self, readings: Readings) -> List<Step> {
 
 // Runs one instruction. It's inlined so that `run_tick` doesn't pay for a Step that it drops.
 inline fn Processor.step(edit self, readings: Readings) -> Step {
+  // The step has the bytes that ran, and its effect is all that changed but the counter.
+  claim result.address == old @counter and result.code == (old @memory)[result.address]
+  claim result.argument == (old @memory)[result.address +% 1]
+  claim (old self).is_changed_by(result.effect, self)
+
   (address, code, argument) = (@counter, @memory[@counter], @memory[@counter +% 1])
   (operation, mode, r) = decode(code)
   value = @value(mode, argument)
