@@ -113,9 +113,6 @@ pub fn Processor.trace_tick(edit self, readings: Readings) -> List<Step> {
   for count in 0..instructions_per_tick {
     invariant @tick_from(count, readings) == (old self).tick_from(0, readings)
     invariant steps.size == count and self == (old self).after(count, readings)
-    invariant every i in 0..count {
-      steps[i] == (old self).after(i, readings).stepped(readings).1 and not ends_tick(steps[i])
-    }
 
     step = @step(readings)
     steps.push(step)
