@@ -56,3 +56,23 @@ test "an instruction's wording leaves out the bits that the processor ignores" {
   expect instruction(0x15, 4) == "set b, a" and instruction(0x9e, 255) == "store c, [d]"
   expect instruction(0xb2, 5) == "out 2, 5" and instruction(0xb7, 1) == "out 3, b"
 }
+
+test "any pair is worded as the instruction that has only the bits that count" {
+  for code in u8(0)..=255 {
+    for argument in u8(0)..=255 {
+      (operation, names_register) = (code / 16, code / 4 % 2 == 1)
+      counted = if names_register { argument % 4 } else { argument }
+      wording = instruction(code, argument)
+      if operation == 0xb and code % 4 >= 2 {
+        expect wording.starts_with("out {code % 4}, ")
+        expect assemble("out throttle{wording[5..]}") == [code - code % 4 + 1, counted]
+      } else {
+        expect assemble(wording) == match operation {
+          0x0 => [0, 0]
+          0xc => [code - code % 4, counted]
+          else => [code, counted]
+        }
+      }
+    }
+  }
+}
