@@ -23,10 +23,11 @@ Build it with `stet build -o tmp/arena`. Then:
 
 A robot is a file of up to 256 bytes, or assembly source if its name ends in `.asm`, in any mix of capital and small letters. Only the name decides: source saved as `ram.txt` or `ram.asm.txt` is played as bytes, with no warning, if it fits in 256. `assemble` takes source under any name.
 
-Source can have at most 1,048,576 bytes, counted as they are in the file. A longer or endless file is a bad robot, in all three commands.
+Source can have at most 1,048,576 bytes, counted as they are in the file. A longer or endless file is a bad robot, in every command.
 
-- **`bout`** prints a replay of 2 to 121 robots, or just the ending with `--brief`. `--at` gives each robot's column, row and facing, counting from 1,1 in the northwest. Without it, `--seed` draws the places. One bout is for watching, since a member who knows the seed can choose a start. Only a tournament ranks robots fairly.
+- **`bout`** prints a replay of 2 to 121 robots, or just the ending and any traces with `--brief`. `--at` gives each robot's column, row and facing, counting from 1,1 in the northwest. Without it, `--seed` draws the places. One bout is for watching, since a member who knows the seed can choose a start. Only a tournament ranks robots fairly.
 - **`tournament`** draws `--rounds` sets of places (100) from `--seed` (1). On each, it plays *every* way of seating `--seats` entrants (2), so nobody is luckier than anyone else. That's 870 bouts a round for 30 robots in pairs, but 657,720 in fours. `--list` prints each bout's places, which `bout --at` replays. In each bout, a robot gets 2 points for each rival that it outlasts, and 1 for each that falls in the same tick.
+- **`disassemble`** and **`bout --watch`** show what's inside a robot, as described below.
 
 It exits with 1 for a bad robot, and 2 for a bad command line or a file that can't be read.
 
@@ -75,6 +76,47 @@ An instruction is two bytes: `16 * operation + 4 * mode + r`, and an argument. T
 
 Other ports read 0 and ignore writes. In source, a number is decimal, hexadecimal (`0x1f`), a label, or the name of an input or a wheel command. `byte 1, 2` lays out data, and `;` starts a comment. LF, CR LF and a lone CR each end one line, and any comment on it, and a file may mix them. robots/ has four samples.
 
+## Seeing inside a robot
+`disassemble ROBOT` reads a robot as `bout` does, and prints source that assembles to exactly its bytes. Each pair of bytes gets a line, with its address as a comment. A pair that no instruction assembles to is data, as in `byte 193, 4 ; 6`, and so is an odd last byte.
+
+    $ tmp/arena disassemble tmp/rock.bin | head -n 4
+    in a, edge_ahead ; 0
+    in b, edge_behind ; 2
+    less b, a ; 4
+    jnz b, 34 ; 6
+
+`bout --watch NAME` traces every robot of that name in each tick that it acts, and can be repeated. `--ticks 7` or `--ticks 7-9` limits the traces to those ticks, from 1 to 100, but the whole bout is still played.
+
+To trace a bout from a tournament, find it in the list. Then give `bout` its robots, and an `--at` for each of their places, in the same order:
+
+    $ tmp/arena tournament robots/*.asm --list | grep -m 1 'bull at.*fox at'
+    Round 1: bull at 11,3,west; fox at 1,10,north: bull wins in tick 69
+
+    $ tmp/arena bout robots/bull.asm robots/fox.asm --at 11,3,west --at 1,10,north \
+        --watch fox --ticks 69 --brief
+    B fox in tick 69, at 6,8,south
+      reads bumpers 4, edge_ahead 0, edge_right 2, edge_behind 4, edge_left 2, battery 5, countdown 12
+      holds a 2, b 1, c 0, d 24, throttle 1
+      30 (line 17): jump 0
+      0 (line 2): in a, edge_ahead => a 0
+      2 (line 3): in b, edge_behind => b 4
+      4 (line 4): less b, a => b 0
+      6 (line 5): jnz b, 32
+      8 (line 6): in b, edge_behind => b 4
+      10 (line 7): xor a, b => a 4
+      12 (line 8): jnz a, 28
+      28 (line 16): out wheels, right
+      ends at wheels: turn right
+
+    B fox fell in tick 69
+    A bull wins
+
+- The first three lines give things as the tick begins. The throttle is shown as it was written, even above 3.
+- Each instruction that runs gets a line, with its address, worded from its bytes as they are just before it runs. It's never shown as data: bits that the processor ignores are left out, and output ports 2 and 3 are numbers.
+- `=>` gives what it wrote to a register, the memory (`=> [200] 5`) or the throttle, even if nothing changed.
+- `(line N)` appears if the robot came as source, that line's instruction was laid at that address, and both bytes are as they were assembled. Data from `byte` has no line.
+- A tick `ends at wheels`, `ends at wait`, or `ends at the limit` if its 32nd instruction was neither. Then comes the action, with the power that was really used.
+
 ## Speed
 `slow/season.sh tmp/arena` times a club's season. On four cores with AVX-512, each run takes about 4 MB. With only AVX2, they take up to twice as long.
 
@@ -105,6 +147,13 @@ src/rules.stet states the four rules of shoving once, for the proofs alone.
 - Two bouts that differ only in the order of the entrants, or by a turn of the platform, still do after each tick, and they end in the same tick.
 - No bytes can crash a bout or stall it, and after tick 100 at most one robot is left.
 
+**Proved of a trace,** for any robot:
+- The readings that are worked out for it are those that the robot senses in that tick.
+- On the same readings, a traced processor ends its tick in the same state as an untraced one, and writes the same to the wheels.
+- It records each instruction that runs, in order, with its address and its bytes as they were just before. What it records as written is there afterward, and no other register, memory or throttle has changed.
+
+Putting those together for the right robots and ticks, and wording them, is only tested. So are the line numbers, and that watching leaves the rest of a replay as it was.
+
 **Proved of the batch engine,** for each bout whose robots enter a heat on different squares of the platform:
 - Given the robots' efforts, each takes just the step that the same rules give it, and falls just if that or a crumbling ring leaves it off. So the two engines shove alike, and neither favors a seat or a direction in doing so.
 - After every tick, no two robots share a square.
@@ -120,4 +169,5 @@ src/rules.stet states the four rules of shoving once, for the proofs alone.
 - No bytes crash the code that turns a trace into a circuit, or runs one. Its indexes and arithmetic are checked at run time, as are those of the rest of a heat, the schedule and the command.
 - The processor and the battery do what this page says. The processor and the plain engine's shoving agree with slow versions that share no code with them.
 - The record of who fell when, and the scores. A tournament's scores don't depend on names or order, and identical robots tie.
+- What `disassemble` prints assembles to the same bytes. That's tried on all 65,536 pairs, and on drawn robots of any size.
 - The assembler, replays, the command line and the speed.

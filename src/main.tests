@@ -523,3 +523,15 @@ test "ticks need a robot to watch, and have to run forward from 1 to 100" with s
     expect refused.exit_code == 2 and refused.stdout == "" and refused.stderr.contains("--ticks")
   })
 }
+
+test "a bout from a tournament's list can be traced, as README.md shows" with scenarios {
+  with_robots(() => {
+    expect run_command("tournament bull.asm fox.asm rock.asm sumo.asm --rounds 1 --list").stdout
+      .contains("Round 1: bull at 11,3,west; fox at 1,10,north: bull wins in tick 69\n")
+
+    command = "bout bull.asm fox.asm --at 11,3,west --at 1,10,north --watch fox --ticks 69 --brief"
+    traced = run_command(command).stdout
+    expect traced.starts_with("B fox in tick 69, at 6,8,south\n")
+    expect traced.ends_with("ends at wheels: turn right\n\nB fox fell in tick 69\nA bull wins\n")
+  })
+}
