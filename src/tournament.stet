@@ -114,17 +114,35 @@ pub fn Tournament.scores(self) -> List<Score> {
   }
 }
 
-// Returns the table. Robots with equal points share a rank.
+// Robots with equal points share a rank.
+fn rank(scores: [Score], points: Int) -> Int { 1 + scores.count(other => other.points > points) }
+
+// Returns the table.
 pub fn Tournament.standings(self, scores: [Score]) -> Text {
   var rows: List<List<Text>> = [["Rank", "Robot", "Points", "Won", "Drawn", "Lost"]]
   for i in List.filled_by(scores.size, i => i).sorted_by(i => -scores[i].points) {
     Score { points, wins, draws, losses } = scores[i]
-    rank = 1 + scores.count(other => other.points > points)
-    rows.push(["{rank}", @entrants[i].name, "{points}", "{wins}", "{draws}", "{losses}"])
+    name = @entrants[i].name
+    rows.push(["{rank(scores, points)}", name, "{points}", "{wins}", "{draws}", "{losses}"])
   }
 
   unicode.format_table(rows, [:right, :left, :right, :right, :right, :right])
     + "{@bout_count} bouts, seed {@seed}\n"
+}
+
+// Returns the numbers of the entrants that go through to a final. All who tie for its last place
+// do, since only their names set their order in the table.
+fn finalists(scores: [Score], size: Int) -> List<Int> {
+  List.filled_by(scores.size, i => i).filter(i => rank(scores, scores[i].points) <= size)
+}
+
+// Returns a new tournament among the best, given this one's scores.
+pub fn Tournament.final(self, scores: [Score], size: Int) -> Tournament {
+  require scores.size == @entrants.size, @seats <= size <= @entrants.size
+
+  Tournament.new(finalists(scores, size).map(i => @entrants[i]), @seats, @rounds, @seed) catch _ {
+    panic("enough of a tournament's entrants can hold one of their own")
+  }
 }
 
 // Plays one bout, and returns a line with all that's needed to replay it.
