@@ -10,6 +10,7 @@ import ./lineup { Entrant, RobotCount }
 import ./processor { Program, memory_size }
 import ./replay { Start }
 import ./robot { Place }
+import ./scoring { Score }
 import ./tournament { Rounds, Tournament }
 import ./watch { Ticks, Watch }
 
@@ -36,6 +37,7 @@ data TournamentOptions {
   rounds: Rounds = 100,   // how many sets of starting places to draw
   seed: u64 = 1,          // draws the starting places
   list: Bool,             // first print a line for each bout
+  final: Int?,            // then play a final among the best N, and any that tie with them
 }
 
 Command is cli.Cli
@@ -111,6 +113,10 @@ fn run_bout(files: Robots, options: BoutOptions) {
 }
 
 fn run_tournament(files: Robots, options: TournamentOptions) {
+  if options.final is some(size) and not (options.seats <= size <= files.size) {
+    fail Failure.bad_usage("--final must be from the number of seats to the number of robots")
+  }
+
   entrants = files.map(read_entrant)
   contest = Tournament.new(entrants, options.seats, options.rounds, options.seed) catch error {
     fail Failure.bad_usage(match error {
@@ -120,11 +126,25 @@ fn run_tournament(files: Robots, options: TournamentOptions) {
     })
   }
 
-  io.with_stdout(add => {
-    if not options.list { return add(contest.standings(contest.scores())) }
-    scores = contest.list(print) catch OutputLost {} { return }  // with_stdout says why.
-    add("\n{contest.standings(scores)}")
+  io.with_stdout(_ => {
+    play_stages(contest, options) catch OutputLost {} {}  // with_stdout says why.
   })
+}
+
+fn play_stages(contest: Tournament, options: TournamentOptions) {
+  scores = play_stage(contest, options.list)
+  if options.final is some(size) {
+    print("\nFinal\n")
+    _ = play_stage(contest.final(scores, size), options.list)
+  }
+}
+
+// Plays and prints a tournament or its final, and returns each entrant's total.
+fn play_stage(contest: Tournament, is_listed: Bool) -> List<Score> {
+  scores = if is_listed { contest.list(print) } else { contest.scores() }
+  if is_listed { print("\n") }
+  print(contest.standings(scores))
+  scores
 }
 
 type OutputLost {}
