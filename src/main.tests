@@ -1,5 +1,7 @@
 // These tests run the real main on a simulated machine.
+import random
 import server/scenarios { CommandResult, run_command, write_file }
+import ./samples { any_program }
 
 fn with_robots(scene: fn()) {
   scenarios.run(main, autostart: false, () => {
@@ -697,5 +699,30 @@ test "twins that tie for a final's last place both go through" with scenarios {
 test "the help describes --final" with scenarios {
   with_robots(() => {
     expect run_command("tournament --help").stdout.contains("--final N   then play a final")
+  })
+}
+
+// Reads the table as an organizer would: its first rows, and any that tie with the last of them.
+fn best_in_table(printed: Str, size: Int) -> List<Text> {
+  (_, some(body)) = printed.cut_text("Lost\n") else panic("there's no table")
+  rows = body.lines().map(line => line.words().list()).filter(row => row.size == 6)
+  rows.filter(row => row[2] == rows[size - 1][2] or rows[..size].has(row)).map(row => copy row[1])
+}
+
+test "a final adds just what a tournament of its robots prints" (seed: u64) with scenarios {
+  scenarios.run(main, autostart: false, () => {
+    var rng = random.new(seed)
+    seats = rng.between(2, 4)
+    names = List.filled_by(rng.between(seats, 5), i => "x".repeat(rng.below(9)) + "r{i}")
+    programs = List.filled_by(4, _ => any_program(edit rng))  // With so few, twins are common.
+    for name in names { write_file(name, programs[rng.below(4)]) }
+
+    size = rng.between(seats, names.size)
+    list = if rng.chance(0.5) { " --list" } else { "" }
+    command = "tournament --seats {seats} --rounds {rng.between(1, 2)} --seed {seed}{list}"
+    first = run_command("{command} {names.join(" ")}").stdout
+    alone = run_command("{command} {best_in_table(first, size).join(" ")}").stdout
+    expect run_command("{command} {names.reversed().join(" ")} --final {size}")
+      == CommandResult { stdout: "{first}\nFinal\n{alone}" }
   })
 }
