@@ -2,6 +2,8 @@
 //
 // Each round draws a set of starting places, and plays one bout for every way of seating entrants
 // on them. So whatever luck a place brings, everyone has it equally often, against the same rivals.
+part proofs/tournament
+
 import parallel
 import unicode
 import ./batch/league
@@ -133,6 +135,22 @@ pub fn Tournament.standings(self, scores: [Score]) -> Text {
 // Returns the numbers of the entrants that go through to a final. All who tie for its last place
 // do, since only their names set their order in the table.
 fn finalists(scores: [Score], size: Int) -> List<Int> {
+  // A robot goes through just if fewer than `size` have more points.
+  claim every i in result { 0 <= i < scores.size }
+  claim every i, mine in scores {
+    result.has(i) == (scores.count(other => other.points > mine.points) < size)
+  }
+
+  // Nobody is left out while a robot that did no better goes through, and the final is never short.
+  claim every i in result {
+    every j, other in scores {
+      if other.points >= scores[i].points { result.has(j) }
+    }
+  }
+
+  claim result.size >= min(size, scores.size)
+
+  proof enough_go_through(scores, size)
   List.filled_by(scores.size, i => i).filter(i => rank(scores, scores[i].points) <= size)
 }
 
