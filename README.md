@@ -27,6 +27,7 @@ Source can have at most 1,048,576 bytes, counted as they are in the file. A long
 
 - **`bout`** prints a replay of 2 to 121 robots, or just the ending and any traces with `--brief`. `--at` gives each robot's column, row and facing, counting from 1,1 in the northwest. Without it, `--seed` draws the places. One bout is for watching, since a member who knows the seed can choose a start. Only a tournament ranks robots fairly.
 - **`tournament`** draws `--rounds` sets of places (100) from `--seed` (1). On each, it plays *every* way of seating `--seats` entrants (2), so nobody is luckier than anyone else. That's 870 bouts a round for 30 robots in pairs, but 657,720 in fours. `--list` prints each bout's places, which `bout --at` replays. In each bout, a robot gets 2 points for each rival that it outlasts, and 1 for each that falls in the same tick.
+- **`tournament --final N`** then prints a blank line, `Final`, and a tournament of the first N robots in the table alone. It has the same seats, rounds, seed and `--list`, and no points are carried over. N is from the number of seats to the number of robots. Robots that tie for the last place all go through, so that a name never decides it, and the final then has more than N.
 - **`disassemble`** and **`bout --watch`** show what's inside a robot, as described below.
 
 It exits with 1 for a bad robot, and 2 for a bad command line or a file that can't be read.
@@ -159,6 +160,8 @@ Putting those together for the right robots and ticks, and wording them, is only
 - After every tick, no two robots share a square.
 
 **Proved of the batch engine's processors:** no bytes can crash the interpreter, or keep it from ending its tick. Nor can they crash the tracer, if it doesn't run out of stack. Working out where one jump, store or lookup can go takes a limited number of steps.
+
+**Proved of choosing N finalists,** for any scores: a robot is chosen just if fewer than N have more points. So none is left out while one that did no better is chosen, and at least N are chosen. That the chosen robots then play and print just as they would alone, and that nothing before the final changes, is only tested.
 
 **Proved of the command:** it never reads a file without setting a limit of 1,048,576 bytes or less. That a file at the limit is accepted and soon assembled, and a longer one refused by name, is only tested.
 
