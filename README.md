@@ -135,42 +135,47 @@ There are two engines, which give the same results. The **plain engine**, in src
 A change to the game's rules has to be made in both. For shoving, change src/rules.stet too, and `stet prove` fails until both engines follow it.
 
 ## What's proved, and what's tested
-src/rules.stet states the four rules of shoving once, for the proofs alone.
+Shoving is proved in both engines. A tournament's results as a whole are only tested, and that includes their not depending on the robots' names or order.
 
-**Proved of those rules,** for any crowd (src/proofs/fairness.stet):
+**Proved of the four rules of shoving,** for any number of robots. src/rules.stet states the rules for the proofs, and src/proofs/fairness.stet shows that:
 - Neither the order of the robots, nor turning or mirroring the platform, changes anyone's step.
 - A robot only moves if it, and the unbroken line that moves with it from behind, push more than they resist.
-- Two robots never pass through each other. One with nobody behind it gains no ground on one that meets it head on with the same power.
+- Two robots never pass through each other.
+- If two robots touch head on and drive with the same power, one with nobody behind it can't advance.
 
-**Proved of the plain engine,** for any robots:
+**Proved of the plain engine,** which plays `bout` and tournaments of six or more seats, for any robots:
 - In a tick, every robot senses the same frozen view, acts on it, and takes just the step that the rules give it.
 - After every tick, no two robots share a square, and all that haven't fallen are on the platform.
-- Two bouts that differ only in the order of the entrants, or by a turn of the platform, still do after each tick, and they end in the same tick.
+- Two bouts that differ only in the order of the entrants, or by a turn of the platform, stay alike after each tick, and end in the same tick.
 - No bytes can crash a bout or stall it, and after tick 100 at most one robot is left.
 
-**Proved of a trace,** for any robot:
+**Proved of the batch engine,** which plays tournaments of two to five seats, so long as it's handed robots on different squares of the platform:
+- Given which way and how hard each robot pushes, each takes just the step that the same rules give it. So the two engines shove alike, and neither favors a seat or a direction in doing so.
+- A robot falls just if its step or a crumbling ring leaves it off the platform.
+- After every tick, no two robots share a square.
+
+**Proved of how the batch engine runs programs:**
+- No bytes can crash the interpreter, or keep it from ending its tick.
+- No bytes can crash the first half of compiling a program, which explores its paths (src/batch/tracer.stet), unless it runs out of stack. Working out where any one jump, store or lookup can go takes a limited number of steps.
+
+**Proved of a `--watch` trace,** for any robot:
 - The readings that are worked out for it are those that the robot senses in that tick.
 - On the same readings, a traced processor ends its tick in the same state as an untraced one, and writes the same to the wheels.
 - It records each instruction that runs, in order, with its address and its bytes as they were just before. What it records as written is there afterward, and no other register, memory or throttle has changed.
 
-Putting those together for the right robots and ticks, and wording them, is only tested. So are the line numbers, and that watching leaves the rest of a replay as it was.
+**Proved of choosing N finalists,** for any scores: a robot is chosen just if fewer than N have more points. So none is left out while one that did no better is chosen, and at least N are chosen.
 
-**Proved of the batch engine,** for each bout whose robots enter a heat on different squares of the platform:
-- Given the robots' efforts, each takes just the step that the same rules give it, and falls just if that or a crumbling ring leaves it off. So the two engines shove alike, and neither favors a seat or a direction in doing so.
-- After every tick, no two robots share a square.
-
-**Proved of the batch engine's processors:** no bytes can crash the interpreter, or keep it from ending its tick. Nor can they crash the tracer, if it doesn't run out of stack. Working out where one jump, store or lookup can go takes a limited number of steps.
-
-**Proved of choosing N finalists,** for any scores: a robot is chosen just if fewer than N have more points. So none is left out while one that did no better is chosen, and at least N are chosen. That the chosen robots then play and print just as they would alone, and that nothing before the final changes, is only tested.
-
-**Proved of the command:** it never reads a file without setting a limit of 1,048,576 bytes or less. That a file at the limit is accepted and soon assembled, and a longer one refused by name, is only tested.
+**Proved of the command:** it never reads a file without setting a limit of 1,048,576 bytes or less. There's no limit on time, so a pipe can keep it waiting.
 
 **Only tested,** mostly on real, random and hostile robots:
-- The batch engine's sensors, batteries, interpreter and circuits give the efforts that the plain engine's do.
-- Dealing, saving, turning and merging bouts keeps their robots apart, and changes no result. So it's only tested that whole bouts, the standings and the list are the same in both engines.
-- The tracer as a whole finishes soon, and within its stack.
-- No bytes crash the code that turns a trace into a circuit, or runs one. Its indexes and arithmetic are checked at run time, as are those of the rest of a heat, the schedule and the command.
-- The processor and the battery do what this page says. The processor and the plain engine's shoving agree with slow versions that share no code with them.
-- The record of who fell when, and the scores. A tournament's scores don't depend on names or order, and identical robots tie.
+- The processor, the wheels and the battery do what this page says. The processor and the plain engine's shoving agree with slow versions that share no code with them.
+- Robots start on the places that they're given, and the record of who fell when is right.
+- The scores are right, they don't depend on names or order, and identical robots tie.
+- In the batch engine, robots sense the same frozen view, and choose the same moves and power, as in the plain engine.
+- The batch engine starts robots on different squares, and keeps them so when it pauses, turns or merges bouts. Whole bouts, the standings and the list are the same in both engines.
+- Compiling a program finishes soon, and within its stack. No bytes crash the building or running of its circuit, or the rest of a tournament, where indexes and arithmetic are checked at run time.
+- A trace is printed for the right robots and ticks, with the right words and line numbers, and leaves the rest of the replay as it was.
+- The chosen finalists play and print just as they would alone, and nothing before the final changes.
+- Source at the size limit is accepted and soon assembled, and a longer file is refused by name.
 - What `disassemble` prints assembles to the same bytes. That's tried on all 65,536 pairs, and on drawn robots of any size.
 - The assembler, replays, the command line and the speed.
