@@ -1,7 +1,7 @@
 # Notes
 
 ## Open questions about the spec
-- **Who goes through when robots tie for the last place in a final?** The ticket says the first N in the table. But the table lists tied robots by name, so a member could get in by renaming a file, against rule 6. For now they all go through, and the final has more than N robots. If it must have exactly N, the club needs a tie-break, which no score can give for identical robots.
+None.
 
 ## Rules that must always hold
 1. Two robots never occupy one square.
@@ -38,5 +38,5 @@
 - A robot that drives off the edge and one whose square crumbles in that tick fall together.
 - In the standings, a draw is a bout in which the robot was among the last to fall and nobody remained. Robots with equal points share a rank, and are listed by name.
 - A tournament is refused if its number of bouts doesn't fit in 63 bits. Any smaller one is played, however long it takes.
-- `--final N` takes every robot whose rank is N or better, so a tie for the last place lets them all through.
+- `--final N` takes every robot whose rank is N or better, so a tie for the last place lets them all through, with no tie-break.
 - An N that's below the number of seats or above the number of robots is a bad command line, even if a robot is bad too. If `--final` is given twice, only the last one is looked at.
