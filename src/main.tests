@@ -186,6 +186,59 @@ test "a bad robot is refused" with scenarios {
   })
 }
 
+test "a wheel command isn't a sensor, and a sensor isn't a wheel command" with scenarios {
+  with_robots(() => {
+    inputs = "bumpers, edge_ahead, edge_right, edge_behind, edge_left, battery or countdown"
+    write_file(
+      "slip.asm",
+      "look: in b, edge_ahead\nin a, right ; the edge on my right\njump look\n",
+    )
+    expect run_command("assemble slip.asm") == refusal(1, "slip.asm:2: expected an input: {inputs}")
+
+    commands = "coast, forward, backward, left, right or brace"
+    write_file("slip.asm", "; turns\n\ngo: out wheels, edge_right\njump go\n")
+    expect run_command("tournament ram.bin slip.asm")
+      == refusal(1, "slip.asm:3: expected a wheel command: {commands}")
+  })
+}
+
+test "everywhere else, their names are numbers" with scenarios {
+  with_robots(() => {
+    write_file(
+      "fine.asm",
+      """
+        top: in a, edge_right
+        in a, 4
+        in a, [right]
+        in a, top
+        set b, left
+        in c, b
+        out throttle, backward
+        out throttle, battery
+        out wheels, [battery]
+        out wheels, 2
+        byte 0xa0, right
+
+        """,
+    )
+    stdout = """
+      in a, edge_right ; 0
+      in a, edge_left ; 2
+      in a, [4] ; 4
+      in a, bumpers ; 6
+      set b, 3 ; 8
+      in c, b ; 10
+      out throttle, 2 ; 12
+      out throttle, 5 ; 14
+      out wheels, [5] ; 16
+      out wheels, backward ; 18
+      in a, edge_left ; 20
+
+      """
+    expect run_command("disassemble fine.asm") == CommandResult { stdout }
+  })
+}
+
 test "source may have 1,048,576 bytes, and no more, whatever they are" with scenarios {
   with_robots(() => {
     command = each("bout log BIG.ASM", "tournament log BIG.ASM --rounds 1", "assemble BIG.ASM")
