@@ -39,6 +39,51 @@ test "a mistake is reported with its line" {
   expect problem_in(each("x: x:", "a:", "left:")) == (1, :name_taken)
 }
 
+// These are README.md's names, in the order of their numbers.
+const inputs = "bumpers edge_ahead edge_right edge_behind edge_left battery countdown"
+const commands = "coast forward backward left right brace"
+
+// Every way that a line can begin, up to its value.
+fn every_start() -> List<Text> {
+  var starts: List<Text> = ["jump", "out wheels,", "out throttle,"]
+  for mnemonic in "set add sub and or xor shr less store in jz jnz call".words() {
+    for register in "a b c d".words() { starts.push("{mnemonic} {register},") }
+  }
+
+  starts
+}
+
+test "a robot never reads a sensor or gives a wheel command other than the one that's named" {
+  for start in every_start() + ["byte", "byte 0xa0,"] {
+    for names in [inputs, commands] {
+      is_in_place = if start.starts_with("in ") {
+        names == inputs
+      } else {
+        start != "out wheels," or names == commands
+      }
+
+      for position, name in names.words().list() {
+        source = "wait\nhere: {start}\t{name} ; as meant"
+        if is_in_place {
+          expect assemble(source) == assemble("wait\n{start} {position}")
+        } else {
+          expect problem_in(source) is some((2, _))
+        }
+      }
+    }
+  }
+}
+
+test "in brackets, any name is an address" {
+  for start in every_start() {
+    for names in [inputs, commands] {
+      for position, name in names.words().list() {
+        expect assemble("{start} [{name}]") == assemble("{start} [{position}]")
+      }
+    }
+  }
+}
+
 table Ending | characters: Str {
   lf         | "\n"
   cr_lf      | "\r\n"
