@@ -75,7 +75,7 @@ An instruction is two bytes: `16 * operation + 4 * mode + r`, and an argument. T
 | out 0 | `wheels` | 0 `coast`, 1 `forward`, 2 `backward`, 3 `left`, 4 `right` or 5 `brace`. Anything else coasts |
 | out 1 | `throttle` | the power, which starts at 1 and stays as it's set. More than 3 counts as 3 |
 
-Other ports read 0 and ignore writes. In source, a number is decimal, hexadecimal (`0x1f`), a label, or the name of an input or a wheel command. `byte 1, 2` lays out data, and `;` starts a comment. LF, CR LF and a lone CR each end one line, and any comment on it, and a file may mix them. robots/ has four samples.
+Other ports read 0 and ignore writes. In source, a number is decimal, hexadecimal (`0x1f`), a label, or the name of an input or a wheel command. But a wheel command as the whole value of `in` is a mistake, as in `in a, right`, and so is an input as the whole value of `out wheels`. `byte 1, 2` lays out data, and `;` starts a comment. LF, CR LF and a lone CR each end one line, and any comment on it, and a file may mix them. robots/ has four samples.
 
 ## Seeing inside a robot
 `disassemble ROBOT` reads a robot as `bout` does, and prints source that assembles to exactly its bytes. Each pair of bytes gets a line, with its address as a comment. A pair that no instruction assembles to is data, as in `byte 193, 4 ; 6`, and so is an odd last byte.

@@ -8,6 +8,8 @@ pub table Problem   | message: Str {
   bad_register      | "expected a register: a, b, c or d"
   bad_port          | "expected an output port: wheels or throttle"
   bad_value         | "expected a number from 0 to 255, or a name that's defined"
+  not_an_input      | "expected an input: bumpers, edge_ahead, edge_right, edge_behind, edge_left, battery or countdown"
+  not_a_command     | "expected a wheel command: coast, forward, backward, left, right or brace"
   bad_label         | "a label is made of letters, digits and _, and can't start with a digit"
   name_taken        | "this label's name is already in use"
   too_long          | "the program doesn't fit in 256 bytes"
@@ -95,10 +97,12 @@ fn Statement.bytes(self, names: Names) -> List<u8> {
     (:wait | :jump, _) => fail Problem.wrong_operands
     (:output, [name, value]) => {
       output = Output.from_name(name) else fail Problem.bad_port
+      if output == :wheels and Input.from_name(value) is not none { fail Problem.not_a_command }
       instruction(operation, u8(Int(output)), value, names)
     }
     (_, [name, value]) => {
       register = register_number(name) else fail Problem.bad_register
+      if operation == :input and Command.from_name(value) is not none { fail Problem.not_an_input }
       instruction(operation, register, value, names)
     }
     else => fail Problem.wrong_operands

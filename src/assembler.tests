@@ -74,6 +74,21 @@ test "a robot never reads a sensor or gives a wheel command other than the one t
   }
 }
 
+test "the message for a misplaced name lists all that belong there" {
+  for input in Input.all {
+    expect Problem.not_an_input.message.contains(" {input.name}")
+  }
+
+  for command in Command.all {
+    expect Problem.not_a_command.message.contains(" {command.name}")
+  }
+}
+
+test "a label that only resembles such a name is still a number" {
+  label = each("Right", "right_", "BATTERY", "edge")
+  expect assemble("in a, {label}\n{label}: out wheels, {label}") == [0xa0, 2, 0xb0, 2]
+}
+
 test "in brackets, any name is an address" {
   for start in every_start() {
     for names in [inputs, commands] {
