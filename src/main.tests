@@ -258,6 +258,14 @@ test "source may have 1,048,576 bytes, and no more, whatever they are" with scen
   })
 }
 
+test "source that isn't UTF-8 is a bad robot" with scenarios {
+  with_robots(() => {
+    write_file("ram.asm", concat(["; caf", [u8(0xe9)], "\n", rammer]))
+    expect run_command("tournament ram.asm fox.asm")
+      == refusal(1, "ram.asm: source must be UTF-8 text")
+  })
+}
+
 test "a bout that can't be set up is refused" with scenarios {
   with_robots(() => {
     expect run_command("bout log log --at 1,1,east --at 1,1,west")
