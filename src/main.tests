@@ -266,6 +266,29 @@ test "source that isn't UTF-8 is a bad robot" with scenarios {
   })
 }
 
+// Runs a command on a file that can be read, so that any fault is the robot's.
+fn check_blame(command: Str, name: Str, contents: [u8]) {
+  write_file(name, contents)
+  ran = run_command("{command} {name}")
+  is_source = name.ends_with(".asm") or command == "assemble"
+  if is_source and contents.utf8() is none {
+    expect ran == refusal(1, "{name}: source must be UTF-8 text")
+  } else if ran.exit_code != 0 {
+    expect ran.exit_code == 1 and ran.stdout == "" and ran.stderr.starts_with("arena: {name}:")
+  }
+}
+
+test "whatever is in a member's file, it's accepted or it's a bad robot" (damage: List<u8>, at: u8)
+    with scenarios {
+  with_robots(() => {
+    cut = Int(at) % (rammer.size + 1)
+    contents = concat([rammer[..cut], damage, rammer[cut..]])
+    for command in ["assemble", "disassemble", "bout log --brief", "tournament log --rounds 1"] {
+      for name in ["entry.asm", "entry.bin"] { check_blame(command, name, contents) }
+    }
+  })
+}
+
 test "a bout that can't be set up is refused" with scenarios {
   with_robots(() => {
     expect run_command("bout log log --at 1,1,east --at 1,1,west")
