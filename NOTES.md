@@ -33,7 +33,7 @@ None.
 - Drawn places can be anywhere on the platform, facing any way.
 - An empty file, or source with only comments, is a robot that always coasts.
 - A robot's file may be a pipe, which makes the command wait until its writer ends or passes the size limit.
-- Source that's within the size limit but isn't UTF-8 counts as a file that can't be read.
+- Source that's over the size limit is refused for its size, even if it isn't UTF-8 either.
 - Driving with no power is the same as coasting. Power is paid for even if the robot is stopped.
 - A robot that drives off the edge and one whose square crumbles in that tick fall together.
 - In the standings, a draw is a bout in which the robot was among the last to fall and nobody remained. Robots with equal points share a rank, and are listed by name.

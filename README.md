@@ -23,7 +23,7 @@ Build it with `stet build -o tmp/arena`. Then:
 
 A robot is a file of up to 256 bytes, or assembly source if its name ends in `.asm`, in any mix of capital and small letters. Only the name decides: source saved as `ram.txt` or `ram.asm.txt` is played as bytes, with no warning, if it fits in 256. `assemble` takes source under any name.
 
-Source can have at most 1,048,576 bytes, counted as they are in the file. A longer or endless file is a bad robot, in every command.
+Source can have at most 1,048,576 bytes, counted as they are in the file. A longer or endless file is a bad robot, in every command, and so is source that isn't UTF-8.
 
 - **`bout`** prints a replay of 2 to 121 robots, or just the ending and any traces with `--brief`. `--at` gives each robot's column, row and facing, counting from 1,1 in the northwest. Without it, `--seed` draws the places. One bout is for watching, since a member who knows the seed can choose a start. Only a tournament ranks robots fairly.
 - **`tournament`** draws `--rounds` sets of places (100) from `--seed` (1). On each, it plays *every* way of seating `--seats` entrants (2), so nobody is luckier than anyone else. That's 870 bouts a round for 30 robots in pairs, but 657,720 in fours. `--list` prints each bout's places, which `bout --at` replays. In each bout, a robot gets 2 points for each rival that it outlasts, and 1 for each that falls in the same tick.

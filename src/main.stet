@@ -53,8 +53,12 @@ type Failure = bad_robot(Text) | bad_usage(Text)
 const max_source_bytes = 1_048_576
 
 fn read_source(file: cli.File) -> Assembly {
-  source = io.read_text(file.path(), max_source_bytes) catch io.Error { reason: :too_large, .. } {
-    fail Failure.bad_robot("{file.text()}: source can have at most {max_source_bytes} bytes")
+  source = io.read_text(file.path(), max_source_bytes) catch error {
+    fail Failure.bad_robot(match error.reason {
+      :too_large => "{file.text()}: source can have at most {max_source_bytes} bytes"
+      :not_utf8 => "{file.text()}: source must be UTF-8 text"
+      else => fail error
+    })
   }
 
   assembler.assemble_with_lines(source) catch error {

@@ -183,6 +183,7 @@ test "a bad robot is refused" with scenarios {
     expect run_command("bout large log") == refusal(1, "large: a robot can have at most 256 bytes")
     expect run_command("bout bad.asm log") == refusal(1, "bad.asm:2: there's no such operation")
     expect run_command("bout x log") == refusal(2, "\"x\": no such file or folder")
+    expect run_command("bout x.asm log") == refusal(2, "\"x.asm\": no such file or folder")
   })
 }
 
