@@ -353,6 +353,41 @@ test "a tournament that can't be held is refused" with scenarios {
   })
 }
 
+test "names that differ only by what can't be seen are repeated names" with scenarios {
+  with_robots(() => {
+    twin = each("bull .asm", "bull\u{200b}.asm", "bull\u{200e}.asm")
+    write_file(twin, rammer)
+    expect run_command("tournament '{twin}' fox.asm bull.asm")
+      == refusal(2, "two robots are named bull")
+    expect run_command("bout '{twin}' bull.asm --brief").exit_code == 0
+
+    (first, second) = ("\u{200b}\u{a0}ram.asm", "r\u{ad}am\u{feff} .asm")
+    for name in [first, second] { write_file(name, rammer) }
+    expect run_command("tournament '{first}' sumo.asm '{second}'")
+      == refusal(2, "two robots are named ram")
+  })
+}
+
+test "names that are printed alike are repeated names" with scenarios {
+  with_robots(() => {
+    (first, second) = ("x\u{1b}", each("x\u{1}", "x\u{fffd}", "x\u{200e}", "x\u{200f} "))
+    for name in [first, second] { write_file(name, rammer) }
+    expect run_command("tournament '{first}' '{second}'")
+      == refusal(2, "two robots are named x\u{fffd}")
+  })
+}
+
+test "a name is printed and ordered with all that's in it" with scenarios {
+  with_robots(() => {
+    names = ["a", " z", "\u{200e}b", "\u{200b}c"]
+    for name in names { write_file(name, rammer) }
+    rows = run_command("tournament '{names.join("' '")}' --rounds 1").stdout
+    for row, name in [" z", "a", "\u{200b}c", "\u{fffd}b"] {
+      expect rows.lines()[1 + row].starts_with("   1  {name} ")
+    }
+  })
+}
+
 test "a trace tells apart a bad wheel command, a wait and the limit" with scenarios {
   with_robots(() => {
     write_file("idle.asm", "")
