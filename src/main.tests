@@ -1,5 +1,5 @@
 // These tests run the real main on a simulated machine.
-import random
+import random { Rng }
 import server/scenarios { CommandResult, run_command, write_file }
 import ./samples { any_program }
 
@@ -365,6 +365,41 @@ test "names that differ only by what can't be seen are repeated names" with scen
     for name in [first, second] { write_file(name, rammer) }
     expect run_command("tournament '{first}' sumo.asm '{second}'")
       == refusal(2, "two robots are named ram")
+  })
+}
+
+const unseen = "\u{ad}\u{200b}\u{200c}\u{200d}\u{200e}\u{200f}\u{2060}\u{feff}"
+
+fn padding(edit rng: Rng, chars: Str) -> Text {
+  List.filled_by(rng.below(3), _ => "{chars.char_list()[rng.below(chars.char_count())]}").join("")
+}
+
+// Returns another spelling of a name, which a reader would take for the same.
+fn disguised(edit rng: Rng, name: Str) -> Text {
+  around = " \u{a0}".repeat(4) + unseen
+  var spelling = padding(edit rng, around)
+  for char in name.chars { spelling.add("{char}{padding(edit rng, unseen)}") }
+  spelling + padding(edit rng, around)
+}
+
+test "a tournament is refused just if two names read the same" (seed: u64) with scenarios {
+  scenarios.run(main, autostart: false, () => {
+    var rng = random.new(seed)
+
+    // These all count as different. The last has a Cyrillic letter.
+    choices: List<Text> = ["ab", "Ab", "a b", "a  b", "a\u{a0}b", "ab\u{200a}", "\u{430}b"]
+    names = List.filled_by(rng.between(2, 4), _ => choices[rng.below(choices.size)])
+    files = List.filled_by(names.size, i => "{i}/{disguised(edit rng, names[i])}.asm")
+    for file in files { write_file(file, rammer) }
+
+    ran = run_command("tournament '{files.join("' '")}' --rounds 1 --final 2")
+    expect run_command("tournament '{files.reversed().join("' '")}' --rounds 1 --final 2") == ran
+    repeated = names.filter(name => names.count(other => other == name) > 1)
+    if repeated.is_empty() {
+      expect ran.exit_code == 0
+    } else {
+      expect repeated.any(name => ran == refusal(2, "two robots are named {name}"))
+    }
   })
 }
 
