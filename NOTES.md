@@ -23,6 +23,8 @@ None.
 - A robot chooses its power, from 0 to 3, and pays for it from a battery.
 - A robot that drives can't be shoved sideways. A chain that runs into its side waits for it to leave.
 - A robot is named after its file, without the folder or the extension, and keeps its capitals. A bout may have the same robot twice, but a tournament refuses two with one name.
+- A control character or a direction mark in a name is printed as U+FFFD. Names are compared both as they're given and as they're printed, so `x` and U+200E clashes with `x`, and also with `x` and a tab.
+- The refusal of a repeated name gives what's left of it after the comparison, which may be nothing.
 - A replay letters the robots in the reading order of their starting squares, with two letters each if there are more than 26.
 - A replay draws a tick only if someone moves or falls, or a ring crumbles. Other ticks get a line, which repeats share, unless the tick has a trace.
 - A tick's traces come in letter order, just before its picture or line, and each is a paragraph.

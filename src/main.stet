@@ -77,10 +77,10 @@ fn read_entrant(file: cli.File) -> Entrant {
   file_name = file.text().cut_last('/').1 else file.text()
   (stem, extension) = file_name.cut_last('.')
   is_source = extension is some(letters) and letters.bytes.equals_no_case_ascii("asm")
-  name = printf.replace_control_chars(if stem.is_empty() { file_name } else { stem })
-  if not is_source { return Entrant { name, program: read_bytes(file) } }
+  name = if stem.is_empty() { file_name } else { stem }
+  if not is_source { return Entrant.new(name, read_bytes(file)) }
   Assembly { program, lines } = read_source(file)
-  Entrant { name, program, lines }
+  Entrant.new(name, program, lines)
 }
 
 fn pair_up(entrants: [Entrant], places: [Place]) -> List<Start> {

@@ -3,7 +3,7 @@ import ./samples { any_program }
 import ./watch { Ticks }
 
 fn start(name: Str, take program: List<u8>, place: Str) -> Start {
-  Start { entrant: Entrant { name, program }, place: Place.read(place) else panic("a bad place") }
+  Start { entrant: Entrant.new(name, program), place: Place.read(place) else panic("a bad place") }
 }
 
 test "a replay shows what each robot did and where that left it" {
@@ -54,7 +54,7 @@ test "ticks that repeat each other share a line" {
 
 test "every robot on a full platform has its own letters" {
   places = lineup.draw_places(0, 1, lineup.max_robots)
-  starts = places.map(place => Start { entrant: Entrant { name: "log", program: [] }, place })
+  starts = places.map(place => Start { entrant: Entrant.new("log", []), place })
   text = replay(starts, true)
   expect Set.of(text.lines().map(line => line[..2])).size == 121
   expect text.starts_with("AA log fell in tick 20\n") and text.ends_with("CI log wins\n")
@@ -71,7 +71,7 @@ fn drawn_starts(seed: u64) -> List<Start> {
   var rng = random.new(seed), starts = List<Start>()
   for place in lineup.draw_places(seed, 1, rng.between(2, 8)).sorted_by(place => place.square) {
     name = "{Char("pqr"[rng.below(3)])}"
-    starts.push(Start { entrant: Entrant { name, program: any_program(edit rng) }, place })
+    starts.push(Start { entrant: Entrant.new(name, any_program(edit rng)), place })
   }
 
   starts

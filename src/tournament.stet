@@ -33,16 +33,14 @@ pub fn Tournament.new(
   seed: u64,
 ) -> Tournament {
   if entrants.size < seats { fail SetupError.too_few_entrants }
-  by_name = entrants.sorted_by(entrant => entrant.name[..])
-  for i in 1..by_name.size {
-    if by_name[i].name == by_name[i - 1].name { fail SetupError.name_used_twice(by_name[i].name) }
-  }
+  if lineup.repeated_name(entrants) is some(name) { fail SetupError.name_used_twice(name) }
 
   var bout_count: Int = rounds
   for seat in 0..seats {
     bout_count = bout_count.checked_mul(entrants.size - seat) else fail SetupError.too_many_bouts
   }
 
+  by_name = entrants.sorted_by(entrant => entrant.name[..])
   seatings_per_round = bout_count / rounds
   Tournament { entrants: by_name, seats, rounds, seed, seatings_per_round, bout_count }
 }

@@ -4,7 +4,7 @@ import ./samples { any_program, club_programs, random_program }
 
 fn field(seed: u64, count: Size) -> List<Entrant> {
   var rng = random.new(seed)
-  List.filled_by(count, i => Entrant { name: "robot {i}", program: random_program(edit rng) })
+  List.filled_by(count, i => Entrant.new("robot {i}", random_program(edit rng)))
 }
 
 test "a round has every seating once, all on the same places" {
@@ -43,12 +43,12 @@ test "a score depends on a robot's bytes, and not on its name or order" (seed: u
   )
 
   order = rng.sample([0, 1, 2, 3], 4)
-  renamed = List.filled_by(4, i => Entrant { name: "{i}", program: entrants[order[i]].program })
+  renamed = List.filled_by(4, i => Entrant.new("{i}", entrants[order[i]].program))
   expect Tournament.new(renamed.reversed(), seats, 1, seed).scores() == order.map(i => scores[i])
 }
 
 fn entrants_of(programs: [Program]) -> List<Entrant> {
-  List.filled_by(programs.size, i => Entrant { name: "robot {i}", program: programs[i] })
+  List.filled_by(programs.size, i => Entrant.new("robot {i}", programs[i]))
 }
 
 // Compares the scores and the list with those of bouts that are played one at a time.
@@ -69,7 +69,7 @@ test "so are those of any field, with names of any length" (seed: u64) {
   var rng = random.new(seed)
   seats = rng.between(2, 5)
   entrants = List.filled_by(rng.between(seats, 5), i => {
-    Entrant { name: "é".repeat(rng.below(40)) + "x".repeat(i), program: any_program(edit rng) }
+    Entrant.new("é".repeat(rng.below(40)) + "x".repeat(i), any_program(edit rng))
   })
 
   Tournament.new(entrants, seats, rng.between(1, 6 - seats), seed).check()
@@ -110,7 +110,7 @@ test "who is in a final doesn't depend on names or order" (seed: u64, seats: Sea
   var entrants = field(seed, 5), rng = random.new(seed)
   entrants[4].program = entrants[0].program
   order = rng.sample([0, 1, 2, 3, 4], 5)
-  renamed = List.filled_by(5, i => Entrant { name: "{i}", program: entrants[order[i]].program })
+  renamed = List.filled_by(5, i => Entrant.new("{i}", entrants[order[i]].program))
   (first, second) =
     (Tournament.new(entrants, seats, 1, seed), Tournament.new(renamed.reversed(), seats, 1, seed))
   (first_scores, second_scores) = (first.scores(), second.scores())

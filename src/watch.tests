@@ -7,7 +7,7 @@ fn first_trace(source: Str) -> Text {
   var bout = Bout.new()
   bout.enter([], Place { square: square_at(3, 5), facing: :north })
   bout.enter(program, Place { square: square_at(3, 4), facing: :east })
-  describe_tick(bout, 1, "B bot", Entrant { name: "bot", program, lines })
+  describe_tick(bout, 1, "B bot", Entrant.new("bot", program, lines))
 }
 
 // Returns that trace without its first three lines.
