@@ -18,6 +18,10 @@ fn refusal(exit_code: u8, message: Str) -> CommandResult {
   CommandResult { exit_code, stderr: "arena: {message}\n" }
 }
 
+fn warning(file: Str) -> Text {
+  "arena: {file}: this robot is empty, so it will only coast\n"
+}
+
 test "a bout starts from the places that are given" with scenarios {
   with_robots(() => {
     expect run_command("bout ./ram.bin log --at 8,6,east --at 10,6,north --brief")
@@ -171,6 +175,28 @@ test "a file may mix its line endings, and a message counts them all" with scena
 
     write_file("slip.asm", "; one\rwait\r\n\n\rbogus\rwait\r")
     expect run_command("assemble slip.asm") == refusal(1, "slip.asm:5: there's no such operation")
+  })
+}
+
+test "an empty robot plays, with a warning" with scenarios {
+  with_robots(() => {
+    write_file("mine.bin", "")
+    stdout = """
+      Rank  Robot  Points  Won  Drawn  Lost
+         1  fox        40   20      0     0
+         2  rock       20   10      0    10
+         3  mine        0    0      0    20
+      30 bouts, seed 1
+
+      """
+    expect run_command("tournament fox.asm mine.bin rock.asm --rounds 5")
+      == CommandResult { stdout, stderr: warning("mine.bin") }
+
+    write_file("ram.asm", rammer)
+    write_file("club/quiet.asm", "; nothing yet\nlater:\n")
+    ending = "B quiet fell in tick 2\nA ram wins\n"
+    expect run_command("bout ram.asm club/quiet.asm --at 9,6,east --at 10,6,north --brief")
+      == CommandResult { stdout: ending, stderr: warning("club/quiet.asm") }
   })
 }
 
