@@ -200,6 +200,64 @@ test "an empty robot plays, with a warning" with scenarios {
   })
 }
 
+// A blank and its stand-in fill the memory with the same zeros, and come in the same order among
+// the other robots, but only the blank is empty.
+table Entry | extension: Str | contents: Str             | stand_in: Str? = none {
+  no_bytes  | "bin"          | ""                        | "\0"
+  no_source | "asm"          | ""                        | "byte 0"
+  comments  | "ASM"          | "\u{feff}; wait\r top:\n" | "byte 0"
+  zeros     | "bin"          | "\0\0"
+  waits     | "asm"          | "wait"
+  as_bytes  | "txt"          | "; not source"
+  rams      | "asm"          | rammer
+}
+
+type Entries = List<Entry> where 2 <= it.size <= 4
+
+test "a contest warns of just its empty entries, in order, and is otherwise the same" (
+  entries: Entries,
+) with scenarios {
+  scenarios.run(main, autostart: false, () => {
+    files = List.filled_by(entries.size, i => "club/{"mzap"[i..=i]}.{entries[i].extension}")
+    robots = files.join(" ")
+    commands: List<Text> = [
+      "bout {robots}",
+      "bout {robots} --watch m --ticks 1 --brief",
+      "tournament {robots} --rounds 1",
+      "tournament {robots} --rounds 1 --list --final {files.size}",
+    ]
+
+    for i, entry in entries { write_file(files[i], entry.stand_in else entry.contents) }
+    unwarned = commands.map(command => run_command(command))
+    var stderr = ""
+    for i, entry in entries {
+      write_file(files[i], entry.contents)
+      if entry.stand_in is not none { stderr.add(warning(files[i])) }
+    }
+
+    for i, command in commands {
+      expect unwarned[i].stderr == ""
+      expect run_command(command) == CommandResult { stdout: unwarned[i].stdout, stderr }
+    }
+  })
+}
+
+test "a file that's entered twice is warned of twice, each on one line" with scenarios {
+  with_robots(() => {
+    write_file("x\ny", "")
+    expect run_command("bout log 'x\ny' ram.bin log").stderr
+      == warning("log") + warning("x\\ny") + warning("log")
+  })
+}
+
+test "assemble and disassemble don't warn" with scenarios {
+  with_robots(() => {
+    write_file("quiet.asm", "; nothing yet")
+    expect run_command("{each("assemble", "disassemble")} {each("quiet.asm", "log")}")
+      == CommandResult {}
+  })
+}
+
 test "a bad robot is refused" with scenarios {
   with_robots(() => {
     write_file("full", List.filled(256, u8(0)))
