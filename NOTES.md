@@ -17,6 +17,7 @@ None.
 11. For any robot, assembling what `disassemble` prints gives exactly its bytes.
 12. A final prints just what a tournament of its robots alone would print.
 13. Asking for a final changes nothing that's printed before it.
+14. No empty robot plays without a warning, and a warning never changes standard output or the exit status.
 
 ## Other rules that a user would notice
 - The platform's outer ring crumbles at fixed ticks, until one square is left. If the last robots fall in the same tick, nobody remains, and they draw.
@@ -33,7 +34,8 @@ None.
 - A name that no robot has, `--ticks` without `--watch`, and ticks that are malformed, backward or outside 1 to 100 are bad command lines, which print nothing on standard output.
 - `bout --seed N` uses the places of round 1 of a tournament with that seed, and deals them in the order of the robots' bytes, so it isn't fair by itself. With `--at`, the seed is ignored.
 - Drawn places can be anywhere on the platform, facing any way.
-- An empty file, or source with only comments, is a robot that always coasts.
+- Only a robot with no bytes is warned of, and not one that's all zeros. A file that's entered twice is warned of twice, and if standard error can't be written, the contest goes on.
+- A final doesn't repeat a warning, a command that's refused gives only its refusal, and `assemble` and `disassemble` don't warn.
 - A robot's file may be a pipe, which makes the command wait until its writer ends or passes the size limit.
 - Source that's over the size limit is refused for its size, even if it isn't UTF-8 either.
 - Driving with no power is the same as coasting. Power is paid for even if the robot is stopped.

@@ -23,6 +23,8 @@ Build it with `stet build -o tmp/arena`. Then:
 
 A robot is a file of up to 256 bytes, or assembly source if its name ends in `.asm`, in any mix of capital and small letters. Only the name decides: source saved as `ram.txt` or `ram.asm.txt` is played as bytes, with no warning, if it fits in 256. `assemble` takes source under any name.
 
+A robot with no bytes still plays, and coasts. That includes source with only comments, a pipe that gives nothing, and the file that a failed `assemble x.asm > x.bin` leaves. So `bout` and `tournament` first say `arena: FILE: this robot is empty, so it will only coast` on standard error, once for each such entry, in the order given.
+
 Source can have at most 1,048,576 bytes, counted as they are in the file. A longer or endless file is a bad robot, in every command, and so is source that isn't UTF-8.
 
 - **`bout`** prints a replay of 2 to 121 robots, or just the ending and any traces with `--brief`. `--at` gives each robot's column, row and facing, counting from 1,1 in the northwest. Without it, `--seed` draws the places. One bout is for watching, since a member who knows the seed can choose a start. Only a tournament ranks robots fairly.

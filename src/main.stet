@@ -83,6 +83,16 @@ fn read_entrant(file: cli.File) -> Entrant {
   Entrant.new(name, program, lines)
 }
 
+// Call this only when nothing can refuse the contest any more, since a refusal has to stand alone.
+fn warn_of_empty(files: [cli.File], entrants: [Entrant]) {
+  for i, entrant in entrants {
+    if entrant.program.is_empty() {
+      file = system.unquoted_line(files[i].text())
+      Log.line("arena: {file}: this robot is empty, so it will only coast")
+    }
+  }
+}
+
 fn pair_up(entrants: [Entrant], places: [Place]) -> List<Start> {
   List.filled_by(entrants.size, i => Start { entrant: entrants[i], place: places[i] })
 }
@@ -113,6 +123,7 @@ fn run_bout(files: Robots, options: BoutOptions) {
     fail Failure.bad_usage("two robots can't start on one square")
   }
 
+  warn_of_empty(files, entrants)
   io.with_stdout(add => add(text))
 }
 
@@ -130,6 +141,7 @@ fn run_tournament(files: Robots, options: TournamentOptions) {
     })
   }
 
+  warn_of_empty(files, entrants)
   io.with_stdout(_ => {
     play_stages(contest, options) catch OutputLost {} {}  // with_stdout says why.
   })

@@ -1,6 +1,6 @@
 // These tests run the real main on a simulated machine.
 import random { Rng }
-import server/scenarios { CommandResult, run_command, write_file }
+import server/scenarios { CommandResult, read_file_bytes, run_command, write_file }
 import ./samples { any_program }
 
 fn with_robots(scene: fn()) {
@@ -25,7 +25,7 @@ fn warning(file: Str) -> Text {
 test "a bout starts from the places that are given" with scenarios {
   with_robots(() => {
     expect run_command("bout ./ram.bin log --at 8,6,east --at 10,6,north --brief")
-      == CommandResult { stdout: "B log fell in tick 3\nA ram wins\n" }
+      == CommandResult { stdout: "B log fell in tick 3\nA ram wins\n", stderr: warning("log") }
   })
 }
 
@@ -117,10 +117,12 @@ fn play_against_idle(name: Str, contents: [u8]) -> CommandResult {
   run_command("bout {name} idle.bin --at 9,6,east --at 10,6,north --brief")
 }
 
+const idle_warning = warning("idle.bin")
+
 test "source may have a name in capitals" with scenarios {
   with_robots(() => {
     expect play_against_idle("RAM.ASM", rammer)
-      == CommandResult { stdout: "B idle fell in tick 2\nA RAM wins\n" }
+      == CommandResult { stdout: "B idle fell in tick 2\nA RAM wins\n", stderr: idle_warning }
 
     write_file("ram.asm", rammer)
     write_file("SLIP.ASM", "wait\njump nowhere\n")
@@ -134,7 +136,7 @@ test "a name that ends in .asm, in any capitals, plays as source" with scenarios
     stem = each("ram", "Ram.v2", "ram.bin")
     name = "{stem}.{each("a", "A")}{each("s", "S")}{each("m", "M")}"
     expect play_against_idle(name, rammer)
-      == CommandResult { stdout: "B idle fell in tick 2\nA {stem} wins\n" }
+      == CommandResult { stdout: "B idle fell in tick 2\nA {stem} wins\n", stderr: idle_warning }
   })
 }
 
@@ -151,9 +153,12 @@ test "any other name plays as bytes, though assemble takes it as source" with sc
 test "a lone CR ends a line, and any comment on it" with scenarios {
   with_robots(() => {
     expect play_against_idle("ram.asm", each("; rams\r", "") + "go: out wheels, forward\rjump go\r")
-      == CommandResult { stdout: "B idle fell in tick 2\nA ram wins\n" }
+      == CommandResult { stdout: "B idle fell in tick 2\nA ram wins\n", stderr: idle_warning }
     expect play_against_idle("quiet.asm", "; nothing yet\r; out wheels, forward\r")
-      == CommandResult { stdout: "B idle fell in tick 40\nA quiet wins\n" }
+      == CommandResult {
+        stdout: "B idle fell in tick 40\nA quiet wins\n",
+        stderr: warning("quiet.asm") + idle_warning,
+      }
 
     write_file("ram.asm", rammer)
     write_file("TWIN.ASM", "; rams\rgo: out wheels, forward\rjump go\r")
@@ -171,7 +176,7 @@ test "a file may mix its line endings, and a message counts them all" with scena
   with_robots(() => {
     mixed = "; rams\r\ngo: ; start\r  out wheels, forward ; push\n\r  jump go"
     expect play_against_idle("Ram.Asm", mixed)
-      == CommandResult { stdout: "B idle fell in tick 2\nA Ram wins\n" }
+      == CommandResult { stdout: "B idle fell in tick 2\nA Ram wins\n", stderr: idle_warning }
 
     write_file("slip.asm", "; one\rwait\r\n\n\rbogus\rwait\r")
     expect run_command("assemble slip.asm") == refusal(1, "slip.asm:5: there's no such operation")
@@ -246,7 +251,7 @@ test "a file that's entered twice is warned of twice, each on one line" with sce
   with_robots(() => {
     write_file("x\ny", "")
     expect run_command("bout log 'x\ny' ram.bin log").stderr
-      == warning("log") + warning("x\\ny") + warning("log")
+      == warning("log") + warning("x\\x0ay") + warning("log")
   })
 }
 
@@ -391,7 +396,9 @@ test "twins share a rank, whatever the order" with scenarios {
   with_robots(() => {
     write_file("twin", "")
     standings = run_command("tournament twin rock.asm log --rounds 5")
-    expect run_command("tournament log twin rock.asm --rounds 5") == standings
+    expect standings.stderr == warning("twin") + warning("log")
+    expect run_command("tournament log twin rock.asm --rounds 5")
+      == CommandResult { ..standings, stderr: warning("log") + warning("twin") }
     expect standings.stdout == """
       Rank  Robot  Points  Won  Drawn  Lost
          1  rock       40   20      0     0
@@ -550,7 +557,7 @@ test "a trace tells apart a bad wheel command, a wait and the limit" with scenar
 
       """
     expect run_command("bout slow.asm idle.asm --at 11,6,east --at 6,6,north --watch slow --brief")
-      == CommandResult { stdout }
+      == CommandResult { stdout, stderr: warning("idle.asm") }
   })
 }
 
@@ -588,7 +595,7 @@ test "data and rewritten code are traced as they run, with no line" with scenari
 
       """
     expect run_command("bout morph.asm idle.asm --at 1,6,east --at 6,6,north --watch morph --brief")
-      == CommandResult { stdout }
+      == CommandResult { stdout, stderr: warning("idle.asm") }
   })
 }
 
@@ -657,10 +664,13 @@ test "only the chosen ticks are traced, but the whole bout is played" with scena
 
       """
     command = "bout ram.asm idle.asm --at 10,6,east --at 6,6,north --watch ram --brief"
-    expect run_command("{command} --ticks 1-2") == CommandResult { stdout }
+    expect run_command("{command} --ticks 1-2")
+      == CommandResult { stdout, stderr: warning("idle.asm") }
     expect run_command("{command} --ticks 1-100") == run_command(command)
-    expect run_command("{command} --ticks 21-100")
-      == CommandResult { stdout: "B ram fell in tick 20\nA idle wins\n" }
+    expect run_command("{command} --ticks 21-100") == CommandResult {
+      stdout: "B ram fell in tick 20\nA idle wins\n",
+      stderr: warning("idle.asm"),
+    }
   })
 }
 
@@ -690,7 +700,7 @@ test "every robot of a name is traced once, in letter order" with scenarios {
       """
     command = "bout x/twin.asm y/twin.bin idle.asm --at 11,6,east --at 10,6,west --at 6,6,north"
     expect run_command("{command} --watch twin --watch twin --ticks 1 --brief")
-      == CommandResult { stdout }
+      == CommandResult { stdout, stderr: warning("idle.asm") }
   })
 }
 
@@ -749,7 +759,7 @@ test "a quiet tick with a trace has a line to itself" with scenarios {
 
       """
     command = "bout late.asm idle.asm --at 1,1,north --at 6,6,north --watch late --ticks 3-4"
-    expect run_command(command) == CommandResult { stdout }
+    expect run_command(command) == CommandResult { stdout, stderr: warning("idle.asm") }
   })
 }
 
@@ -847,7 +857,7 @@ test "a final's bouts are listed from round 1" with scenarios {
 
       """
     command = "tournament lemming.asm idle.asm bull.asm --rounds 2 --seed 5 --final 2 --list"
-    expect run_command(command) == CommandResult { stdout }
+    expect run_command(command) == CommandResult { stdout, stderr: warning("idle.asm") }
   })
 }
 
@@ -895,9 +905,9 @@ test "the last --final counts, and may take everyone" with scenarios {
 
       """
     command = "tournament idle.asm bull.asm lemming.asm --final 2 --rounds 10 --final 3"
-    expect run_command(command) == CommandResult { stdout }
+    expect run_command(command) == CommandResult { stdout, stderr: warning("idle.asm") }
     expect run_command("{command} --final {each("1", "4", "two")} --final 3")
-      == CommandResult { stdout }
+      == CommandResult { stdout, stderr: warning("idle.asm") }
   })
 }
 
@@ -930,8 +940,10 @@ test "twins that tie for a final's last place both go through" with scenarios {
     write_file("twin", "")
     table_text = run_command("tournament twin rock.asm log --rounds 5").stdout
     expect table_text.contains("   2  log ") and table_text.contains("   2  twin ")
-    expect run_command("tournament twin rock.asm log --rounds 5 --final 2")
-      == CommandResult { stdout: "{table_text}\nFinal\n{table_text}" }
+    expect run_command("tournament twin rock.asm log --rounds 5 --final 2") == CommandResult {
+      stdout: "{table_text}\nFinal\n{table_text}",
+      stderr: warning("twin") + warning("log"),
+    }
   })
 }
 
@@ -961,7 +973,9 @@ test "a final adds just what a tournament of its robots prints" (seed: u64) with
     command = "tournament --seats {seats} --rounds {rng.between(1, 2)} --seed {seed}{list}"
     first = run_command("{command} {names.join(" ")}").stdout
     alone = run_command("{command} {best_in_table(first, size).join(" ")}").stdout
+    stderr =
+      names.reversed().filter(name => read_file_bytes(name) is some([])).map(warning).join("")
     expect run_command("{command} {names.reversed().join(" ")} --final {size}")
-      == CommandResult { stdout: "{first}\nFinal\n{alone}" }
+      == CommandResult { stdout: "{first}\nFinal\n{alone}", stderr }
   })
 }
