@@ -36,6 +36,7 @@ None.
 - Drawn places can be anywhere on the platform, facing any way.
 - Only a robot with no bytes is warned of, and not one that's all zeros. A file that's entered twice is warned of twice, and if standard error can't be written, the contest goes on.
 - A final doesn't repeat a warning, a command that's refused gives only its refusal, and `assemble` and `disassemble` don't warn.
+- A file named just `-` is a bad command line, even after `--`, and the message says to write `./-`.
 - A robot's file may be a pipe, which makes the command wait until its writer ends or passes the size limit.
 - Source that's over the size limit is refused for its size, even if it isn't UTF-8 either.
 - Driving with no power is the same as coasting. Power is paid for even if the robot is stopped.

@@ -32,6 +32,8 @@ Source can have at most 1,048,576 bytes, counted as they are in the file. A long
 - **`tournament --final N`** then prints a blank line, `Final`, and a tournament of the first N robots in the table alone. It has the same seats, rounds, seed and `--list`, and no points are carried over. N is from the number of seats to the number of robots. Robots that tie for the last place all go through, so that a name never decides it, and the final then has more than N.
 - **`disassemble`** and **`bout --watch`** show what's inside a robot, as described below.
 
+**Enter a whole folder by `./*`, or by `-- *` after the options,** as in `arena tournament --rounds 500 -- *`, and never by `*` alone. The command can't tell a member's file named `--seed=8` from an option that you typed, so such a name could change the winner. Before `--` it's an option, and after `--` it's a robot.
+
 A tournament refuses two robots with one name. To compare names, it leaves out U+00AD, U+200B to U+200F, U+2060 and U+FEFF, which are invisible, and then any ordinary or no-break spaces (U+0020 and U+00A0) at either end. Capitals and inner spaces count. Other look-alikes, such as letters of another alphabet, aren't caught.
 
 The command exits with 1 for a bad robot, and 2 for a bad command line or a file that can't be read.

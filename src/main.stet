@@ -17,10 +17,16 @@ import ./watch { Ticks, Watch }
 // Runs shoving contests between robots. A robot is a file of up to 256 bytes, or assembly source
 // if its name ends in .asm, in capital or small letters.
 type Command =
-  | bout(robots: Robots, BoutOptions)              // play one bout, and print its replay
-  | tournament(robots: Robots, TournamentOptions)  // play every seating, and print the standings
-  | assemble(source: cli.File)                     // write a robot's bytes to standard output
-  | disassemble(robot: cli.File)                   // print a robot's bytes as source
+  // play one bout, and print its replay
+  | bout(robots: Robots, BoutOptions)
+  // play every seating, and print the standings
+  // Before --, a file named like --seed=8 is taken for an option, so enter
+  // a whole folder by ./* or by -- * after the options.
+  | tournament(robots: Robots, TournamentOptions)
+  // write a robot's bytes to standard output
+  | assemble(source: cli.File)
+  // print a robot's bytes as source
+  | disassemble(robot: cli.File)
 
 type Robots = List<cli.File> where it.size >= 2, "a contest needs at least two robots"
 

@@ -953,6 +953,49 @@ test "the help describes --final" with scenarios {
   })
 }
 
+test "the help says how to enter a whole folder" with scenarios {
+  with_robots(() => {
+    expect run_command("tournament --help").stdout
+      .contains(each("is taken for an option", "by ./* or by -- * after the options"))
+  })
+}
+
+test "a file named like an option is one before --, and a robot after it or after ./"
+    with scenarios {
+  with_robots(() => {
+    folder = ["--rounds=1", "--seed=8", "bull.asm", "fox.asm", "rock.asm", "sumo.asm"]
+    for name in folder[..2] { write_file(name, "x") }
+    expect run_command("tournament {folder.join(" ")}").stdout.ends_with("\n12 bouts, seed 8\n")
+
+    safe = run_command("tournament ./{folder.join(" ./")}")
+    expect safe.stdout.contains("   1  bull ") and safe.stdout.ends_with("\n3000 bouts, seed 1\n")
+    expect run_command("tournament -- {folder.join(" ")}") == safe
+  })
+}
+
+test "capitals and inner spaces tell names apart, and options still count before --"
+    with scenarios {
+  with_robots(() => {
+    write_file("--seed=8", [u8(0x10), 65])
+    names = [("bull", "big bull"), ("sumo", "bigbull"), ("fox", "Bigbull")]
+    for (sample, name) in names {
+      write_file("{name}.asm", read_file_bytes("{sample}.asm") else panic("it's a sample"))
+    }
+
+    stdout = """
+      Rank  Robot     Points  Won  Drawn  Lost
+         1  big bull      52   26      0     4
+         2  bigbull       46   23      0     7
+         3  Bigbull       22   11      0    19
+         4  --seed=8       0    0      0    30
+      60 bouts, seed 1
+
+      """
+    expect run_command("tournament --rounds 5 -- --seed=8 'big bull.asm' bigbull.asm Bigbull.asm")
+      == CommandResult { stdout }
+  })
+}
+
 // Reads the table as an organizer would: its first rows, and any that tie with the last of them.
 fn best_in_table(printed: Str, size: Int) -> List<Text> {
   (_, some(body)) = printed.cut_text("Lost\n") else panic("there's no table")
