@@ -18,6 +18,7 @@ None.
 12. A final prints just what a tournament of its robots alone would print.
 13. Asking for a final changes nothing that's printed before it.
 14. No empty robot plays without a warning, and a warning never changes standard output or the exit status.
+15. A table never shows two robots under one name, as README.md compares names.
 
 ## Other rules that a user would notice
 - The platform's outer ring crumbles at fixed ticks, until one square is left. If the last robots fall in the same tick, nobody remains, and they draw.

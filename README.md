@@ -183,5 +183,8 @@ Shoving is proved in both engines. A tournament's results as a whole are only te
 - A trace is printed for the right robots and ticks, with the right words and line numbers, and leaves the rest of the replay as it was.
 - The chosen finalists play and print just as they would alone, and nothing before the final changes.
 - Source at the size limit is accepted and soon assembled, and a longer file is refused by name.
+- Source that isn't UTF-8 is a bad robot, and so is one that names a wheel command as an input, or the reverse.
+- Every empty robot in a contest is warned of, and a warning changes nothing else.
+- A tournament is refused just if two names are the same, when they're compared as this page says.
 - What `disassemble` prints assembles to the same bytes. That's tried on all 65,536 pairs, and on drawn robots of any size.
 - The assembler, replays, the command line and the speed.
