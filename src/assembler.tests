@@ -1,4 +1,6 @@
-test "each operation has the manual's number" {
+import ./samples { sample_sources }
+
+test "each operation has the number that README.md gives it" {
   mnemonics = "wait set add sub and or xor shr less store in out jump jz jnz call"
   for digit, mnemonic in mnemonics.words().list() {
     operands = match mnemonic {
@@ -44,7 +46,7 @@ const inputs = "bumpers edge_ahead edge_right edge_behind edge_left battery coun
 const commands = "coast forward backward left right brace"
 
 // Every way that a line can begin, up to its value.
-fn every_start() -> List<Text> {
+pub fn every_start() -> List<Text> {
   var starts: List<Text> = ["jump", "out wheels,", "out throttle,"]
   for mnemonic in "set add sub and or xor shr less store in jz jnz call".words() {
     for register in "a b c d".words() { starts.push("{mnemonic} {register},") }
@@ -149,9 +151,7 @@ test "damaged source is assembled or refused, and never panics" (at: u8, damage:
   _ = problem_in(source[..cut] + damage + source[cut..])
 }
 
-const sample_robots = embed "../robots/"
-
 test "the sample robots assemble" {
-  expect sample_robots.size > 0
-  for (_, source) in sample_robots { expect problem_in(source.utf8_lossy()) is none }
+  expect sample_sources.size > 0
+  for (_, source) in sample_sources { expect problem_in(source.utf8_lossy()) is none }
 }

@@ -1,19 +1,12 @@
 import random
-import ./assembler { assemble }
+import ./assembler { assemble, every_start }
 
 // Every instruction that source can have, as README.md gives them, with its value as a number.
 fn every_instruction() -> List<Text> {
-  var values = List<Text>(), starts: List<Text> = ["jump", "out wheels,", "out throttle,"]
-  registers = ["a", "b", "c", "d"]
+  var values = List<Text>()
   for number in 0..256 { values.append(["{number}", "[{number}]"]) }
-  for register in registers {
-    values.append([register, "[{register}]"])
-    for mnemonic in "set add sub and or xor shr less store in jz jnz call".words() {
-      starts.push("{mnemonic} {register},")
-    }
-  }
-
-  starts.flat_map(start => values.map(value => "{start} {value}")) + ["wait"]
+  for register in ["a", "b", "c", "d"] { values.append([register, "[{register}]"]) }
+  every_start().flat_map(start => values.map(value => "{start} {value}")) + ["wait"]
 }
 
 test "every pair of bytes assembles back, and is data just if no instruction gives it" {

@@ -1,18 +1,16 @@
 // These tests run the real main on a simulated machine.
 import random { Rng }
 import server/scenarios { CommandResult, read_file_bytes, run_command, write_file }
-import ./samples { any_program }
+import ./samples { any_program, club_sources, sample_sources }
 
 fn with_robots(scene: fn()) {
   scenarios.run(main, autostart: false, () => {
-    for (name, source) in sample_robots { write_file(name, source) }
+    for (name, source) in sample_sources { write_file(name, source) }
     write_file("ram.bin", [u8(0xb0), 1, 0xc0, 0])
     write_file("log", "")
     scene()
   })
 }
-
-const sample_robots = embed "../robots/"
 
 fn refusal(exit_code: u8, message: Str) -> CommandResult {
   CommandResult { exit_code, stderr: "arena: {message}\n" }
@@ -787,11 +785,9 @@ test "a bout from a tournament's list can be traced, as README.md shows" with sc
   })
 }
 
-const hunter = embed "../test/club/hunter.asm"
-
 fn with_field(scene: fn()) {
   with_robots(() => {
-    write_file("hunter.asm", hunter)
+    for (name, source) in club_sources { write_file(name, source) }
     write_file("lemming.asm", rammer)
     write_file("idle.asm", "")
     scene()

@@ -48,7 +48,7 @@ test "an instruction at the last byte takes its argument from the first" {
   expect wheels([0xc0, 255] + List.filled(253, u8(0)) + [0xb0]) == [0xc0]
 }
 
-// The manual's processor, in whole numbers, with one case for each hexadecimal digit.
+// README.md's processor, in whole numbers, with one case for each hexadecimal digit.
 type Plain { memory: List<Int>, registers: List<Int>, counter: Int = 0, throttle: Int = 1 }
 
 fn Plain.run_tick(edit self) -> Int? {
@@ -83,7 +83,7 @@ fn Plain.run_tick(edit self) -> Int? {
   none
 }
 
-test "any bytes run as the manual says" (seed: u64) {
+test "any bytes run as README.md says" (seed: u64) {
   var rng = random.new(seed)
   program = rng.bytes(memory_size)
   var processor = Processor.new(program)

@@ -18,8 +18,9 @@ pub fn random_program(edit rng: Rng) -> Program {
   code + [0xc0, 0]
 }
 
-const sample_sources = embed "../robots/"
-const club_sources = embed "../test/club/"
+// Each file's name and contents. The samples are the robots that README.md shows.
+pub const sample_sources = embed "../robots/"
+pub const club_sources = embed "../test/club/"
 
 // The samples, and the robots of the season that slow/season.sh times.
 pub fn club_programs() -> List<Program> {
