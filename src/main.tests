@@ -3,11 +3,20 @@ import random { Rng }
 import server/scenarios { CommandResult, read_file_bytes, run_command, write_file }
 import ./samples { any_program, club_sources, sample_sources }
 
+// The rammer drives straight ahead for ever. The idle robot only waits, but it isn't empty, so it
+// brings no warning.
+const ram_source = "go: out wheels, forward\njump go\n"
+const ram_bytes = [u8(0xb0), 1, 0xc0, 0]
+const idle_bytes = [u8(0), 0]
+
+// Runs a scene in a folder that has those two robots, the samples and the club's robots.
 fn with_robots(scene: fn()) {
   scenarios.run(main, autostart: false, () => {
     for (name, source) in sample_sources { write_file(name, source) }
-    write_file("ram.bin", [u8(0xb0), 1, 0xc0, 0])
-    write_file("log", "")
+    for (name, source) in club_sources { write_file(name, source) }
+    write_file("ram.asm", ram_source)
+    write_file("ram.bin", ram_bytes)
+    write_file("idle.bin", idle_bytes)
     scene()
   })
 }
@@ -22,8 +31,8 @@ fn warning(file: Str) -> Text {
 
 test "a bout starts from the places that are given" with scenarios {
   with_robots(() => {
-    expect run_command("bout ./ram.bin log --at 8,6,east --at 10,6,north --brief")
-      == CommandResult { stdout: "B log fell in tick 3\nA ram wins\n", stderr: warning("log") }
+    expect run_command("bout ./ram.bin idle.bin --at 8,6,east --at 10,6,north --brief")
+      == CommandResult { stdout: "B idle fell in tick 3\nA ram wins\n" }
   })
 }
 
@@ -92,37 +101,32 @@ test "disassemble prints each pair of bytes as an instruction or as data" with s
 
 test "disassemble reads a robot as bout does" with scenarios {
   with_robots(() => {
-    write_file("RAM.ASM", rammer)
+    write_file("RAM.ASM", ram_source)
+    write_file("empty.bin", "")
     expect run_command("disassemble {each("ram.bin", "RAM.ASM")}")
       == CommandResult { stdout: "out wheels, forward ; 0\njump 0 ; 2\n" }
-    expect run_command("disassemble log") == CommandResult {}
+    expect run_command("disassemble empty.bin") == CommandResult {}
 
     write_file("large", List.filled(257, u8(0)))
     write_file("bad.asm", "wait\nfly")
     for name in ["large", "bad.asm", "missing"] {
-      expect run_command("disassemble {name}") == run_command("bout {name} log")
+      expect run_command("disassemble {name}") == run_command("bout {name} idle.bin")
     }
   })
 }
-
-const rammer = "go: out wheels, forward\njump go\n"
 
 // Starts a robot just behind an idle one, which a rammer shoves off in tick 2. Left alone, the idle
 // one falls in tick 40.
 fn play_against_idle(name: Str, contents: [u8]) -> CommandResult {
   write_file(name, contents)
-  write_file("idle.bin", "")
   run_command("bout {name} idle.bin --at 9,6,east --at 10,6,north --brief")
 }
 
-const idle_warning = warning("idle.bin")
-
 test "source may have a name in capitals" with scenarios {
   with_robots(() => {
-    expect play_against_idle("RAM.ASM", rammer)
-      == CommandResult { stdout: "B idle fell in tick 2\nA RAM wins\n", stderr: idle_warning }
+    expect play_against_idle("RAM.ASM", ram_source)
+      == CommandResult { stdout: "B idle fell in tick 2\nA RAM wins\n" }
 
-    write_file("ram.asm", rammer)
     write_file("SLIP.ASM", "wait\njump nowhere\n")
     expect run_command("tournament ram.asm SLIP.ASM")
       == refusal(1, "SLIP.ASM:2: expected a number from 0 to 255, or a name that's defined")
@@ -133,15 +137,15 @@ test "a name that ends in .asm, in any capitals, plays as source" with scenarios
   with_robots(() => {
     stem = each("ram", "Ram.v2", "ram.bin")
     name = "{stem}.{each("a", "A")}{each("s", "S")}{each("m", "M")}"
-    expect play_against_idle(name, rammer)
-      == CommandResult { stdout: "B idle fell in tick 2\nA {stem} wins\n", stderr: idle_warning }
+    expect play_against_idle(name, ram_source)
+      == CommandResult { stdout: "B idle fell in tick 2\nA {stem} wins\n" }
   })
 }
 
 test "any other name plays as bytes, though assemble takes it as source" with scenarios {
   with_robots(() => {
     name = each("ram.txt", "ram.asm.txt", "RAM.ASM.TXT", "ram.asmx", "ram.as", "ram.wasm", "ASM")
-    expect play_against_idle(name, rammer).stdout.starts_with("B idle fell in tick 40\n")
+    expect play_against_idle(name, ram_source).stdout.starts_with("B idle fell in tick 40\n")
 
     write_file(name, "byte 104, 105")
     expect run_command("assemble {name}") == CommandResult { stdout: "hi" }
@@ -151,14 +155,13 @@ test "any other name plays as bytes, though assemble takes it as source" with sc
 test "a lone CR ends a line, and any comment on it" with scenarios {
   with_robots(() => {
     expect play_against_idle("ram.asm", each("; rams\r", "") + "go: out wheels, forward\rjump go\r")
-      == CommandResult { stdout: "B idle fell in tick 2\nA ram wins\n", stderr: idle_warning }
+      == CommandResult { stdout: "B idle fell in tick 2\nA ram wins\n" }
     expect play_against_idle("quiet.asm", "; nothing yet\r; out wheels, forward\r")
       == CommandResult {
         stdout: "B idle fell in tick 40\nA quiet wins\n",
-        stderr: warning("quiet.asm") + idle_warning,
+        stderr: warning("quiet.asm"),
       }
 
-    write_file("ram.asm", rammer)
     write_file("TWIN.ASM", "; rams\rgo: out wheels, forward\rjump go\r")
     expect run_command("tournament ram.asm TWIN.ASM --rounds 1").stdout == """
       Rank  Robot  Points  Won  Drawn  Lost
@@ -174,7 +177,7 @@ test "a file may mix its line endings, and a message counts them all" with scena
   with_robots(() => {
     mixed = "; rams\r\ngo: ; start\r  out wheels, forward ; push\n\r  jump go"
     expect play_against_idle("Ram.Asm", mixed)
-      == CommandResult { stdout: "B idle fell in tick 2\nA Ram wins\n", stderr: idle_warning }
+      == CommandResult { stdout: "B idle fell in tick 2\nA Ram wins\n" }
 
     write_file("slip.asm", "; one\rwait\r\n\n\rbogus\rwait\r")
     expect run_command("assemble slip.asm") == refusal(1, "slip.asm:5: there's no such operation")
@@ -195,7 +198,6 @@ test "an empty robot plays, with a warning" with scenarios {
     expect run_command("tournament fox.asm mine.bin rock.asm --rounds 5")
       == CommandResult { stdout, stderr: warning("mine.bin") }
 
-    write_file("ram.asm", rammer)
     write_file("club/quiet.asm", "; nothing yet\nlater:\n")
     ending = "B quiet fell in tick 2\nA ram wins\n"
     expect run_command("bout ram.asm club/quiet.asm --at 9,6,east --at 10,6,north --brief")
@@ -212,7 +214,7 @@ table Entry | extension: Str | contents: Str             | stand_in: Str? = none
   zeros     | "bin"          | "\0\0"
   waits     | "asm"          | "wait"
   as_bytes  | "txt"          | "; not source"
-  rams      | "asm"          | rammer
+  rams      | "asm"          | ram_source
 }
 
 type Entries = List<Entry> where 2 <= it.size <= 4
@@ -220,7 +222,7 @@ type Entries = List<Entry> where 2 <= it.size <= 4
 test "a contest warns of just its empty entries, in order, and is otherwise the same" (
   entries: Entries,
 ) with scenarios {
-  scenarios.run(main, autostart: false, () => {
+  with_robots(() => {
     files = List.filled_by(entries.size, i => "club/{"mzap"[i..=i]}.{entries[i].extension}")
     robots = files.join(" ")
     commands: List<Text> = [
@@ -228,6 +230,7 @@ test "a contest warns of just its empty entries, in order, and is otherwise the 
       "bout {robots} --watch m --ticks 1 --brief",
       "tournament {robots} --rounds 1",
       "tournament {robots} --rounds 1 --list --final {files.size}",
+      "tournament {robots} --rounds 1 --final 2",
     ]
 
     for i, entry in entries { write_file(files[i], entry.stand_in else entry.contents) }
@@ -248,15 +251,39 @@ test "a contest warns of just its empty entries, in order, and is otherwise the 
 test "a file that's entered twice is warned of twice, each on one line" with scenarios {
   with_robots(() => {
     write_file("x\ny", "")
-    expect run_command("bout log 'x\ny' ram.bin log").stderr
-      == warning("log") + warning("x\\x0ay") + warning("log")
+    write_file("empty", "")
+    expect run_command("bout empty 'x\ny' ram.bin empty").stderr
+      == warning("empty") + warning("x\\x0ay") + warning("empty")
+  })
+}
+
+test "a contest that's refused gives only its refusal, though a robot is empty" with scenarios {
+  with_robots(() => {
+    write_file("large", List.filled(257, u8(0)))
+    write_file("bad.asm", "wait\nfly")
+    write_file("long.asm", " ".repeat(1_048_577))
+    command = each(
+      "{each("bout", "tournament")} mine {each("large", "bad.asm", "long.asm", "missing")}",
+      "bout mine mine --at 1,1,east{each("", " --at 1,1,west")}",
+      "bout" + " mine".repeat(122),
+      "bout mine ram.asm --watch {each("bull", "mine --ticks 0")}",
+      "tournament mine ./mine",
+      "tournament mine ram.asm {each("--seats 3", "--rounds 9223372036854775807", "--final 3")}",
+    )
+    write_file("mine", idle_bytes)
+    refused = run_command(command)
+    expect refused.exit_code != 0 and refused.stdout == ""
+
+    write_file("mine", "")
+    expect run_command(command) == refused
   })
 }
 
 test "assemble and disassemble don't warn" with scenarios {
   with_robots(() => {
     write_file("quiet.asm", "; nothing yet")
-    expect run_command("{each("assemble", "disassemble")} {each("quiet.asm", "log")}")
+    write_file("empty", "")
+    expect run_command("{each("assemble", "disassemble")} {each("quiet.asm", "empty")}")
       == CommandResult {}
   })
 }
@@ -266,11 +293,13 @@ test "a bad robot is refused" with scenarios {
     write_file("full", List.filled(256, u8(0)))
     write_file("large", List.filled(257, u8(0)))
     write_file("bad.asm", "wait\nfly")
-    expect run_command("bout full log").exit_code == 0
-    expect run_command("bout large log") == refusal(1, "large: a robot can have at most 256 bytes")
-    expect run_command("bout bad.asm log") == refusal(1, "bad.asm:2: there's no such operation")
-    expect run_command("bout x log") == refusal(2, "\"x\": no such file or folder")
-    expect run_command("bout x.asm log") == refusal(2, "\"x.asm\": no such file or folder")
+    expect run_command("bout full idle.bin").exit_code == 0
+    expect run_command("bout large idle.bin")
+      == refusal(1, "large: a robot can have at most 256 bytes")
+    expect run_command("bout bad.asm idle.bin")
+      == refusal(1, "bad.asm:2: there's no such operation")
+    expect run_command("bout x idle.bin") == refusal(2, "\"x\": no such file or folder")
+    expect run_command("bout x.asm idle.bin") == refusal(2, "\"x.asm\": no such file or folder")
   })
 }
 
@@ -329,7 +358,8 @@ test "everywhere else, their names are numbers" with scenarios {
 
 test "source may have 1,048,576 bytes, and no more, whatever they are" with scenarios {
   with_robots(() => {
-    command = each("bout log BIG.ASM", "tournament log BIG.ASM --rounds 1", "assemble BIG.ASM")
+    command =
+      each("bout idle.bin BIG.ASM", "tournament idle.bin BIG.ASM --rounds 1", "assemble BIG.ASM")
     write_file("BIG.ASM", "byte 104, 105")
     unpadded = run_command(command)
     expect unpadded.exit_code == 0
@@ -348,7 +378,7 @@ test "source may have 1,048,576 bytes, and no more, whatever they are" with scen
 
 test "source that isn't UTF-8 is a bad robot" with scenarios {
   with_robots(() => {
-    write_file("ram.asm", concat(["; caf", [u8(0xe9)], "\n", rammer]))
+    write_file("ram.asm", concat(["; caf", [u8(0xe9)], "\n", ram_source]))
     expect run_command("tournament ram.asm fox.asm")
       == refusal(1, "ram.asm: source must be UTF-8 text")
   })
@@ -369,9 +399,14 @@ fn check_blame(command: Str, name: Str, contents: [u8]) {
 test "whatever is in a member's file, it's accepted or it's a bad robot" (damage: List<u8>, at: u8)
     with scenarios {
   with_robots(() => {
-    cut = Int(at) % (rammer.size + 1)
-    contents = concat([rammer[..cut], damage, rammer[cut..]])
-    for command in ["assemble", "disassemble", "bout log --brief", "tournament log --rounds 1"] {
+    cut = Int(at) % (ram_source.size + 1)
+    contents = concat([ram_source[..cut], damage, ram_source[cut..]])
+    for command in [
+      "assemble",
+      "disassemble",
+      "bout idle.bin --brief",
+      "tournament idle.bin --rounds 1",
+    ] {
       for name in ["entry.asm", "entry.bin"] { check_blame(command, name, contents) }
     }
   })
@@ -379,32 +414,30 @@ test "whatever is in a member's file, it's accepted or it's a bad robot" (damage
 
 test "a bout that can't be set up is refused" with scenarios {
   with_robots(() => {
-    expect run_command("bout log log --at 1,1,east --at 1,1,west")
+    expect run_command("bout idle.bin idle.bin --at 1,1,east --at 1,1,west")
       == refusal(2, "two robots can't start on one square")
-    expect run_command("bout log log --at 1,1,east")
+    expect run_command("bout idle.bin idle.bin --at 1,1,east")
       == refusal(2, "give --at once for each robot, or not at all")
-    expect run_command("bout" + " log".repeat(122))
+    expect run_command("bout" + " idle.bin".repeat(122))
       == refusal(2, "the platform has room for 121 robots")
-    expect run_command("bout log").exit_code == 2
-    expect run_command("bout log log --at 0,1,east --at 1,1,west").exit_code == 2
+    expect run_command("bout idle.bin").exit_code == 2
+    expect run_command("bout idle.bin idle.bin --at 0,1,east --at 1,1,west").exit_code == 2
   })
 }
 
 test "twins share a rank, whatever the order" with scenarios {
   with_robots(() => {
-    write_file("twin", "")
-    standings = run_command("tournament twin rock.asm log --rounds 5")
-    expect standings.stderr == warning("twin") + warning("log")
-    expect run_command("tournament log twin rock.asm --rounds 5")
-      == CommandResult { ..standings, stderr: warning("log") + warning("twin") }
-    expect standings.stdout == """
+    write_file("idle2.bin", idle_bytes)
+    stdout = """
       Rank  Robot  Points  Won  Drawn  Lost
          1  rock       40   20      0     0
-         2  log        10    2      6    12
-         2  twin       10    2      6    12
+         2  idle       10    2      6    12
+         2  idle2      10    2      6    12
       30 bouts, seed 1
 
       """
+    robots = each("idle2.bin rock.asm idle.bin", "idle.bin idle2.bin rock.asm")
+    expect run_command("tournament {robots} --rounds 5") == CommandResult { stdout }
   })
 }
 
@@ -432,26 +465,26 @@ test "the bouts that a tournament lists can be replayed, and add up to its stand
 
 test "a tournament that can't be held is refused" with scenarios {
   with_robots(() => {
-    expect run_command("tournament log ./log") == refusal(2, "two robots are named log")
-    expect run_command("tournament log ram.bin --seats 3")
+    expect run_command("tournament idle.bin ./idle.bin") == refusal(2, "two robots are named idle")
+    expect run_command("tournament idle.bin ram.bin --seats 3")
       == refusal(2, "there are more seats than robots")
-    expect run_command("tournament log ram.bin --rounds 9223372036854775807")
+    expect run_command("tournament idle.bin ram.bin --rounds 9223372036854775807")
       == refusal(2, "that's too many bouts to count: use fewer seats or rounds")
-    expect run_command("tournament log ram.bin --rounds 0").exit_code == 2
-    expect run_command("tournament log ram.bin --seats 1").exit_code == 2
+    expect run_command("tournament idle.bin ram.bin --rounds 0").exit_code == 2
+    expect run_command("tournament idle.bin ram.bin --seats 1").exit_code == 2
   })
 }
 
 test "names that differ only by what can't be seen are repeated names" with scenarios {
   with_robots(() => {
     twin = each("bull .asm", "bull\u{200b}.asm", "bull\u{200e}.asm")
-    write_file(twin, rammer)
+    write_file(twin, ram_source)
     expect run_command("tournament '{twin}' fox.asm bull.asm")
       == refusal(2, "two robots are named bull")
     expect run_command("bout '{twin}' bull.asm --brief").exit_code == 0
 
     (first, second) = ("\u{200b}\u{a0}ram.asm", "r\u{ad}am\u{feff} .asm")
-    for name in [first, second] { write_file(name, rammer) }
+    for name in [first, second] { write_file(name, ram_source) }
     expect run_command("tournament '{first}' sumo.asm '{second}'")
       == refusal(2, "two robots are named ram")
   })
@@ -472,14 +505,14 @@ fn disguised(edit rng: Rng, name: Str) -> Text {
 }
 
 test "a tournament is refused just if two names read the same" (seed: u64) with scenarios {
-  scenarios.run(main, autostart: false, () => {
+  with_robots(() => {
     var rng = random.new(seed)
 
     // These all count as different. The last has a Cyrillic letter.
     choices: List<Text> = ["ab", "Ab", "a b", "a  b", "a\u{a0}b", "ab\u{200a}", "\u{430}b"]
     names = List.filled_by(rng.between(2, 4), _ => choices[rng.below(choices.size)])
     files = List.filled_by(names.size, i => "{i}/{disguised(edit rng, names[i])}.asm")
-    for file in files { write_file(file, rammer) }
+    for file in files { write_file(file, ram_source) }
 
     ran = run_command("tournament '{files.join("' '")}' --rounds 1 --final 2")
     expect run_command("tournament '{files.reversed().join("' '")}' --rounds 1 --final 2") == ran
@@ -495,7 +528,7 @@ test "a tournament is refused just if two names read the same" (seed: u64) with 
 test "names that are printed alike are repeated names" with scenarios {
   with_robots(() => {
     (first, second) = ("x\u{1b}", each("x\u{1}", "x\u{fffd}", "x\u{200e}", "x\u{200f} "))
-    for name in [first, second] { write_file(name, rammer) }
+    for name in [first, second] { write_file(name, ram_source) }
     expect run_command("tournament '{first}' '{second}'")
       == refusal(2, "two robots are named x\u{fffd}")
   })
@@ -504,7 +537,7 @@ test "names that are printed alike are repeated names" with scenarios {
 test "a name is printed and ordered with all that's in it" with scenarios {
   with_robots(() => {
     names = ["a", " z", "\u{200e}b", "\u{200b}c"]
-    for name in names { write_file(name, rammer) }
+    for name in names { write_file(name, ram_source) }
     rows = run_command("tournament '{names.join("' '")}' --rounds 1").stdout
     for row, name in [" z", "a", "\u{200b}c", "\u{fffd}b"] {
       expect rows.lines()[1 + row].starts_with("   1  {name} ")
@@ -514,7 +547,6 @@ test "a name is printed and ordered with all that's in it" with scenarios {
 
 test "a trace tells apart a bad wheel command, a wait and the limit" with scenarios {
   with_robots(() => {
-    write_file("idle.asm", "")
     write_file(
       "slow.asm",
       "out throttle, 9\r\nout wheels, 6\rwait\n\n"
@@ -554,14 +586,13 @@ test "a trace tells apart a bad wheel command, a wait and the limit" with scenar
       A idle wins
 
       """
-    expect run_command("bout slow.asm idle.asm --at 11,6,east --at 6,6,north --watch slow --brief")
-      == CommandResult { stdout, stderr: warning("idle.asm") }
+    expect run_command("bout slow.asm idle.bin --at 11,6,east --at 6,6,north --watch slow --brief")
+      == CommandResult { stdout }
   })
 }
 
 test "data and rewritten code are traced as they run, with no line" with scenarios {
   with_robots(() => {
-    write_file("idle.asm", "")
     write_file(
       "morph.asm",
       """
@@ -592,15 +623,14 @@ test "data and rewritten code are traced as they run, with no line" with scenari
       B idle wins
 
       """
-    expect run_command("bout morph.asm idle.asm --at 1,6,east --at 6,6,north --watch morph --brief")
-      == CommandResult { stdout, stderr: warning("idle.asm") }
+    expect run_command("bout morph.asm idle.bin --at 1,6,east --at 6,6,north --watch morph --brief")
+      == CommandResult { stdout }
   })
 }
 
 test "the order of twins that differ only in their lines doesn't change a trace" with scenarios {
   with_robots(() => {
-    write_file("ram.asm", rammer)
-    write_file("ram.ASM", "\n" + rammer)
+    write_file("ram.ASM", "\n" + ram_source)
     watched = run_command("bout ram.asm ram.ASM ram.bin --watch ram")
     expect watched.stdout.contains("0 (line 2): out wheels")
     expect run_command("bout ram.bin ram.ASM ram.asm --watch ram") == watched
@@ -610,24 +640,23 @@ test "the order of twins that differ only in their lines doesn't change a trace"
 test "a name that no robot has can't be watched" with scenarios {
   with_robots(() => {
     name = each("bull", "RAM", "ram.bin")
-    expect run_command("bout ram.bin log {each("", "--watch log")} --watch {name}")
+    expect run_command("bout ram.bin idle.bin {each("", "--watch idle")} --watch {name}")
       == refusal(2, "no robot is named {name}")
   })
 }
 
 test "a name with a control character is watched as it's typed or as it's printed" with scenarios {
   with_robots(() => {
-    write_file("x\u{1b}y", "")
-    expect run_command("bout x\u{1b}y log --watch x{each("\u{1b}", "\u{fffd}")}y").stdout
+    write_file("x\u{1b}y", idle_bytes)
+    expect run_command("bout x\u{1b}y idle.bin --watch x{each("\u{1b}", "\u{fffd}")}y").stdout
       .contains(" x\u{fffd}y in tick 1, at ")
   })
 }
 
 test "only the chosen ticks are traced, but the whole bout is played" with scenarios {
   with_robots(() => {
-    write_file("idle.asm", "")
     write_file(
-      "ram.asm",
+      "scout.asm",
       """
         ; Drives up to the edge, and turns right.
         look: in a, edge_ahead
@@ -640,7 +669,7 @@ test "only the chosen ticks are traced, but the whole bout is played" with scena
         """,
     )
     stdout = """
-      B ram in tick 1, at 10,6,east
+      B scout in tick 1, at 10,6,east
         reads bumpers 0, edge_ahead 1, edge_right 5, edge_behind 9, edge_left 5, battery 16, countdown 20
         holds a 0, b 0, c 0, d 0, throttle 1
         0 (line 2): in a, edge_ahead => a 1
@@ -648,7 +677,7 @@ test "only the chosen ticks are traced, but the whole bout is played" with scena
         4 (line 4): out wheels, forward
         ends at wheels: forward 1
 
-      B ram in tick 2, at 11,6,east
+      B scout in tick 2, at 11,6,east
         reads bumpers 0, edge_ahead 0, edge_right 5, edge_behind 10, edge_left 5, battery 16, countdown 19
         holds a 1, b 0, c 0, d 0, throttle 1
         6 (line 5): jump 0
@@ -657,24 +686,20 @@ test "only the chosen ticks are traced, but the whole bout is played" with scena
         8 (line 6): out wheels, right
         ends at wheels: turn right
 
-      B ram fell in tick 20
+      B scout fell in tick 20
       A idle wins
 
       """
-    command = "bout ram.asm idle.asm --at 10,6,east --at 6,6,north --watch ram --brief"
-    expect run_command("{command} --ticks 1-2")
-      == CommandResult { stdout, stderr: warning("idle.asm") }
+    command = "bout scout.asm idle.bin --at 10,6,east --at 6,6,north --watch scout --brief"
+    expect run_command("{command} --ticks 1-2") == CommandResult { stdout }
     expect run_command("{command} --ticks 1-100") == run_command(command)
-    expect run_command("{command} --ticks 21-100") == CommandResult {
-      stdout: "B ram fell in tick 20\nA idle wins\n",
-      stderr: warning("idle.asm"),
-    }
+    expect run_command("{command} --ticks 21-100")
+      == CommandResult { stdout: "B scout fell in tick 20\nA idle wins\n" }
   })
 }
 
 test "every robot of a name is traced once, in letter order" with scenarios {
   with_robots(() => {
-    write_file("idle.asm", "")
     write_file("x/twin.asm", "out wheels, forward\n")
     write_file("y/twin.bin", [u8(0x10), 65])
     stdout = """
@@ -696,15 +721,14 @@ test "every robot of a name is traced once, in letter order" with scenarios {
       A idle wins
 
       """
-    command = "bout x/twin.asm y/twin.bin idle.asm --at 11,6,east --at 10,6,west --at 6,6,north"
+    command = "bout x/twin.asm y/twin.bin idle.bin --at 11,6,east --at 10,6,west --at 6,6,north"
     expect run_command("{command} --watch twin --watch twin --ticks 1 --brief")
-      == CommandResult { stdout, stderr: warning("idle.asm") }
+      == CommandResult { stdout }
   })
 }
 
 test "a quiet tick with a trace has a line to itself" with scenarios {
   with_robots(() => {
-    write_file("idle.asm", "")
     write_file("late.asm", "wait\n".repeat(6) + "out wheels, forward\n")
     stdout = """
       Start
@@ -756,8 +780,8 @@ test "a quiet tick with a trace has a line to itself" with scenarios {
       B idle wins
 
       """
-    command = "bout late.asm idle.asm --at 1,1,north --at 6,6,north --watch late --ticks 3-4"
-    expect run_command(command) == CommandResult { stdout, stderr: warning("idle.asm") }
+    command = "bout late.asm idle.bin --at 1,1,north --at 6,6,north --watch late --ticks 3-4"
+    expect run_command(command) == CommandResult { stdout }
   })
 }
 
@@ -768,7 +792,7 @@ test "ticks need a robot to watch, and have to run forward from 1 to 100" with s
       "--watch ram --ticks {each("9-7", "0", "0-5", "101", "5-101", "99999999999999999999")}",
       "--watch ram --ticks={each("", "-", "7-", "-7", "7-8-9", "7,9", "+7", "0x7", "seven")}",
     )
-    refused = run_command("bout ram.bin log {options}")
+    refused = run_command("bout ram.bin idle.bin {options}")
     expect refused.exit_code == 2 and refused.stdout == "" and refused.stderr.contains("--ticks")
   })
 }
@@ -785,17 +809,8 @@ test "a bout from a tournament's list can be traced, as README.md shows" with sc
   })
 }
 
-fn with_field(scene: fn()) {
-  with_robots(() => {
-    for (name, source) in club_sources { write_file(name, source) }
-    write_file("lemming.asm", rammer)
-    write_file("idle.asm", "")
-    scene()
-  })
-}
-
 test "a final carries no points over, and may have another winner" with scenarios {
-  with_field(() => {
+  with_robots(() => {
     stdout = """
       Rank  Robot   Points  Won  Drawn  Lost
          1  bull      1262  615     32   153
@@ -819,25 +834,25 @@ test "a final carries no points over, and may have another winner" with scenario
 }
 
 test "a final's bouts are listed from round 1" with scenarios {
-  with_field(() => {
+  with_robots(() => {
     stdout = """
-      Round 1: bull at 5,4,west; lemming at 10,9,south: bull wins in tick 3
+      Round 1: bull at 5,4,west; ram at 10,9,south: bull wins in tick 3
       Round 1: idle at 5,4,west; bull at 10,9,south: bull wins in tick 53
-      Round 1: lemming at 5,4,west; bull at 10,9,south: bull wins in tick 5
+      Round 1: ram at 5,4,west; bull at 10,9,south: bull wins in tick 5
       Round 1: bull at 5,4,west; idle at 10,9,south: bull wins in tick 24
-      Round 1: idle at 5,4,west; lemming at 10,9,south: idle wins in tick 3
-      Round 1: lemming at 5,4,west; idle at 10,9,south: idle wins in tick 5
-      Round 2: bull at 11,9,east; lemming at 8,3,south: bull wins in tick 40
+      Round 1: idle at 5,4,west; ram at 10,9,south: idle wins in tick 3
+      Round 1: ram at 5,4,west; idle at 10,9,south: idle wins in tick 5
+      Round 2: bull at 11,9,east; ram at 8,3,south: bull wins in tick 40
       Round 2: idle at 11,9,east; bull at 8,3,south: bull wins in tick 20
-      Round 2: lemming at 11,9,east; bull at 8,3,south: bull wins in tick 1
+      Round 2: ram at 11,9,east; bull at 8,3,south: bull wins in tick 1
       Round 2: bull at 11,9,east; idle at 8,3,south: bull wins in tick 29
-      Round 2: idle at 11,9,east; lemming at 8,3,south: idle wins in tick 9
-      Round 2: lemming at 11,9,east; idle at 8,3,south: idle wins in tick 1
+      Round 2: idle at 11,9,east; ram at 8,3,south: idle wins in tick 9
+      Round 2: ram at 11,9,east; idle at 8,3,south: idle wins in tick 1
 
-      Rank  Robot    Points  Won  Drawn  Lost
-         1  bull         16    8      0     0
-         2  idle          8    4      0     4
-         3  lemming       0    0      0     8
+      Rank  Robot  Points  Won  Drawn  Lost
+         1  bull       16    8      0     0
+         2  idle        8    4      0     4
+         3  ram         0    0      0     8
       12 bouts, seed 5
 
       Final
@@ -852,20 +867,20 @@ test "a final's bouts are listed from round 1" with scenarios {
       4 bouts, seed 5
 
       """
-    command = "tournament lemming.asm idle.asm bull.asm --rounds 2 --seed 5 --final 2 --list"
-    expect run_command(command) == CommandResult { stdout, stderr: warning("idle.asm") }
+    command = "tournament ram.asm idle.bin bull.asm --rounds 2 --seed 5 --final 2 --list"
+    expect run_command(command) == CommandResult { stdout }
   })
 }
 
 test "a final has the same seats, rounds and seed" with scenarios {
-  with_field(() => {
+  with_robots(() => {
     stdout = """
-      Rank  Robot    Points  Won  Drawn  Lost
-         1  bull        529  126      1    17
-         2  sumo        396   80      0    64
-         3  fox         272   33      0   111
-         4  rock        243    0      1   143
-         5  lemming       0    0      0   144
+      Rank  Robot  Points  Won  Drawn  Lost
+         1  bull      529  126      1    17
+         2  sumo      396   80      0    64
+         3  fox       272   33      0   111
+         4  rock      243    0      1   143
+         5  ram         0    0      0   144
       240 bouts, seed 9
 
       Final
@@ -877,39 +892,39 @@ test "a final has the same seats, rounds and seed" with scenarios {
       96 bouts, seed 9
 
       """
-    command = "tournament sumo.asm lemming.asm bull.asm rock.asm fox.asm"
+    command = "tournament sumo.asm ram.asm bull.asm rock.asm fox.asm"
     expect run_command("{command} --seats 3 --rounds 4 --seed 9 --final 4")
       == CommandResult { stdout }
   })
 }
 
 test "the last --final counts, and may take everyone" with scenarios {
-  with_field(() => {
+  with_robots(() => {
     stdout = """
-      Rank  Robot    Points  Won  Drawn  Lost
-         1  bull         77   38      1     1
-         2  idle         37   18      1    21
-         3  lemming       6    3      0    37
+      Rank  Robot  Points  Won  Drawn  Lost
+         1  bull       77   38      1     1
+         2  idle       37   18      1    21
+         3  ram         6    3      0    37
       60 bouts, seed 1
 
       Final
-      Rank  Robot    Points  Won  Drawn  Lost
-         1  bull         77   38      1     1
-         2  idle         37   18      1    21
-         3  lemming       6    3      0    37
+      Rank  Robot  Points  Won  Drawn  Lost
+         1  bull       77   38      1     1
+         2  idle       37   18      1    21
+         3  ram         6    3      0    37
       60 bouts, seed 1
 
       """
-    command = "tournament idle.asm bull.asm lemming.asm --final 2 --rounds 10 --final 3"
-    expect run_command(command) == CommandResult { stdout, stderr: warning("idle.asm") }
+    command = "tournament idle.bin bull.asm ram.asm --final 2 --rounds 10 --final 3"
+    expect run_command(command) == CommandResult { stdout }
     expect run_command("{command} --final {each("1", "4", "two")} --final 3")
-      == CommandResult { stdout, stderr: warning("idle.asm") }
+      == CommandResult { stdout }
   })
 }
 
 test "a final can't have fewer robots than seats, or more than were entered" with scenarios {
-  with_field(() => {
-    command = "tournament idle.asm lemming.asm bull.asm"
+  with_robots(() => {
+    command = "tournament idle.bin ram.asm bull.asm"
     out_of_range = each(
       "rock.asm --seats 3 --final 2",
       "--final 4 --list",
@@ -924,22 +939,20 @@ test "a final can't have fewer robots than seats, or more than were entered" wit
 }
 
 test "a final's size that isn't a whole number is refused" with scenarios {
-  with_field(() => {
+  with_robots(() => {
     size = each("two", "2.5", "2.0", "99999999999999999999", "")
-    refused = run_command("tournament idle.asm lemming.asm bull.asm --final {size}")
+    refused = run_command("tournament idle.bin ram.asm bull.asm --final {size}")
     expect refused.exit_code == 2 and refused.stdout == "" and refused.stderr.contains("--final")
   })
 }
 
 test "twins that tie for a final's last place both go through" with scenarios {
   with_robots(() => {
-    write_file("twin", "")
-    table_text = run_command("tournament twin rock.asm log --rounds 5").stdout
-    expect table_text.contains("   2  log ") and table_text.contains("   2  twin ")
-    expect run_command("tournament twin rock.asm log --rounds 5 --final 2") == CommandResult {
-      stdout: "{table_text}\nFinal\n{table_text}",
-      stderr: warning("twin") + warning("log"),
-    }
+    write_file("idle2.bin", idle_bytes)
+    table_text = run_command("tournament idle2.bin rock.asm idle.bin --rounds 5").stdout
+    expect table_text.contains("   2  idle ") and table_text.contains("   2  idle2 ")
+    expect run_command("tournament idle2.bin rock.asm idle.bin --rounds 5 --final 2")
+      == CommandResult { stdout: "{table_text}\nFinal\n{table_text}" }
   })
 }
 
@@ -969,10 +982,25 @@ test "a file named like an option is one before --, and a robot after it or afte
   })
 }
 
-test "capitals and inner spaces tell names apart, and options still count before --"
-    with scenarios {
+test "options still count before --" with scenarios {
   with_robots(() => {
     write_file("--seed=8", [u8(0x10), 65])
+    stdout = """
+      Rank  Robot     Points  Won  Drawn  Lost
+         1  bull          52   26      0     4
+         2  sumo          46   23      0     7
+         3  fox           22   11      0    19
+         4  --seed=8       0    0      0    30
+      60 bouts, seed 1
+
+      """
+    expect run_command("tournament --rounds 5 -- --seed=8 bull.asm sumo.asm fox.asm")
+      == CommandResult { stdout }
+  })
+}
+
+test "capitals and inner spaces tell names apart" with scenarios {
+  with_robots(() => {
     names = [("bull", "big bull"), ("sumo", "bigbull"), ("fox", "Bigbull")]
     for (sample, name) in names {
       write_file("{name}.asm", read_file_bytes("{sample}.asm") else panic("it's a sample"))
@@ -983,11 +1011,11 @@ test "capitals and inner spaces tell names apart, and options still count before
          1  big bull      52   26      0     4
          2  bigbull       46   23      0     7
          3  Bigbull       22   11      0    19
-         4  --seed=8       0    0      0    30
+         4  idle           0    0      0    30
       60 bouts, seed 1
 
       """
-    expect run_command("tournament --rounds 5 -- --seed=8 'big bull.asm' bigbull.asm Bigbull.asm")
+    expect run_command("tournament idle.bin 'big bull.asm' bigbull.asm Bigbull.asm --rounds 5")
       == CommandResult { stdout }
   })
 }
@@ -1000,7 +1028,7 @@ fn best_in_table(printed: Str, size: Int) -> List<Text> {
 }
 
 test "a final adds just what a tournament of its robots prints" (seed: u64) with scenarios {
-  scenarios.run(main, autostart: false, () => {
+  with_robots(() => {
     var rng = random.new(seed)
     seats = rng.between(2, 4)
     names = List.filled_by(rng.between(seats, 5), i => "x".repeat(rng.below(9)) + "r{i}")
