@@ -1,16 +1,16 @@
-// These tests run the real main on a simulated machine.
+// The fixtures of the tests in end_to_end/, which run the real main on a simulated machine.
 import random { Rng }
 import server/scenarios { CommandResult, read_file_bytes, run_command, write_file }
 import ./samples { any_program, club_sources, sample_sources }
 
 // The rammer drives straight ahead for ever. The idle robot only waits, but it isn't empty, so it
 // brings no warning.
-const ram_source = "go: out wheels, forward\njump go\n"
-const ram_bytes = [u8(0xb0), 1, 0xc0, 0]
-const idle_bytes = [u8(0), 0]
+pub const ram_source = "go: out wheels, forward\njump go\n"
+pub const ram_bytes = [u8(0xb0), 1, 0xc0, 0]
+pub const idle_bytes = [u8(0), 0]
 
 // Runs a scene in a folder that has those two robots, the samples and the club's robots.
-fn with_robots(scene: fn()) {
+pub fn with_robots(scene: fn()) {
   scenarios.run(main, autostart: false, () => {
     for (name, source) in sample_sources { write_file(name, source) }
     for (name, source) in club_sources { write_file(name, source) }
@@ -21,11 +21,11 @@ fn with_robots(scene: fn()) {
   })
 }
 
-fn refusal(exit_code: u8, message: Str) -> CommandResult {
+pub fn refusal(exit_code: u8, message: Str) -> CommandResult {
   CommandResult { exit_code, stderr: "arena: {message}\n" }
 }
 
-fn warning(file: Str) -> Text {
+pub fn warning(file: Str) -> Text {
   "arena: {file}: this robot is empty, so it will only coast\n"
 }
 
@@ -45,142 +45,6 @@ test "the order of the robots doesn't change a byte of the replay" with scenario
     drawn = run_command("bout bull.asm rock.asm sumo.asm --seed 7")
     expect run_command("bout sumo.asm bull.asm rock.asm --seed 7") == drawn
     expect run_command("bout bull.asm rock.asm sumo.asm --seed 8") != drawn
-  })
-}
-
-test "assemble prints the bytes" with scenarios {
-  with_robots(() => {
-    write_file("hi.asm", "byte 104, 105")
-    expect run_command("assemble hi.asm") == CommandResult { stdout: "hi" }
-  })
-}
-
-test "disassemble prints each pair of bytes as an instruction or as data" with scenarios {
-  with_robots(() => {
-    write_file(
-      "mix.asm",
-      """
-        top: in a, 1
-        jz a, 8
-        out wheels, 1
-        byte 193, 4
-        in b, 7
-        in c, [1]
-        out wheels, 6
-        out throttle, forward
-        store d, [c]
-        add a, b
-        wait
-        byte 0, 1, 0xb2, 5, 0x14, 4
-        jump top
-        byte 9
-        """,
-    )
-    stdout = """
-      in a, edge_ahead ; 0
-      jz a, 8 ; 2
-      out wheels, forward ; 4
-      byte 193, 4 ; 6
-      in b, 7 ; 8
-      in c, [1] ; 10
-      out wheels, 6 ; 12
-      out throttle, 1 ; 14
-      store d, [c] ; 16
-      add a, b ; 18
-      wait ; 20
-      byte 0, 1 ; 22
-      byte 178, 5 ; 24
-      byte 20, 4 ; 26
-      jump 0 ; 28
-      byte 9 ; 30
-
-      """
-    expect run_command("disassemble mix.asm") == CommandResult { stdout }
-  })
-}
-
-test "disassemble reads a robot as bout does" with scenarios {
-  with_robots(() => {
-    write_file("RAM.ASM", ram_source)
-    write_file("empty.bin", "")
-    expect run_command("disassemble {each("ram.bin", "RAM.ASM")}")
-      == CommandResult { stdout: "out wheels, forward ; 0\njump 0 ; 2\n" }
-    expect run_command("disassemble empty.bin") == CommandResult {}
-
-    write_file("large", List.filled(257, u8(0)))
-    write_file("bad.asm", "wait\nfly")
-    for name in ["large", "bad.asm", "missing"] {
-      expect run_command("disassemble {name}") == run_command("bout {name} idle.bin")
-    }
-  })
-}
-
-// Starts a robot just behind an idle one, which a rammer shoves off in tick 2. Left alone, the idle
-// one falls in tick 40.
-fn play_against_idle(name: Str, contents: [u8]) -> CommandResult {
-  write_file(name, contents)
-  run_command("bout {name} idle.bin --at 9,6,east --at 10,6,north --brief")
-}
-
-test "source may have a name in capitals" with scenarios {
-  with_robots(() => {
-    expect play_against_idle("RAM.ASM", ram_source)
-      == CommandResult { stdout: "B idle fell in tick 2\nA RAM wins\n" }
-
-    write_file("SLIP.ASM", "wait\njump nowhere\n")
-    expect run_command("tournament ram.asm SLIP.ASM")
-      == refusal(1, "SLIP.ASM:2: expected a number from 0 to 255, or a name that's defined")
-  })
-}
-
-test "a name that ends in .asm, in any capitals, plays as source" with scenarios {
-  with_robots(() => {
-    stem = each("ram", "Ram.v2", "ram.bin")
-    name = "{stem}.{each("a", "A")}{each("s", "S")}{each("m", "M")}"
-    expect play_against_idle(name, ram_source)
-      == CommandResult { stdout: "B idle fell in tick 2\nA {stem} wins\n" }
-  })
-}
-
-test "any other name plays as bytes, though assemble takes it as source" with scenarios {
-  with_robots(() => {
-    name = each("ram.txt", "ram.asm.txt", "RAM.ASM.TXT", "ram.asmx", "ram.as", "ram.wasm", "ASM")
-    expect play_against_idle(name, ram_source).stdout.starts_with("B idle fell in tick 40\n")
-
-    write_file(name, "byte 104, 105")
-    expect run_command("assemble {name}") == CommandResult { stdout: "hi" }
-  })
-}
-
-test "a lone CR ends a line, and any comment on it" with scenarios {
-  with_robots(() => {
-    expect play_against_idle("ram.asm", each("; rams\r", "") + "go: out wheels, forward\rjump go\r")
-      == CommandResult { stdout: "B idle fell in tick 2\nA ram wins\n" }
-    expect play_against_idle("quiet.asm", "; nothing yet\r; out wheels, forward\r")
-      == CommandResult {
-        stdout: "B idle fell in tick 40\nA quiet wins\n",
-        stderr: warning("quiet.asm"),
-      }
-
-    write_file("TWIN.ASM", "; rams\rgo: out wheels, forward\rjump go\r")
-    expect run_command("tournament ram.asm TWIN.ASM --rounds 1").stdout == """
-      Rank  Robot  Points  Won  Drawn  Lost
-         1  TWIN        2    1      0     1
-         1  ram         2    1      0     1
-      2 bouts, seed 1
-
-      """
-  })
-}
-
-test "a file may mix its line endings, and a message counts them all" with scenarios {
-  with_robots(() => {
-    mixed = "; rams\r\ngo: ; start\r  out wheels, forward ; push\n\r  jump go"
-    expect play_against_idle("Ram.Asm", mixed)
-      == CommandResult { stdout: "B idle fell in tick 2\nA Ram wins\n" }
-
-    write_file("slip.asm", "; one\rwait\r\n\n\rbogus\rwait\r")
-    expect run_command("assemble slip.asm") == refusal(1, "slip.asm:5: there's no such operation")
   })
 }
 
@@ -285,130 +149,6 @@ test "assemble and disassemble don't warn" with scenarios {
     write_file("empty", "")
     expect run_command("{each("assemble", "disassemble")} {each("quiet.asm", "empty")}")
       == CommandResult {}
-  })
-}
-
-test "a bad robot is refused" with scenarios {
-  with_robots(() => {
-    write_file("full", List.filled(256, u8(0)))
-    write_file("large", List.filled(257, u8(0)))
-    write_file("bad.asm", "wait\nfly")
-    expect run_command("bout full idle.bin").exit_code == 0
-    expect run_command("bout large idle.bin")
-      == refusal(1, "large: a robot can have at most 256 bytes")
-    expect run_command("bout bad.asm idle.bin")
-      == refusal(1, "bad.asm:2: there's no such operation")
-    expect run_command("bout x idle.bin") == refusal(2, "\"x\": no such file or folder")
-    expect run_command("bout x.asm idle.bin") == refusal(2, "\"x.asm\": no such file or folder")
-  })
-}
-
-test "a wheel command isn't a sensor, and a sensor isn't a wheel command" with scenarios {
-  with_robots(() => {
-    inputs = "bumpers, edge_ahead, edge_right, edge_behind, edge_left, battery or countdown"
-    write_file(
-      "slip.asm",
-      "look: in b, edge_ahead\nin a, right ; the edge on my right\njump look\n",
-    )
-    expect run_command("assemble slip.asm") == refusal(1, "slip.asm:2: expected an input: {inputs}")
-
-    commands = "coast, forward, backward, left, right or brace"
-    write_file("slip.asm", "; turns\n\ngo: out wheels, edge_right\njump go\n")
-    expect run_command("tournament ram.bin slip.asm")
-      == refusal(1, "slip.asm:3: expected a wheel command: {commands}")
-  })
-}
-
-test "everywhere else, their names are numbers" with scenarios {
-  with_robots(() => {
-    write_file(
-      "fine.asm",
-      """
-        top: in a, edge_right
-        in a, 4
-        in a, [right]
-        in a, top
-        set b, left
-        in c, b
-        out throttle, backward
-        out throttle, battery
-        out wheels, [battery]
-        out wheels, 2
-        byte 0xa0, right
-
-        """,
-    )
-    stdout = """
-      in a, edge_right ; 0
-      in a, edge_left ; 2
-      in a, [4] ; 4
-      in a, bumpers ; 6
-      set b, 3 ; 8
-      in c, b ; 10
-      out throttle, 2 ; 12
-      out throttle, 5 ; 14
-      out wheels, [5] ; 16
-      out wheels, backward ; 18
-      in a, edge_left ; 20
-
-      """
-    expect run_command("disassemble fine.asm") == CommandResult { stdout }
-  })
-}
-
-test "source may have 1,048,576 bytes, and no more, whatever they are" with scenarios {
-  with_robots(() => {
-    command =
-      each("bout idle.bin BIG.ASM", "tournament idle.bin BIG.ASM --rounds 1", "assemble BIG.ASM")
-    write_file("BIG.ASM", "byte 104, 105")
-    unpadded = run_command(command)
-    expect unpadded.exit_code == 0
-
-    // The byte order mark, the CR and both bytes of the é all count.
-    full = "\u{feff}byte 104, 105\r\n; é" + " ".repeat(1_048_554)
-    expect full.size == 1_048_576
-    write_file("BIG.ASM", full)
-    expect run_command(command) == unpadded
-
-    // The extra byte may be in the comment, or one that's never in UTF-8.
-    write_file("BIG.ASM", concat([full, [each(u8(' '), 0xff)]]))
-    expect run_command(command) == refusal(1, "BIG.ASM: source can have at most 1048576 bytes")
-  })
-}
-
-test "source that isn't UTF-8 is a bad robot" with scenarios {
-  with_robots(() => {
-    write_file("ram.asm", concat(["; caf", [u8(0xe9)], "\n", ram_source]))
-    expect run_command("tournament ram.asm fox.asm")
-      == refusal(1, "ram.asm: source must be UTF-8 text")
-  })
-}
-
-// Runs a command on a file that can be read, so that any fault is the robot's.
-fn check_blame(command: Str, name: Str, contents: [u8]) {
-  write_file(name, contents)
-  ran = run_command("{command} {name}")
-  is_source = name.ends_with(".asm") or command == "assemble"
-  if is_source and contents.utf8() is none {
-    expect ran == refusal(1, "{name}: source must be UTF-8 text")
-  } else if ran.exit_code != 0 {
-    expect ran.exit_code == 1 and ran.stdout == "" and ran.stderr.starts_with("arena: {name}:")
-  }
-}
-
-test "whatever is in a member's file, it's accepted or it's a bad robot" (damage: List<u8>, at: u8)
-    with scenarios {
-  with_robots(() => {
-    cut = Int(at) % (ram_source.size + 1)
-    contents = concat([ram_source[..cut], damage, ram_source[cut..]])
-    for command in [
-      "assemble",
-      "disassemble",
-      "bout idle.bin --brief",
-      "tournament idle.bin --rounds 1",
-    ] {
-      for name in ["entry.asm", "entry.bin"] { check_blame(command, name, contents) }
-    }
   })
 }
 
