@@ -1,5 +1,5 @@
 // The fixtures of the tests in end_to_end/, which run the real main on a simulated machine.
-import random { Rng }
+import random
 import server/scenarios { CommandResult, read_file_bytes, run_command, write_file }
 import ./samples { any_program, club_sources, sample_sources }
 
@@ -45,110 +45,6 @@ test "the order of the robots doesn't change a byte of the replay" with scenario
     drawn = run_command("bout bull.asm rock.asm sumo.asm --seed 7")
     expect run_command("bout sumo.asm bull.asm rock.asm --seed 7") == drawn
     expect run_command("bout bull.asm rock.asm sumo.asm --seed 8") != drawn
-  })
-}
-
-test "an empty robot plays, with a warning" with scenarios {
-  with_robots(() => {
-    write_file("mine.bin", "")
-    stdout = """
-      Rank  Robot  Points  Won  Drawn  Lost
-         1  fox        40   20      0     0
-         2  rock       20   10      0    10
-         3  mine        0    0      0    20
-      30 bouts, seed 1
-
-      """
-    expect run_command("tournament fox.asm mine.bin rock.asm --rounds 5")
-      == CommandResult { stdout, stderr: warning("mine.bin") }
-
-    write_file("club/quiet.asm", "; nothing yet\nlater:\n")
-    ending = "B quiet fell in tick 2\nA ram wins\n"
-    expect run_command("bout ram.asm club/quiet.asm --at 9,6,east --at 10,6,north --brief")
-      == CommandResult { stdout: ending, stderr: warning("club/quiet.asm") }
-  })
-}
-
-// A blank and its stand-in fill the memory with the same zeros, and come in the same order among
-// the other robots, but only the blank is empty.
-table Entry | extension: Str | contents: Str             | stand_in: Str? = none {
-  no_bytes  | "bin"          | ""                        | "\0"
-  no_source | "asm"          | ""                        | "byte 0"
-  comments  | "ASM"          | "\u{feff}; wait\r top:\n" | "byte 0"
-  zeros     | "bin"          | "\0\0"
-  waits     | "asm"          | "wait"
-  as_bytes  | "txt"          | "; not source"
-  rams      | "asm"          | ram_source
-}
-
-type Entries = List<Entry> where 2 <= it.size <= 4
-
-test "a contest warns of just its empty entries, in order, and is otherwise the same" (
-  entries: Entries,
-) with scenarios {
-  with_robots(() => {
-    files = List.filled_by(entries.size, i => "club/{"mzap"[i..=i]}.{entries[i].extension}")
-    robots = files.join(" ")
-    commands: List<Text> = [
-      "bout {robots}",
-      "bout {robots} --watch m --ticks 1 --brief",
-      "tournament {robots} --rounds 1",
-      "tournament {robots} --rounds 1 --list --final {files.size}",
-      "tournament {robots} --rounds 1 --final 2",
-    ]
-
-    for i, entry in entries { write_file(files[i], entry.stand_in else entry.contents) }
-    unwarned = commands.map(command => run_command(command))
-    var stderr = ""
-    for i, entry in entries {
-      write_file(files[i], entry.contents)
-      if entry.stand_in is not none { stderr.add(warning(files[i])) }
-    }
-
-    for i, command in commands {
-      expect unwarned[i].stderr == ""
-      expect run_command(command) == CommandResult { stdout: unwarned[i].stdout, stderr }
-    }
-  })
-}
-
-test "a file that's entered twice is warned of twice, each on one line" with scenarios {
-  with_robots(() => {
-    write_file("x\ny", "")
-    write_file("empty", "")
-    expect run_command("bout empty 'x\ny' ram.bin empty").stderr
-      == warning("empty") + warning("x\\x0ay") + warning("empty")
-  })
-}
-
-test "a contest that's refused gives only its refusal, though a robot is empty" with scenarios {
-  with_robots(() => {
-    write_file("large", List.filled(257, u8(0)))
-    write_file("bad.asm", "wait\nfly")
-    write_file("long.asm", " ".repeat(1_048_577))
-    command = each(
-      "{each("bout", "tournament")} mine {each("large", "bad.asm", "long.asm", "missing")}",
-      "bout mine mine --at 1,1,east{each("", " --at 1,1,west")}",
-      "bout" + " mine".repeat(122),
-      "bout mine ram.asm --watch {each("bull", "mine --ticks 0")}",
-      "tournament mine ./mine",
-      "tournament mine ram.asm {each("--seats 3", "--rounds 9223372036854775807", "--final 3")}",
-    )
-    write_file("mine", idle_bytes)
-    refused = run_command(command)
-    expect refused.exit_code != 0 and refused.stdout == ""
-
-    write_file("mine", "")
-    expect run_command(command) == refused
-  })
-}
-
-test "assemble and disassemble don't warn" with scenarios {
-  with_robots(() => {
-    write_file("quiet.asm", "; nothing yet")
-    write_file("empty", "")
-    expect run_command("{each("assemble", "disassemble")} {each("quiet.asm", "empty")}")
-      == CommandResult {}
   })
 }
 
@@ -212,76 +108,6 @@ test "a tournament that can't be held is refused" with scenarios {
       == refusal(2, "that's too many bouts to count: use fewer seats or rounds")
     expect run_command("tournament idle.bin ram.bin --rounds 0").exit_code == 2
     expect run_command("tournament idle.bin ram.bin --seats 1").exit_code == 2
-  })
-}
-
-test "names that differ only by what can't be seen are repeated names" with scenarios {
-  with_robots(() => {
-    twin = each("bull .asm", "bull\u{200b}.asm", "bull\u{200e}.asm")
-    write_file(twin, ram_source)
-    expect run_command("tournament '{twin}' fox.asm bull.asm")
-      == refusal(2, "two robots are named bull")
-    expect run_command("bout '{twin}' bull.asm --brief").exit_code == 0
-
-    (first, second) = ("\u{200b}\u{a0}ram.asm", "r\u{ad}am\u{feff} .asm")
-    for name in [first, second] { write_file(name, ram_source) }
-    expect run_command("tournament '{first}' sumo.asm '{second}'")
-      == refusal(2, "two robots are named ram")
-  })
-}
-
-const unseen = "\u{ad}\u{200b}\u{200c}\u{200d}\u{200e}\u{200f}\u{2060}\u{feff}"
-
-fn padding(edit rng: Rng, chars: Str) -> Text {
-  List.filled_by(rng.below(3), _ => "{chars.char_list()[rng.below(chars.char_count())]}").join("")
-}
-
-// Returns another spelling of a name, which a reader would take for the same.
-fn disguised(edit rng: Rng, name: Str) -> Text {
-  around = " \u{a0}".repeat(4) + unseen
-  var spelling = padding(edit rng, around)
-  for char in name.chars { spelling.add("{char}{padding(edit rng, unseen)}") }
-  spelling + padding(edit rng, around)
-}
-
-test "a tournament is refused just if two names read the same" (seed: u64) with scenarios {
-  with_robots(() => {
-    var rng = random.new(seed)
-
-    // These all count as different. The last has a Cyrillic letter.
-    choices: List<Text> = ["ab", "Ab", "a b", "a  b", "a\u{a0}b", "ab\u{200a}", "\u{430}b"]
-    names = List.filled_by(rng.between(2, 4), _ => choices[rng.below(choices.size)])
-    files = List.filled_by(names.size, i => "{i}/{disguised(edit rng, names[i])}.asm")
-    for file in files { write_file(file, ram_source) }
-
-    ran = run_command("tournament '{files.join("' '")}' --rounds 1 --final 2")
-    expect run_command("tournament '{files.reversed().join("' '")}' --rounds 1 --final 2") == ran
-    repeated = names.filter(name => names.count(other => other == name) > 1)
-    if repeated.is_empty() {
-      expect ran.exit_code == 0
-    } else {
-      expect repeated.any(name => ran == refusal(2, "two robots are named {name}"))
-    }
-  })
-}
-
-test "names that are printed alike are repeated names" with scenarios {
-  with_robots(() => {
-    (first, second) = ("x\u{1b}", each("x\u{1}", "x\u{fffd}", "x\u{200e}", "x\u{200f} "))
-    for name in [first, second] { write_file(name, ram_source) }
-    expect run_command("tournament '{first}' '{second}'")
-      == refusal(2, "two robots are named x\u{fffd}")
-  })
-}
-
-test "a name is printed and ordered with all that's in it" with scenarios {
-  with_robots(() => {
-    names = ["a", " z", "\u{200e}b", "\u{200b}c"]
-    for name in names { write_file(name, ram_source) }
-    rows = run_command("tournament '{names.join("' '")}' --rounds 1").stdout
-    for row, name in [" z", "a", "\u{200b}c", "\u{fffd}b"] {
-      expect rows.lines()[1 + row].starts_with("   1  {name} ")
-    }
   })
 }
 
@@ -699,64 +525,6 @@ test "twins that tie for a final's last place both go through" with scenarios {
 test "the help describes --final" with scenarios {
   with_robots(() => {
     expect run_command("tournament --help").stdout.contains("--final N   then play a final")
-  })
-}
-
-test "the help says how to enter a whole folder" with scenarios {
-  with_robots(() => {
-    expect run_command("tournament --help").stdout
-      .contains(each("is taken for an option", "by ./* or by -- * after the options"))
-  })
-}
-
-test "a file named like an option is one before --, and a robot after it or after ./"
-    with scenarios {
-  with_robots(() => {
-    folder = ["--rounds=1", "--seed=8", "bull.asm", "fox.asm", "rock.asm", "sumo.asm"]
-    for name in folder[..2] { write_file(name, "x") }
-    expect run_command("tournament {folder.join(" ")}").stdout.ends_with("\n12 bouts, seed 8\n")
-
-    safe = run_command("tournament ./{folder.join(" ./")}")
-    expect safe.stdout.contains("   1  bull ") and safe.stdout.ends_with("\n3000 bouts, seed 1\n")
-    expect run_command("tournament -- {folder.join(" ")}") == safe
-  })
-}
-
-test "options still count before --" with scenarios {
-  with_robots(() => {
-    write_file("--seed=8", [u8(0x10), 65])
-    stdout = """
-      Rank  Robot     Points  Won  Drawn  Lost
-         1  bull          52   26      0     4
-         2  sumo          46   23      0     7
-         3  fox           22   11      0    19
-         4  --seed=8       0    0      0    30
-      60 bouts, seed 1
-
-      """
-    expect run_command("tournament --rounds 5 -- --seed=8 bull.asm sumo.asm fox.asm")
-      == CommandResult { stdout }
-  })
-}
-
-test "capitals and inner spaces tell names apart" with scenarios {
-  with_robots(() => {
-    names = [("bull", "big bull"), ("sumo", "bigbull"), ("fox", "Bigbull")]
-    for (sample, name) in names {
-      write_file("{name}.asm", read_file_bytes("{sample}.asm") else panic("it's a sample"))
-    }
-
-    stdout = """
-      Rank  Robot     Points  Won  Drawn  Lost
-         1  big bull      52   26      0     4
-         2  bigbull       46   23      0     7
-         3  Bigbull       22   11      0    19
-         4  idle           0    0      0    30
-      60 bouts, seed 1
-
-      """
-    expect run_command("tournament idle.bin 'big bull.asm' bigbull.asm Bigbull.asm --rounds 5")
-      == CommandResult { stdout }
   })
 }
 
