@@ -8,7 +8,10 @@ pub const ram_source = "go: out wheels, forward\njump go\n"
 pub const ram_bytes = [u8(0xb0), 1, 0xc0, 0]
 pub const idle_bytes = [u8(0), 0]
 
-// Runs a scene in a folder that has those two robots, the samples and the club's robots.
+// The rammer at full power.
+pub const ox_source = "out throttle, 3\ngo: out wheels, forward\njump go\n"
+
+// Runs a scene in a folder that has those three robots, the samples and the club's robots.
 pub fn with_robots(scene: fn()) {
   scenarios.run(main, autostart: false, () => {
     for (name, source) in sample_sources { write_file(name, source) }
@@ -16,6 +19,7 @@ pub fn with_robots(scene: fn()) {
     write_file("ram.asm", ram_source)
     write_file("ram.bin", ram_bytes)
     write_file("idle.bin", idle_bytes)
+    write_file("ox.asm", ox_source)
     scene()
   })
 }

@@ -112,6 +112,30 @@ test "twins that tie for a final's last place both go through" {
   })
 }
 
+test "a tie for the last place makes a larger final, still without those below it" {
+  with_robots(() => {
+    write_file("pebble.asm", read_file_bytes("rock.asm") else panic("it's a sample"))
+    stdout = """
+      Rank  Robot   Points  Won  Drawn  Lost
+         1  bull       114   57      0     3
+         2  pebble      62   31      0    29
+         2  rock        62   31      0    29
+         4  ram          2    1      0    59
+      120 bouts, seed 1
+
+      Final
+      Rank  Robot   Points  Won  Drawn  Lost
+         1  bull        76   38      0     2
+         2  pebble      22   11      0    29
+         2  rock        22   11      0    29
+      60 bouts, seed 1
+
+      """
+    command = "tournament rock.asm ram.asm bull.asm pebble.asm --rounds 10 --final 2"
+    expect run_command(command) == CommandResult { stdout }
+  })
+}
+
 test "a final adds just what a tournament of its robots prints" (seed: u64) {
   with_robots(() => {
     var rng = random.new(seed)

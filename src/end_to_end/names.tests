@@ -1,7 +1,7 @@
 // How a robot's name is printed, and when two names are the same.
 import random { Rng }
 import server/scenarios { CommandResult, read_file_bytes, run_command, write_file }
-import ../main { ram_source, refusal, with_robots }
+import ../main { ox_source, ram_source, refusal, with_robots }
 
 with scenarios
 
@@ -69,6 +69,24 @@ test "names that differ only by what can't be seen are repeated names" {
 test "names that are printed alike are repeated names" {
   with_robots(() => {
     (first, second) = ("x\u{1b}", each("x\u{1}", "x\u{fffd}", "x\u{200e}", "x\u{200f} "))
+    for name in [first, second] { write_file(name, ram_source) }
+    expect run_command("tournament '{first}' '{second}'")
+      == refusal(2, "two robots are named x\u{fffd}")
+  })
+}
+
+test "a direction mark is printed as a tab is, so the two clash" {
+  with_robots(() => {
+    write_file("x\t.asm", ram_source)
+    write_file("x\u{200e}.asm", ox_source)
+    expect run_command("tournament 'x\t.asm' idle.bin 'x\u{200e}.asm'")
+      == refusal(2, "two robots are named x\u{fffd}")
+  })
+}
+
+test "names that would be printed alike without what's invisible are repeated names" {
+  with_robots(() => {
+    (first, second) = ("x\u{200e}\u{1b}", "x\u{1}")
     for name in [first, second] { write_file(name, ram_source) }
     expect run_command("tournament '{first}' '{second}'")
       == refusal(2, "two robots are named x\u{fffd}")

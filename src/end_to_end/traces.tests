@@ -1,6 +1,6 @@
 // The traces that `bout --watch` prints.
 import server/scenarios { CommandResult, run_command, write_file }
-import ../main { idle_bytes, ram_source, refusal, with_robots }
+import ../main { idle_bytes, ox_source, ram_source, refusal, with_robots }
 
 with scenarios
 
@@ -253,6 +253,26 @@ test "only the chosen ticks are traced, but the whole bout is played" {
     expect run_command("{command} --ticks 1-100") == run_command(command)
     expect run_command("{command} --ticks 21-100")
       == CommandResult { stdout: "B scout fell in tick 20\nA idle wins\n" }
+  })
+}
+
+test "a robot is watched by its name, without its folder or its last extension" {
+  with_robots(() => {
+    write_file("club/x\ty.v2.asm", ox_source)
+    stdout = """
+      B x\u{fffd}y.v2 in tick 1, at 11,3,east
+        reads bumpers 4, edge_ahead 0, edge_right 8, edge_behind 10, edge_left 2, battery 16, countdown 20
+        holds a 0, b 0, c 0, d 0, throttle 1
+        0 (line 1): out throttle, 3 => throttle 3
+        2 (line 2): out wheels, forward
+        ends at wheels: forward 3
+
+      B x\u{fffd}y.v2 fell in tick 1
+      A idle wins
+
+      """
+    command = "bout 'club/x\ty.v2.asm' idle.bin --at 11,3,east --at 10,3,south"
+    expect run_command("{command} --watch 'x\ty.v2' --brief") == CommandResult { stdout }
   })
 }
 
