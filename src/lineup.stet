@@ -1,51 +1,19 @@
 // Who takes part, and where they start.
-import printf
 import random
 import ./grid { Direction, side, square_at }
+import ./naming { Name }
 import ./processor { Program }
 import ./robot { Place }
 
 pub data Entrant {
-  name: Text,      // as it's printed
-  raw_name: Text,  // as it was given, with any control characters and direction marks
+  name: Name,
   program: Program,
   lines: Map<Int, Int>,  // if it came as source, each instruction's line by its address
 }
 
-pub fn Entrant.new(raw_name: Str, program: Program, lines: Map<Int, Int> = Map()) -> Entrant {
-  Entrant { name: printf.replace_control_chars(raw_name), raw_name, program, lines }
+pub fn Entrant.new(path: Str, program: Program, lines: Map<Int, Int> = Map()) -> Entrant {
+  Entrant { name: Name.of_file(path), program, lines }
 }
-
-// Returns a name that two entrants share, once what a reader can't see is left out.
-pub fn repeated_name(entrants: [Entrant]) -> Text? {
-  // Both forms are needed. A direction mark is invisible in a file's name, but it's printed as
-  // U+FFFD, just as a control character is.
-  least_repeated(entrants.map(entrant => bare_name(entrant.raw_name)))
-    else least_repeated(entrants.map(entrant => bare_name(entrant.name)))
-}
-
-fn least_repeated(names: [Text]) -> Text? {
-  sorted = names.sorted()
-  for i in 1..sorted.size {
-    if sorted[i] == sorted[i - 1] { return sorted[i] }
-  }
-
-  none
-}
-
-// Leaves out the invisible characters, and then the spaces at either end.
-fn bare_name(name: Str) -> Text {
-  chars = name.chars.filter(char => not is_invisible(char))
-  first = chars.find_where(char => not is_space(char)) else return ""
-  last = chars.find_last_where(char => not is_space(char)) else return ""
-  printf.replace_control_chars(chars[first..=last].map(char => "{char}").join(""))
-}
-
-fn is_invisible(char: Char) -> Bool {
-  char is '\u{ad}' | '\u{200b}'..='\u{200f}' | '\u{2060}' | '\u{feff}'
-}
-
-fn is_space(char: Char) -> Bool { char is ' ' | '\u{a0}' }
 
 pub const max_robots = side * side
 pub type RobotCount = Int where 2 <= it <= max_robots, "must be from 2 to 121"
@@ -65,7 +33,7 @@ pub fn in_standard_order(entrants: [Entrant]) -> List<Entrant> {
   entrants.sorted_by(
     entrant => (
       entrant.program[..],
-      entrant.name[..],
+      entrant.name.printed[..],
       entrant.lines.map((address, line) => (address, line)),
     )
   )

@@ -1,12 +1,12 @@
 // The command line. Only this module reads files or prints.
 import cli
 import io
-import printf
 import system
 import ./assembler { Assembly }
 import ./bout { SquareTaken }
 import ./disassembler { disassemble }
 import ./lineup { Entrant, RobotCount }
+import ./naming { Name }
 import ./processor { Program, memory_size }
 import ./replay { Start }
 import ./robot { Place }
@@ -78,15 +78,11 @@ fn read_bytes(file: cli.File) -> Program {
   }
 }
 
-// A robot is named after its file, without the folder or the extension.
 fn read_entrant(file: cli.File) -> Entrant {
-  file_name = file.text().cut_last('/').1 else file.text()
-  (stem, extension) = file_name.cut_last('.')
-  is_source = extension is some(letters) and letters.bytes.equals_no_case_ascii("asm")
-  name = if stem.is_empty() { file_name } else { stem }
-  if not is_source { return Entrant.new(name, read_bytes(file)) }
+  is_source = file.text().lower_ascii().ends_with(".asm")
+  if not is_source { return Entrant.new(file.text(), read_bytes(file)) }
   Assembly { program, lines } = read_source(file)
-  Entrant.new(name, program, lines)
+  Entrant.new(file.text(), program, lines)
 }
 
 // Call this only when nothing can refuse the contest any more, since a refusal has to stand alone.
@@ -111,10 +107,10 @@ fn run_bout(files: Robots, options: BoutOptions) {
   }
 
   entrants = files.map(read_entrant)
-  names = options.watch.map(name => printf.replace_control_chars(name))  // As a robot's are.
+  names = options.watch.map(name => Name.new(name))
   for name in names {
-    if not entrants.any(entrant => entrant.name == name) {
-      fail Failure.bad_usage("no robot is named {name}")
+    if not entrants.any(entrant => entrant.name.is_printed_as(name)) {
+      fail Failure.bad_usage("no robot is named {name.printed}")
     }
   }
 

@@ -19,7 +19,7 @@ pub fn replay(listed: [Start], is_brief: Bool, watched: Watch = Watch {}) -> Tex
   for start in starts { bout.enter(start.entrant.program, start.place) }
   cast = Cast {
     letters: List.filled_by(starts.size, seat => letter(seat, starts.size)),
-    names: starts.map(start => start.entrant.name),
+    names: starts.map(start => start.entrant.name.printed),
   }
 
   var scenes = List<Scene>()

@@ -1,4 +1,5 @@
 import random
+import ./naming { Name }
 import ./samples { any_program }
 import ./watch { Ticks }
 
@@ -77,6 +78,8 @@ fn drawn_starts(seed: u64) -> List<Start> {
   starts
 }
 
+fn p_and_q() -> List<Name> { [Name.new("p"), Name.new("q")] }
+
 fn is_trace(paragraph: Str) -> Bool { paragraph.contains("\n  reads ") }
 
 // Returns a replay's lines apart from its traces, with one for each quiet tick.
@@ -102,7 +105,7 @@ fn number(digits: Str) -> Int { digits.to_int() else panic("a bad number") }
 test "watching adds traces, and changes nothing else in a replay" (seed: u64) {
   var rng = random.new(seed)
   (starts, first) = (drawn_starts(seed), rng.between(1, 40))
-  watched = Watch { names: ["p", "q"], ticks: Ticks { first, last: rng.between(first, 100) } }
+  watched = Watch { names: p_and_q(), ticks: Ticks { first, last: rng.between(first, 100) } }
   text = replay(starts, false, watched)
   expect without_traces(text) == without_traces(replay(starts, false))
 
@@ -112,20 +115,20 @@ test "watching adds traces, and changes nothing else in a replay" (seed: u64) {
 
 test "each watched robot is traced in each tick that it acts, as the bout has it" (seed: u64) {
   starts = drawn_starts(seed)
-  paragraphs = replay(starts, false, Watch { names: ["p", "q"] })
+  paragraphs = replay(starts, false, Watch { names: p_and_q() })
     .split_text("\n\n")
     .map(paragraph => copy paragraph)
   var bout = Bout.new(), next = 0
   for start in starts { bout.enter(start.entrant.program, start.place) }
   while not bout.is_over() {
-    watched = bout.standing.filter(robot => starts[robot.seat].entrant.name != "r")
+    watched = bout.standing.filter(robot => starts[robot.seat].entrant.name.printed != "r")
     bout.step()
     if watched.is_empty() { break }
     while not is_trace(paragraphs[next]) { next += 1 }
     for before in watched {
       robots = bout.standing + bout.falls.map(fall => fall.robot)
       after = robots.first_where(robot => robot.seat == before.seat) else panic("a lost robot")
-      title = "{Char("ABCDEFGH"[before.seat])} {starts[before.seat].entrant.name}"
+      title = "{Char("ABCDEFGH"[before.seat])} {starts[before.seat].entrant.name.printed}"
       place = Place { square: before.square, facing: before.facing }
       expect paragraphs[next].starts_with("{title} in tick {bout.tick}, at {place}\n")
       expect paragraphs[next].contains(", battery {before.battery}, ")

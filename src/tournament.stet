@@ -10,6 +10,7 @@ import ./batch/league
 import ./batch/listing
 import ./bout { Bout }
 import ./lineup { Entrant, RobotCount }
+import ./naming
 import ./robot { Place }
 import ./scoring { Score, add_each }
 
@@ -33,14 +34,16 @@ pub fn Tournament.new(
   seed: u64,
 ) -> Tournament {
   if entrants.size < seats { fail SetupError.too_few_entrants }
-  if lineup.repeated_name(entrants) is some(name) { fail SetupError.name_used_twice(name) }
+  if naming.repeated(entrants.map(entrant => entrant.name)) is some(name) {
+    fail SetupError.name_used_twice(name)
+  }
 
   var bout_count: Int = rounds
   for seat in 0..seats {
     bout_count = bout_count.checked_mul(entrants.size - seat) else fail SetupError.too_many_bouts
   }
 
-  by_name = entrants.sorted_by(entrant => entrant.name[..])
+  by_name = entrants.sorted_by(entrant => entrant.name.printed[..])
   seatings_per_round = bout_count / rounds
   Tournament { entrants: by_name, seats, rounds, seed, seatings_per_round, bout_count }
 }
@@ -122,7 +125,7 @@ pub fn Tournament.standings(self, scores: [Score]) -> Text {
   var rows: List<List<Text>> = [["Rank", "Robot", "Points", "Won", "Drawn", "Lost"]]
   for i in List.filled_by(scores.size, i => i).sorted_by(i => -scores[i].points) {
     Score { points, wins, draws, losses } = scores[i]
-    name = @entrants[i].name
+    name = @entrants[i].name.printed
     rows.push(["{rank(scores, points)}", name, "{points}", "{wins}", "{draws}", "{losses}"])
   }
 
@@ -164,7 +167,7 @@ pub fn Tournament.final(self, scores: [Score], size: Int) -> Tournament {
 // Plays one bout, and returns a line with all that's needed to replay it.
 fn Tournament.report(self, number: Int) -> Text {
   fixture = @fixture(number)
-  names = fixture.seating.map(entrant => @entrants[entrant].name)
+  names = fixture.seating.map(entrant => @entrants[entrant].name.printed)
   starts = List.filled_by(@seats, seat => "{names[seat]} at {fixture.places[seat]}")
   finished = @play(fixture)
   outcome = finished.standing.first().map(winner => "{names[winner.seat]} wins") else "a draw"

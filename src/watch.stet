@@ -4,6 +4,7 @@ import ./assembler { register_names }
 import ./bout { Bout, last_tick }
 import ./disassembler
 import ./lineup { Entrant }
+import ./naming { Name }
 import ./processor { Effect, Input, Step }
 import ./robot { Place }
 
@@ -24,10 +25,10 @@ pub Ticks is FromText {
 }
 
 // Which robots a replay traces, and when.
-pub data Watch { names: List<Text> = [], ticks: Ticks = Ticks {} }
+pub data Watch { names: List<Name> = [], ticks: Ticks = Ticks {} }
 
-pub fn Watch.covers(self, name: Str, tick: Int) -> Bool {
-  @ticks.first <= tick <= @ticks.last and @names.has(name)
+pub fn Watch.covers(self, name: Name, tick: Int) -> Bool {
+  @ticks.first <= tick <= @ticks.last and @names.any(watched => watched.is_printed_as(name))
 }
 
 // Describes what `bout.standing[index]` does in the next tick.

@@ -42,12 +42,13 @@ type Phrases {
 }
 
 fn Phrases.new(entrants: [Entrant], seats: Int) -> Phrases {
-  longest_name = entrants.map(entrant => entrant.name.size).max() else 0
+  longest_name = entrants.map(entrant => entrant.name.printed.size).max() else 0
   longest_rest =
     "Round {Int.max_value()}: a draw in tick 100\n".size + seats * " at 11,11,north; ".size
   Phrases {
-    names: entrants.map(entrant => Snippet.new(entrant.name)),
-    outcomes: entrants.map(entrant => Snippet.new("{entrant.name} wins")) + [Snippet.new("a draw")],
+    names: entrants.map(entrant => Snippet.new(entrant.name.printed)),
+    outcomes: entrants.map(entrant => Snippet.new("{entrant.name.printed} wins"))
+      + [Snippet.new("a draw")],
     ticks: List.filled_by(last_tick + 1, tick => Snippet.new(" in tick {tick}\n")),
     longest_line: (seats + 1) * longest_name + longest_rest + block,
   }
