@@ -1,9 +1,10 @@
-// The command line. Only this module reads files or prints.
+// The command line. Only this module reads files.
 import cli
 import io
 import system
 import ./assembler { Assembly }
 import ./bout { SquareTaken }
+import ./command/output { print }
 import ./disassembler { disassemble }
 import ./lineup { Entrant, RobotCount }
 import ./naming { Name }
@@ -126,7 +127,7 @@ fn run_bout(files: Robots, options: BoutOptions) {
   }
 
   warn_of_empty(files, entrants)
-  io.with_stdout(add => add(text))
+  print(text)
 }
 
 fn run_tournament(files: Robots, options: TournamentOptions) {
@@ -144,12 +145,6 @@ fn run_tournament(files: Robots, options: TournamentOptions) {
   }
 
   warn_of_empty(files, entrants)
-  io.with_stdout(_ => {
-    play_stages(contest, options) catch OutputLost {} {}  // with_stdout says why.
-  })
-}
-
-fn play_stages(contest: Tournament, options: TournamentOptions) {
   scores = play_stage(contest, options.list)
   if options.final is some(size) {
     print("\nFinal\n")
@@ -165,20 +160,12 @@ fn play_stage(contest: Tournament, is_listed: Bool) -> List<Score> {
   scores
 }
 
-type OutputLost {}
-
-// Unlike the function that with_stdout gives, this can be called while other cores work.
-fn print(text: [u8]) {
-  Stdout.write(text)
-  if Stdout.flush() is :failed(_) { fail OutputLost {} }
-}
-
 fn run(command: Command) {
   match command {
     :bout(files, options) => run_bout(files, options)
     :tournament(files, options) => run_tournament(files, options)
-    :assemble(source) => io.with_stdout(add => add(read_source(source).program))
-    :disassemble(file) => io.with_stdout(add => add(disassemble(read_entrant(file).program)))
+    :assemble(source) => print(read_source(source).program)
+    :disassemble(file) => print(disassemble(read_entrant(file).program))
   }
 }
 

@@ -14,11 +14,13 @@ printf 'B log fell in tick 3\nA ram wins\n' | diff - out
 "$PROGRAM" bout $(yes ram.bin | head -n 121) > out
 test "$(grep -c ' fell in tick \| wins$' out)" = 121
 
-# A list whose output is lost stops at once, and says why.
+# Every command says why its output was lost, and a list stops at once.
 if [ -w /dev/full ]; then
-  status=0
-  timeout 10 "$PROGRAM" tournament ram.bin log --list --rounds 1000000000000 \
-    > /dev/full 2> out || status=$?
-  test "$status" = 2
-  grep -q 'the disk is full' out
+  for command in 'assemble ram.asm' 'disassemble ram.bin' 'bout ram.bin log' \
+    'tournament ram.bin log' 'tournament ram.bin log --list --rounds 1000000000000'; do
+    status=0
+    timeout 10 "$PROGRAM" $command > /dev/full 2> out || status=$?
+    test "$status" = 2
+    grep -q 'the disk is full' out
+  done
 fi
