@@ -6,13 +6,14 @@ import ./processor { Program }
 import ./robot { Place }
 
 pub data Entrant {
+  path: Text,  // of its file, as the command line gave it
   name: Name,
   program: Program,
   lines: Map<Int, Int>,  // if it came as source, each instruction's line by its address
 }
 
 pub fn Entrant.new(path: Str, program: Program, lines: Map<Int, Int> = Map()) -> Entrant {
-  Entrant { name: Name.of_file(path), program, lines }
+  Entrant { path, name: Name.of_file(path), program, lines }
 }
 
 pub const max_robots = side * side

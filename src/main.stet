@@ -1,14 +1,14 @@
-// The command line. Only this module reads files.
+// The command line.
 import cli
 import io
 import system
-import ./assembler { Assembly }
 import ./bout { SquareTaken }
-import ./command/output { print }
+import ./command/failure { Failure }
+import ./command/output { print, warn_of_empty }
+import ./command/robot_files { RobotFiles, read_entrant, read_source }
 import ./disassembler { disassemble }
 import ./lineup { Entrant, RobotCount }
 import ./naming { Name }
-import ./processor { Program, memory_size }
 import ./replay { Start }
 import ./robot { Place }
 import ./scoring { Score }
@@ -19,17 +19,15 @@ import ./watch { Ticks, Watch }
 // if its name ends in .asm, in capital or small letters.
 type Command =
   // play one bout, and print its replay
-  | bout(robots: Robots, BoutOptions)
+  | bout(robots: RobotFiles, BoutOptions)
   // play every seating, and print the standings
   // Before --, a file named like --seed=8 is taken for an option, so enter
   // a whole folder by ./* or by -- * after the options.
-  | tournament(robots: Robots, TournamentOptions)
+  | tournament(robots: RobotFiles, TournamentOptions)
   // write a robot's bytes to standard output
   | assemble(source: cli.File)
   // print a robot's bytes as source
   | disassemble(robot: cli.File)
-
-type Robots = List<cli.File> where it.size >= 2, "a contest needs at least two robots"
 
 data BoutOptions {
   at: List<Place>,    // where a robot starts, as in 3,6,east: give one for each robot, or none
@@ -54,53 +52,11 @@ BoutOptions is cli.Cli {
   at as "--at PLACE", watch as "--watch NAME", ticks as "--ticks TICKS"
 }
 
-// Each case holds the message for the user.
-type Failure = bad_robot(Text) | bad_usage(Text)
-
-const max_source_bytes = 1_048_576
-
-fn read_source(file: cli.File) -> Assembly {
-  source = io.read_text(file.path(), max_source_bytes) catch error {
-    fail Failure.bad_robot(match error.reason {
-      :too_large => "{file.text()}: source can have at most {max_source_bytes} bytes"
-      :not_utf8 => "{file.text()}: source must be UTF-8 text"
-      else => fail error
-    })
-  }
-
-  assembler.assemble_with_lines(source) catch error {
-    fail Failure.bad_robot("{file.text()}:{error.line_number}: {error.problem.message}")
-  }
-}
-
-fn read_bytes(file: cli.File) -> Program {
-  io.read(file.path(), max_bytes: memory_size) catch io.Error { reason: :too_large, .. } {
-    fail Failure.bad_robot("{file.text()}: a robot can have at most {memory_size} bytes")
-  }
-}
-
-fn read_entrant(file: cli.File) -> Entrant {
-  is_source = file.text().lower_ascii().ends_with(".asm")
-  if not is_source { return Entrant.new(file.text(), read_bytes(file)) }
-  Assembly { program, lines } = read_source(file)
-  Entrant.new(file.text(), program, lines)
-}
-
-// Call this only when nothing can refuse the contest any more, since a refusal has to stand alone.
-fn warn_of_empty(files: [cli.File], entrants: [Entrant]) {
-  for i, entrant in entrants {
-    if entrant.program.is_empty() {
-      file = system.unquoted_line(files[i].text())
-      Log.line("arena: {file}: this robot is empty, so it will only coast")
-    }
-  }
-}
-
 fn pair_up(entrants: [Entrant], places: [Place]) -> List<Start> {
   List.filled_by(entrants.size, i => Start { entrant: entrants[i], place: places[i] })
 }
 
-fn run_bout(files: Robots, options: BoutOptions) {
+fn run_bout(files: RobotFiles, options: BoutOptions) {
   count = RobotCount.of(files.size)
     else fail Failure.bad_usage("the platform has room for {lineup.max_robots} robots")
   if not options.at.is_empty() and options.at.size != count {
@@ -126,11 +82,11 @@ fn run_bout(files: Robots, options: BoutOptions) {
     fail Failure.bad_usage("two robots can't start on one square")
   }
 
-  warn_of_empty(files, entrants)
+  warn_of_empty(entrants)
   print(text)
 }
 
-fn run_tournament(files: Robots, options: TournamentOptions) {
+fn run_tournament(files: RobotFiles, options: TournamentOptions) {
   if options.final is some(size) and not (options.seats <= size <= files.size) {
     fail Failure.bad_usage("--final must be from the number of seats to the number of robots")
   }
@@ -144,7 +100,7 @@ fn run_tournament(files: Robots, options: TournamentOptions) {
     })
   }
 
-  warn_of_empty(files, entrants)
+  warn_of_empty(entrants)
   scores = play_stage(contest, options.list)
   if options.final is some(size) {
     print("\nFinal\n")
