@@ -1,28 +1,25 @@
-// A tournament, and its standings.
+// A tournament.
 //
 // Each round draws a set of starting places, and plays one bout for every way of seating entrants
 // on them. So whatever luck a place brings, everyone has it equally often, against the same rivals.
-part proofs/tournament
-
 import parallel
-import unicode
 import ./batch/league
 import ./batch/listing
 import ./bout { Bout }
 import ./lineup { Entrant, RobotCount }
 import ./naming
 import ./robot { Place }
-import ./scoring { Score, add_each }
+import ./scoring { Score, add_each, score }
 
 pub type Rounds = Int where it >= 1, "must be at least 1"
 
 pub type Tournament {
-  entrants: List<Entrant>,
-  seats: RobotCount,
-  rounds: Rounds,
-  seed: u64,
-  seatings_per_round: Int,
-  bout_count: Int,
+  pub readonly entrants: List<Entrant>,  // in order of their names
+  pub readonly seats: RobotCount,
+  pub readonly rounds: Rounds,
+  pub readonly seed: u64,
+  pub readonly seatings_per_round: Int,
+  pub readonly bout_count: Int,
 }
 
 pub type SetupError = too_few_entrants | too_many_bouts | name_used_twice(Text)
@@ -76,16 +73,6 @@ fn Tournament.play(self, fixture: Fixture) -> Bout {
   bout
 }
 
-// Scores a robot from how long everyone in its bout lasted. It gets 2 points for each rival that it
-// outlasted, and 1 for each that fell in the same tick.
-fn score(lasted: [Int], seat: Int) -> Score {
-  outlasted = lasted.count(rival => rival < lasted[seat])
-  tied = lasted.count(rival => rival == lasted[seat]) - 1
-  points = 2 * outlasted + tied
-  if outlasted + tied < lasted.size - 1 { return Score { points, losses: 1 } }
-  if tied > 0 { Score { points, draws: 1 } } else { Score { points, wins: 1 } }
-}
-
 fn Tournament.add_bout(self, edit scores: [Score], number: Int) {
   fixture = @fixture(number)
   var lasted = List.filled(@seats, bout.last_tick + 1)
@@ -114,53 +101,6 @@ pub fn Tournament.scores(self) -> List<Score> {
     4 => league.scores<4>(@entrants, @rounds, @seed)
     5 => league.scores<5>(@entrants, @rounds, @seed)
     else => @plain_scores()
-  }
-}
-
-// Robots with equal points share a rank.
-fn rank(scores: [Score], points: Int) -> Int { 1 + scores.count(other => other.points > points) }
-
-// Returns the table.
-pub fn Tournament.standings(self, scores: [Score]) -> Text {
-  var rows: List<List<Text>> = [["Rank", "Robot", "Points", "Won", "Drawn", "Lost"]]
-  for i in List.filled_by(scores.size, i => i).sorted_by(i => -scores[i].points) {
-    Score { points, wins, draws, losses } = scores[i]
-    name = @entrants[i].name.printed
-    rows.push(["{rank(scores, points)}", name, "{points}", "{wins}", "{draws}", "{losses}"])
-  }
-
-  unicode.format_table(rows, [:right, :left, :right, :right, :right, :right])
-    + "{@bout_count} bouts, seed {@seed}\n"
-}
-
-// Returns the numbers of the entrants that go through to a final. All who tie for its last place
-// do, since only their names set their order in the table.
-fn finalists(scores: [Score], size: Int) -> List<Int> {
-  // A robot goes through just if fewer than `size` have more points.
-  claim every i in result { 0 <= i < scores.size }
-  claim every i, mine in scores {
-    result.has(i) == (scores.count(other => other.points > mine.points) < size)
-  }
-
-  // Nobody is left out while a robot that did no better goes through, and the final is never short.
-  claim every i in result {
-    every j, other in scores {
-      if other.points >= scores[i].points { result.has(j) }
-    }
-  }
-
-  claim result.size >= min(size, scores.size)
-
-  proof enough_go_through(scores, size)
-  List.filled_by(scores.size, i => i).filter(i => rank(scores, scores[i].points) <= size)
-}
-
-// Returns a new tournament among the best, given this one's scores.
-pub fn Tournament.final(self, scores: [Score], size: Int) -> Tournament {
-  require scores.size == @entrants.size, @seats <= size <= @entrants.size
-
-  Tournament.new(finalists(scores, size).map(i => @entrants[i]), @seats, @rounds, @seed) catch _ {
-    panic("enough of a tournament's entrants can hold one of their own")
   }
 }
 

@@ -2,7 +2,7 @@ import random
 import ./processor { Program }
 import ./samples { any_program, club_programs, random_program }
 
-fn field(seed: u64, count: Size) -> List<Entrant> {
+pub fn field(seed: u64, count: Size) -> List<Entrant> {
   var rng = random.new(seed)
   List.filled_by(count, i => Entrant.new("robot {i}", random_program(edit rng)))
 }
@@ -22,14 +22,7 @@ test "a round has every seating once, all on the same places" {
   expect fixtures[0].places != fixtures[per_round].places
 }
 
-test "points go to those who last" {
-  expect score([101, 40, 40, 7], 0) == Score { points: 6, wins: 1 }
-  expect score([101, 40, 40, 7], 1) == Score { points: 3, losses: 1 }
-  expect score([101, 40, 40, 7], 3) == Score { losses: 1 }
-  expect score([40, 40, 7], 1) == Score { points: 3, draws: 1 }
-}
-
-type Seats = Int where 2 <= it <= 4
+pub type Seats = Int where 2 <= it <= 4
 
 test "a score depends on a robot's bytes, and not on its name or order" (seed: u64, seats: Seats) {
   var entrants = field(seed, 4), rng = random.new(seed)
@@ -91,34 +84,4 @@ test "a tournament that can't be held is refused" {
   expect Tournament.new(field(0, 2), 3, 1, 0) fails :too_few_entrants
   expect Tournament.new(field(0, 30), 30, 1, 0) fails :too_many_bouts
   expect Tournament.new(field(0, 2) + field(1, 1), 2, 1, 0) fails :name_used_twice("robot 0")
-}
-
-test "the best go through to a final, with all who tie for its last place" {
-  scores = [3, 9, 5, 9, 5, 0, 5].map(points => Score { points })
-  expect finalists(scores, 2) == [1, 3]
-  expect finalists(scores, each(3..=5)) == [1, 2, 3, 4, 6]
-  expect finalists(scores, 6) == [0, 1, 2, 3, 4, 6]
-  expect finalists(scores, 7) == [0, 1, 2, 3, 4, 5, 6]
-}
-
-test "wins don't break a tie for a final" {
-  scores = [Score { points: 2, wins: 1 }, Score { points: 2, draws: 2 }, Score { points: 8 }]
-  expect finalists(scores, 2) == [0, 1, 2]
-}
-
-test "who is in a final doesn't depend on names or order" (seed: u64, seats: Seats) {
-  var entrants = field(seed, 5), rng = random.new(seed)
-  entrants[4].program = entrants[0].program
-  order = rng.sample([0, 1, 2, 3, 4], 5)
-  renamed = List.filled_by(5, i => Entrant.new("{i}", entrants[order[i]].program))
-  (first, second) =
-    (Tournament.new(entrants, seats, 1, seed), Tournament.new(renamed.reversed(), seats, 1, seed))
-  (first_scores, second_scores) = (first.scores(), second.scores())
-  for size in seats..=5 {
-    through = first.final(first_scores, size).entrants
-    renamed_through = second.final(second_scores, size).entrants
-    for i in 0..5 {
-      expect renamed_through.has(renamed[i]) == through.has(entrants[order[i]])
-    }
-  }
 }

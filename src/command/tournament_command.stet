@@ -1,7 +1,9 @@
 // The tournament command, which prints the standings, and any list or final.
 import cli
+import ../finals { final_of }
 import ../lineup { RobotCount }
 import ../scoring { Score }
+import ../standings { standings }
 import ../tournament { Rounds, Tournament }
 import ./failure { Failure }
 import ./output { print, warn_of_empty }
@@ -35,7 +37,7 @@ pub fn run_tournament(files: RobotFiles, options: TournamentOptions) {
   scores = play_and_print(contest, options.list)
   if options.final is some(size) {
     print("\nFinal\n")
-    _ = play_and_print(contest.final(scores, size), options.list)
+    _ = play_and_print(final_of(contest, scores, size), options.list)
   }
 }
 
@@ -43,6 +45,6 @@ pub fn run_tournament(files: RobotFiles, options: TournamentOptions) {
 fn play_and_print(contest: Tournament, is_listed: Bool) -> List<Score> {
   scores = if is_listed { contest.list(print) } else { contest.scores() }
   if is_listed { print("\n") }
-  print(contest.standings(scores))
+  print(standings(contest, scores))
   scores
 }

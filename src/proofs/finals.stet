@@ -1,5 +1,5 @@
 // The lemmas of the proof that a final is never short of robots.
-part of tournament
+part of finals
 
 spec fn above(scores: [Score], points: Int) -> Int { scores.count(other => other.points > points) }
 
