@@ -1,4 +1,5 @@
 import random
+import ./engines { scores_of }
 import ./lineup { Entrant }
 import ./tournament { Seats, field }
 
@@ -22,7 +23,7 @@ test "who is in a final doesn't depend on names or order" (seed: u64, seats: Sea
   renamed = List.filled_by(5, i => Entrant.new("{i}", entrants[order[i]].program))
   (first, second) =
     (Tournament.new(entrants, seats, 1, seed), Tournament.new(renamed.reversed(), seats, 1, seed))
-  (first_scores, second_scores) = (first.scores(), second.scores())
+  (first_scores, second_scores) = (scores_of(first), scores_of(second))
   for size in seats..=5 {
     through = final_of(first, first_scores, size).entrants
     renamed_through = final_of(second, second_scores, size).entrants

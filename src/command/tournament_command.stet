@@ -1,5 +1,6 @@
 // The tournament command, which prints the standings, and any list or final.
 import cli
+import ../engines
 import ../finals { final_of }
 import ../lineup { RobotCount }
 import ../scoring { Score }
@@ -43,7 +44,7 @@ pub fn run_tournament(files: RobotFiles, options: TournamentOptions) {
 
 // Plays and prints a tournament or its final, and returns each entrant's total.
 fn play_and_print(contest: Tournament, is_listed: Bool) -> List<Score> {
-  scores = if is_listed { contest.list(print) } else { contest.scores() }
+  scores = engines.play(contest, is_listed, print)
   if is_listed { print("\n") }
   print(standings(contest, scores))
   scores
