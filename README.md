@@ -135,7 +135,7 @@ To trace a bout from a tournament, find it in the list. Then give `bout` its rob
 
 There are two engines, which give the same results. The **plain engine**, in src/, plays one bout at a time, at tens of thousands a second on each core. It's used by `bout`, by tournaments of six or more seats, and to list a round of over 16 million bouts. Other tournaments use the **batch engine**, in src/batch/:
 - A *heat* plays 512 bouts at once, with one in each bit of a vector (lanes, scrum, robots, heat).
-- Each program is compiled to a small logic circuit (logic, tracer, circuit). One that's too involved, as when it stores all over its memory, is interpreted. A field of those plays about a million bouts a second on each core, or only thousands if they take a different path in every bout.
+- Each program is compiled to a small logic circuit (logic, explorer, circuit). One that's too involved, as when it stores all over its memory, is interpreted. A field of those plays about a million bouts a second on each core, or only thousands if they take a different path in every bout.
 - Bouts that come to the same state, or a turn of it, are merged and played once (relay, pairings).
 
 A change to the game's rules has to be made in both. For shoving, change src/rules.stet too, and `stet prove` fails until both engines follow it.
@@ -162,7 +162,7 @@ Shoving is proved in both engines. A tournament's results as a whole are only te
 
 **Proved of how the batch engine runs programs:**
 - No bytes can crash the interpreter, or keep it from ending its tick.
-- No bytes can crash the first half of compiling a program, which explores its paths (src/batch/tracer.stet), unless it runs out of stack. Working out where any one jump, store or lookup can go takes a limited number of steps.
+- No bytes can crash the first half of compiling a program, which explores its paths (src/batch/explorer.stet), unless it runs out of stack. Working out where any one jump, store or lookup can go takes a limited number of steps.
 
 **Proved of a `--watch` trace,** for any robot:
 - The readings that are worked out for it are those that the robot senses in that tick.

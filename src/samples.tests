@@ -52,7 +52,7 @@ pub fn tangled_program(edit rng: Rng) -> Program {
 }
 
 // Returns a program of up to the full size, which mixes its sensors together and then jumps, stores
-// and looks things up by the results. Many of these run into a limit of the tracer or the circuits.
+// and looks things up by the results. Many of these run into a limit of the explorer or a circuit.
 pub fn hostile_program(edit rng: Rng) -> Program {
   var code = List<u8>()
   length = 1 + rng.below(2 << rng.between(2, 6)) % 127

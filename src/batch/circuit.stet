@@ -6,7 +6,7 @@ import ../processor { Program }
 import ./lanes { Row, both, choose, differ, include, no_lanes, row_words }
 import ./logic { Logic, TooLarge, Wire, is_constant, node_of, off, on, wire_of }
 import ./ports { Board, Offset, Orders, board_rows, offset_of, sensor_bits }
-import ./tracer { Leaf, Trace, Tree, first_slot_node, first_stop_node }
+import ./explorer { Exploration, Leaf, Tree, first_slot_node, first_stop_node }
 
 // With more gates than this, the interpreter is usually quicker.
 const most_gates = 1500
@@ -24,14 +24,14 @@ pub type Circuit { first_tick: Pass, later_ticks: Pass }
 
 // Returns none if the program is too involved.
 pub fn compile(program: Program) -> Circuit? {
-  some(build(tracer.trace_program(program))) catch TooLarge {} { none }
+  some(build(explorer.explore_program(program))) catch TooLarge {} { none }
 }
 
 // What a tick gives: a bit of the orders, or the next value of one of the circuit's inputs.
 type Output = order(Int) | input(node: Int)
 
 // Returns none if it makes no difference, because the leaf's stop knows that bit.
-fn output_at(trace: Trace, leaf: Leaf, output: Output) -> Wire? {
+fn output_at(exploration: Exploration, leaf: Leaf, output: Output) -> Wire? {
   match output {
     :order(bit) => leaf.orders[bit]
     :input(node) if node < first_slot_node => if node == first_stop_node + leaf.stop {
@@ -41,7 +41,7 @@ fn output_at(trace: Trace, leaf: Leaf, output: Output) -> Wire? {
     }
     :input(node) => {
       (slot, bit) = ((node - first_slot_node) / 8, (node - first_slot_node) % 8)
-      if is_constant(trace.stops[leaf.stop].slots[slot][bit]) {
+      if is_constant(exploration.stops[leaf.stop].slots[slot][bit]) {
         none
       } else {
         leaf.slots[slot][bit]
@@ -50,11 +50,11 @@ fn output_at(trace: Trace, leaf: Leaf, output: Output) -> Wire? {
   }
 }
 
-fn output_of(edit gates: Logic, trace: Trace, tree: Tree, output: Output) -> Wire? {
+fn output_of(edit gates: Logic, exploration: Exploration, tree: Tree, output: Output) -> Wire? {
   var wires = List<Wire?>()
   for branch in tree {
     wires.push(match branch {
-      :leaf(leaf) => output_at(trace, leaf, output)
+      :leaf(leaf) => output_at(exploration, leaf, output)
       :fork(condition, yes, no) => match (wires[yes], wires[no]) {
         (some(if_on), some(if_off)) => gates.choose(condition, if_on, if_off)
         (if_on, if_off) => if_on else if_off
@@ -67,10 +67,10 @@ fn output_of(edit gates: Logic, trace: Trace, tree: Tree, output: Output) -> Wir
 
 // Stops that agree on an output needn't be told apart, and nor need those with the commonest
 // answer.
-fn later_output(edit gates: Logic, trace: Trace, output: Output) -> Wire {
+fn later_output(edit gates: Logic, exploration: Exploration, output: Output) -> Wire {
   var stops_by_wire = Map<Wire, List<Wire>>()
-  for number, stop in trace.stops {
-    wire = output_of(edit gates, trace, stop.tree, output) else continue
+  for number, stop in exploration.stops {
+    wire = output_of(edit gates, exploration, stop.tree, output) else continue
     stops_by_wire.get_or_insert(wire, []).push(wire_of(first_stop_node + number))
   }
 
@@ -83,17 +83,17 @@ fn later_output(edit gates: Logic, trace: Trace, output: Output) -> Wire {
   wire
 }
 
-fn build(take traced: Trace) -> Circuit {
-  var trace = traced
-  var gates = replace(edit trace.logic, Logic.new(0))
+fn build(take explored: Exploration) -> Circuit {
+  var exploration = explored
+  var gates = replace(edit exploration.logic, Logic.new(0))
   var outputs = List.filled_by(4, bit => Output.order(bit)), state = List<Int>()
   var first = List<Wire>(), later = List<Wire>(), needed = Set<Int>()
 
   // Each input that an output turns out to need is one more output.
   while later.size < outputs.size {
     output = outputs[later.size]
-    first.push(output_of(edit gates, trace, trace.first_tick, output) else off)
-    later.push(later_output(edit gates, trace, output))
+    first.push(output_of(edit gates, exploration, exploration.first_tick, output) else off)
+    later.push(later_output(edit gates, exploration, output))
     for node in add_sources(gates, later[later.size - 1], edit needed) {
       if node >= first_stop_node and gates.gate(node) is none {
         state.push(node)

@@ -3,7 +3,7 @@
 // A tick starts at a stop, which is an address, with the bits that are known to be the same
 // whenever the program resumes there. The other bits are inputs of the circuit, like the sensors.
 // Each stop has a tree of the tick's branches, whose leaves lead to other stops. A leaf that
-// disagrees with what's known at its stop makes that less, so the stop is traced again, until
+// disagrees with what's known at its stop makes that less, so the stop is explored again, until
 // nothing changes.
 import ../processor { Input, Program, decode, instructions_per_tick, memory_size }
 import ../robot { Command }
@@ -21,7 +21,7 @@ const most_slots = 40
 const most_stops = 48
 const most_work = 20_000
 
-// A count of the instructions that have been traced, and the cases that have been worked out.
+// A count of the instructions that have been explored, and the cases that have been worked out.
 type Work = Int where 0 <= it <= most_work
 
 // The circuit's inputs are the sensors, a bit that says whether it's at each stop, and the slots.
@@ -47,7 +47,7 @@ pub data Stop {
   is_stale: Bool = true,
 }
 
-pub data Trace { logic: Logic, first_tick: Tree, stops: List<Stop> }
+pub data Exploration { logic: Logic, first_tick: Tree, stops: List<Stop> }
 
 // What has been learned about the program, from earlier tries.
 data Layout {
@@ -59,19 +59,19 @@ data Layout {
 
 const stops_per_address = 8
 
-type Tracer {
+type Explorer {
   program: [u8; memory_size],
   layout: Layout,
   learned: Layout,
   logic: Logic = Logic.new(input_count),
   stops: List<Stop> = [],
   tree: Tree = [],
-  taken: List<Wire> = [],  // the wires that are on, in the branch that's being traced
+  taken: List<Wire> = [],  // the wires that are on, in the branch that's being explored
   work: Work = 0,
 }
 
 // Whether every stop has a bus for each slot, and only slots are pinned.
-spec fn Tracer.is_sound(self) -> Bool {
+spec fn Explorer.is_sound(self) -> Bool {
   slots = first_cell + @layout.cells.size
   @layout.cells.size <= @learned.cells.size <= most_slots - first_cell
     and @stops.size <= most_stops
@@ -80,12 +80,12 @@ spec fn Tracer.is_sound(self) -> Bool {
     and every slot in @learned.pinned { 0 <= slot < slots }
 }
 
-spec fn Tracer.fits(self, machine: Machine) -> Bool {
+spec fn Explorer.fits(self, machine: Machine) -> Bool {
   machine.slots.size == first_cell + @layout.cells.size
 }
 
-// Tracing only adds stops, and leaves the layout and the branch that it's in as they were.
-spec fn Tracer.follows(self, before: Tracer) -> Bool {
+// Exploring only adds stops, and leaves the layout and the branch that it's in as they were.
+spec fn Explorer.follows(self, before: Explorer) -> Bool {
   @is_sound()
     and @layout == before.layout
     and @stops.size >= before.stops.size
@@ -93,41 +93,41 @@ spec fn Tracer.follows(self, before: Tracer) -> Bool {
 }
 
 // Fails with TooLarge if the program has too many ways to go.
-pub fn trace_program(program: Program) -> Trace {
+pub fn explore_program(program: Program) -> Exploration {
   claim never panics except ["deep recursion"]
 
   var memory = [u8(0); memory_size]
   memory[..program.size].copy_from(program)
-  var tracer = Tracer { program: memory, layout: Layout {}, learned: Layout {} }
+  var explorer = Explorer { program: memory, layout: Layout {}, learned: Layout {} }
   loop {
-    if tracer.trace_all() is some(first_tick) {
-      return Trace { logic: take tracer.logic, first_tick, stops: take tracer.stops }
+    if explorer.explore_all() is some(first_tick) {
+      return Exploration { logic: take explorer.logic, first_tick, stops: take explorer.stops }
     }
 
-    tracer.layout = copy tracer.learned
-    tracer.stops.clear()
+    explorer.layout = copy explorer.learned
+    explorer.stops.clear()
   }
 }
 
 // Returns the first tick's tree, or none if it has to start again with what it has learned.
-fn Tracer.trace_all(edit self) -> Tree? {
+fn Explorer.explore_all(edit self) -> Tree? {
   proved require @is_sound()
   claim never panics except ["deep recursion"]
   claim if succeeds { @follows(old self) }
 
   start = [u8(0), 0, 0, 0, 1].map(bus_of) + @layout.cells.map(cell => bus_of(@program[cell]))
-  first_tick = try @trace_tick(Machine { address: 0, steps: 0, slots: start })
+  first_tick = try @explore_tick(Machine { address: 0, steps: 0, slots: start })
   while @stops.find_where(stop => stop.is_stale) is some(i) {
     @stops[i].is_stale = false
     Stop { address, steps, slots, .. } = @stops[i]
-    tree = try @trace_tick(Machine { address, steps, slots })
+    tree = try @explore_tick(Machine { address, steps, slots })
     @stops[i].tree = tree
   }
 
   first_tick
 }
 
-fn Tracer.trace_tick(edit self, take machine: Machine) -> Tree? {
+fn Explorer.explore_tick(edit self, take machine: Machine) -> Tree? {
   proved require @is_sound() and @fits(machine)
   claim never panics except ["deep recursion"]
   claim if succeeds { @follows(old self) }
@@ -139,7 +139,7 @@ fn Tracer.trace_tick(edit self, take machine: Machine) -> Tree? {
 
 data Machine { address: u8, steps: Int, slots: List<Bus> }
 
-fn Tracer.slot_of(self, address: u8) -> Int? { first_cell + (try @layout.cells.find(address)) }
+fn Explorer.slot_of(self, address: u8) -> Int? { first_cell + (try @layout.cells.find(address)) }
 
 spec fn byte_at(program: [u8; memory_size], cells: [u8], slots: [Bus], address: u8) -> Bus {
   if cells.find(address) is some(i) {
@@ -149,7 +149,7 @@ spec fn byte_at(program: [u8; memory_size], cells: [u8], slots: [Bus], address: 
   }
 }
 
-fn Tracer.load(self, machine: Machine, address: u8) -> Bus {
+fn Explorer.load(self, machine: Machine, address: u8) -> Bus {
   proved require @fits(machine)
   claim never panics
   claim result == byte_at(@program, @layout.cells, machine.slots, address)
@@ -157,22 +157,22 @@ fn Tracer.load(self, machine: Machine, address: u8) -> Bus {
   if @slot_of(address) is some(slot) { machine.slots[slot] } else { bus_of(@program[address]) }
 }
 
-fn Tracer.spend(edit self, amount: Size) { @work = Work.of(@work + amount) else fail TooLarge {} }
+fn Explorer.spend(edit self, amount: Size) { @work = Work.of(@work + amount) else fail TooLarge {} }
 
 // Every case is paid for, since each takes work even if another has the same value.
-fn Tracer.cases(edit self, bus: Bus) -> Cases {
+fn Explorer.cases(edit self, bus: Bus) -> Cases {
   found = @logic.cases(bus)
   @spend(found.values.size)
   found
 }
 
-fn Tracer.grow(edit self, take branch: Branch) -> Int {
+fn Explorer.grow(edit self, take branch: Branch) -> Int {
   @tree.push(branch)
   @tree.size - 1
 }
 
-// Traces the rest of a tick, and returns the position of its branch.
-fn Tracer.run(edit self, take start: Machine) -> Int {
+// Explores the rest of a tick, and returns the position of its branch.
+fn Explorer.run(edit self, take start: Machine) -> Int {
   proved require @is_sound() and @fits(start)
   claim never panics except ["deep recursion"]
   claim if succeeds { @follows(old self) }
@@ -186,23 +186,23 @@ fn Tracer.run(edit self, take start: Machine) -> Int {
   @end_tick(machine, bus_of(0))
 }
 
-// Traces the rest of a tick for each value that a slot can have.
-fn Tracer.split(edit self, machine: Machine, slot: Int) -> Int {
+// Explores the rest of a tick for each value that a slot can have.
+fn Explorer.split(edit self, machine: Machine, slot: Int) -> Int {
   proved require @is_sound() and @fits(machine) and 0 <= slot < machine.slots.size
   claim never panics except ["deep recursion"]
   claim if succeeds { @follows(old self) }
 
   Cases { wires, values } = @cases(machine.slots[slot])
-  var traced = Map<u8, Int>(), branches = List<Int>()
+  var explored = Map<u8, Int>(), branches = List<Int>()
   for value in values {
-    if not traced.has(value) {
+    if not explored.has(value) {
       var known = copy machine
       known.slots[slot] = bus_of(value)
       branch = @run(known)
-      traced[value] = branch
+      explored[value] = branch
     }
 
-    branches.push(traced[value])
+    branches.push(explored[value])
   }
 
   for at, wire in wires {
@@ -219,7 +219,7 @@ fn Tracer.split(edit self, machine: Machine, slot: Int) -> Int {
 }
 
 // Whether the next instruction is known, and where it would jump to.
-spec fn Tracer.can_run(self, machine: Machine) -> Bool {
+spec fn Explorer.can_run(self, machine: Machine) -> Bool {
   code =
     constant_of(byte_at(@program, @layout.cells, machine.slots, machine.address)) else return false
   (operation, mode, _) = decode(code)
@@ -239,7 +239,7 @@ spec fn Tracer.can_run(self, machine: Machine) -> Bool {
 
 // Returns the slot that has to be split before an instruction can run, because it holds part of the
 // instruction, or where it jumps to.
-fn Tracer.unknown_slot(edit self, machine: Machine) -> Int? {
+fn Explorer.unknown_slot(edit self, machine: Machine) -> Int? {
   proved require @is_sound() and @fits(machine)
   claim never panics
   claim @is_sound()
@@ -262,7 +262,7 @@ fn Tracer.unknown_slot(edit self, machine: Machine) -> Int? {
 }
 
 // Pins a slot, and returns it if it isn't known.
-fn Tracer.steering(edit self, machine: Machine, maybe: Int?) -> Int? {
+fn Explorer.steering(edit self, machine: Machine, maybe: Int?) -> Int? {
   proved require @is_sound()
     and @fits(machine)
     and if maybe is some(slot) { 0 <= slot < machine.slots.size }
@@ -284,7 +284,7 @@ fn known_value(bus: Bus) -> u8 {
   constant_of(bus) else panic("its slot has been split")
 }
 
-fn Tracer.number(self, machine: Machine, address: u8) -> u8 {
+fn Explorer.number(self, machine: Machine, address: u8) -> u8 {
   proved require @fits(machine) and is_known(@load(machine, address))
   claim never panics
   claim constant_of(byte_at(@program, @layout.cells, machine.slots, address)) == result
@@ -293,7 +293,7 @@ fn Tracer.number(self, machine: Machine, address: u8) -> u8 {
 }
 
 // Returns the byte that `fetch` gives for whichever value `index` has.
-fn Tracer.look_up(edit self, index: Bus, machine: Machine, is_port: Bool) -> Bus {
+fn Explorer.look_up(edit self, index: Bus, machine: Machine, is_port: Bool) -> Bus {
   proved require @fits(machine)
   claim never panics except ["deep recursion"]
   claim if succeeds and not is_port and constant_of(index) is some(value) {
@@ -322,7 +322,7 @@ fn reading(port: u8) -> Bus {
 }
 
 // Runs one instruction. If that ends the tick or forks it, returns the branch for all the rest.
-fn Tracer.execute(edit self, edit machine: Machine) -> Int? {
+fn Explorer.execute(edit self, edit machine: Machine) -> Int? {
   proved require @is_sound() and @fits(machine) and machine.steps < instructions_per_tick
   claim never panics except ["deep recursion"]
   claim if succeeds { @follows(old self) and @fits(machine) }
@@ -371,7 +371,7 @@ fn Tracer.execute(edit self, edit machine: Machine) -> Int? {
   none
 }
 
-fn Tracer.jump_if(edit self, edit machine: Machine, condition: Wire, target: u8) -> Int? {
+fn Explorer.jump_if(edit self, edit machine: Machine, condition: Wire, target: u8) -> Int? {
   proved require @is_sound() and @fits(machine)
   claim never panics except ["deep recursion"]
   claim if succeeds { @follows(old self) and @fits(machine) }
@@ -390,7 +390,7 @@ fn Tracer.jump_if(edit self, edit machine: Machine, condition: Wire, target: u8)
   @grow(:fork(condition, yes, no))
 }
 
-fn Tracer.store(edit self, edit machine: Machine, address: Bus, value: Bus) {
+fn Explorer.store(edit self, edit machine: Machine, address: Bus, value: Bus) {
   proved require @is_sound() and @fits(machine)
   claim never panics except ["deep recursion"]
   claim if succeeds { @follows(old self) and @fits(machine) }
@@ -407,7 +407,7 @@ fn Tracer.store(edit self, edit machine: Machine, address: Bus, value: Bus) {
   }
 }
 
-fn Tracer.end_tick(edit self, machine: Machine, wheels: Bus) -> Int {
+fn Explorer.end_tick(edit self, machine: Machine, wheels: Bus) -> Int {
   proved require @is_sound() and @fits(machine)
   claim never panics except ["deep recursion"]
   claim if succeeds { @follows(old self) }
@@ -416,7 +416,7 @@ fn Tracer.end_tick(edit self, machine: Machine, wheels: Bus) -> Int {
   @grow(:leaf(Leaf { orders, slots: machine.slots, stop: @arrive(machine) }))
 }
 
-fn Tracer.orders(edit self, wheels: Bus, power: Bus) -> OrderWires {
+fn Explorer.orders(edit self, wheels: Bus, power: Bus) -> OrderWires {
   var is_given = [off; 6]
   for command in Command.all {
     is_given[Int(command)] = @logic.equals(wheels, u8(Int(command)))
@@ -434,7 +434,7 @@ fn Tracer.orders(edit self, wheels: Bus, power: Bus) -> OrderWires {
 }
 
 // Returns the stop at which a machine resumes, and makes what's known there true of it.
-fn Tracer.arrive(edit self, machine: Machine) -> Int {
+fn Explorer.arrive(edit self, machine: Machine) -> Int {
   proved require @is_sound() and @fits(machine)
   claim never panics
   claim if succeeds { @follows(old self) }

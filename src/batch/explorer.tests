@@ -2,7 +2,7 @@ import ../assembler { assemble }
 import ../samples
 
 fn resumes(source: Str) -> List<u8> {
-  trace_program(assemble(source)).stops.map(stop => stop.address)
+  explore_program(assemble(source)).stops.map(stop => stop.address)
 }
 
 test "ticks that go back to the top of a loop share a stop" {
@@ -10,8 +10,8 @@ test "ticks that go back to the top of a loop share a stop" {
 }
 
 test "a stop knows the bits that are always the same there" {
-  [stop] =
-    trace_program(assemble("top: add a, 2\nand a, 7\nwait\njump top")).stops else panic("one stop")
+  [stop] = explore_program(assemble("top: add a, 2\nand a, 7\nwait\njump top")).stops
+    else panic("one stop")
   expect stop.slots[0].map(logic.is_constant) == [true, false, false, true, true, true, true, true]
   expect constant_of(stop.slots[1]) == 0
 }
@@ -21,16 +21,16 @@ test "a subroutine that ends a tick has a stop for each caller" {
 }
 
 test "a loop that waits for a sensor has just two ways to go" {
-  trace = trace_program(assemble("top: in a, bumpers\njz a, top\nwait\njump top"))
-  expect trace.first_tick.count(branch => branch is :leaf(_)) == 2
+  exploration = explore_program(assemble("top: in a, bumpers\njz a, top\nwait\njump top"))
+  expect exploration.first_tick.count(branch => branch is :leaf(_)) == 2
 }
 
 test "a program that may store anywhere is too large" {
   expect resumes("top: in a, battery\nadd b, a\nstore a, b\nwait\njump top") fails TooLarge {}
 }
 
-test "every robot of the club can be traced" {
-  for program in samples.club_programs() { expect not trace_program(program).stops.is_empty() }
+test "every robot of the club can be explored" {
+  for program in samples.club_programs() { expect not explore_program(program).stops.is_empty() }
 }
 
 const staller: [u8] = embed "../../test/staller.asm"
