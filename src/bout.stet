@@ -69,11 +69,11 @@ pub fn Bout.play(edit self) {
   while not @is_over() {
     decreases last_tick - @tick
 
-    @step()
+    @play_tick()
   }
 }
 
-pub fn Bout.step(edit self) {
+pub fn Bout.play_tick(edit self) {
   require not @is_over()
   claim never panics
   claim @tick == old @tick + 1 and is_tick(old @standing, old @tick, @standing)

@@ -46,7 +46,7 @@ test "a robot can't start on another's square" {
 test "full power drains the battery, and then falls back to 1" {
   var bout = bout_of([(charge, 2, 6, :east), (brace, 3, 6, :east)]), powers = List<u8>()
   for _ in 0..10 {
-    bout.step()
+    bout.play_tick()
     powers.push(bout.standing[0].power)
   }
 
@@ -58,7 +58,7 @@ test "robots turn on the spot, reverse, and go nowhere with no power" {
   steering: Program = [0xb0, 4, 0xb0, 2, 0xb0, 3, 0xb0, 9, 0xb1, 0, 0xb0, 1]
   var bout = bout_of([(steering, 6, 6, :north), (idle, 2, 2, :east)])
   for expected in [(6, Direction.east), (5, :east), (5, :north), (5, :north), (5, :north)] {
-    bout.step()
+    bout.play_tick()
     expect (grid.column_of(bout.standing[0].square), bout.standing[0].facing) == expected
     expect grid.row_of(bout.standing[0].square) == 6
   }
@@ -66,7 +66,7 @@ test "robots turn on the spot, reverse, and go nowhere with no power" {
 
 test "each port reads what its name says" {
   var bout = bout_of([(idle, 3, 4, :east), (idle, 4, 4, :east), (idle, 3, 3, :east)])
-  for _ in 0..23 { bout.step() }
+  for _ in 0..23 { bout.play_tick() }
   for robot in bout.standing { bout.is_occupied[robot.square] = true }
   sensed = readings(bout.standing[0], bout.is_occupied, bout.tick)
   for input in processor.Input.all {
@@ -91,7 +91,7 @@ test "a bumper feels a robot that leaves in this tick, and not one that arrives"
     (obey_bumpers, 5, 2, :east),
   ])
 
-  bout.step()
+  bout.play_tick()
   expect bout.standing.map(robot => robot.command) == [:forward, :forward, :forward, :coast]
 }
 
@@ -100,7 +100,7 @@ fn history(programs: [Program], places: [Place], order: [Int]) -> List<List<Plac
   var bout = Bout.new(), ticks = List<List<Place?>>()
   for entrant in order { bout.enter(programs[entrant], places[entrant]) }
   while not bout.is_over() {
-    bout.step()
+    bout.play_tick()
     var now = List<Place?>.filled(order.size, none)
     for robot in bout.standing {
       now[order[robot.seat]] = Place { square: robot.square, facing: robot.facing }

@@ -62,7 +62,7 @@ pub type Effect =
   | waited
 
 // An instruction that ran, with its two bytes as they were just before.
-pub data Step { address: u8, code: u8, argument: u8, effect: Effect }
+pub data Executed { address: u8, code: u8, argument: u8, effect: Effect }
 
 pub type Processor {
   memory: [u8; memory_size],
@@ -87,7 +87,7 @@ pub fn Processor.run_tick(edit self, readings: Readings) -> u8? {
   for count in 0..instructions_per_tick {
     invariant @tick_from(count, readings) == (old self).tick_from(0, readings)
 
-    match @step(readings).effect {
+    match @execute(readings).effect {
       :waited => return none
       :wrote_wheels(byte) => return byte
       else => {}
@@ -98,33 +98,33 @@ pub fn Processor.run_tick(edit self, readings: Readings) -> u8? {
 }
 
 // Runs a tick as `run_tick` does, and returns the instructions that it ran.
-pub fn Processor.trace_tick(edit self, readings: Readings) -> List<Step> {
+pub fn Processor.trace_tick(edit self, readings: Readings) -> List<Executed> {
   claim 1 <= result.size <= instructions_per_tick
   claim (self, wheels_of(result[result.size - 1])) == (old self).tick_from(0, readings)
   claim every i in 0..result.size {
-    result[i] == (old self).after(i, readings).stepped(readings).1
+    result[i] == (old self).after(i, readings).executing(readings).1
   }
 
   claim self == (old self).after(result.size, readings)
   claim every i in 0..result.size - 1 { not ends_tick(result[i]) }
   claim result.size == instructions_per_tick or ends_tick(result[result.size - 1])
 
-  var steps = List<Step>()
+  var trace = List<Executed>()
   for count in 0..instructions_per_tick {
     invariant @tick_from(count, readings) == (old self).tick_from(0, readings)
-    invariant steps.size == count and self == (old self).after(count, readings)
+    invariant trace.size == count and self == (old self).after(count, readings)
 
-    step = @step(readings)
-    steps.push(step)
-    if step.effect is :waited | :wrote_wheels(_) { return steps }
+    executed = @execute(readings)
+    trace.push(executed)
+    if executed.effect is :waited | :wrote_wheels(_) { return trace }
   }
 
-  steps
+  trace
 }
 
-// Runs one instruction. It's inlined so that `run_tick` doesn't pay for a Step that it drops.
-inline fn Processor.step(edit self, readings: Readings) -> Step {
-  // The step has the bytes that ran, and its effect is all that changed but the counter.
+// Runs one instruction. It's inlined so that `run_tick` doesn't pay for a result that it drops.
+inline fn Processor.execute(edit self, readings: Readings) -> Executed {
+  // The result has the bytes that ran, and its effect is all that changed but the counter.
   claim result.address == old @counter and result.code == (old @memory)[result.address]
   claim result.argument == (old @memory)[result.address +% 1]
   claim (old self).is_changed_by(result.effect, self)
@@ -162,7 +162,7 @@ inline fn Processor.step(edit self, readings: Readings) -> Step {
     :call => @set(r, replace(edit @counter, value))
   }
 
-  Step { address, code, argument, effect }
+  Executed { address, code, argument, effect }
 }
 
 fn Processor.set(edit self, register: Register, byte: u8) -> Effect {

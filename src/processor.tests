@@ -102,12 +102,12 @@ test "a traced tick is the same tick, and its effects account for every change" 
   var untraced = copy traced, retold = copy traced
   for _ in 0..20 {
     var written: u8? = none
-    steps = traced.trace_tick(readings)
-    expect steps[0].address == untraced.counter
-    for step in steps {
-      expect step.code == retold.memory[step.address]
-      expect step.argument == retold.memory[step.address +% 1]
-      match step.effect {
+    trace = traced.trace_tick(readings)
+    expect trace[0].address == untraced.counter
+    for executed in trace {
+      expect executed.code == retold.memory[executed.address]
+      expect executed.argument == retold.memory[executed.address +% 1]
+      match executed.effect {
         :wrote_register(register, byte) => retold.registers[register] = byte
         :wrote_memory(address, byte) => retold.memory[address] = byte
         :wrote_throttle(byte) => retold.throttle = byte

@@ -33,7 +33,7 @@ pub fn replay(listed: [Start], is_brief: Bool, watched: Watch = Watch {}) -> Tex
     is_traced = not traces.is_empty()
     scenes.append(traces)
     if is_brief {
-      bout.step()
+      bout.play_tick()
     } else {
       add_scene(edit scenes, cast.play_tick(edit bout, is_traced))
     }
@@ -100,7 +100,7 @@ fn Cast.traces(self, bout: Bout, starts: [Start], watched: Watch) -> List<Scene>
 fn Cast.play_tick(self, edit bout: Bout, is_traced: Bool) -> Scene {
   before = copy bout.standing
   (radius, fall_count) = (bout.radius(), bout.falls.size)
-  bout.step()
+  bout.play_tick()
   after = (bout.standing + bout.falls[fall_count..].map(fall => fall.robot)).sorted_by(
     robot => robot.seat
   )

@@ -122,7 +122,7 @@ test "each watched robot is traced in each tick that it acts, as the bout has it
   for start in starts { bout.enter(start.entrant.program, start.place) }
   while not bout.is_over() {
     watched = bout.standing.filter(robot => starts[robot.seat].entrant.name.printed != "r")
-    bout.step()
+    bout.play_tick()
     if watched.is_empty() { break }
     while not is_trace(paragraphs[next]) { next += 1 }
     for before in watched {

@@ -5,7 +5,7 @@ import ./bout { Bout, last_tick }
 import ./disassembler
 import ./lineup { Entrant }
 import ./naming { Name }
-import ./processor { Effect, Input, Step }
+import ./processor { Effect, Executed, Input }
 import ./robot { Place }
 
 pub data Ticks { first: Int = 1, last: Int = last_tick } where 1 <= first <= last <= last_tick
@@ -42,14 +42,14 @@ pub fn describe_tick(bout: Bout, index: Size, title: Str, entrant: Entrant) -> T
   text.add("  holds {registers.join(", ")}, throttle {robot.processor.throttle}\n")
 
   var processor = copy robot.processor
-  steps = processor.trace_tick(readings)
-  for step in steps {
-    line = source_line(entrant, step).map(number => " (line {number})") else ""
-    instruction = disassembler.instruction(step.code, step.argument)
-    text.add("  {step.address}{line}: {instruction}{written(step.effect)}\n")
+  trace = processor.trace_tick(readings)
+  for executed in trace {
+    line = source_line(entrant, executed).map(number => " (line {number})") else ""
+    instruction = disassembler.instruction(executed.code, executed.argument)
+    text.add("  {executed.address}{line}: {instruction}{written(executed.effect)}\n")
   }
 
-  ending = match steps[steps.size - 1].effect {
+  ending = match trace[trace.size - 1].effect {
     :wrote_wheels(_) => "wheels"
     :waited => "wait"
     else => "the limit"
@@ -59,10 +59,10 @@ pub fn describe_tick(bout: Bout, index: Size, title: Str, entrant: Entrant) -> T
 }
 
 // An instruction only has its line while both of its bytes are as they were assembled.
-fn source_line(entrant: Entrant, step: Step) -> Int? {
-  number = try entrant.lines.get(step.address)
-  assembled = entrant.program[step.address..].first_items(2)
-  if assembled == [step.code, step.argument] { number } else { none }
+fn source_line(entrant: Entrant, executed: Executed) -> Int? {
+  number = try entrant.lines.get(executed.address)
+  assembled = entrant.program[executed.address..].first_items(2)
+  if assembled == [executed.code, executed.argument] { number } else { none }
 }
 
 fn written(effect: Effect) -> Text {

@@ -11,7 +11,7 @@ fn first_trace(source: Str) -> Text {
 }
 
 // Returns that trace without its first three lines.
-fn first_steps(source: Str) -> Text {
+fn first_instructions(source: Str) -> Text {
   first_trace(source).lines()[3..].map(line => line.trim()).join("\n")
 }
 
@@ -29,18 +29,19 @@ test "a trace begins with things as they were before the robot acted" {
 }
 
 test "a write is shown even if nothing changed, and a store gives the address that it reached" {
-  expect first_steps("in c, 7\nout throttle, 1\nstore c, 99\nstore c, [5]\nout wheels, c") == """
-    0 (line 1): in c, 7 => c 0
-    2 (line 2): out throttle, 1 => throttle 1
-    4 (line 3): store c, 99 => [99] 0
-    6 (line 4): store c, [5] => [99] 0
-    8 (line 5): out wheels, c
-    ends at wheels: coast
-    """
+  expect first_instructions("in c, 7\nout throttle, 1\nstore c, 99\nstore c, [5]\nout wheels, c")
+    == """
+      0 (line 1): in c, 7 => c 0
+      2 (line 2): out throttle, 1 => throttle 1
+      4 (line 3): store c, 99 => [99] 0
+      6 (line 4): store c, [5] => [99] 0
+      8 (line 5): out wheels, c
+      ends at wheels: coast
+      """
 }
 
 test "an instruction that overwrites itself is shown as it was" {
-  expect first_steps("top: store a, top\njump top") == """
+  expect first_instructions("top: store a, top\njump top") == """
     0 (line 1): store a, 0 => [0] 0
     2 (line 2): jump 0
     0: wait
@@ -49,16 +50,16 @@ test "an instruction that overwrites itself is shown as it was" {
 }
 
 test "an instruction has its line again once its bytes are put back" {
-  expect first_steps("store a, 7\nset a, 5\nstore a, 7\nout wheels, brace")
+  expect first_instructions("store a, 7\nset a, 5\nstore a, 7\nout wheels, brace")
     .ends_with("6 (line 4): out wheels, brace\nends at wheels: brace 1")
 }
 
 test "a change to a bit that's ignored loses the line" {
-  expect first_steps("set a, 1\nstore a, 5\nwait").ends_with("4: wait\nends at wait: coast")
+  expect first_instructions("set a, 1\nstore a, 5\nwait").ends_with("4: wait\nends at wait: coast")
 }
 
 test "a line goes with the address that it was laid at, odd or even" {
-  expect first_steps("jump go\nbyte 0\ngo: jump 6\nset a, 0xb0\nadd a, 0") == """
+  expect first_instructions("jump go\nbyte 0\ngo: jump 6\nset a, 0xb0\nadd a, 0") == """
     0 (line 1): jump 3
     3 (line 3): jump 6
     6: out wheels, 32
@@ -67,7 +68,7 @@ test "a line goes with the address that it was laid at, odd or even" {
 }
 
 test "an instruction at the last byte takes its argument from the first" {
-  expect first_steps("jump 255\n{"byte 0\n".repeat(253)}byte 0x10")
+  expect first_instructions("jump 255\n{"byte 0\n".repeat(253)}byte 0x10")
     == """
       0 (line 1): jump 255
       255: set a, 192 => a 192
@@ -85,6 +86,6 @@ test "a tick only ends at the limit if its 32nd instruction doesn't end it" {
     ("out wheels, backward", "wheels: backward 1"),
     ("jump 0", "the limit: coast"),
   )
-  expect first_steps("set a, 0\n".repeat(31) + last)
+  expect first_instructions("set a, 0\n".repeat(31) + last)
     .ends_with("62 (line 32): {last}\nends at {ending}")
 }

@@ -17,8 +17,10 @@ const first_state_row = off_row + 1
 
 // A row of the board, and a word that's all ones if its opposite is meant.
 data Source { row: Offset, flip: u32 }
-data Step { condition: Offset, yes: Offset, no: Offset, target: Offset, flip: u32 }
-type Pass { steps: List<Step>, orders: [Source; 4], state: List<Source> }
+
+// A gate that has been given its rows of the board.
+data PlacedGate { condition: Offset, yes: Offset, no: Offset, target: Offset, flip: u32 }
+type Pass { gates: List<PlacedGate>, orders: [Source; 4], state: List<Source> }
 
 pub type Circuit { first_tick: Pass, later_ticks: Pass }
 
@@ -149,7 +151,7 @@ fn lay_out(gates: Logic, state: [Int], outputs: [Wire]) -> Pass {
   var free =
     List.filled_by(board_rows - first_state_row - state.size, i => offset_of(board_rows - 1 - i))
 
-  var steps = List<Step>()
+  var placed = List<PlacedGate>()
   for (node, gate) in order {
     for wire in gate.wires() {
       readers[node_of(wire)] -= 1
@@ -159,7 +161,7 @@ fn lay_out(gates: Logic, state: [Int], outputs: [Wire]) -> Pass {
     }
 
     rows[node] = free.pop() else fail TooLarge {}
-    steps.push(Step {
+    placed.push(PlacedGate {
       condition: rows[node_of(gate.condition)],
       yes: rows[node_of(gate.yes)],
       no: rows[node_of(gate.no)],
@@ -169,7 +171,11 @@ fn lay_out(gates: Logic, state: [Int], outputs: [Wire]) -> Pass {
   }
 
   sources = outputs.map(wire => Source { row: rows[node_of(wire)], flip: flip_of(wire) })
-  Pass { steps, orders: [sources[0], sources[1], sources[2], sources[3]], state: sources[4..] }
+  Pass {
+    gates: placed,
+    orders: [sources[0], sources[1], sources[2], sources[3]],
+    state: sources[4..],
+  }
 }
 
 fn flip_of(wire: Wire) -> u32 {
@@ -195,9 +201,9 @@ pub inline fn Circuit.run_tick(
   pass = if is_first { @first_tick } else { @later_ticks }
   board.set(offset_of(off_row), no_lanes)
   for i, row in state { board.set(offset_of(first_state_row + i), row) }
-  for step in pass.steps {
-    yes = flipped(board, step.yes, step.flip)
-    board.set(step.target, choose(board.get(step.condition), yes, board.get(step.no)))
+  for gate in pass.gates {
+    yes = flipped(board, gate.yes, gate.flip)
+    board.set(gate.target, choose(board.get(gate.condition), yes, board.get(gate.no)))
   }
 
   for i, source in pass.state { state[i] = flipped(board, source.row, source.flip) }

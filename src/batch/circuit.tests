@@ -31,7 +31,7 @@ test "a count is only kept as far as it steers the robot" {
   counter = "top: set a, [100]\nadd a, 1\nstore a, 100\nand a, 3\nout wheels, a\njump top"
   expect compiled(assemble(counter)).state_bits() == 2
   pass = compiled(assemble(counter.replace("wheels, a", "wheels, forward"))).later_ticks
-  expect pass.state.is_empty() and pass.steps.is_empty()
+  expect pass.state.is_empty() and pass.gates.is_empty()
 }
 
 test "a hostile program is either refused or given the right circuit" (seed: u64) {

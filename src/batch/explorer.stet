@@ -40,7 +40,7 @@ pub type Tree = List<Branch>
 
 pub data Stop {
   address: u8,
-  steps: Int,        // the jumps that it has already made in this tick, to get there
+  progress: Int,     // the jumps that it has already made in this tick, to get there
   key: List<u8?>,    // what its pinned slots hold
   slots: List<Bus>,  // constants where they're known, and otherwise inputs
   tree: Tree = [],
@@ -75,7 +75,9 @@ spec fn Explorer.is_sound(self) -> Bool {
   slots = first_cell + @layout.cells.size
   @layout.cells.size <= @learned.cells.size <= most_slots - first_cell
     and @stops.size <= most_stops
-    and (every i in 0..@stops.size { @stops[i].slots.size == slots and 0 <= @stops[i].steps <= 2 })
+    and (every i in 0..@stops.size {
+      @stops[i].slots.size == slots and 0 <= @stops[i].progress <= 2
+    })
     and (every slot in @layout.pinned { 0 <= slot < slots })
     and every slot in @learned.pinned { 0 <= slot < slots }
 }
@@ -116,11 +118,11 @@ fn Explorer.explore_all(edit self) -> Tree? {
   claim if succeeds { @follows(old self) }
 
   start = [u8(0), 0, 0, 0, 1].map(bus_of) + @layout.cells.map(cell => bus_of(@program[cell]))
-  first_tick = try @explore_tick(Machine { address: 0, steps: 0, slots: start })
+  first_tick = try @explore_tick(Machine { address: 0, progress: 0, slots: start })
   while @stops.find_where(stop => stop.is_stale) is some(i) {
     @stops[i].is_stale = false
-    Stop { address, steps, slots, .. } = @stops[i]
-    tree = try @explore_tick(Machine { address, steps, slots })
+    Stop { address, progress, slots, .. } = @stops[i]
+    tree = try @explore_tick(Machine { address, progress, slots })
     @stops[i].tree = tree
   }
 
@@ -137,7 +139,7 @@ fn Explorer.explore_tick(edit self, take machine: Machine) -> Tree? {
   if @learned == @layout { tree } else { none }
 }
 
-data Machine { address: u8, steps: Int, slots: List<Bus> }
+data Machine { address: u8, progress: Int, slots: List<Bus> }
 
 fn Explorer.slot_of(self, address: u8) -> Int? { first_cell + (try @layout.cells.find(address)) }
 
@@ -178,7 +180,7 @@ fn Explorer.run(edit self, take start: Machine) -> Int {
   claim if succeeds { @follows(old self) }
 
   var machine = start
-  while machine.steps < instructions_per_tick and @learned.cells.size == @layout.cells.size {
+  while machine.progress < instructions_per_tick and @learned.cells.size == @layout.cells.size {
     @spend(1)
     if @execute(edit machine) is some(branch) { return branch }
   }
@@ -323,14 +325,14 @@ fn reading(port: u8) -> Bus {
 
 // Runs one instruction. If that ends the tick or forks it, returns the branch for all the rest.
 fn Explorer.execute(edit self, edit machine: Machine) -> Int? {
-  proved require @is_sound() and @fits(machine) and machine.steps < instructions_per_tick
+  proved require @is_sound() and @fits(machine) and machine.progress < instructions_per_tick
   claim never panics except ["deep recursion"]
   claim if succeeds { @follows(old self) and @fits(machine) }
 
   if @unknown_slot(machine) is some(slot) { return @split(machine, slot) }
   (operation, mode, r) = decode(@number(machine, machine.address))
   argument = @load(machine, machine.address +% 1)
-  (machine.address, machine.steps) = (machine.address +% 2, machine.steps + 1)
+  (machine.address, machine.progress) = (machine.address +% 2, machine.progress + 1)
   if operation == :wait { return @end_tick(machine, bus_of(0)) }
   value = match mode {
     :number => argument
@@ -440,23 +442,25 @@ fn Explorer.arrive(edit self, machine: Machine) -> Int {
   claim if succeeds { @follows(old self) }
 
   // Most ticks start by jumping to the top of a loop, so they share a stop if that's done here.
-  var address = machine.address, steps = 0
-  while steps < 2
+  var address = machine.address, progress = 0
+  while progress < 2
       and @slot_of(address) is none
       and @slot_of(address +% 1) is none
       and decode(@program[address]) is (:jump, :number, _) {
-    (address, steps) = (@program[address +% 1], steps + 1)
+    (address, progress) = (@program[address +% 1], progress + 1)
   }
 
   var key = @layout.pinned.map(slot => constant_of(machine.slots[slot]))
-  is_new =
-    not @stops.any(stop => stop.address == address and stop.steps == steps and stop.key == key)
+  is_new = not @stops.any(
+    stop => stop.address == address and stop.progress == progress and stop.key == key
+  )
   if is_new and @stops.count(stop => stop.address == address) >= stops_per_address { key.clear() }
-  found =
-    @stops.find_where(stop => stop.address == address and stop.steps == steps and stop.key == key)
+  found = @stops.find_where(
+    stop => stop.address == address and stop.progress == progress and stop.key == key
+  )
   if found is none {
     if @stops.size == most_stops { fail TooLarge {} }
-    @stops.push(Stop { address, steps, key, slots: machine.slots })
+    @stops.push(Stop { address, progress, key, slots: machine.slots })
   }
 
   number = found else @stops.size - 1

@@ -16,59 +16,59 @@ import ./ports { Board, Orders, offset_of }
 // The lanes that are waiting at an address.
 data Group { lanes: Row, address: u8 }
 
-// The groups by how many instructions they've run in this tick. Those that have finished it are
+// A group's progress is how many instructions it has run in this tick. One that has finished it is
 // counted as having run them all.
 const finished = instructions_per_tick
-type Step = Int where 0 <= it <= finished
+type Progress = Int where 0 <= it <= finished
 
 type Agenda {
   members: [List<Row>; finished + 1],
   addresses: [List<u8>; finished + 1],
-  busy_steps: u64 = 0,
+  busy: u64 = 0,
 }
-  claim every step in 0..=finished { @members[step].size == @addresses[step].size }
+  claim every progress in 0..=finished { @members[progress].size == @addresses[progress].size }
 
-inline fn Agenda.add(edit self, step: Step, address: u8, these: Row) {
+inline fn Agenda.add(edit self, progress: Progress, address: u8, these: Row) {
   claim never panics
-  claim @work() <= (old self).work() + work_of(these, step)
+  claim @work() <= (old self).work() + work_of(these, progress)
 
-  @busy_steps |= u64(1) << step
-  for i, listed in @addresses[step] {
+  @busy |= u64(1) << progress
+  for i, listed in @addresses[progress] {
     if listed == address {
       spec before = @members
-      proof union_is_no_larger(@members[step][i], these, either(@members[step][i], these))
-      include(edit @members[step][i], these)
-      proof one_step_changes(before, @members, step, size_of(these), finished)
+      proof union_is_no_larger(@members[progress][i], these, either(@members[progress][i], these))
+      include(edit @members[progress][i], these)
+      proof one_list_changes(before, @members, progress, size_of(these), finished)
       return
     }
   }
 
-  @addresses[step].push(address)
+  @addresses[progress].push(address)
   spec before = @members
-  @members[step].push(these)
-  proof one_step_changes(before, @members, step, size_of(these), finished)
+  @members[progress].push(these)
+  proof one_list_changes(before, @members, progress, size_of(these), finished)
 }
 
 // Removes one of the groups that are furthest behind, unless they've all finished.
-inline fn Agenda.next(edit self) -> (Step, Group)? {
-  claim if result is some((step, group)) {
-    step < finished
-      and @work() <= (old self).work() - work_of(group.lanes, step)
+inline fn Agenda.next(edit self) -> (Progress, Group)? {
+  claim if result is some((progress, group)) {
+    progress < finished
+      and @work() <= (old self).work() - work_of(group.lanes, progress)
       and @groups() < (old self).groups()
   }
 
-  step = @busy_steps.trailing_zeros()
-  if step >= finished { return none }
-  group = Group { lanes: try @members[step].pop(), address: try @addresses[step].pop() }
-  proof one_step_changes(old @members, @members, step, -size_of(group.lanes), finished)
-  if @addresses[step].is_empty() { @busy_steps &= ~(u64(1) << step) }
-  (step, group)
+  progress = @busy.trailing_zeros()
+  if progress >= finished { return none }
+  group = Group { lanes: try @members[progress].pop(), address: try @addresses[progress].pop() }
+  proof one_list_changes(old @members, @members, progress, -size_of(group.lanes), finished)
+  if @addresses[progress].is_empty() { @busy &= ~(u64(1) << progress) }
+  (progress, group)
 }
 
 inline fn Agenda.start_tick(edit self) {
   @members.swap(0, finished)
   @addresses.swap(0, finished)
-  @busy_steps >>= finished
+  @busy >>= finished
 }
 
 // `bytes` starts with the four registers and these two ports, and then has each cell of memory
@@ -109,12 +109,12 @@ pub simd fn Interpreter.run_tick(edit self, sensors: Board, playing: Row, edit o
   simd512.enable()
   @agenda.start_tick()
   @write(wheels, lanes.all_lanes, constant<8>(0))
-  while @agenda.next() is some((step, group)) {
+  while @agenda.next() is some((progress, group)) {
     decreases (@agenda.work(), @agenda.groups())
 
     these = both(group.lanes, playing)
-    proof parts_add_up(group.lanes, these, without(group.lanes, these), step)
-    if not is_empty(these) { @run(step, group.address, these, sensors) }
+    proof parts_add_up(group.lanes, these, without(group.lanes, these), progress)
+    if not is_empty(these) { @run(progress, group.address, these, sensors) }
   }
 
   orders.add(playing, @bytes[wheels], @bytes[throttle])
@@ -181,29 +181,35 @@ inline fn Interpreter.write(edit self, index: Int, these: Row, value: Byte) {
 }
 
 // Runs some lanes until they jump, part or finish the tick, and puts them back on the agenda.
-inline fn Interpreter.run(edit self, first_step: Int, start: u8, these: Row, sensors: Board) {
-  proved require has_any(these) and 0 <= first_step < finished
+inline fn Interpreter.run(edit self, first_progress: Int, start: u8, these: Row, sensors: Board) {
+  proved require has_any(these) and 0 <= first_progress < finished
   claim never panics
-  claim @agenda.work() < (old self).agenda.work() + work_of(these, first_step)
+  claim @agenda.work() < (old self).agenda.work() + work_of(these, first_progress)
 
   var address = start
-  for step in first_step..finished {
+  for progress in first_progress..finished {
     invariant @agenda.work() <= (old self).agenda.work()
 
     var party = Party { lanes: these }
-    goes_on = @execute(step + 1, address, edit party, sensors)
-    proof running_makes_progress(these, party.lanes, without(these, party.lanes), first_step, step)
+    goes_on = @execute(progress + 1, address, edit party, sensors)
+    proof running_makes_progress(
+      these,
+      party.lanes,
+      without(these, party.lanes),
+      first_progress,
+      progress,
+    )
     if party.is_split {
       left = without(these, party.lanes)
-      if not is_empty(left) { @agenda.add(step, address, left) }
-      if goes_on { @agenda.add(step + 1, address +% 2, party.lanes) }
+      if not is_empty(left) { @agenda.add(progress, address, left) }
+      if goes_on { @agenda.add(progress + 1, address +% 2, party.lanes) }
     }
 
     if party.is_split or not goes_on { return }
     address +%= 2
   }
 
-  proof any_lane_is_work(these, lanes.one_of(these), first_step)
+  proof any_lane_is_work(these, lanes.one_of(these), first_progress)
   @agenda.add(finished, address, these)
 }
 
@@ -211,7 +217,7 @@ inline fn Interpreter.run(edit self, first_step: Int, start: u8, these: Row, sen
 // returns true if they go on to the next, and otherwise puts them on the agenda.
 inline fn Interpreter.execute(
   edit self,
-  next_step: Step,
+  next_progress: Progress,
   address: u8,
   edit party: Party,
   sensors: Board,
@@ -220,7 +226,7 @@ inline fn Interpreter.execute(
   claim never panics
   claim has_any(party.lanes) and party.is_part_of(old party)
   claim @agenda.work()
-    <= (old self).agenda.work() + if result { 0 } else { work_of(party.lanes, next_step) }
+    <= (old self).agenda.work() + if result { 0 } else { work_of(party.lanes, next_progress) }
 
   (operation, mode, r) = decode(@fetch(address, edit party))
   following = address +% 2
@@ -264,7 +270,7 @@ inline fn Interpreter.execute(
     :jump | :call => {
       target = @number_of(operand, edit party)
       if operation == :call { @write(r, party.lanes, constant<8>(following)) }
-      @agenda.add(next_step, target, party.lanes)
+      @agenda.add(next_progress, target, party.lanes)
       return false
     }
     :jump_if_zero | :jump_unless_zero => {
@@ -272,10 +278,10 @@ inline fn Interpreter.execute(
       nonzero = both(party.lanes, is_nonzero(@bytes[r]))
       jumping = if operation == :jump_if_zero { without(party.lanes, nonzero) } else { nonzero }
       if is_empty(jumping) { return true }
-      @agenda.add(next_step, target, jumping)
+      @agenda.add(next_progress, target, jumping)
       staying = without(party.lanes, jumping)
-      proof parts_add_up(party.lanes, jumping, staying, next_step)
-      if not is_empty(staying) { @agenda.add(next_step, following, staying) }
+      proof parts_add_up(party.lanes, jumping, staying, next_progress)
+      if not is_empty(staying) { @agenda.add(next_progress, following, staying) }
       return false
     }
   }

@@ -18,22 +18,22 @@ spec fn Processor.is_changed_by(self, effect: Effect, changed: Processor) -> Boo
 }
 
 // One instruction, in a form that claims can call.
-fn Processor.stepped(self, readings: Readings) -> (Processor, Step) {
+fn Processor.executing(self, readings: Readings) -> (Processor, Executed) {
   claim never panics
 
   var processor = self
-  step = processor.step(readings)
-  (processor, step)
+  executed = processor.execute(readings)
+  (processor, executed)
 }
 
 spec fn Processor.after(self, count: Int, readings: Readings) -> Processor {
-  if count <= 0 { self } else { @after(count - 1, readings).stepped(readings).0 }
+  if count <= 0 { self } else { @after(count - 1, readings).executing(readings).0 }
 }
 
-spec fn ends_tick(step: Step) -> Bool { step.effect is :waited | :wrote_wheels(_) }
+spec fn ends_tick(executed: Executed) -> Bool { executed.effect is :waited | :wrote_wheels(_) }
 
-spec fn wheels_of(step: Step) -> u8? {
-  if step.effect is :wrote_wheels(byte) { byte } else { none }
+spec fn wheels_of(executed: Executed) -> u8? {
+  if executed.effect is :wrote_wheels(byte) { byte } else { none }
 }
 
 // The processor at the end of a tick that has had `count` instructions, and what the wheels got.
@@ -41,6 +41,10 @@ spec fn Processor.tick_from(self, count: Int, readings: Readings) -> (Processor,
   decreases instructions_per_tick - count
 
   if count >= instructions_per_tick { return (self, none) }
-  (next, step) = @stepped(readings)
-  if ends_tick(step) { (next, wheels_of(step)) } else { next.tick_from(count + 1, readings) }
+  (next, executed) = @executing(readings)
+  if ends_tick(executed) {
+    (next, wheels_of(executed))
+  } else {
+    next.tick_from(count + 1, readings)
+  }
 }
