@@ -18,7 +18,7 @@ pub fn play<E>(
     2 => play_in_heats<2, E>(contest, is_listed, add)
     3 => play_in_heats<3, E>(contest, is_listed, add)
     4 => play_in_heats<4, E>(contest, is_listed, add)
-    scrum.max_robots => play_in_heats<scrum.max_robots, E>(contest, is_listed, add)
+    scrum.max_seats => play_in_heats<scrum.max_seats, E>(contest, is_listed, add)
     else => if is_listed { plain_league.list(contest, add) } else { plain_league.scores(contest) }
   }
 }

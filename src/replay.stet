@@ -43,20 +43,20 @@ pub fn replay(listed: [Start], is_brief: Bool, watched: Watch = Watch {}) -> Tex
 }
 
 // Ticks in which nobody moves or falls, and nothing crumbles, need no picture.
-type Scene = picture(Text) | robot_trace(Text) | lull(List<Stretch>)
+type Scene = picture(Text) | robot_trace(Text) | lull(List<QuietTicks>)
 
 // A run of ticks in which every robot keeps doing the same thing. A tick with a trace stays by
 // itself.
-type Stretch { first: Int, last: Int, actions: Text, is_traced: Bool }
+type QuietTicks { first: Int, last: Int, actions: Text, is_traced: Bool }
 
 fn add_scene(edit scenes: List<Scene>, take scene: Scene) {
-  if scene is :lull(more) and edit scenes[scenes.size - 1] is :lull(stretches) {
-    for stretch in more {
-      edit latest = stretches[stretches.size - 1]
-      if latest.actions == stretch.actions and not latest.is_traced {
-        latest.last = stretch.last
+  if scene is :lull(more) and edit scenes[scenes.size - 1] is :lull(lines) {
+    for quiet in more {
+      edit latest = lines[lines.size - 1]
+      if latest.actions == quiet.actions and not latest.is_traced {
+        latest.last = quiet.last
       } else {
-        stretches.push(stretch)
+        lines.push(quiet)
       }
     }
   } else {
@@ -67,11 +67,11 @@ fn add_scene(edit scenes: List<Scene>, take scene: Scene) {
 fn Scene.text(self) -> Text {
   match self {
     :picture(text) | :robot_trace(text) => text
-    :lull(stretches) => stretches.map(stretch => "{stretch.label()}: {stretch.actions}\n").join("")
+    :lull(lines) => lines.map(quiet => "{quiet.label()}: {quiet.actions}\n").join("")
   }
 }
 
-fn Stretch.label(self) -> Text {
+fn QuietTicks.label(self) -> Text {
   if @first == @last { "Tick {@first}" } else { "Ticks {@first} to {@last}" }
 }
 
@@ -107,7 +107,7 @@ fn Cast.play_tick(self, edit bout: Bout, is_traced: Bool) -> Scene {
   has_crumbled = bout.radius() != radius
   if not has_crumbled and after.map(robot => robot.square) == before.map(robot => robot.square) {
     actions = after.map(robot => "{@letters[robot.seat]} {robot.action()}").join(", ")
-    return :lull([Stretch { first: bout.tick, last: bout.tick, actions, is_traced }])
+    return :lull([QuietTicks { first: bout.tick, last: bout.tick, actions, is_traced }])
   }
 
   var notes = List<Text>()

@@ -9,7 +9,7 @@ import ./ports { Board, Offset, Orders, board_rows, offset_of, sensor_bits }
 import ./explorer { Exploration, Leaf, Tree, first_slot_node, first_stop_node }
 
 // With more gates than this, the interpreter is usually quicker.
-const most_gates = 1500
+const most_gates_per_tick = 1500
 
 // After the sensors, the board has a row that's always off, then the state, and then scratch space.
 const off_row = sensor_bits
@@ -103,7 +103,7 @@ fn build(take explored: Exploration) -> Circuit {
       }
     }
 
-    if needed.size > most_gates { fail TooLarge {} }
+    if needed.size > most_gates_per_tick { fail TooLarge {} }
   }
 
   Circuit { first_tick: lay_out(gates, state, first), later_ticks: lay_out(gates, state, later) }

@@ -49,7 +49,7 @@ pub simd fn play<n>(
   stage: Stage,
   edit board: Board,
 ) -> Results<n> {
-  require 2 <= n <= scrum.max_robots
+  require 2 <= n <= scrum.max_seats
 
   simd512.enable()
   var seats = [Robots {}; n], started = [no_lanes; n]
@@ -132,7 +132,7 @@ inline fn play_tick<n>(
   edit scratch: Scratch<n>,
   edit board: Board,
 ) {
-  proved require 2 <= n <= scrum.max_robots
+  proved require 2 <= n <= scrum.max_seats
 
   claim last_column == old last_column - if tick % ticks_per_ring == 0 { 2 } else { 0 }
 

@@ -55,16 +55,15 @@ fn Phrases.new(entrants: [Entrant], seats: Int) -> Phrases {
 }
 
 // Some rounds that have been played.
-type Stretch<n> {
+type PlayedRounds<n> {
   first_round: Int,
   rounds: List<List<Place>>,
   numbering: Numbering<n>,
   endings: List<Ending>,
 }
 
-// Which bout of a stretch is next. `choices` has the digits of its number within the round, and
-// each picks an entrant for a place from those that are still waiting, as `Tournament.fixture`
-// does.
+// Which of their bouts is next. `choices` has the digits of its number within the round, and each
+// picks an entrant for a place from those that are still waiting, as `Tournament.fixture` does.
 type Cursor<n> { round: Int = 0, choices: [Int; n] = [0; n] }
 
 inline fn Cursor.seating<n>(self, entrant_count: Int) -> [Int; n] {
@@ -94,7 +93,7 @@ inline fn Cursor.advance<n>(edit self, entrant_count: Int) -> Bool {
 type Page { bytes: List<u8>, size: Size = 0 }
 
 // Writes the next lines on a page, which is left empty if there are no more.
-simd fn Stretch.fill<n>(self, phrases: Phrases, edit next: Cursor<n>, edit page: Page) {
+simd fn PlayedRounds.fill<n>(self, phrases: Phrases, edit next: Cursor<n>, edit page: Page) {
   var at: Size = 0, cursor = next
   edit bytes = page.bytes[..]
   count = phrases.names.size
@@ -124,7 +123,7 @@ simd fn Stretch.fill<n>(self, phrases: Phrases, edit next: Cursor<n>, edit page:
 }
 
 // One core fills each page while another passes on the one before.
-fn Stretch.print<n, E>(self, phrases: Phrases, add: nonblocking fn([u8]) fails E) {
+fn PlayedRounds.print<n, E>(self, phrases: Phrases, add: nonblocking fn([u8]) fails E) {
   var filled = Page { bytes: List.filled(page_bytes + phrases.longest_line, 0) }
   var spare = copy filled, cursor = Cursor<n> {}
   @fill(phrases, edit cursor, edit filled)
@@ -139,19 +138,19 @@ fn Stretch.print<n, E>(self, phrases: Phrases, add: nonblocking fn([u8]) fails E
 }
 
 // Plays the next few rounds, if there are any, and adds to each entrant's total.
-fn Stretch.play<n>(
+fn PlayedRounds.play<n>(
   edit totals: [Score],
   players: [Player],
   seed: u64,
   played: Int,
   rounds: Int,
-) -> Stretch<n>? {
+) -> PlayedRounds<n>? {
   if played == rounds { return none }
   bouts_in_round = schedule.group_count(players.size, n) * schedule.factorial(n)
   size = min(rounds - played, (bouts_at_once / bouts_in_round).clamp(1, league.most_rounds(n)))
   drawn = List.filled_by(size, i => lineup.draw_places(seed, played + i + 1, n))
   endings = league.endings(edit totals, players, schedule.starts<n>(drawn))
-  Stretch {
+  PlayedRounds {
     first_round: played + 1,
     rounds: drawn,
     numbering: Numbering.new<n>(players.size, size),
@@ -168,12 +167,12 @@ pub fn list<n, E>(
 ) -> List<Score> {
   (players, phrases) = (league.prepare(entrants), Phrases.new(entrants, n))
   var totals = List.filled(entrants.size, Score {})
-  var next = Stretch.play<n>(edit totals, players, seed, 0, rounds)
-  while next.take() is some(stretch) {
-    played = stretch.first_round - 1 + stretch.rounds.size
+  var next = PlayedRounds.play<n>(edit totals, players, seed, 0, rounds)
+  while next.take() is some(current) {
+    played = current.first_round - 1 + current.rounds.size
     next = parallel.both_complete(
-      () => stretch.print(phrases, add),
-      () => Stretch.play<n>(edit totals, players, seed, played, rounds),
+      () => current.print(phrases, add),
+      () => PlayedRounds.play<n>(edit totals, players, seed, played, rounds),
     ).1
   }
 

@@ -49,10 +49,10 @@ pub fn constant_of(bus: Bus) -> u8? {
 
 // A program that's too involved for a circuit to be worth having.
 pub data TooLarge {}
-const most_gates = 4000
+const most_built_gates = 4000
 
 pub type Logic { first_gate: Int, gates: List<Gate> = [], built: Map<u64, Wire> = Map() }
-  claim 0 < @first_gate <= 1024 and @gates.size <= most_gates
+  claim 0 < @first_gate <= 1024 and @gates.size <= most_built_gates
 
 pub fn Logic.new(input_count: Int) -> Logic {
   proved require 0 <= input_count < 1024
@@ -90,7 +90,7 @@ pub fn Logic.choose(edit self, condition: Wire, if_on: Wire, if_off: Wire) -> Wi
   key = (u64(gate.condition) << 32) | (u64(gate.yes) << 16) | gate.no
   wire = @built.get_or_insert(key, wire_of(@node_count()))
   if node_of(wire) == @node_count() {
-    if @gates.size == most_gates { fail TooLarge {} }
+    if @gates.size == most_built_gates { fail TooLarge {} }
     @gates.push(gate)
   }
 
@@ -158,10 +158,10 @@ pub fn Logic.calculate(edit self, operation: Operation, a: Bus, b: Bus) -> Bus {
 
 fn Logic.shift_right(edit self, value: Bus, places: Bus) -> Bus {
   var bus = value
-  for stage in 0..3 {
+  for bit in 0..3 {
     var shifted = [off; 8]
-    shifted[..8 - (1 << stage)].copy_from(bus[1 << stage..])
-    bus = @choose_each(places[stage], shifted, bus)
+    shifted[..8 - (1 << bit)].copy_from(bus[1 << bit..])
+    bus = @choose_each(places[bit], shifted, bus)
   }
 
   @choose_each(@is_nonzero(places[3..]), [off; 8], bus)

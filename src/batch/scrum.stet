@@ -14,7 +14,7 @@ import ./lanes {
 }
 
 // This many robots can push with 15, which is the most that a Nibble holds.
-pub const max_robots = 5
+pub const max_seats = 5
 
 // Columns and rows count from 0. A robot that has fallen is kept in row 15, far from the rest.
 pub data Position { column: Nibble, row: Nibble }
@@ -47,7 +47,7 @@ const exchanges = [(0, 1), (2, 3), (0, 2), (1, 3), (1, 2), (0, 4), (2, 4), (1, 2
 inline fn is_needed<n>(exchange: Int) -> Bool {
   claim if 0 <= exchange < 9 { result == is_used(n, exchange) }
 
-  n == max_robots or (exchange < 5 and exchanges[exchange].1 < n)
+  n == max_seats or (exchange < 5 and exchanges[exchange].1 < n)
 }
 
 inline fn exchange<n>(edit rows: [Row; n], number: Int, swap: Row) {
@@ -165,7 +165,7 @@ inline fn put_in_order<n>(edit positions: [Position; n], number: Int) -> Row {
 
 // Returns the positions in reading order, and notes the exchanges that put them so.
 inline fn sort<n>(by_seat: [Position; n], edit swaps: [Row; 9]) -> [Position; n] {
-  proved require n <= max_robots
+  proved require n <= max_seats
   claim every lane: Lane {
     every i in 0..n {
       result[i].spot(lane) == by_seat[seat_at(swaps, n, lane, 9, i)].spot(lane)
@@ -239,7 +239,7 @@ inline fn Scrum.relate<n>(edit self, i: Int, j: Int, earlier: Position, later: P
 
 // Notes how the robots stand at the start of a tick.
 pub inline fn Scrum.survey<n>(edit self, by_seat: [Position; n]) {
-  proved require n <= max_robots
+  proved require n <= max_seats
   claim @positions == by_seat and every lane: Lane { @describes(by_seat, lane) }
 
   @positions = proof_only(by_seat)
@@ -292,7 +292,7 @@ inline fn push_bits(robots: Int) -> Int {
 }
 
 inline fn surplus_of(arriving: Nibble, behind: Int, power: [Row; 2], helps: Row) -> Nibble {
-  proved require 0 <= behind < max_robots
+  proved require 0 <= behind < max_seats
   claim every lane: Lane {
     if nibble_in(arriving, lane) <= 3 * behind {
       nibble_in(result, lane)
@@ -328,7 +328,7 @@ inline fn surplus_of(arriving: Nibble, behind: Int, power: [Row; 2], helps: Row)
 
 // Adds the surplus of a line of this many robots, in the lanes of a link to it.
 inline fn pass_on(surplus: Nibble, robots: Int, link: Row, is_first: Bool, edit arriving: Nibble) {
-  proved require 0 < robots < max_robots
+  proved require 0 < robots < max_seats
   claim every lane: Lane {
     if nibble_in(surplus, lane) <= 3 * robots
         and (nibble_in(old arriving, lane) == 0 or not (is_first or is_in(link, lane))) {
@@ -350,7 +350,7 @@ data Lines<n> { linked: Edges<n>, reach: Int, is_onward: Bool }
 
 // Returns the push that reaches the robot that a sweep comes to after `place` others.
 inline fn Lines.arriving<n>(self, pushes: [Push; n], place: Int) -> Nibble {
-  proved require 0 <= place < n <= max_robots
+  proved require 0 <= place < n <= max_seats
   claim every lane: Lane {
     if @are_single(lane) and @are_bounded(pushes, lane, place) {
       @has_arrived(pushes, lane, @rank(place), nibble_in(result, lane), n)
@@ -378,7 +378,7 @@ inline fn Lines.arriving<n>(self, pushes: [Push; n], place: Int) -> Nibble {
 
 // Carries the push along the lines.
 inline fn Lines.sweep<n>(self, efforts: Efforts<n>) -> [Push; n] {
-  proved require n <= max_robots
+  proved require n <= max_seats
   claim every lane: Lane {
     if @are_single(lane) { @are_swept(efforts, result, lane, n) }
   }
@@ -420,7 +420,7 @@ inline fn unless_across<n>(touch: Edges<n>, is_across: [Row; n]) -> Edges<n> {
 
 // Returns the difference between two pushes, neither of which is from more than this many robots.
 inline fn imbalance(a: Nibble, b: Nibble, robots: Int) -> Nibble {
-  proved require 0 < robots < max_robots
+  proved require 0 < robots < max_seats
   claim every lane: Lane {
     if nibble_in(a, lane) <= 3 * robots and nibble_in(b, lane) <= 3 * robots {
       nibble_in(result, lane) == (nibble_in(a, lane) - nibble_in(b, lane)).abs()
@@ -438,7 +438,7 @@ inline fn Scrum.net_pushes<n>(
   is_vertical: Bool,
   is_across: [Row; n],
 ) -> [Nibble; n] {
-  proved require 2 <= n <= max_robots
+  proved require 2 <= n <= max_seats
   proved require every lane: Lane { efforts.drive_across(is_across, is_vertical, lane) }
   claim every lane: Lane {
     every i in 0..n {
@@ -518,7 +518,7 @@ inline fn Efforts.axes<n>(self) -> Axes<n> {
 }
 
 inline fn Scrum.yielding_axes<n>(self, efforts: Efforts<n>) -> Axes<n> {
-  proved require 2 <= n <= max_robots
+  proved require 2 <= n <= max_seats
   claim every lane: Lane {
     every i in 0..n { @gives_way_on(efforts, result, lane, i) }
   }
@@ -555,7 +555,7 @@ data Chains<n> { members: [Row; n], bids: [Nibble; n] }
 
 // Returns the lanes in which a line of at most this many robots has any surplus.
 inline fn has_surplus(surplus: Nibble, robots: Int) -> Row {
-  proved require 0 < robots <= max_robots
+  proved require 0 < robots <= max_seats
   claim every lane: Lane {
     if nibble_in(surplus, lane) <= 3 * robots {
       is_in(result, lane) == (nibble_in(surplus, lane) > 0)
@@ -602,7 +602,7 @@ inline fn Lines.follows<n>(self, members: [Row; n], place: Int, edit member: Row
 
 // The rest of a chain bids with every bit, which no chain that has a rival is long enough to match.
 inline fn bid_of(surplus: Nibble, robots: Int, member: Row, follows: Row) -> Nibble {
-  proved require 0 < robots <= max_robots
+  proved require 0 < robots <= max_seats
   claim every lane: Lane {
     if nibble_in(surplus, lane) <= 3 * robots {
       nibble_in(result, lane)
@@ -626,7 +626,7 @@ inline fn bid_of(surplus: Nibble, robots: Int, member: Row, follows: Row) -> Nib
 }
 
 inline fn Lines.chains<n>(self, pushes: [Push; n]) -> Chains<n> {
-  proved require n <= max_robots and @reach == n
+  proved require n <= max_seats and @reach == n
   claim every lane: Lane { @are_chained(pushes, result, lane, 0) }
 
   var chains = Chains { members: [no_lanes; n], bids: [[no_lanes; 4]; n] }
@@ -698,7 +698,7 @@ inline fn either_bid(a: Nibble, b: Nibble) -> Nibble {
 }
 
 inline fn Scrum.intended_moves<n>(self, efforts: Efforts<n>) -> Moves<n> {
-  proved require 2 <= n <= max_robots
+  proved require 2 <= n <= max_seats
   claim every lane: Lane {
     every i in 0..n {
       result.keeps_to_one_axis(lane, i) and @is_intended(efforts, result, lane, i)
@@ -897,7 +897,7 @@ inline fn Scrum.stop_queues<n>(
   edit is_taken: [Row; n],
   efforts: ProofOnly<Efforts<n>>,
 ) {
-  proved require n <= max_robots
+  proved require n <= max_seats
   claim every lane: Lane {
     @still_only_stopped_stay(efforts, moves, old is_taken, is_taken, lane)
   }
@@ -935,7 +935,7 @@ inline fn Scrum.sorted_efforts<n>(self, by_seat: Efforts<n>) -> Efforts<n> {
 
 // Returns the step that each robot takes, in reading order.
 inline fn Scrum.settle_in_order<n>(self, efforts: Efforts<n>) -> Steps<n> {
-  proved require 2 <= n <= max_robots
+  proved require 2 <= n <= max_seats
   claim every lane: Lane {
     if @is_sound(lane) { rules.are_settled(@crowd(efforts, lane), result.list(lane)) }
   }
@@ -985,7 +985,7 @@ inline fn Scrum.settle_in_order<n>(self, efforts: Efforts<n>) -> Steps<n> {
 
 // Returns the step that each seat takes.
 pub inline fn Scrum.settle<n>(self, by_seat: Efforts<n>) -> Steps<n> {
-  proved require 2 <= n <= max_robots
+  proved require 2 <= n <= max_seats
   claim every lane: Lane { @has_no_collision(result, lane) }
 
   // Each robot that's standing takes just the step that the rules give it.

@@ -7,7 +7,7 @@ part of scrum
 // Whether the survey is of robots that are apart.
 spec fn Scrum.is_sound<n>(self, lane: Lane) -> Bool {
   opaque
-  n <= max_robots and @describes(@positions, lane) and start_apart(@positions, lane)
+  n <= max_seats and @describes(@positions, lane) and start_apart(@positions, lane)
 }
 
 spec fn Scrum.spot<n>(self, lane: Lane, i: Int) -> Spot {
@@ -68,7 +68,7 @@ spec fn Scrum.is_next<n>(self, lane: Lane, i: Int, j: Int, way: Direction) -> Bo
 
 proof fn spot_is_valid<n>(scrum: Scrum<n>, lane: Lane, i: Int) {
   require scrum.is_sound(lane), 0 <= i < n
-  claim scrum.spot(lane, i).is_valid() and scrum.spot(lane, i).is_within(15) and n <= max_robots
+  claim scrum.spot(lane, i).is_valid() and scrum.spot(lane, i).is_within(15) and n <= max_seats
 }
 
 proof fn pair_is_surveyed<n>(scrum: Scrum<n>, lane: Lane, i: Int, j: Int) {
@@ -428,7 +428,7 @@ proof fn greater_push_decides<n>(
   down: Nibble,
   across: Nibble,
 ) {
-  require 0 <= i < n, 2 <= n <= max_robots
+  require 0 <= i < n, 2 <= n <= max_seats
   require scrum.is_net_push(efforts, true, lane, i, nibble_in(down, lane)),
     scrum.is_net_push(efforts, false, lane, i, nibble_in(across, lane))
   require if is_in(efforts.heading.is_taken[i], lane) {
@@ -839,7 +839,7 @@ spec fn line_size(crowd: [Pusher], spot: Spot, way: Direction) -> Int {
 }
 
 proof fn surplus_is_from_the_line(crowd: [Pusher], spot: Spot, way: Direction) {
-  require crowd.size <= max_robots
+  require crowd.size <= max_seats
   claim rules.surplus(crowd, spot, way) <= 3 * line_size(crowd, spot, way)
   decreases spot.room(against(way))
 
@@ -856,7 +856,7 @@ spec fn are_rivals_in(crowd: [Pusher], a: Spot, way: Direction, b: Spot, other: 
 
 // A chain that has a rival is at least one robot short of them all.
 proof fn rival_bid_fits(crowd: [Pusher], a: Spot, way: Direction, b: Spot, other: Direction) {
-  require crowd.size <= max_robots, are_rivals_in(crowd, a, way, b, other)
+  require crowd.size <= max_seats, are_rivals_in(crowd, a, way, b, other)
   claim rules.surplus(crowd, a, way) <= 3 * (crowd.size - 1)
   claim if rules.gives_way(crowd, a.next(way), way) { crowd.size >= 3 }
 
@@ -873,7 +873,7 @@ proof fn bids_compare_as_ruled<n>(
   j: Int,
   other: Direction,
 ) {
-  require 2 <= n <= max_robots,
+  require 2 <= n <= max_seats,
     are_rivals_in(scrum.crowd(efforts, lane), scrum.spot(lane, i), way, scrum.spot(lane, j), other)
   require scrum.intends_as_ruled(efforts, moves, lane, i, way),
     scrum.intends_as_ruled(efforts, moves, lane, j, other)
@@ -922,7 +922,7 @@ proof fn intends_one_way<n>(
 }
 
 spec fn Scrum.are_intended<n>(self, efforts: Efforts<n>, moves: Moves<n>, lane: Lane) -> Bool {
-  2 <= n <= max_robots and every i in 0..n { @is_intended(efforts, moves, lane, i) }
+  2 <= n <= max_seats and every i in 0..n { @is_intended(efforts, moves, lane, i) }
 }
 
 proof fn edges_show_rivals<n>(

@@ -28,7 +28,7 @@ spec fn second_of(e: Int) -> Int {
   }
 }
 
-spec fn is_used(n: Int, e: Int) -> Bool { n == max_robots or (e < 5 and second_of(e) < n) }
+spec fn is_used(n: Int, e: Int) -> Bool { n == max_seats or (e < 5 and second_of(e) < n) }
 
 // The place that an exchange swaps with place i.
 spec fn partner(e: Int, is_swap: Bool, i: Int) -> Int {
@@ -97,7 +97,7 @@ spec fn is_ordered_after(done: Int, a: Int, b: Int, c: Int, d: Int, e: Int) -> B
 
 spec fn is_sorted_after(positions: [Position], lane: Lane, done: Int) -> Bool {
   is_ordered_after(
-    if positions.size < max_robots and done >= 5 { 9 } else { done },
+    if positions.size < max_seats and done >= 5 { 9 } else { done },
     order_at(positions, lane, 0),
     order_at(positions, lane, 1),
     order_at(positions, lane, 2),
@@ -295,7 +295,7 @@ spec fn staying(is_taken: [Row], lane: Lane) -> Int {
 proof fn blocking_takes_two<n>(scrum: Scrum<n>, moves: Moves<n>, is_taken: [Row; n], lane: Lane) {
   about scrum.nobody_is_blocked(moves, is_taken, lane)
 
-  require n <= max_robots
+  require n <= max_seats
 
   claim scrum.nobody_is_blocked(moves, is_taken, lane) or 0 < staying(is_taken, lane) < n
 }
