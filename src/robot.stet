@@ -65,7 +65,7 @@ pub fn Robot.act(edit self, readings: Readings) -> Effort {
   @effort()
 }
 
-// The same tick, in a form that claims can call.
+// Returns the robot as `act` would leave it, without changing this one. Claims and traces use it.
 pub fn Robot.after_acting(self, readings: Readings) -> Robot {
   claim never panics
   claim result.seat == @seat and result.square == @square

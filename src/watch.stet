@@ -55,6 +55,8 @@ pub fn describe_tick(bout: Bout, index: Size, title: Str, entrant: Entrant) -> T
     else => "the limit"
   }
 
+  // The processor alone can't say what power the battery allowed. So a copy of the whole robot runs
+  // the tick again, by the code that the bout uses, and the rule isn't repeated here.
   text + "  ends at {ending}: {robot.after_acting(readings).action()}\n"
 }
 

@@ -294,20 +294,23 @@ fn Explorer.number(self, machine: Machine, address: u8) -> u8 {
   known_value(@load(machine, address))
 }
 
-// Returns the byte that `fetch` gives for whichever value `index` has.
-fn Explorer.look_up(edit self, index: Bus, machine: Machine, is_port: Bool) -> Bus {
+// Where an instruction can look up a byte.
+type Space = memory | input_ports
+
+// Returns the byte of memory, or the input port's reading, for whichever value `index` has.
+fn Explorer.look_up(edit self, index: Bus, machine: Machine, space: Space) -> Bus {
   proved require @fits(machine)
   claim never panics except ["deep recursion"]
-  claim if succeeds and not is_port and constant_of(index) is some(value) {
+  claim if succeeds and space == :memory and constant_of(index) is some(value) {
     result == byte_at(@program, @layout.cells, machine.slots, value)
   }
 
   if constant_of(index) is some(value) {
-    return if is_port { reading(value) } else { @load(machine, value) }
+    return if space == :input_ports { reading(value) } else { @load(machine, value) }
   }
 
   Cases { wires, values } = @cases(index)
-  @logic.select(wires, values.map(value => if is_port {
+  @logic.select(wires, values.map(value => if space == :input_ports {
     reading(value)
   } else {
     @load(machine, value)
@@ -338,7 +341,7 @@ fn Explorer.execute(edit self, edit machine: Machine) -> Int? {
     :number => argument
     :register => machine.slots[known_value(argument) & 3]
     :memory => @load(machine, known_value(argument))
-    :memory_at_register => @look_up(machine.slots[known_value(argument) & 3], machine, false)
+    :memory_at_register => @look_up(machine.slots[known_value(argument) & 3], machine, :memory)
   }
 
   match operation {
@@ -347,7 +350,7 @@ fn Explorer.execute(edit self, edit machine: Machine) -> Int? {
       machine.slots[r] = @logic.calculate(operation, machine.slots[r], value)
     }
     :store => @store(edit machine, value, machine.slots[r])
-    :input => machine.slots[r] = @look_up(value, machine, true)
+    :input => machine.slots[r] = @look_up(value, machine, :input_ports)
     :output => if r == 0 {
       return @end_tick(machine, value)
     } else if r == 1 {
