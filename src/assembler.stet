@@ -25,9 +25,7 @@ type Statement { line_number: Int, mnemonic: Str, operands: List<Str> }
 // `lines` has the line of each instruction in the source, by its address. Data has no line.
 pub data Assembly { program: Program, lines: Map<Int, Int> }
 
-pub fn assemble(source: Str) -> Program { assemble_with_lines(source).program }
-
-pub fn assemble_with_lines(source: Str) -> Assembly {
+pub fn assemble(source: Str) -> Assembly {
   // Str.lines doesn't end a line at a lone CR.
   text = source.replace("\r\n", "\n").replace("\r", "\n")
 

@@ -1,5 +1,7 @@
 import ./samples { sample_sources }
 
+pub fn bytes_of(source: Str) -> Program { assemble(source).program }
+
 test "each operation has the number that README.md gives it" {
   mnemonics = "wait set add sub and or xor shr less store in out jump jz jnz call"
   for digit, mnemonic in mnemonics.words().list() {
@@ -10,22 +12,22 @@ test "each operation has the number that README.md gives it" {
       else => "a, 0"
     }
 
-    expect assemble("{mnemonic} {operands}") == [u8(16 * digit), 0]
+    expect bytes_of("{mnemonic} {operands}") == [u8(16 * digit), 0]
   }
 }
 
 test "values, names and labels" {
-  expect assemble("add d, 0xff\nadd c, b\nadd b, [9]\nadd a, [ d ]")
+  expect bytes_of("add d, 0xff\nadd c, b\nadd b, [9]\nadd a, [ d ]")
     == [0x23, 255, 0x26, 1, 0x29, 9, 0x2c, 3]
-  expect assemble("in b, edge_left\nout\tthrottle,3\r\nout wheels, brace")
+  expect bytes_of("in b, edge_left\nout\tthrottle,3\r\nout wheels, brace")
     == [0xa1, 4, 0xb1, 3, 0xb0, 5]
-  expect assemble("; note: none\ntop: jump end\n\nbyte 7, top, end ; data\nend:\nalso: jump also")
+  expect bytes_of("; note: none\ntop: jump end\n\nbyte 7, top, end ; data\nend:\nalso: jump also")
     == [0xc0, 5, 7, 0, 5, 0xc0, 5]
-  expect assemble("").is_empty()
+  expect bytes_of("").is_empty()
 }
 
 fn problem_in(source: Str) -> (Int, Problem)? {
-  _ = assemble(source) catch error { return (error.line_number, error.problem) }
+  _ = bytes_of(source) catch error { return (error.line_number, error.problem) }
   none
 }
 
@@ -67,7 +69,7 @@ test "a robot never reads a sensor or gives a wheel command other than the one t
       for position, name in names.words().list() {
         source = "wait\nhere: {start}\t{name} ; as meant"
         if is_in_place {
-          expect assemble(source) == assemble("wait\n{start} {position}")
+          expect bytes_of(source) == bytes_of("wait\n{start} {position}")
         } else {
           expect problem_in(source) is some((2, _))
         }
@@ -88,14 +90,14 @@ test "the message for a misplaced name lists all that belong there" {
 
 test "a label that only resembles such a name is still a number" {
   label = each("Right", "right_", "BATTERY", "edge")
-  expect assemble("in a, {label}\n{label}: out wheels, {label}") == [0xa0, 2, 0xb0, 2]
+  expect bytes_of("in a, {label}\n{label}: out wheels, {label}") == [0xa0, 2, 0xb0, 2]
 }
 
 test "in brackets, any name is an address" {
   for start in every_start() {
     for names in [inputs, commands] {
       for position, name in names.words().list() {
-        expect assemble("{start} [{name}]") == assemble("{start} [{position}]")
+        expect bytes_of("{start} [{name}]") == bytes_of("{start} [{position}]")
       }
     }
   }
@@ -127,20 +129,20 @@ test "however lines end, each gives its own bytes and has its own number" (lines
   }
 
   last_ending = each("", "\n", "\r\n", "\r")
-  expect assemble(source) == expected
-  expect assemble("{source}end: byte end{last_ending}") == expected + [u8(expected.size)]
+  expect bytes_of(source) == expected
+  expect bytes_of("{source}end: byte end{last_ending}") == expected + [u8(expected.size)]
   expect problem_in("{source}1st:{last_ending}") == (lines.size + 1, :bad_label)
   expect problem_in("{source}fly{last_ending}") == (lines.size + 1, :unknown_operation)
 }
 
 test "each instruction keeps its line, at any address, and data has none" {
   source = "; first\r\ntop:\rwait\n\nbyte 0xb0, 1, 7\nend: jump top\nbyte 0"
-  expect assemble_with_lines(source).lines == Map.of_pairs([(0, 3), (5, 6)])
+  expect assemble(source).lines == Map.of_pairs([(0, 3), (5, 6)])
 }
 
 test "a program may fill the memory, and no more" {
   full = "wait\n".repeat(128)
-  expect assemble(full).size == 256
+  expect bytes_of(full).size == 256
   expect problem_in(full + "byte 0") == (129, :too_long)
   expect problem_in("jump end\n" + "wait\n".repeat(127) + "end:") == (1, :bad_value)
 }

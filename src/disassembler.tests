@@ -1,5 +1,5 @@
 import random
-import ./assembler { assemble, every_start }
+import ./assembler { bytes_of, every_start }
 
 // Every instruction that source can have, as README.md gives them, with its value as a number.
 fn every_instruction() -> List<Text> {
@@ -10,12 +10,12 @@ fn every_instruction() -> List<Text> {
 }
 
 test "every pair of bytes assembles back, and is data just if no instruction gives it" {
-  instructions = Set.of(every_instruction().map(line => assemble(line)))
+  instructions = Set.of(every_instruction().map(line => bytes_of(line)))
   for code in u8(0)..=255 {
     for argument in u8(0)..=255 {
       pair: Program = [code, argument]
       source = disassemble(pair)
-      expect assemble(source) == pair
+      expect bytes_of(source) == pair
       expect (source == "byte {code}, {argument} ; 0\n") == not instructions.has(pair)
     }
   }
@@ -25,7 +25,7 @@ test "a robot of any size assembles back, and each line has its address" (seed: 
   var rng = random.new(seed)
   program = rng.bytes(each(rng.between(0, 254), 255, 256))
   source = disassemble(program)
-  expect assemble(source) == program
+  expect bytes_of(source) == program
   expect source.lines().size == program.size.ceil_div(2)
   for index, line in source.lines() { expect line.ends_with(" ; {2 * index}") }
 }
@@ -36,12 +36,12 @@ test "inputs and wheel commands are given by name" {
     "in a, {each("battery", "countdown")}",
     "out wheels, {each("coast", "forward", "backward", "left", "right", "brace")}",
   )
-  expect disassemble(assemble(line)) == "{line} ; 0\n"
+  expect disassemble(bytes_of(line)) == "{line} ; 0\n"
 }
 
 test "no other value is" {
   line = each("in a, 7", "in a, [0]", "in a, b", "out wheels, 6", "out wheels, [1]", "set a, 1")
-  expect disassemble(assemble(line)) == "{line} ; 0\n"
+  expect disassemble(bytes_of(line)) == "{line} ; 0\n"
 }
 
 test "an instruction's wording leaves out the bits that the processor ignores" {
@@ -58,9 +58,9 @@ test "any pair is worded as the instruction that has only the bits that count" {
       wording = instruction(code, argument)
       if operation == 0xb and code % 4 >= 2 {
         expect wording.starts_with("out {code % 4}, ")
-        expect assemble("out throttle{wording[5..]}") == [code - code % 4 + 1, counted]
+        expect bytes_of("out throttle{wording[5..]}") == [code - code % 4 + 1, counted]
       } else {
-        expect assemble(wording) == match operation {
+        expect bytes_of(wording) == match operation {
           0x0 => [0, 0]
           0xc => [code - code % 4, counted]
           else => [code, counted]

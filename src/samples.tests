@@ -25,8 +25,8 @@ pub const club_sources = embed "../test/club/"
 // The samples, and the robots of the season that slow/season.sh times.
 pub fn club_programs() -> List<Program> {
   var programs = List<Program>()
-  for (_, source) in sample_sources { programs.push(assembler.assemble(source.utf8_lossy())) }
-  for (_, source) in club_sources { programs.push(assembler.assemble(source.utf8_lossy())) }
+  for (_, source) in sample_sources { programs.push(assembler.bytes_of(source.utf8_lossy())) }
+  for (_, source) in club_sources { programs.push(assembler.bytes_of(source.utf8_lossy())) }
   programs
 }
 

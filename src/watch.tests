@@ -3,7 +3,7 @@ import ./grid { square_at }
 
 // Returns the first tick's trace, of a robot that has another on its right.
 fn first_trace(source: Str) -> Text {
-  Assembly { program, lines } = assembler.assemble_with_lines(source)
+  Assembly { program, lines } = assembler.assemble(source)
   var bout = Bout.new()
   bout.enter([], Place { square: square_at(3, 5), facing: :north })
   bout.enter(program, Place { square: square_at(3, 4), facing: :east })

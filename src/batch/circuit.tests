@@ -1,5 +1,5 @@
 import random { Rng }
-import ../assembler { assemble }
+import ../assembler { bytes_of }
 import ../samples
 import ./bench
 
@@ -29,8 +29,8 @@ test "so does any other program that has one" (seed: u64) {
 
 test "a count is only kept as far as it steers the robot" {
   counter = "top: set a, [100]\nadd a, 1\nstore a, 100\nand a, 3\nout wheels, a\njump top"
-  expect compiled(assemble(counter)).state_bits() == 2
-  pass = compiled(assemble(counter.replace("wheels, a", "wheels, forward"))).later_ticks
+  expect compiled(bytes_of(counter)).state_bits() == 2
+  pass = compiled(bytes_of(counter.replace("wheels, a", "wheels, forward"))).later_ticks
   expect pass.state.is_empty() and pass.gates.is_empty()
 }
 
@@ -43,8 +43,8 @@ test "a hostile program is either refused or given the right circuit" (seed: u64
 // Checks a program that's just within a limit, and that the next larger one is refused.
 fn check_limit(largest: Text, too_large: Text) {
   var rng = random.new(1)
-  compiled(assemble(largest)).check(assemble(largest), edit rng)
-  expect compile(assemble(too_large)) is none
+  compiled(bytes_of(largest)).check(bytes_of(largest), edit rng)
+  expect compile(bytes_of(too_large)) is none
 }
 
 fn with_stops(count: Int) -> Text {
@@ -66,7 +66,7 @@ test "a program can store to 35 cells" {
 test "a program that fills the board is either refused or given the right circuit" {
   var rng = random.new(1), fitting = 0
   for count in 10..=35 by 5 {
-    program = assemble(with_cells(count, "sub a, [200]"))
+    program = bytes_of(with_cells(count, "sub a, [200]"))
     circuit = compile(program) else continue
     circuit.check(program, edit rng)
     fitting += 1

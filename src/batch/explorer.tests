@@ -1,8 +1,8 @@
-import ../assembler { assemble }
+import ../assembler { bytes_of }
 import ../samples
 
 fn resumes(source: Str) -> List<u8> {
-  explore_program(assemble(source)).stops.map(stop => stop.address)
+  explore_program(bytes_of(source)).stops.map(stop => stop.address)
 }
 
 test "ticks that go back to the top of a loop share a stop" {
@@ -10,7 +10,7 @@ test "ticks that go back to the top of a loop share a stop" {
 }
 
 test "a stop knows the bits that are always the same there" {
-  [stop] = explore_program(assemble("top: add a, 2\nand a, 7\nwait\njump top")).stops
+  [stop] = explore_program(bytes_of("top: add a, 2\nand a, 7\nwait\njump top")).stops
     else panic("one stop")
   expect stop.slots[0].map(logic.is_constant) == [true, false, false, true, true, true, true, true]
   expect constant_of(stop.slots[1]) == 0
@@ -21,7 +21,7 @@ test "a subroutine that ends a tick has a stop for each caller" {
 }
 
 test "a loop that waits for a sensor has just two ways to go" {
-  exploration = explore_program(assemble("top: in a, bumpers\njz a, top\nwait\njump top"))
+  exploration = explore_program(bytes_of("top: in a, bumpers\njz a, top\nwait\njump top"))
   expect exploration.first_tick.count(branch => branch is :leaf(_)) == 2
 }
 

@@ -30,7 +30,7 @@ test "and so does a hostile one" (seed: u64) {
 test "a program can store all over its memory, at a different place in each lane" {
   var rng = random.new(1)
   check(
-    assembler.assemble("top: in a, countdown\nadd b, a\nstore c, b\nout wheels, [b]\njump top"),
+    assembler.bytes_of("top: in a, countdown\nadd b, a\nstore c, b\nout wheels, [b]\njump top"),
     edit rng,
   )
 }

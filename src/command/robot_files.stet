@@ -26,7 +26,7 @@ pub fn read_source(file: cli.File) -> Assembly {
     })
   }
 
-  assembler.assemble_with_lines(source) catch error {
+  assembler.assemble(source) catch error {
     fail Failure.bad_robot("{file.text()}:{error.line_number}: {error.problem.message}")
   }
 }
