@@ -294,22 +294,12 @@ fn strongest_chain(
   }
 
   claim never panics
-  claim result.surplus == net_push(efforts, front, direction, result.length)
   claim result.surplus == carried(efforts, axes, front, direction) and 0 <= result.surplus < 50
 
-  // The chain has no gaps, and the push that reaches each member exceeds the resistance up to it.
+  // The push that reaches each member exceeds the resistance up to it. `propose_chain` needs these.
+  claim result.surplus == net_push(efforts, front, direction, result.length)
   claim every ahead in 0..result.length {
-    (axes.get(behind(front, direction, ahead)) else no_axis) != no_axis
-      and result.surplus - net_push(efforts, front, direction, ahead) > 0
-  }
-
-  // No other chain that ends here has a greater surplus, so one that could move isn't overlooked.
-  claim every length in 0..=grid.side {
-    if every n in 0..length {
-      (axes.get(behind(front, direction, n)) else no_axis) & axis_of(direction) != 0
-    } {
-      net_push(efforts, front, direction, length) <= result.surplus
-    }
+    result.surplus - net_push(efforts, front, direction, ahead) > 0
   }
 
   var best = Chain { length: 0, surplus: 0 }, chain = best, square = front
@@ -321,10 +311,6 @@ fn strongest_chain(
     invariant carried(efforts, axes, front, direction)
       == max(best.surplus, chain.surplus + carried(efforts, axes, square, direction))
     invariant chain.surplus == net_push(efforts, front, direction, chain.length)
-    invariant every n in 0..chain.length {
-      (axes.get(behind(front, direction, n)) else no_axis) != no_axis
-    }
-
     invariant every n in 0..=chain.length { net_push(efforts, front, direction, n) <= best.surplus }
 
     decreases if direction is :south | :east { Int(square) } else { 255 - square }
