@@ -26,9 +26,6 @@ None.
 - `bout --seed N` uses the places of round 1 of a tournament with that seed, and deals them in the order of the robots' bytes. With `--at`, the seed is ignored.
 
 **Names**
-- A robot is named after its file, without the folder or the extension, and keeps its capitals. A bout may have the same name twice.
-- A control character or a direction mark in a name is printed as U+FFFD. Names are compared both as they're given and as they're printed, so `x` and U+200E clashes with `x`, and also with `x` and a tab.
-- Robots with equal points share a rank, and are listed by name.
 - The refusal of a repeated name gives what's left of it after the comparison, which may be nothing.
 - `--watch` takes a name as the replay prints it, with the same capitals. A name given twice counts once.
 

@@ -1,11 +1,12 @@
 # Robot Shoving Arena
 
-Robots, written as bytes for a tiny processor, all sense, steer and shove at the same instant, until one remains on a crumbling platform. The command prints replays and standings, and a tournament of ordinary robots plays millions of bouts a second on each core.
+This command runs a programming club's robot contests, and is made so that nobody can call them unfair. Each member writes a robot for a tiny processor. The robots all sense, steer and shove at the same instant, until one remains on a crumbling platform. The organizer gets standings, and members can replay any bout to see what their robots did.
 
-## Running it
-Build it with `stet build -o tmp/arena`. Then:
+## Running a contest
+Put each member's robot in one folder, as a file with the robot's name. The folder robots/ has four samples. From the top of this project, build the command, and give it every file in the folder:
 
-    $ tmp/arena tournament robots/*.asm
+    $ stet build -o tmp/arena
+    $ tmp/arena tournament robots/*
     Rank  Robot  Points  Won  Drawn  Lost
        1  bull     1077  538      1    61
        2  sumo      903  451      1   148
@@ -13,30 +14,30 @@ Build it with `stet build -o tmp/arena`. Then:
        4  rock        8    4      0   596
     1200 bouts, seed 1
 
+The tournament drew 100 sets of starting places. On each, every robot met every other from both places, so nobody was luckier than anyone else. In a bout, a robot gets 2 points for each rival that it outlasts, and 1 for each that falls in the same tick. Robots with equal points share a rank, and are listed by name. The same robots and options always give the same table.
+
+These options change the tournament:
+- `--rounds N` sets how many sets of places are drawn, and `--seed N` draws different ones.
+- `--seats N` puts N robots in each bout, in place of two. Each round plays *every* way of seating them, which is 870 bouts for 30 robots in pairs, but 657,720 in fours.
+- `--list` first prints each bout's places and its result.
+- `--final N` then prints a blank line, `Final`, and a tournament of the first N robots in the table alone. It has the same seats, rounds, seed and `--list`, and no points are carried over. N is from the number of seats to the number of robots. Robots that tie for the last place all go through, so that a name never decides it, and the final then has more than N.
+
+**From inside the folder, enter it by `./*`, or by `-- *` after the options,** as in `arena tournament --rounds 500 -- *`, and never by `*` alone. The command can't tell a member's file named `--seed=8` from an option that you typed, so such a name could change the winner. Before `--` it's an option, and after `--` it's a robot.
+
+## Watching a bout
+`bout` prints a replay of 2 to 121 robots, or just the ending and any traces with `--brief`:
+
     $ tmp/arena bout robots/bull.asm robots/fox.asm robots/sumo.asm --seed 3 --brief
     C sumo fell in tick 60
     A fox fell in tick 73
     B bull wins
 
+`--seed` draws the places. To choose them, or to replay a bout from a tournament's list, give each robot an `--at` with its column, row and facing, counting from 1,1 in the northwest. This example also turns a robot's source into bytes:
+
     $ tmp/arena assemble robots/rock.asm > tmp/rock.bin
     $ tmp/arena bout tmp/rock.bin robots/sumo.asm --at 6,6,west --at 5,6,east
 
-A robot is a file of up to 256 bytes, or assembly source if its name ends in `.asm`, in any mix of capital and small letters. Only the name decides: source saved as `ram.txt` or `ram.asm.txt` is played as bytes, with no warning, if it fits in 256. `assemble` takes source under any name.
-
-A robot with no bytes still plays, and coasts. That includes source with only comments, a pipe that gives nothing, and the file that a failed `assemble x.asm > x.bin` leaves. So `bout` and `tournament` first say `arena: FILE: this robot is empty, so it will only coast` on standard error, once for each such entry, in the order given.
-
-Source can have at most 1,048,576 bytes, counted as they are in the file. A longer or endless file is a bad robot, in every command, and so is source that isn't UTF-8.
-
-- **`bout`** prints a replay of 2 to 121 robots, or just the ending and any traces with `--brief`. `--at` gives each robot's column, row and facing, counting from 1,1 in the northwest. Without it, `--seed` draws the places. One bout is for watching, since a member who knows the seed can choose a start. Only a tournament ranks robots fairly.
-- **`tournament`** draws `--rounds` sets of places (100) from `--seed` (1). On each, it plays *every* way of seating `--seats` entrants (2), so nobody is luckier than anyone else. That's 870 bouts a round for 30 robots in pairs, but 657,720 in fours. `--list` prints each bout's places, which `bout --at` replays. In each bout, a robot gets 2 points for each rival that it outlasts, and 1 for each that falls in the same tick.
-- **`tournament --final N`** then prints a blank line, `Final`, and a tournament of the first N robots in the table alone. It has the same seats, rounds, seed and `--list`, and no points are carried over. N is from the number of seats to the number of robots. Robots that tie for the last place all go through, so that a name never decides it, and the final then has more than N.
-- **`disassemble`** and **`bout --watch`** show what's inside a robot, as described below.
-
-**Enter a whole folder by `./*`, or by `-- *` after the options,** as in `arena tournament --rounds 500 -- *`, and never by `*` alone. The command can't tell a member's file named `--seed=8` from an option that you typed, so such a name could change the winner. Before `--` it's an option, and after `--` it's a robot.
-
-A tournament refuses two robots with one name. To compare names, it leaves out U+00AD, U+200B to U+200F, U+2060 and U+FEFF, which are invisible, and then any ordinary or no-break spaces (U+0020 and U+00A0) at either end. Capitals and inner spaces count. Other look-alikes, such as letters of another alphabet, aren't caught.
-
-The command exits with 1 for a bad robot, and 2 for a bad command line or a file that can't be read.
+One bout is for watching, since a member who knows the seed can choose a start. Only a tournament ranks robots fairly.
 
 ## The game
 The platform is 11 squares by 11. Its outer ring crumbles after every 20th tick, so after tick 100 only the middle is left. In a tick, every robot's program runs on the same view. Then all the moves are settled together, and whoever is off the platform falls.
@@ -124,8 +125,19 @@ To trace a bout from a tournament, find it in the list. Then give `bout` its rob
 - `(line N)` appears if the robot came as source, that line's instruction was laid at that address, and both bytes are as they were assembled. Data from `byte` has no line.
 - A tick `ends at wheels`, `ends at wait`, or `ends at the limit` if its 32nd instruction was neither. Then comes the action, with the power that was really used.
 
+## Files and names
+A robot is a file of up to 256 bytes, or assembly source if its name ends in `.asm`, in any mix of capital and small letters. Only the name decides: source saved as `ram.txt` or `ram.asm.txt` is played as bytes, with no warning, if it fits in 256. `assemble` takes source under any name.
+
+Source can have at most 1,048,576 bytes, counted as they are in the file. A longer or endless file is a bad robot, in every command, and so is source that isn't UTF-8. The command exits with 1 for a bad robot, and with 2 for a bad command line or a file that can't be read.
+
+A robot with no bytes still plays, and coasts. That includes source with only comments, a pipe that gives nothing, and the file that a failed `assemble x.asm > x.bin` leaves. So `bout` and `tournament` first say `arena: FILE: this robot is empty, so it will only coast` on standard error, once for each such entry, in the order given.
+
+A robot is named after its file, without the folder or the extension, and keeps its capitals. A control character or a direction mark in a name is printed as U+FFFD.
+
+A bout may have one name twice, but a tournament refuses two robots with one name. To compare names, it leaves out U+00AD, U+200B to U+200F, U+2060 and U+FEFF, which are invisible, and then any ordinary or no-break spaces (U+0020 and U+00A0) at either end. Names also clash if they're printed alike, whether those characters are left out before or after printing. So `x` followed by the direction mark U+200E clashes with `x`, and also with `x` followed by a tab. Capitals and inner spaces count. Other look-alikes, such as letters of another alphabet, aren't caught.
+
 ## Speed
-`slow/season.sh tmp/arena` times a club's season. On four cores with AVX-512, each run takes about 4 MB. With only AVX2, they take up to twice as long.
+A tournament of ordinary robots plays millions of bouts a second on each core. `slow/season.sh tmp/arena` times a club's season. These times are from four cores with AVX-512, where each run takes about 4 MB. With only AVX2 they're longer, and fours have been timed at 2.6 times as long.
 
 | Tournament | Bouts | Time |
 |-|-|-|
@@ -133,7 +145,7 @@ To trace a bout from a tournament, find it in the list. Then give `bout` its rob
 | 20 in fours, 10 rounds | 1,162,800 | 61 ms |
 | 40 in pairs, 100 rounds, with `--list` | 156,000 | 13 ms |
 
-There are two engines, which give the same results. The **plain engine**, in src/, plays one bout at a time, at tens of thousands a second on each core. It's used by `bout`, by tournaments of six or more seats, and to list a round of over 16 million bouts. Other tournaments use the **batch engine**, in src/batch/:
+There are two engines, which give the same results, and src/engines.stet chooses between them. The **plain engine**, in src/, plays one bout at a time, at tens of thousands a second on each core. It's used by `bout`, by tournaments of six or more seats, and to list a round of over 16 million bouts. Other tournaments use the **batch engine**, in src/batch/:
 - A *heat* plays 512 bouts at once, with one in each bit of a vector (lanes, scrum, robots, heat).
 - Each program is compiled to a small logic circuit (logic, explorer, circuit). One that's too involved, as when it stores all over its memory, is interpreted. A field of those plays about a million bouts a second on each core, or only thousands if they take a different path in every bout.
 - Bouts that come to the same state, or a turn of it, are merged and played once (relay, pairings).
@@ -141,7 +153,9 @@ There are two engines, which give the same results. The **plain engine**, in src
 A change to the game's rules has to be made in both. For shoving, change src/rules.stet too, and `stet prove` fails until both engines follow it.
 
 ## What's proved, and what's tested
-Shoving is proved in both engines. A tournament's results as a whole are only tested, and that includes their not depending on the robots' names or order.
+What's *proved* has been checked by the compiler for every possible case, and what's *tested* has been tried on many examples. It's proved that robots which begin a tick on different squares of the platform never end it on the same one. It's also proved that, given how they push, they move just as the four rules of shoving say, and that those rules favor no order of the robots and no direction. A tournament's results as a whole are only tested, and that includes their not depending on the robots' names or order. The assembler, the replays and the wording of the output are only tested too.
+
+The rest of this section gives the exact statements, some of which are about just one of the two engines above.
 
 **Proved of the four rules of shoving,** for any number of robots. src/rules.stet states the rules for the proofs, and src/proofs/fairness.stet shows that:
 - Neither the order of the robots, nor turning or mirroring the platform, changes anyone's step.
